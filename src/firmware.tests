@@ -1,0 +1,42 @@
+const byte_input = InputRange { low: -128, high: 127 }
+const roomy = Processor { input: byte_input, word_bits: 32 }
+
+// Multiplies by 8 - 1, and subtracts the sample before.
+const seven_less_one: List<Instruction> = [
+  :input,
+  :shift(0, 3),
+  :subtract(1, 0),
+  :delay(0),
+  :subtract(2, 3),
+]
+
+test "a right program gets a range and a width for each register" {
+  firmware = verify(seven_less_one, [7, -1], roomy)
+  expect firmware.widths == [8, 11, 11, 8, 11]
+  expect firmware.additions() == 2
+
+  // Subtracting the operands' ranges would give -1,151 to 1,144.
+  expect firmware.ranges[2] == Range { low: -896, high: 889 }
+}
+
+test "a program for other coefficients is refused" {
+  expect verify(seven_less_one, [7, 1], roomy) fails :wrong_program
+  expect verify(seven_less_one, [7], roomy) fails :wrong_program
+  expect verify(seven_less_one, [7, -1, 1], roomy) fails :wrong_program
+}
+
+test "a malformed program is refused" {
+  expect verify([], [], roomy) fails :wrong_program
+  expect verify([:input, :add(0, 1)], [1], roomy) fails :wrong_program
+  expect verify([:delay(1), :input], [1], roomy) fails :wrong_program
+}
+
+test "a program is refused when it's one bit too wide, and not before" {
+  expect verify(seven_less_one, [7, -1], Processor { ..roomy, word_bits: 11 }) succeeds
+  expect verify(seven_less_one, [7, -1], Processor { ..roomy, word_bits: 10 }) fails :too_wide(11)
+}
+
+test "an intermediate can be too wide when the output isn't" {
+  code: List<Instruction> = [:input, :shift(0, 8), :add(1, 0), :subtract(2, 1)]
+  expect verify(code, [1], Processor { ..roomy, word_bits: 16 }) fails :too_wide(17)
+}
