@@ -1,0 +1,102 @@
+import random
+import ./digits { Coefficient }
+import ./emit { emit }
+import ./firmware { Processor }
+import ./ranges { InputRange }
+
+// The plain version: one sample at a time, in numbers that are too wide to overflow. It returns
+// what every register holds after each sample.
+fn plain_run(code: [Instruction], samples: [i32]) -> List<List<Int>> {
+  var steps = List<List<Int>>(), before = List.filled(code.size, 0)
+  for sample in samples {
+    var now = List<Int>()
+    for instruction in code {
+      now.push(match instruction {
+        :input => Int(sample)
+        :zero => 0
+        :shift(a, count) => now[a] * 2.pow(count)
+        :add(a, b) => now[a] + now[b]
+        :subtract(a, b) => now[a] - now[b]
+        :delay(a) => before[a]
+      })
+    }
+
+    before = now
+    steps.push(now)
+  }
+
+  steps
+}
+
+fn compiled(coefficients: [Coefficient], input: InputRange) -> Firmware {
+  firmware.verify(emit(coefficients), coefficients, Processor { input, word_bits: 32 })
+}
+
+// A simulator whose widths haven't been verified.
+fn with_widths(code: [Instruction], widths: [Int]) -> Simulator {
+  blocks = List.filled(code.size, [i32(0); block_size])
+  Simulator { code, widths, blocks, delayed: List.filled(code.size, i32(0)) }
+}
+
+type FewTaps = List<i16> where it.size <= 8
+
+test "the output is that of multiplying and summing, however the input is cut up" (
+  taps: FewTaps,
+  seed: u8,
+) {
+  var rng = random.new(seed)
+  samples = List.filled_by(700, _ => i32(rng.between(-2048, 2047)))
+  built = compiled(taps.map(tap => Coefficient(tap)), InputRange { low: -2048, high: 2047 })
+  var simulator = Simulator(built), outputs = List<i32>()
+  for piece in samples.chunks(1 + rng.below(700)) { outputs.append(simulator.run(piece)) }
+
+  expect outputs.size == samples.size
+  for time, registers in plain_run(built.code, samples) {
+    var sum = 0
+    for age in 0..min(taps.size, time + 1) { sum += Int(taps[age]) * samples[time - age] }
+    expect outputs[time] == sum and registers.last() == sum
+  }
+}
+
+test "the worst inputs fill each register's range, and don't overflow it" {
+  input = InputRange { low: -100, high: 255 }
+  built = compiled([-3, 85, 0, -1285, 21], input)
+  var samples = List<i32>()
+  for corner in 0..32 {
+    for age in 0..5 {
+      samples.push(if (corner >> age) & 1 == 1 { input.high } else { input.low })
+    }
+  }
+
+  steps = plain_run(built.code, samples)
+  for register, range in built.ranges {
+    held = steps.map(step => step[register])
+    expect held.min() == Int(range.low) and held.max() == Int(range.high)
+
+    var widths = copy built.widths
+    widths[register] -= 1
+    var narrowed = with_widths(built.code, widths)
+    expect narrowed.run(samples) fails Overflow { register }
+  }
+
+  var simulator = Simulator(built)
+  expect simulator.run(samples) succeeds
+}
+
+test "it traps just when a result doesn't fit, even in 32 bits" {
+  edges = [i32.min_value(), -(1 << 30) - 1, -(1 << 30), -1, 0, 1, 1 << 30, i32.max_value()]
+  lasts: List<Instruction> = [:add(0, 1), :subtract(0, 1), :shift(0, 1), :shift(0, 31)]
+  code: List<Instruction> = [:input, :delay(0), lasts[each(0..4)]]
+  width = each(1, 31, 32)
+  for first in edges {
+    for second in edges {
+      exact = plain_run(code, [first, second]).map(step => step[2])
+      var simulator = with_widths(code, [32, 32, width])
+      if exact.all(number => -(1 << (width - 1)) <= number < 1 << (width - 1)) {
+        expect simulator.run([first, second]).map(number => Int(number)) == exact
+      } else {
+        expect simulator.run([first, second]) fails Overflow { register: 2 }
+      }
+    }
+  }
+}
