@@ -1,0 +1,81 @@
+// What the firmware designer asks for: which frequencies to keep, and which to suppress.
+
+pub type Rate = Int where it >= 1, "must be at least 1"
+
+// A kept band's gain has to stay within its decibels of 1, and a suppressed band's has to be at
+// least that far below 1. Outside these limits, a 32-bit word couldn't show the difference.
+pub table Wish | default_db: F64 | least_db: F64 | most_db: F64 {
+  keep         | 0.5             | 0.0001        | 20.0
+  suppress     | 40.0            | 0.0001        | 200.0
+}
+
+pub data Band { wish: Wish, low_hz: F64, high_hz: F64, db: F64 }
+
+pub type Request { pub readonly rate: Rate, pub readonly bands: List<Band> }
+
+pub type BadRequest { pub readonly message: Text }
+
+// Each band is written as HZ or LOW-HIGH, and may end with :DB.
+pub fn parse(rate: Rate, keep: [Text], suppress: [Text]) -> Request {
+  if keep.is_empty() {
+    fail BadRequest { message: "give at least one band to --keep" }
+  }
+
+  kept = keep.map(text => parse_band(:keep, text, rate))
+  suppressed = suppress.map(text => parse_band(:suppress, text, rate))
+  for a in kept {
+    if suppressed.first_where(b => a.low_hz <= b.high_hz and b.low_hz <= a.high_hz) is some(b) {
+      fail BadRequest { message: "can't both keep {a.span()} and suppress {b.span()}" }
+    }
+  }
+
+  Request { rate, bands: (kept + suppressed).sorted_by(band => band.low_hz) }
+}
+
+fn parse_band(wish: Wish, text: Str, rate: Rate) -> Band {
+  band = read_band(wish, text)
+    else fail bad_band(wish, text, "expected HZ or LOW-HIGH, and then :DB if you like")
+  nyquist = F64(rate) / 2.0
+  if not 0.0 <= band.low_hz <= band.high_hz <= nyquist {
+    fail bad_band(wish, text, "a band goes upward, between 0 and {nyquist} Hz (half the rate)")
+  }
+
+  if not wish.least_db <= band.db <= wish.most_db {
+    fail bad_band(wish, text, "the decibels must be from {wish.least_db} to {wish.most_db}")
+  }
+
+  band
+}
+
+fn read_band(wish: Wish, text: Str) -> Band? {
+  (span, db) = text.cut(':')
+  (low, high) = span.cut('-')
+  Band {
+    wish,
+    low_hz: try low.to_float(),
+    high_hz: try (high else low).to_float(),
+    db: if db is some(written) { try written.to_float() } else { wish.default_db },
+  }
+}
+
+fn bad_band(wish: Wish, text: Str, problem: Str) -> BadRequest {
+  BadRequest { message: "--{wish.name} {text}: {problem}" }
+}
+
+pub fn Band.span(self) -> Text {
+  if @low_hz == @high_hz { "{@low_hz} Hz" } else { "{@low_hz}-{@high_hz} Hz" }
+}
+
+pub fn Band.has(self, hz: F64) -> Bool { @low_hz <= hz <= @high_hz }
+
+// The gains that satisfy a band are those within `tolerance` of `center`.
+pub data Goal { center: F64, tolerance: F64 }
+
+pub fn Band.goal(self) -> Goal {
+  below = 10.0.pow(-@db / 20.0)
+  above = 1.0 / below
+  match @wish {
+    :keep => Goal { center: (above + below) / 2.0, tolerance: (above - below) / 2.0 }
+    :suppress => Goal { center: 0.0, tolerance: below }
+  }
+}
