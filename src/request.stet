@@ -3,7 +3,7 @@
 pub type Rate = Int where it >= 1, "must be at least 1"
 
 // A kept band's gain has to stay within its decibels of 1, and a suppressed band's has to be at
-// least that far below 1. Outside these limits, a 32-bit word couldn't show the difference.
+// least that far below 1. The limits keep each band's tolerance one that floats can design for.
 pub table Wish | default_db: F64 | least_db: F64 | most_db: F64 {
   keep         | 0.5             | 0.0001        | 20.0
   suppress     | 40.0            | 0.0001        | 200.0

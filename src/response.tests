@@ -1,0 +1,57 @@
+// Its gain is cos²(π f / rate): 1 at 0 Hz, 0.5 (-6.02 dB) at a quarter of the rate, and 0 at half.
+const smoother = Filter { coefficients: [1, 2, 1], scale_bits: 2 }
+
+fn is_near(a: F64, b: F64) -> Bool { (a - b).abs() < 1e-4 }
+
+test "the gain is the sum of the taps' phasors" (taps: List<i16>, step: u8) {
+  frequency = F64(step) / 510.0
+  var real = 0.0, imaginary = 0.0
+  for age, tap in taps {
+    real += F64(tap) * (tau * frequency * F64(age)).cos()
+    imaginary += F64(tap) * (tau * frequency * F64(age)).sin()
+  }
+
+  filter = Filter { coefficients: taps.map(tap => Coefficient(tap)), scale_bits: 3 }
+  expect is_near(filter.gain(frequency), real.hypot(imaginary) / 8.0)
+}
+
+test "a request that's just met" {
+  responses = measure(request.parse(4000, ["0-1000:6.03"], ["1001-2000:6.02"]), smoother)
+  expect responses.all(response => response.is_met())
+  expect 0.99 < largest_error(responses) <= 1.0
+}
+
+test "a shortfall says where, and by how much" {
+  [kept, suppressed] = measure(request.parse(4000, ["0-1000:6"], ["1500-2000:20"]), smoother)
+    else panic("there are two bands")
+  expect not kept.is_met() and kept.worst().hz == 1000.0 and is_near(kept.shortfall_db(), 0.0206)
+  expect not suppressed.is_met() and suppressed.worst().hz == 1500.0
+  expect is_near(suppressed.shortfall_db(), 3.3136)
+  expect largest_error([kept]) > 1.0 and is_near(largest_error([suppressed]), 1.4645)
+}
+
+test "too much gain in a kept band is a shortfall too" {
+  [kept] = measure(request.parse(4000, ["0-100:6"], []), Filter { ..smoother, scale_bits: 1 })
+    else panic("there's one band")
+  expect kept.worst().hz == 0.0 and is_near(kept.shortfall_db(), 0.0206)
+}
+
+test "a peak inside a band is found, though its edges are silent" {
+  comb = Filter { coefficients: [1, 0, -1], scale_bits: 1 }
+  responses = measure(request.parse(4000, ["2000"], ["0-1999"]), comb)
+  expect (responses[0].worst().hz - 1000.0).abs() < 0.25
+  expect is_near(responses[0].shortfall_db(), 40.0)
+}
+
+test "a silent filter doesn't keep anything" {
+  silent = Filter { coefficients: [0], scale_bits: 0 }
+  responses = measure(request.parse(4000, ["100"], ["200"]), silent)
+  expect responses.map(response => response.is_met()) == [false, true]
+}
+
+test "the peak between bands leaves out the bands" {
+  peak =
+    peak_between_bands(request.parse(4000, ["0-1000"], []), smoother) else panic("there's a gap")
+  expect 1000.0 < peak.hz < 1001.0
+  expect peak_between_bands(request.parse(4000, ["0-2000"], []), smoother) is none
+}
