@@ -1,0 +1,186 @@
+// Designs a symmetric filter with real coefficients, whose largest error is as small as it can
+// find.
+//
+// It uses Lawson's method: solve for least squares, give more weight to the points that came out
+// worst, and repeat. Unlike the Remez exchange, that takes any set of bands, even single
+// frequencies, and lets a small penalty on the coefficients hold down the gain between the bands.
+import math { pi, tau }
+import ./request { Goal, Request }
+
+// The processor has memory for this many taps.
+pub const max_taps = 512
+
+pub type Taps = Int where 1 <= it <= max_taps, "must be from 1 to 512"
+
+const rounds = 100
+const points_per_tap = 12
+const coefficient_penalty = 0.1
+
+// The frequency is in cycles for each sample.
+pub data Point { frequency: F64, goal: Goal }
+
+pub data Design {
+  taps: Taps,
+  half: List<F64>,  // the coefficients from the middle outward
+  points: List<Point>,
+  error: F64,  // the largest at any point, in units of its tolerance
+}
+
+pub fn design(request: Request, taps: Taps) -> Design {
+  points = choose_points(request, taps)
+  shapes = List.filled_by((taps + 1) / 2, index => points.map(point => shape(taps, index, point)))
+  cosines = List.filled_by(taps, n => points.map(point => (tau * point.frequency * F64(n)).cos()))
+
+  var half = List.filled(shapes.size, 0.0)
+  var errors = errors_of(half, shapes, points)
+  var weights = List.filled(points.size, 1.0 / F64(points.size))
+  var best = Design { taps, half, points, error: largest(errors) }
+  for _ in 0..rounds {
+    // Solving for a correction lets each round mend the last one's rounding errors.
+    weighted_errors = List.filled_by(points.size, i => weights[i] * errors[i])
+    slopes = List.filled_by(half.size, index => {
+      math.dot(shapes[index], weighted_errors) + penalty(taps, index) * half[index]
+    })
+
+    for index, step in solve(normal_matrix(taps, points, cosines, weights), slopes) {
+      half[index] -= step
+    }
+
+    errors = errors_of(half, shapes, points)
+    if largest(errors) < best.error {
+      best.half = half
+      best.error = largest(errors)
+    }
+
+    // The small term keeps a weight from reaching 0, where it would stay.
+    for i, error in errors { weights[i] = weights[i] * error.abs() + 1e-12 }
+    total = math.sum(weights)
+    for edit weight in weights { weight /= total }
+  }
+
+  best
+}
+
+// The design with the fewest taps whose error is within the limit, or else the longest one. It has
+// an odd number, since an even one can't keep half the rate.
+pub fn shortest(request: Request, error_limit: F64) -> Design {
+  var too_few = -1, found = design(request, 1)
+  while found.error > error_limit {
+    if found.taps * 2 + 1 > max_taps { return found }
+    too_few = found.taps
+    found = design(request, found.taps * 2 + 1)
+  }
+
+  while found.taps - too_few > 2 {
+    middle = design(request, too_few + (found.taps - too_few) / 4 * 2)
+    if middle.error <= error_limit { found = middle } else { too_few = middle.taps }
+  }
+
+  found
+}
+
+// The points crowd toward each band's edges, as the ripples do.
+fn choose_points(request: Request, taps: Taps) -> List<Point> {
+  request.bands.flat_map(band => {
+    low = band.low_hz / F64(request.rate)
+    width = (band.high_hz - band.low_hz) / F64(request.rate)
+    wanted =
+      (2.0 * width * F64(points_per_tap * taps)).to_int() else panic("a width is at most 0.5")
+    steps = max(wanted, 24)
+    List.filled_by(steps + 1, step => {
+      along = (1.0 - (pi * F64(step) / F64(steps)).cos()) / 2.0
+      Point { frequency: low + width * along, goal: band.goal() }
+    })
+  })
+}
+
+// How many taps share a coefficient. Only the very middle one has no twin.
+pub fn copies(taps: Taps, index: Int) -> Int {
+  if index == 0 and taps % 2 == 1 { 1 } else { 2 }
+}
+
+// How much a coefficient of 1 adds to the error at a point.
+pub fn shape(taps: Taps, index: Int, point: Point) -> F64 {
+  from_middle = F64(index) + if taps % 2 == 0 { 0.5 } else { 0.0 }
+  F64(copies(taps, index)) * (tau * point.frequency * from_middle).cos() / point.goal.tolerance
+}
+
+// The signed error at each point, in units of its tolerance.
+pub fn errors_of(half: [F64], shapes: [List<F64>], points: [Point]) -> List<F64> {
+  var errors = points.map(point => -point.goal.center / point.goal.tolerance)
+  for index, coefficient in half {
+    for i, amount in shapes[index] { errors[i] += coefficient * amount }
+  }
+
+  errors
+}
+
+fn largest(errors: [F64]) -> F64 {
+  var found = 0.0
+  for error in errors { found = max(found, error.abs()) }
+  found
+}
+
+fn penalty(taps: Taps, index: Int) -> F64 { coefficient_penalty * F64(copies(taps, index)) }
+
+// The lower triangle of the least-squares equations. A product of two cosines is the mean of two
+// others, so one sum over the points for each tap is enough to fill it.
+fn normal_matrix(
+  taps: Taps,
+  points: [Point],
+  cosines: [List<F64>],
+  weights: [F64],
+) -> List<List<F64>> {
+  scaled = List.filled_by(points.size, i => weights[i] / points[i].goal.tolerance.powi(2))
+  sums = cosines.map(row => math.dot(row, scaled))
+  List.filled_by((taps + 1) / 2, row => List.filled_by(row + 1, column => {
+    mean = (sums[row - column] + sums[row + column + 1 - taps % 2]) / 2.0
+    entry = F64(copies(taps, row) * copies(taps, column)) * mean
+    if row == column { entry + penalty(taps, row) } else { entry }
+  }))
+}
+
+// Solves symmetric, positive definite equations. If rounding has made them singular, it adds to
+// their diagonal, which only shortens the step that the caller takes.
+fn solve(matrix: [List<F64>], right_side: [F64]) -> List<F64> {
+  for loading in [0.0, 1e-15, 1e-13, 1e-11, 1e-9, 1e-6] {
+    factor = cholesky(matrix, loading * matrix[0][0]) else continue
+    var answer = copy right_side
+    for i, row in factor {
+      answer[i] = (answer[i] - math.dot(row[..i], answer[..i])) / row[i]
+    }
+
+    for i, row in reverse factor {
+      answer[i] /= row[i]
+      for j in 0..i { answer[j] -= row[j] * answer[i] }
+    }
+
+    return answer
+  }
+
+  panic("the normal equations are positive definite, apart from rounding")
+}
+
+fn cholesky(matrix: [List<F64>], loading: F64) -> List<List<F64>>? {
+  var factor = List<List<F64>>()
+  for i, entries in matrix {
+    var row = List<F64>()
+    for j, above in factor {
+      row.push((entries[j] - math.dot(row, above[..j])) / above[j])
+    }
+
+    square = entries[i] + loading - math.dot(row, row)
+    if not square > 0.0 { return none }
+    row.push(square.sqrt())
+    factor.push(row)
+  }
+
+  factor
+}
+
+// All of a symmetric filter's taps, from the half that starts in the middle.
+pub fn mirrored<T: Copy>(half: [T], taps: Taps) -> List<T> {
+  var all = half[taps % 2..].reversed()
+  all.extend(half)
+  all
+}
