@@ -7,7 +7,9 @@ import ./request { Band, Request }
 // The grid has at least this many steps from 0 to half the rate, and every band's edges.
 pub const grid_steps = 8192
 
-pub type ScaleBits = Int where 0 <= it <= 30
+pub const max_scale_bits = 30
+
+pub type ScaleBits = Int where 0 <= it <= max_scale_bits
 
 // Its output is `1 << scale_bits` times too large, and gains are measured with that taken out.
 pub data Filter { coefficients: List<Coefficient>, scale_bits: ScaleBits }
