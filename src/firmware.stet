@@ -4,7 +4,7 @@ import ./impulse
 import ./program { Instruction, convolution, max_word_bits, value }
 import ./ranges { InputRange, Range, fits }
 
-pub type WordBits = Int where 1 <= it <= max_word_bits
+pub type WordBits = Int where 1 <= it <= max_word_bits, "must be from 1 to 32"
 pub data Processor { input: InputRange, word_bits: WordBits }
 
 pub type Firmware {

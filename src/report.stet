@@ -1,0 +1,99 @@
+// The report on a compiled filter.
+import unicode
+import ./compiler { Compiled }
+import ./digits
+import ./emit { emit }
+import ./firmware { Firmware }
+import ./program
+import ./request { Request }
+import ./response { BandResponse, Filter, Reading, decibels }
+
+const line_width = 80
+
+pub fn describe(request: Request, compiled: Compiled, responses: [BandResponse]) -> Text {
+  [
+    filter_section(request, compiled.filter),
+    response_section(request, compiled.filter, responses),
+    additions_section(compiled),
+    widths_section(compiled.firmware),
+  ].join("\n")
+}
+
+fn filter_section(request: Request, filter: Filter) -> Text {
+  var text = "Filter: {filter.coefficients.size.with_noun("tap", "taps")} at {request.rate} Hz,"
+  text += " with its output scaled by 2^{filter.scale_bits}\n"
+  var line = " "
+  for coefficient in filter.coefficients {
+    word = " {coefficient}"
+    if line.size + word.size > line_width { text += replace(edit line, " ") + "\n" }
+    line += word
+  }
+
+  "{text}{line}\n"
+}
+
+fn response_section(request: Request, filter: Filter, responses: [BandResponse]) -> Text {
+  var rows: List<List<Text>> = [["band", "asked", "worst", "at", ""]]
+  for measured in responses {
+    band = measured.band
+    asked = match band.wish {
+      :keep => "within {band.db} dB"
+      :suppress => "below -{band.db} dB"
+    }
+
+    // Rounding up keeps a small shortfall from being shown as none.
+    short_by = ((measured.shortfall_db() * 100.0).ceil() / 100.0).to_fixed(2)
+    verdict = if measured.is_met() { "met" } else { "SHORT by {short_by} dB" }
+    rows.push(
+      ["{band.wish.name} {band.span()}", asked] + reading_cells(measured.worst()) + [verdict]
+    )
+  }
+
+  if response.peak_between_bands(request, filter) is some(peak) {
+    rows.push(["elsewhere", "nothing"] + reading_cells(peak))
+  }
+
+  verdict = if responses.all(measured => measured.is_met()) { "meets" } else { "FALLS SHORT of" }
+  "Response: {verdict} the request\n" + indented_table(rows, [:left, :left, :right, :right])
+}
+
+fn reading_cells(reading: Reading) -> List<Text> {
+  [gain_text(reading.gain), "{reading.hz.to_fixed(1)} Hz"]
+}
+
+fn gain_text(gain: F64) -> Text {
+  if gain == 0.0 { return "silent" }
+  db = decibels(gain).round_to(2)
+  "{if db > 0.0 { "+" } else { "" }}{db.to_fixed(2)} dB"
+}
+
+fn additions_section(compiled: Compiled) -> Text {
+  plain = digits.unshared_additions(compiled.rounded.coefficients)
+  merged = program.count_additions(emit(compiled.rounded.coefficients))
+  final = compiled.firmware.additions()
+  rows: List<List<Text>> = [
+    ["{plain}", "with rounded coefficients, each built by itself"],
+    ["{merged}", "with their repeated subexpressions merged"],
+  ]
+  "Additions: {final} for each sample, which saves {plain - final}\n"
+    + indented_table(rows, [:right])
+}
+
+fn widths_section(built: Firmware) -> Text {
+  widest = built.widths.max() else panic("a program has an instruction")
+  input = built.processor.input
+  output = built.ranges[built.code.size - 1]
+  var rows: List<List<Text>> = [["bits"], ["registers"]]
+  for width in Set.of(built.widths).keys().sorted() {
+    rows[0].push("{width}")
+    rows[1].push("{built.widths.count(each => each == width)}")
+  }
+
+  "Widths: {widest} of the processor's {built.processor.word_bits} bits are needed\n"
+    + "  An input from {input.low} to {input.high} gives an output from {output.low} to {output.high}.\n"
+    + indented_table(rows, [unicode.Align.left] + List.filled(rows[0].size, unicode.Align.right))
+}
+
+fn indented_table(rows: [List<Text>], alignments: [unicode.Align]) -> Text {
+  unicode.format_table(rows, alignments).lines().map(line => "  {line.trim_end()}\n").join("")
+}

@@ -1,0 +1,41 @@
+import ./firmware { Processor }
+import ./ranges { InputRange }
+
+test "a whole report, worked by hand" {
+  wanted = request.parse(4000, ["0-400:1"], ["1600-2000:30"])
+  filter = Filter { coefficients: [1, 2, 1], scale_bits: 2 }
+  processor = Processor { input: InputRange { low: -8, high: 7 }, word_bits: 16 }
+  compiled = Compiled {
+    filter,
+    firmware: firmware.verify(emit(filter.coefficients), filter.coefficients, processor),
+    rounded: Filter { coefficients: [7, 14, 7], scale_bits: 5 },
+  }
+
+  expect describe(wanted, compiled, response.measure(wanted, filter)) == """
+    Filter: 3 taps at 4000 Hz, with its output scaled by 2^2
+      1 2 1
+
+    Response: FALLS SHORT of the request
+      band                   asked             worst         at
+      keep 0-400 Hz          within 1 dB    -0.87 dB   400.0 Hz  met
+      suppress 1600-2000 Hz  below -30 dB  -20.40 dB  1600.0 Hz  SHORT by 9.60 dB
+      elsewhere              nothing        -0.87 dB   400.1 Hz
+
+    Additions: 2 for each sample, which saves 3
+      5  with rounded coefficients, each built by itself
+      3  with their repeated subexpressions merged
+
+    Widths: 6 of the processor's 16 bits are needed
+      An input from -8 to 7 gives an output from -32 to 28.
+      bits       4  5  6
+      registers  2  1  3
+
+    """
+}
+
+test gain_text {
+  0.0     => "silent"
+  0.99999 => "0.00 dB"
+  2.0     => "+6.02 dB"
+  0.01    => "-40.00 dB"
+}
