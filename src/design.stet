@@ -28,7 +28,7 @@ pub data Design {
 
 pub fn design(request: Request, taps: Taps) -> Design {
   points = choose_points(request, taps)
-  shapes = List.filled_by((taps + 1) / 2, index => points.map(point => shape(taps, index, point)))
+  shapes = shapes_at(points, taps)
   cosines = List.filled_by(taps, n => points.map(point => (tau * point.frequency * F64(n)).cos()))
 
   var half = List.filled(shapes.size, 0.0)
@@ -99,10 +99,14 @@ pub fn copies(taps: Taps, index: Int) -> Int {
   if index == 0 and taps % 2 == 1 { 1 } else { 2 }
 }
 
-// How much a coefficient of 1 adds to the error at a point.
-pub fn shape(taps: Taps, index: Int, point: Point) -> F64 {
-  from_middle = F64(index) + if taps % 2 == 0 { 0.5 } else { 0.0 }
-  F64(copies(taps, index)) * (tau * point.frequency * from_middle).cos() / point.goal.tolerance
+// For each coefficient, how much a value of 1 adds to the error at each point.
+pub fn shapes_at(points: [Point], taps: Taps) -> List<List<F64>> {
+  List.filled_by((taps + 1) / 2, index => {
+    from_middle = F64(index) + if taps % 2 == 0 { 0.5 } else { 0.0 }
+    points.map(point => {
+      F64(copies(taps, index)) * (tau * point.frequency * from_middle).cos() / point.goal.tolerance
+    })
+  })
 }
 
 // The signed error at each point, in units of its tolerance.
