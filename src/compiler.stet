@@ -1,11 +1,13 @@
 // Takes a request through every stage, and chooses the cheapest program that's good enough.
 import parallel
-import ./design { Taps }
+import ./design { Design, Taps }
+import ./digits
 import ./emit { emit }
 import ./firmware { Firmware, Processor }
 import ./request { Request }
-import ./response { Filter }
+import ./response { Filter, ScaleBits, max_scale_bits }
 import ./rounding
+import ./search
 
 // If the request can't be met, a filter may have this much more error than the best (0.26 dB).
 const shortfall_allowance = 1.03
@@ -16,32 +18,65 @@ const shortest_design_error = 0.97
 pub data Compiled {
   filter: Filter,
   firmware: Firmware,
-  rounded: Filter,  // what plain rounding gives, to measure the savings against
+  rounded: Filter,  // the cheapest that plain rounding gives, to measure the savings against
 }
 
 pub data TooWide { needed_bits: Int }
 
-// With no number of taps, it chooses one.
-pub fn compile(request: Request, taps: Taps?, processor: Processor) -> Compiled {
+// With no number of taps, it chooses one. Each search takes `search_steps`.
+pub fn compile(
+  request: Request,
+  taps: Taps?,
+  processor: Processor,
+  search_steps: Size,
+) -> Compiled {
   claim if succeeds {
     result.firmware.coefficients == result.filter.coefficients
       and result.firmware.processor == processor
   }
 
-  ideal = if taps is some(count) {
-    design.design(request, count)
-  } else {
-    design.shortest(request, shortest_design_error)
+  ladders = parallel.map(lengths(request, taps), count => Ladder(request, count))
+  best = ladders.flat_map(ladder => ladder.errors).min_by(error => error)
+    else panic("a design's coefficients fit when they aren't scaled")
+  error_limit = if best <= 1.0 { 1.0 } else { best * shortfall_allowance }
+
+  var rounded = List<Filter>(), searches = List<(Size, ScaleBits)>()
+  for index, ladder in ladders {
+    enough = ladder.errors.find_where(error => error <= error_limit) else continue
+    rounded.push(ladder.roundings[enough])
+
+    // A finer scale has more to choose from, and a coarser one may fit a narrower word.
+    for scale_bits in max(enough - 2, 0)..=min(enough + 2, max_scale_bits) {
+      searches.push((index, scale_bits))
+    }
   }
 
+  searched = parallel.map(searches, ((index, scale_bits)) => {
+    proposed = search.search(ladders[index].ideal, scale_bits, error_limit, search_steps)
+    proposed.filter(filter => error_of(request, filter) <= error_limit)
+  })
+
+  (filter, firmware) = cheapest_that_fits(rounded + searched.flat_map(found => found), processor)
+  plainest = rounded.min_by(each => digits.unshared_additions(each.coefficients))
+    else panic("the best rounding is within the limit")
+  Compiled { filter, firmware, rounded: plainest }
+}
+
+// A longer filter than is needed can be cheaper, since it has room for more of its taps to be 0.
+fn lengths(request: Request, taps: Taps?) -> List<Taps> {
+  if taps is some(count) { return [count] }
+  fewest = design.shortest(request, shortest_design_error).taps
+  extra = [0, 3, 8, 20].map(percent => (fewest * percent).ceil_div(100).round_up(2))
+  Set.of(extra).keys().filter_map(count => Taps.of(fewest + count))
+}
+
+// A design, with its rounding at each scale, and the error that each of those has.
+type Ladder { ideal: Design, roundings: List<Filter>, errors: List<F64> }
+
+fn Ladder.new(request: Request, taps: Taps) -> Ladder {
+  ideal = design.design(request, taps)
   roundings = rounding.roundings(ideal)
-  errors = parallel.map(roundings, filter => error_of(request, filter))
-  best = errors.min_by(error => error) else panic("a design's coefficients fit when unscaled")
-  error_limit = if best <= 1.0 { 1.0 } else { best * shortfall_allowance }
-  coarsest = errors.find_where(error => error <= error_limit) else panic("the best is enough")
-  rounded = roundings[coarsest]
-  (filter, firmware) = cheapest_that_fits([rounded], processor)
-  Compiled { filter, firmware, rounded }
+  Ladder { ideal, roundings, errors: parallel.map(roundings, filter => error_of(request, filter)) }
 }
 
 fn error_of(request: Request, filter: Filter) -> F64 {

@@ -13,13 +13,14 @@ import ./response
 // Compiles a filter into shifts and additions for a metal detector's processor. A BAND is HZ or
 // LOW-HIGH, and may end with :DB.
 data Options {
-  keep: List<Text>,          // keep a band's gain within DB decibels of 1 (0.5 if left out)
-  suppress: List<Text>,      // suppress a band by at least DB decibels (40 if left out)
-  rate: Rate = 4000,         // samples in a second
-  taps: Taps?,               // design with this many taps, in place of choosing a number
-  input_min: i32 = -2048,    // the lowest sample that can come in
-  input_max: i32 = 2047,     // the highest
-  word_bits: WordBits = 32,  // the width of the processor's registers
+  keep: List<Text>,                // keep a band's gain within DB decibels of 1 (0.5 if left out)
+  suppress: List<Text>,            // suppress a band by at least DB decibels (40 if left out)
+  rate: Rate = 4000,               // samples in a second
+  taps: Taps?,                     // design with this many taps, in place of choosing a number
+  input_min: i32 = -2048,          // the lowest sample that can come in
+  input_max: i32 = 2047,           // the highest
+  word_bits: WordBits = 32,        // the width of the processor's registers
+  search_steps: Size = 1_000_000,  // how long to search for cheap coefficients
 } where input_min < input_max, "--input-min must be below --input-max"
 
 Options is cli.Cli {
@@ -37,8 +38,8 @@ table Exit    | code: u8 {
 fn run(options: Options) -> Exit {
   wanted = request.parse(options.rate, options.keep, options.suppress)
   input = InputRange { low: options.input_min, high: options.input_max }
-  compiled =
-    compiler.compile(wanted, options.taps, Processor { input, word_bits: options.word_bits })
+  processor = Processor { input, word_bits: options.word_bits }
+  compiled = compiler.compile(wanted, options.taps, processor, options.search_steps)
   responses = response.measure(wanted, compiled.filter)
   io.write_stdout(report.describe(wanted, compiled, responses))
   if responses.all(band => band.is_met()) { :met } else { :falls_short }

@@ -1,7 +1,7 @@
 // These tests run the real main on a simulated machine.
 import server/scenarios { CommandResult, run_command }
 
-const low_pass = "--keep 0-400 --suppress 1200-2000:30"
+const low_pass = "--keep 0-400 --suppress 1200-2000:30 --search-steps 500"
 
 fn with_tool(scene: fn()) { scenarios.run(main, autostart: false, scene) }
 
@@ -25,9 +25,9 @@ test "a shortfall is reported, and exits with 1" with scenarios {
 
 test "a filter that's too wide is refused, with 3" with scenarios {
   with_tool(() => {
-    expect run_command("--keep 0-2000 --word-bits 11")
+    expect run_command("--keep 0-2000 --search-steps 0 --word-bits 11")
       == refusal(3, "refused: the filter needs 12 bits, and the processor has 11")
-    expect run_command("--keep 0-2000 --word-bits 12").exit_code == 0
+    expect run_command("--keep 0-2000 --search-steps 0 --word-bits 12").exit_code == 0
   })
 }
 

@@ -74,6 +74,7 @@ fn additions_section(compiled: Compiled) -> Text {
   rows: List<List<Text>> = [
     ["{plain}", "with rounded coefficients, each built by itself"],
     ["{merged}", "with their repeated subexpressions merged"],
+    ["{final}", "after searching for cheaper coefficients"],
   ]
   "Additions: {final} for each sample, which saves {plain - final}\n"
     + indented_table(rows, [:right])

@@ -24,6 +24,7 @@ test "a whole report, worked by hand" {
     Additions: 2 for each sample, which saves 3
       5  with rounded coefficients, each built by itself
       3  with their repeated subexpressions merged
+      2  after searching for cheaper coefficients
 
     Widths: 6 of the processor's 16 bits are needed
       An input from -8 to 7 gives an output from -32 to 28.
