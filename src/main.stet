@@ -1,4 +1,4 @@
-// The command: reads a request, compiles it, and prints the report.
+// The command: reads a request, compiles it, runs the program, and prints the report.
 import cli
 import io
 import system
@@ -9,6 +9,8 @@ import ./ranges { InputRange }
 import ./report
 import ./request { Rate }
 import ./response
+import ./scene { Mains, Scene }
+import ./sweep
 
 // Compiles a filter into shifts and additions for a metal detector's processor. A BAND is HZ or
 // LOW-HIGH, and may end with :DB.
@@ -21,6 +23,8 @@ data Options {
   input_max: i32 = 2047,           // the highest
   word_bits: WordBits = 32,        // the width of the processor's registers
   search_steps: Size = 1_000_000,  // how long to search for cheap coefficients
+  samples: Size = 1_000_000,       // how many samples of coins and hum to run the program on
+  mains: Mains = 50,               // the hum's frequency, 50 or 60
 } where input_min < input_max, "--input-min must be below --input-max"
 
 Options is cli.Cli {
@@ -40,8 +44,12 @@ fn run(options: Options) -> Exit {
   input = InputRange { low: options.input_min, high: options.input_max }
   processor = Processor { input, word_bits: options.word_bits }
   compiled = compiler.compile(wanted, options.taps, processor, options.search_steps)
+  scene = Scene { rate: wanted.rate, mains: options.mains, input }
+  swept = sweep.sweep(compiled.firmware, scene, options.samples, (_, _) => {})
   responses = response.measure(wanted, compiled.filter)
-  io.write_stdout(report.describe(wanted, compiled, responses))
+  io.write_stdout(
+    report.describe(wanted, compiled, responses) + "\n" + report.describe_sweep(wanted, swept)
+  )
   if responses.all(band => band.is_met()) { :met } else { :falls_short }
 }
 

@@ -1,7 +1,7 @@
 // These tests run the real main on a simulated machine.
 import server/scenarios { CommandResult, run_command }
 
-const low_pass = "--keep 0-400 --suppress 1200-2000:30 --search-steps 500"
+const low_pass = "--keep 0-400 --suppress 1200-2000:30 --search-steps 500 --samples 5000"
 
 fn with_tool(scene: fn()) { scenarios.run(main, autostart: false, scene) }
 
@@ -13,6 +13,7 @@ test "a request that's met exits with 0" with scenarios {
   with_tool(() => {
     result = run_command(low_pass)
     expect result.exit_code == 0 and result.stdout.contains("Response: meets the request\n")
+    expect result.stdout.contains("Sweep: 5,000 samples of coins in 50 Hz hum\n")
   })
 }
 
@@ -25,9 +26,9 @@ test "a shortfall is reported, and exits with 1" with scenarios {
 
 test "a filter that's too wide is refused, with 3" with scenarios {
   with_tool(() => {
-    expect run_command("--keep 0-2000 --search-steps 0 --word-bits 11")
+    expect run_command("--keep 0-2000 --search-steps 0 --samples 9 --word-bits 11")
       == refusal(3, "refused: the filter needs 12 bits, and the processor has 11")
-    expect run_command("--keep 0-2000 --search-steps 0 --word-bits 12").exit_code == 0
+    expect run_command("--keep 0-2000 --search-steps 0 --samples 9 --word-bits 12").exit_code == 0
   })
 }
 
@@ -38,7 +39,9 @@ test "a bad request exits with 2" with scenarios {
       == refusal(2, "can't both keep 10-90 Hz and suppress 50 Hz")
     expect run_command("--keep 600 --rate 1000")
       == refusal(2, "--keep 600: a band goes upward, between 0 and 500 Hz (half the rate)")
-    for option in ["--taps 0", "--taps 513", "--word-bits 33", "--rate 0", "--input-min 2047"] {
+    for option in [
+      "--taps 0", "--taps 513", "--word-bits 33", "--rate 0", "--mains 55", "--input-min 2047",
+    ] {
       expect run_command("{low_pass} {option}").exit_code == 2
     }
   })

@@ -7,6 +7,7 @@ import ./firmware { Firmware }
 import ./program
 import ./request { Request }
 import ./response { BandResponse, Filter, Reading, decibels }
+import ./sweep { Power, Sweep }
 
 const line_width = 80
 
@@ -93,6 +94,37 @@ fn widths_section(built: Firmware) -> Text {
   "Widths: {widest} of the processor's {built.processor.word_bits} bits are needed\n"
     + "  An input from {input.low} to {input.high} gives an output from {output.low} to {output.high}.\n"
     + indented_table(rows, [unicode.Align.left] + List.filled(rows[0].size, unicode.Align.right))
+}
+
+pub fn describe_sweep(request: Request, swept: Sweep) -> Text {
+  scene = swept.scene
+  var text =
+    "Sweep: {swept.samples.with_noun("sample", "samples")} of coins in {scene.mains} Hz hum\n"
+  text += "  Every output equals multiplying and summing, and no register overflowed.\n"
+  if swept.findings.is_empty() { return text }
+
+  var rows: List<List<Text>> = [["coin", "heard at", "asked", "passes", "before", "after"]]
+  for coin, finding in swept.findings {
+    hz = scene.heard_hz(coin.hz)
+    asked = request.bands.first_where(band => band.has(F64(hz)))?.wish.name else "nothing"
+    rows.push([
+      coin.title,
+      "{hz} Hz",
+      asked,
+      finding.passes.with_commas(),
+      contrast_text(finding.before),
+      contrast_text(finding.after),
+    ])
+  }
+
+  text += "  How much louder it gets over each coin, before and after the filter:\n"
+  text + indented_table(rows, [:left, :right, :left, :right, :right, :right])
+}
+
+// An input range of only a few steps can round the hum away altogether.
+fn contrast_text(power: Power) -> Text {
+  if power.quiet > 0.0 { return gain_text((power.with_coin / power.quiet).sqrt()) }
+  if power.with_coin > 0.0 { "no hum" } else { "silent" }
 }
 
 fn indented_table(rows: [List<Text>], alignments: [unicode.Align]) -> Text {

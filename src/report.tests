@@ -1,5 +1,7 @@
 import ./firmware { Processor }
 import ./ranges { InputRange }
+import ./scene { Coin, Scene }
+import ./sweep { Finding }
 
 test "a whole report, worked by hand" {
   wanted = request.parse(4000, ["0-400:1"], ["1600-2000:30"])
@@ -39,4 +41,26 @@ test gain_text {
   0.99999 => "0.00 dB"
   2.0     => "+6.02 dB"
   0.01    => "-40.00 dB"
+}
+
+test "a sweep's report, worked by hand" {
+  before = Power { quiet: 10.0, with_coin: 20.0 }
+  swept = Sweep {
+    scene: Scene { rate: 1000, mains: 60, input: InputRange { low: -8, high: 7 } },
+    samples: 12_288,
+    findings: Map.of_pairs([
+      (Coin.slug, Finding { passes: 2, before, after: Power {} }),
+      (Coin.ducat, Finding { passes: 1, before, after: Power { quiet: 1.0, with_coin: 100.0 } }),
+    ]),
+  }
+
+  expect describe_sweep(request.parse(1000, ["200-300"], []), swept) == """
+    Sweep: 12,288 samples of coins in 60 Hz hum
+      Every output equals multiplying and summing, and no register overflowed.
+      How much louder it gets over each coin, before and after the filter:
+      coin        heard at  asked    passes    before      after
+      iron slug     110 Hz  nothing       2  +3.01 dB     silent
+      gold ducat    220 Hz  keep          1  +3.01 dB  +20.00 dB
+
+    """
 }
