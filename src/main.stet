@@ -4,13 +4,14 @@ import io
 import system
 import ./compiler
 import ./design { Taps }
-import ./firmware { Processor, WordBits }
+import ./firmware { Firmware, Processor, WordBits }
+import ./listing
 import ./ranges { InputRange }
 import ./report
 import ./request { Rate }
 import ./response
 import ./scene { Mains, Scene }
-import ./sweep
+import ./sweep { Sweep }
 
 // Compiles a filter into shifts and additions for a metal detector's processor. A BAND is HZ or
 // LOW-HIGH, and may end with :DB.
@@ -25,10 +26,12 @@ data Options {
   search_steps: Size = 1_000_000,  // how long to search for cheap coefficients
   samples: Size = 1_000_000,       // how many samples of coins and hum to run the program on
   mains: Mains = 50,               // the hum's frequency, 50 or 60
+  program: cli.File?,              // save the program here
+  trace: cli.File?,                // save each sample and its output here, as CSV
 } where input_min < input_max, "--input-min must be below --input-max"
 
 Options is cli.Cli {
-  keep as "--keep BAND", suppress as "--suppress BAND", rate as "--rate HZ"
+  keep as "--keep BAND", suppress as "--suppress BAND", rate as "--rate HZ", mains as "--mains HZ"
 }
 
 table Exit    | code: u8 {
@@ -39,18 +42,46 @@ table Exit    | code: u8 {
   not_written | 4
 }
 
+type SameFile {}
+
 fn run(options: Options) -> Exit {
+  // A filter that's refused leaves no program and no trace.
+  claim before io.save(_, _) { compiler.compile returned _ }
+  claim before io.save_with(_, _, _) { compiler.compile returned _ }
+
   wanted = request.parse(options.rate, options.keep, options.suppress)
   input = InputRange { low: options.input_min, high: options.input_max }
   processor = Processor { input, word_bits: options.word_bits }
   compiled = compiler.compile(wanted, options.taps, processor, options.search_steps)
   scene = Scene { rate: wanted.rate, mains: options.mains, input }
-  swept = sweep.sweep(compiled.firmware, scene, options.samples, (_, _) => {})
+  swept = run_sweep(compiled.firmware, scene, options.samples, options.trace?.path())
+  if options.program is some(file) {
+    // The trace exists by now, so this sees through two spellings of one name.
+    if options.trace is some(other) and io.is_same_file(file.path(), other.path()) {
+      fail SameFile {}
+    }
+
+    io.save(file.path(), listing.listing(compiled.firmware, compiled.filter.scale_bits))
+  }
+
   responses = response.measure(wanted, compiled.filter)
   io.write_stdout(
     report.describe(wanted, compiled, responses) + "\n" + report.describe_sweep(wanted, swept)
   )
   if responses.all(band => band.is_met()) { :met } else { :falls_short }
+}
+
+fn run_sweep(built: Firmware, scene: Scene, samples: Size, trace_path: Path?) -> Sweep {
+  path = trace_path else return sweep.sweep(built, scene, samples, (_, _) => {})
+  var swept: Sweep? = none
+  io.save_with(path, add => {
+    add("input,output\n")
+    swept = sweep.sweep(built, scene, samples, (inputs, outputs) => {
+      for at, sample in inputs { add("{sample},{outputs[at]}\n") }
+    })
+  })
+
+  swept else panic("a save that succeeds has called its closure")
 }
 
 fn stop(exit: Exit, message: Str) -> u8 {
@@ -66,6 +97,7 @@ fn main() -> u8 {
         :too_wide,
         "refused: the filter needs {wide.needed_bits} bits, and the processor has {options.word_bits}",
       )
+      SameFile(_) => stop(:bad_request, "--program and --trace are the same file")
       io.Error(error) => stop(:not_written, "{error}")
     }
   }

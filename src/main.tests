@@ -1,5 +1,5 @@
 // These tests run the real main on a simulated machine.
-import server/scenarios { CommandResult, run_command }
+import server/scenarios { CommandResult, read_file, run_command }
 
 const low_pass = "--keep 0-400 --suppress 1200-2000:30 --search-steps 500 --samples 5000"
 
@@ -44,5 +44,36 @@ test "a bad request exits with 2" with scenarios {
     ] {
       expect run_command("{low_pass} {option}").exit_code == 2
     }
+  })
+}
+
+test "the program and the trace are saved" with scenarios {
+  with_tool(() => {
+    command = "--keep 0-2000 --search-steps 0 --samples 2 --input-min 0 --input-max 1"
+    expect run_command("{command} --program p --trace t").exit_code == 0
+    expect read_file("t") == "input,output\n1,1\n1,1\n"
+    expect read_file("p") == """
+      ; Runs once for each sample. The output is r0, scaled by 2^0.
+      ; coefficients: 1
+      r0 = input  ; 2 bits, 0 to 1
+
+      """
+  })
+}
+
+test "a refused filter leaves no files" with scenarios {
+  with_tool(() => {
+    expect run_command("{low_pass} --word-bits 12 --program p --trace t").exit_code == 3
+    expect read_file("p") is none and read_file("t") is none
+  })
+}
+
+test "a file that can't be saved is an error" with scenarios {
+  with_tool(() => {
+    expect run_command("{low_pass} --program missing/p")
+      == refusal(4, `"missing/p": no such file or folder`)
+    expect run_command("{low_pass} --trace missing/t").exit_code == 4
+    expect run_command("{low_pass} --program p --trace ./p")
+      == refusal(2, "--program and --trace are the same file")
   })
 }
