@@ -42,9 +42,7 @@ fn response_section(request: Request, filter: Filter, responses: [BandResponse])
       :suppress => "below -{band.db} dB"
     }
 
-    // Rounding up keeps a small shortfall from being shown as none.
-    short_by = ((measured.shortfall_db() * 100.0).ceil() / 100.0).to_fixed(2)
-    verdict = if measured.is_met() { "met" } else { "SHORT by {short_by} dB" }
+    verdict = verdict_on(measured)
     rows.push(
       ["{band.wish.name} {band.span()}", asked] + reading_cells(measured.worst()) + [verdict]
     )
@@ -56,6 +54,14 @@ fn response_section(request: Request, filter: Filter, responses: [BandResponse])
 
   verdict = if responses.all(measured => measured.is_met()) { "meets" } else { "FALLS SHORT of" }
   "Response: {verdict} the request\n" + indented_table(rows, [:left, :left, :right, :right])
+}
+
+fn verdict_on(measured: BandResponse) -> Text {
+  if measured.is_met() { return "met" }
+  if measured.worst().gain == 0.0 { return "SHORT altogether" }
+
+  // Rounding up keeps a small shortfall from being shown as none.
+  "SHORT by {((measured.shortfall_db() * 100.0).ceil() / 100.0).to_fixed(2)} dB"
 }
 
 fn reading_cells(reading: Reading) -> List<Text> {

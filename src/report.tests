@@ -64,3 +64,11 @@ test "a sweep's report, worked by hand" {
 
     """
 }
+
+test "a tiny shortfall and a total one are both shown" {
+  wanted = request.parse(4000, ["100:6.02"], [])
+  half = Filter { coefficients: [1], scale_bits: 1 }
+  silent = Filter { coefficients: [0], scale_bits: 0 }
+  expect verdict_on(response.measure(wanted, half)[0]) == "SHORT by 0.01 dB"
+  expect verdict_on(response.measure(wanted, silent)[0]) == "SHORT altogether"
+}
