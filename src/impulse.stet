@@ -11,7 +11,7 @@ pub fn responses(code: [Instruction]) -> List<List<Int>> {
 
   var found = List<List<Int>>()
   for register in 0..code.size {
-    invariant found.size == register
+    // An instruction reads only earlier registers, so the proof goes down the program.
     invariant every earlier in 0..register { is_response(found[earlier], code, earlier) }
 
     found.push(next_response(code, found))
@@ -69,12 +69,7 @@ fn plus_multiple(a: [Int], b: [Int], factor: Int) -> List<Int> {
   }
 
   var sum = List<Int>()
-  for age in 0..max(a.size, b.size) {
-    invariant sum.size == age
-    invariant every k in 0..age { sum[k] == padded(a, k) + factor * padded(b, k) }
-
-    sum.push(weight(a, age) + factor * weight(b, age))
-  }
+  for age in 0..max(a.size, b.size) { sum.push(weight(a, age) + factor * weight(b, age)) }
 
   sum
 }

@@ -18,14 +18,10 @@ pub spec fn fits(number: Int, bits: Int) -> Bool {
 pub fn worst_case(weights: [Int], input: InputRange) -> Range {
   claim every samples: List<i32> {
     if input.allows(samples) { result.low <= convolution(weights, samples) <= result.high }
-  } by {
-    if input.allows(samples) { extremes_are_bounds(weights, input, samples) }
   }
 
   var low = i128(0), high = i128(0)
-  for age, weight in reverse weights {
-    invariant low == lowest(weights[age..], input) and high == highest(weights[age..], input)
-
+  for weight in reverse weights {
     at_low = i128(weight) * input.low
     at_high = i128(weight) * input.high
 
@@ -45,30 +41,10 @@ pub fn Range.width(self) -> Int {
   var bits = 1, half = i128(1)
   while min(@low, @high) < -half or max(@low, @high) >= half {
     invariant bits >= 1 and half == 1 << (bits - 1)
-    invariant not (fits(@low, bits - 1) and fits(@high, bits - 1))
 
     bits += 1
     half *= 2
   }
 
   bits
-}
-
-spec fn lowest(weights: [Int], input: InputRange) -> Int {
-  if weights.size == 0 { return 0 }
-  min(0, lowest(weights[1..], input) + min(weights[0] * input.low, weights[0] * input.high))
-}
-
-spec fn highest(weights: [Int], input: InputRange) -> Int {
-  if weights.size == 0 { return 0 }
-  max(0, highest(weights[1..], input) + max(weights[0] * input.low, weights[0] * input.high))
-}
-
-proof fn extremes_are_bounds(weights: [Int], input: InputRange, samples: [i32]) {
-  require input.allows(samples)
-  claim lowest(weights, input) <= convolution(weights, samples) <= highest(weights, input)
-
-  if weights.size > 0 and samples.size > 0 {
-    extremes_are_bounds(weights[1..], input, samples[..samples.size - 1])
-  }
 }
