@@ -17,3 +17,25 @@
 5. The additions that the report counts are the ones in my program, and sharing never costs more
    than building each coefficient by itself.
 6. A filter of about a hundred taps compiles, and runs over a million samples, in seconds.
+
+## Other rules
+- The processor has memory for 512 taps. With no `--taps`, odd lengths up to 511 are tried, from
+  the shortest that meets the request to a fifth longer, since a longer filter can be cheaper.
+- Zeros at both ends of a filter are dropped, so it may have fewer taps than `--taps` gave.
+- Filters are symmetric, so their phase is linear, and an even `--taps` can't keep half the rate.
+- The grid has at least 8,192 steps from 0 to half the rate, and every band's edges.
+- Nothing is promised for a frequency that no band mentions. It may be amplified, and the report's
+  "elsewhere" row gives the highest such gain.
+- A kept band and a suppressed one can't overlap or touch. Bands of one kind can.
+- Ripple is from 0.0001 to 20 dB either way, and suppression from 0.0001 to 200 dB.
+- If the request can't be met, the error is shared among the bands in proportion to their
+  tolerances, and up to 3% more than the least that was found is allowed, to save additions.
+- The response is never given up to fit a narrow word. If nothing that was found both fits and is
+  good enough, the filter is refused, and the message names the narrowest word that would do.
+- Registers start at 0, so every range includes 0, even if the input's doesn't. A width includes
+  the sign.
+- "Saves" is measured against the cheapest plain rounding that's good enough, with each tap built
+  from its own signed digits.
+- The same command always gives the same program and the same sweep.
+- The coins ring at fixed frequencies, and alias if the rate is low. Only whole passes of 4,096
+  samples are measured, though every sample is run and checked.
