@@ -34,8 +34,8 @@
   good enough, the filter is refused, and the message names the narrowest word that would do.
 - Registers start at 0, so every range includes 0, even if the input's doesn't. A width includes
   the sign.
-- "Saves" is measured against the cheapest plain rounding that's good enough, with each tap built
-  from its own signed digits.
+- "Saves" is measured against the coarsest plain rounding that's good enough, at the length where
+  that's cheapest, with each tap built from its own signed digits.
 - The same command always gives the same program and the same sweep.
 - The coins ring at fixed frequencies, and alias if the rate is low. Only whole passes of 4,096
   samples are measured, though every sample is run and checked.
