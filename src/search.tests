@@ -1,4 +1,5 @@
 import ./emit { emit }
+import ./plain_search
 import ./program
 import ./request { Request }
 
@@ -19,27 +20,26 @@ test "it proposes nothing at a scale that's too coarse" {
   expect search(design.design(low_pass(), 27), 3, 1.0, 2000) == []
 }
 
-test "what a walk keeps up to date matches a fresh start" (seed: u8) {
-  ideal = design.design(low_pass(), 9)
-  start = rounding.rounded_half(ideal, 12) else panic("the taps are below 1")
-  var walk = Walk(ideal, start, 12, 4.0), rng = random.new(seed)
-  for _ in 0..300 { _ = walk.try_step(edit rng, 1.0, 2.0) }
-
-  fresh = Walk(ideal, walk.half, 12, 4.0)
-  expect walk.half != start
-  expect (walk.excess - fresh.excess).abs() < 1e-3
-  for odd, count in walk.uses { expect count == (fresh.uses.get(odd) else 0) }
+test "it finds just what the plain search finds" {
+  ideal = design.design(low_pass(), each(26, 27))
+  (scale_bits, steps) = each((9, 3000), (10, 1), (12, 3000), (16, 2000), (30, 500))
+  expect search(ideal, scale_bits, 1.0, steps) == plain_search.search(ideal, scale_bits, 1.0, steps)
 }
 
-test "the vector loop agrees with a plain one" (numbers: List<(i8, i8, i8)>, a: i8, b: i8) {
-  var plain = 0.0
-  for (error, first, second) in numbers {
-    plain += max(0.0, (F64(Int(error) + Int(a) * first + Int(b) * second) / 64.0).abs() - 0.99)
+test "what a walk keeps up to date matches a fresh start" (seed: u8) {
+  ideal = design.design(low_pass(), 9)
+  shapes = Shapes(ideal, 4.0)
+  var walk = Walk.start(ideal, 12, 4.0, 300) else panic("the taps are below 1")
+  var rng = random.new(seed)
+  start = copy walk.estimate.half
+  walk.penalty = 1.0
+  for step in 0..300 {
+    move = Move.draw(() => rng.next(), start.size, walk.reach)
+    _ = walk.try_move(shapes, step, Move { ..move, luck: 0.999 })
   }
 
-  errors = in_rows(numbers.map(each => F64(each.0)), 1.0 / 64.0)
-  firsts = in_rows(numbers.map(each => F64(each.1)), 1.0 / 64.0)
-  seconds = in_rows(numbers.map(each => F64(each.2)), 1.0 / 64.0)
-  fast = excess_after(errors, firsts, F32(a), seconds, F32(b), F64.infinity())
-  expect (fast - plain).abs() <= 1e-5 * (1.0 + plain)
+  half = walk.estimate.half
+  expect half != start
+  expect (walk.errors.excess - Errors(ideal, half, 12, 4.0).excess).abs() < 1e-3
+  expect walk.estimate == Estimate(9, half)
 }
