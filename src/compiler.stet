@@ -5,7 +5,7 @@ import ./digits
 import ./emit { emit }
 import ./firmware { Firmware, Processor }
 import ./request { Request }
-import ./response { Filter, ScaleBits, max_scale_bits }
+import ./response { Filter, ScaleBits }
 import ./rounding
 import ./search
 
@@ -40,19 +40,18 @@ pub fn compile(
     else panic("a design's coefficients fit when they aren't scaled")
   error_limit = if best <= 1.0 { 1.0 } else { best * shortfall_allowance }
 
-  var rounded = List<Filter>(), searches = List<(Size, ScaleBits)>()
+  var rounded = List<Filter>(), searches = List<(Size, List<ScaleBits>)>()
   for index, ladder in ladders {
     enough = ladder.errors.find_where(error => error <= error_limit) else continue
     rounded.push(ladder.roundings[enough])
 
     // A finer scale has more to choose from, and a coarser one may fit a narrower word.
-    for scale_bits in max(enough - 2, 0)..=min(enough + 2, max_scale_bits) {
-      searches.push((index, scale_bits))
-    }
+    scales = [-2, -1, 0, 1, 2].filter_map(offset => ScaleBits.of(enough + offset))
+    searches.push((index, scales))
   }
 
-  searched = parallel.map(searches, ((index, scale_bits)) => {
-    proposed = search.search(ladders[index].ideal, scale_bits, error_limit, search_steps)
+  searched = parallel.map(searches, ((index, scales)) => {
+    proposed = search.search(ladders[index].ideal, scales, error_limit, search_steps)
     proposed.filter(filter => error_of(request, filter) <= error_limit)
   })
 

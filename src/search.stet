@@ -12,12 +12,13 @@ import ./excess { Errors, Shapes, Shove }
 import ./moves { Move, Nudge }
 import ./response { Filter, ScaleBits }
 import ./rounding
+import ./screen { Screen }
+import ./script { Script, block_steps, script_steps }
 
 // These were tuned by trial. A walk that starts with a low penalty strays, and never gets back.
 const hottest = 0.5  // in additions
 const coolest = 0.1
 const first_penalty = 30.0
-const steps_per_penalty = 64
 const stride = 0.1  // of the tightest tolerance
 
 const proposals = 4
@@ -33,14 +34,29 @@ type Walk {
   cost: Int = 0,  // what the estimate has gained since the start
   best_cost: Int = Int.max_value(),
   found: List<Filter> = [],
+  has_left_script: Bool = false,  // which takes a draw that comes up less than once in 10^10
 }
 
-// Returns the last few filters that were the cheapest so far. The same arguments give the same
-// ones.
-pub fn search(ideal: Design, scale_bits: ScaleBits, error_limit: F64, steps: Size) -> List<Filter> {
-  var walk = Walk.start(ideal, scale_bits, error_limit, steps) else return []
-  walk.finish_alone(Shapes(ideal, error_limit))
-  take walk.found
+// Searches at each scale, and returns the last few filters that were the cheapest so far at each.
+// The same arguments give the same ones.
+pub fn search(ideal: Design, scales: [ScaleBits], error_limit: F64, steps: Size) -> List<Filter> {
+  shapes = Shapes(ideal, error_limit)
+  var walks = scales.filter_map(scale_bits => Walk.start(ideal, scale_bits, error_limit, steps))
+  var current = Script(ideal.half.size), next = Script(ideal.half.size)
+  for done in 0..steps by script_steps {
+    next.write_after(current, steps - done)
+    swap(edit current, edit next)
+    walks.parallel_each((_, edit walk) => walk.follow(shapes, current, done))
+  }
+
+  walks.parallel_each((_, edit walk) => {
+    if walk.has_left_script {
+      walk = Walk.start(ideal, walk.scale_bits, error_limit, steps) else panic("it started before")
+      walk.finish_alone(shapes)
+    }
+  })
+
+  walks.flat_map(walk => walk.found)
 }
 
 // It's none if a coefficient would be too large at this scale.
@@ -61,10 +77,41 @@ fn Walk.start(ideal: Design, scale_bits: ScaleBits, error_limit: F64, steps: Siz
   walk
 }
 
+// Takes a script's steps, which come after the first `done`.
+simd fn Walk.follow(edit self, shapes: Shapes, script: Script, done: Size) {
+  if @has_left_script { return }
+  var screen = Screen.new()
+  for number, block in script.blocks {
+    first_step = done + number * block_steps
+    @adjust_penalty()
+    screen.load(block, @reach, @temperature(first_step))
+    var pending = u64.max_value() >> max(first_step + block_steps - @steps, 0)
+    while pending != 0 {
+      var hopeful = screen.hopeful(pending, @estimate, @errors.excess, @penalty)
+      pending = 0
+      while hopeful != 0 {
+        at = hopeful.trailing_zeros()
+        hopeful &= hopeful - 1
+        move = script.move(number * block_steps + at, @reach) else {
+          @has_left_script = true
+          return
+        }
+
+        if @try_move(shapes, first_step + at, move) {
+          pending =
+            (u64.max_value() >> max(first_step + block_steps - @steps, 0)) & (~u64(1) <<% at)
+          break
+        }
+      }
+    }
+  }
+}
+
+// Takes every step in full, with draws of its own.
 fn Walk.finish_alone(edit self, shapes: Shapes) {
   var rng = random.new(1)
   for step in 0..@steps {
-    if step % steps_per_penalty == 0 { @adjust_penalty() }
+    if step % block_steps == 0 { @adjust_penalty() }
     _ = @try_move(shapes, step, Move.draw(() => rng.next(), @estimate.half.size, @reach))
   }
 }

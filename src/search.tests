@@ -9,21 +9,22 @@ fn additions(filter: Filter) -> Int { program.count_additions(emit(filter.coeffi
 
 test "the search finds coefficients that are cheaper than rounding, and still meet the request" {
   ideal = design.design(low_pass(), each(26, 27))
-  found = search(ideal, 10, 1.0, 20_000)
+  found = search(ideal, [10], 1.0, 20_000)
   best = found.last() else panic("the search finds something")
   expect response.measure(low_pass(), best).all(band => band.is_met())
   expect additions(best) + 4 <= additions(rounding.roundings(ideal)[10])
-  expect search(ideal, 10, 1.0, 20_000) == found
+  expect search(ideal, [10], 1.0, 20_000) == found
 }
 
 test "it proposes nothing at a scale that's too coarse" {
-  expect search(design.design(low_pass(), 27), 3, 1.0, 2000) == []
+  expect search(design.design(low_pass(), 27), [3], 1.0, 2000) == []
 }
 
 test "it finds just what the plain search finds" {
   ideal = design.design(low_pass(), each(26, 27))
   (scale_bits, steps) = each((9, 3000), (10, 1), (12, 3000), (16, 2000), (30, 500))
-  expect search(ideal, scale_bits, 1.0, steps) == plain_search.search(ideal, scale_bits, 1.0, steps)
+  expect search(ideal, [scale_bits], 1.0, steps)
+    == plain_search.search(ideal, scale_bits, 1.0, steps)
 }
 
 test "what a walk keeps up to date matches a fresh start" (seed: u8) {
@@ -42,4 +43,17 @@ test "what a walk keeps up to date matches a fresh start" (seed: u8) {
   expect half != start
   expect (walk.errors.excess - Errors(ideal, half, 12, 4.0).excess).abs() < 1e-3
   expect walk.estimate == Estimate(9, half)
+}
+
+test "a walk that leaves the script gets the same filters alone" {
+  ideal = design.design(low_pass(), 27)
+  var walk = Walk.start(ideal, 10, 1.0, 2000) else panic("the taps are below 1")
+  walk.finish_alone(Shapes(ideal, 1.0))
+  expect walk.found == search(ideal, [10], 1.0, 2000)
+}
+
+test "walks that share a script find what each would find by itself" {
+  ideal = design.design(low_pass(), 25)
+  alone = [9, 10, 11].flat_map(scale_bits => plain_search.search(ideal, scale_bits, 1.0, 2100))
+  expect search(ideal, [9, 10, 11], 1.0, 2100) == alone
 }
