@@ -2,35 +2,50 @@
 import ./design { Design }
 import ./digits { Coefficient }
 import ./response { ScaleBits }
+import ./script { lanes }
 
 // A ripple's peak can fall between the design's points, so the search keeps this far inside.
-const margin: F32 = 0.99
-
-const lanes = 16
+pub const margin: F32 = 0.99
 
 // The excess is added up this many rows at a time. Another order would round differently, and so
 // send the search another way.
 const rows_per_sum = 8
 
-type Row = [F32; lanes]
+pub type Row = [F32; lanes]
 
 // What each coefficient does to the errors, in units of the limit. All scales share it.
-pub type Shapes { rows: List<Row>, size: Size }
+pub type Shapes {
+  pub readonly count: Size,
+  pub readonly size: Size,  // of each, in rows
+  pub readonly largest: F32,
+  pub readonly tolerances: List<Row>,  // infinite in the padding
+  rows: List<Row>,
+}
 
 pub fn Shapes.new(ideal: Design, error_limit: F64) -> Shapes {
   rows = design.shapes_at(ideal.points, ideal.taps).flat_map(shape => in_rows(shape, error_limit))
-  Shapes { rows, size: ideal.points.size.ceil_div(lanes) }
+  var tolerances = List.filled(rows.size / ideal.half.size, [F32.infinity(); lanes])
+  var largest = F32(0)
+  for at, point in ideal.points {
+    tolerances[at / lanes][at % lanes] = F32(point.goal.tolerance)
+  }
+
+  for row in rows {
+    for number in row { largest = max(largest, number.abs()) }
+  }
+
+  Shapes { count: ideal.half.size, size: tolerances.size, largest, tolerances, rows }
 }
 
-inline fn Shapes.of(self, index: Size) -> [Row] { @rows[index * @size..][..@size] }
+pub inline fn Shapes.of(self, index: Size) -> [Row] { @rows[index * @size..][..@size] }
 
 // How much a coefficient changes by, with its scale taken out.
 pub data Shove { index: Size, amount: F32 }
 
 pub type Errors {
-  pub readonly excess: F64,  // the total of the errors beyond the margin
-  rows: List<Row>,           // at the design's points, in units of the limit
-  spare: List<Row>,          // where a change is tried
+  pub readonly excess: F64,      // the total of the errors beyond the margin
+  pub readonly rows: List<Row>,  // at the design's points, in units of the limit
+  spare: List<Row>,              // where a change is tried
 }
 
 pub fn Errors.new(ideal: Design, half: [Coefficient], scale_bits: ScaleBits, limit: F64) -> Errors {
@@ -42,14 +57,12 @@ pub fn Errors.new(ideal: Design, half: [Coefficient], scale_bits: ScaleBits, lim
   Errors { excess, rows, spare }
 }
 
-// The last row is padded with zeros, which are never in excess.
+// There are rows enough for whole sums. The padding is zeros, which are never in excess.
 fn in_rows(numbers: [F64], error_limit: F64) -> List<Row> {
   factor = 1.0 / error_limit
-  numbers.chunks(lanes).map(chunk => {
-    var row = [F32(0); lanes]
-    for lane, number in chunk { row[lane] = F32(number * factor) }
-    row
-  })
+  var rows = List.filled(numbers.size.ceil_div(lanes).round_up(rows_per_sum), [F32(0); lanes])
+  for at, number in numbers { rows[at / lanes][at % lanes] = F32(number * factor) }
+  rows
 }
 
 // Makes two changes, unless the excess would then be more than `most`. Returns whether it did.
@@ -73,10 +86,10 @@ pub simd fn Errors.try_change(edit self, shapes: Shapes, a: Shove, b: Shove, mos
 // Fills the rows and returns their excess, but stops once that's past `most`.
 inline fn excess_of(edit rows: [Row], most: F64, error_at: fn(Size, Size) -> F32) -> F64 {
   var total = 0.0, at: Size = 0
-  while at < rows.size and total <= most {
-    end = min(at + rows_per_sum, rows.size)
+  while at + rows_per_sum <= rows.size and total <= most {
     var sums = [F32(0); lanes]
-    for i in at..end {
+    for offset in 0..rows_per_sum {
+      i = at + offset
       var row = [F32(0); lanes]
       for k in 0..lanes { row[k] = error_at(i, k) }
       rows[i] = row
@@ -87,14 +100,14 @@ inline fn excess_of(edit rows: [Row], most: F64, error_at: fn(Size, Size) -> F32
     }
 
     total += F64(sum_of(sums))
-    at = end
+    at += rows_per_sum
   }
 
   total
 }
 
 // It adds in the order that `math.sum` does, but four lanes at a time.
-inline fn sum_of(row: Row) -> F32 {
+pub inline fn sum_of(row: Row) -> F32 {
   var sums = [F32(0); 4]
   for k in 0..4 { sums[k] = row[k] + row[k + 4] + row[k + 8] + row[k + 12] }
   (sums[0] + sums[2]) + (sums[1] + sums[3])

@@ -10,7 +10,14 @@ test "the vector loop agrees with a plain one" (numbers: List<(i8, i8, i8)>, a: 
   rows = in_rows(numbers.map(each => F64(each.0)), 64.0)
   firsts = in_rows(numbers.map(each => F64(each.1)), 64.0)
   seconds = in_rows(numbers.map(each => F64(each.2)), 64.0)
-  shapes = Shapes { rows: firsts + seconds, size: rows.size }
+  shapes = Shapes {
+    count: 2,
+    size: rows.size,
+    largest: 2.0,
+    tolerances: [],
+    rows: firsts + seconds,
+  }
+
   var errors = Errors { excess: 0.0, rows, spare: rows }
   (one, other) = (Shove { index: 0, amount: F32(a) }, Shove { index: 1, amount: F32(b) })
   expect errors.try_change(shapes, one, other, F64.infinity())

@@ -29,6 +29,9 @@ inline fn Nudge.draw(next: fn() -> u64, index: Size, reach: Int) -> Nudge {
 // How many choices there are for the number of bits to clear.
 pub fn clearings(reach: Int) -> Int { u64(reach).bit_width() + 2 }
 
+// No nudge moves a number further than this.
+pub fn furthest(reach: Int) -> Int { reach + (1 << (clearings(reach) - 2)) }
+
 pub fn Nudge.applied_to(self, number: Int) -> Int { (number + @offset) & -(1 << @cleared_bits) }
 
 // What `Rng.below` gives. It throws away the rare draw that would make some numbers likelier.

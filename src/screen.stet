@@ -1,7 +1,9 @@
 // Rules out most of a block's moves at once, from their outlines. It only ever rules out a move
 // that changes nothing or would be refused, so the walk goes just where it would without it.
 import ./estimate { Estimate, Nudges, eighths }
+import ./excess { Shove }
 import ./moves
+import ./probes { Probes }
 import ./script { Block, block_rows, block_steps, lanes, unknown_luck }
 
 // An outline has 16 bits for the distance, which is too few for a longer reach than this.
@@ -11,16 +13,22 @@ const longest_reach = 1 << 15
 const allowance_slack = 1e-3
 const excess_slack = 1.0001
 
+type Floats = [F32; block_steps]
+
 pub type Screen {
   firsts: [Nudges; block_rows],
   seconds: [Nudges; block_rows],
-  allowances: [[F32; lanes]; block_rows],  // no move's is higher
-  unsure: u64 = 0,                         // a bit for each move that its outline doesn't settle
+  allowances: Floats = [0.0; block_steps],  // no move's is higher
+  unsure: u64 = 0,                          // a bit for each move that its outline doesn't settle
+  // What `hopeful` found: each move's two changes, and the most excess that it could be allowed.
+  first_amounts: Floats = [0.0; block_steps],
+  second_amounts: Floats = [0.0; block_steps],
+  most_excess: Floats = [0.0; block_steps],
 }
 
 pub fn Screen.new() -> Screen {
   nothing = [Nudges { indexes: [0; lanes], offsets: [0; lanes], masks: [0; lanes] }; block_rows]
-  Screen { firsts: nothing, seconds: nothing, allowances: [[0.0; lanes]; block_rows] }
+  Screen { firsts: nothing, seconds: nothing }
 }
 
 // Reads a block's moves, none of which is made at a higher temperature than this.
@@ -41,7 +49,7 @@ pub inline fn Screen.load(edit self, block: Block, reach: Int, temperature: F64)
       @seconds[row].indexes[k] = i32(head & 255)
       @seconds[row].offsets[k] = if has_second { second.offset } else { 0 }
       @seconds[row].masks[k] = if has_second { second.mask } else { -1 }
-      @allowances[row][k] = most_doublings(head >> 17) * per_doubling + allowance_slack
+      @allowances[row * lanes + k] = most_doublings(head >> 17) * per_doubling + allowance_slack
       is_unsure = (head >> 17 == unknown_luck) | first.is_unsure | (has_second & second.is_unsure)
       unsure |= if is_unsure { u16(1) << k } else { 0 }
     }
@@ -78,23 +86,25 @@ inline fn most_doublings(luck: u32) -> F32 {
   F32(i32.wrap(F32(1 << 15).bits() -% left.bits())) * (1.0 / F32(1 << 23))
 }
 
-// Of the moves whose bits are pending, returns those that might be made.
-pub inline fn Screen.hopeful(
-  edit self,
-  pending: u64,
-  estimate: Estimate,
-  excess: F64,
-  penalty: F64,
-) -> u64 {
-  if not estimate.can_screen() { return pending }
-  (most_now, per_addition) = (F32(excess * excess_slack), F32(1.0 / penalty))
+// What a walk's moves are judged by. `unit` is what a coefficient of 1 stands for.
+pub data Terms { excess: F64, penalty: F64, unit: F32, probe_slack: F32 }
+
+// Of the moves whose bits are pending, returns those that aren't too dear to be made.
+pub inline fn Screen.hopeful(edit self, pending: u64, estimate: Estimate, terms: Terms) -> u64 {
+  if not estimate.can_screen() { @unsure = u64.max_value() }
+  most_now = F32(terms.excess * excess_slack) + terms.probe_slack
+  per_addition = F32(excess_slack / terms.penalty)
   var found = @unsure
   for row in pending.trailing_zeros() / lanes..block_rows {
     outcomes = estimate.outcomes(@firsts[row], @seconds[row])
     var bits = u16(0)
     for k in 0..lanes {
-      spare = @allowances[row][k] - F32(outcomes.least_costs[k]) * (1.0 / eighths)
+      at = row * lanes + k
+      spare = @allowances[at] - F32(outcomes.least_costs[k]) * (1.0 / eighths)
       most = spare * per_addition + most_now
+      @first_amounts[at] = F32(outcomes.firsts[k]) * terms.unit
+      @second_amounts[at] = F32(outcomes.seconds[k]) * terms.unit
+      @most_excess[at] = most
       is_hopeful = (most >= 0.0) & (outcomes.firsts[k] | outcomes.seconds[k] != 0)
       bits |= if is_hopeful { u16(1) << k } else { 0 }
     }
@@ -103,4 +113,12 @@ pub inline fn Screen.hopeful(
   }
 
   found & pending
+}
+
+// Whether the probes show that a hopeful move would leave too much excess.
+pub inline fn Screen.goes_too_far(self, at: Size, probes: Probes) -> Bool {
+  (row, k) = (at / lanes, at % lanes)
+  first = Shove { index: @firsts[row].indexes[k], amount: @first_amounts[at] }
+  second = Shove { index: @seconds[row].indexes[k], amount: @second_amounts[at] }
+  probes.excess_after(first, second) > @most_excess[at] and (@unsure >> at) & 1 == 0
 }

@@ -20,7 +20,8 @@ test "a move that's ruled out changes nothing, or costs more than its luck allow
   script.write_after(Script(count), 3 * block_steps)
   for number, block in script.blocks {
     screen.load(block, reach, temperature)
-    hopeful = screen.hopeful(u64.max_value(), estimate, excess, 2.0)
+    terms = Terms { excess, penalty: 2.0, unit: 1.0, probe_slack: 0.0 }
+    hopeful = screen.hopeful(u64.max_value(), estimate, terms)
     for at in 0..block_steps {
       if (hopeful >> at) & 1 == 1 { continue }
       move = script.move(number * block_steps + at, reach) else panic("it's in the script")

@@ -10,9 +10,10 @@ import ./digits { Coefficient }
 import ./estimate { Change, Estimate, eighths }
 import ./excess { Errors, Shapes, Shove }
 import ./moves { Move, Nudge }
+import ./probes { Probes }
 import ./response { Filter, ScaleBits }
 import ./rounding
-import ./screen { Screen }
+import ./screen { Screen, Terms }
 import ./script { Script, block_steps, script_steps }
 
 // These were tuned by trial. A walk that starts with a low penalty strays, and never gets back.
@@ -30,6 +31,7 @@ type Walk {
   reach: Int,  // how far a coefficient can usefully move in one step
   estimate: Estimate,
   errors: Errors,
+  probes: Probes,
   penalty: F64 = first_penalty,
   cost: Int = 0,  // what the estimate has gained since the start
   best_cost: Int = Int.max_value(),
@@ -41,7 +43,8 @@ type Walk {
 // The same arguments give the same ones.
 pub fn search(ideal: Design, scales: [ScaleBits], error_limit: F64, steps: Size) -> List<Filter> {
   shapes = Shapes(ideal, error_limit)
-  var walks = scales.filter_map(scale_bits => Walk.start(ideal, scale_bits, error_limit, steps))
+  var walks =
+    scales.filter_map(scale_bits => Walk.start(ideal, shapes, scale_bits, error_limit, steps))
   var current = Script(ideal.half.size), next = Script(ideal.half.size)
   for done in 0..steps by script_steps {
     next.write_after(current, steps - done)
@@ -51,7 +54,8 @@ pub fn search(ideal: Design, scales: [ScaleBits], error_limit: F64, steps: Size)
 
   walks.parallel_each((_, edit walk) => {
     if walk.has_left_script {
-      walk = Walk.start(ideal, walk.scale_bits, error_limit, steps) else panic("it started before")
+      walk = Walk.start(ideal, shapes, walk.scale_bits, error_limit, steps)
+        else panic("it started before")
       walk.finish_alone(shapes)
     }
   })
@@ -60,17 +64,25 @@ pub fn search(ideal: Design, scales: [ScaleBits], error_limit: F64, steps: Size)
 }
 
 // It's none if a coefficient would be too large at this scale.
-fn Walk.start(ideal: Design, scale_bits: ScaleBits, error_limit: F64, steps: Size) -> Walk? {
+fn Walk.start(
+  ideal: Design,
+  shapes: Shapes,
+  scale_bits: ScaleBits,
+  error_limit: F64,
+  steps: Size,
+) -> Walk? {
   half = try rounding.rounded_half(ideal, scale_bits)
   tightest = ideal.points.min_by(point => point.goal.tolerance) else panic("a request has a band")
   reach = tightest.goal.tolerance * error_limit * F64(1 << scale_bits) * stride
+  errors = Errors(ideal, half, scale_bits, error_limit)
   var walk = Walk {
     taps: ideal.taps,
     scale_bits,
     steps,
     reach: reach.to_int_clamped(1, digits.max_coefficient),
     estimate: Estimate(ideal.taps, half),
-    errors: Errors(ideal, half, scale_bits, error_limit),
+    probes: Probes(shapes, errors),
+    errors,
   }
 
   if steps > 0 { walk.propose_if_best() }
@@ -81,17 +93,21 @@ fn Walk.start(ideal: Design, scale_bits: ScaleBits, error_limit: F64, steps: Siz
 simd fn Walk.follow(edit self, shapes: Shapes, script: Script, done: Size) {
   if @has_left_script { return }
   var screen = Screen.new()
+  unit = 1.0 / F32(1 << @scale_bits)
+  probe_slack = probes.slack(shapes, F32(moves.furthest(@reach)) * unit)
   for number, block in script.blocks {
     first_step = done + number * block_steps
     @adjust_penalty()
     screen.load(block, @reach, @temperature(first_step))
     var pending = u64.max_value() >> max(first_step + block_steps - @steps, 0)
     while pending != 0 {
-      var hopeful = screen.hopeful(pending, @estimate, @errors.excess, @penalty)
+      terms = Terms { excess: @errors.excess, penalty: @penalty, unit, probe_slack }
+      var hopeful = screen.hopeful(pending, @estimate, terms)
       pending = 0
       while hopeful != 0 {
         at = hopeful.trailing_zeros()
         hopeful &= hopeful - 1
+        if screen.goes_too_far(at, @probes) { continue }
         move = script.move(number * block_steps + at, @reach) else {
           @has_left_script = true
           return
@@ -139,8 +155,13 @@ simd fn Walk.try_move(edit self, shapes: Shapes, step: Size, move: Move) -> Bool
   cost = @estimate.cost(first, second)
   allowance = -@temperature(step) * (1.0 - move.luck).ln()
   most_excess = @errors.excess + (allowance - F64(cost) / eighths) / @penalty
-  if not @errors.try_change(shapes, @shove(first), @shove(second), most_excess) { return false }
+  (a, b) = (@shove(first), @shove(second))
+  if not @errors.try_change(shapes, a, b, most_excess) {
+    @probes.note_miss(shapes, @errors)
+    return false
+  }
 
+  @probes.change(a, b)
   @estimate.apply(first)
   if second.from != second.to { @estimate.apply(second) }
   @cost += cost

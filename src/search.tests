@@ -30,7 +30,7 @@ test "it finds just what the plain search finds" {
 test "what a walk keeps up to date matches a fresh start" (seed: u8) {
   ideal = design.design(low_pass(), 9)
   shapes = Shapes(ideal, 4.0)
-  var walk = Walk.start(ideal, 12, 4.0, 300) else panic("the taps are below 1")
+  var walk = Walk.start(ideal, shapes, 12, 4.0, 300) else panic("the taps are below 1")
   var rng = random.new(seed)
   start = copy walk.estimate.half
   walk.penalty = 1.0
@@ -47,8 +47,9 @@ test "what a walk keeps up to date matches a fresh start" (seed: u8) {
 
 test "a walk that leaves the script gets the same filters alone" {
   ideal = design.design(low_pass(), 27)
-  var walk = Walk.start(ideal, 10, 1.0, 2000) else panic("the taps are below 1")
-  walk.finish_alone(Shapes(ideal, 1.0))
+  shapes = Shapes(ideal, 1.0)
+  var walk = Walk.start(ideal, shapes, 10, 1.0, 2000) else panic("the taps are below 1")
+  walk.finish_alone(shapes)
   expect walk.found == search(ideal, [10], 1.0, 2000)
 }
 
