@@ -1,5 +1,6 @@
 // The command: reads a request, compiles it, runs the program, and prints the report.
 import cli
+import file_changes
 import io
 import system
 import ./compiler
@@ -47,6 +48,7 @@ type SameFile {}
 fn run(options: Options) -> Exit {
   // A filter that's refused leaves no program and no trace.
   claim before io.save(_, _) { compiler.compile returned _ }
+  claim before file_changes.save_by_writer(_, _, _) { compiler.compile returned _ }
   claim before io.save_with(_, _, _) { compiler.compile returned _ }
 
   wanted = request.parse(options.rate, options.keep, options.suppress)
@@ -72,14 +74,18 @@ fn run(options: Options) -> Exit {
 }
 
 fn run_sweep(built: Firmware, scene: Scene, samples: Size, trace_path: Path?) -> Sweep {
-  path = trace_path else return sweep.sweep(built, scene, samples, (_, _) => {})
-  var swept: Sweep? = none
-  io.save_with(path, add => {
-    add("input,output\n")
-    swept = sweep.sweep(built, scene, samples, (inputs, outputs) => {
-      for at, sample in inputs { add("{sample},{outputs[at]}\n") }
-    })
-  })
+  path = trace_path else return sweep.sweep(built, scene, samples)
+  var swept: Sweep? = none, has_started = false
+  file_changes.save_by_writer(path, (edit out) => {
+    has_started = true
+    swept = sweep.traced_sweep(built, scene, samples, edit out)
+  }) catch e {
+    if has_started or e.reason is not :invalid { fail e }
+
+    // A Writer can't go to /dev/null. This save can, and it fails for any other such path.
+    io.save_with(path, _ => {})
+    return sweep.sweep(built, scene, samples)
+  }
 
   swept else panic("a save that succeeds has called its closure")
 }

@@ -32,14 +32,14 @@ pub data Scene { rate: Rate, mains: Mains, input: InputRange }
 
 pub fn coin_in(pass: Size) -> Coin { Coin.all[pass % Coin.all.size] }
 
-// The samples of one pass, which are the same each time.
-pub fn Scene.pass(self, pass: Size) -> List<i32> {
+// The first samples of one pass, which are the same each time.
+pub fn Scene.pass(self, pass: Size, size: Size = pass_size) -> List<i32> {
   var rng = random.stream(0, pass)
   loudness = faintest_coin + (loudest_coin - faintest_coin) * rng.float()
   middle = (F64(@input.high) + F64(@input.low)) / 2.0
   swing = (F64(@input.high) - F64(@input.low)) / 2.0
   var samples = List<i32>()
-  for offset in 0..pass_size {
+  for offset in 0..size {
     // Every tone repeats each second, so dropping whole seconds keeps a long run's angles exact.
     seconds = F64((pass * pass_size + offset) % @rate) / F64(@rate)
     var level = hiss * (2.0 * rng.float() - 1.0)

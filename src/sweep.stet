@@ -1,4 +1,7 @@
 // Runs a program over the scene, and measures how far each coin stands out from the hum.
+import cores
+import file_changes { Writer }
+import parallel
 import ./firmware { Firmware }
 import ./scene { Coin, Scene, coin_in, coin_start, pass_size, quiet_start, stretch_size }
 import ./simulator { Simulator }
@@ -10,38 +13,115 @@ pub data Finding { passes: Size = 0, before: Power = Power {}, after: Power = Po
 
 pub data Sweep { scene: Scene, samples: Size, findings: Map<Coin, Finding> }
 
-// Calls `visit` with each pass's inputs and outputs. Every output is compared with multiplying and
-// summing. Since the firmware is verified, a difference or a trap would be the simulator's bug.
-pub fn sweep<E>(
-  built: Firmware,
-  scene: Scene,
-  samples: Size,
-  visit: fn([i32], [i32]) fails E,
-) -> Sweep {
-  require scene.input == built.processor.input
+// The passes are run in legs of this many, on all cores.
+const leg_passes = 8
+const leg_size = leg_passes * pass_size
 
-  var simulator = Simulator(built), findings = Map<Coin, Finding>()
-  var history = List.filled(built.coefficients.size - 1, i32(0))
-  for pass in 0..samples.ceil_div(pass_size) {
-    var inputs = scene.pass(pass)
-    inputs.truncate(samples - pass * pass_size)
-    outputs = simulator.run(inputs) catch e { panic("register {e.register} overflowed its width") }
-    history.extend(inputs)
-    if not is_convolution(built.coefficients, history, outputs) {
-      panic("the simulator's output differs from multiplying and summing")
-    }
+// How many legs' findings are held at a time.
+const legs_per_round = 256
 
-    history.remove_range(0, inputs.size)
-    visit(inputs, outputs)
-    if inputs.size == pass_size {
-      edit finding = findings.get_or_insert(coin_in(pass), Finding {})
-      finding.passes += 1
-      finding.before.add(inputs, 0)
-      finding.after.add(outputs, (built.coefficients.size - 1) / 2)
-    }
+// Every output is compared with multiplying and summing. Since the firmware is verified, a
+// difference or a trap would be the simulator's bug.
+pub fn sweep(built: Firmware, scene: Scene, samples: Size) -> Sweep {
+  course = Course(built, scene, samples)
+  var findings = Map<Coin, Finding>()
+  for first in 0..course.legs() by legs_per_round {
+    legs = parallel.filled_by(min(course.legs() - first, legs_per_round), number => {
+      course.run(first + number, (_, _) => {})
+    })
+
+    for number, passes in legs { tally(edit findings, first + number, passes) }
   }
 
   Sweep { scene, samples, findings }
+}
+
+type Tracing { out: Writer, findings: Map<Coin, Finding> = Map(), legs: Size = 0 }
+
+// The same, and it writes a CSV file of each sample and its output.
+pub fn traced_sweep(built: Firmware, scene: Scene, samples: Size, edit out: Writer) -> Sweep {
+  course = Course(built, scene, samples)
+  out.add("input,output\n")
+  (traced, _) = cores.fold_stream(
+    0,
+    (edit taken) => if taken < course.legs() { replace(edit taken, taken + 1) } else { none },
+    :in_order,
+    Tracing { out: out.take() },
+    leg => {
+      var lines = List<u8>()
+      passes = course.run(leg, (inputs, outputs) => {
+        for at, sample in inputs { lines.extend("{sample},{outputs[at]}\n") }
+      })
+
+      (passes, lines)
+    },
+    (edit tracing, take leg) => {
+      tally(edit tracing.findings, tracing.legs, leg.0)
+      tracing.legs += 1
+      tracing.out.add(leg.1)
+    },
+  )
+
+  Tracing { out: written, findings, .. } = take traced
+  out = written
+  Sweep { scene, samples, findings }
+}
+
+// Floats round differently in another order, so the passes have to be added in turn.
+fn tally(edit findings: Map<Coin, Finding>, leg: Size, passes: [Finding]) {
+  for number, found in passes {
+    edit finding = findings.get_or_insert(coin_in(leg * leg_passes + number), Finding {})
+    finding.passes += found.passes
+    finding.before.add(found.before)
+    finding.after.add(found.after)
+  }
+}
+
+// What all of the legs share.
+type Course {
+  coefficients: List<Int>,
+  simulator: Simulator,  // just after a reset
+  run_up: Size,          // how many samples it takes for every register to forget the reset
+  scene: Scene,
+  samples: Size,
+}
+
+fn Course.new(built: Firmware, scene: Scene, samples: Size) -> Course {
+  require scene.input == built.processor.input
+
+  delays = built.code.count(instruction => instruction is :delay(_))
+  run_up = max(delays, built.coefficients.size - 1)
+  if run_up > quiet_start { panic("a filter settles before the quiet stretch starts") }
+  Course { coefficients: built.coefficients, simulator: Simulator(built), run_up, scene, samples }
+}
+
+fn Course.legs(self) -> Size { @samples.ceil_div(leg_size) }
+
+// Runs a leg from a reset, and returns what it found in each whole pass. Its first outputs lack the
+// samples before them, so the leg before runs on to give those. `visit` gets the rest.
+fn Course.run(self, leg: Size, visit: fn([i32], [i32])) -> List<Finding> {
+  var simulator = copy @simulator, found = List<Finding>()
+  var history = List.filled(@coefficients.size - 1, i32(0))
+  for number in 0..=leg_passes {
+    pass = leg * leg_passes + number
+    size = min(@samples - pass * pass_size, if number < leg_passes { pass_size } else { @run_up })
+    if size <= 0 { break }
+    inputs = @scene.pass(pass, size)
+    outputs = simulator.run(inputs) catch e { panic("register {e.register} overflowed its width") }
+    history.extend(inputs)
+    if not is_convolution(@coefficients, history, outputs) {
+      panic("the simulator's output differs from multiplying and summing")
+    }
+
+    history.remove_range(0, size)
+    skipped = if number == 0 and leg > 0 { min(@run_up, size) } else { 0 }
+    visit(inputs[skipped..], outputs[skipped..])
+    if size == pass_size {
+      found.push(Finding.of(inputs, outputs, (@coefficients.size - 1) / 2))
+    }
+  }
+
+  found
 }
 
 // The history ends with the outputs' own samples, and starts with those that the first one needs.
@@ -58,9 +138,20 @@ fn is_convolution(coefficients: [Int], history: [i32], outputs: [i32]) -> Bool {
   true
 }
 
-fn Power.add(edit self, pass: [i32], delay: Size) {
-  @quiet += variance(pass[quiet_start..][..stretch_size])
-  @with_coin += variance(pass[coin_start + delay..][..stretch_size])
+fn Finding.of(inputs: [i32], outputs: [i32], delay: Size) -> Finding {
+  Finding { passes: 1, before: Power.of(inputs, 0), after: Power.of(outputs, delay) }
+}
+
+fn Power.of(pass: [i32], delay: Size) -> Power {
+  Power {
+    quiet: variance(pass[quiet_start..][..stretch_size]),
+    with_coin: variance(pass[coin_start + delay..][..stretch_size]),
+  }
+}
+
+fn Power.add(edit self, other: Power) {
+  @quiet += other.quiet
+  @with_coin += other.with_coin
 }
 
 // A steady offset isn't heard, so it's left out of the power.

@@ -16,19 +16,57 @@ test "the comparison notices one wrong output" {
   expect not is_convolution([2, -1], [0, 1, 3], [-3, 5])
 }
 
-test "every sample is run, and only whole passes are measured" {
-  samples = each(0, 1, pass_size, 2 * pass_size + 7)
-  var seen = 0
-  swept = sweep(compiled([3, -5, 3]), bench, samples, (inputs, outputs) => {
-    expect inputs.size == outputs.size
-    seen += inputs.size
-  })
+// The plain version: one pass after another, multiplying and summing.
+fn plain_sweep(taps: [Coefficient], scene: Scene, samples: Size) -> (Sweep, List<i32>, List<i32>) {
+  var inputs = List<i32>(), outputs = List<i32>(), findings = Map<Coin, Finding>()
+  for pass in 0..samples.ceil_div(pass_size) { inputs.append(scene.pass(pass)) }
+  inputs.truncate(samples)
+  for at in 0..samples {
+    var sum = 0
+    for age in 0..min(taps.size, at + 1) { sum += taps[age] * inputs[at - age] }
+    outputs.push(i32(sum))
+  }
 
-  expect seen == samples and swept.findings.size == samples / pass_size
+  for pass in 0..samples / pass_size {
+    (quiet, coin) = (pass * pass_size + quiet_start, pass * pass_size + coin_start)
+    edit finding = findings.get_or_insert(coin_in(pass), Finding {})
+    finding.passes += 1
+    finding.before.quiet += plain_variance(inputs[quiet..][..stretch_size])
+    finding.before.with_coin += plain_variance(inputs[coin..][..stretch_size])
+    finding.after.quiet += plain_variance(outputs[quiet..][..stretch_size])
+    finding.after.with_coin += plain_variance(outputs[coin + (taps.size - 1) / 2..][..stretch_size])
+  }
+
+  (Sweep { scene, samples, findings }, inputs, outputs)
+}
+
+fn plain_variance(samples: [i32]) -> F64 {
+  mean = F64(samples.sum(sample => Int(sample))) / F64(samples.size)
+  var total = 0.0
+  for sample in samples { total += (F64(sample) - mean).powi(2) }
+  total / F64(samples.size)
+}
+
+test "every sample is run, only whole passes are measured, and the legs join up" {
+  samples = each(0, 1, pass_size, 2 * pass_size + 7, leg_size + 2, 2 * leg_size + 9)
+  taps: List<Coefficient> = [3, -5, 0, 40, 3]
+  (swept, inputs, outputs) = plain_sweep(taps, bench, samples)
+  expect sweep(compiled(taps), bench, samples) == swept
+
+  course = Course(compiled(taps), bench, samples)
+  var seen = List<i32>(), made = List<i32>()
+  for leg in 0..course.legs() {
+    _ = course.run(leg, (some_inputs, some_outputs) => {
+      seen.extend(some_inputs)
+      made.extend(some_outputs)
+    })
+  }
+
+  expect seen == inputs and made == outputs
 }
 
 test "a filter that only delays and doubles has four times the power" {
-  swept = sweep(compiled([0, 2, 0]), bench, pass_size, (_, _) => {})
+  swept = sweep(compiled([0, 2, 0]), bench, pass_size)
   finding = swept.findings[:slug]
   expect finding.after.with_coin == 4.0 * finding.before.with_coin
   expect (finding.after.quiet / finding.before.quiet - 4.0).abs() < 0.01
@@ -38,7 +76,7 @@ test "a filter that only delays and doubles has four times the power" {
 test "a coin is lost in the hum, and stands out once that's canceled" {
   var comb = List.filled(81, Coefficient(0))
   (comb[0], comb[80]) = (1, -1)
-  finding = sweep(compiled(comb), bench, pass_size, (_, _) => {}).findings[:slug]
+  finding = sweep(compiled(comb), bench, pass_size).findings[:slug]
   expect finding.before.with_coin < 1.2 * finding.before.quiet
   expect finding.after.with_coin > 30.0 * finding.after.quiet
 }

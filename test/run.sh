@@ -21,3 +21,5 @@ expect 1 "SHORT by" $coins --taps 31
 expect 2 "at least one band"
 expect 3 "refused" $coins --word-bits 16
 expect 0 "usage" --help
+expect 0 "Sweep: 5,000 samples" $coins --search-steps 0 --samples 5000 --trace /dev/null
+expect 4 "device" $coins --search-steps 0 --samples 5000 --trace /dev/full
