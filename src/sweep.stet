@@ -107,7 +107,11 @@ fn Course.run(self, leg: Size, visit: fn([i32], [i32])) -> List<Finding> {
     size = min(@samples - pass * pass_size, if number < leg_passes { pass_size } else { @run_up })
     if size <= 0 { break }
     inputs = @scene.pass(pass, size)
-    outputs = simulator.run(inputs) catch e { panic("register {e.register} overflowed its width") }
+    var outputs = List.filled(size, i32(0))
+    simulator.run(inputs, edit outputs) catch e {
+      panic("register {e.register} overflowed its width")
+    }
+
     history.extend(inputs)
     if not is_convolution(@coefficients, history, outputs) {
       panic("the simulator's output differs from multiplying and summing")
