@@ -2,6 +2,7 @@
 import cores
 import file_changes { Writer }
 import parallel
+import ./convolution { Convolution }
 import ./firmware { Firmware }
 import ./scene { Coin, Scene, coin_in, coin_start, pass_size, quiet_start, stretch_size }
 import ./simulator { Simulator }
@@ -79,7 +80,7 @@ fn tally(edit findings: Map<Coin, Finding>, leg: Size, passes: [Finding]) {
 
 // What all of the legs share.
 type Course {
-  coefficients: List<Int>,
+  convolution: Convolution,
   simulator: Simulator,  // just after a reset
   run_up: Size,          // how many samples it takes for every register to forget the reset
   scene: Scene,
@@ -92,7 +93,13 @@ fn Course.new(built: Firmware, scene: Scene, samples: Size) -> Course {
   delays = built.code.count(instruction => instruction is :delay(_))
   run_up = max(delays, built.coefficients.size - 1)
   if run_up > quiet_start { panic("a filter settles before the quiet stretch starts") }
-  Course { coefficients: built.coefficients, simulator: Simulator(built), run_up, scene, samples }
+  Course {
+    convolution: Convolution(built.coefficients),
+    simulator: Simulator(built),
+    run_up,
+    scene,
+    samples,
+  }
 }
 
 fn Course.legs(self) -> Size { @samples.ceil_div(leg_size) }
@@ -101,7 +108,7 @@ fn Course.legs(self) -> Size { @samples.ceil_div(leg_size) }
 // samples before them, so the leg before runs on to give those. `visit` gets the rest.
 fn Course.run(self, leg: Size, visit: fn([i32], [i32])) -> List<Finding> {
   var simulator = copy @simulator, found = List<Finding>()
-  var history = List.filled(@coefficients.size - 1, i32(0))
+  var history = List.filled(@convolution.taps - 1, i32(0))
   for number in 0..=leg_passes {
     pass = leg * leg_passes + number
     size = min(@samples - pass * pass_size, if number < leg_passes { pass_size } else { @run_up })
@@ -113,7 +120,7 @@ fn Course.run(self, leg: Size, visit: fn([i32], [i32])) -> List<Finding> {
     }
 
     history.extend(inputs)
-    if not is_convolution(@coefficients, history, outputs) {
+    if not @convolution.gives(history, outputs) {
       panic("the simulator's output differs from multiplying and summing")
     }
 
@@ -121,36 +128,11 @@ fn Course.run(self, leg: Size, visit: fn([i32], [i32])) -> List<Finding> {
     skipped = if number == 0 and leg > 0 { min(@run_up, size) } else { 0 }
     visit(inputs[skipped..], outputs[skipped..])
     if size == pass_size {
-      found.push(Finding.of(inputs, outputs, (@coefficients.size - 1) / 2))
+      found.push(Finding.of(inputs, outputs, (@convolution.taps - 1) / 2))
     }
   }
 
   found
-}
-
-// The history ends with the outputs' own samples, and starts with those that the first one needs.
-fn is_convolution(coefficients: [Int], history: [i32], outputs: [i32]) -> Bool {
-  require history.size == outputs.size + coefficients.size - 1
-
-  for at, output in outputs {
-    newest = at + coefficients.size - 1
-    var sum = 0
-    for age, coefficient in coefficients { sum += coefficient * history[newest - age] }
-    if sum != output { return false }
-  }
-
-  true
-}
-
-fn Finding.of(inputs: [i32], outputs: [i32], delay: Size) -> Finding {
-  Finding { passes: 1, before: Power.of(inputs, 0), after: Power.of(outputs, delay) }
-}
-
-fn Power.of(pass: [i32], delay: Size) -> Power {
-  Power {
-    quiet: variance(pass[quiet_start..][..stretch_size]),
-    with_coin: variance(pass[coin_start + delay..][..stretch_size]),
-  }
 }
 
 fn Power.add(edit self, other: Power) {
@@ -158,10 +140,38 @@ fn Power.add(edit self, other: Power) {
   @with_coin += other.with_coin
 }
 
-// A steady offset isn't heard, so it's left out of the power.
-fn variance(samples: [i32]) -> F64 {
-  mean = F64(samples.sum(sample => Int(sample))) / F64(samples.size)
-  var total = 0.0
-  for sample in samples { total += (F64(sample) - mean).powi(2) }
-  total / F64(samples.size)
+// The power in a stretch is its variance, since a steady offset isn't heard. Each of the four sums
+// is added up in order, and they're interleaved so that no addition waits for the one before.
+simd fn Finding.of(inputs: [i32], outputs: [i32], delay: Size) -> Finding {
+  (a, b) = (inputs[quiet_start..][..stretch_size], inputs[coin_start..][..stretch_size])
+  (c, d) = (outputs[quiet_start..][..stretch_size], outputs[coin_start + delay..][..stretch_size])
+  means = [mean(a), mean(b), mean(c), mean(d)]
+  var totals = [0.0; 4]
+  for block in 0..stretch_size / 4 {
+    var squares = [[0.0; 4]; 4]
+    for k in 0..4 {
+      squares[0][k] = (F64(a[4 * block + k]) - means[0]).powi(2)
+      squares[1][k] = (F64(b[4 * block + k]) - means[1]).powi(2)
+      squares[2][k] = (F64(c[4 * block + k]) - means[2]).powi(2)
+      squares[3][k] = (F64(d[4 * block + k]) - means[3]).powi(2)
+    }
+
+    for at in 0..4 {
+      for k in 0..4 { totals[k] += squares[k][at] }
+    }
+  }
+
+  Finding {
+    passes: 1,
+    before: Power { quiet: totals[0] / stretch_size, with_coin: totals[1] / stretch_size },
+    after: Power { quiet: totals[2] / stretch_size, with_coin: totals[3] / stretch_size },
+  }
+}
+
+inline fn mean(samples: [i32]) -> F64 {
+  require samples.size == stretch_size
+
+  var total = 0
+  for sample in samples { total += sample }
+  F64(total) / stretch_size
 }

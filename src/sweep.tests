@@ -10,12 +10,6 @@ fn compiled(coefficients: [Coefficient]) -> Firmware {
   firmware.verify(emit(coefficients), coefficients, Processor { input: unsigned, word_bits: 32 })
 }
 
-test "the comparison notices one wrong output" {
-  expect is_convolution([2, -1], [5, 1, 3], [-3, 5])
-  expect not is_convolution([2, -1], [5, 1, 3], [-3, 6])
-  expect not is_convolution([2, -1], [0, 1, 3], [-3, 5])
-}
-
 // The plain version: one pass after another, multiplying and summing.
 fn plain_sweep(taps: [Coefficient], scene: Scene, samples: Size) -> (Sweep, List<i32>, List<i32>) {
   var inputs = List<i32>(), outputs = List<i32>(), findings = Map<Coin, Finding>()
