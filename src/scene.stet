@@ -1,9 +1,13 @@
 // What the detector hears: mains hum and a little hiss, and made-up coins that ring as the coil
 // passes over them. Each pass of the coil is quiet at first, and then has one coin.
 import math { pi, tau }
+import parallel
 import random
+import ./generators { Generators, generator_count }
 import ./ranges { InputRange }
 import ./request { Rate }
+
+part recorder
 
 pub table Coin | title: Str     | hz: Int {
   slug         | "iron slug"    | 110
@@ -35,18 +39,16 @@ pub fn coin_in(pass: Size) -> Coin { Coin.all[pass % Coin.all.size] }
 // The first samples of one pass, which are the same each time.
 pub fn Scene.pass(self, pass: Size, size: Size = pass_size) -> List<i32> {
   var rng = random.stream(0, pass)
-  loudness = faintest_coin + (loudest_coin - faintest_coin) * rng.float()
+  loudness = loudness_for(rng.float())
   middle = (F64(@input.high) + F64(@input.low)) / 2.0
   swing = (F64(@input.high) - F64(@input.low)) / 2.0
   var samples = List<i32>()
   for offset in 0..size {
-    // Every tone repeats each second, so dropping whole seconds keeps a long run's angles exact.
-    seconds = F64((pass * pass_size + offset) % @rate) / F64(@rate)
+    seconds = @seconds_at(pass * pass_size + offset)
     var level = hiss * (2.0 * rng.float() - 1.0)
     for index, share in hum_harmonics { level += share * tone(@mains * (index + 1), seconds) }
     if coin_start <= offset < coin_start + stretch_size {
-      nearness = (pi * F64(offset - coin_start) / stretch_size).sin().powi(2)
-      level += loudness * nearness * tone(coin_in(pass).hz, seconds)
+      level += loudness * nearness(offset - coin_start) * tone(coin_in(pass).hz, seconds)
     }
 
     sample = (middle + swing * level).round().to_int(@input.low, @input.high)
@@ -56,6 +58,14 @@ pub fn Scene.pass(self, pass: Size, size: Size = pass_size) -> List<i32> {
 
   samples
 }
+
+fn loudness_for(share: F64) -> F64 { faintest_coin + (loudest_coin - faintest_coin) * share }
+
+// How near the coil is to the coin, this far into the coin's stretch.
+fn nearness(offset: Int) -> F64 { (pi * F64(offset) / stretch_size).sin().powi(2) }
+
+// Every tone repeats each second, so dropping whole seconds keeps a long run's angles exact.
+fn Scene.seconds_at(self, time: Int) -> F64 { F64(time % @rate) / F64(@rate) }
 
 fn tone(hz: Int, seconds: F64) -> F64 { (tau * F64(hz) * seconds).cos() }
 

@@ -13,3 +13,22 @@ test "the tones hold up late in a very long run" {
   scene = Scene { rate: 1, mains: 50, input: InputRange { low: 0, high: 1 } }
   expect scene.pass(309_771_407).size == pass_size
 }
+
+fn expect_same_samples(scene: Scene, first_pass: Size, size: Size) {
+  var samples = List.filled(size, i32(0))
+  Recorder(scene, 1 << 40).record(first_pass, edit samples)
+  for number, recorded in samples.chunks(pass_size) {
+    expect recorded == scene.pass(first_pass + number, recorded.size)
+  }
+}
+
+test "the recorder makes the plain samples" {
+  size = passes_at_once * pass_size + 9
+  rate = each(1, 255, 4000, highest_tabled_rate + 1)
+  (low, high) = each((i32(0), i32(1)), (-2048, 2047), (i32.min_value(), i32.max_value()))
+  expect_same_samples(Scene { rate, mains: 60, input: InputRange { low, high } }, 309_771_407, size)
+}
+
+test "the recorder makes the plain samples of any scene" (input: InputRange, rate: u8, pass: u16) {
+  expect_same_samples(Scene { rate: 1 + 37 * Int(rate), mains: 50, input }, pass, pass_size + 9)
+}

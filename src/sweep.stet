@@ -4,7 +4,9 @@ import file_changes { Writer }
 import parallel
 import ./convolution { Convolution }
 import ./firmware { Firmware }
-import ./scene { Coin, Scene, coin_in, coin_start, pass_size, quiet_start, stretch_size }
+import ./scene {
+  Coin, Recorder, Scene, coin_in, coin_start, pass_size, passes_at_once, quiet_start, stretch_size,
+}
 import ./simulator { Simulator }
 
 // The signal's power in the two stretches of a pass, added up over the passes.
@@ -15,7 +17,7 @@ pub data Finding { passes: Size = 0, before: Power = Power {}, after: Power = Po
 pub data Sweep { scene: Scene, samples: Size, findings: Map<Coin, Finding> }
 
 // The passes are run in legs of this many, on all cores.
-const leg_passes = 8
+const leg_passes = passes_at_once
 const leg_size = leg_passes * pass_size
 
 // How many legs' findings are held at a time.
@@ -83,7 +85,7 @@ type Course {
   convolution: Convolution,
   simulator: Simulator,  // just after a reset
   run_up: Size,          // how many samples it takes for every register to forget the reset
-  scene: Scene,
+  recorder: Recorder,
   samples: Size,
 }
 
@@ -97,7 +99,7 @@ fn Course.new(built: Firmware, scene: Scene, samples: Size) -> Course {
     convolution: Convolution(built.coefficients),
     simulator: Simulator(built),
     run_up,
-    scene,
+    recorder: Recorder(scene, samples),
     samples,
   }
 }
@@ -107,29 +109,26 @@ fn Course.legs(self) -> Size { @samples.ceil_div(leg_size) }
 // Runs a leg from a reset, and returns what it found in each whole pass. Its first outputs lack the
 // samples before them, so the leg before runs on to give those. `visit` gets the rest.
 fn Course.run(self, leg: Size, visit: fn([i32], [i32])) -> List<Finding> {
+  (first, unseen) = (leg * leg_size, @convolution.taps - 1)
+  size = min(@samples - first, leg_size + @run_up)
+  var history = List.filled(unseen + size, i32(0)), outputs = [i32(0); pass_size]
+  @recorder.record(leg * leg_passes, edit history[unseen..])
+
   var simulator = copy @simulator, found = List<Finding>()
-  var history = List.filled(@convolution.taps - 1, i32(0))
-  for number in 0..=leg_passes {
-    pass = leg * leg_passes + number
-    size = min(@samples - pass * pass_size, if number < leg_passes { pass_size } else { @run_up })
-    if size <= 0 { break }
-    inputs = @scene.pass(pass, size)
-    var outputs = List.filled(size, i32(0))
-    simulator.run(inputs, edit outputs) catch e {
+  for at in 0..size by pass_size {
+    count = min(size - at, pass_size)
+    inputs = history[unseen + at..][..count]
+    simulator.run(inputs, edit outputs[..count]) catch e {
       panic("register {e.register} overflowed its width")
     }
 
-    history.extend(inputs)
-    if not @convolution.gives(history, outputs) {
+    if not @convolution.gives(history[at..][..unseen + count], outputs[..count]) {
       panic("the simulator's output differs from multiplying and summing")
     }
 
-    history.remove_range(0, size)
-    skipped = if number == 0 and leg > 0 { min(@run_up, size) } else { 0 }
-    visit(inputs[skipped..], outputs[skipped..])
-    if size == pass_size {
-      found.push(Finding.of(inputs, outputs, (@convolution.taps - 1) / 2))
-    }
+    skipped = if at == 0 and leg > 0 { min(@run_up, count) } else { 0 }
+    visit(inputs[skipped..], outputs[skipped..count])
+    if count == pass_size { found.push(Finding.of(inputs, outputs, unseen / 2)) }
   }
 
   found
