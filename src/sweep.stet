@@ -8,6 +8,7 @@ import ./scene {
   Coin, Recorder, Scene, coin_in, coin_start, pass_size, passes_at_once, quiet_start, stretch_size,
 }
 import ./simulator { Simulator }
+import ./trace_lines
 
 // The signal's power in the two stretches of a pass, added up over the passes.
 pub data Power { quiet: F64 = 0.0, with_coin: F64 = 0.0 }
@@ -44,7 +45,7 @@ type Tracing { out: Writer, findings: Map<Coin, Finding> = Map(), legs: Size = 0
 // The same, and it writes a CSV file of each sample and its output.
 pub fn traced_sweep(built: Firmware, scene: Scene, samples: Size, edit out: Writer) -> Sweep {
   course = Course(built, scene, samples)
-  out.add("input,output\n")
+  out.add(trace_lines.heading)
   (traced, _) = cores.fold_stream(
     0,
     (edit taken) => if taken < course.legs() { replace(edit taken, taken + 1) } else { none },
@@ -52,9 +53,9 @@ pub fn traced_sweep(built: Firmware, scene: Scene, samples: Size, edit out: Writ
     Tracing { out: out.take() },
     leg => {
       var lines = List<u8>()
-      passes = course.run(leg, (inputs, outputs) => {
-        for at, sample in inputs { lines.extend("{sample},{outputs[at]}\n") }
-      })
+      lines.reserve(leg_size * 12)
+      passes =
+        course.run(leg, (inputs, outputs) => { trace_lines.add_lines(edit lines, inputs, outputs) })
 
       (passes, lines)
     },
