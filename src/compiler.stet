@@ -4,8 +4,9 @@ import ./design { Design, Taps }
 import ./digits
 import ./emit { emit }
 import ./firmware { Firmware, Processor }
+import ./program
 import ./request { Request }
-import ./response { Filter, ScaleBits }
+import ./response { Filter, Grid, ScaleBits }
 import ./rounding
 import ./search
 
@@ -35,7 +36,9 @@ pub fn compile(
       and result.firmware.processor == processor
   }
 
-  ladders = parallel.map(lengths(request, taps), count => Ladder(request, count))
+  grid = Grid(request)
+  ladders =
+    parallel.map(lengths(request, taps), count => Ladder(design.design(request, count), grid))
   best = ladders.flat_map(ladder => ladder.errors).min_by(error => error)
     else panic("a design's coefficients fit when they aren't scaled")
   error_limit = if best <= 1.0 { 1.0 } else { best * shortfall_allowance }
@@ -52,7 +55,7 @@ pub fn compile(
 
   searched = parallel.map(searches, ((index, scales)) => {
     proposed = search.search(ladders[index].ideal, scales, error_limit, search_steps)
-    proposed.filter(filter => error_of(request, filter) <= error_limit)
+    proposed.filter(filter => error_of(grid, filter) <= error_limit)
   })
 
   (filter, firmware) = cheapest_that_fits(rounded + searched.flat_map(found => found), processor)
@@ -69,18 +72,22 @@ fn lengths(request: Request, taps: Taps?) -> List<Taps> {
   Set.of(extra).keys().filter_map(count => Taps.of(fewest + count))
 }
 
-// A design, with its rounding at each scale, and the error that each of those has.
+// A design, with its rounding at each scale, and the errors of those up to the first that meets the
+// request.
 type Ladder { ideal: Design, roundings: List<Filter>, errors: List<F64> }
 
-fn Ladder.new(request: Request, taps: Taps) -> Ladder {
-  ideal = design.design(request, taps)
+fn Ladder.new(take ideal: Design, grid: Grid) -> Ladder {
   roundings = rounding.roundings(ideal)
-  Ladder { ideal, roundings, errors: parallel.map(roundings, filter => error_of(request, filter)) }
+  var errors = List<F64>()
+  for filter in roundings {
+    errors.push(error_of(grid, filter))
+    if errors[errors.size - 1] <= 1.0 { break }
+  }
+
+  Ladder { ideal, roundings, errors }
 }
 
-fn error_of(request: Request, filter: Filter) -> F64 {
-  response.largest_error(response.measure(request, filter))
-}
+fn error_of(grid: Grid, filter: Filter) -> F64 { response.largest_error(grid.measure(filter)) }
 
 // Of two that take as many additions, it prefers the one with fewer bits in all of its registers.
 fn cheapest_that_fits(filters: [Filter], processor: Processor) -> (Filter, Firmware) {
@@ -91,11 +98,9 @@ fn cheapest_that_fits(filters: [Filter], processor: Processor) -> (Filter, Firmw
 
   var best: (Filter, Firmware)? = none, fewest_bits = Int.max_value()
   for filter in filters {
-    built = firmware.verify(
-      emit(filter.coefficients),
-      filter.coefficients,
-      processor,
-    ) catch refusal {
+    code = emit(filter.coefficients)
+    if best is some((_, rival)) and rival.additions() < program.count_additions(code) { continue }
+    built = firmware.verify(code, filter.coefficients, processor) catch refusal {
       :too_wide(bits) = refusal else panic("the emitted program doesn't compute its filter")
       fewest_bits = min(fewest_bits, bits)
       continue

@@ -17,7 +17,7 @@ test "a request is met, with any number of taps that's enough" {
 test "too few taps give a shortfall that's close to the least possible" {
   compiled = compile(low_pass(), 7, twelve_bits, steps)
   expect not is_met(low_pass(), compiled.filter)
-  expect error_of(low_pass(), compiled.filter) < design.design(low_pass(), 7).error * 1.04
+  expect error_of(Grid(low_pass()), compiled.filter) < design.design(low_pass(), 7).error * 1.04
 }
 
 fn bits_asked_for(processor: Processor) -> Int? {

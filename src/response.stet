@@ -2,7 +2,7 @@
 // quicker estimates, but it's only this that decides whether a request is met.
 import math { tau }
 import ./digits { Coefficient }
-import ./request { Band, Request }
+import ./request { Band, Rate, Request }
 
 // The grid has at least this many steps from 0 to half the rate, and every band's edges.
 pub const grid_steps = 8192
@@ -18,42 +18,98 @@ pub data Reading { hz: F64, gain: F64 }
 
 pub data BandResponse { band: Band, lowest: Reading, highest: Reading }
 
-pub fn measure(request: Request, filter: Filter) -> List<BandResponse> {
-  request.bands.map(band => {
-    readings = filter.readings(band.low_hz, band.high_hz, F64(request.rate))
-    lowest = readings.min_by(reading => reading.gain) else panic("a band has its edges")
-    highest = readings.max_by(reading => reading.gain) else panic("a band has its edges")
-    BandResponse { band, lowest, highest }
+const lanes = 32
+
+// The frequencies of some steps of the grid, as points on the unit circle.
+data Phasors { cos: [F64; lanes], sin: [F64; lanes] }
+
+// Evenly spaced frequencies, including both ends. The last phasors are padded.
+type Span { low_hz: F64, high_hz: F64, steps: Size, phasors: List<Phasors> }
+
+// The frequencies that a request is measured at. One grid serves any number of filters.
+pub type Grid { bands: List<(Band, Span)> }
+
+pub fn Grid.new(request: Request) -> Grid {
+  Grid { bands: request.bands.map(band => (band, Span(band.low_hz, band.high_hz, request.rate))) }
+}
+
+pub fn Grid.measure(self, filter: Filter) -> List<BandResponse> {
+  @bands.map(((band, span)) => {
+    gains = span.gains(filter)
+    var lowest = 0, highest = 0, least = gains[0], most = gains[0]
+    for step, gain in gains {
+      if gain < least { (lowest, least) = (step, gain) }
+      if gain > most { (highest, most) = (step, gain) }
+    }
+
+    BandResponse {
+      band,
+      lowest: Reading { hz: span.hz_at(lowest), gain: least },
+      highest: Reading { hz: span.hz_at(highest), gain: most },
+    }
   })
+}
+
+pub fn measure(request: Request, filter: Filter) -> List<BandResponse> {
+  Grid(request).measure(filter)
 }
 
 // The highest gain at a frequency that the request doesn't mention, if there is one.
 pub fn peak_between_bands(request: Request, filter: Filter) -> Reading? {
-  rate = F64(request.rate)
-  unmentioned = filter.readings(0.0, rate / 2.0, rate)
-    .filter(reading => { not request.bands.any(band => band.has(reading.hz)) })
-  unmentioned.max_by(reading => reading.gain)
-}
-
-fn Filter.readings(self, low_hz: F64, high_hz: F64, rate: F64) -> List<Reading> {
-  steps = ((high_hz - low_hz) / rate * 2.0 * grid_steps).ceil().to_int()
-    else panic("a band is below half the rate")
-  List.filled_by(steps + 1, step => {
-    hz = if step == steps { high_hz } else { low_hz + (high_hz - low_hz) * F64(step) / F64(steps) }
-    Reading { hz, gain: @gain(hz / rate) }
-  })
-}
-
-// The frequency is in cycles for each sample. This doesn't assume that the filter is symmetric.
-pub fn Filter.gain(self, frequency: F64) -> F64 {
-  (cos, sin) = ((tau * frequency).cos(), (tau * frequency).sin())
-  var real = 0.0, imaginary = 0.0
-  for coefficient in @coefficients {
-    (real, imaginary) =
-      (real * cos - imaginary * sin + F64(coefficient), real * sin + imaginary * cos)
+  span = Span(0.0, F64(request.rate) / 2.0, request.rate)
+  var peak: Reading? = none
+  for step, gain in span.gains(filter) {
+    hz = span.hz_at(step)
+    if peak is some(highest) and gain <= highest.gain { continue }
+    if not request.bands.any(band => band.has(hz)) { peak = Reading { hz, gain } }
   }
 
-  (real * real + imaginary * imaginary).sqrt() / F64(1 << @scale_bits)
+  peak
+}
+
+fn Span.new(low_hz: F64, high_hz: F64, rate: Rate) -> Span {
+  steps = ((high_hz - low_hz) / F64(rate) * 2.0 * grid_steps).ceil().to_int()
+    else panic("a band is below half the rate")
+  phasors = List.filled(steps / lanes + 1, Phasors { cos: [0.0; lanes], sin: [0.0; lanes] })
+  var span = Span { low_hz, high_hz, steps, phasors }
+  for step in 0..=steps {
+    angle = tau * (span.hz_at(step) / F64(rate))
+    span.phasors[step / lanes].cos[step % lanes] = angle.cos()
+    span.phasors[step / lanes].sin[step % lanes] = angle.sin()
+  }
+
+  span
+}
+
+fn Span.hz_at(self, step: Size) -> F64 {
+  if step == @steps { @high_hz } else { @low_hz + (@high_hz - @low_hz) * F64(step) / F64(@steps) }
+}
+
+// The gain at each step. This doesn't assume that the filter is symmetric.
+simd fn Span.gains(self, filter: Filter) -> List<F64> {
+  var gains = List<F64>()
+  gains.reserve(@phasors.size * lanes)
+  unit = 1.0 / F64(1 << filter.scale_bits)
+  for at in @phasors {
+    var real = [0.0; lanes], imaginary = [0.0; lanes]
+    for coefficient in filter.coefficients {
+      for k in 0..lanes {
+        (real[k], imaginary[k]) = (
+          real[k] * at.cos[k] - imaginary[k] * at.sin[k] + F64(coefficient),
+          real[k] * at.sin[k] + imaginary[k] * at.cos[k],
+        )
+      }
+    }
+
+    for k in 0..lanes {
+      real[k] = (real[k] * real[k] + imaginary[k] * imaginary[k]).sqrt() * unit
+    }
+
+    gains.extend(real)
+  }
+
+  gains.truncate(@steps + 1)
+  gains
 }
 
 pub fn decibels(gain: F64) -> F64 { 20.0 * gain.log10() }

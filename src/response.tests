@@ -3,6 +3,32 @@ const smoother = Filter { coefficients: [1, 2, 1], scale_bits: 2 }
 
 fn is_near(a: F64, b: F64) -> Bool { (a - b).abs() < 1e-4 }
 
+// The plain version: one frequency at a time, in cycles for each sample.
+fn Filter.gain(self, frequency: F64) -> F64 {
+  (cos, sin) = ((tau * frequency).cos(), (tau * frequency).sin())
+  var real = 0.0, imaginary = 0.0
+  for coefficient in @coefficients {
+    (real, imaginary) =
+      (real * cos - imaginary * sin + F64(coefficient), real * sin + imaginary * cos)
+  }
+
+  (real * real + imaginary * imaginary).sqrt() / F64(1 << @scale_bits)
+}
+
+test "a band's readings are just the plain ones" (taps: List<i16>, low: u8, width: u8) {
+  filter = Filter { coefficients: taps.map(tap => Coefficient(tap)), scale_bits: 3 }
+  wanted = request.parse(30_000, ["{Int(low) * 50}-{Int(low) * 50 + width}"], [])
+  band = wanted.bands[0]
+  span = Span(band.low_hz, band.high_hz, wanted.rate)
+  readings = List.filled_by(span.steps + 1, step => {
+    Reading { hz: span.hz_at(step), gain: filter.gain(span.hz_at(step) / 30_000.0) }
+  })
+
+  expect span.gains(filter) == readings.map(reading => reading.gain)
+  expect measure(wanted, filter)[0].lowest == readings.min_by(reading => reading.gain)
+  expect measure(wanted, filter)[0].highest == readings.max_by(reading => reading.gain)
+}
+
 test "the gain is the sum of the taps' phasors" (taps: List<i16>, step: u8) {
   frequency = F64(step) / 510.0
   var real = 0.0, imaginary = 0.0
