@@ -67,7 +67,7 @@ pub fn compile(
 // A longer filter than is needed can be cheaper, since it has room for more of its taps to be 0.
 fn lengths(request: Request, taps: Taps?) -> List<Taps> {
   if taps is some(count) { return [count] }
-  fewest = design.shortest(request, shortest_design_error).taps
+  fewest = design.fewest_taps(request, shortest_design_error)
   extra = [0, 3, 8, 20].map(percent => (fewest * percent).ceil_div(100).round_up(2))
   Set.of(extra).keys().filter_map(count => Taps.of(fewest + count))
 }

@@ -5,6 +5,7 @@
 // worst, and repeat. Unlike the Remez exchange, that takes any set of bands, even single
 // frequencies, and lets a small penalty on the coefficients hold down the gain between the bands.
 import math { pi, tau }
+import parallel
 import ./request { Goal, Request }
 
 // The processor has memory for this many taps.
@@ -12,6 +13,7 @@ pub const max_taps = 512
 
 pub type Taps = Int where 1 <= it <= max_taps, "must be from 1 to 512"
 
+const lanes = 32
 const rounds = 100
 const points_per_tap = 12
 const coefficient_penalty = 0.1
@@ -26,16 +28,25 @@ pub data Design {
   error: F64,  // the largest at any point, in units of its tolerance
 }
 
-pub fn design(request: Request, taps: Taps) -> Design {
+// It stops early if the error comes down to `good_enough`.
+pub fn design(request: Request, taps: Taps, good_enough: F64 = 0.0) -> Design {
   points = choose_points(request, taps)
-  shapes = shapes_at(points, taps)
-  cosines = List.filled_by(taps, n => points.map(point => (tau * point.frequency * F64(n)).cos()))
+  cosines = parallel.filled_by(taps, n => cosines_at(points, F64(n)))
+  shapes = parallel.filled_by((taps + 1) / 2, index => {
+    if taps % 2 == 1 {
+      shape_of(cosines[index], points, taps, index)
+    } else {
+      shape_at(points, taps, index)
+    }
+  })
 
   var half = List.filled(shapes.size, 0.0)
   var errors = errors_of(half, shapes, points)
   var weights = List.filled(points.size, 1.0 / F64(points.size))
   var best = Design { taps, half, points, error: largest(errors) }
   for _ in 0..rounds {
+    if best.error <= good_enough { break }
+
     // Solving for a correction lets each round mend the last one's rounding errors.
     weighted_errors = List.filled_by(points.size, i => weights[i] * errors[i])
     slopes = List.filled_by(half.size, index => {
@@ -47,36 +58,46 @@ pub fn design(request: Request, taps: Taps) -> Design {
     }
 
     errors = errors_of(half, shapes, points)
-    if largest(errors) < best.error {
+    worst = largest(errors)
+    if worst < best.error {
       best.half = half
-      best.error = largest(errors)
+      best.error = worst
     }
 
-    // The small term keeps a weight from reaching 0, where it would stay.
-    for i, error in errors { weights[i] = weights[i] * error.abs() + 1e-12 }
-    total = math.sum(weights)
-    for edit weight in weights { weight /= total }
+    reweigh(edit weights, errors)
   }
 
   best
 }
 
-// The design with the fewest taps whose error is within the limit, or else the longest one. It has
-// an odd number, since an even one can't keep half the rate.
-pub fn shortest(request: Request, error_limit: F64) -> Design {
-  var too_few = -1, found = design(request, 1)
-  while found.error > error_limit {
-    if found.taps * 2 + 1 > max_taps { return found }
-    too_few = found.taps
-    found = design(request, found.taps * 2 + 1)
+// The small term keeps a weight from reaching 0, where it would stay.
+simd fn reweigh(edit weights: [F64], errors: [F64]) {
+  require errors.size == weights.size
+
+  for i, error in errors { weights[i] = weights[i] * error.abs() + 1e-12 }
+  total = math.sum(weights)
+  for edit weight in weights { weight /= total }
+}
+
+// The fewest taps whose design has an error within the limit, or else the most that there can be.
+// It's an odd number, since an even one can't keep half the rate.
+pub fn fewest_taps(request: Request, error_limit: F64) -> Taps {
+  var too_few = -1, enough = 1
+  while not is_enough(request, enough, error_limit) {
+    if enough * 2 + 1 > max_taps { return enough }
+    (too_few, enough) = (enough, enough * 2 + 1)
   }
 
-  while found.taps - too_few > 2 {
-    middle = design(request, too_few + (found.taps - too_few) / 4 * 2)
-    if middle.error <= error_limit { found = middle } else { too_few = middle.taps }
+  while enough - too_few > 2 {
+    middle = too_few + (enough - too_few) / 4 * 2
+    if is_enough(request, middle, error_limit) { enough = middle } else { too_few = middle }
   }
 
-  found
+  enough
+}
+
+fn is_enough(request: Request, taps: Taps, error_limit: F64) -> Bool {
+  design(request, taps, good_enough: error_limit).error <= error_limit
 }
 
 // The points crowd toward each band's edges, as the ripples do.
@@ -101,25 +122,49 @@ pub fn copies(taps: Taps, index: Int) -> Int {
 
 // For each coefficient, how much a value of 1 adds to the error at each point.
 pub fn shapes_at(points: [Point], taps: Taps) -> List<List<F64>> {
-  List.filled_by((taps + 1) / 2, index => {
-    from_middle = F64(index) + if taps % 2 == 0 { 0.5 } else { 0.0 }
-    points.map(point => {
-      F64(copies(taps, index)) * (tau * point.frequency * from_middle).cos() / point.goal.tolerance
-    })
-  })
+  parallel.filled_by((taps + 1) / 2, index => shape_at(points, taps, index))
+}
+
+fn shape_at(points: [Point], taps: Taps, index: Int) -> List<F64> {
+  from_middle = F64(index) + if taps % 2 == 0 { 0.5 } else { 0.0 }
+  shape_of(cosines_at(points, from_middle), points, taps, index)
+}
+
+fn shape_of(cosines: [F64], points: [Point], taps: Taps, index: Int) -> List<F64> {
+  List.filled_by(points.size, i => F64(copies(taps, index)) * cosines[i] / points[i].goal.tolerance)
+}
+
+fn cosines_at(points: [Point], distance: F64) -> List<F64> {
+  points.map(point => (tau * point.frequency * distance).cos())
 }
 
 // The signed error at each point, in units of its tolerance.
 pub fn errors_of(half: [F64], shapes: [List<F64>], points: [Point]) -> List<F64> {
   var errors = points.map(point => -point.goal.center / point.goal.tolerance)
-  for index, coefficient in half {
-    for i, amount in shapes[index] { errors[i] += coefficient * amount }
-  }
-
+  add_shapes(edit errors, half, shapes)
   errors
 }
 
-fn largest(errors: [F64]) -> F64 {
+simd fn add_shapes(edit errors: [F64], half: [F64], shapes: [List<F64>]) {
+  for at in 0..errors.size - lanes + 1 by lanes {
+    var sums = [0.0; lanes]
+    sums.copy_from(errors[at..][..lanes])
+    for index, coefficient in half {
+      amounts = shapes[index][at..][..lanes]
+      for k in 0..lanes { sums[k] += coefficient * amounts[k] }
+    }
+
+    errors[at..][..lanes].copy_from(sums)
+  }
+
+  for index, coefficient in half {
+    for i in errors.size / lanes * lanes..errors.size {
+      errors[i] += coefficient * shapes[index][i]
+    }
+  }
+}
+
+simd fn largest(errors: [F64]) -> F64 {
   var found = 0.0
   for error in errors { found = max(found, error.abs()) }
   found

@@ -37,9 +37,9 @@ test "a design comes within 3% of the best that's possible" {
 
 test "the shortest design is enough, and two taps fewer aren't" {
   wanted = request.parse(1000, ["300-500"], ["0-200"])
-  found = shortest(wanted, 1.0)
-  expect found.error <= 1.0 and design(wanted, found.taps - 2).error > 1.0
-  expect shortest(request.parse(1000, ["0-500"], []), 1.0).taps == 1
+  taps = fewest_taps(wanted, 1.0)
+  expect design(wanted, taps).error <= 1.0 and design(wanted, taps - 2).error > 1.0
+  expect fewest_taps(request.parse(1000, ["0-500"], []), 1.0) == 1
 }
 
 test "a wide gap between bands isn't amplified" {
@@ -52,4 +52,15 @@ test "a wide gap between bands isn't amplified" {
 test "the most lopsided request still gives finite coefficients" {
   found = design(request.parse(1000, ["0:20"], ["400:200"]), 21)
   expect found.half.all(tap => tap.abs() < 10.0)
+}
+
+test "the errors are just those of adding one shape after another" {
+  found = design(request.parse(1000, ["0-100"], ["180-500"]), each(8, 15))
+  shapes = shapes_at(found.points, found.taps)
+  var plain = found.points.map(point => -point.goal.center / point.goal.tolerance)
+  for index, coefficient in found.half {
+    for i, amount in shapes[index] { plain[i] += coefficient * amount }
+  }
+
+  expect errors_of(found.half, shapes, found.points) == plain and largest(plain) == found.error
 }
