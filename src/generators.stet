@@ -64,6 +64,74 @@ inline fn Generators.advance(edit self) {
   }
 }
 
+// The generator's step is linear, and this is its characteristic polynomial, without the x^256.
+const characteristic: Polynomial = [
+  0x9d11_6f2b_b0f0_f001, 0x0280_002b_cefd_1a5e, 0x04b4_edcf_2625_9f85, 0x0003_c03c_3f3e_cb19,
+]
+
+// Its coefficients are bits, with the lowest first.
+type Polynomial = [u64; 4]
+
+// x to this power, modulo the characteristic polynomial.
+fn power_of_x(power: Size) -> Polynomial {
+  var bits: Polynomial = [1, 0, 0, 0]
+  for _ in 0..power {
+    carry = bits[3] >> 63
+    for word in reverse 0..4 {
+      below = if word > 0 { bits[word - 1] >> 63 } else { 0 }
+      bits[word] = ((bits[word] <<% 1) | below) ^ (characteristic[word] * carry)
+    }
+  }
+
+  bits
+}
+
+// Skips n draws in the time of 256, given `power_of_x(n)`.
+simd fn Generators.leap(edit self, power: Polynomial) {
+  zeros = [u64(0); generator_count]
+  var state = copy self, sum = Generators { a: zeros, b: zeros, c: zeros, d: zeros }
+  for bit in 0..256 {
+    mask = 0 -% ((power[bit / 64] >> (bit % 64)) & 1)
+    for k in 0..generator_count {
+      sum.a[k] ^= state.a[k] & mask
+      sum.b[k] ^= state.b[k] & mask
+      sum.c[k] ^= state.c[k] & mask
+      sum.d[k] ^= state.d[k] & mask
+    }
+
+    state.advance()
+  }
+
+  self = sum
+}
+
+const run_size = 2048
+const one_run = power_of_x(run_size)
+const other_runs = power_of_x((generator_count - 1) * run_size)
+
+pub const batch_size = generator_count * run_size
+
+// The draws of `random.new(seed)`, a batch at a time. Each generator makes one run of a batch.
+pub type Stream { generators: Generators }
+
+pub fn Stream.new(seed: u64) -> Stream {
+  var generators = Generators.of_streams(seed, 0), ahead = copy generators
+  for k in 1..generator_count {
+    ahead.leap(one_run)
+    (generators.a[k], generators.b[k]) = (ahead.a[0], ahead.b[0])
+    (generators.c[k], generators.d[k]) = (ahead.c[0], ahead.d[0])
+  }
+
+  Stream { generators }
+}
+
+pub fn Stream.fill(edit self, edit draws: [u64]) {
+  require draws.size == batch_size
+
+  @generators.fill(edit draws)
+  @generators.leap(other_runs)
+}
+
 // Doing this three times turns the rows into columns.
 inline fn interleaved(rows: [Row; 8]) -> [Row; 8] {
   var mixed = [[u64(0); 8]; 8]

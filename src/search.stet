@@ -14,7 +14,7 @@ import ./probes { Probes }
 import ./response { Filter, ScaleBits }
 import ./rounding
 import ./screen { Screen, Terms }
-import ./script { Script, block_steps, script_steps }
+import ./script { Script, block_steps }
 
 // These were tuned by trial. A walk that starts with a low penalty strays, and never gets back.
 const hottest = 0.5  // in additions
@@ -46,10 +46,10 @@ pub fn search(ideal: Design, scales: [ScaleBits], error_limit: F64, steps: Size)
   var walks =
     scales.filter_map(scale_bits => Walk.start(ideal, shapes, scale_bits, error_limit, steps))
   var current = Script(ideal.half.size), next = Script(ideal.half.size)
-  for done in 0..steps by script_steps {
-    next.write_after(current, steps - done)
+  while current.end_step() < steps {
+    next.write_after(current, steps)
     swap(edit current, edit next)
-    walks.parallel_each((_, edit walk) => walk.follow(shapes, current, done))
+    walks.parallel_each((_, edit walk) => walk.follow(shapes, current))
   }
 
   walks.parallel_each((_, edit walk) => {
@@ -89,14 +89,13 @@ fn Walk.start(
   walk
 }
 
-// Takes a script's steps, which come after the first `done`.
-simd fn Walk.follow(edit self, shapes: Shapes, script: Script, done: Size) {
+simd fn Walk.follow(edit self, shapes: Shapes, script: Script) {
   if @has_left_script { return }
   var screen = Screen.new()
   unit = 1.0 / F32(1 << @scale_bits)
   probe_slack = probes.slack(shapes, F32(moves.furthest(@reach)) * unit)
   for number, block in script.blocks {
-    first_step = done + number * block_steps
+    first_step = script.first_step + number * block_steps
     @adjust_penalty()
     screen.load(block, @reach, @temperature(first_step))
     var pending = u64.max_value() >> max(first_step + block_steps - @steps, 0)
