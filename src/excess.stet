@@ -65,22 +65,23 @@ fn in_rows(numbers: [F64], error_limit: F64) -> List<Row> {
   rows
 }
 
-// Makes two changes, unless the excess would then be more than `most`. Returns whether it did.
-pub simd fn Errors.try_change(edit self, shapes: Shapes, a: Shove, b: Shove, most: F64) -> Bool {
+// Returns the excess after two changes, or just some number above `most` if it's more than that.
+pub simd fn Errors.try_change(edit self, shapes: Shapes, a: Shove, b: Shove, most: F64) -> F64 {
   (rows, first, second) = (@rows[..shapes.size], shapes.of(a.index), shapes.of(b.index))
   edit changed = @spare[..shapes.size]
-  excess = if b.amount == 0.0 {
-    excess_of(edit changed, most, (i, k) => rows[i][k] + a.amount * first[i][k])
-  } else {
-    excess_of(edit changed, most, (i, k) => {
-      rows[i][k] + a.amount * first[i][k] + b.amount * second[i][k]
-    })
+  if b.amount == 0.0 {
+    return excess_of(edit changed, most, (i, k) => rows[i][k] + a.amount * first[i][k])
   }
 
-  if excess > most { return false }
+  excess_of(edit changed, most, (i, k) => {
+    rows[i][k] + a.amount * first[i][k] + b.amount * second[i][k]
+  })
+}
+
+// Keeps what was just tried, which has to have been within its `most`.
+pub inline fn Errors.keep_change(edit self, excess: F64) {
   @excess = excess
   swap(edit @rows, edit @spare)
-  true
 }
 
 // Fills the rows and returns their excess, but stops once that's past `most`.

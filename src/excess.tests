@@ -20,8 +20,8 @@ test "the vector loop agrees with a plain one" (numbers: List<(i8, i8, i8)>, a: 
 
   var errors = Errors { excess: 0.0, rows, spare: rows }
   (one, other) = (Shove { index: 0, amount: F32(a) }, Shove { index: 1, amount: F32(b) })
-  expect errors.try_change(shapes, one, other, F64.infinity())
-  expect (errors.excess - plain).abs() <= 1e-5 * (1.0 + plain)
+  fast = errors.try_change(shapes, one, other, F64.infinity())
+  expect (fast - plain).abs() <= 1e-5 * (1.0 + plain)
 }
 
 test "a row is added up as the library would" (numbers: [i32; lanes]) {

@@ -147,3 +147,6 @@ inline fn interleaved(rows: [Row; 8]) -> [Row; 8] {
 
   mixed
 }
+
+// What `Rng.float` makes of a draw.
+pub inline fn fraction_of(draw: u64) -> F64 { F64(Int(draw >> 11)) / F64(1 << 53) }

@@ -1,4 +1,5 @@
 // The search's random moves. A move doesn't depend on the coefficients that it's tried on.
+import ./generators { fraction_of }
 
 // Adds the offset to a coefficient, and then clears that many low bits.
 pub data Nudge { index: Size, offset: Int, cleared_bits: Int where 0 <= it <= 32 }
@@ -9,7 +10,7 @@ pub data Move { luck: F64, first: Nudge, second: Nudge? }
 // Picks among `count` coefficients, and moves each by about `reach` at most. `next` gives 64 random
 // bits.
 pub inline fn Move.draw(next: fn() -> u64, count: Int, reach: Int) -> Move {
-  luck = F64(Int(next() >> 11)) / F64(1 << 53)
+  luck = fraction_of(next())
   index = below(next, count)
   first = Nudge.draw(next, index, reach)
   other = below(next, count)

@@ -15,7 +15,8 @@ test "the probes never show more excess than there is, and find the peaks" (seed
     }) else panic("there are two")
 
     least = probes.excess_after(a, b) - slack(shapes, 2.0 / 4096.0)
-    expect errors.try_change(shapes, a, b, F64.infinity())
+    excess = errors.try_change(shapes, a, b, F64.infinity())
+    errors.keep_change(excess)
     expect F64(least) <= errors.excess * 1.00001
     probes.change(a, b)
     probes.note_miss(shapes, errors)

@@ -113,8 +113,5 @@ simd fn Scene.record_group(self, tables: Tables, first_pass: Size, edit samples:
   }
 }
 
-// What `Rng.float` makes of a draw.
-inline fn fraction_of(draw: u64) -> F64 { F64(Int(draw >> 11)) / F64(1 << 53) }
-
 // Adding this much to a whole number leaves it in the low bits of the float.
 inline fn low_bits(whole: F64) -> i32 { i32.wrap((whole + F64(3 << 51)).bits()) }

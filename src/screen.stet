@@ -3,7 +3,6 @@
 import ./estimate { Estimate, Nudges, eighths }
 import ./excess { Shove }
 import ./moves
-import ./probes { Probes }
 import ./script { Block, block_rows, block_steps, lanes, unknown_luck }
 
 // An outline has 16 bits for the distance, which is too few for a longer reach than this.
@@ -115,10 +114,16 @@ pub inline fn Screen.hopeful(edit self, pending: u64, estimate: Estimate, terms:
   found & pending
 }
 
-// Whether the probes show that a hopeful move would leave too much excess.
-pub inline fn Screen.goes_too_far(self, at: Size, probes: Probes) -> Bool {
-  (row, k) = (at / lanes, at % lanes)
-  first = Shove { index: @firsts[row].indexes[k], amount: @first_amounts[at] }
-  second = Shove { index: @seconds[row].indexes[k], amount: @second_amounts[at] }
-  probes.excess_after(first, second) > @most_excess[at] and (@unsure >> at) & 1 == 0
+// A hopeful move's two changes, and the most excess that it could be allowed.
+pub data Prospect { first: Shove, second: Shove, most_excess: F32 }
+
+pub inline fn Screen.prospect(self, at: Size) -> Prospect {
+  Prospect {
+    first: Shove { index: @firsts[at / lanes].indexes[at % lanes], amount: @first_amounts[at] },
+    second: Shove { index: @seconds[at / lanes].indexes[at % lanes], amount: @second_amounts[at] },
+    most_excess: @most_excess[at],
+  }
 }
+
+// If so, its prospect means nothing.
+pub inline fn Screen.is_unsure(self, at: Size) -> Bool { (@unsure >> at) & 1 == 1 }

@@ -2,7 +2,7 @@
 // draws make up a move depends only on the number of coefficients, so all scales can follow one
 // script.
 import ./design { max_taps }
-import ./generators { Stream, batch_size }
+import ./generators { Stream, batch_size, fraction_of }
 import ./moves { Move }
 
 pub const lanes = 16
@@ -125,3 +125,5 @@ pub inline fn Script.move(self, step: Size, reach: Int) -> Move? {
 
   if at == @starts[step + 1] { move } else { none }
 }
+
+pub inline fn Script.luck(self, step: Size) -> F64 { fraction_of(@draws[@starts[step]]) }

@@ -13,7 +13,7 @@ import ./moves { Move, Nudge }
 import ./probes { Probes }
 import ./response { Filter, ScaleBits }
 import ./rounding
-import ./screen { Screen, Terms }
+import ./screen { Prospect, Screen, Terms }
 import ./script { Script, block_steps }
 
 // These were tuned by trial. A walk that starts with a low penalty strays, and never gets back.
@@ -27,6 +27,7 @@ const proposals = 4
 type Walk {
   taps: design.Taps,
   scale_bits: ScaleBits,
+  unit: F32,  // what a coefficient of 1 stands for
   steps: Size,
   reach: Int,  // how far a coefficient can usefully move in one step
   estimate: Estimate,
@@ -78,6 +79,7 @@ fn Walk.start(
   var walk = Walk {
     taps: ideal.taps,
     scale_bits,
+    unit: 1.0 / F32(1 << scale_bits),
     steps,
     reach: reach.to_int_clamped(1, digits.max_coefficient),
     estimate: Estimate(ideal.taps, half),
@@ -92,29 +94,40 @@ fn Walk.start(
 simd fn Walk.follow(edit self, shapes: Shapes, script: Script) {
   if @has_left_script { return }
   var screen = Screen.new()
-  unit = 1.0 / F32(1 << @scale_bits)
-  probe_slack = probes.slack(shapes, F32(moves.furthest(@reach)) * unit)
+  probe_slack = probes.slack(shapes, F32(moves.furthest(@reach)) * @unit)
   for number, block in script.blocks {
     first_step = script.first_step + number * block_steps
     @adjust_penalty()
     screen.load(block, @reach, @temperature(first_step))
-    var pending = u64.max_value() >> max(first_step + block_steps - @steps, 0)
+    in_search = u64.max_value() >> max(first_step + block_steps - @steps, 0)
+    var pending = in_search
     while pending != 0 {
-      terms = Terms { excess: @errors.excess, penalty: @penalty, unit, probe_slack }
+      terms = Terms { excess: @errors.excess, penalty: @penalty, unit: @unit, probe_slack }
       var hopeful = screen.hopeful(pending, @estimate, terms)
       pending = 0
       while hopeful != 0 {
         at = hopeful.trailing_zeros()
         hopeful &= hopeful - 1
-        if screen.goes_too_far(at, @probes) { continue }
-        move = script.move(number * block_steps + at, @reach) else {
-          @has_left_script = true
-          return
+        prospect = screen.prospect(at)
+        has_moved = if screen.is_unsure(at) {
+          move = script.move(number * block_steps + at, @reach) else {
+            @has_left_script = true
+            return
+          }
+
+          @try_move(shapes, first_step + at, move)
+        } else {
+          @probes.excess_after(prospect.first, prospect.second) <= prospect.most_excess
+            and @try_prospect(
+              shapes,
+              first_step + at,
+              prospect,
+              script.luck(number * block_steps + at),
+            )
         }
 
-        if @try_move(shapes, first_step + at, move) {
-          pending =
-            (u64.max_value() >> max(first_step + block_steps - @steps, 0)) & (~u64(1) <<% at)
+        if has_moved {
+          pending = in_search & (~u64(1) <<% at)
           break
         }
       }
@@ -141,31 +154,64 @@ fn Walk.temperature(self, step: Size) -> F64 {
 
 // Makes a move if it's worse by no more than its luck allows. Returns whether anything changed.
 simd fn Walk.try_move(edit self, shapes: Shapes, step: Size, move: Move) -> Bool {
-  var first = @change_by(move.first)
-  var second = if move.second is some(nudge) {
+  first = @change_by(move.first)
+  second = if move.second is some(nudge) {
     @change_by(nudge)
   } else {
     Change { ..first, to: first.from }
   }
 
-  if first.from == first.to { swap(edit first, edit second) }
-  if first.from == first.to { return false }
+  if first.from == first.to and second.from == second.to { return false }
 
   cost = @estimate.cost(first, second)
-  allowance = -@temperature(step) * (1.0 - move.luck).ln()
-  most_excess = @errors.excess + (allowance - F64(cost) / eighths) / @penalty
-  (a, b) = (@shove(first), @shove(second))
-  if not @errors.try_change(shapes, a, b, most_excess) {
+  most_excess = @most_excess(step, move.luck, cost)
+  excess = @errors.try_change(shapes, @shove(first), @shove(second), most_excess)
+  if excess > most_excess { return false }
+  @make(step, first, second, cost, excess)
+  true
+}
+
+// The same, for a move that the screen has worked out. Half of those fail without an exact cost.
+simd fn Walk.try_prospect(
+  edit self,
+  shapes: Shapes,
+  step: Size,
+  prospect: Prospect,
+  luck: F64,
+) -> Bool {
+  var a = prospect.first, b = prospect.second
+  if a.amount == 0.0 { swap(edit a, edit b) }
+  excess = @errors.try_change(shapes, a, b, F64(prospect.most_excess))
+  if excess > F64(prospect.most_excess) {
     @probes.note_miss(shapes, @errors)
     return false
   }
 
-  @probes.change(a, b)
-  @estimate.apply(first)
+  (first, second) = (@change_for(a), @change_for(b))
+  cost = @estimate.cost(first, second)
+  if excess > @most_excess(step, luck, cost) { return false }
+  @make(step, first, second, cost, excess)
+  true
+}
+
+inline fn Walk.most_excess(self, step: Size, luck: F64, cost: Int) -> F64 {
+  allowance = -@temperature(step) * (1.0 - luck).ln()
+  @errors.excess + (allowance - F64(cost) / eighths) / @penalty
+}
+
+inline fn Walk.make(edit self, step: Size, first: Change, second: Change, cost: Int, excess: F64) {
+  @errors.keep_change(excess)
+  @probes.change(@shove(first), @shove(second))
+  if first.from != first.to { @estimate.apply(first) }
   if second.from != second.to { @estimate.apply(second) }
   @cost += cost
   if step + 1 < @steps { @propose_if_best() }
-  true
+}
+
+inline fn Walk.change_for(self, shove: Shove) -> Change {
+  from = @estimate.half[shove.index]
+  distance = (shove.amount * F32(1 << @scale_bits)).to_int() else panic("a nudge is a whole number")
+  Change { index: shove.index, from, to: from + distance }
 }
 
 inline fn Walk.change_by(self, nudge: Nudge) -> Change {
@@ -174,7 +220,7 @@ inline fn Walk.change_by(self, nudge: Nudge) -> Change {
 }
 
 inline fn Walk.shove(self, change: Change) -> Shove {
-  Shove { index: change.index, amount: F32(change.to - change.from) / F32(1 << @scale_bits) }
+  Shove { index: change.index, amount: F32(change.to - change.from) * @unit }
 }
 
 inline fn Walk.propose_if_best(edit self) {
