@@ -1,5 +1,6 @@
 // Rules out most of a block's moves at once, from their outlines. It only ever rules out a move
 // that changes nothing or would be refused, so the walk goes just where it would without it.
+import masks
 import ./estimate { Estimate, Nudges, eighths }
 import ./excess { Shove }
 import ./moves
@@ -10,7 +11,7 @@ const longest_reach = 1 << 15
 
 // These are far more than the rounding errors here, so the bounds hold in spite of them.
 const allowance_slack = 1e-3
-const excess_slack = 1.0001
+pub const excess_slack = 1.0001
 
 type Floats = [F32; block_steps]
 
@@ -127,3 +128,8 @@ pub inline fn Screen.prospect(self, at: Size) -> Prospect {
 
 // If so, its prospect means nothing.
 pub inline fn Screen.is_unsure(self, at: Size) -> Bool { (@unsure >> at) & 1 == 1 }
+
+// The moves that might be allowed to be this much worse.
+pub inline fn Screen.lucky(self, least_allowance: F32) -> u64 {
+  @unsure | masks.bitmask_x64(at => @allowances[at] >= least_allowance)
+}

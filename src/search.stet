@@ -13,13 +13,16 @@ import ./moves { Move, Nudge }
 import ./probes { Probes }
 import ./response { Filter, ScaleBits }
 import ./rounding
-import ./screen { Prospect, Screen, Terms }
+import ./screen { Prospect, Screen, Terms, excess_slack }
 import ./script { Script, block_steps }
+
+part barrier
 
 // These were tuned by trial. A walk that starts with a low penalty strays, and never gets back.
 const hottest = 0.5  // in additions
 const coolest = 0.1
 const first_penalty = 30.0
+const highest_penalty = 1000.0
 const stride = 0.1  // of the tightest tolerance
 
 const proposals = 4
@@ -37,6 +40,8 @@ type Walk {
   cost: Int = 0,  // what the estimate has gained since the start
   best_cost: Int = Int.max_value(),
   found: List<Filter> = [],
+  last_move: Size = 0,  // its step
+  barrier: F32? = none,  // if the walk is stuck, no move with a lower allowance can be made
   has_left_script: Bool = false,  // which takes a draw that comes up less than once in 10^10
 }
 
@@ -93,14 +98,15 @@ fn Walk.start(
 
 simd fn Walk.follow(edit self, shapes: Shapes, script: Script) {
   if @has_left_script { return }
+  if @barrier is none and @is_stuck(script.first_step) { @barrier = @find_barrier(shapes) }
   var screen = Screen.new()
-  probe_slack = probes.slack(shapes, F32(moves.furthest(@reach)) * @unit)
+  probe_slack = @probe_slack(shapes)
   for number, block in script.blocks {
     first_step = script.first_step + number * block_steps
     @adjust_penalty()
     screen.load(block, @reach, @temperature(first_step))
     in_search = u64.max_value() >> max(first_step + block_steps - @steps, 0)
-    var pending = in_search
+    var pending = if @barrier is some(least) { in_search & screen.lucky(least) } else { in_search }
     while pending != 0 {
       terms = Terms { excess: @errors.excess, penalty: @penalty, unit: @unit, probe_slack }
       var hopeful = screen.hopeful(pending, @estimate, terms)
@@ -135,6 +141,10 @@ simd fn Walk.follow(edit self, shapes: Shapes, script: Script) {
   }
 }
 
+fn Walk.probe_slack(self, shapes: Shapes) -> F32 {
+  probes.slack(shapes, F32(moves.furthest(@reach)) * @unit)
+}
+
 // Takes every step in full, with draws of its own.
 fn Walk.finish_alone(edit self, shapes: Shapes) {
   var rng = random.new(1)
@@ -145,7 +155,8 @@ fn Walk.finish_alone(edit self, shapes: Shapes) {
 }
 
 fn Walk.adjust_penalty(edit self) {
-  @penalty = (@penalty * if @errors.excess > 0.0 { 1.01 } else { 0.97 }).clamp(0.01, 1000.0)
+  @penalty =
+    (@penalty * if @errors.excess > 0.0 { 1.01 } else { 0.97 }).clamp(0.01, highest_penalty)
 }
 
 fn Walk.temperature(self, step: Size) -> F64 {
@@ -205,6 +216,7 @@ inline fn Walk.make(edit self, step: Size, first: Change, second: Change, cost: 
   if first.from != first.to { @estimate.apply(first) }
   if second.from != second.to { @estimate.apply(second) }
   @cost += cost
+  (@last_move, @barrier) = (step, none)
   if step + 1 < @steps { @propose_if_best() }
 }
 

@@ -58,3 +58,42 @@ test "walks that share a script find what each would find by itself" {
   alone = [9, 10, 11].flat_map(scale_bits => plain_search.search(ideal, scale_bits, 1.0, 2100))
   expect search(ideal, [9, 10, 11], 1.0, 2100) == alone
 }
+
+test "a walk that's stuck gets out at just the step where the plain one does" {
+  ideal = design.design(low_pass(), each(7, 9))
+  error_limit = ideal.error * each(1.0, 1.03)
+  var stuck = 0
+  for scale_bits in [4, 6, 8] {
+    shapes = Shapes(ideal, error_limit)
+    var walk =
+      Walk.start(ideal, shapes, scale_bits, error_limit, 9000) else panic("the taps are small")
+    walk.penalty = highest_penalty
+    var alone = copy walk, current = Script(ideal.half.size), next = copy current
+    while current.end_step() < walk.steps {
+      next.write_after(current, walk.steps)
+      swap(edit current, edit next)
+      walk.follow(shapes, current)
+      stuck += Int(walk.barrier is not none)
+    }
+
+    alone.finish_alone(shapes)
+    expect walk.last_move == alone.last_move and walk.estimate == alone.estimate
+  }
+
+  expect stuck > 0
+}
+
+test "no move is made with less than the barrier's allowance" (seed: u8) {
+  ideal = design.design(low_pass(), 5)
+  error_limit = ideal.error * (0.8 + F64(seed) / 512.0)
+  shapes = Shapes(ideal, error_limit)
+  var walk = Walk.start(ideal, shapes, 5, error_limit, 200) else panic("the taps are small")
+  walk.penalty = 1.0
+  var rng = random.new(seed), barrier = F64(walk.find_barrier(shapes))
+  for _ in 0..100 {
+    move = Move.draw(() => rng.next(), ideal.half.size, walk.reach)
+    if not walk.try_move(shapes, 0, move) { continue }
+    expect -hottest * (1.0 - move.luck).ln() >= barrier
+    barrier = F64(walk.find_barrier(shapes))
+  }
+}
