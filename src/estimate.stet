@@ -14,6 +14,7 @@ const bank_size = 32
 // A coefficient fits in an entry, and exactly in an F32, if it's smaller than this.
 const entry_limit = 1 << 23
 const refund_bits = 6
+const highest_price = 6 + 12  // for such a coefficient's odd part
 
 // Odd parts are sorted into this many classes, by their leading bits.
 const classes = 512
@@ -29,9 +30,7 @@ data Group {
   sharers: Bank,  // how many coefficients have the same odd part, including this one
   prices: Bank,   // of the odd part
   bases: Bank,    // the entries, as they'd be if every odd part were widely shared
-  // An entry has the coefficient, above the most that dropping it can save. That's more for the
-  // second of two changes, since the first may have dropped the odd part's only other use.
-  entries: [Bank; 2],
+  entries: Bank,  // the coefficient, above the most that dropping it alone can save
 }
 
 pub type Estimate {
@@ -49,7 +48,7 @@ pub fn Estimate.new(taps: Taps, half: [Coefficient]) -> Estimate {
   zeros = [i32(0); bank_size]
   size = half.size.ceil_div(bank_size)
   sharers = [i32(size * bank_size); bank_size]
-  empty = Group { odds: zeros, sharers, prices: zeros, bases: zeros, entries: [zeros; 2] }
+  empty = Group { odds: zeros, sharers, prices: zeros, bases: zeros, entries: zeros }
   var estimate = Estimate {
     taps,
     half: List.filled(half.size, Coefficient(0)),
@@ -103,10 +102,7 @@ pub inline fn Estimate.apply(edit self, change: Change) {
       group.sharers[k] = if is_changed { sharers } else { shared }
       group.prices[k] = if is_changed { to_price } else { group.prices[k] }
       group.bases[k] = if is_changed { base } else { group.bases[k] }
-      group.entries[0][k] = group.bases[k]
-        +% if group.sharers[k] <= 1 { group.prices[k] } else { 0 }
-      group.entries[1][k] = group.bases[k]
-        +% if group.sharers[k] <= 2 { group.prices[k] } else { 0 }
+      group.entries[k] = group.bases[k] +% if group.sharers[k] <= 1 { group.prices[k] } else { 0 }
     }
   }
 }
@@ -146,8 +142,8 @@ pub inline fn Estimate.outcomes(self, firsts: Nudges, seconds: Nudges) -> Outcom
   for number, group in @groups {
     for k in 0..lanes {
       (a, b) = (firsts.indexes[k], seconds.indexes[k])
-      first[k] = if a >> 5 == i32.wrap(number) { group.entries[0][a & 31] } else { first[k] }
-      second[k] = if b >> 5 == i32.wrap(number) { group.entries[1][b & 31] } else { second[k] }
+      first[k] = if a >> 5 == i32.wrap(number) { group.entries[a & 31] } else { first[k] }
+      second[k] = if b >> 5 == i32.wrap(number) { group.entries[b & 31] } else { second[k] }
     }
   }
 
@@ -158,10 +154,14 @@ pub inline fn Estimate.outcomes(self, firsts: Nudges, seconds: Nudges) -> Outcom
     to_a = (from_a +% firsts.offsets[k]) & firsts.masks[k]
     to_b = (from_b +% seconds.offsets[k]) & seconds.masks[k]
     (class_a, class_b) = (class_of(to_a), class_of(to_b))
-    is_new_a = (used[class_a / 32] >> (class_a % 32)) & 1 == 0
-    is_new_b = ((used[class_b / 32] >> (class_b % 32)) & 1 == 0) & (class_a != class_b)
-    cost_a = least_cost(first[k], to_a, is_new_a)
-    cost_b = least_cost(second[k], to_b, is_new_b)
+    new_a = (~used[class_a / 32] >> (class_a % 32)) & 1
+    new_b = (~used[class_b / 32] >> (class_b % 32)) & 1
+    cost_a = least_cost(first[k], to_a, new_a)
+    alone_b = least_cost(second[k], to_b, if class_a == class_b { 0 } else { new_b })
+
+    // Together they may drop the only two uses of an odd part.
+    may_share = (mantissa(from_a) == mantissa(from_b)) & (mantissa(from_a) != 0)
+    cost_b = if may_share { alone_b -% highest_price } else { alone_b }
     found.firsts[k] = to_a -% from_a
     found.seconds[k] = to_b -% from_b
     found.least_costs[k] = (if to_a == from_a { 0 } else { cost_a })
@@ -171,13 +171,16 @@ pub inline fn Estimate.outcomes(self, firsts: Nudges, seconds: Nudges) -> Outcom
   found
 }
 
-// An odd part that's new takes a whole addition at least.
-inline fn least_cost(entry: i32, to: i32, is_new: Bool) -> i32 {
-  charge: i32 = if is_new { 3 * eighths } else if to != 0 { 2 * eighths } else { 0 }
+// `new_odds` is 1 if the odd part's class is unused, and otherwise 0.
+inline fn least_cost(entry: i32, to: i32, new_odds: u32) -> i32 {
+  building = i32.wrap((u32.wrap(to) ^ u32.wrap(to +% to +% to)).count_ones()) +% 6
+  charge = if to == 0 { 0 } else { 2 * eighths +% (building & (0 -% i32.wrap(new_odds))) }
   charge -% (entry & ((1 << refund_bits) - 1))
 }
 
-// A float's mantissa depends on neither the sign nor any factors of two.
+// It depends on neither the sign nor any factors of two.
+inline fn mantissa(number: i32) -> u32 { F32(number).bits() % (1 << 23) }
+
 inline fn class_of(number: i32) -> u32 { (F32(number).bits() >> 14) % classes }
 
 // It's never negative, and it's 0 for 0.

@@ -23,3 +23,30 @@ test "the cost of two changes is the difference that they make" (seed: u16, is_o
   estimate.apply(second)
   expect cost == total(taps, estimate.half) - total(taps, before)
 }
+
+test "the least cost is never above the cost" (seed: u16) {
+  var rng = random.new(seed)
+  (size, largest) = (2 + rng.below(70), min(1 << (2 + rng.below(22)), entry_limit - 1))
+  half = List.filled_by(size, _ => Coefficient(rng.between(-largest, largest) >> rng.below(3)))
+  estimate = Estimate(2 * size - rng.below(2), half)
+  var firsts = Nudges { indexes: [0; lanes], offsets: [0; lanes], masks: [-1; lanes] }
+  var seconds = copy firsts
+  for k in 0..lanes {
+    firsts.indexes[k] = i32(rng.below(size))
+    seconds.indexes[k] = i32((firsts.indexes[k] + 1 + rng.below(size - 1)) % size)
+    (firsts.offsets[k], seconds.offsets[k]) = (i32(rng.between(-3, 3)), i32(rng.between(-3, 3)))
+  }
+
+  outcomes = estimate.outcomes(firsts, seconds)
+  for k in 0..lanes {
+    (a, b) = (Int(firsts.indexes[k]), Int(seconds.indexes[k]))
+    cost = estimate.cost(
+      Change { index: a, from: half[a], to: half[a] + outcomes.firsts[k] },
+      Change { index: b, from: half[b], to: half[b] + outcomes.seconds[k] },
+    )
+    expect outcomes.firsts[k] == firsts.offsets[k] and outcomes.seconds[k] == seconds.offsets[k]
+    expect outcomes.least_costs[k] <= cost
+  }
+}
+
+expect price(0x55_5555) == highest_price and 0x55_5555 * 2 > entry_limit

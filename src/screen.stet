@@ -13,6 +13,11 @@ const longest_reach = 1 << 15
 const allowance_slack = 1e-3
 pub const excess_slack = 1.0001
 
+// `most_doublings` is never too high by this much.
+const curve_gap = 0.087
+
+const ln_2 = 2.0.ln()
+
 type Floats = [F32; block_steps]
 
 pub type Screen {
@@ -35,7 +40,7 @@ pub fn Screen.new() -> Screen {
 pub inline fn Screen.load(edit self, block: Block, reach: Int, temperature: F64) {
   @unsure = if reach > longest_reach { u64.max_value() } else { 0 }
   (distances, clearings) = (u32(min(reach, longest_reach)), u32(moves.clearings(reach)))
-  per_doubling = F32(temperature * 2.0.ln())
+  per_doubling = F32(temperature * ln_2)
   for row in 0..block_rows {
     var unsure = u16(0)
     for k in 0..lanes {
@@ -84,6 +89,13 @@ inline fn is_on_edge(scaled: u32, choices: u32, bits: Int) -> Bool {
 inline fn most_doublings(luck: u32) -> F32 {
   left = F32(i32(luck ^ unknown_luck))
   F32(i32.wrap(F32(1 << 15).bits() -% left.bits())) * (1.0 / F32(1 << 23))
+}
+
+// Bounds on -ln(1 - luck) for one of a block's moves that isn't unsure.
+pub inline fn luck_bounds(block: Block, at: Size) -> (F64, F64) {
+  luck = block.heads[at] >> 17
+  least = if luck == 0 { 0.0 } else { max(F64(most_doublings(luck - 1)) - curve_gap, 0.0) }
+  (least * ln_2, F64(most_doublings(luck)) * ln_2 + allowance_slack)
 }
 
 // What a walk's moves are judged by. `unit` is what a coefficient of 1 stands for.

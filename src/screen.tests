@@ -23,8 +23,10 @@ test "a move that's ruled out changes nothing, or costs more than its luck allow
     terms = Terms { excess, penalty: 2.0, unit: 1.0, probe_slack: 0.0 }
     hopeful = screen.hopeful(u64.max_value(), estimate, terms)
     for at in 0..block_steps {
-      if (hopeful >> at) & 1 == 1 { continue }
       move = script.move(number * block_steps + at, reach) else panic("it's in the script")
+      (least, most) = luck_bounds(block, at)
+      expect screen.is_unsure(at) or least <= -(1.0 - move.luck).ln() <= most
+      if (hopeful >> at) & 1 == 1 { continue }
       (first, second) = (change_by(move.first, half), change_by(move.second, half))
       allowance = -temperature * (1.0 - move.luck).ln() + 2.0 * excess
       expect (first.from == first.to and second.from == second.to)
@@ -39,8 +41,8 @@ test "an outline whose draw might be thrown away is unsure" {
 }
 
 test "the bound on luck is never too low, and is close" {
-  for luck in 0..unknown_luck by 7 {
+  for luck in 0..unknown_luck {
     most = -(1.0 - F64(luck + 1) / F64(1 << 15)).log2()
-    expect most - 1e-5 <= F64(most_doublings(u32(luck))) < most + 0.09
+    expect most - 1e-5 <= F64(most_doublings(u32(luck))) < most + curve_gap - 1e-4
   }
 }

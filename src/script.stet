@@ -126,4 +126,4 @@ pub inline fn Script.move(self, step: Size, reach: Int) -> Move? {
   if at == @starts[step + 1] { move } else { none }
 }
 
-pub inline fn Script.luck(self, step: Size) -> F64 { fraction_of(@draws[@starts[step]]) }
+pub fn Script.luck(self, step: Size) -> F64 { fraction_of(@draws[@starts[step]]) }

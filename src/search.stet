@@ -13,7 +13,7 @@ import ./moves { Move, Nudge }
 import ./probes { Probes }
 import ./response { Filter, ScaleBits }
 import ./rounding
-import ./screen { Prospect, Screen, Terms, excess_slack }
+import ./screen { Prospect, Screen, Terms, excess_slack, luck_bounds }
 import ./script { Script, block_steps }
 
 part barrier
@@ -124,12 +124,7 @@ simd fn Walk.follow(edit self, shapes: Shapes, script: Script) {
           @try_move(shapes, first_step + at, move)
         } else {
           @probes.excess_after(prospect.first, prospect.second) <= prospect.most_excess
-            and @try_prospect(
-              shapes,
-              first_step + at,
-              prospect,
-              script.luck(number * block_steps + at),
-            )
+            and @try_prospect(shapes, script, number, at, prospect)
         }
 
         if has_moved {
@@ -175,7 +170,7 @@ simd fn Walk.try_move(edit self, shapes: Shapes, step: Size, move: Move) -> Bool
   if first.from == first.to and second.from == second.to { return false }
 
   cost = @estimate.cost(first, second)
-  most_excess = @most_excess(step, move.luck, cost)
+  most_excess = @most_excess(step, -(1.0 - move.luck).ln(), cost)
   excess = @errors.try_change(shapes, @shove(first), @shove(second), most_excess)
   if excess > most_excess { return false }
   @make(step, first, second, cost, excess)
@@ -186,9 +181,10 @@ simd fn Walk.try_move(edit self, shapes: Shapes, step: Size, move: Move) -> Bool
 simd fn Walk.try_prospect(
   edit self,
   shapes: Shapes,
-  step: Size,
+  script: Script,
+  block: Size,
+  at: Size,
   prospect: Prospect,
-  luck: F64,
 ) -> Bool {
   var a = prospect.first, b = prospect.second
   if a.amount == 0.0 { swap(edit a, edit b) }
@@ -200,13 +196,23 @@ simd fn Walk.try_prospect(
 
   (first, second) = (@change_for(a), @change_for(b))
   cost = @estimate.cost(first, second)
-  if excess > @most_excess(step, luck, cost) { return false }
+  step = script.first_step + block * block_steps + at
+
+  // The exact luck is seldom needed, and may be in another core's cache.
+  (least, most) = luck_bounds(script.blocks[block], at)
+  if excess > @most_excess(step, least, cost) {
+    if excess > @most_excess(step, most, cost) { return false }
+    luck = script.luck(block * block_steps + at)
+    if excess > @most_excess(step, -(1.0 - luck).ln(), cost) { return false }
+  }
+
   @make(step, first, second, cost, excess)
   true
 }
 
-inline fn Walk.most_excess(self, step: Size, luck: F64, cost: Int) -> F64 {
-  allowance = -@temperature(step) * (1.0 - luck).ln()
+// A move may be worse by `temperatures` times the temperature.
+inline fn Walk.most_excess(self, step: Size, temperatures: F64, cost: Int) -> F64 {
+  allowance = @temperature(step) * temperatures
   @errors.excess + (allowance - F64(cost) / eighths) / @penalty
 }
 
