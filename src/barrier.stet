@@ -1,7 +1,7 @@
 // At a scale that's too coarse, a walk often gets stuck outside the limit. The penalty is then at
 // its highest, and nothing changes until the next move is made. So it's worth trying every possible
 // move once, to find how much luck the next one will need.
-part of search
+part of walk
 
 // So few moves have this allowance that there's no point in looking higher.
 const highest_barrier = 8.0 * hottest

@@ -1,4 +1,5 @@
 // Takes a request through every stage, and chooses the cheapest program that's good enough.
+import cores
 import parallel
 import ./design { Design, Taps }
 import ./digits
@@ -8,7 +9,7 @@ import ./program
 import ./request { Request }
 import ./response { Filter, Grid, ScaleBits }
 import ./rounding
-import ./search
+import ./search { Start }
 
 // If the request can't be met, a filter may have this much more error than the best (0.26 dB).
 const shortfall_allowance = 1.03
@@ -43,22 +44,19 @@ pub fn compile(
     else panic("a design's coefficients fit when they aren't scaled")
   error_limit = if best <= 1.0 { 1.0 } else { best * shortfall_allowance }
 
-  var rounded = List<Filter>(), searches = List<(Size, List<ScaleBits>)>()
-  for index, ladder in ladders {
+  var rounded = List<Filter>(), starts = List<Start>()
+  for ladder in ladders {
     enough = ladder.errors.find_where(error => error <= error_limit) else continue
     rounded.push(ladder.roundings[enough])
 
     // A finer scale has more to choose from, and a coarser one may fit a narrower word.
     scales = [-2, -1, 0, 1, 2].filter_map(offset => ScaleBits.of(enough + offset))
-    searches.push((index, scales))
+    starts.push(Start { ideal: ladder.ideal, scales })
   }
 
-  searched = parallel.map(searches, ((index, scales)) => {
-    proposed = search.search(ladders[index].ideal, scales, error_limit, search_steps)
-    proposed.filter(filter => error_of(grid, filter) <= error_limit)
-  })
-
-  (filter, firmware) = cheapest_that_fits(rounded + searched.flat_map(found => found), processor)
+  proposed = search.search(starts, error_limit, search_steps, cores.count())
+  searched = parallel.filter(proposed, filter => error_of(grid, filter) <= error_limit)
+  (filter, firmware) = cheapest_that_fits(rounded + searched, processor)
   plainest = rounded.min_by(each => digits.unshared_additions(each.coefficients))
     else panic("the best rounding is within the limit")
   Compiled { filter, firmware, rounded: plainest }

@@ -13,6 +13,17 @@ const rows_per_sum = 8
 
 pub type Row = [F32; lanes]
 
+// What all of a design's walks start from. It's large, so it's dropped once they have.
+pub type Ground {
+  pub readonly ideal: Design,
+  pub readonly error_limit: F64,
+  shapes: List<List<F64>>,
+}
+
+pub fn Ground.new(take ideal: Design, error_limit: F64) -> Ground {
+  Ground { shapes: design.shapes_at(ideal.points, ideal.taps), ideal, error_limit }
+}
+
 // What each coefficient does to the errors, in units of the limit. All scales share it.
 pub type Shapes {
   pub readonly count: Size,
@@ -22,16 +33,20 @@ pub type Shapes {
   rows: List<Row>,
 }
 
-pub fn Shapes.new(ideal: Design, error_limit: F64) -> Shapes {
-  rows = design.shapes_at(ideal.points, ideal.taps).flat_map(shape => in_rows(shape, error_limit))
-  var tolerances = List.filled(rows.size / ideal.half.size, [F32.infinity(); lanes])
-  var largest = F32(0)
+pub fn Shapes.new(ground: Ground) -> Shapes {
+  ideal = ground.ideal
+  var tolerances = List.filled(rows_for(ideal.points.size), [F32.infinity(); lanes])
+  var rows = List<Row>(), largest = F32(0)
+  rows.reserve(ground.shapes.size * tolerances.size)
+  for shape in ground.shapes { rows.extend(in_rows(shape, ground.error_limit)) }
   for at, point in ideal.points {
     tolerances[at / lanes][at % lanes] = F32(point.goal.tolerance)
   }
 
   for row in rows {
-    for number in row { largest = max(largest, number.abs()) }
+    for number in row {
+      largest = if number.abs() > largest { number.abs() } else { largest }
+    }
   }
 
   Shapes { count: ideal.half.size, size: tolerances.size, largest, tolerances, rows }
@@ -48,19 +63,20 @@ pub type Errors {
   spare: List<Row>,              // where a change is tried
 }
 
-pub fn Errors.new(ideal: Design, half: [Coefficient], scale_bits: ScaleBits, limit: F64) -> Errors {
+pub fn Errors.new(ground: Ground, half: [Coefficient], scale_bits: ScaleBits) -> Errors {
   reals = half.map(coefficient => F64(coefficient) / F64(1 << scale_bits))
-  shapes = design.shapes_at(ideal.points, ideal.taps)
-  rows = in_rows(design.errors_of(reals, shapes, ideal.points), limit)
+  rows = in_rows(design.errors_of(reals, ground.shapes, ground.ideal.points), ground.error_limit)
   var spare = copy rows
   excess = excess_of(edit spare, F64.infinity(), (i, k) => rows[i][k])
   Errors { excess, rows, spare }
 }
 
 // There are rows enough for whole sums. The padding is zeros, which are never in excess.
+fn rows_for(points: Size) -> Size { points.ceil_div(lanes).round_up(rows_per_sum) }
+
 fn in_rows(numbers: [F64], error_limit: F64) -> List<Row> {
   factor = 1.0 / error_limit
-  var rows = List.filled(numbers.size.ceil_div(lanes).round_up(rows_per_sum), [F32(0); lanes])
+  var rows = List.filled(rows_for(numbers.size), [F32(0); lanes])
   for at, number in numbers { rows[at / lanes][at % lanes] = F32(number * factor) }
   rows
 }

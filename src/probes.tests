@@ -1,13 +1,15 @@
 import random
 import ./design
+import ./excess { Ground }
 import ./request
 import ./rounding
 
 test "the probes never show more excess than there is, and find the peaks" (seed: u8) {
   ideal = design.design(request.parse(1000, ["0-100"], ["220-500:35"]), 15)
-  shapes = Shapes(ideal, ideal.error)
+  ground = Ground(ideal, ideal.error)
+  shapes = Shapes(ground)
   half = rounding.rounded_half(ideal, 12) else panic("the taps are below 1")
-  var errors = Errors(ideal, half, 12, ideal.error), probes = Probes(shapes, errors)
+  var errors = Errors(ground, half, 12), probes = Probes(shapes, errors)
   var rng = random.new(seed)
   for _ in 0..2 * misses_per_choice {
     [a, b] = [0, 4].map(first => {

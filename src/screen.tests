@@ -17,7 +17,7 @@ test "a move that's ruled out changes nothing, or costs more than its luck allow
   estimate = Estimate(2 * count - rng.below(2), half)
   (temperature, excess) = (rng.float(), rng.float() * F64(rng.below(2)))
   var script = Script(count), screen = Screen.new()
-  script.write_after(Script(count), 3 * block_steps)
+  script.advance(3 * block_steps)
   for number, block in script.blocks {
     screen.load(block, reach, temperature)
     terms = Terms { excess, penalty: 2.0, unit: 1.0, probe_slack: 0.0 }

@@ -33,30 +33,30 @@ pub type Script {
   count: Count,
   pub readonly first_step: Size = 0,
   pub readonly blocks: List<Block> = [],
-  draws: List<u64>,   // what the script before left over, and then a batch
+  draws: List<u64>,   // what the stretch before left over, and then a batch
   starts: List<u32>,  // where each move's draws start, and where the last one's end
   stream: Stream,     // gives what comes after the draws
 }
 
-// An empty script, which the first one follows.
+// It's empty until it's advanced.
 pub fn Script.new(count: Count) -> Script {
   Script { count, draws: [], starts: [0], stream: Stream(1) }
 }
 
 pub fn Script.end_step(self) -> Size { @first_step + @blocks.size * block_steps }
 
-// Turns this into the script that comes after another. It has as many blocks as a batch of draws
-// gives, unless it has the last of the steps sooner.
-pub fn Script.write_after(edit self, earlier: Script, steps: Size) {
-  left_over = earlier.draws[earlier.starts[earlier.blocks.size * block_steps]..]
-  if left_over.size > draws_per_block { panic("only the last script stops early") }
+// Moves on to the next stretch. It has as many blocks as a batch of draws gives, unless it has the
+// last of the steps sooner.
+pub fn Script.advance(edit self, steps: Size) {
+  used = Int(@starts[@blocks.size * block_steps])
+  left_over = @draws.size - used
+  if left_over > draws_per_block { panic("only the last stretch stops early") }
   @draws.grow_to(draws_per_block + batch_size, 0)
-  @stream = earlier.stream
+  var at = draws_per_block - left_over
+  @draws.copy_items(used, at, left_over)
   @stream.fill(edit @draws[draws_per_block..])
-  var at = draws_per_block - left_over.size
-  @draws[at..draws_per_block].copy_from(left_over)
 
-  @first_step = earlier.end_step()
+  @first_step = @end_step()
   zeros = [u32(0); block_steps]
   var blocks = 0
   while at + draws_per_block <= @draws.size and @first_step + blocks * block_steps < steps {

@@ -2,24 +2,23 @@ import random
 
 test "scripts have the moves that drawing them in turn gives" {
   (count, reach) = each((1, 1), (3, 20), (256, 1 << 29))
-  var rng = random.new(1), earlier = Script(count), script = Script(count)
-  while earlier.end_step() < 5000 {
-    script.write_after(earlier, 5000)
+  var rng = random.new(1), script = Script(count)
+  while script.end_step() < 5000 {
+    script.advance(5000)
     for step in 0..script.blocks.size * block_steps {
       expect script.move(step, reach) == Move.draw(() => rng.next(), count, reach)
     }
-
-    swap(edit script, edit earlier)
   }
 
-  expect earlier.end_step() == 5000.round_up(block_steps)
+  expect script.end_step() == 5000.round_up(block_steps)
 }
 
 // A draw of 0 is thrown away, unless the number of choices is a power of two.
 fn with_zero_draw(count: Count, place: Size, seed: Int) -> Script {
-  var rng = random.new(seed), script = Script(count)
+  var rng = random.new(seed)
   draws = List.filled_by(place + 1, at => if at == place { 0 } else { rng.next() })
-  script.write_after(Script { ..Script(count), draws }, block_steps)
+  var script = Script { ..Script(count), draws }
+  script.advance(block_steps)
   script
 }
 
