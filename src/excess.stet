@@ -54,6 +54,10 @@ pub fn Shapes.new(ground: Ground) -> Shapes {
 
 pub inline fn Shapes.of(self, index: Size) -> [Row] { @rows[index * @size..][..@size] }
 
+pub inline fn Shapes.at(self, index: Size, row: Size, lane: Size) -> F32 {
+  @rows[index * @size + row][lane]
+}
+
 // How much a coefficient changes by, with its scale taken out.
 pub data Shove { index: Size, amount: F32 }
 

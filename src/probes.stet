@@ -6,7 +6,7 @@ import ./script { lanes }
 const probe_rows = 4
 
 // The probes are chosen again after they've let through this many moves that were refused.
-const misses_per_choice = 32
+const misses_per_choice = 48
 
 // How much of its old score a point keeps at each choice. The ripples' peaks wander, and come back.
 const memory = 0.5
@@ -96,8 +96,9 @@ simd fn Probes.choose(edit self, shapes: Shapes, errors: Errors) {
     while moved != 0 {
       k = moved.trailing_zeros()
       moved &= moved - 1
-      @errors[probe_row][k] = errors.rows[best[k]][k]
-      for index, edit shape in @shapes { shape[probe_row][k] = shapes.of(index)[best[k]][k] }
+      row = Size(best[k])
+      @errors[probe_row][k] = errors.rows[row][k]
+      for index, edit shape in @shapes { shape[probe_row][k] = shapes.at(index, row, k) }
     }
   }
 }

@@ -3,7 +3,7 @@
 // A program has no feedback, so each instruction can run on a whole block of samples before the
 // next one starts. That gives the answers of running it a sample at a time, in vector instructions.
 import ./firmware { Firmware }
-import ./plan { Plan, Step, View, max_lag }
+import ./plan { Plan, Step, View, Width, max_lag }
 import ./program { Register }
 
 // The blocks that a hundred-tap filter needs at one time all fit in a level 1 cache.
@@ -42,7 +42,13 @@ pub simd fn Simulator.run(edit self, samples: [i32], edit outputs: [i32]) {
     size = min(samples.size - at, block_size)
     for number, step in @plan.steps {
       @slots[step.slot][..max_lag].copy_from(@latest[number])
-      all_fit = execute(step, samples[at..][..size], edit @slots)
+      all_fit = execute(
+        step,
+        samples[at..][..size],
+        @slots[..step.slot],
+        edit @slots[step.slot],
+        @slots[step.slot + 1..],
+      )
       if not all_fit { fail Overflow { register: step.register } }
       @latest[number].copy_from(@slots[step.slot][size..][..max_lag])
     }
@@ -53,67 +59,83 @@ pub simd fn Simulator.run(edit self, samples: [i32], edit outputs: [i32]) {
 
 // Returns whether every result fits its width. The arithmetic wraps as the hardware's does, and
 // that's looked for wherever the operands are wide enough for it to happen.
-inline fn execute(step: Step, samples: [i32], edit slots: [Slot]) -> Bool {
+inline fn execute(
+  step: Step,
+  samples: [i32],
+  below: [Slot],
+  edit slot: Slot,
+  above: [Slot],
+) -> Bool {
   require 1 <= samples.size <= block_size
 
-  // The left operand is seldom shifted, and this saves an instruction when it isn't.
-  (size, a) = (samples.size, step.left.shift)
+  edit results = slot[max_lag..][..samples.size]
+  left = if step.operation is :input {
+    samples
+  } else {
+    read(step.left, below, above)[..samples.size]
+  }
+
+  right = read(step.right, below, above)[..samples.size]
+  (a, b, width) = (step.left.shift, step.right.shift, step.width)
+
+  // The left operand is seldom shifted, and it saves an instruction to know that.
   match step.operation {
-    :input => fill(edit slots, step, size, 0, (at, _, _) => (samples[at], 0))
-    :add if a == 0 => fill(edit slots, step, size, 0, (_, x, y) => (x +% y, 0))
-    :add => fill(edit slots, step, size, a, (_, x, y) => (x +% y, 0))
-    :subtract if a == 0 => fill(edit slots, step, size, 0, (_, x, y) => (x -% y, 0))
-    :subtract => fill(edit slots, step, size, a, (_, x, y) => (x -% y, 0))
-    :wide_add =>
-      fill(edit slots, step, size, a, (_, x, y) => { (x +% y, (x ^ (x +% y)) & (y ^ (x +% y))) })
+    :input | :add if a == 0 => fill(edit results, left, 0, right, b, width, (x, y) => (x +% y, 0))
+    :input | :add => fill(edit results, left, a, right, b, width, (x, y) => (x +% y, 0))
+    :subtract if a == 0 => fill(edit results, left, 0, right, b, width, (x, y) => (x -% y, 0))
+    :subtract => fill(edit results, left, a, right, b, width, (x, y) => (x -% y, 0))
+    :wide_add => fill(edit results, left, a, right, b, width, (x, y) => {
+      (x +% y, (x ^ (x +% y)) & (y ^ (x +% y)))
+    })
     :wide_subtract =>
-      fill(edit slots, step, size, a, (_, x, y) => { (x -% y, (x ^ y) & (x ^ (x -% y))) })
-    :shift(count) => fill(edit slots, step, size, a, (_, x, _) => {
+      fill(edit results, left, a, right, b, width, (x, y) => { (x -% y, (x ^ y) & (x ^ (x -% y))) })
+    :shift(count) => fill(edit results, left, a, right, b, width, (x, _) => {
       (x <<% count, if (x <<% count) >> count == x { 0 } else { -1 })
     })
   }
 }
 
-// `result_of` takes a place in the block and two operands. It returns a result, and a number that's
-// negative if that wrapped.
+// A view's samples, before they're shifted. They're in a slot below or above the one being written.
+inline fn read(view: View, below: [Slot], above: [Slot]) -> [i32] {
+  if view.slot < below.size { return below[view.slot][max_lag - view.lag..] }
+  above[view.slot - below.size - 1][max_lag - view.lag..]
+}
+
+// `result_of` returns a result, and a number that's negative if that wrapped.
 inline fn fill(
-  edit slots: [Slot],
-  step: Step,
-  size: Size,
+  edit results: [i32],
+  left: [i32],
   left_shift: Int,
-  result_of: fn(Size, i32, i32) -> (i32, i32),
+  right: [i32],
+  right_shift: Int,
+  width: Width,
+  result_of: fn(i32, i32) -> (i32, i32),
 ) -> Bool {
-  require size <= block_size, 0 <= left_shift < 32
+  require left.size == results.size, right.size == results.size
+  require 0 <= left_shift < 32, 0 <= right_shift < 32
 
   // A number fits in a width just if adding this leaves nothing above the width.
-  half = u32(1) << (step.width - 1)
-  (a, b) = (step.left, step.right)
+  half = u32(1) << (width - 1)
   var seen = [u32(0); lanes], wraps = [i32(0); lanes], bits = u32(0), wrapped = i32(0)
-  for row in 0..size / lanes {
-    at = max_lag + row * lanes
-    var results = [i32(0); lanes]
+  for at in 0..results.size - 2 * lanes + 1 by 2 * lanes {
     for k in 0..lanes {
-      x = slots[a.slot][at + k - a.lag] <<% left_shift
-      y = slots[b.slot][at + k - b.lag] <<% b.shift
-      (result, wrap) = result_of(row * lanes + k, x, y)
-      results[k] = result
-      seen[k] |= u32.wrap(result) +% half
-      wraps[k] |= wrap
+      (i, j) = (at + k, at + lanes + k)
+      (first, first_wrap) = result_of(left[i] <<% left_shift, right[i] <<% right_shift)
+      (second, second_wrap) = result_of(left[j] <<% left_shift, right[j] <<% right_shift)
+      (results[i], results[j]) = (first, second)
+      seen[k] |= (u32.wrap(first) +% half) | (u32.wrap(second) +% half)
+      wraps[k] |= first_wrap | second_wrap
     }
-
-    for k in 0..lanes { slots[step.slot][at + k] = results[k] }
   }
 
-  for at in max_lag + size / lanes * lanes..max_lag + size {
-    x = slots[a.slot][at - a.lag] <<% left_shift
-    y = slots[b.slot][at - b.lag] <<% b.shift
-    (result, wrap) = result_of(at - max_lag, x, y)
-    slots[step.slot][at] = result
+  for i in results.size - results.size % (2 * lanes)..results.size {
+    (result, wrap) = result_of(left[i] <<% left_shift, right[i] <<% right_shift)
+    results[i] = result
     bits |= u32.wrap(result) +% half
     wrapped |= wrap
   }
 
   for k in 0..lanes { bits |= seen[k] }
   for k in 0..lanes { wrapped |= wraps[k] }
-  u64(bits) >> step.width == 0 and wrapped >= 0
+  u64(bits) >> width == 0 and wrapped >= 0
 }
