@@ -1,6 +1,6 @@
 // A few of a design's points, where the errors are nearest to the limit. Most moves push those so
 // far out that there's no need to look at the rest.
-import ./excess { Errors, Row, Shapes, Shove, margin, sum_of }
+import ./excess { Errors, Row, Shapes, Shove, margin }
 import ./script { lanes }
 
 const probe_rows = 4
@@ -49,7 +49,11 @@ pub inline fn Probes.excess_after(self, a: Shove, b: Shove) -> F32 {
     }
   }
 
-  sum_of(sums)
+  var eight = [F32(0); 8], four = [F32(0); 4]
+  for k in 0..8 { eight[k] = sums[k] + sums[k + 8] }
+  for k in 0..4 { four[k] = eight[k] + eight[k + 4] }
+  for k in 0..4 { eight[k] = four[k] + four[k ^ 2] }
+  eight[0] + eight[1]
 }
 
 // More than the part of that rounding that isn't in proportion to the excess, for changes up to

@@ -24,7 +24,7 @@ type Agenda {
   steps: Size,
   waiting: List<Crew>,
   running: Int = 0,
-  finished: List<Crew> = [],
+  finished: List<(Size, Walk)> = [],  // each with the number of its start
 }
 
 // Returns each walk's proposals, in order. They're the same on any number of cores.
@@ -49,21 +49,19 @@ pub fn search(starts: [Start], error_limit: F64, steps: Size, cores: Int) -> Lis
     finish: (edit agenda, take crew) => agenda.put_back(crew),
   )
 
-  agenda.finished.sort_by(crew => (crew.start, crew.walks[0].scale_bits))
+  agenda.finished.sort_by(((number, walk)) => (number, walk.scale_bits))
   var proposals = List<Filter>()
-  for crew in agenda.finished {
-    for walk in crew.walks {
-      if not walk.has_left_script {
-        proposals.extend(walk.found)
-        continue
-      }
-
-      ground = Ground(starts[crew.start].ideal, error_limit)
-      var alone = Walk.start(ground, shapes[crew.start], walk.scale_bits, steps)
-        else panic("it started before")
-      alone.finish_alone(shapes[crew.start])
-      proposals.extend(alone.found)
+  for (number, walk) in agenda.finished {
+    if not walk.has_left_script {
+      proposals.extend(walk.found)
+      continue
     }
+
+    ground = Ground(starts[number].ideal, error_limit)
+    var alone =
+      Walk.start(ground, shapes[number], walk.scale_bits, steps) else panic("it started before")
+    alone.finish_alone(shapes[number])
+    proposals.extend(alone.found)
   }
 
   proposals
@@ -101,5 +99,10 @@ fn Agenda.next_crew(edit self) -> Crew? {
 
 fn Agenda.put_back(edit self, take crew: Crew) {
   @running -= 1
-  if crew.script.end_step() < @steps { @waiting.insert(0, crew) } else { @finished.push(crew) }
+  if crew.script.end_step() < @steps {
+    @waiting.insert(0, crew)
+    return
+  }
+
+  for walk in take crew.walks { @finished.push((crew.start, walk)) }
 }
