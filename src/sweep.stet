@@ -40,34 +40,54 @@ pub fn sweep(built: Firmware, scene: Scene, samples: Size) -> Sweep {
   Sweep { scene, samples, findings }
 }
 
-type Tracing { out: Writer, findings: Map<Coin, Finding> = Map(), legs: Size = 0 }
+// A traced leg holds its lines until they're written, so only this many are under way for each
+// core.
+const traced_legs_per_core = 2
+
+// A leg that's still to be run, and what it then gives.
+type TracedLeg { course: Frozen<Course>, leg: Size }
+type Traced { leg: Size, passes: List<Finding>, lines: List<u8> }
+
+TracedLeg is parallel.Step {
+  Value = Traced
+  Work = Bool
+
+  fn reads(self, _stage: Size, _slot: Size, _earlier: [Traced?]) -> Size? { none }
+  fn writes(self, _slot: Size) -> Bool { false }
+
+  fn run(
+    take self,
+    _stage: Size,
+    take _work: Bool?,
+    take _inputs: List<Traced?>,
+  ) -> (Traced, Bool?) {
+    var lines = List<u8>()
+    lines.reserve(leg_size * 12)
+    passes =
+      @course.run(@leg, (inputs, outputs) => trace_lines.add_lines(edit lines, inputs, outputs))
+    (Traced { leg: @leg, passes, lines }, none)
+  }
+}
 
 // The same, and it writes a CSV file of each sample and its output.
 pub fn traced_sweep(built: Firmware, scene: Scene, samples: Size, edit out: Writer) -> Sweep {
-  course = Course(built, scene, samples)
+  course = Frozen.of(Course(built, scene, samples))
+  var slots = List<List<Traced>>()
   out.add(trace_lines.heading)
-  (traced, _) = cores.fold_stream(
-    0,
-    (edit taken) => if taken < course.legs() { replace(edit taken, taken + 1) } else { none },
-    :in_order,
-    Tracing { out: out.take() },
-    leg => {
-      var lines = List<u8>()
-      lines.reserve(leg_size * 12)
-      passes =
-        course.run(leg, (inputs, outputs) => { trace_lines.add_lines(edit lines, inputs, outputs) })
-
-      (passes, lines)
-    },
-    (edit tracing, take leg) => {
-      tally(edit tracing.findings, tracing.legs, leg.0)
-      tracing.legs += 1
-      tracing.out.add(leg.1)
+  (_, findings, _) = parallel.run_ahead(
+    next: (leg, _) => if leg < course.legs() { leg } else { none },
+    planner: course,
+    plan: (take shared, leg) => (shared, [TracedLeg { course: shared, leg }]),
+    edit slots,
+    parallel.Limits { items: traced_legs_per_core * cores.count() },
+    total: Map<Coin, Finding>(),
+    add: (take findings, take traced) => {
+      out.add(traced.lines)
+      tally(edit findings, traced.leg, traced.passes)
+      findings
     },
   )
 
-  Tracing { out: written, findings, .. } = take traced
-  out = written
   Sweep { scene, samples, findings }
 }
 
