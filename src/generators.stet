@@ -70,10 +70,10 @@ const characteristic: Polynomial = [
 ]
 
 // Its coefficients are bits, with the lowest first.
-type Polynomial = [u64; 4]
+pub type Polynomial = [u64; 4]
 
 // x to this power, modulo the characteristic polynomial.
-fn power_of_x(power: Size) -> Polynomial {
+pub fn power_of_x(power: Size) -> Polynomial {
   var bits: Polynomial = [1, 0, 0, 0]
   for _ in 0..power {
     carry = bits[3] >> 63
@@ -105,6 +105,17 @@ simd fn Generators.leap(edit self, power: Polynomial) {
   self = sum
 }
 
+// Replaces the second half of the generators with the first half, as they'll be after a leap.
+pub fn Generators.split(edit self, power: Polynomial) {
+  var ahead = copy self
+  ahead.leap(power)
+  for k in 0..generator_count / 2 { @copy_one(generator_count / 2 + k, ahead, k) }
+}
+
+fn Generators.copy_one(edit self, to: Size, other: Generators, from: Size) {
+  (@a[to], @b[to], @c[to], @d[to]) = (other.a[from], other.b[from], other.c[from], other.d[from])
+}
+
 const run_size = 2048
 const one_run = power_of_x(run_size)
 const other_runs = power_of_x((generator_count - 1) * run_size)
@@ -118,8 +129,7 @@ pub fn Stream.new(seed: u64) -> Stream {
   var generators = Generators.of_streams(seed, 0), ahead = copy generators
   for k in 1..generator_count {
     ahead.leap(one_run)
-    (generators.a[k], generators.b[k]) = (ahead.a[0], ahead.b[0])
-    (generators.c[k], generators.d[k]) = (ahead.c[0], ahead.d[0])
+    generators.copy_one(k, ahead, 0)
   }
 
   Stream { generators }

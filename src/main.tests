@@ -61,6 +61,20 @@ test "the program and the trace are saved" with scenarios {
   })
 }
 
+test "a trace of several legs has every line in order, and changes nothing else" with scenarios {
+  with_tool(() => {
+    command = "--keep 0-400 --suppress 1200-2000:30 --search-steps 0 --samples 40000"
+    expect run_command("{command} --trace t") == run_command(command)
+    lines = (read_file("t") else "").lines().map(line => "{line}")
+    expect lines.size == 40_001
+
+    scene = Scene { rate: 4000, mains: 50, input: InputRange { low: -2048, high: 2047 } }
+    for at, sample in List.filled_by(10, pass => scene.pass(pass)).flatten()[..40_000] {
+      expect lines[at + 1].starts_with("{sample},")
+    }
+  })
+}
+
 test "a refused filter leaves no files" with scenarios {
   with_tool(() => {
     expect run_command("{low_pass} --word-bits 12 --program p --trace t").exit_code == 3

@@ -1,8 +1,10 @@
-// Makes the same samples as `Scene.pass`, eight passes at a time, from tables of one second of each
+// Makes the same samples as `Scene.pass`, four passes at a time, from tables of one second of each
 // tone. Its sums are in the same order, so that they round in the same way.
 part of scene
 
-pub const passes_at_once = generator_count
+// Each half of a pass has a generator of its own.
+pub const passes_at_once = generator_count / 2
+const half_pass = power_of_x(pass_size / 2)
 
 // A pass is made in pieces of this size. The coin's stretch starts and ends between two.
 const piece_size = 256
@@ -65,17 +67,19 @@ simd fn Scene.record_group(self, tables: Tables, first_pass: Size, edit samples:
   require samples.size >= passes_at_once * pass_size
 
   var generators = Generators.of_streams(0, first_pass)
-  var draws = [u64(0); passes_at_once * piece_size]
+  var draws = [u64(0); generator_count * piece_size]
   loudnesses = generators.next()
+  generators.split(half_pass)
   middle = (F64(@input.high) + F64(@input.low)) / 2.0
   swing = (F64(@input.high) - F64(@input.low)) / 2.0
   var lowest = [middle; lanes], highest = [middle; lanes]
-  for offset in 0..pass_size by piece_size {
+  for start in 0..pass_size / 2 by piece_size {
     generators.fill(edit draws)
-    has_coin = coin_start <= offset < coin_start + stretch_size
-    nearnesses = tables.nearness[if has_coin { offset - coin_start } else { 0 }..][..piece_size]
-    for number in 0..passes_at_once {
-      pass = first_pass + number
+    for generator in 0..generator_count {
+      number = generator % passes_at_once
+      (pass, offset) = (first_pass + number, start + generator / passes_at_once * (pass_size / 2))
+      has_coin = coin_start <= offset < coin_start + stretch_size
+      nearnesses = tables.nearness[if has_coin { offset - coin_start } else { 0 }..][..piece_size]
       time = (pass * pass_size + offset) % @rate
       first = tables.hum[0][time..][..piece_size]
       second = tables.hum[1][time..][..piece_size]
@@ -87,7 +91,7 @@ simd fn Scene.record_group(self, tables: Tables, first_pass: Size, edit samples:
         var levels = [0.0; lanes]
         for k in 0..lanes {
           at = row * lanes + k
-          noise = hiss * (2.0 * fraction_of(draws[number * piece_size + at]) - 1.0)
+          noise = hiss * (2.0 * fraction_of(draws[generator * piece_size + at]) - 1.0)
           levels[k] = noise + first[at] + second[at] + third[at]
         }
 

@@ -3,7 +3,7 @@
 import math { pi, tau }
 import parallel
 import random
-import ./generators { Generators, fraction_of, generator_count }
+import ./generators { Generators, fraction_of, generator_count, power_of_x }
 import ./ranges { InputRange }
 import ./request { Rate }
 

@@ -17,9 +17,10 @@ pub data Finding { passes: Size = 0, before: Power = Power {}, after: Power = Po
 
 pub data Sweep { scene: Scene, samples: Size, findings: Map<Coin, Finding> }
 
-// The passes are run in legs of this many, on all cores.
-const leg_passes = passes_at_once
-const leg_size = leg_passes * pass_size
+// The passes are run in legs of this many, on all cores. A longer leg spends less of its time on
+// the run-up, and a traced one is shorter because it holds its lines until they're written.
+const leg_passes = 2 * passes_at_once
+const traced_leg_passes = passes_at_once
 
 // How many legs' findings are held at a time.
 const legs_per_round = 256
@@ -27,22 +28,24 @@ const legs_per_round = 256
 // Every output is compared with multiplying and summing. Since the firmware is verified, a
 // difference or a trap would be the simulator's bug.
 pub fn sweep(built: Firmware, scene: Scene, samples: Size) -> Sweep {
-  course = Course(built, scene, samples)
+  course = Course(built, scene, samples, leg_passes)
   var findings = Map<Coin, Finding>()
   for first in 0..course.legs() by legs_per_round {
     legs = parallel.filled_by(min(course.legs() - first, legs_per_round), number => {
       course.run(first + number, (_, _) => {})
     })
 
-    for number, passes in legs { tally(edit findings, first + number, passes) }
+    for number, passes in legs { tally(edit findings, (first + number) * leg_passes, passes) }
   }
 
   Sweep { scene, samples, findings }
 }
 
-// A traced leg holds its lines until they're written, so only this many are under way for each
-// core.
-const traced_legs_per_core = 2
+// No more than this many are under way at once.
+const traced_legs_per_core = 3
+
+// A line of 12-bit input and its output seldom takes more bytes.
+const usual_line_size = 12
 
 // A leg that's still to be run, and what it then gives.
 type TracedLeg { course: Frozen<Course>, leg: Size }
@@ -62,7 +65,7 @@ TracedLeg is parallel.Step {
     take _inputs: List<Traced?>,
   ) -> (Traced, Bool?) {
     var lines = List<u8>()
-    lines.reserve(leg_size * 12)
+    lines.reserve(@course.leg_size() * usual_line_size)
     passes =
       @course.run(@leg, (inputs, outputs) => trace_lines.add_lines(edit lines, inputs, outputs))
     (Traced { leg: @leg, passes, lines }, none)
@@ -71,7 +74,7 @@ TracedLeg is parallel.Step {
 
 // The same, and it writes a CSV file of each sample and its output.
 pub fn traced_sweep(built: Firmware, scene: Scene, samples: Size, edit out: Writer) -> Sweep {
-  course = Frozen.of(Course(built, scene, samples))
+  course = Frozen.of(Course(built, scene, samples, traced_leg_passes))
   var slots = List<List<Traced>>()
   out.add(trace_lines.heading)
   (_, findings, _) = parallel.run_ahead(
@@ -83,7 +86,7 @@ pub fn traced_sweep(built: Firmware, scene: Scene, samples: Size, edit out: Writ
     total: Map<Coin, Finding>(),
     add: (take findings, take traced) => {
       out.add(traced.lines)
-      tally(edit findings, traced.leg, traced.passes)
+      tally(edit findings, traced.leg * traced_leg_passes, traced.passes)
       findings
     },
   )
@@ -92,9 +95,9 @@ pub fn traced_sweep(built: Firmware, scene: Scene, samples: Size, edit out: Writ
 }
 
 // Floats round differently in another order, so the passes have to be added in turn.
-fn tally(edit findings: Map<Coin, Finding>, leg: Size, passes: [Finding]) {
+fn tally(edit findings: Map<Coin, Finding>, first_pass: Size, passes: [Finding]) {
   for number, found in passes {
-    edit finding = findings.get_or_insert(coin_in(leg * leg_passes + number), Finding {})
+    edit finding = findings.get_or_insert(coin_in(first_pass + number), Finding {})
     finding.passes += found.passes
     finding.before.add(found.before)
     finding.after.add(found.after)
@@ -108,9 +111,10 @@ type Course {
   run_up: Size,          // how many samples it takes for every register to forget the reset
   recorder: Recorder,
   samples: Size,
+  leg_passes: Size,
 }
 
-fn Course.new(built: Firmware, scene: Scene, samples: Size) -> Course {
+fn Course.new(built: Firmware, scene: Scene, samples: Size, passes_in_leg: Size) -> Course {
   require scene.input == built.processor.input
 
   delays = built.code.count(instruction => instruction is :delay(_))
@@ -122,18 +126,20 @@ fn Course.new(built: Firmware, scene: Scene, samples: Size) -> Course {
     run_up,
     recorder: Recorder(scene, samples),
     samples,
+    leg_passes: passes_in_leg,
   }
 }
 
-fn Course.legs(self) -> Size { @samples.ceil_div(leg_size) }
+fn Course.leg_size(self) -> Size { @leg_passes * pass_size }
+fn Course.legs(self) -> Size { @samples.ceil_div(@leg_size()) }
 
 // Runs a leg from a reset, and returns what it found in each whole pass. Its first outputs lack the
 // samples before them, so the leg before runs on to give those. `visit` gets the rest.
 fn Course.run(self, leg: Size, visit: fn([i32], [i32])) -> List<Finding> {
-  (first, unseen) = (leg * leg_size, @convolution.taps - 1)
-  size = min(@samples - first, leg_size + @run_up)
+  (first, unseen) = (leg * @leg_size(), @convolution.taps - 1)
+  size = min(@samples - first, @leg_size() + @run_up)
   var history = List.filled(unseen + size, i32(0)), outputs = [i32(0); pass_size]
-  @recorder.record(leg * leg_passes, edit history[unseen..])
+  @recorder.record(leg * @leg_passes, edit history[unseen..])
 
   var simulator = copy @simulator, found = List<Finding>()
   for at in 0..size by pass_size {

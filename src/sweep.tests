@@ -3,6 +3,7 @@ import ./emit { emit }
 import ./firmware { Processor }
 import ./ranges { InputRange }
 
+const leg_size = leg_passes * pass_size
 const unsigned = InputRange { low: 0, high: 4095 }
 const bench = Scene { rate: 4000, mains: 50, input: unsigned }
 
@@ -47,7 +48,7 @@ test "every sample is run, only whole passes are measured, and the legs join up"
   (swept, inputs, outputs) = plain_sweep(taps, bench, samples)
   expect sweep(compiled(taps), bench, samples) == swept
 
-  course = Course(compiled(taps), bench, samples)
+  course = Course(compiled(taps), bench, samples, traced_leg_passes)
   var seen = List<i32>(), made = List<i32>()
   for leg in 0..course.legs() {
     _ = course.run(leg, (some_inputs, some_outputs) => {
