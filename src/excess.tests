@@ -1,4 +1,3 @@
-import arrays
 import math
 
 test "the vector loop agrees with a plain one" (numbers: List<(i8, i8, i8)>, a: i8, b: i8) {
@@ -25,6 +24,7 @@ test "the vector loop agrees with a plain one" (numbers: List<(i8, i8, i8)>, a: 
 }
 
 test "a row is added up as the library would" (numbers: [i32; lanes]) {
-  row = arrays.map(numbers, number => F32(number) / 7.0)
+  var row = [F32(0); lanes]
+  for k, number in numbers { row[k] = F32(number) / 7.0 }
   expect sum_of(row) == math.sum(row)
 }

@@ -1,3 +1,4 @@
+import random
 import ./emit { emit }
 import ./plain_search
 import ./program
@@ -41,4 +42,16 @@ test "however the walks are shared out, they find what each would find by itself
   })
 
   expect search(starts, 1.0, 2100, each(1, 3, 64)) == alone
+}
+
+test "it finds just what the plain search finds, for any request" (seed: u16) {
+  var rng = random.new(seed)
+  (edge, gap) = (20 + rng.below(200), 30 + rng.below(200))
+  (ripple, suppression) = ([0.001, 0.1, 1.0][rng.below(3)], [10, 40, 200][rng.below(3)])
+  wanted = request.parse(1000, ["0-{edge}:{ripple}"], ["{edge + gap}-500:{suppression}"])
+  ideal = design.design(wanted, 1 + rng.below(12), good_enough: 1.0)
+  error_limit = ideal.error * (0.9 + rng.float()) + 0.01
+  (scale_bits, steps) = (rng.below(31), rng.below(400))
+  expect search_at(ideal, [scale_bits], error_limit, steps)
+    == plain_search.search(ideal, scale_bits, error_limit, steps)
 }

@@ -4,6 +4,10 @@
 // plus a penalty for any error beyond the limit. The penalty rises while the coefficients are
 // outside the limit and falls while they're inside, so the walk keeps to the edge, where the cheap
 // ones are. The results are only proposals, which the compiler measures and costs properly.
+//
+// `finish_alone` says what a walk does. `follow` makes just the same moves, but only a few in a
+// hundred are made, so it turns the rest down as cheaply as it can: first by a screen of their
+// costs, and then by a few probes of their errors.
 import random
 import ./design
 import ./digits { Coefficient }
@@ -40,9 +44,10 @@ pub type Walk {
   cost: Int = 0,  // what the estimate has gained since the start
   best_cost: Int = Int.max_value(),
   pub readonly found: List<Filter> = [],  // the last few filters that were the cheapest so far
-  last_move: Size = 0,  // its step
+  last_move: Size = 0,  // the step at which it was made
   barrier: F32? = none,  // if the walk is stuck, no move with a lower allowance can be made
-  // which takes a draw that comes up less than once in 10^10
+  // Set if a draw was thrown away, which happens to fewer than one in 10^10. The walk's moves are
+  // no longer the script's then, so it has to start again by itself.
   pub readonly has_left_script: Bool = false,
 }
 
@@ -121,6 +126,7 @@ pub fn Walk.finish_alone(edit self, shapes: Shapes) {
   }
 }
 
+// It's called once for each block, so a block's size is part of the search's tuning.
 fn Walk.adjust_penalty(edit self) {
   @penalty =
     (@penalty * if @errors.excess > 0.0 { 1.01 } else { 0.97 }).clamp(0.01, highest_penalty)
@@ -149,7 +155,7 @@ simd fn Walk.try_move(edit self, shapes: Shapes, step: Size, move: Move) -> Bool
   true
 }
 
-// The same, for a move that the screen has worked out. Half of those fail without an exact cost.
+// The same, for a move that the screen has worked out. Many of those fail without an exact cost.
 simd fn Walk.try_prospect(
   edit self,
   shapes: Shapes,
@@ -170,7 +176,7 @@ simd fn Walk.try_prospect(
   cost = @estimate.cost(first, second)
   step = script.first_step + block * block_steps + at
 
-  // The exact luck is seldom needed, and may be in another core's cache.
+  // The exact luck takes a logarithm, and is seldom needed.
   (least, most) = luck_bounds(script.blocks[block], at)
   if excess > @most_excess(step, least, cost) {
     if excess > @most_excess(step, most, cost) { return false }
