@@ -8,7 +8,7 @@ the program on a simulated processor, over made-up coins and mains hum.
     stet build -o tmp/shiftadd
     tmp/shiftadd --suppress 0-160:50 --keep 260-1200 --suppress 1300-2000:50 --taps 101 --program tmp/coins.asm
 
-That takes about half a second on four cores, and prints:
+That takes under a tenth of a second on four cores, and prints:
 
     Filter: 95 taps at 4000 Hz, with its output scaled by 2^13
       16 20 0 0 0 -35 -40 0 0 -24 0 0 -16 40 64 0 14 64 0 0 88 0 -120 -30 -30 -166
@@ -66,6 +66,17 @@ as additions.
 | `add r4 r7`, `sub r4 r7` | r4 + r7, r4 - r7 |
 | `delay r4` | what r4 held one sample ago, or 0 at the first |
 
+## Speed
+With the example's bands, on four busy cores with AVX-512:
+
+| Run | Time | Memory | Before it was tuned |
+|-|-|-|-|
+| `--search-steps 5000000 --samples 30000000`, with the length chosen | 0.6 s | 9.8 MB | 9.6 s, 8.4 MB |
+| `--taps 101 --samples 10000000`, with a trace of 113 MB | 0.19 s | 10.8 MB | 2.7 s, 6.9 MB |
+
+The search turns most moves down from bounds on their cost and error (src/walk.stet), and the sweep
+runs on all cores (src/sweep.stet). Neither changes an answer, and nor does the number of cores.
+
 ## What's proved, and what isn't
 Every program goes through a checker (src/firmware.stet) before it's run or saved. It's **proved**
 that for any program that the checker accepts, and for input of any length:
@@ -77,12 +88,17 @@ It's also proved that no file is saved unless the filter compiled. The proofs ar
 instructions as src/program.stet defines them, and not about the simulator or the printed text.
 
 **Checked on every run:** that the emitted program passes that checker, and that each output of the
-simulator equals multiplying and summing, with no overflow. Either failing would be a panic.
+simulator equals multiplying and summing, with no overflow. Either failing would be a panic. The
+sums are compared modulo 2^32, since they're proved to fit. A shift or a delay isn't checked again
+if its operand was, and it's wide enough for anything that fits the operand's width.
 
 **Only tested:**
 - that the ranges are no wider than they have to be, so a program that fits isn't refused
 - the design, the search, and the frequency response, which is measured in floating point
 - that sharing never costs more additions than building each coefficient by itself
-- the simulator, against a plain one
+- that the fast search, frequency response, scene, simulator, sweep and trace give exactly what
+  plain versions do. A script also compares five whole runs with the untuned program's output. One
+  path isn't tested from end to end: starting a search again after a draw that comes up less than
+  once in 10^10.
 - the report, the listing, the trace and the speed. A script checks these with an interpreter and a
   frequency grid of its own, at 101 taps over a million samples, and at 512 taps.
