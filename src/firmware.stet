@@ -4,6 +4,8 @@ import ./impulse
 import ./program { Instruction, convolution, max_word_bits, value }
 import ./ranges { InputRange, Range, fits }
 
+part proofs/firmware
+
 pub type WordBits = Int where 1 <= it <= max_word_bits, "must be from 1 to 32"
 pub data Processor { input: InputRange, word_bits: WordBits }
 
@@ -23,6 +25,10 @@ pub type Firmware {
   claim every register in 0..@code.size {
     stays_within(@code, register, @processor.input, @ranges[register], @widths[register])
   }
+  // Some such input reaches each end of each range, and would overflow a narrower register.
+  claim every register in 0..@code.size {
+    is_tight(@code, register, @processor.input, @ranges[register], @widths[register])
+  }
   // No register is wider than the processor.
   claim every width in @widths { 1 <= width <= @processor.word_bits }
 
@@ -41,6 +47,42 @@ spec fn stays_within(
   }
 }
 
+spec fn is_tight(
+  code: [Instruction],
+  register: Int,
+  input: InputRange,
+  range: Range,
+  width: Int,
+) -> Bool {
+  reaches(code, register, input, range.low)
+    and reaches(code, register, input, range.high)
+    and not (fits(range.low, width - 1) and fits(range.high, width - 1))
+}
+
+spec fn reaches(code: [Instruction], register: Int, input: InputRange, number: Int) -> Bool {
+  any samples: List<i32> {
+    input.allows(samples) and value(code, register, samples) == number
+  }
+}
+
+// The program is well formed, and its output is that of multiplying and summing.
+pub spec fn computes(code: [Instruction], coefficients: [Int]) -> Bool {
+  code.size > 0
+    and (every register, instruction in code { instruction.reads_only_before(register) })
+    and every samples: List<i32> {
+      value(code, code.size - 1, samples) == convolution(coefficients, samples)
+    }
+}
+
+// No input in the range overflows any register, if they all have this many bits.
+pub spec fn runs_in(code: [Instruction], input: InputRange, bits: Int) -> Bool {
+  every register in 0..code.size {
+    every samples: List<i32> {
+      if input.allows(samples) { fits(value(code, register, samples), bits) }
+    }
+  }
+}
+
 pub type Refusal =
   | too_wide(needed_bits: Int)
   | wrong_program  // It's malformed, or computes some other filter.
@@ -48,6 +90,16 @@ pub type Refusal =
 pub fn verify(code: [Instruction], coefficients: [Int], processor: Processor) -> Firmware {
   claim if succeeds {
     result.code == code and result.coefficients == coefficients and result.processor == processor
+  }
+
+  // It accepts every right program that fits, and no other.
+  claim succeeds
+    == (computes(code, coefficients) and runs_in(code, processor.input, processor.word_bits))
+  claim (fails :wrong_program) == not computes(code, coefficients)
+
+  // A refusal names the narrowest word that would do.
+  claim if fails :too_wide(needed) {
+    every bits: Int { runs_in(code, processor.input, bits) == (bits >= needed) }
   }
 
   if code.is_empty() { fail Refusal.wrong_program }
@@ -68,11 +120,21 @@ pub fn verify(code: [Instruction], coefficients: [Int], processor: Processor) ->
       stays_within(code, done, processor.input, found[done], widths[done])
     }
 
+    invariant every done in 0..register {
+      is_tight(code, done, processor.input, found[done], widths[done])
+    }
+
+    invariant if register == 0 { widest == 0 } else { widths.has(widest) }
+
     range = ranges.worst_case(response, processor.input)
     width = range.width()
     found.push(range)
     widths.push(width)
     widest = max(widest, width)
+  }
+
+  prove every bits: Int { runs_in(code, processor.input, bits) == (bits >= widest) } by {
+    widest_is_needed(code, processor.input, found, widths, widest, bits)
   }
 
   if widest > processor.word_bits { fail Refusal.too_wide(widest) }

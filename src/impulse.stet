@@ -43,12 +43,14 @@ fn next_response(code: [Instruction], found: [List<Int>]) -> List<Int> {
 
 // Whether two lists of weights are the same, apart from any zeros at their ends.
 pub fn is_same_filter(a: [Int], b: [Int]) -> Bool {
-  claim if result {
-    every samples: List<i32> { convolution(a, samples) == convolution(b, samples) }
-  }
+  claim result == every samples: List<i32> { convolution(a, samples) == convolution(b, samples) }
 
   for age in 0..max(a.size, b.size) {
-    if weight(a, age) != weight(b, age) { return false }
+    if weight(a, age) != weight(b, age) {
+      proof impulse_gives_weight(a, age)
+      proof impulse_gives_weight(b, age)
+      return false
+    }
   }
 
   prove every samples: List<i32> { convolution(a, samples) == convolution(b, samples) } by {

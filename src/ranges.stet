@@ -13,6 +13,12 @@ pub spec fn fits(number: Int, bits: Int) -> Bool {
   bits >= 1 and -(1 << (bits - 1)) <= number < 1 << (bits - 1)
 }
 
+pub spec fn is_reached(weights: [Int], input: InputRange, sum: Int) -> Bool {
+  any samples: List<i32> {
+    input.allows(samples) and convolution(weights, samples) == sum
+  }
+}
+
 // The range of a weighted sum of the latest samples. Each sample is free to be at either end of the
 // input range, so this is exact, unlike adding up the ranges of an instruction's operands.
 pub fn worst_case(weights: [Int], input: InputRange) -> Range {
@@ -20,14 +26,38 @@ pub fn worst_case(weights: [Int], input: InputRange) -> Range {
     if input.allows(samples) { result.low <= convolution(weights, samples) <= result.high }
   }
 
+  // It's no wider than it has to be.
+  claim is_reached(weights, input, result.low) and is_reached(weights, input, result.high)
+
   var low = i128(0), high = i128(0)
-  for weight in reverse weights {
+  spec var for_low = List<i32>()
+  spec var for_high = List<i32>()
+  for age, weight in reverse weights {
+    invariant every samples: List<i32> {
+      if input.allows(samples) { low <= convolution(weights[age..], samples) <= high }
+    }
+
+    invariant for_low.size <= weights.size - age and for_high.size <= weights.size - age
+    invariant input.allows(for_low) and convolution(weights[age..], for_low) == low
+    invariant input.allows(for_high) and convolution(weights[age..], for_high) == high
+
     at_low = i128(weight) * input.low
     at_high = i128(weight) * input.high
 
     // Just after a reset, the older samples haven't arrived, and add 0 whatever the input range is.
     low = min(0, low + min(at_low, at_high))
     high = max(0, high + max(at_low, at_high))
+    spec for_low = if low == 0 {
+      []
+    } else {
+      for_low + [if at_low < at_high { input.low } else { input.high }]
+    }
+
+    spec for_high = if high == 0 {
+      []
+    } else {
+      for_high + [if at_low < at_high { input.high } else { input.low }]
+    }
   }
 
   Range { low, high }

@@ -23,3 +23,18 @@ proof fn convolution_is_linear(sum: [Int], a: [Int], b: [Int], factor: Int, samp
     convolution_is_linear(rest(sum), rest(a), rest(b), factor, samples[..samples.size - 1])
   }
 }
+
+// A sample of 1, and then this many of 0.
+spec fn impulse_at(age: Int) -> [i32] {
+  claim result.size == max(age, 0) + 1
+
+  if age <= 0 { [1] } else { impulse_at(age - 1) + [0] }
+}
+
+proof fn impulse_gives_weight(weights: [Int], age: Int) {
+  require age >= 0
+  claim convolution(weights, impulse_at(age)) == padded(weights, age)
+  decreases age
+
+  if age > 0 { impulse_gives_weight(rest(weights), age - 1) }
+}
