@@ -6,6 +6,7 @@ import ./digits
 import ./emit { emit }
 import ./firmware { Firmware, Processor }
 import ./program
+import ./ranges { InputRange }
 import ./request { Request }
 import ./response { Filter, Grid, ScaleBits }
 import ./rounding
@@ -94,8 +95,45 @@ fn cheapest_that_fits(filters: [Filter], processor: Processor) -> (Filter, Firmw
     result.1.coefficients == result.0.coefficients and result.1.processor == processor
   }
 
+  // It chooses one of the filters, and none that fits takes fewer additions.
+  claim if succeeds { filters.has(result.0) }
+  claim if succeeds {
+    every filter in filters {
+      if fits_in(filter, processor.input, processor.word_bits) {
+        result.1.additions() <= program.count_additions(emit(filter.coefficients))
+      }
+    }
+  }
+
+  // It only refuses if none fits, and then it names the narrowest word that one would fit in.
+  claim if fails TooWide { needed_bits } {
+    needed_bits > processor.word_bits
+      and (any filter in filters { fits_in(filter, processor.input, needed_bits) })
+      and every filter in filters { not fits_in(filter, processor.input, needed_bits - 1) }
+  }
+
   var best: (Filter, Firmware)? = none, fewest_bits = Int.max_value()
-  for filter in filters {
+  for at, filter in filters {
+    invariant if best is some((chosen, built)) {
+      filters.has(chosen)
+        and built.coefficients == chosen.coefficients
+        and built.processor == processor
+    }
+
+    invariant every i in 0..at {
+      if fits_in(filters[i], processor.input, processor.word_bits) {
+        best is some((_, built))
+          and built.additions() <= program.count_additions(emit(filters[i].coefficients))
+      }
+    }
+
+    invariant fewest_bits > processor.word_bits
+    invariant at > 0 or fewest_bits == Int.max_value()
+    invariant if best is none {
+      (at == 0 or any one in filters { fits_in(one, processor.input, fewest_bits) })
+        and every i in 0..at { not fits_in(filters[i], processor.input, fewest_bits - 1) }
+    }
+
     code = emit(filter.coefficients)
     if best is some((_, rival)) and rival.additions() < program.count_additions(code) { continue }
     built = firmware.verify(code, filter.coefficients, processor) catch refusal {
@@ -109,6 +147,10 @@ fn cheapest_that_fits(filters: [Filter], processor: Processor) -> (Filter, Firmw
   }
 
   best else fail TooWide { needed_bits: fewest_bits }
+}
+
+spec fn fits_in(filter: Filter, input: InputRange, bits: Int) -> Bool {
+  firmware.runs_in(emit(filter.coefficients), input, bits)
 }
 
 fn cost(built: Firmware) -> (Int, Int) { (built.additions(), built.widths.sum()) }

@@ -1,5 +1,3 @@
-import ./ranges { InputRange }
-
 const twelve_bits = Processor { input: InputRange { low: -2048, high: 2047 }, word_bits: 32 }
 const steps = 2000
 
