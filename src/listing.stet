@@ -1,30 +1,162 @@
 // A program as assembly text, with each register's width and range.
-import unicode
 import ./firmware { Firmware }
 import ./program { Instruction }
+import ./ranges { Range }
+
+part proofs/listing
 
 pub fn listing(built: Firmware, scale_bits: Int) -> Text {
-  var rows = List<List<Text>>()
-  for register, instruction in built.code {
-    range = built.ranges[register]
-    note = "; {built.widths[register]} bits, {range.low} to {range.high}"
-    rows.push(["r{register} = {assembly(instruction)}", note])
-  }
+  claim reads_as(result, built, scale_bits)
 
-  header = [
-    "; Runs once for each sample. The output is r{built.code.size - 1}, scaled by 2^{scale_bits}.",
-    "; coefficients: {built.coefficients.map(coefficient => "{coefficient}").join(" ")}",
+  output = built.code.size - 1
+  var lines: List<Text> = [
+    "; Runs once for each sample. The output is r{output}, scaled by 2^{scale_bits}.",
+    coefficients_line(built.coefficients),
   ]
-  header.join("\n") + "\n" + unicode.format_table(rows, [])
+  lines.append(register_lines(built))
+  proof joined_lines(lines)
+  lines.join("\n") + "\n"
 }
 
-fn assembly(instruction: Instruction) -> Text {
-  match instruction {
-    :input => "input"
-    :zero => "zero"
-    :shift(a, count) => "shl r{a} {count}"
-    :add(a, b) => "add r{a} r{b}"
-    :subtract(a, b) => "sub r{a} r{b}"
-    :delay(a) => "delay r{a}"
+// What a reader finds in a listing: two comments, a line for each register, and nothing else.
+pub spec fn reads_as(text: [u8], built: Firmware, scale_bits: Int) -> Bool {
+  lines = text.parts('\n')
+  lines.size == built.code.size + 3
+    and lines[0]
+      == "; Runs once for each sample. The output is r"
+        + signed_decimal(built.code.size - 1)
+        + ", scaled by 2^"
+        + signed_decimal(scale_bits)
+        + "."
+    and lists_coefficients(words_in(lines[1]), built.coefficients)
+    and (every register in 0..built.code.size {
+      defines_register(lines[register + 2], built, register)
+    })
+    and lines[lines.size - 1] == ""
+}
+
+spec fn words_in(line: [u8]) -> [List<u8>] { line.parts(' ').filter(word => word.size > 0) }
+
+spec fn lists_coefficients(words: [List<u8>], coefficients: [Int]) -> Bool {
+  words.size == coefficients.size + 2
+    and words[0] == ";"
+    and words[1] == "coefficients:"
+    and every age in 0..coefficients.size { parsed_int(words[age + 2]) == coefficients[age] }
+}
+
+spec fn defines_register(line: [u8], built: Firmware, register: Int) -> Bool {
+  require 0 <= register < built.code.size
+
+  words = words_in(line)
+  words.size >= 6
+    and is_statement(words[..words.size - 6], register, built.code[register])
+    and is_note(words[words.size - 6..], built.widths[register], built.ranges[register])
+}
+
+spec fn is_statement(words: [List<u8>], register: Int, instruction: Instruction) -> Bool {
+  words.size >= 3 and names(words[0], register) and words[1] == "=" and match instruction {
+    :input => words.size == 3 and words[2] == "input"
+    :zero => words.size == 3 and words[2] == "zero"
+    :shift(a, count) =>
+      words.size == 5 and words[2] == "shl" and names(words[3], a) and parsed_int(words[4]) == count
+    :add(a, b) =>
+      words.size == 5 and words[2] == "add" and names(words[3], a) and names(words[4], b)
+    :subtract(a, b) =>
+      words.size == 5 and words[2] == "sub" and names(words[3], a) and names(words[4], b)
+    :delay(a) => words.size == 4 and words[2] == "delay" and names(words[3], a)
   }
+}
+
+spec fn names(word: [u8], register: Int) -> Bool {
+  word.starts_with("r") and parsed_int(word[1..]) == register
+}
+
+spec fn is_note(words: [List<u8>], width: Int, range: Range) -> Bool {
+  words.size == 6
+    and words[0] == ";"
+    and parsed_int(words[1]) == width
+    and words[2] == "bits,"
+    and parsed_int(words[3]) == range.low
+    and words[4] == "to"
+    and parsed_int(words[5]) == range.high
+}
+
+fn coefficients_line(coefficients: [Int]) -> Text {
+  claim lists_coefficients(words_in(result), coefficients) and not result.has('\n')
+
+  var words: List<Text> = [";", "coefficients:"]
+  for coefficient in coefficients { words.push(number(coefficient)) }
+  spaced(words)
+}
+
+// The notes line up, two spaces after the longest statement.
+fn register_lines(built: Firmware) -> List<Text> {
+  claim result.size == built.code.size
+  claim every register, line in result {
+    defines_register(line, built, register) and not line.has('\n')
+  }
+
+  statements =
+    List.filled_by(built.code.size, register => statement(register, built.code[register]))
+  column = statements.map(text => text.size).max() else panic("a program has an instruction")
+  var lines = List<Text>()
+  for register, text in statements {
+    invariant lines.size == register
+    invariant every done, line in lines {
+      defines_register(line, built, done) and not line.has('\n')
+    }
+
+    lines.push(side_by_side(text, column + 1, note(built.widths[register], built.ranges[register])))
+  }
+
+  lines
+}
+
+fn statement(register: Size, instruction: Instruction) -> Text {
+  claim is_statement(words_in(result), register, instruction) and not result.has('\n')
+
+  spaced(match instruction {
+    :input => [name(register), "=", "input"]
+    :zero => [name(register), "=", "zero"]
+    :shift(a, count) => [name(register), "=", "shl", name(a), number(count)]
+    :add(a, b) => [name(register), "=", "add", name(a), name(b)]
+    :subtract(a, b) => [name(register), "=", "sub", name(a), name(b)]
+    :delay(a) => [name(register), "=", "delay", name(a)]
+  })
+}
+
+fn note(width: Int, range: Range) -> Text {
+  claim is_note(words_in(result), width, range) and not result.has('\n')
+
+  spaced([";", number(width), "bits,", number(range.low), "to", number(range.high)])
+}
+
+fn name(register: Size) -> Text {
+  claim is_word(result) and names(result, register)
+
+  "r" + number(register)
+}
+
+fn number(value: i128) -> Text {
+  claim is_word(result) and parsed_int(result) == value
+
+  "{value}"
+}
+
+fn spaced(words: [Text]) -> Text {
+  proved require every word in words { is_word(word) }
+  claim words_in(result) == words and not result.has('\n')
+
+  proof joined_words(words)
+  words.join(" ")
+}
+
+fn side_by_side(left: Str, width: Int, right: Str) -> Text {
+  claim words_in(result) == words_in(left) + words_in(right)
+  claim result.has('\n') == (left.has('\n') or right.has('\n'))
+
+  padded = left.pad_end(width)
+  proof padding_adds_no_words(left, width - left.char_count())
+  proof words_join(padded, right)
+  "{padded} {right}"
 }

@@ -51,6 +51,22 @@ fn run(options: Options) -> Exit {
   claim before file_changes.save_by_writer(_, _, _) { compiler.compile returned _ }
   claim before io.save_with(_, _, _) { compiler.compile returned _ }
 
+  // What's saved reads as the program that was checked, for the processor that was declared.
+  claim before io.save(_, text) {
+    last compiler.compile returned compiled
+      and is_for(compiled.firmware, options)
+      and listing.reads_as(text, compiled.firmware, compiled.filter.scale_bits)
+  }
+
+  claim if succeeds and options.program is not none { io.save returned _ }
+  claim never uses files except [
+    files.read,
+    io.save,
+    io.save_with,
+    file_changes.save_by_writer,
+    file_changes.Writer.add,
+  ]
+
   wanted = request.parse(options.rate, options.keep, options.suppress)
   input = InputRange { low: options.input_min, high: options.input_max }
   processor = Processor { input, word_bits: options.word_bits }
@@ -71,6 +87,12 @@ fn run(options: Options) -> Exit {
     report.describe(wanted, compiled, responses) + "\n" + report.describe_sweep(wanted, swept)
   )
   if responses.all(band => band.is_met()) { :met } else { :falls_short }
+}
+
+spec fn is_for(built: Firmware, options: Options) -> Bool {
+  built.processor.input.low == options.input_min
+    and built.processor.input.high == options.input_max
+    and built.processor.word_bits == options.word_bits
 }
 
 fn run_sweep(built: Firmware, scene: Scene, samples: Size, trace_path: Path?) -> Sweep {
