@@ -6,6 +6,7 @@ import system
 import ./compiler
 import ./design { Taps }
 import ./firmware { Firmware, Processor, WordBits }
+import ./gain
 import ./listing
 import ./ranges { InputRange }
 import ./report
@@ -67,6 +68,18 @@ fn run(options: Options) -> Exit {
     file_changes.Writer.add,
   ]
 
+  // The report and the exit are about the bands that were given, and that same program.
+  claim compiler.compile.calls.size <= 1
+  claim if succeeds {
+    last request.parse returned wanted
+      and last compiler.compile returned compiled
+      and wanted.is_for(options.rate, options.keep, options.suppress)
+      and compiled.firmware.coefficients == compiled.filter.coefficients
+      and result == (if gain.meets(compiled.filter, wanted) { Exit.met } else { Exit.falls_short })
+      and io.printed() is some(text)
+      and report.is_truthful(text, wanted, compiled)
+  }
+
   wanted = request.parse(options.rate, options.keep, options.suppress)
   input = InputRange { low: options.input_min, high: options.input_max }
   processor = Processor { input, word_bits: options.word_bits }
@@ -86,7 +99,7 @@ fn run(options: Options) -> Exit {
   io.write_stdout(
     report.describe(wanted, compiled, responses) + "\n" + report.describe_sweep(wanted, swept)
   )
-  if responses.all(band => band.is_met()) { :met } else { :falls_short }
+  if response.are_all_met(responses) { :met } else { :falls_short }
 }
 
 spec fn is_for(built: Firmware, options: Options) -> Bool {
@@ -117,6 +130,10 @@ fn stop(exit: Exit, message: Str) -> u8 {
 }
 
 fn main() -> u8 {
+  // Only `--help` and the like exit with 0 otherwise.
+  claim if run called { (result == 0) == run returned :met }
+  claim if (run failed compiler.TooWide { .. }) { result == 3 }
+
   options = cli.read<Options>("shiftadd") catch e { return cli.report(e) }
   exit = run(options) catch failure {
     return match failure {

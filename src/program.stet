@@ -26,7 +26,16 @@ pub fn Instruction.reads_only_before(self, register: Int) -> Bool {
 
 // A subtraction costs the processor as much as an addition, and counts as one.
 pub fn count_additions(code: [Instruction]) -> Size {
+  claim result == additions_in(code)
+
   code.count(instruction => instruction is :add(_, _) | :subtract(_, _))
+}
+
+pub spec fn additions_in(code: [Instruction]) -> Int {
+  code.sum(instruction => match instruction {
+    :add(_, _) | :subtract(_, _) => 1
+    :input | :zero | :shift(_, _) | :delay(_) => 0
+  })
 }
 
 // What a register holds after these samples, oldest first, if no arithmetic ever overflows.

@@ -4,7 +4,8 @@ import ./compiler { Compiled }
 import ./digits
 import ./emit { emit }
 import ./firmware { Firmware }
-import ./program
+import ./gain { meets }
+import ./program { additions_in }
 import ./request { Request }
 import ./response { BandResponse, Filter, Reading, decibels }
 import ./sweep { Power, Sweep }
@@ -12,12 +13,34 @@ import ./sweep { Power, Sweep }
 const line_width = 80
 
 pub fn describe(request: Request, compiled: Compiled, responses: [BandResponse]) -> Text {
-  [
-    filter_section(request, compiled.filter),
-    response_section(request, compiled.filter, responses),
-    additions_section(compiled),
-    widths_section(compiled.firmware),
-  ].join("\n")
+  proved require response.are_true_of(responses, compiled.filter, request)
+  claim is_truthful(result, request, compiled)
+
+  filter = filter_section(request, compiled.filter)
+  verdicts = response_section(request, compiled.filter, responses)
+  additions = additions_section(compiled)
+  text = "{filter}\n{verdicts}\n{additions}\n{widths_section(compiled.firmware)}"
+  prove appears_at(text, verdict_line(request, compiled.filter), filter.size + 1)
+  prove appears_at(text, additions_phrase(compiled.firmware), filter.size + verdicts.size + 2)
+  text
+}
+
+// The verdict is the grid's, and the additions are the program's.
+pub spec fn is_truthful(text: [u8], request: Request, compiled: Compiled) -> Bool {
+  text.contains(verdict_line(request, compiled.filter))
+    and text.contains(additions_phrase(compiled.firmware))
+}
+
+spec fn verdict_line(request: Request, filter: Filter) -> [u8] {
+  if meets(filter, request) {
+    "Response: meets the request\n"
+  } else {
+    "Response: FALLS SHORT of the request\n"
+  }
+}
+
+spec fn additions_phrase(built: Firmware) -> [u8] {
+  "Additions: " + signed_decimal(additions_in(built.code)) + " for each sample"
 }
 
 fn filter_section(request: Request, filter: Filter) -> Text {
@@ -34,6 +57,9 @@ fn filter_section(request: Request, filter: Filter) -> Text {
 }
 
 fn response_section(request: Request, filter: Filter, responses: [BandResponse]) -> Text {
+  proved require response.are_true_of(responses, filter, request)
+  claim result.starts_with(verdict_line(request, filter))
+
   var rows: List<List<Text>> = [["band", "asked", "worst", "at", ""]]
   for measured in responses {
     band = measured.band
@@ -52,16 +78,18 @@ fn response_section(request: Request, filter: Filter, responses: [BandResponse])
     rows.push(["elsewhere", "nothing"] + reading_cells(peak))
   }
 
-  verdict = if responses.all(measured => measured.is_met()) { "meets" } else { "FALLS SHORT of" }
+  verdict = if response.are_all_met(responses) { "meets" } else { "FALLS SHORT of" }
   "Response: {verdict} the request\n" + indented_table(rows, [:left, :left, :right, :right])
 }
 
 fn verdict_on(measured: BandResponse) -> Text {
+  claim (result == "met") == measured.is_met()
+
   if measured.is_met() { return "met" }
   if measured.worst().gain == 0.0 { return "SHORT altogether" }
 
   // Rounding up keeps a small shortfall from being shown as none.
-  "SHORT by {((measured.shortfall_db() * 100.0).ceil() / 100.0).to_fixed(2)} dB"
+  "SHORT by {(max((measured.shortfall_db() * 100.0).ceil(), 1.0) / 100.0).to_fixed(2)} dB"
 }
 
 fn reading_cells(reading: Reading) -> List<Text> {
@@ -75,6 +103,8 @@ fn gain_text(gain: F64) -> Text {
 }
 
 fn additions_section(compiled: Compiled) -> Text {
+  claim result.starts_with(additions_phrase(compiled.firmware))
+
   plain = digits.unshared_additions(compiled.rounded.coefficients)
   merged = program.count_additions(emit(compiled.rounded.coefficients))
   final = compiled.firmware.additions()

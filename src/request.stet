@@ -17,6 +17,9 @@ pub type BadRequest { pub readonly message: Text }
 
 // Each band is written as HZ or LOW-HIGH, and may end with :DB.
 pub fn parse(rate: Rate, keep: [Text], suppress: [Text]) -> Request {
+  // No band is lost, or changes its wish.
+  claim if succeeds { result.is_for(rate, keep, suppress) }
+
   if keep.is_empty() {
     fail BadRequest { message: "give at least one band to --keep" }
   }
@@ -29,10 +32,42 @@ pub fn parse(rate: Rate, keep: [Text], suppress: [Text]) -> Request {
     }
   }
 
-  Request { rate, bands: (kept + suppressed).sorted_by(band => band.low_hz) }
+  spec all = kept + suppressed
+  request = Request { rate, bands: (kept + suppressed).sorted_by(band => band.low_hz) }
+  prove every band in all {
+    any other in request.bands { identical(other, band) }
+  }
+
+  prove every at, text in keep { request.has_band(:keep, text) } by {
+    prove identical(read_band(:keep, text), some(all[at])) and all[at].wish == :keep
+  }
+
+  prove every at, text in suppress { request.has_band(:suppress, text) } by {
+    prove identical(read_band(:suppress, text), some(all[keep.size + at]))
+      and all[keep.size + at].wish == :suppress
+  }
+
+  request
+}
+
+pub spec fn Request.is_for(self, rate: Rate, keep: [Text], suppress: [Text]) -> Bool {
+  @rate == rate
+    and @bands.size == keep.size + suppress.size
+    and (every text in keep { @has_band(:keep, text) })
+    and every text in suppress { @has_band(:suppress, text) }
+}
+
+spec fn Request.has_band(self, wish: Wish, text: Str) -> Bool {
+  any band in @bands {
+    band.wish == wish and identical(read_band(wish, text), some(band))
+  }
 }
 
 fn parse_band(wish: Wish, text: Str, rate: Rate) -> Band {
+  claim if succeeds {
+    result.wish == wish and identical(read_band(wish, text), some(result))
+  }
+
   band = read_band(wish, text)
     else fail bad_band(wish, text, "expected HZ or LOW-HIGH, and then :DB if you like")
   nyquist = F64(rate) / 2.0
@@ -72,10 +107,20 @@ pub fn Band.has(self, hz: F64) -> Bool { @low_hz <= hz <= @high_hz }
 pub data Goal { center: F64, tolerance: F64 }
 
 pub fn Band.goal(self) -> Goal {
-  below = 10.0.pow(-@db / 20.0)
+  below = @gain_below()
   above = 1.0 / below
   match @wish {
     :keep => Goal { center: (above + below) / 2.0, tolerance: (above - below) / 2.0 }
     :suppress => Goal { center: 0.0, tolerance: below }
   }
 }
+
+pub fn Band.allows(self, gain: F64) -> Bool {
+  match @wish {
+    :keep => @gain_below() <= gain <= 1.0 / @gain_below()
+    :suppress => gain <= @gain_below()
+  }
+}
+
+// The gain that's the band's decibels below 1.
+fn Band.gain_below(self) -> F64 { 10.0.pow(-@db / 20.0) }

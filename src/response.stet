@@ -3,7 +3,7 @@
 import math { tau }
 import ./digits { Coefficient }
 import ./gain {
-  angle_at, gain_at, gain_for, grid_hz, is_allowed, meets_band, phasor_sum, steps_across,
+  angle_at, gain_at, gain_for, grid_hz, is_allowed, meets, meets_band, phasor_sum, steps_across,
 }
 import ./request { Band, Rate, Request }
 
@@ -230,13 +230,39 @@ fn miss(band: Band, reading: Reading) -> F64 {
   }
 }
 
+// If the band isn't met, this is a point where it isn't.
 pub fn BandResponse.worst(self) -> Reading {
-  if miss(@band, @lowest) > miss(@band, @highest) { @lowest } else { @highest }
+  claim identical(result, @lowest) or identical(result, @highest)
+  claim is_allowed(@band, result.gain) == @is_met()
+
+  match (@band.allows(@lowest.gain), @band.allows(@highest.gain)) {
+    (false, true) => @lowest
+    (true, false) => @highest
+    else => if miss(@band, @lowest) > miss(@band, @highest) { @lowest } else { @highest }
+  }
 }
 
 pub fn BandResponse.shortfall_db(self) -> F64 { miss(@band, @worst()) }
 
-pub fn BandResponse.is_met(self) -> Bool { @shortfall_db() <= 0.0 }
+pub fn BandResponse.is_met(self) -> Bool {
+  claim every filter: Filter {
+    every rate: Rate {
+      if @is_true_of(filter, @band, rate) { result == meets_band(filter, @band, rate) }
+    }
+  }
+
+  @band.allows(@lowest.gain) and @band.allows(@highest.gain)
+}
+
+pub fn are_all_met(responses: [BandResponse]) -> Bool {
+  claim every filter: Filter {
+    every request: Request {
+      if are_true_of(responses, filter, request) { result == meets(filter, request) }
+    }
+  }
+
+  responses.all(response => response.is_met())
+}
 
 // The furthest that any band strays from its goal, in units of its tolerance. Up to 1 is enough.
 pub fn largest_error(responses: [BandResponse]) -> F64 {

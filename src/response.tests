@@ -81,3 +81,11 @@ test "the peak between bands leaves out the bands" {
   expect 1000.0 < peak.hz < 1001.0
   expect peak_between_bands(request.parse(4000, ["0-2000"], []), smoother) is none
 }
+
+test "a band is met just if its shortfall isn't positive" (taps: List<i8>, tenths: u8) {
+  db = (F64(tenths % 200) + 0.5) / 10.0
+  filter = Filter { coefficients: taps.map(tap => Coefficient(tap)), scale_bits: 5 }
+  for measured in measure(request.parse(4000, ["0-20:{db}"], ["1980-2000:{db}"]), filter) {
+    expect measured.is_met() == (measured.shortfall_db() <= 0.0)
+  }
+}
