@@ -1,7 +1,7 @@
 // The check that every program has to pass before it's run, listed or reported on. The code that
 // proposes programs needs no proof of its own, since only `verify` can make a Firmware.
 import ./impulse
-import ./program { Instruction, convolution, max_word_bits, value }
+import ./program { Instruction, convolution, is_well_formed, max_word_bits, value }
 import ./ranges { InputRange, Range, fits }
 
 part proofs/firmware
@@ -16,7 +16,7 @@ pub type Firmware {
   pub readonly ranges: List<Range>,  // one for each register
   pub readonly widths: List<Int>,
 }
-  claim @code.size > 0 and @ranges.size == @code.size and @widths.size == @code.size
+  claim is_well_formed(@code) and @ranges.size == @code.size and @widths.size == @code.size
   // The output is exactly that of multiplying and summing.
   claim every samples: List<i32> {
     value(@code, @code.size - 1, samples) == convolution(@coefficients, samples)
@@ -67,11 +67,9 @@ spec fn reaches(code: [Instruction], register: Int, input: InputRange, number: I
 
 // The program is well formed, and its output is that of multiplying and summing.
 pub spec fn computes(code: [Instruction], coefficients: [Int]) -> Bool {
-  code.size > 0
-    and (every register, instruction in code { instruction.reads_only_before(register) })
-    and every samples: List<i32> {
-      value(code, code.size - 1, samples) == convolution(coefficients, samples)
-    }
+  is_well_formed(code) and every samples: List<i32> {
+    value(code, code.size - 1, samples) == convolution(coefficients, samples)
+  }
 }
 
 // No input in the range overflows any register, if they all have this many bits.

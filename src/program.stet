@@ -24,6 +24,16 @@ pub fn Instruction.reads_only_before(self, register: Int) -> Bool {
   }
 }
 
+pub spec fn is_well_formed(code: [Instruction]) -> Bool {
+  code.size > 0 and every register, instruction in code {
+    match instruction {
+      :input | :zero => true
+      :shift(a, _) | :delay(a) => a < register
+      :add(a, b) | :subtract(a, b) => a < register and b < register
+    }
+  }
+}
+
 // A subtraction costs the processor as much as an addition, and counts as one.
 pub fn count_additions(code: [Instruction]) -> Size {
   claim result == additions_in(code)

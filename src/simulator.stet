@@ -41,19 +41,21 @@ pub simd fn Simulator.run(edit self, samples: [i32], edit outputs: [i32]) {
   for at in 0..samples.size by block_size {
     size = min(samples.size - at, block_size)
     for number, step in @plan.steps {
-      @slots[step.slot][..max_lag].copy_from(@latest[number])
+      slot = @plan.slot_of[number + 1]
+      @slots[slot][..max_lag].copy_from(@latest[number])
       all_fit = execute(
         step,
+        @plan.slot_of,
         samples[at..][..size],
-        @slots[..step.slot],
-        edit @slots[step.slot],
-        @slots[step.slot + 1..],
+        @slots[..slot],
+        edit @slots[slot],
+        @slots[slot + 1..],
       )
       if not all_fit { fail Overflow { register: step.register } }
-      @latest[number].copy_from(@slots[step.slot][size..][..max_lag])
+      @latest[number].copy_from(@slots[slot][size..][..max_lag])
     }
 
-    outputs[at..][..size].copy_from(@slots[@plan.output_slot][max_lag..][..size])
+    outputs[at..][..size].copy_from(@slots[@plan.slot_of[@plan.steps.size]][max_lag..][..size])
   }
 }
 
@@ -61,6 +63,7 @@ pub simd fn Simulator.run(edit self, samples: [i32], edit outputs: [i32]) {
 // that's looked for wherever the operands are wide enough for it to happen.
 inline fn execute(
   step: Step,
+  slot_of: [Size],
   samples: [i32],
   below: [Slot],
   edit slot: Slot,
@@ -72,10 +75,10 @@ inline fn execute(
   left = if step.operation is :input {
     samples
   } else {
-    read(step.left, below, above)[..samples.size]
+    read(step.left, slot_of, below, above)[..samples.size]
   }
 
-  right = read(step.right, below, above)[..samples.size]
+  right = read(step.right, slot_of, below, above)[..samples.size]
   (a, b, width) = (step.left.shift, step.right.shift, step.width)
 
   // The left operand is seldom shifted, and it saves an instruction to know that.
@@ -96,9 +99,10 @@ inline fn execute(
 }
 
 // A view's samples, before they're shifted. They're in a slot below or above the one being written.
-inline fn read(view: View, below: [Slot], above: [Slot]) -> [i32] {
-  if view.slot < below.size { return below[view.slot][max_lag - view.lag..] }
-  above[view.slot - below.size - 1][max_lag - view.lag..]
+inline fn read(view: View, slot_of: [Size], below: [Slot], above: [Slot]) -> [i32] {
+  slot = slot_of[view.source]
+  if slot < below.size { return below[slot][max_lag - view.lag..] }
+  above[slot - below.size - 1][max_lag - view.lag..]
 }
 
 // `result_of` returns a result, and a number that's negative if that wrapped.
