@@ -4,10 +4,10 @@
 // next one starts. That gives the answers of running it a sample at a time, in vector instructions.
 import ./firmware { Firmware }
 import ./plan { Operation, Plan, Step, View, Width, max_lag }
-import ./program { Register }
+import ./program { Instruction, Register, value }
 import ./ranges { fits }
 
-part proofs/simulator
+part proofs/arithmetic, proofs/simulator
 
 // The blocks that a hundred-tap filter needs at one time all fit in a level 1 cache.
 const block_size = 512
@@ -20,12 +20,16 @@ type Slot = [i32; max_lag + block_size]
 pub type Overflow { pub readonly register: Register }
 
 pub type Simulator {
-  plan: Plan,
+  pub readonly plan: Plan,
   slots: List<Slot>,
-  latest: List<[i32; max_lag]>,  // each step's last few results
+  latest: List<[i32; max_lag]>,                               // each step's last few results
+  pub readonly heard: ProofOnly<List<i32>> = proof_only([]),  // every sample since the reset
 }
 
 pub fn Simulator.new(firmware: Firmware) -> Simulator {
+  claim result.plan.code == firmware.code and result.plan.widths == firmware.widths
+  claim result.is_ready() and result.heard.is_empty()
+
   Simulator.of(Plan(firmware.code, firmware.widths))
 }
 
@@ -37,29 +41,99 @@ fn Simulator.of(take plan: Plan) -> Simulator {
   }
 }
 
-// Gives an output for each sample. The next call carries on where this one ends.
+// Every register fits its width after every sample, whether or not the simulator gives it a step.
+pub spec fn never_overflows(code: [Instruction], widths: [Int], samples: [i32]) -> Bool {
+  every register, width in widths {
+    every time in 0..samples.size + 1 { fits(value(code, register, samples[..time]), width) }
+  }
+}
+
+// These are the program's outputs for the samples, if it has already heard some.
+pub spec fn are_outputs(outputs: [i32], code: [Instruction], heard: [i32], samples: [i32]) -> Bool {
+  outputs.size == samples.size and every at, output in outputs {
+    output == value(code, code.size - 1, heard + samples[..at + 1])
+  }
+}
+
+// Gives an output for each sample. The next call carries on where this one ends, unless it traps.
 pub simd fn Simulator.run(edit self, samples: [i32], edit outputs: [i32]) {
   require outputs.size == samples.size
+  proved require @is_ready()
+  claim identical(@plan, old @plan)
+  claim succeeds == never_overflows(@plan.code, @plan.widths, old @heard + samples)
+  claim if succeeds { are_outputs(outputs, @plan.code, old @heard, samples) }
+  claim if succeeds { @is_ready() and @heard == old @heard + samples }
 
-  for at in 0..samples.size by block_size {
-    size = min(samples.size - at, block_size)
-    for number, step in @plan.steps {
-      slot = @plan.slot_of[number + 1]
-      @slots[slot][..max_lag].copy_from(@latest[number])
-      all_fit = execute(
-        step,
-        @plan.slot_of,
-        samples[at..][..size],
-        @slots[..slot],
-        edit @slots[slot],
-        @slots[slot + 1..],
-      )
-      if not all_fit { fail Overflow { register: step.register } }
-      @latest[number].copy_from(@slots[slot][size..][..max_lag])
-    }
+  spec earlier = @heard
+  var at: Size = 0
+  while at < samples.size {
+    invariant at <= samples.size and identical(@plan, old @plan)
+    invariant @is_ready() and @heard == earlier + samples[..at]
+    invariant are_outputs(outputs[..at], @plan.code, earlier, samples[..at])
 
-    outputs[at..][..size].copy_from(@slots[@plan.slot_of[@plan.steps.size]][max_lag..][..size])
+    end = min(at + block_size, samples.size)
+    proof overflow_stays(@plan.code, @plan.widths, @heard + samples[at..end], earlier + samples)
+    @run_block(samples[at..end], edit outputs[at..end])
+    proof outputs_join(outputs[..end], @plan.code, earlier, samples[..end], at)
+    at = end
   }
+
+  proof steps_cover_all(@plan, @heard)
+}
+
+inline fn Simulator.run_block(edit self, samples: [i32], edit outputs: [i32]) {
+  require 1 <= samples.size <= block_size, outputs.size == samples.size
+  proved require @is_ready()
+  claim identical(@plan, old @plan) and @heard == old @heard + samples
+  claim if fails { not never_overflows(@plan.code, @plan.widths, @heard) }
+  claim if succeeds {
+    @is_ready() and are_outputs(outputs, @plan.code, old @heard, samples)
+  }
+
+  proof past_stays(@plan.code, @heard, samples)
+  @heard = proof_only(@heard + samples)
+  for number in 0..@plan.steps.size {
+    invariant identical(@plan, old @plan) and @heard == old @heard + samples
+    invariant @is_before_step(number, samples.size)
+
+    if not @run_step(number, samples) { fail Overflow { register: @plan.steps[number].register } }
+  }
+
+  outputs.copy_from(@slots[@plan.slot_of[@plan.steps.size]][max_lag..][..samples.size])
+  prove @holds(@plan.steps.size, samples.size)
+  prove every at in 0..samples.size {
+    @heard[..@heard.size - samples.size + at + 1] == old @heard + samples[..at + 1]
+  }
+}
+
+// Returns whether every result fits its width.
+inline fn Simulator.run_step(edit self, number: Size, samples: [i32]) -> Bool {
+  require 1 <= samples.size <= block_size, number < @plan.steps.size
+  proved require @is_before_step(number, samples.size)
+    and samples == @heard[@heard.size - samples.size..]
+  claim identical(@plan, old @plan) and @heard == old @heard
+  claim if result {
+    @is_before_step(number + 1, samples.size)
+  } else {
+    not never_overflows(@plan.code, @plan.widths, @heard)
+  }
+
+  spec before = self
+  proof operands_are_right(before, number, samples)
+  slot = @plan.slot_of[number + 1]
+  @slots[slot][..max_lag].copy_from(@latest[number])
+  all_fit = execute(
+    @plan.steps[number],
+    @plan.slot_of,
+    samples,
+    @slots[..slot],
+    edit @slots[slot],
+    @slots[slot + 1..],
+    proof_only(before.slots),
+  )
+  @latest[number].copy_from(@slots[slot][samples.size..][..max_lag])
+  proof step_is_done(before, self, number, samples, all_fit)
+  all_fit
 }
 
 inline fn execute(
@@ -69,8 +143,20 @@ inline fn execute(
   below: [Slot],
   edit slot: Slot,
   above: [Slot],
+  slots: ProofOnly<List<Slot>>,  // all of them, as they were
 ) -> Bool {
   require 1 <= samples.size <= block_size
+  proved require slots.size == below.size + 1 + above.size
+    and slots[..below.size] == below
+    and slots[below.size + 1..] == above
+  claim every at in 0..max_lag { slot[at] == (old slot)[at] }
+  claim is_computed(
+    step,
+    left_of(step, slot_of, slots, samples),
+    seen_through(step.right, slot_of, slots, samples.size),
+    slot[max_lag..][..samples.size],
+    result,
+  )
 
   left = if step.operation is :input {
     samples
@@ -79,6 +165,8 @@ inline fn execute(
   }
 
   right = read(step.right, slot_of, below, above)[..samples.size]
+  prove left == left_of(step, slot_of, slots, samples)
+  prove right == seen_through(step.right, slot_of, slots, samples.size)
   compute(step, left, right, edit slot[max_lag..][..samples.size])
 }
 
@@ -86,13 +174,7 @@ inline fn execute(
 // that's looked for wherever the operands are wide enough for it to happen.
 inline fn compute(step: Step, left: [i32], right: [i32], edit results: [i32]) -> Bool {
   require left.size == results.size, right.size == results.size
-  claim if every i in 0..results.size { can_take(step, left[i], right[i]) } {
-    (result
-        == every i in 0..results.size { fits(exact_result(step, left[i], right[i]), step.width) })
-      and if result {
-        every i in 0..results.size { results[i] == exact_result(step, left[i], right[i]) }
-      }
-  }
+  claim is_computed(step, left, right, results, result)
 
   (a, b, width) = (step.left.shift, step.right.shift, step.width)
   prove every i in 0..results.size {

@@ -113,6 +113,7 @@ type Course {
   samples: Size,
   leg_passes: Size,
 }
+  claim @simulator.is_ready()
 
 fn Course.new(built: Firmware, scene: Scene, samples: Size, passes_in_leg: Size) -> Course {
   require scene.input == built.processor.input
@@ -143,6 +144,8 @@ fn Course.run(self, leg: Size, visit: fn([i32], [i32])) -> List<Finding> {
 
   var simulator = copy @simulator, found = List<Finding>()
   for at in 0..size by pass_size {
+    invariant simulator.is_ready()
+
     count = min(size - at, pass_size)
     inputs = history[unseen + at..][..count]
     simulator.run(inputs, edit outputs[..count]) catch e {
