@@ -73,7 +73,13 @@ pub simd fn Simulator.run(edit self, samples: [i32], edit outputs: [i32]) {
 
     end = min(at + block_size, samples.size)
     proof overflow_stays(@plan.code, @plan.widths, @heard + samples[at..end], earlier + samples)
-    @run_block(samples[at..end], edit outputs[at..end])
+    if end - at == block_size {
+      // Knowing the size saves most of each step's bounds checks.
+      @run_block(samples[at..][..block_size], edit outputs[at..][..block_size])
+    } else {
+      @run_block(samples[at..end], edit outputs[at..end])
+    }
+
     proof outputs_join(outputs[..end], @plan.code, earlier, samples[..end], at)
     at = end
   }
@@ -241,12 +247,12 @@ inline fn fill(
   // A number fits in a width just if adding this leaves nothing above the width.
   half = u32(1) << (width - 1)
   var seen = [u32(0); lanes], wraps = [i32(0); lanes], bits = u32(0), wrapped = i32(0)
-  rows = results.size / (2 * lanes)
-  for row in 0..rows {
-    invariant are_written(results, wanted, 0, row * 2 * lanes)
-    invariant are_clear(seen, wraps, width) == all_pass(wanted, 0, row * 2 * lanes, width)
+  var at: Size = 0
+  while at + 2 * lanes <= results.size {
+    invariant at <= results.size
+    invariant are_written(results, wanted, 0, at)
+    invariant are_clear(seen, wraps, width) == all_pass(wanted, 0, at, width)
 
-    at = row * 2 * lanes
     for k in 0..lanes {
       invariant are_written(results, wanted, 0, at + k)
         and are_written(results, wanted, at + lanes, at + lanes + k)
@@ -263,11 +269,13 @@ inline fn fill(
       seen[k] |= (u32.wrap(first) +% half) | (u32.wrap(second) +% half)
       wraps[k] |= first_wrap | second_wrap
     }
+
+    at += 2 * lanes
   }
 
-  for i in rows * 2 * lanes..results.size {
+  for i in at..results.size {
     invariant are_written(results, wanted, 0, i)
-    invariant is_clear(bits, wrapped, width) == all_pass(wanted, rows * 2 * lanes, i, width)
+    invariant is_clear(bits, wrapped, width) == all_pass(wanted, at, i, width)
 
     (result, wrap) = outcome(operation, left[i] <<% left_shift, right[i] <<% right_shift)
     prove wanted[i] == (result, wrap)
