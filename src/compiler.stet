@@ -38,6 +38,8 @@ pub fn compile(
       and result.firmware.processor == processor
   }
 
+  claim if succeeds { fits_memory(result.filter) }
+
   grid = Grid(request)
   ladders =
     parallel.map(lengths(request, taps), count => Ladder(design.design(request, count), grid))
@@ -47,6 +49,8 @@ pub fn compile(
 
   var rounded = List<Filter>(), starts = List<Start>()
   for ladder in ladders {
+    invariant every filter in rounded { fits_memory(filter) }
+
     enough = ladder.errors.find_where(error => error <= error_limit) else continue
     rounded.push(ladder.roundings[enough])
 
@@ -56,7 +60,10 @@ pub fn compile(
   }
 
   proposed = search.search(starts, error_limit, search_steps, cores.count())
-  searched = parallel.filter(proposed, filter => error_of(grid, filter) <= error_limit)
+  searched = parallel.filter(
+    proposed,
+    filter => fits_memory(filter) and error_of(grid, filter) <= error_limit,
+  )
   (filter, firmware) = cheapest_that_fits(rounded + searched, processor)
   plainest = rounded.min_by(each => digits.unshared_additions(each.coefficients))
     else panic("the best rounding is within the limit")
@@ -74,8 +81,11 @@ fn lengths(request: Request, taps: Taps?) -> List<Taps> {
 // A design, with its rounding at each scale, and the errors of those up to the first that meets the
 // request.
 type Ladder { ideal: Design, roundings: List<Filter>, errors: List<F64> }
+  claim every filter in @roundings { fits_memory(filter) }
 
 fn Ladder.new(take ideal: Design, grid: Grid) -> Ladder {
+  proved require ideal.half.size == (ideal.taps + 1) / 2
+
   roundings = rounding.roundings(ideal)
   var errors = List<F64>()
   for filter in roundings {
@@ -85,6 +95,8 @@ fn Ladder.new(take ideal: Design, grid: Grid) -> Ladder {
 
   Ladder { ideal, roundings, errors }
 }
+
+fn fits_memory(filter: Filter) -> Bool { 1 <= filter.coefficients.size <= design.max_taps }
 
 fn error_of(grid: Grid, filter: Filter) -> F64 { response.largest_error(grid.measure(filter)) }
 

@@ -30,6 +30,8 @@ pub data Design {
 
 // It stops early if the error comes down to `good_enough`.
 pub fn design(request: Request, taps: Taps, good_enough: F64 = 0.0) -> Design {
+  claim result.taps == taps and result.half.size == (taps + 1) / 2
+
   points = choose_points(request, taps)
   cosines = parallel.filled_by(taps, n => cosines_at(points, F64(n)))
   shapes = parallel.filled_by((taps + 1) / 2, index => {

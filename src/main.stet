@@ -109,6 +109,8 @@ spec fn is_for(built: Firmware, options: Options) -> Bool {
 }
 
 fn run_sweep(built: Firmware, scene: Scene, samples: Size, trace_path: Path?) -> Sweep {
+  proved require 1 <= built.coefficients.size <= design.max_taps
+
   path = trace_path else return sweep.sweep(built, scene, samples)
   var swept: Sweep? = none, has_started = false
   file_changes.save_by_writer(path, (edit out) => {

@@ -15,6 +15,10 @@ pub fn rounded_half(ideal: Design, scale_bits: ScaleBits) -> List<Coefficient>? 
 
 // The design rounded at every scale that it fits, coarsest first.
 pub fn roundings(ideal: Design) -> List<Filter> {
+  claim if ideal.half.size == (ideal.taps + 1) / 2 {
+    every filter in result { 1 <= filter.coefficients.size <= ideal.taps }
+  }
+
   var filters = List<Filter>()
   for scale_bits in 0..=max_scale_bits {
     half = rounded_half(ideal, scale_bits) else break
@@ -26,6 +30,8 @@ pub fn roundings(ideal: Design) -> List<Filter> {
 
 // Drops what would only cost delay or width: zeros at both ends, and a factor of two in every tap.
 pub fn filter_of(half: [Coefficient], taps: Taps, scale_bits: ScaleBits) -> Filter {
+  claim if half.size == (taps + 1) / 2 { 1 <= result.coefficients.size <= taps }
+
   last = half.find_last_where(coefficient => coefficient != 0)
     else return Filter { coefficients: [0], scale_bits: 0 }
   var filter = Filter { coefficients: mirrored(half[..last + 1], taps), scale_bits }

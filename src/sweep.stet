@@ -3,12 +3,16 @@ import cores
 import file_changes { Writer }
 import parallel
 import ./convolution { Convolution }
+import ./design { max_taps }
 import ./firmware { Firmware }
+import ./program
 import ./scene {
   Coin, Recorder, Scene, coin_in, coin_start, pass_size, passes_at_once, quiet_start, stretch_size,
 }
 import ./simulator { Simulator }
 import ./trace_lines
+
+part proofs/sweep
 
 // The signal's power in the two stretches of a pass, added up over the passes.
 pub data Power { quiet: F64 = 0.0, with_coin: F64 = 0.0 }
@@ -28,11 +32,13 @@ const legs_per_round = 256
 // Every output is compared with multiplying and summing. Since the firmware is verified, a
 // difference or a trap would be the simulator's bug.
 pub fn sweep(built: Firmware, scene: Scene, samples: Size) -> Sweep {
+  proved require 1 <= built.coefficients.size <= max_taps
+
   course = Course(built, scene, samples, leg_passes)
   var findings = Map<Coin, Finding>()
   for first in 0..course.legs() by legs_per_round {
     legs = parallel.filled_by(min(course.legs() - first, legs_per_round), number => {
-      course.run(first + number, (_, _) => {})
+      course.run(first + number, (_, _) => {}).passes
     })
 
     for number, passes in legs { tally(edit findings, (first + number) * leg_passes, passes) }
@@ -66,14 +72,15 @@ TracedLeg is parallel.Step {
   ) -> (Traced, Bool?) {
     var lines = List<u8>()
     lines.reserve(@course.leg_size() * usual_line_size)
-    passes =
-      @course.run(@leg, (inputs, outputs) => trace_lines.add_lines(edit lines, inputs, outputs))
-    (Traced { leg: @leg, passes, lines }, none)
+    ran = @course.run(@leg, (inputs, outputs) => trace_lines.add_lines(edit lines, inputs, outputs))
+    (Traced { leg: @leg, passes: take ran.passes, lines }, none)
   }
 }
 
 // The same, and it writes a CSV file of each sample and its output.
 pub fn traced_sweep(built: Firmware, scene: Scene, samples: Size, edit out: Writer) -> Sweep {
+  proved require 1 <= built.coefficients.size <= max_taps
+
   course = Frozen.of(Course(built, scene, samples, traced_leg_passes))
   var slots = List<List<Traced>>()
   out.add(trace_lines.heading)
@@ -106,25 +113,29 @@ fn tally(edit findings: Map<Coin, Finding>, first_pass: Size, passes: [Finding])
 
 // What all of the legs share.
 type Course {
+  built: ProofOnly<Firmware>,
   convolution: Convolution,
   simulator: Simulator,  // just after a reset
-  run_up: Size,          // how many samples it takes for every register to forget the reset
+  run_up: Size,          // how many samples it takes for the output to forget the reset
   recorder: Recorder,
   samples: Size,
   leg_passes: Size,
 }
-  claim @simulator.is_ready()
+  claim @convolution.coefficients == @built.coefficients and @run_up == @built.coefficients.size - 1
+  claim is_running(@simulator, @built, [])
+  // A leg's output has settled before anything is measured.
+  claim @run_up <= quiet_start and @leg_passes >= 1
 
 fn Course.new(built: Firmware, scene: Scene, samples: Size, passes_in_leg: Size) -> Course {
   require scene.input == built.processor.input
+  proved require 1 <= built.coefficients.size <= max_taps and passes_in_leg >= 1
+  claim identical(result.built, built) and result.samples == samples
 
-  delays = built.code.count(instruction => instruction is :delay(_))
-  run_up = max(delays, built.coefficients.size - 1)
-  if run_up > quiet_start { panic("a filter settles before the quiet stretch starts") }
   Course {
+    built: proof_only(built),
     convolution: Convolution(built.coefficients),
     simulator: Simulator(built),
-    run_up,
+    run_up: built.coefficients.size - 1,
     recorder: Recorder(scene, samples),
     samples,
     leg_passes: passes_in_leg,
@@ -132,36 +143,121 @@ fn Course.new(built: Firmware, scene: Scene, samples: Size, passes_in_leg: Size)
 }
 
 fn Course.leg_size(self) -> Size { @leg_passes * pass_size }
-fn Course.legs(self) -> Size { @samples.ceil_div(@leg_size()) }
 
-// Runs a leg from a reset, and returns what it found in each whole pass. Its first outputs lack the
-// samples before them, so the leg before runs on to give those. `visit` gets the rest.
-fn Course.run(self, leg: Size, visit: fn([i32], [i32])) -> List<Finding> {
-  (first, unseen) = (leg * @leg_size(), @convolution.taps - 1)
-  size = min(@samples - first, @leg_size() + @run_up)
-  var history = List.filled(unseen + size, i32(0)), outputs = [i32(0); pass_size]
-  @recorder.record(leg * @leg_passes, edit history[unseen..])
+fn Course.legs(self) -> Size {
+  claim @first_given(0) == 0 and @first_given(result) == @samples
 
-  var simulator = copy @simulator, found = List<Finding>()
-  for at in 0..size by pass_size {
-    invariant simulator.is_ready()
+  @samples.ceil_div(@leg_size())
+}
 
-    count = min(size - at, pass_size)
-    inputs = history[unseen + at..][..count]
-    simulator.run(inputs, edit outputs[..count]) catch e {
-      panic("register {e.register} overflowed its width")
+// Each leg gives the samples from here up to the next leg's first, so none is lost or given twice.
+spec fn Course.first_given(self, leg: Int) -> Int {
+  if leg <= 0 { 0 } else { min(leg * @leg_passes * pass_size + @run_up, @samples) }
+}
+
+type Leg {
+  passes: List<Finding> = [],  // what it found in each whole pass
+  recorded: ProofOnly<List<i32>>,
+  // All that it gave to `visit`.
+  inputs: ProofOnly<List<i32>> = proof_only([]),
+  outputs: ProofOnly<List<i32>> = proof_only([]),
+}
+
+inline fn Leg.give(edit self, inputs: [i32], outputs: [i32], visit: fn([i32], [i32])) {
+  @inputs = proof_only(@inputs + inputs)
+  @outputs = proof_only(@outputs + outputs)
+  visit(inputs, outputs)
+}
+
+// The leg's inputs and outputs are just those of one unbroken run over the whole scene.
+spec fn Course.is_part_of_run(self, leg: Int, ran: Leg, whole: [i32]) -> Bool {
+  (from, to) = (@first_given(leg), @first_given(leg + 1))
+  0 <= from <= to <= whole.size
+    and ran.inputs == whole[from..to]
+    and ran.outputs.size == to - from
+    and every at, output in ran.outputs {
+      output == program.convolution(@built.coefficients, whole[..from + at + 1])
     }
+}
 
-    if not @convolution.gives(history[at..][..unseen + count], outputs[..count]) {
-      panic("the simulator's output differs from multiplying and summing")
+// Runs a leg from a reset. Its first outputs lack the samples before them, so the leg before runs
+// on to give those. `visit` gets the rest.
+fn Course.run(self, leg: Size, visit: fn([i32], [i32])) -> Leg {
+  require leg * @leg_passes * pass_size < @samples
+  claim every whole: List<i32> {
+    if whole.size == @samples
+        and result.recorded == whole[leg * @leg_passes * pass_size..@first_given(leg + 1)] {
+      @is_part_of_run(leg, result, whole)
     }
-
-    skipped = if at == 0 and leg > 0 { min(@run_up, count) } else { 0 }
-    visit(inputs[skipped..], outputs[skipped..count])
-    if count == pass_size { found.push(Finding.of(inputs, outputs, unseen / 2)) }
   }
 
-  found
+  // Each whole pass is measured by the leg that it starts in.
+  claim result.passes.size == min(@samples / pass_size - leg * @leg_passes, @leg_passes)
+
+  size = min(@samples - leg * @leg_size(), @leg_size() + @run_up)
+  var history = List.filled(@run_up + size, i32(0))
+  @recorder.record(leg * @leg_passes, edit history[@run_up..])
+  skipped = if leg > 0 { min(@run_up, size) } else { 0 }
+  ran = @run_passes(history, skipped, visit) catch fault {
+    match fault {
+      simulator.Overflow(e) => panic("register {e.register} overflowed its width")
+      Mismatch(_) => panic("the simulator's output differs from multiplying and summing")
+    }
+  }
+
+  prove every whole: List<i32> {
+    if whole.size == @samples
+        and ran.recorded == whole[leg * @leg_passes * pass_size..@first_given(leg + 1)] {
+      @is_part_of_run(leg, ran, whole)
+    }
+  } by {
+    leg_is_part_of_run(self, leg, ran, skipped, whole)
+  }
+
+  ran
+}
+
+type Mismatch {}
+
+// The history is a run-up of zeros, and then the leg's samples.
+fn Course.run_passes(self, history: [i32], skipped: Size, visit: fn([i32], [i32])) -> Leg {
+  require skipped <= @run_up <= history.size - skipped
+  proved require every at in 0..@run_up { history[at] == 0 }
+  claim if succeeds {
+    result.recorded == history[@run_up..]
+      and result.has_given(@built, skipped, result.recorded.size)
+  }
+
+  claim if succeeds { result.passes.size == result.recorded.size / pass_size }
+
+  // Neither check can fail, for samples in the declared range.
+  claim if @built.processor.input.allows(history[@run_up..]) { succeeds }
+
+  samples = history[@run_up..]
+  var ran = Leg { recorded: proof_only(samples) }
+  var running = copy @simulator, outputs = [i32(0); pass_size], at: Size = 0
+  while at < samples.size {
+    invariant at <= samples.size and (at == 0 or skipped <= at)
+    invariant (at % pass_size == 0 or at == samples.size) and ran.passes.size == at / pass_size
+    invariant is_running(running, @built, samples[..at])
+    invariant ran.recorded == samples and ran.has_given(@built, skipped, max(at, skipped))
+
+    count = min(samples.size - at, pass_size)
+    inputs = samples[at..][..count]
+    proof range_is_safe(@built, samples, at, count)
+    running.run(inputs, edit outputs[..count])
+    proof outputs_are_sums(@built, history, at, outputs[..count])
+    if not @convolution.gives(history[at..][..@run_up + count], outputs[..count]) {
+      fail Mismatch {}
+    }
+
+    from = if at == 0 { skipped } else { 0 }
+    ran.give(inputs[from..], outputs[from..count], visit)
+    if count == pass_size { ran.passes.push(Finding.of(inputs, outputs, @run_up / 2)) }
+    at += count
+  }
+
+  ran
 }
 
 fn Power.add(edit self, other: Power) {

@@ -75,3 +75,19 @@ test "a coin is lost in the hum, and stands out once that's canceled" {
   expect finding.before.with_coin < 1.2 * finding.before.quiet
   expect finding.after.with_coin > 30.0 * finding.after.quiet
 }
+
+test "the longest filter's legs join up" {
+  set_time_limit(120s)
+  var taps = List.filled(max_taps, Coefficient(0))
+  (taps[0], taps[200], taps[max_taps - 1]) = (3, -7, 5)
+  samples = leg_size + pass_size
+  expect sweep(compiled(taps), bench, samples) == plain_sweep(taps, bench, samples).0
+}
+
+test "a program may have more delays than its filter has taps" {
+  var code: List<program.Instruction> = [:input]
+  for register in 0..600 { code.push(:delay(register)) }
+  code.push(:shift(0, 1))
+  built = firmware.verify(code, [2], Processor { input: unsigned, word_bits: 32 })
+  expect sweep(built, bench, pass_size) == plain_sweep([2], bench, pass_size).0
+}
