@@ -1,4 +1,7 @@
 import random
+import ./excess { Ground, Shapes }
+import ./request
+import ./walk { Walk }
 
 test "scripts have the moves that drawing them in turn gives" {
   (count, reach) = each((1, 1), (3, 20), (256, 1 << 29))
@@ -27,4 +30,23 @@ test "a move with a draw that's thrown away usually leaves the script" {
   expect scripts.all(script => script.move(0, 4) is not none)
   expect scripts.count(script => script.move(0, 5) is none) >= 2
   expect with_zero_draw(7, each(1, 6), 0).blocks[0].heads[0] >> 17 == unknown_luck
+}
+
+// The screen looks at a short reach's moves only in outline, and mustn't hide such a draw.
+test "a walk leaves the script just if one of its moves does" {
+  ideal = design.design(request.parse(1000, ["0-100"], ["170-500:40"]), 13)
+  ground = Ground(ideal, 5.0)
+  shapes = Shapes(ground)
+  var left = 0
+  for place in 0..60 {
+    script = with_zero_draw(7, place, place)
+    var walk = Walk.start(ground, shapes, 10, block_steps) else panic("the taps are below 1")
+    walk.follow(shapes, script)
+    reach = 5  // a tenth of the tolerance of 0.01, times the limit and the scale
+    expect walk.has_left_script
+      == List.filled_by(block_steps, step => script.move(step, reach)).any(move => move is none)
+    left += Int(walk.has_left_script)
+  }
+
+  expect left >= 10
 }

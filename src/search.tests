@@ -55,3 +55,30 @@ test "it finds just what the plain search finds, for any request" (seed: u16) {
   expect search_at(ideal, [scale_bits], error_limit, steps)
     == plain_search.search(ideal, scale_bits, error_limit, steps)
 }
+
+// These reaches were found by looking through the search's own draws for one that would be thrown
+// away. With 14 coefficients, that happens at steps 181, 332 and 598.
+test "a search that has to start again finds just what the plain one does" {
+  reach = each(456_319_697, 1_024_972_554, 413_831_551)
+  ideal = design.design(low_pass(), 27)
+  tolerance = low_pass().bands[1].goal().tolerance
+  (error_limit, steps) = ((F64(reach) + 0.5) / (0.1 * tolerance * F64(1 << 30)), 2000)
+  plain = plain_search.search(ideal, 30, error_limit, steps)
+
+  // The walk does leave the script, and it hasn't found everything by then.
+  ground = Ground(ideal, error_limit)
+  shapes = [Shapes(ground)]
+  walk = Walk.start(ground, shapes[0], 30, steps) else panic("the taps are below 1")
+  crew = take_turn(Crew { start: 0, walks: [walk], script: Script(14) }, shapes, steps)
+  expect crew.walks[0].has_left_script and crew.walks[0].found != plain
+
+  // The other walks aren't disturbed, and the proposals stay in order.
+  starts = [
+    Start { ideal: design.design(low_pass(), 9), scales: [12] },
+    Start { ideal, scales: [29, 30] },
+  ]
+  expect search(starts, error_limit, steps, each(1, 3))
+    == plain_search.search(starts[0].ideal, 12, error_limit, steps)
+      + plain_search.search(ideal, 29, error_limit, steps)
+      + plain
+}
