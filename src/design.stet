@@ -55,9 +55,10 @@ pub fn design(request: Request, taps: Taps, good_enough: F64 = 0.0) -> Design {
       math.dot(shapes[index], weighted_errors) + penalty(taps, index) * half[index]
     })
 
-    for index, step in solve(normal_matrix(taps, points, cosines, weights), slopes) {
-      half[index] -= step
-    }
+    correction = solve(normal_matrix(taps, points, cosines, weights), slopes)
+      else solve(careful_matrix(taps, shapes, weights), slopes)
+      else panic("the normal equations are positive definite, apart from rounding")
+    for index, step in correction { half[index] -= step }
 
     errors = errors_of(half, shapes, points)
     worst = largest(errors)
@@ -191,9 +192,22 @@ fn normal_matrix(
   }))
 }
 
+// The same, with a sum for each entry. It's slow, but the quick one's sums can cancel to leave only
+// rounding errors, as they do for an even number of taps and a tight band at half the rate.
+fn careful_matrix(taps: Taps, shapes: [List<F64>], weights: [F64]) -> List<List<F64>> {
+  parallel.filled_by(shapes.size, row => {
+    weighted = List.filled_by(weights.size, i => weights[i] * shapes[row][i])
+    List.filled_by(row + 1, column => {
+      entry = math.dot(weighted, shapes[column])
+      if row == column { entry + penalty(taps, row) } else { entry }
+    })
+  })
+}
+
 // Solves symmetric, positive definite equations. If rounding has made them singular, it adds to
-// their diagonal, which only shortens the step that the caller takes.
-fn solve(matrix: [List<F64>], right_side: [F64]) -> List<F64> {
+// their diagonal, which only shortens the step that the caller takes. It's none if a little isn't
+// enough.
+fn solve(matrix: [List<F64>], right_side: [F64]) -> List<F64>? {
   for loading in [0.0, 1e-15, 1e-13, 1e-11, 1e-9, 1e-6] {
     factor = cholesky(matrix, loading * matrix[0][0]) else continue
     var answer = copy right_side
@@ -209,7 +223,7 @@ fn solve(matrix: [List<F64>], right_side: [F64]) -> List<F64> {
     return answer
   }
 
-  panic("the normal equations are positive definite, apart from rounding")
+  none
 }
 
 fn cholesky(matrix: [List<F64>], loading: F64) -> List<List<F64>>? {

@@ -64,3 +64,24 @@ test "the errors are just those of adding one shape after another" {
 
   expect errors_of(found.half, shapes, found.points) == plain and largest(plain) == found.error
 }
+
+test "an even number of taps, and a tight band at half the rate" {
+  wanted =
+    request.parse(100, ["0-8.239349805366:0.01"], ["33.815356438795-44.143130731694:6", "50:200"])
+  expect design(wanted, 40, good_enough: 1.0).error <= 1.0
+}
+
+test "the careful equations are the quick ones, apart from rounding" {
+  taps = each(1, 6, 7)
+  points = choose_points(request.parse(1000, ["0-100"], ["200-500:20"]), taps)
+  weights = List.filled_by(points.size, i => F64(1 + i % 3) / 100.0)
+  quick = normal_matrix(
+    taps,
+    points,
+    List.filled_by(taps, n => cosines_at(points, F64(n))),
+    weights,
+  ).flatten()
+  careful = careful_matrix(taps, shapes_at(points, taps), weights).flatten()
+  expect careful.size == quick.size
+  for at, entry in careful { expect (entry - quick[at]).abs() < 1e-9 }
+}
