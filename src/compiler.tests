@@ -1,3 +1,5 @@
+import random
+
 const twelve_bits = Processor { input: InputRange { low: -2048, high: 2047 }, word_bits: 32 }
 const steps = 2000
 
@@ -54,4 +56,36 @@ test "the search saves additions over rounding, and with no steps, rounding is w
   unsearched = compile(low_pass(), 19, twelve_bits, 0)
   expect unsearched.filter == unsearched.rounded and searched.rounded == unsearched.rounded
   expect searched.firmware.additions() < unsearched.firmware.additions()
+}
+
+// Its bands may be single frequencies, be at either end, or ask for the impossible.
+fn odd_request(edit rng: random.Rng) -> Request {
+  edge = [0, 1, 100, 300][rng.below(4)]
+  (low, high) = ("0-{edge}", "{[edge + 1, edge + 150, 500][rng.below(3)]}-500")
+  (kept, suppressed) = if rng.chance(0.5) { (low, high) } else { (high, low) }
+  (ripple, suppression) = ([0.0001, 1.0, 20.0][rng.below(3)], [0.0001, 25.0, 200.0][rng.below(3)])
+  request.parse(1000, ["{kept}:{ripple}"], ["{suppressed}:{suppression}"])
+}
+
+test "neither the search nor a narrow word gives up the response, for any request" (seed: u16) {
+  set_time_limit(120s)
+  var rng = random.new(seed)
+  (wanted, taps) = (odd_request(edit rng), 1 + rng.below(8))
+  roomy = Processor { input: InputRange { low: 0, high: 1 }, word_bits: 32 }
+  processor = Processor { ..roomy, word_bits: [4, 10, 32][rng.below(3)] }
+  compiled = compile(wanted, taps, processor, 200) catch TooWide(refusal) {
+    expect refusal.needed_bits > processor.word_bits
+    return
+  }
+
+  plain = compiled.rounded
+  if is_met(wanted, plain) { expect is_met(wanted, compiled.filter) }
+  grid = Grid(wanted)
+  expect error_of(grid, compiled.filter) <= max(1.0, 1.03 * error_of(grid, plain))
+
+  // These are the report's three counts, and the plain filter is a choice if it fits.
+  merged = emit(plain.coefficients)
+  expect program.count_additions(merged) <= digits.unshared_additions(plain.coefficients)
+  _ = firmware.verify(merged, plain.coefficients, processor) catch _ { return }
+  expect compiled.firmware.additions() <= program.count_additions(merged)
 }

@@ -82,3 +82,13 @@ test "a search that has to start again finds just what the plain one does" {
       + plain_search.search(ideal, 29, error_limit, steps)
       + plain
 }
+
+test "a search that takes several turns finds just what the plain one does" {
+  set_time_limit(120s)
+  (ideal, steps) = (design.design(low_pass(), 25), steps_per_turn + 8000)
+  plain = [9, 10].flat_map(scale_bits => plain_search.search(ideal, scale_bits, 1.0, steps))
+  expect not plain.is_empty()
+  for cores in [1, 2] {
+    expect search([Start { ideal, scales: [9, 10] }], 1.0, steps, cores) == plain
+  }
+}

@@ -23,3 +23,6 @@ expect 3 "refused" $coins --word-bits 16
 expect 0 "usage" --help
 expect 0 "Sweep: 5,000 samples" $coins --search-steps 0 --samples 5000 --trace /dev/null
 expect 4 "device" $coins --search-steps 0 --samples 5000 --trace /dev/full
+
+# No length is enough for this, so the longest is compiled, and swept over several legs.
+expect 1 "SHORT by" --keep 0-500 --suppress 501-2000:60 --search-steps 0 --samples 100000
