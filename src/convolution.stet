@@ -87,8 +87,6 @@ pub simd fn Convolution.gives(self, history: [i32], outputs: [i32]) -> Bool {
   }
 
   for at in outputs.size / span * span..outputs.size {
-    invariant are_zeros(differences) == @agrees(history, outputs, at)
-
     if @sum_for(history[at..]) != outputs[at] { return false }
   }
 

@@ -4,8 +4,6 @@ import ./impulse
 import ./program { Instruction, convolution, is_well_formed, max_word_bits, value }
 import ./ranges { InputRange, Range, fits }
 
-part proofs/firmware
-
 pub type WordBits = Int where 1 <= it <= max_word_bits, "must be from 1 to 32"
 pub data Processor { input: InputRange, word_bits: WordBits }
 
@@ -131,9 +129,7 @@ pub fn verify(code: [Instruction], coefficients: [Int], processor: Processor) ->
     widest = max(widest, width)
   }
 
-  prove every bits: Int { runs_in(code, processor.input, bits) == (bits >= widest) } by {
-    widest_is_needed(code, processor.input, found, widths, widest, bits)
-  }
+  prove every bits: Int { runs_in(code, processor.input, bits) == (bits >= widest) }
 
   if widest > processor.word_bits { fail Refusal.too_wide(widest) }
   Firmware { coefficients, processor, code, ranges: found, widths }

@@ -47,6 +47,7 @@ pub fn is_same_filter(a: [Int], b: [Int]) -> Bool {
 
   for age in 0..max(a.size, b.size) {
     if weight(a, age) != weight(b, age) {
+      // The two would differ on a single 1, this many samples later.
       proof impulse_gives_weight(a, age)
       proof impulse_gives_weight(b, age)
       return false

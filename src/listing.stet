@@ -147,7 +147,6 @@ fn spaced(words: [Text]) -> Text {
   proved require every word in words { is_word(word) }
   claim words_in(result) == words and not result.has('\n')
 
-  proof joined_words(words)
   words.join(" ")
 }
 
@@ -157,6 +156,5 @@ fn side_by_side(left: Str, width: Int, right: Str) -> Text {
 
   padded = left.pad_end(width)
   proof padding_adds_no_words(left, width - left.char_count())
-  proof words_join(padded, right)
   "{padded} {right}"
 }

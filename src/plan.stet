@@ -65,27 +65,20 @@ fn steps_for(code: [Instruction], widths: [Int]) -> List<Step> {
       is_step_for(code, widths, steps[..number], steps[number])
     }
 
-    invariant every step in steps { step.register < register }
     invariant register < code.size
       or (steps.size > 0 and steps[steps.size - 1].register == code.size - 1)
 
     width = widths[register]
     is_output = register == code.size - 1
     if not is_output and view_for(instruction, views, widths, width) is some(view) {
-      prove shows(code, widths, steps, view, register)
       views.push(view)
       continue
     }
 
     (operation, left, right) = operation_for(instruction, views, widths)
     step = Step { register, width, operation, left, right }
-    prove is_step_for(code, widths, steps, step)
     steps.push(step)
     views.push(View { source: steps.size })
-  }
-
-  prove every register in 0..code.size { has_view(code, widths, steps, register) } by {
-    prove shows(code, widths, steps, views[register], register)
   }
 
   steps

@@ -37,7 +37,6 @@ pub fn worst_case(weights: [Int], input: InputRange) -> Range {
       if input.allows(samples) { low <= convolution(weights[age..], samples) <= high }
     }
 
-    invariant for_low.size <= weights.size - age and for_high.size <= weights.size - age
     invariant input.allows(for_low) and convolution(weights[age..], for_low) == low
     invariant input.allows(for_high) and convolution(weights[age..], for_high) == high
 

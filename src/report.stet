@@ -21,7 +21,6 @@ pub fn describe(request: Request, compiled: Compiled, responses: [BandResponse])
   additions = additions_section(compiled)
   text = "{filter}\n{verdicts}\n{additions}\n{widths_section(compiled.firmware)}"
   prove appears_at(text, verdict_line(request, compiled.filter), filter.size + 1)
-  prove appears_at(text, additions_phrase(compiled.firmware), filter.size + verdicts.size + 2)
   text
 }
 

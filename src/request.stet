@@ -34,6 +34,8 @@ pub fn parse(rate: Rate, keep: [Text], suppress: [Text]) -> Request {
 
   spec all = kept + suppressed
   request = Request { rate, bands: (kept + suppressed).sorted_by(band => band.low_hz) }
+
+  // Sorting loses no band, and each one was read from its own text.
   prove every band in all {
     any other in request.bands { identical(other, band) }
   }

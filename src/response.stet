@@ -139,7 +139,6 @@ fn Span.new(low_hz: F64, high_hz: F64, rate: Rate) -> Span {
     else panic("a band is below half the rate")
   var phasors = List.filled(steps / lanes + 1, Phasors { cos: [0.0; lanes], sin: [0.0; lanes] })
   for step in 0..steps + 1 {
-    invariant phasors.size == steps / lanes + 1
     invariant every done in 0..step {
       has_angle(phasors, done, angle_at(grid_hz(low_hz, high_hz, steps, done), rate))
     }
@@ -167,8 +166,7 @@ simd fn Span.gains(self, filter: Filter) -> List<F64> {
 
   var gains = List<F64>()
   gains.reserve(@phasors.size * lanes)
-  for row, at in @phasors {
-    invariant gains.size == row * lanes
+  for at in @phasors {
     invariant every step in 0..gains.size {
       identical(
         gains[step],
@@ -192,6 +190,7 @@ inline fn Phasors.gains(self, filter: Filter) -> [F64; lanes] {
 
   var real = [0.0; lanes], imaginary = [0.0; lanes]
   for tap, coefficient in filter.coefficients {
+    // Each lane makes the plain sum, in the plain order, so it rounds in the same way.
     invariant every k in 0..lanes {
       identical((real[k], imaginary[k]), phasor_sum(filter, tap, @cos[k], @sin[k]))
     }

@@ -67,12 +67,9 @@ pub simd fn Simulator.run(edit self, samples: [i32], edit outputs: [i32]) {
   spec earlier = @heard
   var at: Size = 0
   while at < samples.size {
-    invariant at <= samples.size and identical(@plan, old @plan)
     invariant @is_ready() and @heard == earlier + samples[..at]
-    invariant are_outputs(outputs[..at], @plan.code, earlier, samples[..at])
 
     end = min(at + block_size, samples.size)
-    proof overflow_stays(@plan.code, @plan.widths, @heard + samples[at..end], earlier + samples)
     if end - at == block_size {
       // Knowing the size saves most of each step's bounds checks.
       @run_block(samples[at..][..block_size], edit outputs[at..][..block_size])
@@ -80,7 +77,6 @@ pub simd fn Simulator.run(edit self, samples: [i32], edit outputs: [i32]) {
       @run_block(samples[at..end], edit outputs[at..end])
     }
 
-    proof outputs_join(outputs[..end], @plan.code, earlier, samples[..end], at)
     at = end
   }
 
@@ -96,20 +92,15 @@ inline fn Simulator.run_block(edit self, samples: [i32], edit outputs: [i32]) {
     @is_ready() and are_outputs(outputs, @plan.code, old @heard, samples)
   }
 
-  proof past_stays(@plan.code, @heard, samples)
   @heard = proof_only(@heard + samples)
   for number in 0..@plan.steps.size {
-    invariant identical(@plan, old @plan) and @heard == old @heard + samples
+    // Each earlier step's results for the block are in its slot, unless that's been reused.
     invariant @is_before_step(number, samples.size)
 
     if not @run_step(number, samples) { fail Overflow { register: @plan.steps[number].register } }
   }
 
   outputs.copy_from(@slots[@plan.slot_of[@plan.steps.size]][max_lag..][..samples.size])
-  prove @holds(@plan.steps.size, samples.size)
-  prove every at in 0..samples.size {
-    @heard[..@heard.size - samples.size + at + 1] == old @heard + samples[..at + 1]
-  }
 }
 
 // Returns whether every result fits its width.
@@ -138,7 +129,6 @@ inline fn Simulator.run_step(edit self, number: Size, samples: [i32]) -> Bool {
     proof_only(before.slots),
   )
   @latest[number].copy_from(@slots[slot][samples.size..][..max_lag])
-  proof step_is_done(before, self, number, samples, all_fit)
   all_fit
 }
 
@@ -171,8 +161,6 @@ inline fn execute(
   }
 
   right = read(step.right, slot_of, below, above)[..samples.size]
-  prove left == left_of(step, slot_of, slots, samples)
-  prove right == seen_through(step.right, slot_of, slots, samples.size)
   compute(step, left, right, edit slot[max_lag..][..samples.size])
 }
 
@@ -278,9 +266,7 @@ inline fn fill(
     invariant is_clear(bits, wrapped, width) == all_pass(wanted, at, i, width)
 
     (result, wrap) = outcome(operation, left[i] <<% left_shift, right[i] <<% right_shift)
-    prove wanted[i] == (result, wrap)
     proof marks_pass(wanted[i], width)
-    proof marks_join(bits, wrapped, u32.wrap(result) +% half, wrap, width)
     results[i] = result
     bits |= u32.wrap(result) +% half
     wrapped |= wrap

@@ -237,14 +237,12 @@ fn Course.run_passes(self, history: [i32], skipped: Size, visit: fn([i32], [i32]
   var ran = Leg { recorded: proof_only(samples) }
   var running = copy @simulator, outputs = [i32(0); pass_size], at: Size = 0
   while at < samples.size {
-    invariant at <= samples.size and (at == 0 or skipped <= at)
     invariant (at % pass_size == 0 or at == samples.size) and ran.passes.size == at / pass_size
     invariant is_running(running, @built, samples[..at])
     invariant ran.recorded == samples and ran.has_given(@built, skipped, max(at, skipped))
 
     count = min(samples.size - at, pass_size)
     inputs = samples[at..][..count]
-    proof range_is_safe(@built, samples, at, count)
     running.run(inputs, edit outputs[..count])
     proof outputs_are_sums(@built, history, at, outputs[..count])
     if not @convolution.gives(history[at..][..@run_up + count], outputs[..count]) {

@@ -48,18 +48,14 @@ proof fn outcome_is_right(step: Step, left: i32, right: i32) {
 
   (x, y) = (left <<% step.left.shift, right <<% step.right.shift)
   shift_is_exact(left, step.left.shift)
-  shift_is_exact(right, step.right.shift)
   wraps_are_seen(x, y)
   if step.operation is :shift(count) { shift_is_exact(x, count) }
-  prove if fits(exact_result(step, left, right), step.width) {
-    fits(exact_result(step, left, right), 32)
-  }
 }
 
 proof fn shift_is_exact(x: i32, count: Int) {
   require 0 <= count < 32
-  claim if fits(x * (1 << count), 32) { (x <<% count) == x * (1 << count) } by { cases count }
-  claim ((x <<% count) >> count == x) == fits(x * (1 << count), 32) by { cases count }
+  claim if fits(x * (1 << count), 32) { (x <<% count) == x * (1 << count) }
+  claim ((x <<% count) >> count == x) == fits(x * (1 << count), 32)
 }
 
 proof fn wraps_are_seen(x: i32, y: i32) {
@@ -89,7 +85,7 @@ spec fn are_clear(seen: [u32], wraps: [i32], width: Width) -> Bool {
 spec fn mark(number: i32, width: Width) -> u32 { u32.wrap(number) +% (u32(1) <<% (width - 1)) }
 
 proof fn marks_pass(found: (i32, i32), width: Width) {
-  claim is_clear(mark(found.0, width), found.1, width) == passes(found, width) by { cases width }
+  claim is_clear(mark(found.0, width), found.1, width) == passes(found, width)
 }
 
 proof fn marks_join(bits: u32, wrapped: i32, more_bits: u32, more_wrapped: i32, width: Width) {
@@ -108,9 +104,4 @@ proof fn lane_gathers(
   require 0 <= k < seen.size, wraps.size == seen.size
   claim is_clear(seen[k] | (mark(a.0, width) | mark(b.0, width)), wraps[k] | (a.1 | b.1), width)
     == (is_clear(seen[k], wraps[k], width) and passes(a, width) and passes(b, width))
-
-  marks_pass(a, width)
-  marks_pass(b, width)
-  marks_join(mark(a.0, width), a.1, mark(b.0, width), b.1, width)
-  marks_join(seen[k], wraps[k], mark(a.0, width) | mark(b.0, width), a.1 | b.1, width)
 }

@@ -68,11 +68,4 @@ proof fn single_is_added(singles: [Single], done: Int, window: [i32], start: Int
   claim i32.wrap(start + sum_of_singles(singles[..done + 1], window))
     == i32.wrap(start + sum_of_singles(singles[..done], window))
       +% i32.wrap(singles[done].coefficient) *% window[singles[done].place]
-
-  single = singles[done]
-  product_wraps(
-    start + sum_of_singles(singles[..done], window),
-    single.coefficient,
-    window[single.place],
-  )
 }

@@ -90,7 +90,7 @@ spec fn width_of(widths: [Int], origin: Int) -> Int {
 
 proof fn shifted_fits(number: Int, bits: Int, count: Int, wider: Int) {
   require fits(number, bits), count >= 0, bits + count <= wider <= 32
-  claim fits(number * (1 << count), wider) by { cases count }
+  claim fits(number * (1 << count), wider)
 }
 
 // A shift or a delay that has no step is what its view says, and can't be the first to overflow.
@@ -115,7 +115,6 @@ proof fn view_is_right(
     match code[register] {
       :shift(a, count) => {
         view_is_right(code, widths, a, origin, lag, shift - count, input, time)
-        prove (1 << shift) == (1 << (shift - count)) * (1 << count)
       }
       :delay(a) => view_is_right(code, widths, a, origin, lag - 1, shift, input, time - 1)
       else => {}
@@ -209,39 +208,6 @@ proof fn step_gives_value(
   }
 }
 
-proof fn slot_has_operand(state: Simulator, number: Int, view: View, size: Int, at: Int) {
-  require 0 <= number < state.plan.steps.size,
-    state.is_before_step(number, size),
-    0 <= at < size <= block_size
-  require view.source <= number, plan.is_kept(state.plan.slot_of, view.source, number + 1)
-  claim seen_through(view, state.plan.slot_of, state.slots, size).size == size
-  claim is_operand(
-    state.plan,
-    view,
-    state.heard,
-    state.heard.size - size + at + 1,
-    seen_through(view, state.plan.slot_of, state.slots, size)[at],
-  )
-
-  if view.source > 0 {
-    prove plan.is_kept(state.plan.slot_of, view.source, number)
-    prove state.holds(view.source, size) and state.has_reached(view.source - 1, state.heard.size)
-    prove plan.is_step_for(
-      state.plan.code,
-      state.plan.widths,
-      state.plan.steps[..view.source - 1],
-      state.plan.steps[view.source - 1],
-    )
-    prove state.slots[state.plan.slot_of[view.source]][..max_lag + size][max_lag - view.lag + at]
-      == value_at(
-        state.plan.code,
-        state.plan.steps[view.source - 1].register,
-        state.heard,
-        state.heard.size - size + at + 1 - view.lag,
-      )
-  }
-}
-
 spec fn Simulator.has_operands(self, number: Int, samples: [i32]) -> Bool {
   require 0 <= number < @plan.steps.size
 
@@ -262,8 +228,6 @@ proof fn operands_are_right(state: Simulator, number: Int, samples: [i32]) {
   step = state.plan.steps[number]
   left = left_of(step, state.plan.slot_of, state.slots, samples)
   right = seen_through(step.right, state.plan.slot_of, state.slots, samples.size)
-  prove plan.is_step_for(state.plan.code, state.plan.widths, state.plan.steps[..number], step)
-  prove left.size == samples.size and right.size == samples.size
   prove every at in 0..samples.size {
     gives_value(
       state.plan,
@@ -274,8 +238,6 @@ proof fn operands_are_right(state: Simulator, number: Int, samples: [i32]) {
       right[at],
     )
   } by {
-    slot_has_operand(state, number, step.left, samples.size, at)
-    slot_has_operand(state, number, step.right, samples.size, at)
     step_gives_value(
       state.plan,
       number,
@@ -284,137 +246,6 @@ proof fn operands_are_right(state: Simulator, number: Int, samples: [i32]) {
       left[at],
       right[at],
     )
-  }
-}
-
-// Only the step's own slot and latest results have changed, to what it computed.
-spec fn is_after_step(
-  before: Simulator,
-  after: Simulator,
-  number: Int,
-  samples: [i32],
-  all_fit: Bool,
-) -> Bool {
-  require 0 <= number < before.plan.steps.size, samples.size <= block_size, before.has_room()
-
-  (step, slot_of) = (before.plan.steps[number], before.plan.slot_of)
-  slot = slot_of[number + 1]
-  identical(after.plan, before.plan)
-    and after.heard == before.heard
-    and after.slots.size == before.slots.size
-    and after.latest.size == before.latest.size
-    and (every other in 0..after.slots.size {
-      other == slot or after.slots[other] == before.slots[other]
-    })
-    and (every other in 0..after.latest.size {
-      other == number or after.latest[other] == before.latest[other]
-    })
-    and (every at in 0..max_lag { after.slots[slot][at] == before.latest[number][at] })
-    and (every at in 0..max_lag {
-      after.latest[number][at] == after.slots[slot][samples.size + at]
-    })
-    and is_computed(
-      step,
-      left_of(step, slot_of, before.slots, samples),
-      seen_through(step.right, slot_of, before.slots, samples.size),
-      after.slots[slot][max_lag..][..samples.size],
-      all_fit,
-    )
-}
-
-proof fn step_is_done(
-  before: Simulator,
-  after: Simulator,
-  number: Int,
-  samples: [i32],
-  all_fit: Bool,
-) {
-  require 0 <= number < before.plan.steps.size, 1 <= samples.size <= block_size
-  require before.is_before_step(number, samples.size), before.has_operands(number, samples)
-  require is_after_step(before, after, number, samples, all_fit)
-  claim if all_fit { after.is_before_step(number + 1, samples.size) }
-  claim if not all_fit {
-    not never_overflows(after.plan.code, after.plan.widths, after.heard)
-  }
-
-  (step, slot_of, size) = (before.plan.steps[number], before.plan.slot_of, samples.size)
-  (code, input, start) = (before.plan.code, before.heard, before.heard.size - size)
-  left = left_of(step, slot_of, before.slots, samples)
-  right = seen_through(step.right, slot_of, before.slots, size)
-  results = after.slots[slot_of[number + 1]][max_lag..][..size]
-  prove plan.is_step_for(code, before.plan.widths, before.plan.steps[..number], step)
-  prove every at in 0..size { can_take(step, left[at], right[at]) }
-  prove every at in 0..size {
-    exact_result(step, left[at], right[at]) == value_at(code, step.register, input, start + at + 1)
-  }
-
-  if all_fit {
-    prove before.has_reached(number, start)
-    prove every time in start + 1..input.size + 1 {
-      fits(value_at(code, step.register, input, time), step.width)
-    } by {
-      prove fits(exact_result(step, left[time - start - 1], right[time - start - 1]), step.width)
-    }
-
-    prove every at in 0..max_lag + size {
-      after.slots[slot_of[number + 1]][at]
-        == value_at(code, step.register, input, start - max_lag + at + 1)
-    } by {
-      if at >= max_lag {
-        prove results[at - max_lag] == exact_result(step, left[at - max_lag], right[at - max_lag])
-      }
-    }
-
-    prove after.holds(number + 1, size)
-    prove after.has_reached(number, input.size)
-    prove every other in 0..number { after.has_reached(other, input.size) } by {
-      prove before.has_reached(other, input.size)
-    }
-
-    prove every other in number + 1..before.plan.steps.size { after.has_reached(other, start) } by {
-      prove before.has_reached(other, start)
-    }
-
-    prove every source in 1..number + 1 {
-      if plan.is_kept(slot_of, source, number + 1) { after.holds(source, size) }
-    } by {
-      prove plan.is_kept(slot_of, source, number) and slot_of[source] != slot_of[number + 1]
-      prove before.holds(source, size)
-    }
-  }
-}
-
-proof fn past_stays(code: [Instruction], heard: [i32], samples: [i32]) {
-  claim every register in 0..code.size {
-    every time in -max_lag..heard.size + 1 {
-      value_at(code, register, heard + samples, time) == value_at(code, register, heard, time)
-    }
-  }
-}
-
-proof fn overflow_stays(code: [Instruction], widths: [Int], some_samples: [i32], samples: [i32]) {
-  require some_samples.is_prefix_of(samples)
-  claim if never_overflows(code, widths, samples) { never_overflows(code, widths, some_samples) }
-
-  prove every time in 0..some_samples.size + 1 { some_samples[..time] == samples[..time] }
-}
-
-proof fn outputs_join(outputs: [i32], code: [Instruction], heard: [i32], samples: [i32], cut: Int) {
-  require 0 <= cut <= samples.size, outputs.size == samples.size
-  require are_outputs(outputs[..cut], code, heard, samples[..cut])
-  require are_outputs(outputs[cut..], code, heard + samples[..cut], samples[cut..])
-  claim are_outputs(outputs, code, heard, samples)
-
-  prove every at in 0..outputs.size {
-    outputs[at] == value(code, code.size - 1, heard + samples[..at + 1])
-  } by {
-    if at < cut {
-      prove outputs[..cut][at] == value(code, code.size - 1, heard + samples[..cut][..at + 1])
-    } else {
-      prove outputs[cut..][at - cut]
-        == value(code, code.size - 1, heard + samples[..cut] + samples[cut..][..at - cut + 1])
-      prove heard + samples[..cut] + samples[cut..][..at - cut + 1] == heard + samples[..at + 1]
-    }
   }
 }
 
@@ -428,22 +259,12 @@ proof fn steps_cover_all(planned: Plan, input: [i32]) {
       fits(value(planned.code, register, input[..time]), planned.widths[register])
     }
   } by {
-    prove plan.has_view(planned.code, planned.widths, planned.steps, register)
     prove every view: View {
       if plan.shows(planned.code, planned.widths, planned.steps, view, register) {
         fits(value(planned.code, register, input[..time]), planned.widths[register])
       }
     } by {
       origin = plan.register_of(planned.steps, view.source)
-      if view.source > 0 {
-        prove plan.is_step_for(
-          planned.code,
-          planned.widths,
-          planned.steps[..view.source - 1],
-          planned.steps[view.source - 1],
-        )
-        prove fits_until(planned.code, planned.steps[view.source - 1], input, input.size)
-      }
 
       operand_is_register(
         planned,

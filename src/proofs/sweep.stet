@@ -18,20 +18,6 @@ spec fn Leg.has_given(self, built: Firmware, from: Int, to: Int) -> Bool {
     }
 }
 
-proof fn range_is_safe(built: Firmware, samples: [i32], at: Int, count: Int) {
-  require 0 <= at, 0 <= count, at + count <= samples.size <= 1 << 48
-  claim samples[..at] + samples[at..][..count] == samples[..at + count]
-  claim if built.processor.input.allows(samples) {
-    simulator.never_overflows(built.code, built.widths, samples[..at + count])
-  }
-
-  if built.processor.input.allows(samples) {
-    prove every time in 0..at + count + 1 {
-      built.processor.input.allows(samples[..at + count][..time])
-    }
-  }
-}
-
 // Samples that are older than the last coefficient don't count, and nor do zeros.
 proof fn old_samples_are_forgotten(coefficients: [Int], older: [i32], newer: [i32]) {
   require newer.size >= coefficients.size or every sample in older { sample == 0 }
@@ -40,7 +26,6 @@ proof fn old_samples_are_forgotten(coefficients: [Int], older: [i32], newer: [i3
 
   if coefficients.size > 0 and newer.size > 0 {
     old_samples_are_forgotten(coefficients[1..], older, newer[..newer.size - 1])
-    prove (older + newer)[..older.size + newer.size - 1] == older + newer[..newer.size - 1]
   } else if coefficients.size > 0 and older.size > 0 {
     old_samples_are_forgotten(coefficients[1..], older[..older.size - 1], newer)
   }
@@ -63,8 +48,6 @@ proof fn outputs_are_sums(built: Firmware, history: [i32], at: Int, outputs: [i3
   } by {
     heard = samples[..at + i + 1]
     window = history[at..][..taps - 1 + outputs.size][i..][..taps]
-    prove samples[..at] + samples[at..][..outputs.size][..i + 1] == heard
-    prove history[..taps - 1] + heard == history[..at + i] + window
     old_samples_are_forgotten(built.coefficients, history[..taps - 1], heard)
     old_samples_are_forgotten(built.coefficients, history[..at + i], window)
   }
@@ -79,16 +62,4 @@ proof fn leg_is_part_of_run(course: Course, leg: Size, ran: Leg, skipped: Int, w
   require ran.has_given(course.built, skipped, ran.recorded.size)
 
   claim course.is_part_of_run(leg, ran, whole)
-
-  prove course.first_given(leg) == first + skipped
-  prove every at, output in ran.outputs {
-    output == program.convolution(course.built.coefficients, whole[..first + skipped + at + 1])
-  } by {
-    prove whole[..first] + ran.recorded[..skipped + at + 1] == whole[..first + skipped + at + 1]
-    old_samples_are_forgotten(
-      course.built.coefficients,
-      whole[..first],
-      ran.recorded[..skipped + at + 1],
-    )
-  }
 }
