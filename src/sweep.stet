@@ -184,6 +184,7 @@ spec fn Course.is_part_of_run(self, leg: Int, ran: Leg, whole: [i32]) -> Bool {
 // on to give those. `visit` gets the rest.
 fn Course.run(self, leg: Size, visit: fn([i32], [i32])) -> Leg {
   require leg * @leg_passes * pass_size < @samples
+  claim result.recorded.size == @first_given(leg + 1) - leg * @leg_passes * pass_size
   claim every whole: List<i32> {
     if whole.size == @samples
         and result.recorded == whole[leg * @leg_passes * pass_size..@first_given(leg + 1)] {
