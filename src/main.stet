@@ -133,6 +133,11 @@ fn stop(exit: Exit, message: Str) -> u8 {
 
 fn main() -> u8 {
   // Only `--help` and the like exit with 0 otherwise.
+  claim run called or cli.read failed _
+  claim before run(given) {
+    last cli.read<Options>(_, _, _, _, _) returned options and identical(options, given)
+  }
+
   claim if run called { (result == 0) == run returned :met }
   claim if (run failed compiler.TooWide { .. }) { result == 3 }
 

@@ -146,6 +146,7 @@ fn Course.leg_size(self) -> Size { @leg_passes * pass_size }
 
 fn Course.legs(self) -> Size {
   claim @first_given(0) == 0 and @first_given(result) == @samples
+  claim (result - 1) * @leg_passes * pass_size < @samples
 
   @samples.ceil_div(@leg_size())
 }
