@@ -78,27 +78,63 @@ The search turns most moves down from bounds on their cost and error (src/walk.s
 runs on all cores (src/sweep.stet). Neither changes an answer, and nor does the number of cores.
 
 ## What's proved, and what isn't
-Every program goes through a checker (src/firmware.stet) before it's run or saved. It's **proved**
-that for any program that the checker accepts, and for input of any length:
+The proofs are about the instructions as src/program.stet defines them, and hold for input of any
+length. They cover runs that don't panic.
+
+**The program.** Every program goes through a checker (src/firmware.stet) before it's run or saved.
+It's **proved** that:
 - The output is exactly that of multiplying and summing with the chosen coefficients.
-- No input in the declared range takes any register outside its stated range or width.
-- No register is wider than the processor's word.
+- No input in the declared range takes any register outside its stated range or width, and no
+  register is wider than the processor's word.
+- Some input reaches each end of each range, counting the 0 that a register starts at, so no range
+  or width could be smaller.
+- The checker accepts every right program that fits, and no other.
+- Of the filters that were found to be good enough, the one with the fewest additions that fits is
+  chosen. They're refused only if none fits, and the refusal holds the narrowest word that one would
+  fit in. Finding them, passing them to that choice and wording the refusal are only tested.
 
-It's also proved that no file is saved unless the filter compiled. The proofs are about the
-instructions as src/program.stet defines them, and not about the simulator or the printed text.
+**The listing.** It's **proved** that no file is saved unless the filter compiled. The saved
+listing, read word by word, has just the checked program's instructions, widths and ranges, with its
+coefficients and scale, and it was checked for the input range and word that were given. That it's
+saved under the right name is only tested.
 
-**Checked on every run:** that the emitted program passes that checker, and that each output of the
-simulator equals multiplying and summing, with no overflow. Either failing would be a panic. The
-sums are compared modulo 2^32, since they're proved to fit. A shift or a delay isn't checked again
-if its operand was, and it's wide enough for anything that fits the operand's width.
+**The report and the exit code.** It's **proved** that:
+- Once a report is printed, the exit code is 0 just if every band that was given is met at every
+  point of its grid. The report has the line "Response: meets the request" if so, and "Response:
+  FALLS SHORT of the request" if not.
+- The fast frequency response is the plain one in src/gain.stet, bit for bit. A band's worst reading
+  is a real point of its grid, and if the band isn't met, it's a point where it isn't.
+- The report says "Additions: N for each sample", where N is the number of `add` and `sub`
+  instructions in the listing.
+
+The gains are in floating point, and nothing is proved about their rounding errors, or about the
+frequencies between the grid's points. Reading a band from its text, the size of a shortfall, and
+the rest of the report are only tested. That includes its tables, its list of coefficients, and the
+additions that it says are saved.
+
+**The sweep.** It's **proved** that:
+- The simulator gives what the instructions mean, for every program that the checker accepts,
+  however its input is cut up. It traps just if some register overflows its width, even a shift or a
+  delay that it reads in place.
+- The comparison with multiplying and summing passes just if every output is right modulo 2^32.
+  Neither it nor the simulator can fail for samples in the declared range.
+- Each leg gives just its share of one unbroken run, with no sample lost or repeated, provided that
+  it recorded its share of the scene. No compiled filter has more than 512 taps, so each has settled
+  before a leg measures it.
+
+Recording the scene, running the legs in order on all cores, measuring the coins, and spelling the
+trace are only tested.
+
+**Checked on every run:** that the emitted program computes its filter, that the scene stays in the
+input range, and that no gain is NaN. Any of those failing would be a panic. The simulator's traps
+and the comparison still run too.
 
 **Only tested:**
-- that the ranges are no wider than they have to be, so a program that fits isn't refused
-- the design, the search, and the frequency response, which is measured in floating point
+- the design and the search, and that neither they nor a narrow word give up the response. A slip
+  there could cost additions or fall short, but a shortfall would be reported.
 - that sharing never costs more additions than building each coefficient by itself
-- that the fast search, frequency response, scene, simulator, sweep and trace give exactly what
-  plain versions do. A script also compares five whole runs with the untuned program's output. One
-  path isn't tested from end to end: starting a search again after a draw that comes up less than
-  once in 10^10.
-- the report, the listing, the trace and the speed. A script checks these with an interpreter and a
-  frequency grid of its own, at 101 taps over a million samples, and at 512 taps.
+- that the fast search, scene and trace give exactly what plain versions do. That includes a search
+  that has to start again after a draw is thrown away. A script also compares five whole runs with
+  the untuned program's output.
+- the speed. A script times 101 taps over a million samples, and checks the report, the listing and
+  the trace with an interpreter and a frequency grid of its own, there and at 512 taps.
