@@ -78,8 +78,6 @@ pub simd fn Convolution.gives(self, history: [i32], outputs: [i32]) -> Bool {
         invariant are_zeros(differences)
           == @agrees(history, outputs, number * span + row * lanes + k)
 
-        prove history[number * span..][row * lanes + k..]
-          == history[number * span + row * lanes + k..]
         proof difference_stays(differences[k], sums[row][k], made[row * lanes + k])
         differences[k] |= sums[row][k] ^ made[row * lanes + k]
       }

@@ -44,6 +44,7 @@ pub fn parse(rate: Rate, keep: [Text], suppress: [Text]) -> Request {
     prove identical(read_band(:keep, text), some(all[at])) and all[at].wish == :keep
   }
 
+  // The suppressed bands come after the kept ones.
   prove every at, text in suppress { request.has_band(:suppress, text) } by {
     prove identical(read_band(:suppress, text), some(all[keep.size + at]))
       and all[keep.size + at].wish == :suppress
