@@ -89,3 +89,11 @@ test "neither the search nor a narrow word gives up the response, for any reques
   _ = firmware.verify(merged, plain.coefficients, processor) catch _ { return }
   expect compiled.firmware.additions() <= program.count_additions(merged)
 }
+
+test "a narrow notch is as deep in its middle as it's said to be" {
+  wanted = request.parse(4000, ["0"], ["699.95-700.05:160"])
+  one_bit = Processor { input: InputRange { low: 0, high: 1 }, word_bits: 32 }
+  compiled = compile(wanted, 5, one_bit, 0)
+  middle = request.parse(4000, ["0"], ["700:160"])
+  expect is_met(middle, compiled.filter) or not is_met(wanted, compiled.filter)
+}
