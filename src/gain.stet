@@ -23,9 +23,11 @@ pub spec fn is_allowed(band: Band, gain: F64) -> Bool {
   }
 }
 
-// There are at least 8,192 steps from 0 to half the rate.
+// There are at least 8,192 steps from 0 to half the rate, and 256 across any band that's more than
+// one frequency.
 pub spec fn steps_across(low_hz: F64, high_hz: F64, rate: Rate) -> Int {
-  ((high_hz - low_hz) / F64(rate) * 2.0 * 8192.0).ceil().to_int() else 0
+  share = ((high_hz - low_hz) / F64(rate) * 2.0 * 8192.0).ceil().to_int() else 0
+  if low_hz < high_hz { max(share, 256) } else { share }
 }
 
 // The steps are even, and include both edges.

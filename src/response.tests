@@ -89,3 +89,24 @@ test "a band is met just if its shortfall isn't positive" (taps: List<i8>, tenth
     expect measured.is_met() == (measured.shortfall_db() <= 0.0)
   }
 }
+
+// It's silent at both frequencies, and has a peak between them. They're in cycles for each sample.
+fn notch(low: F64, high: F64) -> Filter {
+  (a, b) = (-2.0 * (tau * low).cos(), -2.0 * (tau * high).cos())
+  coefficients = [1.0, a + b, 2.0 + a * b, a + b, 1.0].map(tap => {
+    Coefficient((tap * F64(1 << 27)).round().to_int() else panic("a tap is at most 6"))
+  })
+
+  Filter { coefficients, scale_bits: 27 }
+}
+
+test "no peak hides between the grid's points, in a band of any width" (low: u8, halvings: u8) {
+  (low_hz, width) = (100.0 + 5.0 * F64(low), 500.0 / F64(1 << (halvings % 16)))
+  wanted = request.parse(4000, ["0"], ["{low_hz}-{low_hz + width}"])
+  filter = notch(low_hz / 4000.0, (low_hz + width) / 4000.0)
+  highest = measure(wanted, filter)[1].highest.gain
+  for step in 0..=99 {
+    gain = filter.gain((low_hz + width * F64(step) / 99.0) / 4000.0)
+    expect decibels(gain) <= decibels(highest) + 0.01
+  }
+}
