@@ -23,7 +23,8 @@
   the shortest that meets the request to a fifth longer, since a longer filter can be cheaper.
 - Zeros at both ends of a filter are dropped, so it may have fewer taps than `--taps` gave.
 - Filters are symmetric, so their phase is linear, and an even `--taps` can't keep half the rate.
-- The grid has at least 8,192 steps from 0 to half the rate, and every band's edges.
+- The grid has every band's edges, at least 8,192 steps from 0 to half the rate, and at least 256
+  across any band that's more than one frequency.
 - Nothing is promised for a frequency that no band mentions. It may be amplified, and the report's
   "elsewhere" row gives the highest such gain.
 - A kept band and a suppressed one can't overlap or touch. Bands of one kind can.

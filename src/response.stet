@@ -10,6 +10,9 @@ import ./request { Band, Rate, Request }
 // The grid has at least this many steps from 0 to half the rate, and every band's edges.
 pub const grid_steps = 8192
 
+// It has at least this many across each band, since a deep notch can rise and fall within a hertz.
+pub const band_steps = 256
+
 pub const max_scale_bits = 30
 
 pub type ScaleBits = Int where 0 <= it <= max_scale_bits
@@ -135,8 +138,9 @@ fn Span.new(low_hz: F64, high_hz: F64, rate: Rate) -> Span {
     and identical(result.high_hz, high_hz)
     and result.rate == rate
 
-  steps = ((high_hz - low_hz) / F64(rate) * 2.0 * grid_steps).ceil().to_int()
+  share = ((high_hz - low_hz) / F64(rate) * 2.0 * grid_steps).ceil().to_int()
     else panic("a band is below half the rate")
+  steps = if low_hz < high_hz { max(share, band_steps) } else { share }
   var phasors = List.filled(steps / lanes + 1, Phasors { cos: [0.0; lanes], sin: [0.0; lanes] })
   for step in 0..steps + 1 {
     invariant every done in 0..step {
