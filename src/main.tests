@@ -1,5 +1,5 @@
 // These tests run the real main on a simulated machine.
-import server/scenarios { CommandResult, read_file, run_command }
+import server/scenarios { CommandResult, read_file, run_command, write_file }
 
 const low_pass = "--keep 0-400 --suppress 1200-2000:30 --search-steps 500 --samples 5000"
 
@@ -89,5 +89,13 @@ test "a file that can't be saved is an error" with scenarios {
     expect run_command("{low_pass} --trace missing/t").exit_code == 4
     expect run_command("{low_pass} --program p --trace ./p")
       == refusal(2, "--program and --trace are the same file")
+  })
+}
+
+test "giving one file for both outputs leaves it as it was" with scenarios {
+  with_tool(() => {
+    write_file("p", "yesterday's program")
+    expect run_command("{low_pass} --program p --trace p").exit_code == 2
+    expect read_file("p") == "yesterday's program"
   })
 }
