@@ -52,6 +52,11 @@ fn run(options: Options) -> Exit {
   claim before file_changes.save_by_writer(_, _, _) { compiler.compile returned _ }
   claim before io.save_with(_, _, _) { compiler.compile returned _ }
 
+  // The trace isn't saved until it's known not to be the program's file.
+  claim before file_changes.save_by_writer(_, _, _) {
+    options.program is none or io.is_same_file returned false
+  }
+
   // What's saved reads as the program that was checked, for the processor that was declared.
   claim before io.save(_, text) {
     last compiler.compile returned compiled

@@ -1,5 +1,6 @@
 // These tests run the real main on a simulated machine.
-import server/scenarios { CommandResult, read_file, run_command, write_file }
+import file_details
+import server/scenarios { CommandResult, main_host, read_file, run_command, write_file }
 
 const low_pass = "--keep 0-400 --suppress 1200-2000:30 --search-steps 500 --samples 5000"
 
@@ -97,5 +98,21 @@ test "giving one file for both outputs leaves it as it was" with scenarios {
     write_file("p", "yesterday's program")
     expect run_command("{low_pass} --program p --trace p").exit_code == 2
     expect read_file("p") == "yesterday's program"
+  })
+}
+
+test "two names for one file are refused before anything is written" with scenarios {
+  (program, trace_name) = (each("p", "./p", "link"), each("p", "folder/../p", "link"))
+  before: Text? = each(none, "yesterday's program")
+  with_tool(() => {
+    write_file("folder/other", "")
+    main_host().edit_disk(disk => {
+      with Fs, Disk, FileInfo, FileControl = edit disk { file_details.make_symlink("p", "link") }
+    })
+
+    if before is some(text) { write_file("p", text) }
+    expect run_command("{low_pass} --program {program} --trace {trace_name}")
+      == refusal(2, "--program and --trace are the same file")
+    expect read_file("p") == before
   })
 }
