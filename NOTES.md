@@ -37,6 +37,8 @@
   the sign.
 - "Saves" is measured against the coarsest plain rounding that's good enough, at the length where
   that's cheapest, with each tap built from its own signed digits.
+- `--program` and `--trace` can't be the same file. That's a bad request, and a file that's already
+  there is left as it was.
 - The same command always gives the same program and the same sweep.
 - The coins ring at fixed frequencies, and alias if the rate is low. Only whole passes of 4,096
   samples are measured, though every sample is run and checked.

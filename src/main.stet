@@ -86,17 +86,15 @@ fn run(options: Options) -> Exit {
   }
 
   wanted = request.parse(options.rate, options.keep, options.suppress)
+  refuse_same_file(options)
   input = InputRange { low: options.input_min, high: options.input_max }
   processor = Processor { input, word_bits: options.word_bits }
   compiled = compiler.compile(wanted, options.taps, processor, options.search_steps)
   scene = Scene { rate: wanted.rate, mains: options.mains, input }
   swept = run_sweep(compiled.firmware, scene, options.samples, options.trace?.path())
   if options.program is some(file) {
-    // The trace exists by now, so this sees through two spellings of one name.
-    if options.trace is some(other) and io.is_same_file(file.path(), other.path()) {
-      fail SameFile {}
-    }
-
+    // Now that the trace exists, a link that led nowhere may lead to it.
+    refuse_same_file(options)
     io.save(file.path(), listing.listing(compiled.firmware, compiled.filter.scale_bits))
   }
 
@@ -105,6 +103,14 @@ fn run(options: Options) -> Exit {
     report.describe(wanted, compiled, responses) + "\n" + report.describe_sweep(wanted, swept)
   )
   if response.are_all_met(responses) { :met } else { :falls_short }
+}
+
+fn refuse_same_file(options: Options) {
+  (some(program_file), some(trace_file)) = (options.program, options.trace) else return
+  (a, b) = (program_file.path(), trace_file.path())
+
+  // `is_same_file` needs the file to exist, and `is_within` doesn't.
+  if io.is_same_file(a, b) or (io.is_within(a, b) and io.is_within(b, a)) { fail SameFile {} }
 }
 
 spec fn is_for(built: Firmware, options: Options) -> Bool {
