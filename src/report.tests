@@ -72,3 +72,10 @@ test "a tiny shortfall and a total one are both shown" {
   expect verdict_on(response.measure(wanted, half)[0]) == "SHORT by 0.01 dB"
   expect verdict_on(response.measure(wanted, silent)[0]) == "SHORT altogether"
 }
+
+test "a shortfall's place is given at a rate of 1" {
+  wanted = request.parse(1, ["0-0.11"], ["0.14-0.5"])
+  filter = Filter { coefficients: [1, 2, 1], scale_bits: 2 }
+  text = response_section(wanted, filter, response.measure(wanted, filter))
+  expect text.contains(" 0.11 Hz  SHORT") and text.contains(" 0.14 Hz  SHORT")
+}
