@@ -1,3 +1,4 @@
+import random
 import ./firmware { Processor }
 import ./ranges { InputRange }
 import ./scene { Coin, Scene }
@@ -78,4 +79,29 @@ test "a shortfall's place is given at a rate of 1" {
   filter = Filter { coefficients: [1, 2, 1], scale_bits: 2 }
   text = response_section(wanted, filter, response.measure(wanted, filter))
   expect text.contains(" 0.11 Hz  SHORT") and text.contains(" 0.14 Hz  SHORT")
+}
+
+// What a row of the response's table gives as the place of its reading.
+fn place_in(row: Str) -> F64 {
+  words = row.words().list()
+  unit = words.find_last_where(word => word == "Hz") else panic("a row has a place")
+  words[unit - 1].to_float() else panic("a place is a number")
+}
+
+test "each place is in its row's band, and by its reading, at any rate and width" (seed: u16) {
+  var rng = random.new(seed)
+  rate = [1, 2, 100, 4000, 1_000_000][rng.below(5)]
+  low = F64(rate) * (0.05 + 0.2 * rng.float())
+  width = F64(rate) * [0.0, 1e-7, 1e-4, 0.02][rng.below(4)]
+  wanted = request.parse(rate, ["{low}-{low + width}"], [])
+  filter = Filter { coefficients: List.filled_by(4, _ => rng.between(-9, 9)), scale_bits: 3 }
+  responses = response.measure(wanted, filter)
+  text = response_section(wanted, filter, responses)
+  [_, _, kept, elsewhere] = text.lines() else panic("there's one band")
+
+  step = F64(rate) / 16_384.0
+  peak = response.peak_between_bands(wanted, filter) else panic("there's a gap")
+  expect wanted.bands[0].has(place_in(kept)) and not wanted.bands[0].has(place_in(elsewhere))
+  expect (place_in(kept) - responses[0].worst().hz).abs() <= min(step, width / 256.0)
+  expect (place_in(elsewhere) - peak.hz).abs() <= step
 }
