@@ -67,14 +67,12 @@ fn response_section(request: Request, filter: Filter, responses: [BandResponse])
       :suppress => "below -{band.db} dB"
     }
 
-    verdict = verdict_on(measured)
-    rows.push(
-      ["{band.wish.name} {band.span()}", asked] + reading_cells(measured.worst()) + [verdict]
-    )
+    worst = reading_cells(request, measured.worst(), band.high_hz - band.low_hz)
+    rows.push(["{band.wish.name} {band.span()}", asked] + worst + [verdict_on(measured)])
   }
 
   if response.peak_between_bands(request, filter) is some(peak) {
-    rows.push(["elsewhere", "nothing"] + reading_cells(peak))
+    rows.push(["elsewhere", "nothing"] + reading_cells(request, peak, F64(request.rate) / 2.0))
   }
 
   verdict = if response.are_all_met(responses) { "meets" } else { "FALLS SHORT of" }
@@ -91,8 +89,22 @@ fn verdict_on(measured: BandResponse) -> Text {
   "SHORT by {(max((measured.shortfall_db() * 100.0).ceil(), 1.0) / 100.0).to_fixed(2)} dB"
 }
 
-fn reading_cells(reading: Reading) -> List<Text> {
-  [gain_text(reading.gain), "{reading.hz.to_fixed(1)} Hz"]
+// `width_hz` is that of the frequencies that the reading was chosen from.
+fn reading_cells(request: Request, reading: Reading, width_hz: F64) -> List<Text> {
+  step = response.longest_step_hz(width_hz, request.rate)
+  [gain_text(reading.gain), "{place_text(request, reading.hz, step / 2.0)} Hz"]
+}
+
+// It's rounded as far as it can be without moving by more than the slack, or across a band's edge.
+fn place_text(request: Request, hz: F64, slack_hz: F64) -> Text {
+  for places in 1..=15 {
+    text = hz.to_fixed(places)
+    shown = text.to_float() else panic("a frequency reads back")
+    has_same_bands = request.bands.all(band => band.has(shown) == band.has(hz))
+    if has_same_bands and (shown - hz).abs() <= slack_hz { return text }
+  }
+
+  "{hz}"
 }
 
 fn gain_text(gain: F64) -> Text {

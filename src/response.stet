@@ -11,7 +11,7 @@ import ./request { Band, Rate, Request }
 pub const grid_steps = 8192
 
 // It has at least this many across each band, since a deep notch can rise and fall within a hertz.
-pub const band_steps = 256
+const band_steps = 256
 
 pub const max_scale_bits = 30
 
@@ -153,6 +153,11 @@ fn Span.new(low_hz: F64, high_hz: F64, rate: Rate) -> Span {
   }
 
   Span { low_hz, high_hz, rate, steps, phasors }
+}
+
+// No two neighbors on the grid are further apart than this, in a band of this width.
+pub fn longest_step_hz(width_hz: F64, rate: Rate) -> F64 {
+  min(width_hz / band_steps, F64(rate) / 2.0 / grid_steps)
 }
 
 fn Span.hz_at(self, step: Size) -> F64 { hz_between(@low_hz, @high_hz, @steps, step) }
