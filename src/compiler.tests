@@ -97,3 +97,9 @@ test "a narrow notch is as deep in its middle as it's said to be" {
   middle = request.parse(4000, ["0"], ["700:160"])
   expect is_met(middle, compiled.filter) or not is_met(wanted, compiled.filter)
 }
+
+test "a chosen length isn't far longer than one that meets a shallow request" {
+  wanted = request.parse(4000, ["0-1000:0.01"], ["1040-2000:0.02"])
+  expect is_met(wanted, compile(wanted, 9, twelve_bits, 0).filter)
+  expect compile(wanted, none, twelve_bits, 0).filter.coefficients.size <= 11
+}
