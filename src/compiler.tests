@@ -103,3 +103,13 @@ test "a chosen length isn't far longer than one that meets a shallow request" {
   expect is_met(wanted, compile(wanted, 9, twelve_bits, 0).filter)
   expect compile(wanted, none, twelve_bits, 0).filter.coefficients.size <= 11
 }
+
+test "the lengths start no later than any whose design meets the request" (seed: u8) {
+  var rng = random.new(seed)
+  (edge, gap) = (50 + rng.below(200), 120 + rng.below(100))
+  ripple = [0.01, 0.5, 6.0, 20.0][rng.below(4)]
+  suppression = [0.01, 0.1, 3.0, 20.0][rng.below(4)]
+  wanted = request.parse(1000, ["0-{edge}:{ripple}"], ["{edge + gap}-500:{suppression}"])
+  first = lengths(wanted, none).min() else panic("there's a length")
+  for taps in 1..first by 2 { expect design.design(wanted, taps).error > 1.0 }
+}
