@@ -19,8 +19,9 @@
 6. A filter of about a hundred taps compiles, and runs over a million samples, in seconds.
 
 ## Other rules
-- The processor has memory for 512 taps. With no `--taps`, odd lengths up to 511 are tried, from
-  the shortest that meets the request to a fifth longer, since a longer filter can be cheaper.
+- The processor has memory for 512 taps. With no `--taps`, a few odd lengths up to 511 are tried,
+  since a longer filter can be cheaper. They go from the shortest whose design meets the request
+  before it's rounded, to a fifth longer than the shortest that has 3% of each tolerance to spare.
 - Zeros at both ends of a filter are dropped, so it may have fewer taps than `--taps` gave.
 - Filters are symmetric, so their phase is linear, and an even `--taps` can't keep half the rate.
 - The grid has every band's edges, at least 8,192 steps from 0 to half the rate, and at least 256

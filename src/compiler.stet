@@ -15,8 +15,8 @@ import ./search { Start }
 // If the request can't be met, a filter may have this much more error than the best (0.26 dB).
 const shortfall_allowance = 1.03
 
-// The shortest design has to leave this much room for rounding.
-const shortest_design_error = 0.97
+// A design with no more error than this leaves room for coarse rounding.
+const roomy_design_error = 0.97
 
 pub data Compiled {
   filter: Filter,
@@ -73,9 +73,18 @@ pub fn compile(
 // A longer filter than is needed can be cheaper, since it has room for more of its taps to be 0.
 fn lengths(request: Request, taps: Taps?) -> List<Taps> {
   if taps is some(count) { return [count] }
-  fewest = design.fewest_taps(request, shortest_design_error)
-  extra = [0, 3, 8, 20].map(percent => (fewest * percent).ceil_div(100).round_up(2))
-  Set.of(extra).keys().filter_map(count => Taps.of(fewest + count))
+
+  // These are usually close, but for a shallow cut, the room can take many times the taps.
+  [fewest, roomy] = parallel.map(
+    [1.0, roomy_design_error],
+    limit => design.fewest_taps(request, limit),
+  ) else panic("there are two limits")
+  and_longer(fewest).filter(count => count < roomy) + and_longer(roomy)
+}
+
+fn and_longer(taps: Taps) -> List<Taps> {
+  extra = [0, 3, 8, 20].map(percent => (taps * percent).ceil_div(100).round_up(2))
+  Set.of(extra).keys().filter_map(count => Taps.of(taps + count))
 }
 
 // A design, with its rounding at each scale, and the errors of those up to the first that meets the
