@@ -6,6 +6,15 @@
 - The spec doesn't say what gain "keep" means. Here it's 1, once the output is divided by a power
   of two. Letting the gain float would save a few more additions, but the firmware would then need
   a multiplication to undo it.
+- Should other lengths be tried before a filter is refused as too wide? Here the lengths don't
+  depend on the word. So `--keep 0-970 --suppress 999.9-1000.1:100 --keep 1030-2000` is refused as
+  needing 33 bits, though `--taps 321` meets it in 28. Trying more would make a refusal slower.
+- Which band should give way when a request is far out of reach? Here they share the error, so the
+  best filter can be silence: `--keep 0-400 --suppress 450-2000:100 --taps 21` gives a program that
+  only outputs 0, with "SHORT altogether" and exit code 1. The kept bands could come first instead.
+- Should the gain be limited where no band is given? Here it's only reported, so
+  `--keep 300-400 --suppress 450-480:60` is met with 14 dB of gain at 552 Hz. A limit would cost
+  taps.
 
 ## Rules that must always hold
 1. My program gives exactly the output of multiplying and summing with the coefficients in the
@@ -40,6 +49,7 @@
   that's cheapest, with each tap built from its own signed digits.
 - `--program` and `--trace` can't be the same file. That's a bad request, and a file that's already
   there is left as it was.
+- The trace goes to a file or to /dev/null. A pipe or a terminal is refused, with exit code 4.
 - The same command always gives the same program and the same sweep.
 - The coins ring at fixed frequencies, and alias if the rate is low. Only whole passes of 4,096
   samples are measured, though every sample is run and checked.

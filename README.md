@@ -91,17 +91,20 @@ It's **proved** that:
 - The checker accepts every right program that fits, and no other.
 - Of the filters that were found to be good enough, the one with the fewest additions that fits is
   chosen. They're refused only if none fits, and the refusal holds the narrowest word that one would
-  fit in. Finding them, passing them to that choice and wording the refusal are only tested.
+  fit in. Finding them, passing them to that choice and wording the refusal are only tested. A
+  refusal doesn't mean that no filter would fit, and another `--taps` may find one.
 
 **The listing.** It's **proved** that no file is saved unless the filter compiled. The saved
 listing, read word by word, has just the checked program's instructions, widths and ranges, with its
 coefficients and scale, and it was checked for the input range and word that were given. That it's
-saved under the right name is only tested.
+saved under the right name, and never to the trace's file, is only tested.
 
 **The report and the exit code.** It's **proved** that:
 - Once a report is printed, the exit code is 0 just if every band that was given is met at every
   point of its grid. The report has the line "Response: meets the request" if so, and "Response:
   FALLS SHORT of the request" if not.
+- A band's grid has both of its edges, and at least 256 steps between them if they differ. No step
+  is longer than 1/8,192 of the way from 0 to half the rate.
 - The fast frequency response is the plain one in src/gain.stet, bit for bit. A band's worst reading
   is a real point of its grid, and if the band isn't met, it's a point where it isn't.
 - The report says "Additions: N for each sample", where N is the number of `add` and `sub`
