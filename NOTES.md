@@ -1,20 +1,9 @@
 # Notes
 
 ## Open questions
-- The spec doesn't say whether a filter that falls short of the request should still be compiled.
-  Since the report "shows any shortfall", it is, and the exit code is 1.
-- The spec doesn't say what gain "keep" means. Here it's 1, once the output is divided by a power
-  of two. Letting the gain float would save a few more additions, but the firmware would then need
-  a multiplication to undo it.
 - Should other lengths be tried before a filter is refused as too wide? Here the lengths don't
   depend on the word. So `--keep 0-970 --suppress 999.9-1000.1:100 --keep 1030-2000` is refused as
   needing 33 bits, though `--taps 321` meets it in 28. Trying more would make a refusal slower.
-- Which band should give way when a request is far out of reach? Here they share the error, so the
-  best filter can be silence: `--keep 0-400 --suppress 450-2000:100 --taps 21` gives a program that
-  only outputs 0, with "SHORT altogether" and exit code 1. The kept bands could come first instead.
-- Should the gain be limited where no band is given? Here it's only reported, so
-  `--keep 300-400 --suppress 450-480:60` is met with 14 dB of gain at 552 Hz. A limit would cost
-  taps.
 
 ## Rules that must always hold
 1. My program gives exactly the output of multiplying and summing with the coefficients in the
@@ -28,6 +17,8 @@
 6. A filter of about a hundred taps compiles, and runs over a million samples, in seconds.
 
 ## Other rules
+- A filter that falls short is still compiled, with exit code 1.
+- "Keep" means a gain of 1, once the output is divided by a power of two.
 - The processor has memory for 512 taps. With no `--taps`, a few odd lengths up to 511 are tried,
   since a longer filter can be cheaper. They go from the shortest whose design meets the request
   before it's rounded, to a fifth longer than the shortest that has 3% of each tolerance to spare.
@@ -35,12 +26,13 @@
 - Filters are symmetric, so their phase is linear, and an even `--taps` can't keep half the rate.
 - The grid has every band's edges, at least 8,192 steps from 0 to half the rate, and at least 256
   across any band that's more than one frequency.
-- Nothing is promised for a frequency that no band mentions. It may be amplified, and the report's
-  "elsewhere" row gives the highest such gain.
+- Gain where no band is given is only reported, and never limited. The report's "elsewhere" row
+  gives the highest such gain.
 - A kept band and a suppressed one can't overlap or touch. Bands of one kind can.
 - Ripple is from 0.0001 to 20 dB either way, and suppression from 0.0001 to 200 dB.
 - If the request can't be met, the error is shared among the bands in proportion to their
-  tolerances, and up to 3% more than the least that was found is allowed, to save additions.
+  tolerances, even if that gives silence. Up to 3% more than the least error is allowed, to save
+  additions. The least error is that of the design's best plain rounding, before the search.
 - The response is never given up to fit a narrow word. If nothing that was found both fits and is
   good enough, the filter is refused, and the message names the narrowest word that would do.
 - Registers start at 0, so every range includes 0, even if the input's doesn't. A width includes

@@ -53,6 +53,10 @@ every sample with its output. `--help` has the rest.
 It exits with 0 if the request is met, 1 if the filter falls short (you still get the program), 2
 for a bad request, 3 if the filter is too wide for the processor, and 4 if output can't be written.
 
+When a request is out of reach, the bands share the error in proportion to their tolerances, even if
+that gives silence: `--keep 0-400 --suppress 450-2000:100 --taps 21` gives a program that only
+outputs 0. The cure is more taps or less suppression.
+
 ## The processor
 A program runs from top to bottom once for each sample. Each instruction writes a register of its
 own, a signed number of up to 32 bits, and the last one is the output. Only `add` and `sub` count
