@@ -40,9 +40,20 @@ pub fn compile(
 
   claim if succeeds { fits_memory(result.filter) }
 
+  Shortlist(request, lengths(request, taps), search_steps).choose(processor)
+}
+
+// The filters that were found to be good enough, at some lengths. The processor has no say in them.
+type Shortlist {
+  filters: List<Filter>,
+  plainest: Filter,
+  least_error: F64,  // of the plain roundings, which get no finer once they meet the request
+}
+  claim every filter in @filters { fits_memory(filter) }
+
+fn Shortlist.new(request: Request, counts: [Taps], search_steps: Size) -> Shortlist {
   grid = Grid(request)
-  ladders =
-    parallel.map(lengths(request, taps), count => Ladder(design.design(request, count), grid))
+  ladders = parallel.map(counts, count => Ladder(design.design(request, count), grid))
   best = ladders.flat_map(ladder => ladder.errors).min_by(error => error)
     else panic("a design's coefficients fit when they aren't scaled")
   error_limit = if best <= 1.0 { 1.0 } else { best * shortfall_allowance }
@@ -64,10 +75,14 @@ pub fn compile(
     proposed,
     filter => fits_memory(filter) and error_of(grid, filter) <= error_limit,
   )
-  (filter, firmware) = cheapest_that_fits(rounded + searched, processor)
   plainest = rounded.min_by(each => digits.unshared_additions(each.coefficients))
     else panic("the best rounding is within the limit")
-  Compiled { filter, firmware, rounded: plainest }
+  Shortlist { filters: rounded + searched, plainest, least_error: best }
+}
+
+fn Shortlist.choose(self, processor: Processor) -> Compiled {
+  (filter, firmware) = cheapest_that_fits(@filters, processor)
+  Compiled { filter, firmware, rounded: @plainest }
 }
 
 // A longer filter than is needed can be cheaper, since it has room for more of its taps to be 0.
