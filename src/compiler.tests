@@ -113,3 +113,8 @@ test "the lengths start no later than any whose design meets the request" (seed:
   first = lengths(wanted, none).min() else panic("there's a length")
   for taps in 1..first by 2 { expect design.design(wanted, taps).error > 1.0 }
 }
+
+test "an even number of taps doesn't silence a filter that keeps half the rate" {
+  wanted = request.parse(1000, ["250-500"], ["0-100:30"])
+  expect is_met(wanted, compile(wanted, 16, twelve_bits, steps).filter)
+}

@@ -1,0 +1,116 @@
+#!/bin/sh
+# Checks the whole answer of the built program, $PROGRAM, where it has to try other lengths.
+set -e
+
+# Takes the exit code to expect, and then the options.
+run() {
+  expected_code=$1
+  shift
+  echo "$*"
+  rm -f listing trace
+  code=0
+  "$PROGRAM" "$@" --samples 0 --program listing --trace trace > report 2> message || code=$?
+  cat message
+  [ "$code" = "$expected_code" ] || { echo "exit code $code, and not $expected_code"; exit 1; }
+}
+
+# The same, with the report to expect on standard input.
+reports() {
+  run "$@"
+  diff - report
+}
+
+# Takes the word that the refusal should name, and then the options.
+refused() {
+  bits=$1
+  shift
+  run 3 "$@"
+  grep -qF "needs $bits bits" message
+  if [ -s report ] || [ -e listing ] || [ -e trace ]; then
+    echo "a refusal left output"
+    exit 1
+  fi
+}
+
+# An even --taps gives way to one fewer, unless it meets the request.
+
+reports 0 --suppress 0-160:50 --keep 260-2000 --taps 100 <<'END'
+Filter: 97 taps at 4000 Hz, with its output scaled by 2^11
+  5 0 0 0 0 0 0 0 -16 0 0 0 0 0 0 16 0 0 18 12 0 0 0 0 -12 -24 -24 -32 -20 0 0
+  16 18 32 48 40 48 32 18 0 -24 -64 -96 -128 -160 -192 -192 -228 1824 -228 -192
+  -192 -160 -128 -96 -64 -24 0 18 32 48 40 48 32 18 16 0 0 -20 -32 -24 -24 -12 0
+  0 0 0 12 18 0 0 16 0 0 0 0 0 0 -16 0 0 0 0 0 0 0 5
+
+Response: meets the request
+  band               asked              worst         at
+  suppress 0-160 Hz  below -50 dB   -50.66 dB     0.0 Hz  met
+  keep 260-2000 Hz   within 0.5 dB   +0.49 dB  1944.6 Hz  met
+  elsewhere          nothing         -0.34 dB   259.8 Hz
+
+Additions: 56 for each sample, which saves 149
+  205  with rounded coefficients, each built by itself
+  115  with their repeated subexpressions merged
+   56  after searching for cheaper coefficients
+
+Widths: 25 of the processor's 32 bits are needed
+  An input from -2048 to 2047 gives an output from -9938568 to 9938562.
+  bits       12  13  14  15  16  17  18  19  20  21  22  23  24  25
+  registers   1   1   2  10   3  12  10  14  15  13   8   7   8  67
+
+Sweep: 0 samples of coins in 50 Hz hum
+  Every output equals multiplying and summing, and no register overflowed.
+END
+
+reports 1 --suppress 0-160:50 --keep 260-1990 --taps 32 <<'END'
+Filter: 31 taps at 4000 Hz, with its output scaled by 2^10
+  -120 80 60 40 28 20 0 -10 -32 -56 -64 -80 -91 -104 -120 916 -120 -104 -91 -80
+  -64 -56 -32 -10 0 20 28 40 60 80 -120
+
+Response: FALLS SHORT of the request
+  band               asked              worst         at
+  suppress 0-160 Hz  below -50 dB   -34.48 dB   160.0 Hz  SHORT by 15.53 dB
+  keep 260-1990 Hz   within 0.5 dB   -3.66 dB   260.0 Hz  SHORT by 3.16 dB
+  elsewhere          nothing         +2.55 dB  2000.0 Hz
+
+Additions: 34 for each sample, which saves 53
+  87  with rounded coefficients, each built by itself
+  43  with their repeated subexpressions merged
+  34  after searching for cheaper coefficients
+
+Widths: 24 of the processor's 32 bits are needed
+  An input from -2048 to 2047 gives an output from -5581494 to 5581476.
+  bits       12  13  14  15  16  17  18  19  20  21  22  23  24
+  registers   1   1   1   3   4   3   4   5   4  17   9   6  24
+
+Sweep: 0 samples of coins in 50 Hz hum
+  Every output equals multiplying and summing, and no register overflowed.
+END
+
+refused 23 --suppress 0-160:50 --keep 260-2000 --word-bits 16 --taps 100
+
+reports 0 --suppress 0-160:50 --keep 260-1950 --taps 100 <<'END'
+Filter: 76 taps at 4000 Hz, with its output scaled by 2^12
+  -36 0 0 0 0 34 0 44 0 47 0 0 -47 0 -68 0 -94 0 -72 72 -36 82 -18 144 0 176 0
+  176 -128 112 -256 41 -448 0 -704 136 -1312 2154 2154 -1312 136 -704 0 -448 41
+  -256 112 -128 176 0 176 0 144 -18 82 -36 72 -72 0 -94 0 -68 0 -47 0 0 47 0 44
+  0 34 0 0 0 0 -36
+
+Response: meets the request
+  band               asked              worst         at
+  suppress 0-160 Hz  below -50 dB   -50.58 dB   148.5 Hz  met
+  keep 260-1950 Hz   within 0.5 dB   +0.49 dB  1443.2 Hz  met
+  elsewhere          nothing         -0.29 dB   259.8 Hz
+
+Additions: 54 for each sample, which saves 209
+  263  with rounded coefficients, each built by itself
+  117  with their repeated subexpressions merged
+   54  after searching for cheaper coefficients
+
+Widths: 26 of the processor's 32 bits are needed
+  An input from -2048 to 2047 gives an output from -26359514 to 26359516.
+  bits       12  13  15  16  17  18  19  20  21  22  23  24  25  26
+  registers   1   1   2   3   3  11  12  11   9  15  13   8   4  61
+
+Sweep: 0 samples of coins in 50 Hz hum
+  Every output equals multiplying and summing, and no register overflowed.
+END
