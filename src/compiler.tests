@@ -118,3 +118,39 @@ test "an even number of taps doesn't silence a filter that keeps half the rate" 
   wanted = request.parse(1000, ["250-500"], ["0-100:30"])
   expect is_met(wanted, compile(wanted, 16, twelve_bits, steps).filter)
 }
+
+// All that the report, the files and the exit code are made from.
+type Answer = program(filter: Filter, rounded: Filter) | refused(needed_bits: Int)
+
+fn answer_of(attempt: fn() -> Compiled fails TooWide) -> Answer {
+  compiled = attempt() catch refusal { return :refused(refusal.needed_bits) }
+  :program(compiled.filter, compiled.rounded)
+}
+
+fn Answer.meets(self, wanted: Request) -> Bool {
+  self is :program(filter, _) and is_met(wanted, filter)
+}
+
+fn with_word(word_bits: firmware.WordBits) -> Processor { Processor { ..twelve_bits, word_bits } }
+
+// It takes few taps, and may keep frequencies at or near half the rate.
+fn short_request(edit rng: random.Rng) -> Request {
+  edge = 50 + rng.below(150)
+  (low, high) = ("0-{edge}", "{edge + 150 + rng.below(80)}-{[440, 490, 500][rng.below(3)]}")
+  (kept, suppressed) = if rng.chance(0.3) { (low, high) } else { (high, low) }
+  (ripple, suppression) = ([0.5, 3.0][rng.below(2)], 10 + rng.below(20))
+  request.parse(1000, ["{kept}:{ripple}"], ["{suppressed}:{suppression}"])
+}
+
+test "an even length that falls short gives way to one fewer, just if that's closer" (seed: u16) {
+  set_time_limit(120s)
+  var rng = random.new(seed)
+  wanted = if rng.chance(0.3) { odd_request(edit rng) } else { short_request(edit rng) }
+  (taps, processor) = (2 + 2 * rng.below(6), with_word([14, 18, 32][rng.below(3)]))
+  (even, odd) = (Shortlist(wanted, [taps], 0), Shortlist(wanted, [taps - 1], 0))
+  expected = if even.least_error > 1.0 and odd.least_error < even.least_error { odd } else { even }
+  expect answer_of(() => compile(wanted, taps, processor, 0))
+    == answer_of(() => expected.choose(processor))
+  expect answer_of(() => compile(wanted, taps - 1, processor, 0))
+    == answer_of(() => odd.choose(processor))
+}
