@@ -15,6 +15,11 @@
 5. The additions that the report counts are the ones in my program, and sharing never costs more
    than building each coefficient by itself.
 6. A filter of about a hundred taps compiles, and runs over a million samples, in seconds.
+7. I never get more taps than `--taps` gave.
+8. My response is never given up to fit a narrow word: a length that falls short is never taken
+   because one that meets the request is too wide.
+9. If a refusal names a word of 32 bits or fewer, the same command with that `--word-bits` gives me
+   a program, and with any narrower one it's refused.
 
 ## Other rules
 - A filter that falls short is still compiled, with exit code 1.
@@ -23,7 +28,14 @@
   since a longer filter can be cheaper. They go from the shortest whose design meets the request
   before it's rounded, to a fifth longer than the shortest that has 3% of each tolerance to spare.
 - Zeros at both ends of a filter are dropped, so it may have fewer taps than `--taps` gave.
-- Filters are symmetric, so their phase is linear, and an even `--taps` can't keep half the rate.
+- Filters are symmetric, so their phase is linear, and an even length can't keep half the rate.
+- When an even `--taps N` falls short, N - 1 is tried too. If that meets the request, or its least
+  error is smaller, the answer is exactly that of `--taps` N - 1, even if it's a refusal. Otherwise,
+  a tie included, it's N's.
+- A length that only the search gets to meet the request may do so in some words and not in others.
+  Rules 8 and 9 come first there. If N meets it in a wider word, N's refusal stands, and its
+  shortfall gives way only to a program that meets it. If either length meets it in a narrower word,
+  its shortfall is given in place of the other's refusal.
 - The grid has every band's edges, at least 8,192 steps from 0 to half the rate, and at least 256
   across any band that's more than one frequency.
 - Gain where no band is given is only reported, and never limited. The report's "elsewhere" row

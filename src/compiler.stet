@@ -40,7 +40,38 @@ pub fn compile(
 
   claim if succeeds { fits_memory(result.filter) }
 
-  Shortlist(request, lengths(request, taps), search_steps).choose(processor)
+  found = Shortlist(request, lengths(request, taps), search_steps)
+  if taps is some(count) and count % 2 == 0 {
+    // An even length has no gain at half the rate, so one tap fewer can be far better.
+    return found.choose_if_met(request, processor)
+      else even_or_odd(request, found, Shortlist(request, [count - 1], search_steps), processor)
+  }
+
+  found.choose(processor)
+}
+
+// Chooses between an even length that doesn't meet the request in this word, and one tap fewer.
+fn even_or_odd(
+  request: Request,
+  even: Shortlist,
+  odd: Shortlist,
+  processor: Processor,
+) -> Compiled {
+  // If a wider word would meet the request, a refusal stands, and no other shortfall is taken.
+  Processor { input, word_bits } = processor
+  if even.word_to_meet(request, input, at_least: word_bits) is not none {
+    short = even.choose(processor)
+    return odd.choose_if_met(request, processor) else short
+  }
+
+  is_odd_better = odd.least_error < even.least_error
+    or odd.word_to_meet(request, input, at_least: word_bits) is not none
+  (better, other) = if is_odd_better { (odd, even) } else { (even, odd) }
+  better.choose(processor) catch refusal {
+    // If the other meets the request in a narrower word, this one mustn't be refused.
+    if other.word_to_meet(request, input) is none { fail refusal }
+    other.choose(processor)
+  }
 }
 
 // The filters that were found to be good enough, at some lengths. The processor has no say in them.
@@ -85,6 +116,36 @@ fn Shortlist.choose(self, processor: Processor) -> Compiled {
   Compiled { filter, firmware, rounded: @plainest }
 }
 
+// It's none if nothing fits, or if the choice falls short.
+fn Shortlist.choose_if_met(self, request: Request, processor: Processor) -> Compiled? {
+  compiled = @choose(processor) catch TooWide(_) { return none }
+  if is_met(request, compiled.filter) { compiled } else { none }
+}
+
+// The narrowest word whose choice meets the request. It may be wider than any processor's.
+fn Shortlist.word_to_meet(self, request: Request, input: InputRange, at_least: Int = 1) -> Int? {
+  met = @filters.filter(filter => is_met(request, filter))
+  fewest_bits = max(at_least, try met.map(filter => bits_needed(filter, input)).min())
+  if met.size == @filters.size or fewest_bits > program.max_word_bits { return fewest_bits }
+
+  // Rounding fell short, and the search met the request by luck, so a cheaper filter may not.
+  for word_bits in fewest_bits..=program.max_word_bits {
+    if @choose_if_met(request, Processor { input, word_bits }) is not none { return word_bits }
+  }
+
+  none
+}
+
+fn bits_needed(filter: Filter, input: InputRange) -> Int {
+  claim fits_in(filter, input, result) and not fits_in(filter, input, result - 1)
+
+  _ = cheapest_that_fits([filter], Processor { input, word_bits: 1 }) catch TooWide(refusal) {
+    return refusal.needed_bits
+  }
+
+  1
+}
+
 // A longer filter than is needed can be cheaper, since it has room for more of its taps to be 0.
 fn lengths(request: Request, taps: Taps?) -> List<Taps> {
   if taps is some(count) { return [count] }
@@ -121,6 +182,10 @@ fn Ladder.new(take ideal: Design, grid: Grid) -> Ladder {
 }
 
 fn fits_memory(filter: Filter) -> Bool { 1 <= filter.coefficients.size <= design.max_taps }
+
+fn is_met(request: Request, filter: Filter) -> Bool {
+  response.are_all_met(response.measure(request, filter))
+}
 
 fn error_of(grid: Grid, filter: Filter) -> F64 { response.largest_error(grid.measure(filter)) }
 

@@ -5,10 +5,6 @@ const steps = 2000
 
 fn low_pass() -> Request { request.parse(1000, ["0-100"], ["220-500:35"]) }
 
-fn is_met(wanted: Request, filter: Filter) -> Bool {
-  response.measure(wanted, filter).all(band => band.is_met())
-}
-
 test "a request is met, with any number of taps that's enough" {
   compiled = compile(low_pass(), each(none, 16, 19), twelve_bits, steps)
   expect is_met(low_pass(), compiled.filter)
@@ -153,4 +149,66 @@ test "an even length that falls short gives way to one fewer, just if that's clo
     == answer_of(() => expected.choose(processor))
   expect answer_of(() => compile(wanted, taps - 1, processor, 0))
     == answer_of(() => odd.choose(processor))
+}
+
+test "a request that's far out of reach may give silence" {
+  wanted = request.parse(4000, ["0-400"], ["450-2000:100"])
+  expect compile(wanted, each(7, 8), twelve_bits, steps).filter.coefficients == [0]
+}
+
+// Only the sum of a filter's coefficients matters to this request.
+fn keep_zero() -> Request { request.parse(1000, ["0"], []) }
+
+// Its filters need from 12 to 21 bits. Any of them may meet `keep_zero`, whatever they cost, as
+// happens on rare requests when the search does better than rounding.
+fn made_up_shortlist(edit rng: random.Rng) -> Shortlist {
+  var filters = List<Filter>()
+  for _ in 0..=rng.below(3) {
+    (scale_bits, second) = (rng.below(7), rng.below(12))
+    sum = (1 << scale_bits) * if rng.chance(0.4) { 1 } else { 3 }
+    filters.push(Filter { coefficients: [sum - second, second], scale_bits })
+  }
+
+  is_enough = filters.all(filter => is_met(keep_zero(), filter))
+  least_error = if is_enough { 0.5 } else { [1.01, 1.02][rng.below(2)] }
+  Shortlist { filters, plainest: filters[0], least_error }
+}
+
+// Takes the answers for words of 12 bits and up.
+fn expect_refusals_name_narrowest_word(answers: [Answer]) {
+  narrowest = answers.find_where(answer => answer is :program(_, _)) else panic("a word fits")
+  for answer in answers {
+    if answer is :refused(needed_bits) { expect needed_bits == 12 + narrowest }
+  }
+}
+
+test "no word makes the choice of two lengths give up the response, or misname a word" (seed: u16) {
+  var rng = random.new(seed)
+  (wanted, even, odd) = (keep_zero(), made_up_shortlist(edit rng), made_up_shortlist(edit rng))
+  processors = List.filled_by(10, at => with_word(12 + at))
+  evens = processors.map(processor => answer_of(() => even.choose(processor)))
+  odds = processors.map(processor => answer_of(() => odd.choose(processor)))
+  var answers = List<Answer>()
+  for at, processor in processors {
+    if evens[at].meets(wanted) {
+      answers.push(evens[at])
+      continue
+    }
+
+    answer = answer_of(() => even_or_odd(wanted, even, odd, processor))
+    is_odd_better = odd.least_error < even.least_error or odds[at..].any(one => one.meets(wanted))
+    (better, other) = if is_odd_better { (odds[at], evens[at]) } else { (evens[at], odds[at]) }
+    if evens[at..].any(wider => wider.meets(wanted)) {
+      gives_way = evens[at] is :program(_, _) and odds[at].meets(wanted)
+      expect answer == if gives_way { odds[at] } else { evens[at] }
+    } else if better is :refused(_) and answers.any(narrower => narrower.meets(wanted)) {
+      expect answer == other and answer is :program(_, _)
+    } else {
+      expect answer == better
+    }
+
+    answers.push(answer)
+  }
+
+  expect_refusals_name_narrowest_word(answers)
 }

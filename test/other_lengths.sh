@@ -20,6 +20,14 @@ reports() {
   diff - report
 }
 
+# The same, but first it takes the number of taps to expect.
+has_taps() {
+  taps=$1
+  shift
+  run "$@"
+  grep -qF "Filter: $taps taps" report || { cat report; exit 1; }
+}
+
 # Takes the word that the refusal should name, and then the options.
 refused() {
   bits=$1
@@ -114,3 +122,13 @@ Widths: 26 of the processor's 32 bits are needed
 Sweep: 0 samples of coins in 50 Hz hum
   Every output equals multiplying and summing, and no register overflowed.
 END
+
+# No plain rounding meets these, but the search does, in some words and not in others.
+lucky="--suppress 0-160:23.3 --keep 260-1800:12 --taps 8"
+has_taps 4 0 $lucky
+has_taps 8 1 $lucky --word-bits 18
+refused 18 $lucky --word-bits 17
+lucky="--keep 0-300:1 --suppress 400:4.4 --taps 8"
+has_taps 8 0 $lucky --word-bits 20
+has_taps 8 1 $lucky --word-bits 19
+refused 19 $lucky --word-bits 18
