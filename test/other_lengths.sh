@@ -132,3 +132,97 @@ lucky="--keep 0-300:1 --suppress 400:4.4 --taps 8"
 has_taps 8 0 $lucky --word-bits 20
 has_taps 8 1 $lucky --word-bits 19
 refused 19 $lucky --word-bits 18
+
+# With no --taps, the spare lengths are tried before a refusal.
+
+reports 0 --keep 0-970 --suppress 999.9-1000.1:100 --keep 1030-2000 <<'END'
+Filter: 225 taps at 4000 Hz, with its output scaled by 2^18
+  6130 0 260 0 -264 0 292 0 -292 0 335 0 -392 0 410 0 -452 0 528 0 -584 0 636 0
+  -700 38 784 38 -904 0 928 0 -1056 0 1089 0 -1272 0 1340 0 -1516 0 1568 0 -1740
+  0 1808 0 -1984 0 2048 0 -2112 0 2284 0 -2432 0 2544 0 -2680 0 2800 0 -2928 0
+  3032 0 -3136 0 3280 0 -3480 0 3480 0 -3616 0 3712 0 -3824 0 3903 0 -4030 0
+  4160 0 -4224 0 4356 0 -4384 0 4484 0 -4484 0 4544 0 -4568 0 4672 0 -4672 0
+  4672 0 -4708 38 4708 0 257920 0 4708 38 -4708 0 4672 0 -4672 0 4672 0 -4568 0
+  4544 0 -4484 0 4484 0 -4384 0 4356 0 -4224 0 4160 0 -4030 0 3903 0 -3824 0
+  3712 0 -3616 0 3480 0 -3480 0 3280 0 -3136 0 3032 0 -2928 0 2800 0 -2680 0
+  2544 0 -2432 0 2284 0 -2112 0 2048 0 -1984 0 1808 0 -1740 0 1568 0 -1516 0
+  1340 0 -1272 0 1089 0 -1056 0 928 0 -904 38 784 38 -700 0 636 0 -584 0 528 0
+  -452 0 410 0 -392 0 335 0 -292 0 292 0 -264 0 260 0 6130
+
+Response: meets the request
+  band                      asked               worst         at
+  keep 0-970 Hz             within 0.5 dB    +0.44 dB    35.6 Hz  met
+  suppress 999.9-1000.1 Hz  below -100 dB  -100.46 dB  1000.1 Hz  met
+  keep 1030-2000 Hz         within 0.5 dB    +0.44 dB  1142.5 Hz  met
+  elsewhere                 nothing          -0.47 dB  1029.8 Hz
+
+Additions: 143 for each sample, which saves 350
+  493  with rounded coefficients, each built by itself
+  169  with their repeated subexpressions merged
+  143  after searching for cheaper coefficients
+
+Widths: 32 of the processor's 32 bits are needed
+  An input from -2048 to 2047 gives an output from -1106995452 to 1106720598.
+  bits       12  13  15  16  17  18  19  20  21  22  23  24  25  26  27  28  29  30   31  32
+  registers   1   1   1   1   4   4   5   8  10   9  14  18  30  35  27  33  45  11  115  57
+
+Sweep: 0 samples of coins in 50 Hz hum
+  Every output equals multiplying and summing, and no register overflowed.
+END
+
+reports 0 --keep 0-280 --suppress 379-381:80 --keep 480-2000 --word-bits 25 <<'END'
+Filter: 65 taps at 4000 Hz, with its output scaled by 2^11
+  10 15 0 -8 6 21 25 20 4 -14 -30 -44 -40 -16 16 48 64 64 40 -6 -56 -88 -88 -62
+  -4 56 100 114 84 20 -52 -68 1892 -68 -52 20 84 114 100 56 -4 -62 -88 -88 -56
+  -6 40 64 64 48 16 -16 -40 -44 -30 -14 4 20 25 21 6 -8 0 15 10
+
+Response: meets the request
+  band                 asked              worst         at
+  keep 0-280 Hz        within 0.5 dB   +0.44 dB     0.0 Hz  met
+  suppress 379-381 Hz  below -80 dB   -80.40 dB   379.0 Hz  met
+  keep 480-2000 Hz     within 0.5 dB   -0.49 dB  1813.2 Hz  met
+  elsewhere            nothing         -0.33 dB  479.98 Hz
+
+Additions: 74 for each sample, which saves 129
+  203  with rounded coefficients, each built by itself
+   91  with their repeated subexpressions merged
+   74  after searching for cheaper coefficients
+
+Widths: 25 of the processor's 25 bits are needed
+  An input from -2048 to 2047 gives an output from -9128832 to 9126678.
+  bits       12  13  14  15  16  17  18  19  20  21  22  23  24  25
+  registers   1   1   2   4   8  10  14  13   8  14  14  11  32  32
+
+Sweep: 0 samples of coins in 50 Hz hum
+  Every output equals multiplying and summing, and no register overflowed.
+END
+
+refused 25 --keep 0-280 --suppress 379-381:80 --keep 480-2000 --word-bits 24
+
+reports 0 --keep 0-180:1 --suppress 279-281:80 --keep 380-2000:1 --word-bits 24 <<'END'
+Filter: 81 taps at 4000 Hz, with its output scaled by 2^10
+  24 -7 -10 -6 0 0 -4 0 0 0 0 0 0 -8 0 0 0 12 20 24 20 13 0 -4 -26 -36 -40 -36
+  -32 -8 20 36 52 56 52 36 16 -12 -44 -56 977 -56 -44 -12 16 36 52 56 52 36 20
+  -8 -32 -36 -40 -36 -26 -4 0 13 20 24 20 12 0 0 0 -8 0 0 0 0 0 0 -4 0 0 -6 -10
+  -7 24
+
+Response: meets the request
+  band                 asked             worst         at
+  keep 0-180 Hz        within 1 dB    +0.50 dB   154.6 Hz  met
+  suppress 279-281 Hz  below -80 dB  -80.40 dB  279.97 Hz  met
+  keep 380-2000 Hz     within 1 dB    +0.97 dB   899.2 Hz  met
+  elsewhere            nothing        -0.17 dB   180.2 Hz
+
+Additions: 64 for each sample, which saves 147
+  211  with rounded coefficients, each built by itself
+  104  with their repeated subexpressions merged
+   64  after searching for cheaper coefficients
+
+Widths: 24 of the processor's 24 bits are needed
+  An input from -2048 to 2047 gives an output from -4908398 to 4907317.
+  bits       12  13  14  15  16  17  18  19  20  21  22  23  24
+  registers   1   1   2   4   6   7  26   6  13  14  14  20  49
+
+Sweep: 0 samples of coins in 50 Hz hum
+  Every output equals multiplying and summing, and no register overflowed.
+END
