@@ -212,3 +212,46 @@ test "no word makes the choice of two lengths give up the response, or misname a
 
   expect_refusals_name_narrowest_word(answers)
 }
+
+// The spare lengths, as far as a short request can reach.
+const first_spares = [3, 5, 7, 9, 11, 13, 15, 17, 21, 25, 29, 33, 41, 49, 57, 65]
+
+fn Answer.needed_bits(self) -> Int? {
+  if self is :refused(bits) { bits } else { none }
+}
+
+test "a request is refused only if no spare length meets it and fits" (seed: u8) {
+  set_time_limit(120s)
+  var rng = random.new(seed)
+  (wanted, search_steps) = (short_request(edit rng), [0, 200][rng.below(2)])
+  usual = Shortlist(wanted, lengths(wanted, none), search_steps)
+  usual_bits = answer_of(() => usual.choose(with_word(1))).needed_bits() else panic("it's refused")
+  processor = with_word(usual_bits - [0, 1, 1, 2][rng.below(4)])
+
+  shortest = design.fewest_taps(wanted, 1.0)
+  var cheapest: ((Int, Int), Answer)? = none, narrowest = usual_bits
+  for taps in first_spares.filter(taps => shortest <= taps <= 3 * shortest) {
+    spare = Shortlist(wanted, [taps], search_steps)
+    for bits in 12..usual_bits {
+      compiled = spare.choose(with_word(bits)) catch _ { continue }
+      if not is_met(wanted, compiled.filter) { continue }
+      narrowest = min(narrowest, bits)
+      price: (Int, Int) = (compiled.firmware.additions(), compiled.firmware.widths.sum())
+      if bits != processor.word_bits or (cheapest is some((least, _)) and least <= price) {
+        continue
+      }
+
+      cheapest = (price, :program(compiled.filter, compiled.rounded))
+    }
+  }
+
+  expected = if processor.word_bits == usual_bits {
+    answer_of(() => usual.choose(processor))
+  } else if cheapest is some((_, answer)) {
+    answer
+  } else {
+    Answer.refused(narrowest)
+  }
+
+  expect answer_of(() => compile(wanted, none, processor, search_steps)) == expected
+}
