@@ -1,9 +1,12 @@
 # Notes
 
 ## Open questions
-- Should other lengths be tried before a filter is refused as too wide? Here the lengths don't
-  depend on the word. So `--keep 0-970 --suppress 999.9-1000.1:100 --keep 1030-2000` is refused as
-  needing 33 bits, though `--taps 321` meets it in 28. Trying more would make a refusal slower.
+- Should a filter that meets the request always beat a cheaper or narrower one of the same length
+  that doesn't? It doesn't when plain rounding just misses, and only the search meets the request.
+  `--keep 0-500 --suppress 700:30.5 --taps 9` is met in 21 bits, and with `--word-bits 20` it falls
+  short and isn't refused. It can go the other way too, so if that happened at a spare length, a
+  refusal would name a word narrower than the one given. Mending it would change the answers of odd
+  lengths, which were to stay as they are.
 
 ## Rules that must always hold
 1. My program gives exactly the output of multiplying and summing with the coefficients in the
@@ -27,7 +30,9 @@
 - The processor has memory for 512 taps. With no `--taps`, a few odd lengths up to 511 are tried,
   since a longer filter can be cheaper. They go from the shortest whose design meets the request
   before it's rounded, to a fifth longer than the shortest that has 3% of each tolerance to spare.
-- Zeros at both ends of a filter are dropped, so it may have fewer taps than `--taps` gave.
+- With no `--taps`, if nothing at those lengths fits the word, the spare lengths in README.md are
+  tried before a refusal. That's so even if all that was found falls short, since a spare may not.
+ ends of a filter are dropped, so it may have fewer taps than `--taps` gave.
 - Filters are symmetric, so their phase is linear, and an even length can't keep half the rate.
 - When an even `--taps N` falls short, N - 1 is tried too. If that meets the request, or its least
   error is smaller, the answer is exactly that of `--taps` N - 1, even if it's a refusal. Otherwise,
@@ -45,8 +50,9 @@
 - If the request can't be met, the error is shared among the bands in proportion to their
   tolerances, even if that gives silence. Up to 3% more than the least error is allowed, to save
   additions. The least error is that of the design's best plain rounding, before the search.
-- The response is never given up to fit a narrow word. If nothing that was found both fits and is
-  good enough, the filter is refused, and the message names the narrowest word that would do.
+- If nothing that was found both fits and is good enough, the filter is refused. The message names
+  the narrowest word that would do at any length that was tried. At a spare length, a word would do
+  only if it gives exit code 0.
 - Registers start at 0, so every range includes 0, even if the input's doesn't. A width includes
   the sign.
 - "Saves" is measured against the coarsest plain rounding that's good enough, at the length where

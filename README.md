@@ -57,6 +57,21 @@ When a request is out of reach, the bands share the error in proportion to their
 that gives silence: `--keep 0-400 --suppress 450-2000:100 --taps 21` gives a program that only
 outputs 0. The cure is more taps or less suppression.
 
+## Which lengths are tried
+You never get more taps than `--taps` gave. If an even `--taps N` falls short, N - 1 is tried too,
+and you get its answer if it meets the request or its least error is smaller.
+
+With no `--taps`, a few odd lengths are tried, from the shortest whose design meets the request. If
+nothing that's found fits the word, the spare lengths are tried, which can take a few seconds more.
+They're those of this list from that shortest length to three times it, both included:
+
+    3 5 7 9 11 13 15 17 21 25 29 33 41 49 57 65 81 97 113 129 161 193 225 257 321 385 449 511
+
+One counts if the same command with that `--taps` exits with 0, and you get that command's answer
+for the one with the fewest additions. A tie goes to the fewest bits in all registers, and then to
+the shorter length. If none counts, the refusal names the narrowest word that would do at any length
+that was tried. No other length is tried, so another `--taps` may still find a filter that fits.
+
 ## The processor
 A program runs from top to bottom once for each sample. Each instruction writes a register of its
 own, a signed number of up to 32 bits, and the last one is the output. Only `add` and `sub` count

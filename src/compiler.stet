@@ -18,6 +18,12 @@ const shortfall_allowance = 1.03
 // A design with no more error than this leaves room for coarse rounding.
 const roomy_design_error = 0.97
 
+// Some of these are tried before a request with no number of taps is refused.
+const spare_taps: List<Taps> = [
+  3, 5, 7, 9, 11, 13, 15, 17, 21, 25, 29, 33, 41, 49, 57, 65, 81, 97, 113, 129, 161, 193, 225, 257,
+  321, 385, 449, 511,
+]
+
 pub data Compiled {
   filter: Filter,
   firmware: Firmware,
@@ -40,14 +46,41 @@ pub fn compile(
 
   claim if succeeds { fits_memory(result.filter) }
 
-  found = Shortlist(request, lengths(request, taps), search_steps)
+  counts = lengths(request, taps)
+  found = Shortlist(request, counts, search_steps)
   if taps is some(count) and count % 2 == 0 {
     // An even length has no gain at half the rate, so one tap fewer can be far better.
     return found.choose_if_met(request, processor)
       else even_or_odd(request, found, Shortlist(request, [count - 1], search_steps), processor)
   }
 
-  found.choose(processor)
+  found.choose(processor) catch refusal {
+    if taps is not none { fail refusal }
+    shortest = counts.min() else panic("a length was tried")
+    spares = spare_lengths(shortest).map(count => Shortlist(request, [count], search_steps))
+    cheapest_spare(request, spares, processor, refusal)
+  }
+}
+
+// Of the choices that meet the request, the first that's cheapest. If there's none, it refuses, and
+// names a narrower word than `refusal` did if one would do.
+fn cheapest_spare(
+  request: Request,
+  spares: [Shortlist],
+  processor: Processor,
+  refusal: TooWide,
+) -> Compiled {
+  met = spares.filter_map(spare => spare.choose_if_met(request, processor))
+  if met.min_by(compiled => cost(compiled.firmware)) is some(cheapest) { return cheapest }
+
+  var needed_bits = refusal.needed_bits
+  for spare in spares {
+    if spare.word_to_meet(request, processor.input) is some(bits) {
+      needed_bits = min(needed_bits, bits)
+    }
+  }
+
+  fail TooWide { needed_bits }
 }
 
 // Chooses between an even length that doesn't meet the request in this word, and one tap fewer.
@@ -161,6 +194,11 @@ fn lengths(request: Request, taps: Taps?) -> List<Taps> {
 fn and_longer(taps: Taps) -> List<Taps> {
   extra = [0, 3, 8, 20].map(percent => (taps * percent).ceil_div(100).round_up(2))
   Set.of(extra).keys().filter_map(count => Taps.of(taps + count))
+}
+
+// A longer filter can be rounded more coarsely, so it may fit a narrower word.
+fn spare_lengths(shortest: Taps) -> List<Taps> {
+  spare_taps.filter(count => shortest <= count <= 3 * shortest)
 }
 
 // A design, with its rounding at each scale, and the errors of those up to the first that meets the

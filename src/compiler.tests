@@ -174,9 +174,9 @@ fn made_up_shortlist(edit rng: random.Rng) -> Shortlist {
   Shortlist { filters, plainest: filters[0], least_error }
 }
 
-// Takes the answers for words of 12 bits and up.
+// Takes the answers for words of 12 bits and up, as far as a program or the word just before one.
 fn expect_refusals_name_narrowest_word(answers: [Answer]) {
-  narrowest = answers.find_where(answer => answer is :program(_, _)) else panic("a word fits")
+  narrowest = answers.find_where(answer => answer is :program(_, _)) else answers.size
   for answer in answers {
     if answer is :refused(needed_bits) { expect needed_bits == 12 + narrowest }
   }
@@ -254,4 +254,58 @@ test "a request is refused only if no spare length meets it and fits" (seed: u8)
   }
 
   expect answer_of(() => compile(wanted, none, processor, search_steps)) == expected
+}
+
+test spare_lengths {
+  1   => [3]
+  3   => [3, 5, 7, 9]
+  11  => [11, 13, 15, 17, 21, 25, 29, 33]
+  35  => [41, 49, 57, 65, 81, 97]
+  107 => [113, 129, 161, 193, 225, 257, 321]
+  323 => [385, 449, 511]
+  511 => [511]
+}
+
+test "the cheapest spare that meets the request is taken, and never one that doesn't" (seed: u16) {
+  var rng = random.new(seed)
+  (wanted, usual_bits) = (keep_zero(), 13 + rng.below(9))
+  spares = List.filled_by(rng.below(4), _ => made_up_shortlist(edit rng))
+  var answers = List<Answer>()
+  for bits in 12..usual_bits {
+    var cheapest: ((Int, Int), Answer)? = none
+    for spare in spares {
+      compiled = spare.choose(with_word(bits)) catch _ { continue }
+      price: (Int, Int) = (compiled.firmware.additions(), compiled.firmware.widths.sum())
+      if cheapest is some((least, _)) and least <= price { continue }
+      if is_met(wanted, compiled.filter) {
+        cheapest = (price, :program(compiled.filter, compiled.rounded))
+      }
+    }
+
+    answer = answer_of(() => cheapest_spare(wanted, spares, with_word(bits), TooWide {
+      needed_bits: usual_bits,
+    }))
+
+    if cheapest is some((_, expected)) {
+      expect answer == expected
+    } else {
+      expect answer is :refused(_)
+    }
+
+    answers.push(answer)
+  }
+
+  expect_refusals_name_narrowest_word(answers)
+}
+
+test "a tie between spares goes to the fewest bits, and then to the shorter length" {
+  wanted = keep_zero()
+  wide = Filter { coefficients: [2, -1], scale_bits: 0 }
+  narrow = Filter { coefficients: [1, 1], scale_bits: 1 }
+  spares = [(wide, wide), (narrow, narrow), (narrow, wide)].map(((filter, plainest)) => {
+    Shortlist { filters: [filter], plainest, least_error: 0.5 }
+  })
+
+  expect answer_of(() => cheapest_spare(wanted, spares, twelve_bits, TooWide { needed_bits: 33 }))
+    == :program(narrow, narrow)
 }
