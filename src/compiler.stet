@@ -57,7 +57,7 @@ pub fn compile(
   found.choose(processor) catch refusal {
     if taps is not none { fail refusal }
     shortest = counts.min() else panic("a length was tried")
-    spares = spare_lengths(shortest).map(count => Shortlist(request, [count], search_steps))
+    spares = cores.map(spare_lengths(shortest), count => Shortlist(request, [count], search_steps))
     cheapest_spare(request, spares, processor, refusal)
   }
 }
