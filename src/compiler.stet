@@ -5,6 +5,7 @@ import ./design { Design, Taps }
 import ./digits
 import ./emit { emit }
 import ./firmware { Firmware, Processor }
+import ./gain
 import ./program
 import ./ranges { InputRange }
 import ./request { Request }
@@ -30,6 +31,12 @@ pub data Compiled {
   rounded: Filter,  // the cheapest that plain rounding gives, to measure the savings against
 }
 
+spec fn Compiled.runs_on(self, processor: Processor) -> Bool {
+  @firmware.coefficients == @filter.coefficients
+    and @firmware.processor == processor
+    and fits_memory(@filter)
+}
+
 pub data TooWide { needed_bits: Int }
 
 // With no number of taps, it chooses one. Each search takes `search_steps`.
@@ -39,12 +46,8 @@ pub fn compile(
   processor: Processor,
   search_steps: Size,
 ) -> Compiled {
-  claim if succeeds {
-    result.firmware.coefficients == result.filter.coefficients
-      and result.firmware.processor == processor
-  }
-
-  claim if succeeds { fits_memory(result.filter) }
+  claim if succeeds { result.runs_on(processor) }
+  claim if succeeds and taps is some(most) { result.filter.coefficients.size <= most }
 
   counts = lengths(request, taps)
   found = Shortlist(request, counts, search_steps)
@@ -70,6 +73,11 @@ fn cheapest_spare(
   processor: Processor,
   refusal: TooWide,
 ) -> Compiled {
+  // A spare that falls short is never taken.
+  claim if succeeds {
+    result.runs_on(processor) and gain.meets(result.filter, request)
+  }
+
   met = spares.filter_map(spare => spare.choose_if_met(request, processor))
   if met.min_by(compiled => cost(compiled.firmware)) is some(cheapest) { return cheapest }
 
@@ -116,6 +124,8 @@ type Shortlist {
   claim every filter in @filters { fits_memory(filter) }
 
 fn Shortlist.new(request: Request, counts: [Taps], search_steps: Size) -> Shortlist {
+  claim every filter in result.filters { is_within(filter, counts) }
+
   grid = Grid(request)
   ladders = parallel.map(counts, count => Ladder(design.design(request, count), grid))
   best = ladders.flat_map(ladder => ladder.errors).min_by(error => error)
@@ -124,7 +134,7 @@ fn Shortlist.new(request: Request, counts: [Taps], search_steps: Size) -> Shortl
 
   var rounded = List<Filter>(), starts = List<Start>()
   for ladder in ladders {
-    invariant every filter in rounded { fits_memory(filter) }
+    invariant every filter in rounded { is_within(filter, counts) }
 
     enough = ladder.errors.find_where(error => error <= error_limit) else continue
     rounded.push(ladder.roundings[enough])
@@ -137,7 +147,7 @@ fn Shortlist.new(request: Request, counts: [Taps], search_steps: Size) -> Shortl
   proposed = search.search(starts, error_limit, search_steps, cores.count())
   searched = parallel.filter(
     proposed,
-    filter => fits_memory(filter) and error_of(grid, filter) <= error_limit,
+    filter => is_within(filter, counts) and error_of(grid, filter) <= error_limit,
   )
   plainest = rounded.min_by(each => digits.unshared_additions(each.coefficients))
     else panic("the best rounding is within the limit")
@@ -151,6 +161,10 @@ fn Shortlist.choose(self, processor: Processor) -> Compiled {
 
 // It's none if nothing fits, or if the choice falls short.
 fn Shortlist.choose_if_met(self, request: Request, processor: Processor) -> Compiled? {
+  claim if result is some(compiled) {
+    compiled.runs_on(processor) and gain.meets(compiled.filter, request)
+  }
+
   compiled = @choose(processor) catch TooWide(_) { return none }
   if is_met(request, compiled.filter) { compiled } else { none }
 }
@@ -204,7 +218,7 @@ fn spare_lengths(shortest: Taps) -> List<Taps> {
 // A design, with its rounding at each scale, and the errors of those up to the first that meets the
 // request.
 type Ladder { ideal: Design, roundings: List<Filter>, errors: List<F64> }
-  claim every filter in @roundings { fits_memory(filter) }
+  claim every filter in @roundings { 1 <= filter.coefficients.size <= @ideal.taps }
 
 fn Ladder.new(take ideal: Design, grid: Grid) -> Ladder {
   proved require ideal.half.size == (ideal.taps + 1) / 2
@@ -219,9 +233,15 @@ fn Ladder.new(take ideal: Design, grid: Grid) -> Ladder {
   Ladder { ideal, roundings, errors }
 }
 
-fn fits_memory(filter: Filter) -> Bool { 1 <= filter.coefficients.size <= design.max_taps }
+spec fn fits_memory(filter: Filter) -> Bool { 1 <= filter.coefficients.size <= design.max_taps }
+
+fn is_within(filter: Filter, counts: [Taps]) -> Bool {
+  counts.any(count => 1 <= filter.coefficients.size <= count)
+}
 
 fn is_met(request: Request, filter: Filter) -> Bool {
+  claim result == gain.meets(filter, request)
+
   response.are_all_met(response.measure(request, filter))
 }
 
