@@ -1,12 +1,12 @@
 # Notes
 
 ## Open questions
-- Should a filter that meets the request always beat a cheaper or narrower one of the same length
-  that doesn't? It doesn't when plain rounding just misses, and only the search meets the request.
-  `--keep 0-500 --suppress 700:30.5 --taps 9` is met in 21 bits, and with `--word-bits 20` it falls
-  short and isn't refused. It can go the other way too, so if that happened at a spare length, a
-  refusal would name a word narrower than the one given. Mending it would change the answers of odd
-  lengths, which were to stay as they are.
+- Should a filter that meets the request always beat a cheaper or narrower one that doesn't? It
+  needn't when plain rounding just misses, and only the search meets the request.
+  `--keep 0-500 --suppress 700:30.5 --taps 9` is met in 21 bits, but with `--word-bits 20` it falls
+  short and isn't refused, against the spirit of rule 8. It can go the other way too, and if that
+  happened at a spare length, a refusal would name a word narrower than the one given. Mending it
+  would change the answers of some odd lengths.
 
 ## Rules that must always hold
 1. My program gives exactly the output of multiplying and summing with the coefficients in the

@@ -108,10 +108,12 @@ It's **proved** that:
 - Some input reaches each end of each range, counting the 0 that a register starts at, so no range
   or width could be smaller.
 - The checker accepts every right program that fits, and no other.
-- Of the filters that were found to be good enough, the one with the fewest additions that fits is
-  chosen. They're refused only if none fits, and the refusal holds the narrowest word that one would
-  fit in. Finding them, passing them to that choice and wording the refusal are only tested. A
-  refusal doesn't mean that no filter would fit, and another `--taps` may find one.
+- Of the filters that were found to be good enough, at one `--taps` or at the usual lengths, the one
+  with the fewest additions that fits is chosen. They're refused only if none fits, and that refusal
+  holds the narrowest word that one would fit in. Finding them, passing them to that choice and
+  wording the refusal are only tested.
+- A filter never has more taps than `--taps` gave. Each that the search proposes is checked for it.
+- A spare length is taken only if its filter meets the request at every point of the grid.
 
 **The listing.** It's **proved** that no file is saved unless the filter compiled. The saved
 listing, read word by word, has just the checked program's instructions, widths and ranges, with its
@@ -152,8 +154,11 @@ input range, and that no gain is NaN. Any of those failing would be a panic. The
 and the comparison still run too.
 
 **Only tested:**
-- the design and the search, and that neither they nor a narrow word give up the response. A slip
-  there could cost additions or fall short, but a shortfall would be reported.
+- the design and the search, and that neither they nor a narrow word give up a response that plain
+  rounding reaches. A slip there could cost additions or fall short, but a shortfall would be
+  reported.
+- which lengths are tried, which of them answers, and that a refusal names the narrowest word for
+  all of them
 - that sharing never costs more additions than building each coefficient by itself
 - that the fast search, scene and trace give exactly what plain versions do. That includes a search
   that has to start again after a draw is thrown away. A script also compares five whole runs with
