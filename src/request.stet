@@ -40,6 +40,7 @@ pub fn parse(rate: Rate, keep: [Text], suppress: [Text]) -> Request {
     any other in request.bands { identical(other, band) }
   }
 
+  // The kept bands come first.
   prove every at, text in keep { request.has_band(:keep, text) } by {
     prove identical(read_band(:keep, text), some(all[at])) and all[at].wish == :keep
   }
