@@ -51,80 +51,64 @@ pub fn compile(
 
   counts = lengths(request, taps)
   found = Shortlist(request, counts, search_steps)
-  if taps is some(count) and count % 2 == 0 {
+  if taps is some(count) {
+    if count % 2 == 1 or found.is_met { return found.choose(processor) }
+
     // An even length has no gain at half the rate, so one tap fewer can be far better.
-    return found.choose_if_met(request, processor)
-      else even_or_odd(request, found, Shortlist(request, [count - 1], search_steps), processor)
+    return even_or_odd(found, Shortlist(request, [count - 1], search_steps)).choose(processor)
   }
 
   found.choose(processor) catch refusal {
-    if taps is not none { fail refusal }
     shortest = counts.min() else panic("a length was tried")
     spares = cores.map(spare_lengths(shortest), count => Shortlist(request, [count], search_steps))
-    cheapest_spare(request, spares, processor, refusal)
+    cheapest_spare(spares, processor, refusal)
   }
 }
 
 // Of the choices that meet the request, the first that's cheapest. If there's none, it refuses, and
 // names a narrower word than `refusal` did if one would do.
-fn cheapest_spare(
-  request: Request,
-  spares: [Shortlist],
-  processor: Processor,
-  refusal: TooWide,
-) -> Compiled {
+fn cheapest_spare(spares: [Shortlist], processor: Processor, refusal: TooWide) -> Compiled {
+  claim if succeeds { result.runs_on(processor) }
+
   // A spare that falls short is never taken.
   claim if succeeds {
-    result.runs_on(processor) and gain.meets(result.filter, request)
+    any spare in spares { gain.meets(result.filter, spare.request) }
   }
 
-  met = spares.filter_map(spare => spare.choose_if_met(request, processor))
-  if met.min_by(compiled => cost(compiled.firmware)) is some(cheapest) { return cheapest }
-
-  var needed_bits = refusal.needed_bits
+  var choices = List<Compiled>(), needed_bits = refusal.needed_bits
   for spare in spares {
-    if spare.word_to_meet(request, processor.input) is some(bits) {
-      needed_bits = min(needed_bits, bits)
+    if not spare.is_met { continue }
+    choice = spare.choose(processor) catch too_wide {
+      needed_bits = min(needed_bits, too_wide.needed_bits)
+      continue
     }
+
+    choices.push(choice)
   }
 
-  fail TooWide { needed_bits }
+  choices.min_by(compiled => cost(compiled.firmware)) else fail TooWide { needed_bits }
 }
 
-// Chooses between an even length that doesn't meet the request in this word, and one tap fewer.
-fn even_or_odd(
-  request: Request,
-  even: Shortlist,
-  odd: Shortlist,
-  processor: Processor,
-) -> Compiled {
-  // If a wider word would meet the request, a refusal stands, and no other shortfall is taken.
-  Processor { input, word_bits } = processor
-  if even.word_to_meet(request, input, at_least: word_bits) is not none {
-    short = even.choose(processor)
-    return odd.choose_if_met(request, processor) else short
-  }
-
-  is_odd_better = odd.least_error < even.least_error
-    or odd.word_to_meet(request, input, at_least: word_bits) is not none
-  (better, other) = if is_odd_better { (odd, even) } else { (even, odd) }
-  better.choose(processor) catch refusal {
-    // If the other meets the request in a narrower word, this one mustn't be refused.
-    if other.word_to_meet(request, input) is none { fail refusal }
-    other.choose(processor)
-  }
+// Chooses between an even length that doesn't meet the request, and one tap fewer.
+fn even_or_odd(take even: Shortlist, take odd: Shortlist) -> Shortlist {
+  if odd.is_met or odd.least_error < even.least_error { odd } else { even }
 }
 
 // The filters that were found to be good enough, at some lengths. The processor has no say in them.
 type Shortlist {
+  request: ProofOnly<Request>,
   filters: List<Filter>,
+  is_met: Bool,
   plainest: Filter,
   least_error: F64,  // of the plain roundings, which get no finer once they meet the request
 }
   claim every filter in @filters { fits_memory(filter) }
+  // They all meet the request, or none does.
+  claim every filter in @filters { gain.meets(filter, @request) == @is_met }
 
 fn Shortlist.new(request: Request, counts: [Taps], search_steps: Size) -> Shortlist {
   claim every filter in result.filters { is_within(filter, counts) }
+  claim identical(result.request, request)
 
   grid = Grid(request)
   ladders = parallel.map(counts, count => Ladder(design.design(request, count), grid))
@@ -145,52 +129,46 @@ fn Shortlist.new(request: Request, counts: [Taps], search_steps: Size) -> Shortl
   }
 
   proposed = search.search(starts, error_limit, search_steps, cores.count())
-  searched = parallel.filter(
-    proposed,
-    filter => is_within(filter, counts) and error_of(grid, filter) <= error_limit,
-  )
+  searched =
+    passing(proposed, filter => is_within(filter, counts) and error_of(grid, filter) <= error_limit)
   plainest = rounded.min_by(each => digits.unshared_additions(each.coefficients))
     else panic("the best rounding is within the limit")
-  Shortlist { filters: rounded + searched, plainest, least_error: best }
+  Shortlist.of(request, rounded + searched, plainest, best)
+}
+
+// The search may meet a request that rounding just misses. Then what falls short is dropped.
+fn Shortlist.of(
+  request: Request,
+  found: [Filter],
+  plainest: Filter,
+  least_error: F64,
+) -> Shortlist {
+  proved require every filter in found { fits_memory(filter) }
+  claim identical(result.request, request)
+  claim every filter in result.filters { found.has(filter) }
+  claim result.is_met == any filter in found { gain.meets(filter, request) }
+
+  grid = Grid(request)
+  met = passing(found, filter => response.are_all_met(grid.measure(filter)))
+  is_met = not met.is_empty()
+  filters = if is_met { met } else { copy found }
+  Shortlist { request: proof_only(request), filters, is_met, plainest, least_error }
+}
+
+// `parallel.filter` would measure so few filters on one core.
+inline fn passing(filters: [Filter], passes: pure fn(Filter) -> Bool) -> List<Filter> {
+  verdicts = parallel.map(filters, filter => passes(filter))
+  var passed = List<Filter>()
+  for at, filter in filters {
+    if verdicts[at] { passed.push(filter) }
+  }
+
+  passed
 }
 
 fn Shortlist.choose(self, processor: Processor) -> Compiled {
   (filter, firmware) = cheapest_that_fits(@filters, processor)
   Compiled { filter, firmware, rounded: @plainest }
-}
-
-// It's none if nothing fits, or if the choice falls short.
-fn Shortlist.choose_if_met(self, request: Request, processor: Processor) -> Compiled? {
-  claim if result is some(compiled) {
-    compiled.runs_on(processor) and gain.meets(compiled.filter, request)
-  }
-
-  compiled = @choose(processor) catch TooWide(_) { return none }
-  if is_met(request, compiled.filter) { compiled } else { none }
-}
-
-// The narrowest word whose choice meets the request. It may be wider than any processor's.
-fn Shortlist.word_to_meet(self, request: Request, input: InputRange, at_least: Int = 1) -> Int? {
-  met = @filters.filter(filter => is_met(request, filter))
-  fewest_bits = max(at_least, try met.map(filter => bits_needed(filter, input)).min())
-  if met.size == @filters.size or fewest_bits > program.max_word_bits { return fewest_bits }
-
-  // Rounding fell short, and the search met the request by luck, so a cheaper filter may not.
-  for word_bits in fewest_bits..=program.max_word_bits {
-    if @choose_if_met(request, Processor { input, word_bits }) is not none { return word_bits }
-  }
-
-  none
-}
-
-fn bits_needed(filter: Filter, input: InputRange) -> Int {
-  claim fits_in(filter, input, result) and not fits_in(filter, input, result - 1)
-
-  _ = cheapest_that_fits([filter], Processor { input, word_bits: 1 }) catch TooWide(refusal) {
-    return refusal.needed_bits
-  }
-
-  1
 }
 
 // A longer filter than is needed can be cheaper, since it has room for more of its taps to be 0.
@@ -237,12 +215,6 @@ spec fn fits_memory(filter: Filter) -> Bool { 1 <= filter.coefficients.size <= d
 
 fn is_within(filter: Filter, counts: [Taps]) -> Bool {
   counts.any(count => 1 <= filter.coefficients.size <= count)
-}
-
-fn is_met(request: Request, filter: Filter) -> Bool {
-  claim result == gain.meets(filter, request)
-
-  response.are_all_met(response.measure(request, filter))
 }
 
 fn error_of(grid: Grid, filter: Filter) -> F64 { response.largest_error(grid.measure(filter)) }

@@ -5,6 +5,10 @@ const steps = 2000
 
 fn low_pass() -> Request { request.parse(1000, ["0-100"], ["220-500:35"]) }
 
+fn is_met(wanted: Request, filter: Filter) -> Bool {
+  response.are_all_met(response.measure(wanted, filter))
+}
+
 test "a request is met, with any number of taps that's enough" {
   compiled = compile(low_pass(), each(none, 16, 19), twelve_bits, steps)
   expect is_met(low_pass(), compiled.filter)
@@ -171,7 +175,15 @@ fn made_up_shortlist(edit rng: random.Rng) -> Shortlist {
 
   is_enough = filters.all(filter => is_met(keep_zero(), filter))
   least_error = if is_enough { 0.5 } else { [1.01, 1.02][rng.below(2)] }
-  Shortlist { filters, plainest: filters[0], least_error }
+  Shortlist.of(keep_zero(), filters, filters[0], least_error)
+}
+
+test "a filter that meets the request beats a cheaper and narrower one that doesn't" {
+  short = Filter { coefficients: [2], scale_bits: 0 }
+  met = Filter { coefficients: [7, 1], scale_bits: 3 }
+  found = Shortlist.of(keep_zero(), [short, met], short, 1.01)
+  expect found.choose(twelve_bits).filter == met
+  expect found.choose(with_word(each(12, 13, 14))) fails TooWide { needed_bits: 15 }
 }
 
 // Takes the answers for words of 12 bits and up, as far as a program or the word just before one.
@@ -190,23 +202,15 @@ test "no word makes the choice of two lengths give up the response, or misname a
   odds = processors.map(processor => answer_of(() => odd.choose(processor)))
   var answers = List<Answer>()
   for at, processor in processors {
-    if evens[at].meets(wanted) {
+    if evens.any(one => one.meets(wanted)) {
+      expect even.is_met and (evens[at].meets(wanted) or evens[at] is :refused(_))
       answers.push(evens[at])
       continue
     }
 
-    answer = answer_of(() => even_or_odd(wanted, even, odd, processor))
-    is_odd_better = odd.least_error < even.least_error or odds[at..].any(one => one.meets(wanted))
-    (better, other) = if is_odd_better { (odds[at], evens[at]) } else { (evens[at], odds[at]) }
-    if evens[at..].any(wider => wider.meets(wanted)) {
-      gives_way = evens[at] is :program(_, _) and odds[at].meets(wanted)
-      expect answer == if gives_way { odds[at] } else { evens[at] }
-    } else if better is :refused(_) and answers.any(narrower => narrower.meets(wanted)) {
-      expect answer == other and answer is :program(_, _)
-    } else {
-      expect answer == better
-    }
-
+    answer = answer_of(() => even_or_odd(even, odd).choose(processor))
+    is_odd_better = odd.least_error < even.least_error or odds.any(one => one.meets(wanted))
+    expect answer == if is_odd_better { odds[at] } else { evens[at] }
     answers.push(answer)
   }
 
@@ -282,9 +286,8 @@ test "the cheapest spare that meets the request is taken, and never one that doe
       }
     }
 
-    answer = answer_of(() => cheapest_spare(wanted, spares, with_word(bits), TooWide {
-      needed_bits: usual_bits,
-    }))
+    answer =
+      answer_of(() => cheapest_spare(spares, with_word(bits), TooWide { needed_bits: usual_bits }))
 
     if cheapest is some((_, expected)) {
       expect answer == expected
@@ -303,9 +306,9 @@ test "a tie between spares goes to the fewest bits, and then to the shorter leng
   wide = Filter { coefficients: [2, -1], scale_bits: 0 }
   narrow = Filter { coefficients: [1, 1], scale_bits: 1 }
   spares = [(wide, wide), (narrow, narrow), (narrow, wide)].map(((filter, plainest)) => {
-    Shortlist { filters: [filter], plainest, least_error: 0.5 }
+    Shortlist.of(wanted, [filter], plainest, 0.5)
   })
 
-  expect answer_of(() => cheapest_spare(wanted, spares, twelve_bits, TooWide { needed_bits: 33 }))
+  expect answer_of(() => cheapest_spare(spares, twelve_bits, TooWide { needed_bits: 33 }))
     == :program(narrow, narrow)
 }

@@ -123,15 +123,19 @@ Sweep: 0 samples of coins in 50 Hz hum
   Every output equals multiplying and summing, and no register overflowed.
 END
 
-# No plain rounding meets these, but the search does, in some words and not in others.
+# No plain rounding meets these, but the search does, so a narrower filter that doesn't is no choice.
 lucky="--suppress 0-160:23.3 --keep 260-1800:12 --taps 8"
 has_taps 4 0 $lucky
-has_taps 8 1 $lucky --word-bits 18
-refused 18 $lucky --word-bits 17
+has_taps 4 0 $lucky --word-bits 19
+refused 19 $lucky --word-bits 18
+refused 19 $lucky --word-bits 17
 lucky="--keep 0-300:1 --suppress 400:4.4 --taps 8"
 has_taps 8 0 $lucky --word-bits 20
-has_taps 8 1 $lucky --word-bits 19
-refused 19 $lucky --word-bits 18
+refused 20 $lucky --word-bits 19
+refused 20 $lucky --word-bits 18
+lucky="--keep 0-500 --suppress 700:30.5 --taps 9"
+has_taps 9 0 $lucky --word-bits 21
+refused 21 $lucky --word-bits 20
 
 # With no --taps, the spare lengths are tried before a refusal.
 
