@@ -19,7 +19,7 @@ const shortfall_allowance = 1.03
 // A design with no more error than this leaves room for coarse rounding.
 const roomy_design_error = 0.97
 
-// Some of these are tried before a request with no number of taps is refused.
+// With no number of taps, some of these compete if nothing at the usual lengths fits in one word.
 const spare_taps: List<Taps> = [
   3, 5, 7, 9, 11, 13, 15, 17, 21, 25, 29, 33, 41, 49, 57, 65, 81, 97, 113, 129, 161, 193, 225, 257,
   321, 385, 449, 511,
@@ -37,7 +37,7 @@ spec fn Compiled.runs_on(self, processor: Processor) -> Bool {
     and fits_memory(@filter)
 }
 
-pub data TooWide { needed_bits: Int }
+pub data TooWide { needed_bits: Int }  // in each word
 
 // With no number of taps, it chooses one. Each search takes `search_steps`.
 pub fn compile(
@@ -58,27 +58,38 @@ pub fn compile(
     return even_or_odd(found, Shortlist(request, [count - 1], search_steps)).choose(processor)
   }
 
-  found.choose(processor) catch refusal {
+  // Whether the spares compete doesn't depend on the number of words, so more can't cost additions.
+  in_one_word = found.choose(Processor { ..processor, words: 1 }) catch refusal {
     shortest = counts.min() else panic("a length was tried")
     spares = cores.map(spare_lengths(shortest), count => Shortlist(request, [count], search_steps))
-    cheapest_spare(spares, processor, refusal)
+    return cheapest_of(rivals(found, spares), processor, refusal)
   }
+
+  if processor.words == 1 { in_one_word } else { found.choose(processor) }
 }
 
-// Of the choices that meet the request, the first that's cheapest. If there's none, it refuses, and
-// names a narrower word than `refusal` did if one would do.
-fn cheapest_spare(spares: [Shortlist], processor: Processor, refusal: TooWide) -> Compiled {
-  claim if succeeds { result.runs_on(processor) }
+// The usual lengths come first, so they win a tie. They can only fall short if every spare does.
+fn rivals(usual: Shortlist, spares: [Shortlist]) -> List<Shortlist> {
+  // A spare that falls short is never taken, and nor is anything else once one meets the request.
+  claim every rival in result {
+    rival.is_met or (identical(rival, usual) and every spare in spares { not spare.is_met })
+  }
 
-  // A spare that falls short is never taken.
+  met = spares.filter(spare => spare.is_met)
+  if usual.is_met or met.is_empty() { [usual] + met } else { met }
+}
+
+// Of the shortlists' choices, the first that's cheapest. If nothing fits, it refuses, and names a
+// narrower word than `refusal` did if one would do.
+fn cheapest_of(shortlists: [Shortlist], processor: Processor, refusal: TooWide) -> Compiled {
+  claim if succeeds { result.runs_on(processor) }
   claim if succeeds {
-    any spare in spares { gain.meets(result.filter, spare.request) }
+    any shortlist in shortlists { shortlist.filters.has(result.filter) }
   }
 
   var choices = List<Compiled>(), needed_bits = refusal.needed_bits
-  for spare in spares {
-    if not spare.is_met { continue }
-    choice = spare.choose(processor) catch too_wide {
+  for shortlist in shortlists {
+    choice = shortlist.choose(processor) catch too_wide {
       needed_bits = min(needed_bits, too_wide.needed_bits)
       continue
     }
@@ -219,7 +230,7 @@ fn is_within(filter: Filter, counts: [Taps]) -> Bool {
 
 fn error_of(grid: Grid, filter: Filter) -> F64 { response.largest_error(grid.measure(filter)) }
 
-// Of two that take as many additions, it prefers the one with fewer bits in all of its registers.
+// Of two that take as many additions, it prefers the one with fewer bits in all of its values.
 fn cheapest_that_fits(filters: [Filter], processor: Processor) -> (Filter, Firmware) {
   require not filters.is_empty()
   claim if succeeds {
@@ -265,6 +276,7 @@ fn cheapest_that_fits(filters: [Filter], processor: Processor) -> (Filter, Firmw
         and every i in 0..at { not fits_in(filters[i], processor.input, fewest_bits - 1) }
     }
 
+    // Each sum costs at least one addition.
     code = emit(filter.coefficients)
     if best is some((_, rival)) and rival.additions() < program.count_additions(code) { continue }
     built = firmware.verify(code, filter.coefficients, processor) catch refusal {
@@ -277,7 +289,7 @@ fn cheapest_that_fits(filters: [Filter], processor: Processor) -> (Filter, Firmw
     best = (filter, built)
   }
 
-  best else fail TooWide { needed_bits: fewest_bits }
+  best else fail TooWide { needed_bits: fewest_bits.ceil_div(processor.words) }
 }
 
 spec fn fits_in(filter: Filter, input: InputRange, bits: Int) -> Bool {

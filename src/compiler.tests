@@ -270,9 +270,15 @@ test spare_lengths {
   511 => [511]
 }
 
+// Its one filter meets `keep_zero`, and needs 33 bits.
+fn too_wide() -> Shortlist {
+  filter = Filter { coefficients: [(1 << 21) - 1, 1], scale_bits: 21 }
+  Shortlist.of(keep_zero(), [filter], filter, 0.5)
+}
+
 test "the cheapest spare that meets the request is taken, and never one that doesn't" (seed: u16) {
   var rng = random.new(seed)
-  (wanted, usual_bits) = (keep_zero(), 13 + rng.below(9))
+  (wanted, usual, usual_bits) = (keep_zero(), too_wide(), 13 + rng.below(9))
   spares = List.filled_by(rng.below(4), _ => made_up_shortlist(edit rng))
   var answers = List<Answer>()
   for bits in 12..usual_bits {
@@ -286,8 +292,9 @@ test "the cheapest spare that meets the request is taken, and never one that doe
       }
     }
 
-    answer =
-      answer_of(() => cheapest_spare(spares, with_word(bits), TooWide { needed_bits: usual_bits }))
+    answer = answer_of(() => cheapest_of(rivals(usual, spares), with_word(bits), TooWide {
+      needed_bits: usual_bits,
+    }))
 
     if cheapest is some((_, expected)) {
       expect answer == expected
@@ -302,13 +309,84 @@ test "the cheapest spare that meets the request is taken, and never one that doe
 }
 
 test "a tie between spares goes to the fewest bits, and then to the shorter length" {
-  wanted = keep_zero()
+  (wanted, usual) = (keep_zero(), too_wide())
   wide = Filter { coefficients: [2, -1], scale_bits: 0 }
   narrow = Filter { coefficients: [1, 1], scale_bits: 1 }
   spares = [(wide, wide), (narrow, narrow), (narrow, wide)].map(((filter, plainest)) => {
     Shortlist.of(wanted, [filter], plainest, 0.5)
   })
 
-  expect answer_of(() => cheapest_spare(spares, twelve_bits, TooWide { needed_bits: 33 }))
-    == :program(narrow, narrow)
+  expect answer_of(() => cheapest_of(rivals(usual, spares), twelve_bits, TooWide {
+    needed_bits: 33,
+  })) == :program(narrow, narrow)
+}
+
+fn with_words(word_bits: firmware.WordBits, words: firmware.WordCount) -> Processor {
+  Processor { ..twelve_bits, word_bits, words }
+}
+
+test "the filter with the fewest additions of words is chosen, even if it has more sums" {
+  wide = Filter { coefficients: [1024, 1, 1024], scale_bits: 0 }
+  narrow = Filter { coefficients: [1, 1, 1, 1], scale_bits: 0 }
+  expect cheapest_that_fits([narrow, wide], with_words(32, 2)).0 == wide
+  expect cheapest_that_fits([wide, narrow], with_words(16, 2)).0 == narrow
+  expect cheapest_that_fits([wide, narrow], with_words(4, 3)) fails TooWide { needed_bits: 5 }
+}
+
+fn only(coefficients: [digits.Coefficient], scale_bits: ScaleBits) -> Shortlist {
+  filter = Filter { coefficients, scale_bits }
+  Shortlist.of(keep_zero(), [filter], filter, 0.5)
+}
+
+test "a usual length wins a tie with a spare, but not against fewer bits" {
+  (narrow, twin, wide) = (only([3, 1], 2), only([3, 1, 0], 2), only([7, 1], 3))
+  refusal = TooWide { needed_bits: 15 }
+  expect cheapest_of(rivals(narrow, [twin]), with_words(8, 2), refusal).filter == narrow.plainest
+  expect cheapest_of(rivals(twin, [narrow]), with_words(8, 2), refusal).filter == twin.plainest
+  expect cheapest_of(rivals(wide, [narrow]), with_words(8, 2), refusal).filter == narrow.plainest
+}
+
+test "a usual length that falls short isn't taken because a spare that doesn't is too wide" {
+  (short, refusal) = (only([2], 0), TooWide { needed_bits: 13 })
+  both = rivals(short, [too_wide()])
+  expect cheapest_of(both, with_words(8, 5), refusal).filter == too_wide().plainest
+  expect cheapest_of(both, with_words(8, 3), refusal) fails TooWide { needed_bits: 11 }
+
+  // In 13 bits the spares aren't tried, so that's the narrowest word that gives a program.
+  expect cheapest_of(both, with_words(8, 2), refusal) fails TooWide { needed_bits: 13 }
+
+  neither = rivals(short, [only([0], 0)])
+  expect cheapest_of(neither, with_words(8, 2), refusal).filter == short.plainest
+}
+
+// It may have no number of taps, or too few.
+fn drawn_job(edit rng: random.Rng) -> (Request, Taps?, Size) {
+  taps = if rng.chance(0.3) { none } else { Taps.of(3 + rng.below(10)) }
+  (short_request(edit rng), taps, [0, 200][rng.below(2)])
+}
+
+test "with more words, a request that was met still is, and costs no more" (seed: u8) {
+  set_time_limit(120s)
+  var rng = random.new(seed)
+  (wanted, taps, search_steps) = drawn_job(edit rng)
+  words = 1 + rng.below(4)
+  fewer = with_words((17 + rng.below(6)).ceil_div(words), words)
+  before = compile(wanted, taps, fewer, search_steps) catch _ { return }
+  if not is_met(wanted, before.filter) { return }
+
+  more = Processor { ..fewer, words: rng.between(words + 1, 8) }
+  after = compile(wanted, taps, more, search_steps)
+  expect is_met(wanted, after.filter) and after.firmware.additions() <= before.firmware.additions()
+}
+
+test "a refusal names the narrowest word that would do with that many words" (seed: u8) {
+  set_time_limit(120s)
+  var rng = random.new(seed)
+  (wanted, taps, search_steps) = drawn_job(edit rng)
+  words = 2 + rng.below(3)
+  needed = answer_of(() => compile(wanted, taps, with_words(1, words), search_steps)).needed_bits()
+    else return  // Silence fits any word.
+  expect compile(wanted, taps, with_words(needed, words), search_steps) succeeds
+  expect answer_of(() => compile(wanted, taps, with_words(needed - 1, words), search_steps))
+    == :refused(needed)
 }

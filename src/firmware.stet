@@ -5,7 +5,22 @@ import ./program { Instruction, convolution, is_well_formed, max_word_bits, valu
 import ./ranges { InputRange, Range, fits }
 
 pub type WordBits = Int where 1 <= it <= max_word_bits, "must be from 1 to 32"
-pub data Processor { input: InputRange, word_bits: WordBits }
+pub type WordCount = Int where 1 <= it <= 8, "must be from 1 to 8"
+
+pub data Processor {
+  input: InputRange,
+  word_bits: WordBits,
+  words: WordCount = 1,  // the most that one value may take
+}
+
+pub fn Processor.value_bits(self) -> Int { @word_bits * @words }
+
+// The fewest words that hold a value of this width.
+pub fn Processor.words_for(self, width: Int) -> Int {
+  claim (result - 1) * @word_bits < width <= result * @word_bits
+
+  width.ceil_div(@word_bits)
+}
 
 pub type Firmware {
   pub readonly coefficients: List<Int>,
@@ -27,8 +42,8 @@ pub type Firmware {
   claim every register in 0..@code.size {
     is_tight(@code, register, @processor.input, @ranges[register], @widths[register])
   }
-  // No register is wider than the processor.
-  claim every width in @widths { 1 <= width <= @processor.word_bits }
+  // No value takes more of the processor's words than it may.
+  claim every width in @widths { 1 <= width <= @processor.word_bits * @processor.words }
 
 spec fn stays_within(
   code: [Instruction],
@@ -90,10 +105,11 @@ pub fn verify(code: [Instruction], coefficients: [Int], processor: Processor) ->
 
   // It accepts every right program that fits, and no other.
   claim succeeds
-    == (computes(code, coefficients) and runs_in(code, processor.input, processor.word_bits))
+    == (computes(code, coefficients)
+      and runs_in(code, processor.input, processor.word_bits * processor.words))
   claim (fails :wrong_program) == not computes(code, coefficients)
 
-  // A refusal names the narrowest word that would do.
+  // A refusal names the fewest bits that hold every value.
   claim if fails :too_wide(needed) {
     every bits: Int { runs_in(code, processor.input, bits) == (bits >= needed) }
   }
@@ -131,8 +147,21 @@ pub fn verify(code: [Instruction], coefficients: [Int], processor: Processor) ->
 
   prove every bits: Int { runs_in(code, processor.input, bits) == (bits >= widest) }
 
-  if widest > processor.word_bits { fail Refusal.too_wide(widest) }
+  if widest > processor.value_bits() { fail Refusal.too_wide(widest) }
   Firmware { coefficients, processor, code, ranges: found, widths }
 }
 
-pub fn Firmware.additions(self) -> Size { program.count_additions(@code) }
+// The sums and differences of values, however many words they take.
+pub fn Firmware.sums(self) -> Size { program.count_additions(@code) }
+
+// Each sum or difference costs an addition for each word of its result.
+pub fn Firmware.additions(self) -> Int {
+  var total = 0
+  for register, instruction in @code {
+    if instruction is :add(_, _) | :subtract(_, _) {
+      total += @processor.words_for(@widths[register])
+    }
+  }
+
+  total
+}

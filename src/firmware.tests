@@ -40,3 +40,16 @@ test "an intermediate can be too wide when the output isn't" {
   code: List<Instruction> = [:input, :shift(0, 8), :add(1, 0), :subtract(2, 1)]
   expect verify(code, [1], Processor { ..roomy, word_bits: 16 }) fails :too_wide(17)
 }
+
+test "a value takes the fewest words that hold it, and a sum costs one addition for each" {
+  halves = Processor { ..roomy, word_bits: 4, words: 3 }
+  firmware = verify(seven_less_one, [7, -1], halves)
+  expect firmware.sums() == 2 and firmware.additions() == 6
+  expect verify(seven_less_one, [7, -1], Processor { ..halves, words: 8 }).additions() == 6
+  expect verify(seven_less_one, [7, -1], Processor { ..halves, words: 2 }) fails :too_wide(11)
+}
+
+test "a difference that's narrower than its operands costs only its own words" {
+  code: List<Instruction> = [:input, :shift(0, 8), :add(1, 0), :subtract(2, 1)]
+  expect verify(code, [1], Processor { ..roomy, word_bits: 8, words: 3 }).additions() == 3 + 1
+}

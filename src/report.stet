@@ -118,7 +118,7 @@ fn additions_section(compiled: Compiled) -> Text {
 
   plain = digits.unshared_additions(compiled.rounded.coefficients)
   merged = program.count_additions(emit(compiled.rounded.coefficients))
-  final = compiled.firmware.additions()
+  final = compiled.firmware.sums()
   rows: List<List<Text>> = [
     ["{plain}", "with rounded coefficients, each built by itself"],
     ["{merged}", "with their repeated subexpressions merged"],
