@@ -1,12 +1,16 @@
-// A program as assembly text, with each register's width and range.
+// A program as assembly text, with each value's width and range.
 import ./firmware { Firmware }
-import ./program { Instruction }
+import ./lowering { WordProgram }
+import ./program { Instruction, Register }
 import ./ranges { Range }
+import ./words as word_set { WordInstruction }
 
-part proofs/listing
+part word_listing, proofs/listing
 
 pub fn listing(built: Firmware, scale_bits: Int) -> Text {
   claim reads_as(result, built, scale_bits)
+
+  if built.processor.words > 1 { return word_listing(lowering.lower(built), scale_bits) }
 
   output = built.code.size - 1
   var lines: List<Text> = [
@@ -18,8 +22,15 @@ pub fn listing(built: Firmware, scale_bits: Int) -> Text {
   lines.join("\n") + "\n"
 }
 
-// What a reader finds in a listing: two comments, a line for each register, and nothing else.
 pub spec fn reads_as(text: [u8], built: Firmware, scale_bits: Int) -> Bool {
+  if built.processor.words == 1 { return reads_as_values(text, built, scale_bits) }
+  any lowered: WordProgram {
+    identical(lowered.firmware, built) and reads_as_words(text, lowered, scale_bits)
+  }
+}
+
+// What a reader finds in a listing: two comments, a line for each register, and nothing else.
+spec fn reads_as_values(text: [u8], built: Firmware, scale_bits: Int) -> Bool {
   lines = text.parts('\n')
   lines.size == built.code.size + 3
     and lines[0]
