@@ -16,8 +16,8 @@ type Sums = [[i32; lanes]; rows]
 data Pair { coefficient: Int, place: u16, other_place: u16 }
 data Single { coefficient: Int, place: u16 }
 
-// The sums are taken modulo 2^32. That loses nothing for a verified firmware's coefficients, since
-// it's proved that their sum fits in 32 bits for any input in range.
+// The sums are taken modulo 2^32. That loses nothing for a firmware whose values take one word,
+// since it's proved that its sum fits in 32 bits for any input in range.
 pub type Convolution {
   pub readonly taps: Size,
   pairs: List<Pair>,
@@ -169,6 +169,34 @@ inline fn Convolution.sum_for(self, samples: [i32]) -> i32 {
 
     sum +%= i32.wrap(single.coefficient) *% samples[single.place]
     proof single_is_added(@singles, done, samples, sum_of_pairs(@pairs, samples))
+  }
+
+  sum
+}
+
+// The comparison for outputs that may pass 32 bits. It takes the same history as `gives`.
+pub fn gives_wide(coefficients: [Int], history: [i32], outputs: [i128]) -> Bool {
+  require history.size == outputs.size + coefficients.size - 1
+  claim result == every at, output in outputs {
+    output == convolution(coefficients, history[at..][..coefficients.size])
+  }
+
+  for at, output in outputs {
+    if output != wide_sum(coefficients, history[at..][..coefficients.size]) { return false }
+  }
+
+  true
+}
+
+fn wide_sum(coefficients: [Int], window: [i32]) -> i128 {
+  require window.size == coefficients.size
+  claim result == convolution(coefficients, window)
+
+  var sum = i128(0)
+  for place, sample in window {
+    invariant sum == sum_of_oldest(coefficients, window, place)
+
+    sum += i128(coefficients[coefficients.size - 1 - place]) * sample
   }
 
   sum

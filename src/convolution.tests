@@ -22,3 +22,9 @@ test "it accepts the plain sums, and no other output anywhere" (seed: u16) {
   outputs[rng.below(size)] ^= i32(1) <<% rng.below(32)
   expect not Convolution(taps).gives(history, outputs)
 }
+
+test "the wide comparison notices a wrong bit in any word" {
+  wrong_by = i128(1 << each(0, 32, 62)) * each(1, 256)
+  expect gives_wide([1 << 40, -1], [5, 1, 3], [(1 << 40) - 5, (3 << 40) - 1])
+  expect not gives_wide([1 << 40, -1], [5, 1, 3], [(1 << 40) - 5, wrong_by + (3 << 40) - 1])
+}

@@ -2,14 +2,14 @@
 import cores
 import file_changes { Writer }
 import parallel
-import ./convolution { Convolution }
 import ./design { max_taps }
 import ./firmware { Firmware }
+import ./machine { Machine, Mismatch, Outputs }
 import ./program
 import ./scene {
   Coin, Recorder, Scene, coin_in, coin_start, pass_size, passes_at_once, quiet_start, stretch_size,
 }
-import ./simulator { Simulator }
+import ./simulator
 import ./trace_lines
 
 part proofs/sweep
@@ -72,7 +72,11 @@ TracedLeg is parallel.Step {
   ) -> (Traced, Bool?) {
     var lines = List<u8>()
     lines.reserve(@course.leg_size() * usual_line_size)
-    ran = @course.run(@leg, (inputs, outputs) => trace_lines.add_lines(edit lines, inputs, outputs))
+    ran = @course.run(@leg, (inputs, outputs) => match outputs {
+      :narrow(numbers) => trace_lines.add_lines(edit lines, inputs, numbers)
+      :wide(numbers) => trace_lines.add_wide_lines(edit lines, inputs, numbers)
+    })
+
     (Traced { leg: @leg, passes: take ran.passes, lines }, none)
   }
 }
@@ -114,15 +118,13 @@ fn tally(edit findings: Map<Coin, Finding>, first_pass: Size, passes: [Finding])
 // What all of the legs share.
 type Course {
   built: ProofOnly<Firmware>,
-  convolution: Convolution,
-  simulator: Simulator,  // just after a reset
-  run_up: Size,          // how many samples it takes for the output to forget the reset
+  machine: Machine,  // just after a reset
+  run_up: Size,      // how many samples it takes for the output to forget the reset
   recorder: Recorder,
   samples: Size,
   leg_passes: Size,
 }
-  claim @convolution.coefficients == @built.coefficients and @run_up == @built.coefficients.size - 1
-  claim is_running(@simulator, @built, [])
+  claim @machine.is_running(@built, []) and @run_up == @built.coefficients.size - 1
   // A leg's output has settled before anything is measured.
   claim @run_up <= quiet_start and @leg_passes >= 1
 
@@ -133,8 +135,7 @@ fn Course.new(built: Firmware, scene: Scene, samples: Size, passes_in_leg: Size)
 
   Course {
     built: proof_only(built),
-    convolution: Convolution(built.coefficients),
-    simulator: Simulator(built),
+    machine: Machine(built),
     run_up: built.coefficients.size - 1,
     recorder: Recorder(scene, samples),
     samples,
@@ -161,12 +162,12 @@ type Leg {
   recorded: ProofOnly<List<i32>>,
   // All that it gave to `visit`.
   inputs: ProofOnly<List<i32>> = proof_only([]),
-  outputs: ProofOnly<List<i32>> = proof_only([]),
+  outputs: ProofOnly<List<Int>> = proof_only([]),
 }
 
-inline fn Leg.give(edit self, inputs: [i32], outputs: [i32], visit: fn([i32], [i32])) {
+inline fn Leg.give(edit self, inputs: [i32], outputs: Outputs, visit: fn([i32], Outputs)) {
   @inputs = proof_only(@inputs + inputs)
-  @outputs = proof_only(@outputs + outputs)
+  @outputs = proof_only(@outputs + outputs.numbers())
   visit(inputs, outputs)
 }
 
@@ -183,7 +184,7 @@ spec fn Course.is_part_of_run(self, leg: Int, ran: Leg, whole: [i32]) -> Bool {
 
 // Runs a leg from a reset. Its first outputs lack the samples before them, so the leg before runs
 // on to give those. `visit` gets the rest.
-fn Course.run(self, leg: Size, visit: fn([i32], [i32])) -> Leg {
+fn Course.run(self, leg: Size, visit: fn([i32], Outputs)) -> Leg {
   require leg * @leg_passes * pass_size < @samples
   claim result.recorded.size == @first_given(leg + 1) - leg * @leg_passes * pass_size
   claim every whole: List<i32> {
@@ -219,10 +220,8 @@ fn Course.run(self, leg: Size, visit: fn([i32], [i32])) -> Leg {
   ran
 }
 
-type Mismatch {}
-
 // The history is a run-up of zeros, and then the leg's samples.
-fn Course.run_passes(self, history: [i32], skipped: Size, visit: fn([i32], [i32])) -> Leg {
+fn Course.run_passes(self, history: [i32], skipped: Size, visit: fn([i32], Outputs)) -> Leg {
   require skipped <= @run_up <= history.size - skipped
   proved require every at in 0..@run_up { history[at] == 0 }
   claim if succeeds {
@@ -237,23 +236,20 @@ fn Course.run_passes(self, history: [i32], skipped: Size, visit: fn([i32], [i32]
 
   samples = history[@run_up..]
   var ran = Leg { recorded: proof_only(samples) }
-  var running = copy @simulator, outputs = [i32(0); pass_size], at: Size = 0
+  var running = copy @machine, at: Size = 0
   while at < samples.size {
     invariant (at % pass_size == 0 or at == samples.size) and ran.passes.size == at / pass_size
-    invariant is_running(running, @built, samples[..at])
+    invariant running.is_running(@built, samples[..at])
     invariant ran.recorded == samples and ran.has_given(@built, skipped, max(at, skipped))
 
     count = min(samples.size - at, pass_size)
     inputs = samples[at..][..count]
-    running.run(inputs, edit outputs[..count])
-    proof outputs_are_sums(@built, history, at, outputs[..count])
-    if not @convolution.gives(history[at..][..@run_up + count], outputs[..count]) {
-      fail Mismatch {}
-    }
+    var outputs = running.run(@built, history, at, count)
+    if count == pass_size { ran.passes.push(Finding.of(inputs, outputs, @run_up / 2)) }
 
     from = if at == 0 { skipped } else { 0 }
-    ran.give(inputs[from..], outputs[from..count], visit)
-    if count == pass_size { ran.passes.push(Finding.of(inputs, outputs, @run_up / 2)) }
+    outputs.drop_first(from)
+    ran.give(inputs[from..], outputs, visit)
     at += count
   }
 
@@ -265,9 +261,35 @@ fn Power.add(edit self, other: Power) {
   @with_coin += other.with_coin
 }
 
-// The power in a stretch is its variance, since a steady offset isn't heard. Each of the four sums
-// is added up in order, and they're interleaved so that no addition waits for the one before.
-simd fn Finding.of(inputs: [i32], outputs: [i32], delay: Size) -> Finding {
+// The power in a stretch is its variance, since a steady offset isn't heard.
+fn Finding.of(inputs: [i32], outputs: Outputs, delay: Size) -> Finding {
+  match outputs {
+    :narrow(numbers) => Finding.of_narrow(inputs, numbers, delay)
+    :wide(numbers) => Finding {
+      passes: 1,
+      before: Power.of(inputs.map(sample => i128(sample)), 0),
+      after: Power.of(numbers, delay),
+    }
+  }
+}
+
+fn Power.of(pass: [i128], delay: Size) -> Power {
+  Power {
+    quiet: variance(pass[quiet_start..][..stretch_size]),
+    with_coin: variance(pass[coin_start + delay..][..stretch_size]),
+  }
+}
+
+fn variance(stretch: [i128]) -> F64 {
+  middle = F64(stretch.sum()) / stretch_size
+  var total = 0.0
+  for number in stretch { total += (F64(number) - middle).powi(2) }
+  total / stretch_size
+}
+
+// Each of the four sums is added up in order, and they're interleaved so that no addition waits for
+// the one before.
+simd fn Finding.of_narrow(inputs: [i32], outputs: [i32], delay: Size) -> Finding {
   (a, b) = (inputs[quiet_start..][..stretch_size], inputs[coin_start..][..stretch_size])
   (c, d) = (outputs[quiet_start..][..stretch_size], outputs[coin_start + delay..][..stretch_size])
   means = [mean(a), mean(b), mean(c), mean(d)]

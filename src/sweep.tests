@@ -7,27 +7,31 @@ const leg_size = leg_passes * pass_size
 const unsigned = InputRange { low: 0, high: 4095 }
 const bench = Scene { rate: 4000, mains: 50, input: unsigned }
 
-fn compiled(coefficients: [Coefficient]) -> Firmware {
-  firmware.verify(emit(coefficients), coefficients, Processor { input: unsigned, word_bits: 32 })
+const one_word = Processor { input: unsigned, word_bits: 32 }
+const bytes = Processor { input: unsigned, word_bits: 8, words: 8 }
+
+fn compiled(coefficients: [Coefficient], processor: Processor = one_word) -> Firmware {
+  firmware.verify(emit(coefficients), coefficients, processor)
 }
 
 // The plain version: one pass after another, multiplying and summing.
-fn plain_sweep(taps: [Coefficient], scene: Scene, samples: Size) -> (Sweep, List<i32>, List<i32>) {
-  var inputs = List<i32>(), outputs = List<i32>(), findings = Map<Coin, Finding>()
+fn plain_sweep(taps: [Coefficient], scene: Scene, samples: Size) -> (Sweep, List<i32>, List<i128>) {
+  var inputs = List<i32>(), outputs = List<i128>(), findings = Map<Coin, Finding>()
   for pass in 0..samples.ceil_div(pass_size) { inputs.append(scene.pass(pass)) }
   inputs.truncate(samples)
   for at in 0..samples {
     var sum = 0
     for age in 0..min(taps.size, at + 1) { sum += taps[age] * inputs[at - age] }
-    outputs.push(i32(sum))
+    outputs.push(sum)
   }
 
+  heard = inputs.map(sample => i128(sample))
   for pass in 0..samples / pass_size {
     (quiet, coin) = (pass * pass_size + quiet_start, pass * pass_size + coin_start)
     edit finding = findings.get_or_insert(coin_in(pass), Finding {})
     finding.passes += 1
-    finding.before.quiet += plain_variance(inputs[quiet..][..stretch_size])
-    finding.before.with_coin += plain_variance(inputs[coin..][..stretch_size])
+    finding.before.quiet += plain_variance(heard[quiet..][..stretch_size])
+    finding.before.with_coin += plain_variance(heard[coin..][..stretch_size])
     finding.after.quiet += plain_variance(outputs[quiet..][..stretch_size])
     finding.after.with_coin += plain_variance(outputs[coin + (taps.size - 1) / 2..][..stretch_size])
   }
@@ -35,7 +39,7 @@ fn plain_sweep(taps: [Coefficient], scene: Scene, samples: Size) -> (Sweep, List
   (Sweep { scene, samples, findings }, inputs, outputs)
 }
 
-fn plain_variance(samples: [i32]) -> F64 {
+fn plain_variance(samples: [i128]) -> F64 {
   mean = F64(samples.sum(sample => Int(sample))) / F64(samples.size)
   var total = 0.0
   for sample in samples { total += (F64(sample) - mean).powi(2) }
@@ -44,16 +48,20 @@ fn plain_variance(samples: [i32]) -> F64 {
 
 test "every sample is run, only whole passes are measured, and the legs join up" {
   samples = each(0, 1, pass_size, 2 * pass_size + 7, leg_size + 2, 2 * leg_size + 9)
-  taps: List<Coefficient> = [3, -5, 0, 40, 3]
+  processor = each(one_word, bytes)
+  taps: List<Coefficient> = [3, -5, 0, if processor == bytes { 1_000_000_007 } else { 40 }, 3]
   (swept, inputs, outputs) = plain_sweep(taps, bench, samples)
-  expect sweep(compiled(taps), bench, samples) == swept
+  expect sweep(compiled(taps, processor), bench, samples) == swept
 
-  course = Course(compiled(taps), bench, samples, traced_leg_passes)
-  var seen = List<i32>(), made = List<i32>()
+  course = Course(compiled(taps, processor), bench, samples, traced_leg_passes)
+  var seen = List<i32>(), made = List<i128>()
   for leg in 0..course.legs() {
     _ = course.run(leg, (some_inputs, some_outputs) => {
       seen.extend(some_inputs)
-      made.extend(some_outputs)
+      match some_outputs {
+        :narrow(numbers) => made.append(numbers.map(number => i128(number)))
+        :wide(numbers) => made.extend(numbers)
+      }
     })
   }
 
@@ -81,7 +89,8 @@ test "the longest filter's legs join up" {
   var taps = List.filled(max_taps, Coefficient(0))
   (taps[0], taps[200], taps[max_taps - 1]) = (3, -7, 5)
   samples = leg_size + pass_size
-  expect sweep(compiled(taps), bench, samples) == plain_sweep(taps, bench, samples).0
+  built = compiled(taps, each(one_word, Processor { ..bytes, word_bits: 16 }))
+  expect sweep(built, bench, samples) == plain_sweep(taps, bench, samples).0
 }
 
 test "a program may have more delays than its filter has taps" {

@@ -56,6 +56,12 @@ fn add_plain_lines(edit text: List<u8>, inputs: [i32], outputs: [i32]) {
   }
 }
 
+pub fn add_wide_lines(edit text: List<u8>, inputs: [i32], outputs: [i128]) {
+  require outputs.size == inputs.size
+
+  for at, sample in inputs { text.extend("{sample},{outputs[at]}\n") }
+}
+
 // Returns false if a number has too many digits.
 inline fn Digits.spell(edit self, numbers: [i32]) -> Bool {
   require numbers.size == batch_size

@@ -33,3 +33,9 @@ test "every four digits" {
     expect (four_digits(u32(number)) | 0x3030_3030).le_bytes() == number.zero_pad(4).bytes
   }
 }
+
+test "a wide output is one number" {
+  var text = List<u8>()
+  add_wide_lines(edit text, [1, -2], [0, i128(Int.min_value()) * 4])
+  expect text == "1,0\n-2,-36893488147419103232\n".bytes
+}
