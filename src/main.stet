@@ -5,7 +5,7 @@ import io
 import system
 import ./compiler
 import ./design { Taps }
-import ./firmware { Firmware, Processor, WordBits }
+import ./firmware { Firmware, Processor, WordBits, WordCount }
 import ./gain
 import ./listing
 import ./ranges { InputRange }
@@ -25,6 +25,7 @@ data Options {
   input_min: i32 = -2048,          // the lowest sample that can come in
   input_max: i32 = 2047,           // the highest
   word_bits: WordBits = 32,        // the width of the processor's registers
+  words: WordCount = 1,            // the most words that one value may take, from 1 to 8
   search_steps: Size = 1_000_000,  // how long to search for cheap coefficients
   samples: Size = 1_000_000,       // how many samples of coins and hum to run the program on
   mains: Mains = 50,               // the hum's frequency, 50 or 60
@@ -88,7 +89,7 @@ fn run(options: Options) -> Exit {
   wanted = request.parse(options.rate, options.keep, options.suppress)
   refuse_same_file(options)
   input = InputRange { low: options.input_min, high: options.input_max }
-  processor = Processor { input, word_bits: options.word_bits }
+  processor = Processor { input, word_bits: options.word_bits, words: options.words }
   compiled = compiler.compile(wanted, options.taps, processor, options.search_steps)
   scene = Scene { rate: wanted.rate, mains: options.mains, input }
   swept = run_sweep(compiled.firmware, scene, options.samples, options.trace?.path())
@@ -117,6 +118,7 @@ spec fn is_for(built: Firmware, options: Options) -> Bool {
   built.processor.input.low == options.input_min
     and built.processor.input.high == options.input_max
     and built.processor.word_bits == options.word_bits
+    and built.processor.words == options.words
 }
 
 fn run_sweep(built: Firmware, scene: Scene, samples: Size, trace_path: Path?) -> Sweep {
@@ -138,6 +140,11 @@ fn run_sweep(built: Firmware, scene: Scene, samples: Size, trace_path: Path?) ->
   swept else panic("a save that succeeds has called its closure")
 }
 
+fn refusal_text(needed_bits: Int, options: Options) -> Text {
+  in_words = if options.words > 1 { " in each of {options.words} words" } else { "" }
+  "refused: the filter needs {needed_bits} bits{in_words}, and the processor has {options.word_bits}"
+}
+
 fn stop(exit: Exit, message: Str) -> u8 {
   io.report(exit.code, "shiftadd: {system.unquoted_line(message)}")
 }
@@ -156,10 +163,7 @@ fn main() -> u8 {
   exit = run(options) catch failure {
     return match failure {
       request.BadRequest(bad) => stop(:bad_request, bad.message)
-      compiler.TooWide(wide) => stop(
-        :too_wide,
-        "refused: the filter needs {wide.needed_bits} bits, and the processor has {options.word_bits}",
-      )
+      compiler.TooWide(wide) => stop(:too_wide, refusal_text(wide.needed_bits, options))
       SameFile(_) => stop(:bad_request, "--program and --trace are the same file")
       io.Error(error) => stop(:not_written, "{error}")
     }

@@ -33,6 +33,36 @@ test "a filter that's too wide is refused, with 3" with scenarios {
   })
 }
 
+test "a refusal names the narrowest word for the words that were given" with scenarios {
+  with_tool(() => {
+    command = "--keep 0-2000 --search-steps 0 --samples 9 --words 5 --program p --trace t"
+    expect run_command("{command} --word-bits 2")
+      == refusal(3, "refused: the filter needs 3 bits in each of 5 words, and the processor has 2")
+    expect read_file("p") is none and read_file("t") is none
+    expect run_command("{command} --word-bits 3").exit_code == 0
+  })
+}
+
+test "--words is from 1 to 8, and 1 if it's left out" with scenarios {
+  with_tool(() => {
+    for words in ["0", "9", "-1", "1.5", "two"] {
+      result = run_command("--keep 0-400 --words={words}")
+      expect result.exit_code == 2 and result.stdout == "" and result.stderr.contains("--words")
+    }
+
+    expect run_command("{low_pass} --taps 7 --words 1") == run_command("{low_pass} --taps 7")
+  })
+}
+
+test "the trace is the same in one word or in several" with scenarios {
+  with_tool(() => {
+    command = "--keep 0-400 --suppress 1200-2000:30 --taps 9 --search-steps 0 --samples 17000"
+    expect run_command("{command} --trace one").exit_code == 0
+    expect run_command("{command} --trace several --word-bits 3 --words 8").exit_code == 0
+    expect read_file("one") == read_file("several")
+  })
+}
+
 test "a bad request exits with 2" with scenarios {
   with_tool(() => {
     expect run_command("") == refusal(2, "give at least one band to --keep")

@@ -3,9 +3,9 @@ import unicode
 import ./compiler { Compiled }
 import ./digits
 import ./emit { emit }
-import ./firmware { Firmware }
+import ./firmware { Firmware, Processor }
 import ./gain { meets }
-import ./program { additions_in }
+import ./program
 import ./request { Request }
 import ./response { BandResponse, Filter, Reading, decibels }
 import ./sweep { Power, Sweep }
@@ -39,7 +39,7 @@ spec fn verdict_line(request: Request, filter: Filter) -> [u8] {
 }
 
 spec fn additions_phrase(built: Firmware) -> [u8] {
-  "Additions: " + signed_decimal(additions_in(built.code)) + " for each sample"
+  "Additions: " + signed_decimal(built.additions()) + " for each sample"
 }
 
 fn filter_section(request: Request, filter: Filter) -> Text {
@@ -124,21 +124,31 @@ fn additions_section(compiled: Compiled) -> Text {
     ["{merged}", "with their repeated subexpressions merged"],
     ["{final}", "after searching for cheaper coefficients"],
   ]
-  "Additions: {final} for each sample, which saves {plain - final}\n"
-    + indented_table(rows, [:right])
+  savings =
+    "{final} for each sample, which saves {plain - final}\n" + indented_table(rows, [:right])
+  if compiled.firmware.processor.words == 1 { return "Additions: {savings}" }
+
+  "Additions: {compiled.firmware.additions()} for each sample, counting each word\nSums: {savings}"
 }
 
 fn widths_section(built: Firmware) -> Text {
   widest = built.widths.max() else panic("a program has an instruction")
-  input = built.processor.input
+  Processor { input, word_bits, words } = built.processor
   output = built.ranges[built.code.size - 1]
-  var rows: List<List<Text>> = [["bits"], ["registers"]]
+  var rows: List<List<Text>> = [["bits"], [if words == 1 { "registers" } else { "values" }]]
   for width in Set.of(built.widths).keys().sorted() {
     rows[0].push("{width}")
     rows[1].push("{built.widths.count(each => each == width)}")
   }
 
-  "Widths: {widest} of the processor's {built.processor.word_bits} bits are needed\n"
+  needed = if words == 1 {
+    "{widest} of the processor's {word_bits} bits are needed"
+  } else {
+    taken = built.processor.words_for(widest).with_noun("word", "words")
+    "{widest} bits are needed, in {taken} of {word_bits}"
+  }
+
+  "Widths: {needed}\n"
     + "  An input from {input.low} to {input.high} gives an output from {output.low} to {output.high}.\n"
     + indented_table(rows, [unicode.Align.left] + List.filled(rows[0].size, unicode.Align.right))
 }

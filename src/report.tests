@@ -1,5 +1,4 @@
 import random
-import ./firmware { Processor }
 import ./ranges { InputRange }
 import ./scene { Coin, Scene }
 import ./sweep { Finding }
@@ -33,6 +32,30 @@ test "a whole report, worked by hand" {
       An input from -8 to 7 gives an output from -32 to 28.
       bits       4  5  6
       registers  2  1  3
+
+    """
+}
+
+test "the additions and widths of values that may take several words, worked by hand" {
+  (word_bits, additions, taken) = each((5, 4, "2 words of 5"), (6, 2, "1 word of 6"))
+  filter = Filter { coefficients: [1, 2, 1], scale_bits: 2 }
+  processor = Processor { input: InputRange { low: -8, high: 7 }, word_bits, words: 3 }
+  built = firmware.verify(emit(filter.coefficients), filter.coefficients, processor)
+  rounded = Filter { coefficients: [7, 14, 7], scale_bits: 5 }
+
+  expect additions_section(Compiled { filter, firmware: built, rounded }) == """
+    Additions: {additions} for each sample, counting each word
+    Sums: 2 for each sample, which saves 3
+      5  with rounded coefficients, each built by itself
+      3  with their repeated subexpressions merged
+      2  after searching for cheaper coefficients
+
+    """
+  expect widths_section(built) == """
+    Widths: 6 bits are needed, in {taken}
+      An input from -8 to 7 gives an output from -32 to 28.
+      bits    4  5  6
+      values  2  1  3
 
     """
 }
