@@ -1,6 +1,7 @@
 #!/usr/bin/env python3
 """Checks the built program's report, listing and trace, with none of its own code."""
 import cmath
+import functools
 import math
 import os
 import re
@@ -20,6 +21,10 @@ def compile_filter(bands, options):
     return done, time.monotonic() - started
 
 
+def numbers_in(text):
+    return [int(word.lstrip("r")) for word in text.split()]
+
+
 def read_listing():
     """Returns (operation, operands, bits, low, high) for each register."""
     code = []
@@ -28,7 +33,7 @@ def read_listing():
             continue
         found = re.fullmatch(r"r(\d+) = (\w+)(.*); (\d+) bits, (\S+) to (\S+)\n", line)
         assert int(found[1]) == len(code)
-        operands = [int(word.lstrip("r")) for word in found[3].split()]
+        operands = numbers_in(found[3])
         code.append((found[2], operands, int(found[4]), int(found[5]), int(found[6])))
     return code
 
@@ -55,6 +60,54 @@ def interpret(code, samples):
         yield now[-1]
 
 
+def read_word_listing():
+    """Returns (operation, operands) for each register, and (registers, bits, low, high) for each
+    value. The last value is the output."""
+    heading, _, *lines = open("listing").read().splitlines()
+    code, values = [], []
+    for line in lines:
+        if found := re.fullmatch(r"; (\d+) bits, (\S+) to (\S+) in (.*)", line):
+            values.append((numbers_in(found[4]), int(found[1]), int(found[2]), int(found[3])))
+        else:
+            found = re.fullmatch(rf"r{len(code)} = (\w+)(.*)", line)
+            code.append((found[1], numbers_in(found[2])))
+    assert numbers_in(re.search(r"The output is (.*), scaled", heading)[1]) == values[-1][0]
+    return code, values
+
+
+def interpret_words(code, values, word_bits, samples):
+    """Yields each output, and insists that every value stays in its range and width."""
+    size = 1 << word_bits
+    before = [0] * len(code)
+    for sample in samples:
+        now, carry, borrow = [], None, None
+        for instruction in code:
+            match instruction:
+                case "input", [place]: result = sample >> (place * word_bits)
+                case "zero", []: result = 0
+                case "add", [a, b]: result = now[a] + now[b]
+                case "adc", [a, b]: result = now[a] + now[b] + carry
+                case "sub", [a, b]: result = now[a] - now[b]
+                case "sbc", [a, b]: result = now[a] - now[b] - borrow
+                case "shl", [a, n] if n < word_bits: result = now[a] << n
+                case "shld", [a, b, n] if n < word_bits:
+                    result = (now[a] * size + now[b]) << n >> word_bits
+                case "sign", [a]: result = -(now[a] >> (word_bits - 1))
+                case "delay", [a]: result = before[a]
+                case _: raise AssertionError(instruction)
+            carry = result >= size if instruction[0] in ("add", "adc") else None
+            borrow = result < 0 if instruction[0] in ("sub", "sbc") else None
+            now.append(result % size)
+
+        for registers, bits, low, high in values:
+            value = sum(now[register] * size**place for place, register in enumerate(registers))
+            if 2 * now[registers[-1]] >= size:
+                value -= size**len(registers)
+            assert -(1 << (bits - 1)) <= low <= value <= high < 1 << (bits - 1)
+        before = now
+        yield value
+
+
 def convolve(taps, samples, at):
     return sum(tap * samples[at - age] for age, tap in enumerate(taps[:at + 1]))
 
@@ -70,31 +123,47 @@ def shortfall_db(taps, scale_bits, band):
     return worst
 
 
-def check(bands, options, is_met, low=-2048, high=2047, word_bits=32, samples=5000):
+def check(bands, options, is_met, low=-2048, high=2047, word_bits=32, words=1, samples=5000):
     done, seconds = compile_filter(bands, f"{options} --input-min={low} --input-max={high} "
-                                          f"--word-bits {word_bits} --samples {samples}")
+                                          f"--word-bits {word_bits} --words {words} "
+                                          f"--samples {samples}")
     report = done.stdout
     assert done.returncode == (0 if is_met else 1), report
     head = re.match(r"Filter: .* 2\^(\d+)\n([-\d\s]+)", report)
     scale_bits, taps = int(head[1]), [int(word) for word in head[2].split()]
 
-    code = read_listing()
-    additions = sum(operation in ("add", "sub") for operation, *_ in code)
-    widest = max(bits for _, _, bits, _, _ in code)
+    if words == 1:
+        code = read_listing()
+        values = [([register], *line[2:]) for register, line in enumerate(code)]
+        run = functools.partial(interpret, code)
+    else:
+        code, values = read_word_listing()
+        run = functools.partial(interpret_words, code, values, word_bits)
+
+    additions = sum(operation in ("add", "sub", "adc", "sbc") for operation, *_ in code)
+    widest = max(bits for _, bits, _, _ in values)
     assert f"Additions: {additions} " in report
-    assert f"Widths: {widest} " in report and widest <= word_bits
+    assert f"Widths: {widest} " in report
+    for registers, bits, _, _ in values:
+        assert len(registers) == math.ceil(bits / word_bits) <= words
 
     # The inputs that drive the output to each end of its range.
     worst = [high if tap > 0 else low for tap in reversed(taps)]
     worst += [low + high - sample for sample in worst]
-    outputs = list(interpret(code, worst))
+    outputs = list(run(worst))
     assert outputs == [convolve(taps, worst, at) for at in range(len(worst))]
-    assert (min(outputs), max(outputs)) == code[-1][3:]
+
+    # If the input is never 0, an end may only be reached before all of the samples have arrived.
+    if not low <= 0 <= high:
+        for extreme, whole in (max, worst[:len(taps)]), (min, worst[len(taps):]):
+            tails = [whole[start:] for start in range(len(taps))]
+            outputs += run(extreme(tails, key=lambda tail: convolve(taps, tail, len(tail) - 1)))
+    assert (min(outputs), max(outputs)) == values[-1][2:]
 
     rows = [line.split(",") for line in open("trace").read().split()[1:]]
     inputs, traced = [int(row[0]) for row in rows], [int(row[1]) for row in rows]
     assert len(rows) == samples
-    assert list(interpret(code, inputs[:600])) == traced[:600]
+    assert list(run(inputs[:600])) == traced[:600]
     assert all(traced[at] == convolve(taps, inputs, at) for at in range(0, samples, 251))
 
     # This grid isn't the program's, and the report rounds up to 0.01 dB.
@@ -122,3 +191,10 @@ check([("keep", 0, 500, 0.01), ("suppress", 700, 2000, 100)], quick, is_met=True
 
 # The most taps that there can be.
 check([("suppress", 0, 160, 60), ("keep", 180, 1200, 0.5)], f"{quick} --taps 512", is_met=True)
+
+# Values of several words, at the spec's size, in words of an odd width, and for the widest input.
+_, seconds = check(coins, "--taps 101", is_met=True, word_bits=8, words=4, samples=1_000_000)
+assert seconds < 20, seconds
+check(coins, f"{quick} --taps 40", is_met=False, low=5, high=200, word_bits=3, words=8)
+check([("keep", 0, 300, 0.0001), ("suppress", 600, 700, 160)], f"{quick} --taps 25", is_met=False,
+      low=-2**31, high=2**31 - 1, word_bits=31, words=3)
