@@ -156,12 +156,29 @@ pub fn Firmware.sums(self) -> Size { program.count_additions(@code) }
 
 // Each sum or difference costs an addition for each word of its result.
 pub fn Firmware.additions(self) -> Int {
+  claim result == @additions_before(@code.size)
+  claim result >= program.additions_in(@code)
+  claim if @processor.words == 1 { result == program.additions_in(@code) }
+
   var total = 0
   for register, instruction in @code {
+    invariant total == @additions_before(register)
+    invariant total >= program.additions_in(@code[..register])
+    invariant if @processor.words == 1 { total == program.additions_in(@code[..register]) }
+
     if instruction is :add(_, _) | :subtract(_, _) {
       total += @processor.words_for(@widths[register])
     }
   }
 
   total
+}
+
+pub spec fn Firmware.additions_before(self, end: Int) -> Int {
+  decreases end
+
+  if not 0 < end <= @code.size { return 0 }
+  is_sum = @code[end - 1] is :add(_, _) | :subtract(_, _)
+  @additions_before(end - 1)
+    + if is_sum { @widths[end - 1].ceil_div(@processor.word_bits) } else { 0 }
 }
