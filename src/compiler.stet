@@ -13,6 +13,8 @@ import ./response { Filter, Grid, ScaleBits }
 import ./rounding
 import ./search { Start }
 
+part proofs/compiler
+
 // If the request can't be met, a filter may have this much more error than the best (0.26 dB).
 const shortfall_allowance = 1.03
 
@@ -159,11 +161,12 @@ fn Shortlist.of(
   claim every filter in result.filters { found.has(filter) }
   claim result.is_met == any filter in found { gain.meets(filter, request) }
 
+  wanted: ProofOnly<Request> = proof_only(request)
   grid = Grid(request)
-  met = passing(found, filter => response.are_all_met(grid.measure(filter)))
+  met = passing(found, filter => is_met_on(grid, filter, wanted))
   is_met = not met.is_empty()
   filters = if is_met { met } else { copy found }
-  Shortlist { request: proof_only(request), filters, is_met, plainest, least_error }
+  Shortlist { request: wanted, filters, is_met, plainest, least_error }
 }
 
 // `parallel.filter` would measure so few filters on one core.
@@ -171,6 +174,10 @@ inline fn passing(filters: [Filter], passes: pure fn(Filter) -> Bool) -> List<Fi
   verdicts = parallel.map(filters, filter => passes(filter))
   var passed = List<Filter>()
   for at, filter in filters {
+    invariant every done in 0..at {
+      if verdicts[done] { passed.has(filters[done]) }
+    }
+
     if verdicts[at] { passed.push(filter) }
   }
 
@@ -228,6 +235,15 @@ fn is_within(filter: Filter, counts: [Taps]) -> Bool {
   counts.any(count => 1 <= filter.coefficients.size <= count)
 }
 
+fn is_met_on(grid: Grid, filter: Filter, request: ProofOnly<Request>) -> Bool {
+  proved require grid.is_for(request)
+  claim result == gain.meets(filter, request)
+
+  responses = grid.measure(filter)
+  prove response.are_true_of(responses, filter, request)
+  response.are_all_met(responses)
+}
+
 fn error_of(grid: Grid, filter: Filter) -> F64 { response.largest_error(grid.measure(filter)) }
 
 // Of two that take as many additions, it prefers the one with fewer bits in all of its values.
@@ -238,20 +254,39 @@ fn cheapest_that_fits(filters: [Filter], processor: Processor) -> (Filter, Firmw
   }
 
   // It chooses one of the filters, and none that fits takes fewer additions.
-  claim if succeeds { filters.has(result.0) }
+  claim if succeeds {
+    filters.has(result.0)
+      and result.1.code == emit(result.0.coefficients)
+      and fits_in(result.0, processor.input, processor.word_bits * processor.words)
+  }
+
   claim if succeeds {
     every filter in filters {
-      if fits_in(filter, processor.input, processor.word_bits) {
-        result.1.additions() <= program.count_additions(emit(filter.coefficients))
+      if fits_in(filter, processor.input, processor.word_bits * processor.words) {
+        costs_at_least(
+          emit(filter.coefficients),
+          processor,
+          result.1.additions_before(result.1.code.size),
+        )
       }
     }
   }
 
   // It only refuses if none fits, and then it names the narrowest word that one would fit in.
+  claim if fails {
+    every filter in filters {
+      not fits_in(filter, processor.input, processor.word_bits * processor.words)
+    }
+  }
+
   claim if fails TooWide { needed_bits } {
     needed_bits > processor.word_bits
-      and (any filter in filters { fits_in(filter, processor.input, needed_bits) })
-      and every filter in filters { not fits_in(filter, processor.input, needed_bits - 1) }
+      and (any filter in filters {
+        fits_in(filter, processor.input, needed_bits * processor.words)
+      })
+      and every filter in filters {
+        not fits_in(filter, processor.input, (needed_bits - 1) * processor.words)
+      }
   }
 
   var best: (Filter, Firmware)? = none, fewest_bits = Int.max_value()
@@ -260,40 +295,67 @@ fn cheapest_that_fits(filters: [Filter], processor: Processor) -> (Filter, Firmw
       filters.has(chosen)
         and built.coefficients == chosen.coefficients
         and built.processor == processor
+        and built.code == emit(chosen.coefficients)
+        and fits_in(chosen, processor.input, processor.value_bits())
     }
 
     invariant every i in 0..at {
-      if fits_in(filters[i], processor.input, processor.word_bits) {
+      if fits_in(filters[i], processor.input, processor.value_bits()) {
         best is some((_, built))
-          and built.additions() <= program.count_additions(emit(filters[i].coefficients))
+          and costs_at_least(
+            emit(filters[i].coefficients),
+            processor,
+            built.additions_before(built.code.size),
+          )
       }
     }
 
     invariant fewest_bits > processor.word_bits
     invariant at > 0 or fewest_bits == Int.max_value()
     invariant if best is none {
-      (at == 0 or any one in filters { fits_in(one, processor.input, fewest_bits) })
-        and every i in 0..at { not fits_in(filters[i], processor.input, fewest_bits - 1) }
+      (at == 0
+          or any one in filters { fits_in(one, processor.input, fewest_bits * processor.words) })
+        and every i in 0..at {
+          not fits_in(filters[i], processor.input, (fewest_bits - 1) * processor.words)
+        }
     }
 
     // Each sum costs at least one addition.
     code = emit(filter.coefficients)
+    proof sums_are_a_bound(code, processor)
     if best is some((_, rival)) and rival.additions() < program.count_additions(code) { continue }
     built = firmware.verify(code, filter.coefficients, processor) catch refusal {
       :too_wide(bits) = refusal else panic("the emitted program doesn't compute its filter")
-      fewest_bits = min(fewest_bits, bits)
+      in_each = bits.ceil_div(processor.words)
+      prove (in_each - 1) * processor.words < bits <= in_each * processor.words
+      proof fits_wider(filter, processor.input, bits, in_each * processor.words)
+      fewest_bits = min(fewest_bits, in_each)
       continue
     }
 
+    proof cost_is_known(built)
     if best is some((_, rival)) and cost(rival) <= cost(built) { continue }
     best = (filter, built)
   }
 
-  best else fail TooWide { needed_bits: fewest_bits.ceil_div(processor.words) }
+  best else fail TooWide { needed_bits: fewest_bits }
 }
 
 spec fn fits_in(filter: Filter, input: InputRange, bits: Int) -> Bool {
   firmware.runs_in(emit(filter.coefficients), input, bits)
+}
+
+// The program takes this many additions or more on this word, however many words a value may take.
+spec fn costs_at_least(code: [program.Instruction], processor: Processor, additions: Int) -> Bool {
+  every built: Firmware {
+    if is_built_for(built, code, processor) { additions <= built.additions_before(code.size) }
+  }
+}
+
+spec fn is_built_for(built: Firmware, code: [program.Instruction], processor: Processor) -> Bool {
+  built.code == code
+    and built.processor.input == processor.input
+    and built.processor.word_bits == processor.word_bits
 }
 
 fn cost(built: Firmware) -> (Int, Int) { (built.additions(), built.widths.sum()) }

@@ -157,14 +157,10 @@ pub fn Firmware.sums(self) -> Size { program.count_additions(@code) }
 // Each sum or difference costs an addition for each word of its result.
 pub fn Firmware.additions(self) -> Int {
   claim result == @additions_before(@code.size)
-  claim result >= program.additions_in(@code)
-  claim if @processor.words == 1 { result == program.additions_in(@code) }
 
   var total = 0
   for register, instruction in @code {
     invariant total == @additions_before(register)
-    invariant total >= program.additions_in(@code[..register])
-    invariant if @processor.words == 1 { total == program.additions_in(@code[..register]) }
 
     if instruction is :add(_, _) | :subtract(_, _) {
       total += @processor.words_for(@widths[register])
@@ -175,10 +171,39 @@ pub fn Firmware.additions(self) -> Int {
 }
 
 pub spec fn Firmware.additions_before(self, end: Int) -> Int {
+  // A sum costs at least one addition, and just one if a value is one word.
+  claim if 0 <= end <= @code.size {
+    sums = program.additions_in(@code[..end])
+    if @processor.words == 1 { result == sums } else { result >= sums }
+  }
+
   decreases end
 
   if not 0 < end <= @code.size { return 0 }
   is_sum = @code[end - 1] is :add(_, _) | :subtract(_, _)
   @additions_before(end - 1)
     + if is_sum { @widths[end - 1].ceil_div(@processor.word_bits) } else { 0 }
+}
+
+// What a program costs doesn't depend on how many words its values may take.
+pub proof fn costs_the_same(one: Firmware, other: Firmware, end: Int) {
+  require one.code == other.code, one.processor.input == other.processor.input
+  require one.processor.word_bits == other.processor.word_bits
+  claim one.additions_before(end) == other.additions_before(end)
+  decreases max(end, 0)
+
+  if 0 < end <= one.code.size {
+    costs_the_same(one, other, end - 1)
+    is_no_wider(one, other, end - 1)
+    is_no_wider(other, one, end - 1)
+  }
+}
+
+proof fn is_no_wider(one: Firmware, other: Firmware, register: Int) {
+  require one.code == other.code, one.processor.input == other.processor.input
+  require 0 <= register < one.code.size
+  claim one.widths[register] <= other.widths[register]
+
+  (range, width) = (one.ranges[register], other.widths[register])
+  prove fits(range.low, width) and fits(range.high, width)
 }

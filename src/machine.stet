@@ -30,7 +30,7 @@ pub spec fn Machine.is_running(self, built: Firmware, heard: [i32]) -> Bool {
       and running.plan.code == built.code
       and running.plan.widths == built.widths
       and sums.coefficients == built.coefficients
-    :several_words(running) => identical(running.program.firmware, built)
+    :several_words(running) => identical(running.program.firmware, built) and running.heard == heard
   }
 }
 
@@ -43,12 +43,31 @@ pub fn Machine.run(
   at: Size,
   count: Size,
 ) -> Outputs {
+  spec run_up = built.coefficients.size - 1
+
+  proved require 0 <= run_up and run_up + at + count <= history.size
+  proved require every place in 0..run_up { history[place] == 0 }
+  proved require @is_running(built, history[run_up..][..at])
+  claim if succeeds { @is_running(built, history[run_up..][..at + count]) }
+  claim if succeeds {
+    result.numbers().size == count and every i, output in result.numbers() {
+      output == program.convolution(built.coefficients, history[run_up..][..at + i + 1])
+    }
+  }
+
+  // No check can fail, for samples in the declared range.
+  claim if built.processor.input.allows(history[run_up..]) { succeeds }
+
+  proof windows_are_enough(built.coefficients, history, at, count)
   match edit self {
     :one_word(running, sums) => {
       window = history[at..][..sums.taps - 1 + count]
       var outputs = List.filled(count, i32(0))
       running.run(window[sums.taps - 1..], edit outputs)
-      proof outputs_are_sums(built, history, at, outputs)
+      prove every i, output in outputs {
+        output == program.convolution(built.coefficients, history[run_up..][..at + i + 1])
+      }
+
       if not sums.gives(window, outputs) { fail Mismatch {} }
       :narrow(outputs)
     }
@@ -57,6 +76,12 @@ pub fn Machine.run(
       window = history[at..][..taps - 1 + count]
       var outputs = List.filled(count, i128(0))
       running.run(window[taps - 1..], edit outputs)
+      prove every i, output in outputs {
+        if built.processor.input.allows(history[run_up..][..at + i + 1]) {
+          output == program.convolution(built.coefficients, history[run_up..][..at + i + 1])
+        }
+      }
+
       coefficients = running.program.firmware.coefficients
       if not convolution.gives_wide(coefficients, window, outputs) { fail Mismatch {} }
       :wide(outputs)
@@ -65,15 +90,18 @@ pub fn Machine.run(
 }
 
 pub fn Outputs.drop_first(edit self, count: Size) {
+  proved require count <= @numbers().size
+  claim @numbers() == (old self).numbers()[count..]
+
   match edit self {
     :narrow(numbers) => numbers.remove_range(0, count)
     :wide(numbers) => numbers.remove_range(0, count)
   }
 }
 
-pub spec fn Outputs.numbers(self) -> [Int] {
+pub spec fn Outputs.numbers(self) -> [i128] {
   match self {
-    :narrow(numbers) => numbers.map(number => Int(number))
-    :wide(numbers) => numbers.map(number => Int(number))
+    :narrow(numbers) => numbers.map(number => i128(number))
+    :wide(numbers) => numbers
   }
 }

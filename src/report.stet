@@ -39,7 +39,7 @@ spec fn verdict_line(request: Request, filter: Filter) -> [u8] {
 }
 
 spec fn additions_phrase(built: Firmware) -> [u8] {
-  "Additions: " + signed_decimal(built.additions()) + " for each sample"
+  "Additions: " + signed_decimal(built.additions_before(built.code.size)) + " for each sample"
 }
 
 fn filter_section(request: Request, filter: Filter) -> Text {

@@ -50,9 +50,14 @@ spec fn Span.covers(self, band: Band, rate: Rate) -> Bool {
 pub type Grid { rate: Rate, bands: List<(Band, Span)> }
   claim every (band, span) in @bands { span.covers(band, @rate) }
 
+pub spec fn Grid.is_for(self, request: Request) -> Bool {
+  @rate == request.rate
+    and @bands.size == request.bands.size
+    and every at, band in request.bands { identical(@bands[at].0, band) }
+}
+
 pub fn Grid.new(request: Request) -> Grid {
-  claim result.rate == request.rate and result.bands.size == request.bands.size
-  claim every at, band in request.bands { identical(result.bands[at].0, band) }
+  claim result.is_for(request)
 
   bands = request.bands.map(band => (band, Span(band.low_hz, band.high_hz, request.rate)))
   Grid { rate: request.rate, bands }

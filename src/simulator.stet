@@ -1,4 +1,4 @@
-// Runs a program on the simulated processor, and traps if a register overflows its width.
+// Runs a program whose values each take one register, and traps if a register overflows its width.
 //
 // A program has no feedback, so each instruction can run on a whole block of samples before the
 // next one starts. That gives the answers of running it a sample at a time, in vector instructions.
@@ -27,6 +27,7 @@ pub type Simulator {
 }
 
 pub fn Simulator.new(firmware: Firmware) -> Simulator {
+  proved require firmware.processor.words == 1
   claim result.plan.code == firmware.code and result.plan.widths == firmware.widths
   claim result.is_ready() and result.heard.is_empty()
 

@@ -162,7 +162,7 @@ type Leg {
   recorded: ProofOnly<List<i32>>,
   // All that it gave to `visit`.
   inputs: ProofOnly<List<i32>> = proof_only([]),
-  outputs: ProofOnly<List<Int>> = proof_only([]),
+  outputs: ProofOnly<List<i128>> = proof_only([]),
 }
 
 inline fn Leg.give(edit self, inputs: [i32], outputs: Outputs, visit: fn([i32], Outputs)) {

@@ -99,15 +99,30 @@ fn word_lines(lowered: WordProgram) -> List<Text> {
 
   var lines = List<Text>(), described: Size = 0
   for register, instruction in lowered.code {
-    lines.push(word_statement(register, instruction))
-    while described < lowered.values.size
-        and lowered.values[described].all(word => word <= register) {
-      lines.push(value_comment(lowered, described))
+    invariant lists_program(lines, lowered, register, described)
+    invariant every line in lines { not line.has('\n') }
+    invariant not is_ready(lowered, described, register)
+
+    line = word_statement(register, instruction)
+    proof statement_is_added(lines, line, lowered, register, described)
+    lines.push(line)
+    while is_ready(lowered, described, register + 1) {
+      invariant lists_program(lines, lowered, register + 1, described)
+      invariant every each in lines { not each.has('\n') }
+
+      comment = value_comment(lowered, described)
+      proof comment_is_added(lines, comment, lowered, register + 1, described)
+      lines.push(comment)
       described += 1
     }
   }
 
   lines
+}
+
+// Whether there's such a value, and all of its registers are among those that have been listed.
+fn is_ready(lowered: WordProgram, at: Size, listed: Int) -> Bool {
+  at < lowered.values.size and lowered.values[at].all(register => register < listed)
 }
 
 fn word_statement(register: Size, instruction: WordInstruction) -> Text {

@@ -14,24 +14,19 @@ pub proof fn old_samples_are_forgotten(coefficients: [Int], older: [i32], newer:
   }
 }
 
-proof fn outputs_are_sums(built: Firmware, history: [i32], at: Int, outputs: [i32]) {
-  spec taps = built.coefficients.size
-  spec samples = history[taps - 1..]
+proof fn windows_are_enough(coefficients: [Int], history: [i32], at: Int, count: Int) {
+  spec taps = coefficients.size
 
-  require 1 <= taps, 0 <= at, taps - 1 + at + outputs.size <= history.size <= 1 << 48
+  require 1 <= taps, 0 <= at, 0 <= count, taps - 1 + at + count <= history.size
   require every place in 0..taps - 1 { history[place] == 0 }
-  require simulator.are_outputs(outputs, built.code, samples[..at], samples[at..][..outputs.size])
 
-  claim every i, output in outputs {
-    output == program.convolution(built.coefficients, samples[..at + i + 1])
-      and output == program.convolution(
-        built.coefficients,
-        history[at..][..taps - 1 + outputs.size][i..][..taps],
-      )
+  claim every i in 0..count {
+    program.convolution(coefficients, history[taps - 1..][..at + i + 1])
+      == program.convolution(coefficients, history[at..][..taps - 1 + count][i..][..taps])
   } by {
-    heard = samples[..at + i + 1]
-    window = history[at..][..taps - 1 + outputs.size][i..][..taps]
-    old_samples_are_forgotten(built.coefficients, history[..taps - 1], heard)
-    old_samples_are_forgotten(built.coefficients, history[..at + i], window)
+    heard = history[taps - 1..][..at + i + 1]
+    window = history[at..][..taps - 1 + count][i..][..taps]
+    old_samples_are_forgotten(coefficients, history[..taps - 1], heard)
+    old_samples_are_forgotten(coefficients, history[..at + i], window)
   }
 }
