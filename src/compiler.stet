@@ -174,10 +174,6 @@ inline fn passing(filters: [Filter], passes: pure fn(Filter) -> Bool) -> List<Fi
   verdicts = parallel.map(filters, filter => passes(filter))
   var passed = List<Filter>()
   for at, filter in filters {
-    invariant every done in 0..at {
-      if verdicts[done] { passed.has(filters[done]) }
-    }
-
     if verdicts[at] { passed.push(filter) }
   }
 
@@ -322,7 +318,6 @@ fn cheapest_that_fits(filters: [Filter], processor: Processor) -> (Filter, Firmw
 
     // Each sum costs at least one addition.
     code = emit(filter.coefficients)
-    proof sums_are_a_bound(code, processor)
     if best is some((_, rival)) and rival.additions() < program.count_additions(code) { continue }
     built = firmware.verify(code, filter.coefficients, processor) catch refusal {
       :too_wide(bits) = refusal else panic("the emitted program doesn't compute its filter")

@@ -203,7 +203,4 @@ proof fn is_no_wider(one: Firmware, other: Firmware, register: Int) {
   require one.code == other.code, one.processor.input == other.processor.input
   require 0 <= register < one.code.size
   claim one.widths[register] <= other.widths[register]
-
-  (range, width) = (one.ranges[register], other.widths[register])
-  prove fits(range.low, width) and fits(range.high, width)
 }

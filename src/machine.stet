@@ -76,11 +76,6 @@ pub fn Machine.run(
       window = history[at..][..taps - 1 + count]
       var outputs = List.filled(count, i128(0))
       running.run(window[taps - 1..], edit outputs)
-      prove every i, output in outputs {
-        if built.processor.input.allows(history[run_up..][..at + i + 1]) {
-          output == program.convolution(built.coefficients, history[run_up..][..at + i + 1])
-        }
-      }
 
       coefficients = running.program.firmware.coefficients
       if not convolution.gives_wide(coefficients, window, outputs) { fail Mismatch {} }

@@ -30,7 +30,7 @@ proof fn splits(number: Int, size: Int, high: Int, low: Int) {
   claim number.floor_div(size) == high and number.floor_mod(size) == low
 }
 
-pub proof fn next_place(number: Int, bits: WordBits, place: Int) {
+proof fn next_place(number: Int, bits: WordBits, place: Int) {
   require place >= 0
   claim from_place(number, bits, place)
     == from_place(number, bits, place + 1) * (1 << bits) + word_at(number, bits, place)
@@ -47,6 +47,9 @@ pub proof fn adds(a: Int, b: Int, bits: WordBits, place: Int) {
   decreases place
 
   if place > 0 { adds(a, b, bits, place - 1) }
+
+  // Each number is its word here and what's above, so the total is the sum's word and the next
+  // carry.
   next_place(a, bits, place)
   next_place(b, bits, place)
   next_place(a + b, bits, place)
@@ -64,9 +67,6 @@ pub proof fn subtracts(a: Int, b: Int, bits: WordBits, place: Int) {
   decreases place
 
   if place > 0 { subtracts(a, b, bits, place - 1) }
-  next_place(a, bits, place)
-  next_place(b, bits, place)
-  next_place(a - b, bits, place)
   splits(total, 1 << bits, -borrow(a, b, bits, place + 1), word_at(a - b, bits, place))
 }
 
@@ -86,19 +86,11 @@ pub proof fn place_is_quotient(number: Int, bits: WordBits, place: Int) {
 
   if place > 0 {
     place_is_quotient(number, bits, place - 1)
-    shift_of_sum((place - 1) * bits, bits)
     divides_twice(number, 1 << ((place - 1) * bits), 1 << bits)
   }
 }
 
 pub proof fn zero_has_no_bits(bits: WordBits, place: Int) { claim from_place(0, bits, place) == 0 }
-
-pub proof fn fits_wider(number: Int, width: Int, wider: Int) {
-  require fits(number, width), width <= wider
-  claim fits(number, wider)
-
-  shift_of_sum(width - 1, wider - width)
-}
 
 proof fn quotient_is_within(number: Int, size: Int, half: Int) {
   require size > 0, -(size * half) <= number < size * half
@@ -111,19 +103,11 @@ pub proof fn sign_extends(number: Int, bits: WordBits, size: Int, place: Int) {
   claim from_place(number, bits, place) == -Int(word_at(number, bits, size - 1) >= 1 << (bits - 1))
   decreases place
 
-  below = from_place(number, bits, place - 1)
   if place > size {
     sign_extends(number, bits, size, place - 1)
   } else {
     place_is_quotient(number, bits, size - 1)
-    shift_of_sum((size - 1) * bits, bits - 1)
     quotient_is_within(number, 1 << ((size - 1) * bits), 1 << (bits - 1))
-  }
-
-  if below < 0 {
-    splits(below, 1 << bits, -1, below + (1 << bits))
-  } else {
-    splits(below, 1 << bits, 0, below)
   }
 }
 
@@ -134,7 +118,6 @@ proof fn scaled_word(high: Int, word: Int, fill: Int, up: Int, down: Int, size: 
 
   low = word.floor_mod(down) * up + fill
   splits(word * up + fill, size, word.floor_div(down), low)
-  splits((high * size + word) * up + fill, size, high * up + word.floor_div(down), low)
 }
 
 proof fn shifts_within_word(number: Int, bits: WordBits, count: Int, place: Int) {
@@ -151,8 +134,6 @@ proof fn shifts_within_word(number: Int, bits: WordBits, count: Int, place: Int)
   decreases place
 
   if place > 0 { shifts_within_word(number, bits, count, place - 1) }
-  shift_of_sum(count, bits - count)
-  next_place(number, bits, place)
   quotient_is_within(word_at(number, bits, place - 1), 1 << (bits - count), 1 << count)
   high = from_place(number, bits, place + 1)
   prove from_place(number * (1 << count), bits, place)
@@ -168,7 +149,6 @@ proof fn shifts_by_word(number: Int, bits: WordBits, place: Int) {
   claim word_at(number * (1 << bits), bits, place) == word_at(number, bits, place - 1)
   decreases max(place, 0)
 
-  splits(number * (1 << bits), 1 << bits, number, 0)
   if place > 1 { shifts_by_word(number, bits, place - 1) }
 }
 
@@ -181,8 +161,6 @@ proof fn shifts_by_words(number: Int, bits: WordBits, whole: Int, rest: Int, pla
   if whole > 0 {
     fewer = (whole - 1) * bits + rest
     shifts_by_words(number, bits, whole - 1, rest, place - 1)
-    shift_of_sum(fewer, bits)
-    prove number * (1 << (whole * bits + rest)) == number * (1 << fewer) * (1 << bits)
     shifts_by_word(number * (1 << fewer), bits, place)
   }
 }

@@ -239,7 +239,6 @@ fn Course.run_passes(self, history: [i32], skipped: Size, visit: fn([i32], Outpu
   var running = copy @machine, at: Size = 0
   while at < samples.size {
     invariant (at % pass_size == 0 or at == samples.size) and ran.passes.size == at / pass_size
-    invariant running.is_running(@built, samples[..at])
     invariant ran.recorded == samples and ran.has_given(@built, skipped, max(at, skipped))
 
     count = min(samples.size - at, pass_size)

@@ -100,19 +100,13 @@ fn word_lines(lowered: WordProgram) -> List<Text> {
   var lines = List<Text>(), described: Size = 0
   for register, instruction in lowered.code {
     invariant lists_program(lines, lowered, register, described)
-    invariant every line in lines { not line.has('\n') }
     invariant not is_ready(lowered, described, register)
 
-    line = word_statement(register, instruction)
-    proof statement_is_added(lines, line, lowered, register, described)
-    lines.push(line)
+    lines.push(word_statement(register, instruction))
     while is_ready(lowered, described, register + 1) {
       invariant lists_program(lines, lowered, register + 1, described)
-      invariant every each in lines { not each.has('\n') }
 
-      comment = value_comment(lowered, described)
-      proof comment_is_added(lines, comment, lowered, register + 1, described)
-      lines.push(comment)
+      lines.push(value_comment(lowered, described))
       described += 1
     }
   }

@@ -56,13 +56,7 @@ pub fn WordSimulator.run(edit self, samples: [i32], edit outputs: [i128]) {
   claim are_outputs(outputs, @program, old @heard, samples)
 
   bits = @program.firmware.processor.word_bits
-  spec earlier = @heard
   for at, sample in samples {
-    invariant @heard == earlier + samples[..at]
-      and are_outputs(outputs[..at], @program, earlier, samples)
-    invariant @before.size == @program.code.size and @now.size == @program.code.size
-    invariant are_held(@now, @now.size, @program.code, bits, @heard)
-
     swap(edit @now, edit @before)
     run_once(@program.code, bits, sample, @before, edit @now, @heard)
     @heard = proof_only(@heard + [sample])

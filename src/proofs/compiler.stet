@@ -18,12 +18,6 @@ pub fn more_words_cost_no_more(filters: [Filter], fewer: Processor, more: Proces
 proof fn fits_wider(filter: Filter, input: InputRange, bits: Int, wider: Int) {
   require fits_in(filter, input, bits), 1 <= bits <= wider
   claim fits_in(filter, input, wider)
-
-  shift_of_sum(bits - 1, wider - bits)
-}
-
-proof fn sums_are_a_bound(code: [program.Instruction], processor: Processor) {
-  claim costs_at_least(code, processor, program.additions_in(code))
 }
 
 proof fn cost_is_known(built: Firmware) {

@@ -24,27 +24,3 @@ proof fn joined_lines(lines: [Text]) {
 
   if lines.size > 1 { joined_lines(lines[..lines.size - 1]) }
 }
-
-proof fn statement_is_added(
-  lines: [Text],
-  line: Text,
-  lowered: WordProgram,
-  registers: Int,
-  values: Int,
-) {
-  require lists_program(lines, lowered, registers, values), registers < lowered.code.size
-  require is_word_statement(words_in(line), registers, lowered.code[registers])
-  claim lists_program(lines + [line], lowered, registers + 1, values)
-}
-
-proof fn comment_is_added(
-  lines: [Text],
-  line: Text,
-  lowered: WordProgram,
-  registers: Int,
-  values: Int,
-) {
-  require lists_program(lines, lowered, registers, values)
-  require describes_value(words_in(line), lowered, values)
-  claim lists_program(lines + [line], lowered, registers, values + 1)
-}

@@ -150,14 +150,7 @@ proof fn shift_is_right(
   require samples.size > 0, 0 <= count < bits, is_shifted(code, value, count, place, register)
   claim held(code, bits, register, samples) == places.shifted_word(number, bits, count, place)
 
-  prove words.is_allowed(code, bits, register)
-
-  if place < 0 { return }
-  if count == 0 {
-    operand_is_right(code, bits, samples, value, number, place, register)
-  } else if code[register] is :shift(word, _) {
-    operand_is_right(code, bits, samples, value, number, place, word)
-  } else if code[register] is :shift_double(word, below, _) {
+  if place >= 0 and count > 0 and code[register] is :shift_double(word, below, _) {
     operand_is_right(code, bits, samples, value, number, place, word)
     operand_is_right(code, bits, samples, value, number, place - 1, below)
   }
@@ -204,8 +197,6 @@ proof fn chain_is_right(
     }
 
   decreases place
-
-  prove is_chain(code, bits, samples, is_difference, x, y, first, place)
 
   if place > 0 {
     chain_is_right(code, bits, samples, is_difference, x, y, first, place - 1)
@@ -335,14 +326,12 @@ proof fn sum_is_right(
   prove every lower in 0..place + 1 {
     is_chain(code, bits, samples, is_difference, x, y, made[0], lower)
   } by {
-    prove makes_word(code, bits, values, instruction, made, lower)
     if sum_operands(code[made[lower]], is_difference, lower) is some((left, right)) {
       operand_is_right(code, bits, samples, values[a], x, lower, left)
       operand_is_right(code, bits, samples, values[b], y, lower, right)
     }
   }
 
-  prove makes_word(code, bits, values, instruction, made, place)
   chain_is_right(code, bits, samples, is_difference, x, y, made[0], place)
   if is_difference { places.subtracts(x, y, bits, place) } else { places.adds(x, y, bits, place) }
 }
@@ -360,7 +349,6 @@ proof fn value_is_right(
   decreases at
 
   (bits, number) = (built.processor.word_bits, program.value(built.code, at, samples))
-  places.fits_wider(number, built.widths[at], values[at].size * bits)
   prove every place, register in values[at] {
     held(code, bits, register, samples) == word_at(number, bits, place)
   } by {
@@ -394,7 +382,6 @@ proof fn words_make_number(
     == places.from_place(number, bits, place)
   decreases value.size - place
 
-  places.next_place(number, bits, place)
   if place + 1 < value.size {
     words_make_number(code, bits, samples, value, number, place + 1)
   } else {

@@ -2,7 +2,7 @@
 part of machine
 
 // Samples that are older than the last coefficient don't count, and nor do zeros.
-pub proof fn old_samples_are_forgotten(coefficients: [Int], older: [i32], newer: [i32]) {
+proof fn old_samples_are_forgotten(coefficients: [Int], older: [i32], newer: [i32]) {
   require newer.size >= coefficients.size or every sample in older { sample == 0 }
   claim program.convolution(coefficients, older + newer) == program.convolution(coefficients, newer)
   decreases coefficients.size
@@ -25,8 +25,6 @@ proof fn windows_are_enough(coefficients: [Int], history: [i32], at: Int, count:
       == program.convolution(coefficients, history[at..][..taps - 1 + count][i..][..taps])
   } by {
     heard = history[taps - 1..][..at + i + 1]
-    window = history[at..][..taps - 1 + count][i..][..taps]
     old_samples_are_forgotten(coefficients, history[..taps - 1], heard)
-    old_samples_are_forgotten(coefficients, history[..at + i], window)
   }
 }
