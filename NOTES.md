@@ -5,6 +5,8 @@
   aren't, so such a word gives the shortfall, even if a spare would meet the request. A narrower
   word does try the spares. If one meets the request but needs more than that word, the refusal
   names the word that gives the shortfall, and not the spare's, since rule 9 comes first.
+  `--keep 0-300:0.01 --suppress 900:182 --search-steps 0 --input-min=-1 --input-max=0` falls short
+  in one word of 30 bits or more, but is met in two of 16. With `--word-bits 29`, it's told 30.
 
 ## Rules that must always hold
 1. Run word by word, my saved program gives exactly the output of multiplying and summing with the

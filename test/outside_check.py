@@ -168,7 +168,8 @@ def check(bands, options, is_met, low=-2048, high=2047, word_bits=32, words=1, s
 
     # This grid isn't the program's, and the report rounds up to 0.01 dB.
     for band in bands:
-        verdict = re.search(rf"{band[0]} {band[1]}-{band[2]} Hz .*(met|SHORT by (\S+) dB)", report)
+        span = band[1] if band[1] == band[2] else f"{band[1]}-{band[2]}"
+        verdict = re.search(rf"{band[0]} {span} Hz .*(met|SHORT by (\S+) dB)", report)
         measured = shortfall_db(taps, scale_bits, band)
         if verdict[1] == "met":
             assert measured < 0.01, (band, measured)
@@ -198,3 +199,8 @@ assert seconds < 20, seconds
 check(coins, f"{quick} --taps 40", is_met=False, low=5, high=200, word_bits=3, words=8)
 check([("keep", 0, 300, 0.0001), ("suppress", 600, 700, 160)], f"{quick} --taps 25", is_met=False,
       low=-2**31, high=2**31 - 1, word_bits=31, words=3)
+
+# An output of more than 64 bits.
+check([("keep", 0, 300, 0.01), ("suppress", 320, 320, 175)], "--search-steps 0", is_met=True,
+      low=-2**31, high=2**31 - 1, words=3)
+assert read_word_listing()[1][-1][1] > 64

@@ -183,3 +183,13 @@ END
 
 reports 2 --keep 0-400 --words 9 < /dev/null
 grep -qF -- --words message
+
+# The usual lengths fall short of this in 30 bits, and a spare meets it in 31.
+deep="--keep 0-300:0.01 --suppress 900:182 --search-steps 0 --input-min=-1 --input-max=0"
+common_options="--samples 0"
+run 0 $deep --word-bits 16 --words 2
+refused 16 $deep --word-bits 15 --words 2
+
+# A word of 30 bits gives a program without trying the spares, so that's the one to name.
+refused 30 $deep --word-bits 29
+run 1 $deep --word-bits 30
