@@ -72,6 +72,8 @@ pub fn compile(
 
 // The usual lengths come first, so they win a tie. They can only fall short if every spare does.
 fn rivals(usual: Shortlist, spares: [Shortlist]) -> List<Shortlist> {
+  proved require every spare in spares { identical(spare.request, usual.request) }
+
   // A spare that falls short is never taken, and nor is anything else once one meets the request.
   claim every rival in result {
     rival.is_met or (identical(rival, usual) and every spare in spares { not spare.is_met })
@@ -160,6 +162,9 @@ fn Shortlist.of(
   claim identical(result.request, request)
   claim every filter in result.filters { found.has(filter) }
   claim result.is_met == any filter in found { gain.meets(filter, request) }
+  claim every filter in found {
+    if gain.meets(filter, request) == result.is_met { result.filters.has(filter) }
+  }
 
   wanted: ProofOnly<Request> = proof_only(request)
   grid = Grid(request)
