@@ -2,7 +2,7 @@
 
 Compiles a filter for a metal detector whose processor can't multiply. Tell it which frequencies to
 keep and which to suppress. It designs a finite impulse response filter, searches for cheap
-coefficients, merges them into one shift-and-add graph, works out each register's width, and runs
+coefficients, merges them into one shift-and-add graph, works out each value's width, and runs
 the program on a simulated processor, over made-up coins and mains hum.
 
     stet build -o tmp/shiftadd
@@ -47,8 +47,8 @@ That takes under a tenth of a second on four cores, and prints:
 
 A band is `HZ` or `LOW-HIGH`, and may end with `:DB`, the ripple that's allowed (0.5) or the
 suppression that's needed (40). Leave out `--taps` to have a length chosen. `--input-min` and
-`--input-max` declare the input's range, `--word-bits` narrows the processor, and `--trace` saves
-every sample with its output. `--help` has the rest.
+`--input-max` declare the input's range, `--word-bits` narrows the processor, `--words` lets a value
+span several of its words, and `--trace` saves every sample with its output. `--help` has the rest.
 
 It exits with 0 if the request is met, 1 if the filter falls short (you still get the program), 2
 for a bad request, 3 if the filter is too wide for the processor, and 4 if output can't be written.
@@ -62,15 +62,19 @@ You never get more taps than `--taps` gave. If an even `--taps N` falls short, N
 and you get its answer if it meets the request or its least error is smaller.
 
 With no `--taps`, a few odd lengths are tried, from the shortest whose design meets the request. If
-nothing that's found fits the word, the spare lengths are tried, which can take a few seconds more.
-They're those of this list from that shortest length to three times it, both included:
+nothing that's found fits in one word, the spare lengths compete too, which can take a few seconds
+more. They're those of this list from that shortest length to three times it, both included:
 
     3 5 7 9 11 13 15 17 21 25 29 33 41 49 57 65 81 97 113 129 161 193 225 257 321 385 449 511
 
-One counts if the same command with that `--taps` exits with 0, and you get that command's answer
-for the one with the fewest additions. A tie goes to the fewest bits in all registers, and then to
-the shorter length. If none counts, the refusal names the narrowest word that would do at any length
-that was tried. No other length is tried, so another `--taps` may still find a filter that fits.
+One counts if the same command with that `--taps` exits with 0, and if it wins, you get that
+command's answer. The fewest additions win. A tie goes to the fewest bits in all values, then to the
+usual lengths, and then to the shorter spare. If nothing fits, the refusal names the narrowest word
+that would do at any length that was tried. No other length is tried, so another `--taps` may still
+find a filter that fits.
+
+Once a filter that meets the request is found, none that falls short is taken, even if that means a
+refusal.
 
 ## The processor
 A program runs from top to bottom once for each sample. Each instruction writes a register of its
@@ -85,6 +89,51 @@ as additions.
 | `add r4 r7`, `sub r4 r7` | r4 + r7, r4 - r7 |
 | `delay r4` | what r4 held one sample ago, or 0 at the first |
 
+## Values of several words
+For a narrow processor, `--words N` lets one value take up to N words, from 1 to 8. A value is what
+a register holds above. It takes the fewest words that hold its width, and may pass 32 bits. A sum
+or a difference costs one addition for each word of its result, and the filter with the fewest is
+chosen. With `--word-bits 16 --words 2` in place of the example's `--taps 101`, the report says:
+
+    Additions: 140 for each sample, counting each word
+    Sums: 73 for each sample, which saves 188
+    ...
+    Widths: 26 bits are needed, in 2 words of 16
+
+With `--words` above 1, each register is one word, a pattern of bits, and these are the
+instructions. Only `add`, `sub`, `adc` and `sbc` count as additions.
+
+| Instruction | Result |
+|-|-|
+| `input 1` | word 1 of the newest sample in two's complement, 0 being the lowest |
+| `zero` | 0 |
+| `shl r4 3` | r4, shifted left by less than a word, dropping what falls out |
+| `shld r4 r7 3` | the same, filled with the top 3 bits of r7 |
+| `add r4 r7`, `sub r4 r7` | r4 + r7, r4 - r7. They wrap around, and leave a carry or a borrow |
+| `adc r4 r7` | the same sum, plus the carry of the `add` or `adc` just before |
+| `sbc r4 r7` | the same difference, less the borrow of the `sub` or `sbc` just before |
+| `sign r4` | every bit is r4's top bit |
+| `delay r4` | what r4 held one sample ago, or 0 at the first |
+
+The listing's first line names the output's registers, lowest first. After each value's
+instructions, a comment gives its width, its range and its registers, lowest first too. This
+multiplies by 7 in words of 8 bits:
+
+    ; Runs once for each sample. The output is r4 r5, scaled by 2^0.
+    ; coefficients: 7
+    r0 = input 0
+    ; 8 bits, -128 to 127 in r0
+    r1 = sign r0
+    r2 = shl r0 3
+    r3 = shld r1 r0 3
+    ; 11 bits, -1024 to 1016 in r2 r3
+    r4 = sub r2 r0
+    r5 = sbc r3 r1
+    ; 11 bits, -896 to 889 in r4 r5
+
+A shift by whole words reuses its operand's registers, so values can share some, and the output's
+needn't be the last. The trace still has each sample and each output as one number.
+
 ## Speed
 With the example's bands, on four busy cores with AVX-512:
 
@@ -96,15 +145,21 @@ With the example's bands, on four busy cores with AVX-512:
 The search turns most moves down from bounds on their cost and error (src/walk.stet), and the sweep
 runs on all cores (src/sweep.stet). Neither changes an answer, and nor does the number of cores.
 
+A program of several words is run one instruction at a time. Over a million samples, `--taps 101`
+takes 0.4 s in two words of 16 bits, and 0.6 s in four of 8. 512 taps in seven words take 9 s.
+
 ## What's proved, and what isn't
-The proofs are about the instructions as src/program.stet defines them, and hold for input of any
-length. They cover runs that don't panic.
+The proofs are about the instructions as src/program.stet and src/words.stet define them, and hold
+for input of any length. They cover runs that don't panic.
 
 **The program.** Every program goes through a checker (src/firmware.stet) before it's run or saved.
 It's **proved** that:
 - The output is exactly that of multiplying and summing with the chosen coefficients.
-- No input in the declared range takes any register outside its stated range or width, and no
-  register is wider than the processor's word.
+- No input in the declared range takes any value outside its stated range or width, and no value is
+  wider than `--words` of the processor's words.
+- Run word by word, the program gives that same output for every input in the declared range, and
+  each value's registers hold exactly that value, in the fewest words. No carry or borrow comes from
+  the wrong kind of instruction, and each sum costs one addition for each word of its result.
 - Some input reaches each end of each range, counting the 0 that a register starts at, so no range
   or width could be smaller.
 - The checker accepts every right program that fits, and no other.
@@ -112,13 +167,19 @@ It's **proved** that:
   with the fewest additions that fits is chosen. They're refused only if none fits, and that refusal
   holds the narrowest word that one would fit in. Finding them, passing them to that choice and
   wording the refusal are only tested.
+- With more words, that choice among the same filters is never a refusal if it wasn't before, and
+  never costs more additions.
+- If any of those filters meets the request, those that don't are left out of the choice.
 - A filter never has more taps than `--taps` gave. Each that the search proposes is checked for it.
-- A spare length is taken only if its filter meets the request at every point of the grid.
+- A spare length competes only if its filters meet the request at every point of the grid, and then
+  usual lengths that fall short don't.
 
 **The listing.** It's **proved** that no file is saved unless the filter compiled. The saved
 listing, read word by word, has just the checked program's instructions, widths and ranges, with its
-coefficients and scale, and it was checked for the input range and word that were given. That it's
-saved under the right name, and never to the trace's file, is only tested.
+coefficients and scale, and it was checked for the input range, word and `--words` that were given.
+With several words, it also names the right registers for the output and for each value. Where those
+comments stand, and that it's saved under the right name, and never to the trace's file, is only
+tested.
 
 **The report and the exit code.** It's **proved** that:
 - Once a report is printed, the exit code is 0 just if every band that was given is met at every
@@ -128,20 +189,22 @@ saved under the right name, and never to the trace's file, is only tested.
   is longer than 1/8,192 of the way from 0 to half the rate.
 - The fast frequency response is the plain one in src/gain.stet, bit for bit. A band's worst reading
   is a real point of its grid, and if the band isn't met, it's a point where it isn't.
-- The report says "Additions: N for each sample", where N is the number of `add` and `sub`
-  instructions in the listing.
+- The report says "Additions: N for each sample", where N is the number of `add`, `sub`, `adc` and
+  `sbc` instructions in the listing.
 
 The gains are in floating point, and nothing is proved about their rounding errors, or about the
 frequencies between the grid's points. Reading a band from its text, the size of a shortfall, and
-the rest of the report are only tested. That includes its tables, its list of coefficients, and the
-additions that it says are saved.
+the rest of the report are only tested. That includes its tables, its list of coefficients, its
+sums, and how many it says are saved.
 
 **The sweep.** It's **proved** that:
-- The simulator gives what the instructions mean, for every program that the checker accepts,
-  however its input is cut up. It traps just if some register overflows its width, even a shift or a
-  delay that it reads in place.
-- The comparison with multiplying and summing passes just if every output is right modulo 2^32.
-  Neither it nor the simulator can fail for samples in the declared range.
+- Each of the two simulators gives what the instructions mean, for every program that the checker
+  accepts, however its input is cut up. That for `--words 1` traps just if some register overflows
+  its width, even a shift or a delay that it reads in place. The other's words wrap, so it has no
+  traps, and the report's "no register overflowed" rests on the proof of the widths.
+- The comparison with multiplying and summing passes just if every output is right: modulo 2^32 for
+  `--words 1`, and exactly for more. Neither it nor a simulator can fail for samples in the declared
+  range.
 - Each leg gives just its share of one unbroken run, with no sample lost or repeated, provided that
   it recorded its share of the scene. No compiled filter has more than 512 taps, so each has settled
   before a leg measures it.
@@ -159,9 +222,11 @@ and the comparison still run too.
   reported.
 - which lengths are tried, which of them answers, and that a refusal names the narrowest word for
   all of them
-- that sharing never costs more additions than building each coefficient by itself
+- that `--words` has no say in which filters are found, so that raising it never costs more overall
+- that sharing never takes more sums than building each coefficient by itself
 - that the fast search, scene and trace give exactly what plain versions do. That includes a search
   that has to start again after a draw is thrown away. A script also compares five whole runs with
   the untuned program's output.
 - the speed. A script times 101 taps over a million samples, and checks the report, the listing and
-  the trace with an interpreter and a frequency grid of its own, there and at 512 taps.
+  the trace with an interpreter and a frequency grid of its own, there and at 512 taps. It does the
+  same for programs of several words, with values of up to 68 bits.

@@ -142,7 +142,8 @@ fn run_sweep(built: Firmware, scene: Scene, samples: Size, trace_path: Path?) ->
 
 fn refusal_text(needed_bits: Int, options: Options) -> Text {
   in_words = if options.words > 1 { " in each of {options.words} words" } else { "" }
-  "refused: the filter needs {needed_bits} bits{in_words}, and the processor has {options.word_bits}"
+  needed = "{needed_bits} bits{in_words}"
+  "refused: the filter needs {needed}, and the processor has {options.word_bits}"
 }
 
 fn stop(exit: Exit, message: Str) -> u8 {

@@ -2,6 +2,9 @@
 //
 // A program runs from top to bottom once for each sample. Instruction n writes register n, and
 // reads only the registers above it. The last register is the output.
+//
+// Here a register holds a whole value. If that may take several words, src/lowering.stet turns the
+// program into the instructions of src/words.stet.
 
 pub const max_word_bits = 32
 
