@@ -1,12 +1,11 @@
 # Notes
 
 ## Open questions
-- Should the spare lengths also be tried when the usual ones fit in one word but fall short? They
-  aren't, so such a word gives the shortfall, even if a spare would meet the request. A narrower
-  word does try the spares. If one meets the request but needs more than that word, the refusal
-  names the word that gives the shortfall, and not the spare's, since rule 9 comes first.
-  `--keep 0-300:0.01 --suppress 900:182 --search-steps 0 --input-min=-1 --input-max=0` falls short
-  in one word of 30 bits or more, but is met in two of 16. With `--word-bits 29`, it's told 30.
+- What should a refusal say when every filter is too wide, and the narrowest word that holds one
+  would then be refused for `--memory`? Naming that word would break rule 9. So it names the
+  narrowest word that gives a program in that memory. If none of up to 32 bits does, it names no
+  word, but the least memory that any of them needs: "the filter needs a word wider than 16 bits and
+  at least 92 words of memory, and the processor has 80".
 
 ## Rules that must always hold
 1. Run word by word, my saved program gives exactly the output of multiplying and summing with the
@@ -21,21 +20,35 @@
    sums than building each coefficient by itself.
 6. A filter of about a hundred taps compiles, and runs over a million samples, in seconds.
 7. I never get more taps than `--taps` gave.
-8. My response is never given up to fit a narrow word or to save additions: once a filter that
-   meets the request is found, none that falls short is taken.
+8. My response is never given up to fit a narrow word or a small memory, or to save additions: once
+   a filter that meets the request is found, none that falls short is taken.
 9. If a refusal names a word of 32 bits or fewer, the same command with that `--word-bits` gives me
    a program, and with any narrower one it's refused.
 10. If my request was met, raising `--words` still meets it, and never costs more additions.
+11. My saved program never has more `delay` instructions than `--memory`, and the report gives just
+    the number that it has.
+12. If my program already fits that memory, giving `--memory` leaves it as it was.
 
 ## Other rules
 - A filter that falls short is still compiled, with exit code 1.
 - "Keep" means a gain of 1, once the output is divided by a power of two.
-- The processor has memory for 512 taps. With no `--taps`, a few odd lengths up to 511 are tried,
+- A filter has at most 512 taps. With no `--taps`, a few odd lengths up to 511 are tried,
   since a longer filter can be cheaper. They go from the shortest whose design meets the request
   before it's rounded, to a fifth longer than the shortest that has 3% of each tolerance to spare.
 - With no `--taps`, if nothing at those lengths fits in one word, the spare lengths in README.md
   compete too, whatever `--words` is. A filter that rule 8 rules out doesn't count as fitting. The
   spares are tried even if all that was found falls short, since a spare may not.
+- The spare lengths aren't tried when the usual ones fit in one word but fall short. Such a word
+  gives the shortfall, even if a spare would meet the request, and a refusal may name that word.
+- `--memory` is a whole number from 0 to 1000000, and without it there's no limit. A program's
+  memory is one word for each `delay` in its listing. A filter that needs more is passed over, and
+  the choice among the rest is the usual one, ties included.
+- `--memory` has no say in which lengths are tried, which filters are found, how each is built, or
+  what "saves" is measured against. It never brings in the spares, and never shortens `--taps`.
+- If some filters are narrow enough, but all of those need too much memory, the refusal names the
+  least `--memory` that would do with this word, at any length that competed.
+- Only with `--memory`, the report has a section on memory, just before the sweep's. There and in a
+  refusal, memory is written without commas, and as "1 word" for one.
 - Zeros at both ends of a filter are dropped, so it may have fewer taps than `--taps` gave.
 - Filters are symmetric, so their phase is linear, and an even length can't keep half the rate.
 - When nothing that's found at an even `--taps N` meets the request, N - 1 is tried too. If that
@@ -52,9 +65,10 @@
 - If the request can't be met, the error is shared among the bands in proportion to their
   tolerances, even if that gives silence. Up to 3% more than the least error is allowed, to save
   additions. The least error is that of the design's best plain rounding, before the search.
-- If nothing that was found both fits and is good enough, the filter is refused. The message names
-  the narrowest word that would do with this `--words`, at any length that competed. At a spare
-  length, a word would do only if it gives exit code 0.
+- If nothing that was found is both narrow enough and good enough, the filter is refused. The
+  message names the narrowest word that would do with this `--words` and `--memory`, at any length
+  that competed. At a spare length, a word would do only if it gives exit code 0. If no word of up
+  to 32 bits is wide enough, the one that's named takes no account of `--memory`.
 - Registers start at 0, so every range includes 0, even if the input's doesn't. A width includes
   the sign.
 - "Saves" is measured against the coarsest plain rounding that's good enough, at the length where
