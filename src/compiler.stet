@@ -36,7 +36,7 @@ pub data Compiled {
 spec fn Compiled.runs_on(self, processor: Processor) -> Bool {
   @firmware.coefficients == @filter.coefficients
     and @firmware.processor == processor
-    and fits_memory(@filter)
+    and has_allowed_taps(@filter)
 }
 
 pub data TooWide { needed_bits: Int }  // in each word
@@ -117,7 +117,7 @@ type Shortlist {
   plainest: Filter,
   least_error: F64,  // of the plain roundings, which get no finer once they meet the request
 }
-  claim every filter in @filters { fits_memory(filter) }
+  claim every filter in @filters { has_allowed_taps(filter) }
   // They all meet the request, or none does.
   claim every filter in @filters { gain.meets(filter, @request) == @is_met }
 
@@ -158,7 +158,7 @@ fn Shortlist.of(
   plainest: Filter,
   least_error: F64,
 ) -> Shortlist {
-  proved require every filter in found { fits_memory(filter) }
+  proved require every filter in found { has_allowed_taps(filter) }
   claim identical(result.request, request)
   claim every filter in result.filters { found.has(filter) }
   claim result.is_met == any filter in found { gain.meets(filter, request) }
@@ -230,7 +230,9 @@ fn Ladder.new(take ideal: Design, grid: Grid) -> Ladder {
   Ladder { ideal, roundings, errors }
 }
 
-spec fn fits_memory(filter: Filter) -> Bool { 1 <= filter.coefficients.size <= design.max_taps }
+spec fn has_allowed_taps(filter: Filter) -> Bool {
+  1 <= filter.coefficients.size <= design.max_taps
+}
 
 fn is_within(filter: Filter, counts: [Taps]) -> Bool {
   counts.any(count => 1 <= filter.coefficients.size <= count)

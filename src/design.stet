@@ -8,7 +8,7 @@ import math { pi, tau }
 import parallel
 import ./request { Goal, Request }
 
-// The processor has memory for this many taps.
+// No filter has more taps than this, whatever memory the processor has.
 pub const max_taps = 512
 
 pub type Taps = Int where 1 <= it <= max_taps, "must be from 1 to 512"
