@@ -6,14 +6,20 @@ import ./ranges { InputRange, Range, fits }
 
 pub type WordBits = Int where 1 <= it <= max_word_bits, "must be from 1 to 32"
 pub type WordCount = Int where 1 <= it <= 8, "must be from 1 to 8"
+pub type MemoryWords = Int where 0 <= it <= 1_000_000, "must be from 0 to 1000000"
 
 pub data Processor {
   input: InputRange,
   word_bits: WordBits,
-  words: WordCount = 1,  // the most that one value may take
+  words: WordCount = 1,         // the most that one value may take
+  memory: MemoryWords? = none,  // the most words that a program may keep between samples
 }
 
 pub fn Processor.value_bits(self) -> Int { @word_bits * @words }
+
+pub fn Processor.has_memory_for(self, needed: Int) -> Bool {
+  if @memory is some(most) { needed <= most } else { true }
+}
 
 // The fewest words that hold a value of this width.
 pub fn Processor.words_for(self, width: Int) -> Int {
@@ -96,7 +102,8 @@ pub spec fn runs_in(code: [Instruction], input: InputRange, bits: Int) -> Bool {
 
 pub type Refusal =
   | too_wide(needed_bits: Int)
-  | wrong_program  // It's malformed, or computes some other filter.
+  | too_big(needed_words: Int)  // It's narrow enough, but needs more memory.
+  | wrong_program               // It's malformed, or computes some other filter.
 
 pub fn verify(code: [Instruction], coefficients: [Int], processor: Processor) -> Firmware {
   claim if succeeds {
@@ -148,6 +155,8 @@ pub fn verify(code: [Instruction], coefficients: [Int], processor: Processor) ->
   prove every bits: Int { runs_in(code, processor.input, bits) == (bits >= widest) }
 
   if widest > processor.value_bits() { fail Refusal.too_wide(widest) }
+  memory = count_memory(code, widths, processor)
+  if not processor.has_memory_for(memory) { fail Refusal.too_big(memory) }
   Firmware { coefficients, processor, code, ranges: found, widths }
 }
 
@@ -183,6 +192,19 @@ pub spec fn Firmware.additions_before(self, end: Int) -> Int {
   is_sum = @code[end - 1] is :add(_, _) | :subtract(_, _)
   @additions_before(end - 1)
     + if is_sum { @widths[end - 1].ceil_div(@processor.word_bits) } else { 0 }
+}
+
+// The words that the program keeps between samples.
+pub fn Firmware.memory(self) -> Int { count_memory(@code, @widths, @processor) }
+
+// A delay keeps each word of its value.
+fn count_memory(code: [Instruction], widths: [Int], processor: Processor) -> Int {
+  var total = 0
+  for register, instruction in code {
+    if instruction is :delay(_) { total += processor.words_for(widths[register]) }
+  }
+
+  total
 }
 
 // What a program costs doesn't depend on how many words its values may take.

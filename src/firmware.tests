@@ -53,3 +53,21 @@ test "a difference that's narrower than its operands costs only its own words" {
   code: List<Instruction> = [:input, :shift(0, 8), :add(1, 0), :subtract(2, 1)]
   expect verify(code, [1], Processor { ..roomy, word_bits: 8, words: 3 }).additions() == 3 + 1
 }
+
+test "a program's memory is the words of its delays, and nothing else" {
+  (word_bits, words, memory) = each((32, 1, 1), (8, 2, 1), (7, 2, 2), (3, 8, 3))
+  expect verify(seven_less_one, [7, -1], Processor { ..roomy, word_bits, words }).memory() == memory
+  expect verify(seven_less_one[..3], [7], Processor { ..roomy, word_bits, words }).memory() == 0
+}
+
+test "a program is refused when it needs one word of memory too many, and not before" {
+  halves = Processor { ..roomy, word_bits: 4, words: 3 }
+  expect verify(seven_less_one, [7, -1], Processor { ..halves, memory: 2 }) succeeds
+  expect verify(seven_less_one, [7, -1], Processor { ..halves, memory: 1 }) fails :too_big(2)
+  expect verify(seven_less_one[..3], [7], Processor { ..halves, memory: 0 }) succeeds
+}
+
+test "a program that's too wide is refused for that, whatever memory it needs" {
+  tiny = Processor { ..roomy, word_bits: 10, memory: each(0, 1) }
+  expect verify(seven_less_one, [7, -1], tiny) fails :too_wide(11)
+}

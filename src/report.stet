@@ -133,7 +133,7 @@ fn additions_section(compiled: Compiled) -> Text {
 
 fn widths_section(built: Firmware) -> Text {
   widest = built.widths.max() else panic("a program has an instruction")
-  Processor { input, word_bits, words } = built.processor
+  Processor { input, word_bits, words, .. } = built.processor
   output = built.ranges[built.code.size - 1]
   var rows: List<List<Text>> = [["bits"], [if words == 1 { "registers" } else { "values" }]]
   for width in Set.of(built.widths).keys().sorted() {
