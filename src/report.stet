@@ -19,7 +19,12 @@ pub fn describe(request: Request, compiled: Compiled, responses: [BandResponse])
   filter = filter_section(request, compiled.filter)
   verdicts = response_section(request, compiled.filter, responses)
   additions = additions_section(compiled)
-  text = "{filter}\n{verdicts}\n{additions}\n{widths_section(compiled.firmware)}"
+  widths = widths_section(compiled.firmware)
+  var text = "{filter}\n{verdicts}\n{additions}\n{widths}"
+  if compiled.firmware.processor.memory is some(most) {
+    text += "\nMemory: {words_text(compiled.firmware.memory())}, and the processor has {most}\n"
+  }
+
   prove appears_at(text, verdict_line(request, compiled.filter), filter.size + 1)
   text
 }
@@ -151,6 +156,11 @@ fn widths_section(built: Firmware) -> Text {
   "Widths: {needed}\n"
     + "  An input from {input.low} to {input.high} gives an output from {output.low} to {output.high}.\n"
     + indented_table(rows, [unicode.Align.left] + List.filled(rows[0].size, unicode.Align.right))
+}
+
+// Unlike `with_noun`, it has no commas, so the number can be given to `--memory`.
+pub fn words_text(count: Int) -> Text {
+  if count == 1 { "1 word" } else { "{count} words" }
 }
 
 pub fn describe_sweep(request: Request, swept: Sweep) -> Text {

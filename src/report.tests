@@ -60,6 +60,26 @@ test "the additions and widths of values that may take several words, worked by 
     """
 }
 
+test "a limit on memory adds one section to the end, and changes nothing else" {
+  wanted = request.parse(4000, ["0-400:1"], [])
+  filter = Filter { coefficients: [1, 2, 1], scale_bits: 2 }
+  processor = Processor { input: InputRange { low: -8, high: 7 }, word_bits: 4, words: 2 }
+  reports = [processor, Processor { ..processor, memory: 4096 }].map(given => {
+    built = firmware.verify(emit(filter.coefficients), filter.coefficients, given)
+    compiled = Compiled { filter, firmware: built, rounded: filter }
+    describe(wanted, compiled, response.measure(wanted, filter))
+  })
+
+  // It delays a value of 4 bits, and one of 6.
+  expect reports[1] == reports[0] + "\nMemory: 3 words, and the processor has 4096\n"
+}
+
+test words_text {
+  0    => "0 words"
+  1    => "1 word"
+  1022 => "1022 words"
+}
+
 test gain_text {
   0.0     => "silent"
   0.99999 => "0.00 dB"
