@@ -40,6 +40,7 @@ spec fn Compiled.runs_on(self, processor: Processor) -> Bool {
 }
 
 pub data TooWide { needed_bits: Int }  // in each word
+pub data TooBig { needed_words: Int }  // of memory
 
 // With no number of taps, it chooses one. Each search takes `search_steps`.
 pub fn compile(
@@ -61,13 +62,15 @@ pub fn compile(
   }
 
   // Whether the spares compete doesn't depend on the number of words, so more can't cost additions.
-  in_one_word = found.choose(Processor { ..processor, words: 1 }) catch refusal {
+  // Nor does it depend on the memory.
+  one_word = Processor { ..processor, words: 1, memory: none }
+  in_one_word = found.choose(one_word) catch TooWide(refusal) {
     shortest = counts.min() else panic("a length was tried")
     spares = cores.map(spare_lengths(shortest), count => Shortlist(request, [count], search_steps))
     return cheapest_of(rivals(found, spares), processor, refusal)
   }
 
-  if processor.words == 1 { in_one_word } else { found.choose(processor) }
+  if processor == one_word { in_one_word } else { found.choose(processor) }
 }
 
 // The usual lengths come first, so they win a tie. They can only fall short if every spare does.
@@ -83,24 +86,29 @@ fn rivals(usual: Shortlist, spares: [Shortlist]) -> List<Shortlist> {
   if usual.is_met or met.is_empty() { [usual] + met } else { met }
 }
 
-// Of the shortlists' choices, the first that's cheapest. If nothing fits, it refuses, and names a
-// narrower word than `refusal` did if one would do.
+// Of the shortlists' choices, the first that's cheapest. If nothing fits, it names the least memory
+// that would do, or if all are too wide, a narrower word than `refusal` did if one is wide enough.
 fn cheapest_of(shortlists: [Shortlist], processor: Processor, refusal: TooWide) -> Compiled {
   claim if succeeds { result.runs_on(processor) }
   claim if succeeds {
     any shortlist in shortlists { shortlist.filters.has(result.filter) }
   }
 
-  var choices = List<Compiled>(), needed_bits = refusal.needed_bits
+  var choices = List<Compiled>(), needed_bits = refusal.needed_bits, memories = List<Int>()
   for shortlist in shortlists {
-    choice = shortlist.choose(processor) catch too_wide {
-      needed_bits = min(needed_bits, too_wide.needed_bits)
+    choice = shortlist.choose(processor) catch failure {
+      match failure {
+        TooWide(wide) => needed_bits = min(needed_bits, wide.needed_bits)
+        TooBig(big) => memories.push(big.needed_words)
+      }
+
       continue
     }
 
     choices.push(choice)
   }
 
+  if choices.is_empty() and memories.min() is some(needed_words) { fail TooBig { needed_words } }
   choices.min_by(compiled => cost(compiled.firmware)) else fail TooWide { needed_bits }
 }
 
@@ -292,7 +300,7 @@ fn cheapest_that_fits(filters: [Filter], processor: Processor) -> (Filter, Firmw
       }
   }
 
-  var best: (Filter, Firmware)? = none, fewest_bits = Int.max_value()
+  var best: (Filter, Firmware)? = none, fewest_bits = Int.max_value(), memories = List<Int>()
   for at, filter in filters {
     invariant if best is some((chosen, built)) {
       filters.has(chosen)
@@ -327,11 +335,17 @@ fn cheapest_that_fits(filters: [Filter], processor: Processor) -> (Filter, Firmw
     code = emit(filter.coefficients)
     if best is some((_, rival)) and rival.additions() < program.count_additions(code) { continue }
     built = firmware.verify(code, filter.coefficients, processor) catch refusal {
-      :too_wide(bits) = refusal else panic("the emitted program doesn't compute its filter")
-      in_each = bits.ceil_div(processor.words)
-      prove (in_each - 1) * processor.words < bits <= in_each * processor.words
-      proof fits_wider(filter, processor.input, bits, in_each * processor.words)
-      fewest_bits = min(fewest_bits, in_each)
+      match refusal {
+        :too_wide(bits) => {
+          in_each = bits.ceil_div(processor.words)
+          prove (in_each - 1) * processor.words < bits <= in_each * processor.words
+          proof fits_wider(filter, processor.input, bits, in_each * processor.words)
+          fewest_bits = min(fewest_bits, in_each)
+        }
+        :too_big(words) => memories.push(words)
+        :wrong_program => panic("the emitted program doesn't compute its filter")
+      }
+
       continue
     }
 
@@ -340,6 +354,7 @@ fn cheapest_that_fits(filters: [Filter], processor: Processor) -> (Filter, Firmw
     best = (filter, built)
   }
 
+  if best is none and memories.min() is some(needed_words) { fail TooBig { needed_words } }
   best else fail TooWide { needed_bits: fewest_bits }
 }
 

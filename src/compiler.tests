@@ -1,4 +1,5 @@
 import random
+import ./listing
 
 const twelve_bits = Processor { input: InputRange { low: -2048, high: 2047 }, word_bits: 32 }
 const steps = 2000
@@ -120,10 +121,19 @@ test "an even number of taps doesn't silence a filter that keeps half the rate" 
 }
 
 // All that the report, the files and the exit code are made from.
-type Answer = program(filter: Filter, rounded: Filter) | refused(needed_bits: Int)
+type Answer =
+  | program(filter: Filter, rounded: Filter)
+  | refused(needed_bits: Int)
+  | too_big(needed_words: Int)
 
-fn answer_of(attempt: fn() -> Compiled fails TooWide) -> Answer {
-  compiled = attempt() catch refusal { return :refused(refusal.needed_bits) }
+fn answer_of(attempt: fn() -> Compiled fails TooWide | TooBig) -> Answer {
+  compiled = attempt() catch failure {
+    return match failure {
+      TooWide(wide) => :refused(wide.needed_bits)
+      TooBig(big) => :too_big(big.needed_words)
+    }
+  }
+
   :program(compiled.filter, compiled.rounded)
 }
 
@@ -389,4 +399,95 @@ test "a refusal names the narrowest word that would do with that many words" (se
   expect compile(wanted, taps, with_words(needed, words), search_steps) succeeds
   expect answer_of(() => compile(wanted, taps, with_words(needed - 1, words), search_steps))
     == :refused(needed)
+}
+
+fn with_memory(processor: Processor, memory: firmware.MemoryWords) -> Processor {
+  Processor { ..processor, memory }
+}
+
+test "a filter that needs too much memory is passed over, and one that's too wide isn't named" {
+  long = Filter { coefficients: [1, 0, 0, 1], scale_bits: 0 }
+  dear = Filter { coefficients: [7, 0, 1], scale_bits: 0 }
+  wide = Filter { coefficients: [1024, 1], scale_bits: 0 }
+  filters = each([long, dear, wide], [wide, dear, long])
+  expect cheapest_that_fits(filters, with_memory(with_word(16), 3)).0 == long
+  expect cheapest_that_fits(filters, with_memory(with_word(16), 2)).0 == dear
+  expect cheapest_that_fits(filters, with_memory(with_word(16), each(0, 1))) fails TooBig {
+    needed_words: 2,
+  }
+}
+
+test "the response isn't given up to fit the memory" {
+  (short, met) = (only([2], 0), only([7, 1], 3))
+  processor = with_memory(with_words(8, 2), 0)
+  found = Shortlist.of(keep_zero(), [short.plainest, met.plainest], short.plainest, 1.01)
+  expect found.choose(processor) fails TooBig { needed_words: 2 }
+  expect cheapest_of(rivals(short, [met]), processor, TooWide { needed_bits: 13 }) fails TooBig {
+    needed_words: 2,
+  }
+}
+
+// The choice in the README's words, with the memory counted in each listing. It's none if all of
+// the filters are too wide.
+fn plain_choice(shortlists: [Shortlist], processor: Processor, memory: Int) -> Answer? {
+  var fitting = List<((Int, Int), Answer)>(), memories = List<Int>()
+  for shortlist in shortlists {
+    for filter in shortlist.filters {
+      code = emit(filter.coefficients)
+      built = firmware.verify(code, filter.coefficients, processor) catch _ { continue }
+      memories.push(listed_delays(built))
+      price: (Int, Int) = (built.additions(), built.widths.sum())
+      if listed_delays(built) <= memory {
+        fitting.push((price, :program(filter, shortlist.plainest)))
+      }
+    }
+  }
+
+  if fitting.min_by(((price, _)) => price) is some((_, answer)) { return answer }
+  Answer.too_big(try memories.min())
+}
+
+fn listed_delays(built: Firmware) -> Int { listing.listing(built, 0).count(" = delay ") }
+
+test "the cheapest rival in the memory is chosen, or the least memory is named" (seed: u16) {
+  var rng = random.new(seed)
+  shortlists = List.filled_by(1 + rng.below(3), _ => {
+    filters = List.filled_by(1 + rng.below(3), _ => made_up_filter(edit rng))
+    Shortlist.of(keep_zero(), filters, filters[0], 0.5)
+  })
+
+  (processor, memory) = (with_words(6 + rng.below(10), 1 + rng.below(3)), rng.below(8))
+  refusal = TooWide { needed_bits: 33 }
+  answer = answer_of(() => cheapest_of(shortlists, with_memory(processor, memory), refusal))
+  expect answer
+    == (plain_choice(shortlists, processor, memory)
+      else answer_of(() => cheapest_of(shortlists, processor, refusal)))
+}
+
+// It meets `keep_zero`. Many of these cost the same, and differ in memory.
+fn made_up_filter(edit rng: random.Rng) -> Filter {
+  (scale_bits, last) = (rng.below(7), 1 + rng.below(12))
+  gap = List.filled(rng.below(4), digits.Coefficient(0))
+  Filter { coefficients: [(1 << scale_bits) - last] + gap + [last], scale_bits }
+}
+
+test "a program that fits the memory is left as it was, and one that doesn't gives way" (seed: u8) {
+  set_time_limit(120s)
+  var rng = random.new(seed)
+  (wanted, taps, search_steps) = drawn_job(edit rng)
+  processor = [with_words(32, 1), with_words(20, 1), with_words(8, 4)][rng.below(3)]
+  before = compile(wanted, taps, processor, search_steps) catch TooWide(_) { return }
+  delays = listed_delays(before.firmware)
+  expect answer_of(() => compile(wanted, taps, with_memory(processor, delays), search_steps))
+    == :program(before.filter, before.rounded)
+  if delays == 0 { return }
+
+  smaller = with_memory(processor, delays - 1)
+  after = compile(wanted, taps, smaller, search_steps) catch TooBig(refusal) {
+    expect refusal.needed_words == delays
+    return
+  }
+
+  expect listed_delays(after.firmware) < delays
+  expect is_met(wanted, after.filter) == is_met(wanted, before.filter)
 }

@@ -5,7 +5,7 @@ import io
 import system
 import ./compiler
 import ./design { Taps }
-import ./firmware { Firmware, Processor, WordBits, WordCount }
+import ./firmware { Firmware, MemoryWords, Processor, WordBits, WordCount }
 import ./gain
 import ./listing
 import ./ranges { InputRange }
@@ -26,6 +26,7 @@ data Options {
   input_max: i32 = 2047,           // the highest
   word_bits: WordBits = 32,        // the width of the processor's registers
   words: WordCount = 1,            // the most words that one value may take, from 1 to 8
+  memory: MemoryWords?,            // the most words that delays may keep, from 0 to 1000000
   search_steps: Size = 1_000_000,  // how long to search for cheap coefficients
   samples: Size = 1_000_000,       // how many samples of coins and hum to run the program on
   mains: Mains = 50,               // the hum's frequency, 50 or 60
@@ -41,7 +42,7 @@ table Exit    | code: u8 {
   met         | 0
   falls_short | 1
   bad_request | 2
-  too_wide    | 3
+  refused     | 3
   not_written | 4
 }
 
@@ -89,7 +90,13 @@ fn run(options: Options) -> Exit {
   wanted = request.parse(options.rate, options.keep, options.suppress)
   refuse_same_file(options)
   input = InputRange { low: options.input_min, high: options.input_max }
-  processor = Processor { input, word_bits: options.word_bits, words: options.words }
+  processor = Processor {
+    input,
+    word_bits: options.word_bits,
+    words: options.words,
+    memory: options.memory,
+  }
+
   compiled = compiler.compile(wanted, options.taps, processor, options.search_steps)
   scene = Scene { rate: wanted.rate, mains: options.mains, input }
   swept = run_sweep(compiled.firmware, scene, options.samples, options.trace?.path())
@@ -146,6 +153,12 @@ fn refusal_text(needed_bits: Int, options: Options) -> Text {
   "refused: the filter needs {needed}, and the processor has {options.word_bits}"
 }
 
+fn memory_refusal_text(needed_words: Int, options: Options) -> Text {
+  most = options.memory else panic("only --memory limits the memory")
+  needed = report.words_text(needed_words)
+  "refused: the filter needs {needed} of memory, and the processor has {most}"
+}
+
 fn stop(exit: Exit, message: Str) -> u8 {
   io.report(exit.code, "shiftadd: {system.unquoted_line(message)}")
 }
@@ -164,7 +177,8 @@ fn main() -> u8 {
   exit = run(options) catch failure {
     return match failure {
       request.BadRequest(bad) => stop(:bad_request, bad.message)
-      compiler.TooWide(wide) => stop(:too_wide, refusal_text(wide.needed_bits, options))
+      compiler.TooWide(wide) => stop(:refused, refusal_text(wide.needed_bits, options))
+      compiler.TooBig(big) => stop(:refused, memory_refusal_text(big.needed_words, options))
       SameFile(_) => stop(:bad_request, "--program and --trace are the same file")
       io.Error(error) => stop(:not_written, "{error}")
     }

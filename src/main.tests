@@ -54,6 +54,46 @@ test "--words is from 1 to 8, and 1 if it's left out" with scenarios {
   })
 }
 
+test "--memory is a whole number from 0 to 1000000" with scenarios {
+  with_tool(() => {
+    for memory in ["-1", "1000001", "1.5", "1,000", "1e3", "2k", ""] {
+      result = run_command("--keep 0-400 --memory={memory}")
+      expect result.exit_code == 2 and result.stdout == "" and result.stderr.contains("--memory")
+    }
+
+    for memory in [0, 1_000_000] {
+      result = run_command("--keep 0-2000 --search-steps 0 --samples 0 --memory {memory}")
+      expect result.stdout.contains(
+        "\n\nMemory: 0 words, and the processor has {memory}\n\nSweep: "
+      )
+    }
+  })
+}
+
+test "a filter that needs too much memory is refused, with 3 and no files" with scenarios {
+  with_tool(() => {
+    command = "--keep 0 --suppress 2000 --taps 2 --search-steps 0 --samples 9 --program p --trace t"
+    expect run_command("{command} --memory 0")
+      == refusal(3, "refused: the filter needs 1 word of memory, and the processor has 0")
+    expect run_command("{command} --memory 2 --word-bits 4 --words 4")
+      == refusal(3, "refused: the filter needs 3 words of memory, and the processor has 2")
+    expect read_file("p") is none and read_file("t") is none
+
+    result = run_command("{command} --memory 1")
+    expect result.exit_code == 0
+    expect result.stdout.contains("\nMemory: 1 word, and the processor has 1\n")
+  })
+}
+
+test "enough memory changes neither the listing nor the trace" with scenarios {
+  with_tool(() => {
+    command = "{low_pass} --taps 9 --word-bits 8 --words 3"
+    expect run_command("{command} --program p --trace t").exit_code == 0
+    expect run_command("{command} --program q --trace u --memory 24").exit_code == 0
+    expect read_file("p") == read_file("q") and read_file("t") == read_file("u")
+  })
+}
+
 test "the trace is the same in one word or in several" with scenarios {
   with_tool(() => {
     command = "--keep 0-400 --suppress 1200-2000:30 --taps 9 --search-steps 0 --samples 17000"

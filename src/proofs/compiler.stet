@@ -5,12 +5,12 @@ part of compiler
 // this, which is only here to be proved.
 pub fn more_words_cost_no_more(filters: [Filter], fewer: Processor, more: Processor) -> Bool {
   require not filters.is_empty(), fewer.words <= more.words
-  require fewer.input == more.input, fewer.word_bits == more.word_bits
+  require fewer.input == more.input, fewer.word_bits == more.word_bits, fewer.memory == more.memory
   claim result
 
-  (filter, before) = cheapest_that_fits(filters, fewer) catch TooWide(_) { return true }
+  (filter, before) = cheapest_that_fits(filters, fewer) catch _ { return true }
   proof fits_wider(filter, more.input, fewer.word_bits * fewer.words, more.word_bits * more.words)
-  (_, after) = cheapest_that_fits(filters, more) catch TooWide(_) { return false }
+  (_, after) = cheapest_that_fits(filters, more) catch _ { return false }
   prove is_built_for(before, emit(filter.coefficients), more)
   after.additions() <= before.additions()
 }
