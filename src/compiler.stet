@@ -39,8 +39,9 @@ spec fn Compiled.runs_on(self, processor: Processor) -> Bool {
     and has_allowed_taps(@filter)
 }
 
-pub data TooWide { needed_bits: Int }  // in each word
-pub data TooBig { needed_words: Int }  // of memory
+pub data TooWide { needed_bits: Int }         // in each word
+pub data TooBig { needed_words: Int }         // of memory
+pub data TooWideAndBig { needed_words: Int }  // the least, with any word that's wide enough
 
 // With no number of taps, it chooses one. Each search takes `search_steps`.
 pub fn compile(
@@ -53,12 +54,14 @@ pub fn compile(
   claim if succeeds and taps is some(most) { result.filter.coefficients.size <= most }
 
   counts = lengths(request, taps)
-  found = Shortlist(request, counts, search_steps)
+  var found = Shortlist(request, counts, search_steps)
   if taps is some(count) {
-    if count % 2 == 1 or found.is_met { return found.choose(processor) }
-
     // An even length has no gain at half the rate, so one tap fewer can be far better.
-    return even_or_odd(found, Shortlist(request, [count - 1], search_steps)).choose(processor)
+    if count % 2 == 0 and not found.is_met {
+      found = even_or_odd(found, Shortlist(request, [count - 1], search_steps))
+    }
+
+    return choose_or_name_word(processor, given => found.choose(given))
   }
 
   // Whether the spares compete doesn't depend on the number of words, so more can't cost additions.
@@ -67,10 +70,39 @@ pub fn compile(
   in_one_word = found.choose(one_word) catch TooWide(refusal) {
     shortest = counts.min() else panic("a length was tried")
     spares = cores.map(spare_lengths(shortest), count => Shortlist(request, [count], search_steps))
-    return cheapest_of(rivals(found, spares), processor, refusal)
+    competing = rivals(found, spares)
+    return choose_or_name_word(processor, given => {
+      // With a word this wide, the spares wouldn't have been tried.
+      if given.word_bits >= refusal.needed_bits { return found.choose(given) }
+      cheapest_of(competing, given, refusal)
+    })
   }
 
   if processor == one_word { in_one_word } else { found.choose(processor) }
+}
+
+// A word that a refusal names has to give a program. The narrowest that holds a filter may not, if
+// that filter needs too much memory, so each wider one is tried.
+inline fn choose_or_name_word(
+  processor: Processor,
+  choose: fn(Processor) -> Compiled fails TooWide | TooBig,
+) -> Compiled {
+  choose(processor) catch TooWide(refusal) {
+    if processor.memory is none { fail refusal }
+
+    var memories = List<Int>()
+    for word_bits in refusal.needed_bits..=program.max_word_bits {
+      _ = choose(Processor { ..processor, word_bits }) catch failure {
+        if failure is TooBig(big) { memories.push(big.needed_words) }
+        continue
+      }
+
+      fail TooWide { needed_bits: word_bits }
+    }
+
+    if memories.min() is some(needed_words) { fail TooWideAndBig { needed_words } }
+    fail refusal
+  }
 }
 
 // The usual lengths come first, so they win a tie. They can only fall short if every spare does.

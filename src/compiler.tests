@@ -125,12 +125,14 @@ type Answer =
   | program(filter: Filter, rounded: Filter)
   | refused(needed_bits: Int)
   | too_big(needed_words: Int)
+  | too_wide_and_big(needed_words: Int)
 
-fn answer_of(attempt: fn() -> Compiled fails TooWide | TooBig) -> Answer {
+fn answer_of(attempt: fn() -> Compiled fails TooWide | TooBig | TooWideAndBig) -> Answer {
   compiled = attempt() catch failure {
     return match failure {
       TooWide(wide) => :refused(wide.needed_bits)
       TooBig(big) => :too_big(big.needed_words)
+      TooWideAndBig(both) => :too_wide_and_big(both.needed_words)
     }
   }
 
@@ -490,4 +492,45 @@ test "a program that fits the memory is left as it was, and one that doesn't giv
 
   expect listed_delays(after.firmware) < delays
   expect is_met(wanted, after.filter) == is_met(wanted, before.filter)
+}
+
+test "a refusal skips a word whose filters need too much memory, and names none if all do" {
+  long = Filter { coefficients: [1, 0, 0, 1], scale_bits: 1 }
+  wide = Filter { coefficients: [1023, 1], scale_bits: 10 }
+  found = Shortlist.of(keep_zero(), [long, wide], long, 0.5)
+  answers = [3, 2, 1, 0].map(memory => answer_of(() => {
+    choose_or_name_word(with_memory(with_word(12), memory), given => found.choose(given))
+  }))
+
+  expect answers == [:refused(13), :refused(22), :refused(22), :too_wide_and_big(1)]
+
+  widest = too_wide()
+  expect choose_or_name_word(
+    with_memory(twelve_bits, 0),
+    given => widest.choose(given),
+  ) fails TooWide { needed_bits: 33 }
+}
+
+test "with little memory, a refusal still names just the narrowest word that would do" (seed: u8) {
+  set_time_limit(120s)
+  var rng = random.new(seed)
+  (wanted, taps, search_steps) = drawn_job(edit rng)
+  (words, memory) = (1 + rng.below(4), rng.below(24))
+  answer =
+    answer_of(() => compile(wanted, taps, with_memory(with_words(1, words), memory), search_steps))
+  match answer {
+    :refused(bits) if bits <= 32 => {
+      (named, narrower) = (with_words(bits, words), with_words(bits - 1, words))
+      expect compile(wanted, taps, with_memory(named, memory), search_steps) succeeds
+      expect compile(wanted, taps, with_memory(narrower, memory), search_steps) fails _
+    }
+    :too_wide_and_big(least) => {
+      widest = with_memory(with_words(32, words), memory)
+      expect answer_of(() => compile(wanted, taps, widest, search_steps)) is :too_big(needed)
+        and memory < least <= needed
+    }
+    else => {
+      expect answer == answer_of(() => compile(wanted, taps, with_words(1, words), search_steps))
+    }
+  }
 }

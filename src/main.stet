@@ -147,17 +147,23 @@ fn run_sweep(built: Firmware, scene: Scene, samples: Size, trace_path: Path?) ->
   swept else panic("a save that succeeds has called its closure")
 }
 
-fn refusal_text(needed_bits: Int, options: Options) -> Text {
+fn width_need(needed_bits: Int, options: Options) -> Text {
   in_words = if options.words > 1 { " in each of {options.words} words" } else { "" }
-  needed = "{needed_bits} bits{in_words}"
-  "refused: the filter needs {needed}, and the processor has {options.word_bits}"
+  "{needed_bits} bits{in_words}, and the processor has {options.word_bits}"
 }
 
-fn memory_refusal_text(needed_words: Int, options: Options) -> Text {
+fn memory_need(needed_words: Int, options: Options) -> Text {
   most = options.memory else panic("only --memory limits the memory")
-  needed = report.words_text(needed_words)
-  "refused: the filter needs {needed} of memory, and the processor has {most}"
+  "{report.words_text(needed_words)} of memory, and the processor has {most}"
 }
+
+// It names no word, since none would do with this memory.
+fn width_and_memory_need(needed_words: Int, options: Options) -> Text {
+  word = options.word_bits.with_noun("bit")
+  "a word wider than {word} and at least {memory_need(needed_words, options)}"
+}
+
+fn refuse(need: Str) -> u8 { stop(:refused, "refused: the filter needs {need}") }
 
 fn stop(exit: Exit, message: Str) -> u8 {
   io.report(exit.code, "shiftadd: {system.unquoted_line(message)}")
@@ -177,8 +183,9 @@ fn main() -> u8 {
   exit = run(options) catch failure {
     return match failure {
       request.BadRequest(bad) => stop(:bad_request, bad.message)
-      compiler.TooWide(wide) => stop(:refused, refusal_text(wide.needed_bits, options))
-      compiler.TooBig(big) => stop(:refused, memory_refusal_text(big.needed_words, options))
+      compiler.TooWide(wide) => refuse(width_need(wide.needed_bits, options))
+      compiler.TooBig(big) => refuse(memory_need(big.needed_words, options))
+      compiler.TooWideAndBig(both) => refuse(width_and_memory_need(both.needed_words, options))
       SameFile(_) => stop(:bad_request, "--program and --trace are the same file")
       io.Error(error) => stop(:not_written, "{error}")
     }

@@ -85,6 +85,21 @@ test "a filter that needs too much memory is refused, with 3 and no files" with 
   })
 }
 
+test "a filter that's too wide is still refused, and only a word that would do is named"
+    with scenarios {
+  with_tool(() => {
+    command = "--keep 0 --suppress 2000 --taps 2 --search-steps 0 --word-bits 3 --words 4"
+    expect run_command("{command} --memory 3")
+      == refusal(3, "refused: the filter needs 4 bits in each of 4 words, and the processor has 3")
+    expect run_command("{command} --memory 2")
+      == refusal(3, "refused: the filter needs 6 bits in each of 4 words, and the processor has 3")
+
+    both = "a word wider than 3 bits and at least 1 word of memory"
+    expect run_command("{command} --memory 0")
+      == refusal(3, "refused: the filter needs {both}, and the processor has 0")
+  })
+}
+
 test "enough memory changes neither the listing nor the trace" with scenarios {
   with_tool(() => {
     command = "{low_pass} --taps 9 --word-bits 8 --words 3"
