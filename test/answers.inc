@@ -26,14 +26,28 @@ has_taps() {
   grep -qF "Filter: $taps taps" report || { cat report; exit 1; }
 }
 
-# Takes the word that the refusal should name, and then the options.
-refused() {
-  bits=$1
+# Takes what the refusal should say that the filter needs, and then the options.
+refused_for() {
+  need=$1
   shift
   run 3 "$@"
-  grep -qF "needs $bits bits" message
+  grep -qF "needs $need" message
   if [ -s report ] || [ -e listing ] || [ -e trace ]; then
     echo "a refusal left output"
     exit 1
   fi
+}
+
+# The same, but it takes just the word that should be named.
+refused() {
+  bits=$1
+  shift
+  refused_for "$bits bits" "$@"
+}
+
+# The same, but it takes just the memory.
+too_big() {
+  words=$1
+  shift
+  refused_for "$words words of memory" "$@"
 }

@@ -123,7 +123,10 @@ def shortfall_db(taps, scale_bits, band):
     return worst
 
 
-def check(bands, options, is_met, low=-2048, high=2047, word_bits=32, words=1, samples=5000):
+def check(bands, options, is_met, low=-2048, high=2047, word_bits=32, words=1, samples=5000,
+          memory=None):
+    if memory is not None:
+        options += f" --memory {memory}"
     done, seconds = compile_filter(bands, f"{options} --input-min={low} --input-max={high} "
                                           f"--word-bits {word_bits} --words {words} "
                                           f"--samples {samples}")
@@ -146,6 +149,13 @@ def check(bands, options, is_met, low=-2048, high=2047, word_bits=32, words=1, s
     assert f"Widths: {widest} " in report
     for registers, bits, _, _ in values:
         assert len(registers) == math.ceil(bits / word_bits) <= words
+
+    delays = sum(operation == "delay" for operation, *_ in code)
+    if memory is None:
+        assert "Memory" not in report
+    else:
+        assert delays <= memory
+        assert f"\n\nMemory: {delays} words, and the processor has {memory}\n\nSweep: " in report
 
     # The inputs that drive the output to each end of its range.
     worst = [high if tap > 0 else low for tap in reversed(taps)]
@@ -204,3 +214,9 @@ check([("keep", 0, 300, 0.0001), ("suppress", 600, 700, 160)], f"{quick} --taps 
 check([("keep", 0, 300, 0.01), ("suppress", 320, 320, 175)], "--search-steps 0", is_met=True,
       low=-2**31, high=2**31 - 1, words=3)
 assert read_word_listing()[1][-1][1] > 64
+
+# Less memory than the cheapest filter needs, in one word and in several, and then the most of all.
+check(coins, "", is_met=True, memory=75)
+check(coins, "", is_met=True, word_bits=8, words=4, memory=280)
+check([("suppress", 0, 160, 60), ("keep", 180, 1200, 0.5)], f"{quick} --taps 512", is_met=True,
+      word_bits=16, words=2, memory=1_000_000)
