@@ -50,6 +50,10 @@ pub type Firmware {
   }
   // No value takes more of the processor's words than it may.
   claim every width in @widths { 1 <= width <= @processor.word_bits * @processor.words }
+  // The delays keep no more words than the processor has memory for.
+  claim if @processor.memory is some(most) {
+    memory_before(@code, @widths, @processor.word_bits, @code.size) <= most
+  }
 
 spec fn stays_within(
   code: [Instruction],
@@ -100,6 +104,36 @@ pub spec fn runs_in(code: [Instruction], input: InputRange, bits: Int) -> Bool {
   }
 }
 
+// There are widths that no input in the range overflows, and whose delays fit in this much memory.
+pub spec fn keeps_within(
+  code: [Instruction],
+  input: InputRange,
+  bits: WordBits,
+  memory: Int,
+) -> Bool {
+  any widths: List<Int> {
+    are_enough(code, input, widths) and memory_before(code, widths, bits, code.size) <= memory
+  }
+}
+
+spec fn are_enough(code: [Instruction], input: InputRange, widths: [Int]) -> Bool {
+  widths.size == code.size and every register, width in widths {
+    every samples: List<i32> {
+      if input.allows(samples) { fits(value(code, register, samples), width) }
+    }
+  }
+}
+
+// The program is narrow enough for the processor, and needs no more memory than it has.
+pub spec fn fits_on(code: [Instruction], processor: Processor) -> Bool {
+  runs_in(code, processor.input, processor.word_bits * processor.words)
+    and if processor.memory is some(most) {
+      keeps_within(code, processor.input, processor.word_bits, most)
+    } else {
+      true
+    }
+}
+
 pub type Refusal =
   | too_wide(needed_bits: Int)
   | too_big(needed_words: Int)  // It's narrow enough, but needs more memory.
@@ -111,14 +145,20 @@ pub fn verify(code: [Instruction], coefficients: [Int], processor: Processor) ->
   }
 
   // It accepts every right program that fits, and no other.
-  claim succeeds
-    == (computes(code, coefficients)
-      and runs_in(code, processor.input, processor.word_bits * processor.words))
+  claim succeeds == (computes(code, coefficients) and fits_on(code, processor))
   claim (fails :wrong_program) == not computes(code, coefficients)
 
   // A refusal names the fewest bits that hold every value.
   claim if fails :too_wide(needed) {
-    every bits: Int { runs_in(code, processor.input, bits) == (bits >= needed) }
+    needed > processor.word_bits * processor.words
+      and every bits: Int { runs_in(code, processor.input, bits) == (bits >= needed) }
+  }
+
+  // Or, if it's narrow enough, the least memory that would do.
+  claim if fails :too_big(needed) {
+    runs_in(code, processor.input, processor.word_bits * processor.words) and every most: Int {
+      keeps_within(code, processor.input, processor.word_bits, most) == (most >= needed)
+    }
   }
 
   if code.is_empty() { fail Refusal.wrong_program }
@@ -156,6 +196,7 @@ pub fn verify(code: [Instruction], coefficients: [Int], processor: Processor) ->
 
   if widest > processor.value_bits() { fail Refusal.too_wide(widest) }
   memory = count_memory(code, widths, processor)
+  proof memory_is_least(code, processor.input, processor.word_bits, found, widths)
   if not processor.has_memory_for(memory) { fail Refusal.too_big(memory) }
   Firmware { coefficients, processor, code, ranges: found, widths }
 }
@@ -195,16 +236,37 @@ pub spec fn Firmware.additions_before(self, end: Int) -> Int {
 }
 
 // The words that the program keeps between samples.
-pub fn Firmware.memory(self) -> Int { count_memory(@code, @widths, @processor) }
+pub fn Firmware.memory(self) -> Int {
+  claim result == @words_kept()
+
+  count_memory(@code, @widths, @processor)
+}
+
+pub spec fn Firmware.words_kept(self) -> Int {
+  memory_before(@code, @widths, @processor.word_bits, @code.size)
+}
 
 // A delay keeps each word of its value.
 fn count_memory(code: [Instruction], widths: [Int], processor: Processor) -> Int {
+  proved require widths.size == code.size
+  claim result == memory_before(code, widths, processor.word_bits, code.size)
+
   var total = 0
   for register, instruction in code {
+    invariant total == memory_before(code, widths, processor.word_bits, register)
+
     if instruction is :delay(_) { total += processor.words_for(widths[register]) }
   }
 
   total
+}
+
+pub spec fn memory_before(code: [Instruction], widths: [Int], bits: WordBits, end: Int) -> Int {
+  decreases end
+
+  if not 0 < end <= min(code.size, widths.size) { return 0 }
+  memory_before(code, widths, bits, end - 1)
+    + if code[end - 1] is :delay(_) { widths[end - 1].ceil_div(bits) } else { 0 }
 }
 
 // What a program costs doesn't depend on how many words its values may take.
@@ -225,4 +287,50 @@ proof fn is_no_wider(one: Firmware, other: Firmware, register: Int) {
   require one.code == other.code, one.processor.input == other.processor.input
   require 0 <= register < one.code.size
   claim one.widths[register] <= other.widths[register]
+}
+
+// If a value is one word, so is a delay.
+pub proof fn keeps_one_word_each(built: Firmware, end: Int) {
+  require built.processor.words == 1, 0 <= end <= built.code.size
+  claim memory_before(built.code, built.widths, built.processor.word_bits, end)
+    == program.delays_in(built.code[..end])
+  decreases end
+
+  if end > 0 { keeps_one_word_each(built, end - 1) }
+}
+
+proof fn memory_is_least(
+  code: [Instruction],
+  input: InputRange,
+  bits: WordBits,
+  found: [Range],
+  widths: List<Int>,
+) {
+  require found.size == code.size, are_enough(code, input, widths)
+  require every at in 0..code.size { is_tight(code, at, input, found[at], widths[at]) }
+  claim every most: Int {
+    keeps_within(code, input, bits, most) == (most >= memory_before(code, widths, bits, code.size))
+  }
+
+  prove every other: List<Int> {
+    if are_enough(code, input, other) {
+      memory_before(code, widths, bits, code.size) <= memory_before(code, other, bits, code.size)
+    }
+  } by {
+    wider_keeps_more(code, widths, other, bits, code.size)
+  }
+}
+
+proof fn wider_keeps_more(
+  code: [Instruction],
+  widths: [Int],
+  wider: [Int],
+  bits: WordBits,
+  end: Int,
+) {
+  require widths.size == wider.size, every at, width in widths { width <= wider[at] }
+  claim memory_before(code, widths, bits, end) <= memory_before(code, wider, bits, end)
+  decreases max(end, 0)
+
+  if end > 0 { wider_keeps_more(code, widths, wider, bits, end - 1) }
 }

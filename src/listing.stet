@@ -9,9 +9,11 @@ part word_listing, proofs/listing
 
 pub fn listing(built: Firmware, scale_bits: Int) -> Text {
   claim reads_as(result, built, scale_bits)
+  claim has_delays(built, built.words_kept())
 
   if built.processor.words > 1 { return word_listing(lowering.lower(built), scale_bits) }
 
+  proof firmware.keeps_one_word_each(built, built.code.size)
   output = built.code.size - 1
   var lines: List<Text> = [
     "; Runs once for each sample. The output is r{output}, scaled by 2^{scale_bits}.",
@@ -26,6 +28,14 @@ pub spec fn reads_as(text: [u8], built: Firmware, scale_bits: Int) -> Bool {
   if built.processor.words == 1 { return reads_as_values(text, built, scale_bits) }
   any lowered: WordProgram {
     identical(lowered.firmware, built) and reads_as_words(text, lowered, scale_bits)
+  }
+}
+
+// The program that its listing reads as has this many `delay` instructions.
+pub spec fn has_delays(built: Firmware, count: Int) -> Bool {
+  if built.processor.words == 1 { return program.delays_in(built.code) == count }
+  every lowered: WordProgram {
+    if identical(lowered.firmware, built) { word_set.delays_in(lowered.code) == count }
   }
 }
 

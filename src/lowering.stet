@@ -28,6 +28,7 @@ pub type WordProgram {
       and value.size <= @firmware.processor.words
   }
   claim words.additions_in(@code) == @firmware.additions_before(@firmware.code.size)
+  claim words.delays_in(@code) == @firmware.words_kept()
   // For any input in the declared range, each value's registers hold exactly that value.
   claim every at, value in @values { is_exact(@firmware, @code, value, at) }
   // So the output is exactly that of multiplying and summing.
@@ -54,6 +55,8 @@ pub fn lower(built: Firmware) -> WordProgram {
   for at, instruction in built.code {
     invariant values.size == at and are_lowered(built, code, values)
     invariant words.additions_in(code) == built.additions_before(at)
+    invariant words.delays_in(code)
+      == firmware.memory_before(built.code, built.widths, built.processor.word_bits, at)
 
     size = built.processor.words_for(built.widths[at])
     values.push(lower_one(edit code, built.processor.word_bits, values, instruction, size))
@@ -75,6 +78,7 @@ fn lower_one(
   proved require every value in values { is_value(code, value) }
   claim words.is_well_formed(code, bits) and result.size == size
   claim extends(code, old code, if instruction is :add(_, _) | :subtract(_, _) { size } else { 0 })
+  claim adds_delays(code, old code, if instruction is :delay(_) { size } else { 0 })
   claim every place in 0..size { makes_word(code, bits, values, instruction, result, place) }
 
   match instruction {
@@ -116,6 +120,7 @@ fn sum_word(is_difference: Bool, place: Int, a: Register, b: Register) -> WordIn
 fn resized(edit code: List<WordInstruction>, value: [Register], size: Size) -> Registers {
   proved require is_value(code, value)
   claim extends(code, old code, 0) and stays_well_formed(code, old code)
+  claim adds_delays(code, old code, 0)
   claim result.size == size
     and every place, register in result { is_word(code, value, place, register) }
 
@@ -138,6 +143,7 @@ fn shifted(edit code: List<WordInstruction>, value: [Register], count: Int) -> R
 
 fn zeros(edit code: List<WordInstruction>, size: Size) -> Registers {
   claim extends(code, old code, 0) and stays_well_formed(code, old code)
+  claim adds_delays(code, old code, 0)
   claim result.size == size and every register in result { code.get(register) is some(:zero) }
 
   if size == 0 { [] } else { List.filled(size, find_or_push(edit code, :zero)) }

@@ -66,6 +66,13 @@ fn run(options: Options) -> Exit {
       and listing.reads_as(text, compiled.firmware, compiled.filter.scale_bits)
   }
 
+  // It has just the delays that the report gives as its memory, and no more than `--memory`.
+  claim before io.save(_, _) {
+    last compiler.compile returned compiled
+      and listing.has_delays(compiled.firmware, compiled.firmware.words_kept())
+      and if options.memory is some(most) { compiled.firmware.words_kept() <= most }
+  }
+
   claim if succeeds and options.program is not none { io.save returned _ }
   claim never uses files except [
     files.read,
@@ -126,6 +133,7 @@ spec fn is_for(built: Firmware, options: Options) -> Bool {
     and built.processor.input.high == options.input_max
     and built.processor.word_bits == options.word_bits
     and built.processor.words == options.words
+    and built.processor.memory == options.memory
 }
 
 fn run_sweep(built: Firmware, scene: Scene, samples: Size, trace_path: Path?) -> Sweep {
@@ -178,6 +186,8 @@ fn main() -> u8 {
 
   claim if run called { (result == 0) == run returned :met }
   claim if (run failed compiler.TooWide { .. }) { result == 3 }
+  claim if (run failed compiler.TooBig { .. }) { result == 3 }
+  claim if (run failed compiler.TooWideAndBig { .. }) { result == 3 }
 
   options = cli.read<Options>("shiftadd") catch e { return cli.report(e) }
   exit = run(options) catch failure {

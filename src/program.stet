@@ -51,6 +51,10 @@ pub spec fn additions_in(code: [Instruction]) -> Int {
   })
 }
 
+pub spec fn delays_in(code: [Instruction]) -> Int {
+  code.sum(instruction => Int(instruction is :delay(_)))
+}
+
 // What a register holds after these samples, oldest first, if no arithmetic ever overflows.
 pub spec fn value(code: [Instruction], register: Int, samples: [i32]) -> Int {
   decreases register

@@ -29,10 +29,15 @@ pub fn describe(request: Request, compiled: Compiled, responses: [BandResponse])
   text
 }
 
-// The verdict is the grid's, and the additions are the program's.
+// The verdict is the grid's, and the additions and the memory are the program's.
 pub spec fn is_truthful(text: [u8], request: Request, compiled: Compiled) -> Bool {
   text.contains(verdict_line(request, compiled.filter))
     and text.contains(additions_phrase(compiled.firmware))
+    and if compiled.firmware.processor.memory is some(most) {
+      text.contains(memory_lines(compiled.firmware.words_kept(), most))
+    } else {
+      true
+    }
 }
 
 spec fn verdict_line(request: Request, filter: Filter) -> [u8] {
@@ -45,6 +50,15 @@ spec fn verdict_line(request: Request, filter: Filter) -> [u8] {
 
 spec fn additions_phrase(built: Firmware) -> [u8] {
   "Additions: " + signed_decimal(built.additions_before(built.code.size)) + " for each sample"
+}
+
+spec fn memory_lines(kept: Int, most: Int) -> [u8] {
+  "\nMemory: "
+    + signed_decimal(kept)
+    + (if kept == 1 { " word" } else { " words" })
+    + ", and the processor has "
+    + signed_decimal(most)
+    + "\n"
 }
 
 fn filter_section(request: Request, filter: Filter) -> Text {

@@ -46,6 +46,10 @@ pub spec fn cost(instruction: WordInstruction) -> Int {
   }
 }
 
+pub spec fn delays_in(code: [WordInstruction]) -> Int {
+  code.sum(instruction => Int(instruction is :delay(_)))
+}
+
 // What a register of this many bits holds after these samples, oldest first.
 pub spec fn held(code: [WordInstruction], bits: Int, register: Int, samples: [i32]) -> Int {
   require bits >= 1

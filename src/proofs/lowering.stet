@@ -26,6 +26,10 @@ spec fn extends(longer: [WordInstruction], shorter: [WordInstruction], additions
     and words.additions_in(longer) == words.additions_in(shorter) + additions
 }
 
+spec fn adds_delays(longer: [WordInstruction], shorter: [WordInstruction], delays: Int) -> Bool {
+  words.delays_in(longer) == words.delays_in(shorter) + delays
+}
+
 spec fn stays_well_formed(longer: [WordInstruction], shorter: [WordInstruction]) -> Bool {
   every bits: WordBits {
     if words.is_well_formed(shorter, bits) { words.is_well_formed(longer, bits) }
