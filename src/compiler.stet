@@ -300,12 +300,12 @@ fn cheapest_that_fits(filters: [Filter], processor: Processor) -> (Filter, Firmw
   claim if succeeds {
     filters.has(result.0)
       and result.1.code == emit(result.0.coefficients)
-      and fits_in(result.0, processor.input, processor.word_bits * processor.words)
+      and fits_on(result.0, processor)
   }
 
   claim if succeeds {
     every filter in filters {
-      if fits_in(filter, processor.input, processor.word_bits * processor.words) {
+      if fits_on(filter, processor) {
         costs_at_least(
           emit(filter.coefficients),
           processor,
@@ -315,8 +315,26 @@ fn cheapest_that_fits(filters: [Filter], processor: Processor) -> (Filter, Firmw
     }
   }
 
-  // It only refuses if none fits, and then it names the narrowest word that one would fit in.
+  // A tie goes to the fewest bits, and then to the first.
+  claim if succeeds {
+    any place in 0..filters.size {
+      filters[place] == result.0 and wins_before(filters, filters.size, place, result.1)
+    }
+  }
+
+  // It only refuses if none fits.
   claim if fails {
+    every filter in filters { not fits_on(filter, processor) }
+  }
+
+  // If any is narrow enough, it names the least memory that one of those needs.
+  claim if fails TooBig { needed_words } {
+    (any filter in filters { fits_with(filter, processor, needed_words) })
+      and every filter in filters { not fits_with(filter, processor, needed_words - 1) }
+  }
+
+  // Otherwise it names the narrowest word that would hold one.
+  claim if fails TooWide { .. } {
     every filter in filters {
       not fits_in(filter, processor.input, processor.word_bits * processor.words)
     }
@@ -333,17 +351,22 @@ fn cheapest_that_fits(filters: [Filter], processor: Processor) -> (Filter, Firmw
   }
 
   var best: (Filter, Firmware)? = none, fewest_bits = Int.max_value(), memories = List<Int>()
+  spec var best_at = 0
   for at, filter in filters {
     invariant if best is some((chosen, built)) {
       filters.has(chosen)
         and built.coefficients == chosen.coefficients
         and built.processor == processor
         and built.code == emit(chosen.coefficients)
-        and fits_in(chosen, processor.input, processor.value_bits())
+        and fits_on(chosen, processor)
+    }
+
+    invariant if best is some((chosen, built)) {
+      0 <= best_at < at and filters[best_at] == chosen and wins_before(filters, at, best_at, built)
     }
 
     invariant every i in 0..at {
-      if fits_in(filters[i], processor.input, processor.value_bits()) {
+      if fits_on(filters[i], processor) {
         best is some((_, built))
           and costs_at_least(
             emit(filters[i].coefficients),
@@ -355,7 +378,21 @@ fn cheapest_that_fits(filters: [Filter], processor: Processor) -> (Filter, Firmw
 
     invariant fewest_bits > processor.word_bits
     invariant at > 0 or fewest_bits == Int.max_value()
+    invariant every words in memories {
+      any one in filters { fits_with(one, processor, words) }
+    }
+
     invariant if best is none {
+      every i in 0..at {
+        every most: Int {
+          if fits_with(filters[i], processor, most) {
+            any words in memories { words <= most }
+          }
+        }
+      }
+    }
+
+    invariant if best is none and memories.is_empty() {
       (at == 0
           or any one in filters { fits_in(one, processor.input, fewest_bits * processor.words) })
         and every i in 0..at {
@@ -384,6 +421,7 @@ fn cheapest_that_fits(filters: [Filter], processor: Processor) -> (Filter, Firmw
     proof cost_is_known(built)
     if best is some((_, rival)) and cost(rival) <= cost(built) { continue }
     best = (filter, built)
+    spec best_at = at
   }
 
   if best is none and memories.min() is some(needed_words) { fail TooBig { needed_words } }
@@ -392,6 +430,43 @@ fn cheapest_that_fits(filters: [Filter], processor: Processor) -> (Filter, Firmw
 
 spec fn fits_in(filter: Filter, input: InputRange, bits: Int) -> Bool {
   firmware.runs_in(emit(filter.coefficients), input, bits)
+}
+
+spec fn fits_on(filter: Filter, processor: Processor) -> Bool {
+  firmware.fits_on(emit(filter.coefficients), processor)
+}
+
+// It would fit if the processor had this much memory.
+spec fn fits_with(filter: Filter, processor: Processor, memory: Int) -> Bool {
+  fits_in(filter, processor.input, processor.word_bits * processor.words)
+    and firmware.keeps_within(
+      emit(filter.coefficients),
+      processor.input,
+      processor.word_bits,
+      memory,
+    )
+}
+
+// The program of the filter at `place` beats each that fits, before `end`.
+spec fn wins_before(filters: [Filter], end: Int, place: Int, winner: Firmware) -> Bool {
+  every at, filter in filters {
+    if at < end and fits_on(filter, winner.processor) {
+      beats(winner, emit(filter.coefficients), wins_ties: place <= at)
+    }
+  }
+}
+
+spec fn beats(winner: Firmware, code: [program.Instruction], wins_ties: Bool) -> Bool {
+  every other: Firmware {
+    if is_built_for(other, code, winner.processor) {
+      if wins_ties { not is_cheaper(other, winner) } else { is_cheaper(winner, other) }
+    }
+  }
+}
+
+spec fn is_cheaper(one: Firmware, other: Firmware) -> Bool {
+  saved = other.additions_before(other.code.size) - one.additions_before(one.code.size)
+  saved > 0 or (saved == 0 and one.widths.sum() < other.widths.sum())
 }
 
 // The program takes this many additions or more on this word, however many words a value may take.

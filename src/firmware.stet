@@ -283,6 +283,16 @@ pub proof fn costs_the_same(one: Firmware, other: Firmware, end: Int) {
   }
 }
 
+pub proof fn has_same_widths(one: Firmware, other: Firmware) {
+  require one.code == other.code, one.processor.input == other.processor.input
+  claim one.widths == other.widths
+
+  prove every at in 0..one.code.size { one.widths[at] == other.widths[at] } by {
+    is_no_wider(one, other, at)
+    is_no_wider(other, one, at)
+  }
+}
+
 proof fn is_no_wider(one: Firmware, other: Firmware, register: Int) {
   require one.code == other.code, one.processor.input == other.processor.input
   require 0 <= register < one.code.size

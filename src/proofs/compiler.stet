@@ -1,4 +1,5 @@
-// Why the choice is the cheapest, and only gets cheaper with more words.
+// Why the choice is the cheapest, only gets cheaper with more words, and is left alone by a memory
+// that it fits in.
 part of compiler
 
 // With more words, the same filters are never refused, and never cost more additions. Nothing calls
@@ -15,6 +16,27 @@ pub fn more_words_cost_no_more(filters: [Filter], fewer: Processor, more: Proces
   after.additions() <= before.additions()
 }
 
+// A limit on memory leaves a choice that's within it as it was. Nothing calls this either.
+pub fn enough_memory_changes_nothing(
+  filters: [Filter],
+  unlimited: Processor,
+  memory: firmware.MemoryWords,
+) -> Bool {
+  require not filters.is_empty(), unlimited.memory is none
+  claim result
+
+  (chosen, before) = cheapest_that_fits(filters, unlimited) catch _ { return true }
+  if before.memory() > memory { return true }
+
+  limited = Processor { ..unlimited, memory }
+  prove fits_on(chosen, limited)
+  (chosen_again, after) = cheapest_that_fits(filters, limited) catch _ { return false }
+  prove fits_on(chosen_again, unlimited)
+  prove is_built_for(before, emit(chosen.coefficients), limited)
+  prove is_built_for(after, emit(chosen_again.coefficients), unlimited)
+  chosen_again == chosen and after.code == before.code
+}
+
 proof fn fits_wider(filter: Filter, input: InputRange, bits: Int, wider: Int) {
   require fits_in(filter, input, bits), 1 <= bits <= wider
   claim fits_in(filter, input, wider)
@@ -22,12 +44,19 @@ proof fn fits_wider(filter: Filter, input: InputRange, bits: Int, wider: Int) {
 
 proof fn cost_is_known(built: Firmware) {
   claim costs_at_least(built.code, built.processor, built.additions_before(built.code.size))
+  claim every other: Firmware {
+    if is_built_for(other, built.code, built.processor) {
+      not is_cheaper(built, other) and not is_cheaper(other, built)
+    }
+  }
 
   prove every other: Firmware {
     if is_built_for(other, built.code, built.processor) {
       built.additions_before(built.code.size) == other.additions_before(built.code.size)
+        and built.widths == other.widths
     }
   } by {
     firmware.costs_the_same(built, other, built.code.size)
+    firmware.has_same_widths(built, other)
   }
 }
