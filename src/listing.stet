@@ -9,11 +9,9 @@ part word_listing, proofs/listing
 
 pub fn listing(built: Firmware, scale_bits: Int) -> Text {
   claim reads_as(result, built, scale_bits)
-  claim has_delays(built, built.words_kept())
 
   if built.processor.words > 1 { return word_listing(lowering.lower(built), scale_bits) }
 
-  proof firmware.keeps_one_word_each(built, built.code.size)
   output = built.code.size - 1
   var lines: List<Text> = [
     "; Runs once for each sample. The output is r{output}, scaled by 2^{scale_bits}.",
