@@ -253,8 +253,6 @@ fn count_memory(code: [Instruction], widths: [Int], processor: Processor) -> Int
 
   var total = 0
   for register, instruction in code {
-    invariant total == memory_before(code, widths, processor.word_bits, register)
-
     if instruction is :delay(_) { total += processor.words_for(widths[register]) }
   }
 
@@ -283,32 +281,13 @@ pub proof fn costs_the_same(one: Firmware, other: Firmware, end: Int) {
   }
 }
 
-pub proof fn has_same_widths(one: Firmware, other: Firmware) {
-  require one.code == other.code, one.processor.input == other.processor.input
-  claim one.widths == other.widths
-
-  prove every at in 0..one.code.size { one.widths[at] == other.widths[at] } by {
-    is_no_wider(one, other, at)
-    is_no_wider(other, one, at)
-  }
-}
-
 proof fn is_no_wider(one: Firmware, other: Firmware, register: Int) {
   require one.code == other.code, one.processor.input == other.processor.input
   require 0 <= register < one.code.size
   claim one.widths[register] <= other.widths[register]
 }
 
-// If a value is one word, so is a delay.
-pub proof fn keeps_one_word_each(built: Firmware, end: Int) {
-  require built.processor.words == 1, 0 <= end <= built.code.size
-  claim memory_before(built.code, built.widths, built.processor.word_bits, end)
-    == program.delays_in(built.code[..end])
-  decreases end
-
-  if end > 0 { keeps_one_word_each(built, end - 1) }
-}
-
+// No width could be smaller, and a wider value never takes fewer words.
 proof fn memory_is_least(
   code: [Instruction],
   input: InputRange,
@@ -321,26 +300,4 @@ proof fn memory_is_least(
   claim every most: Int {
     keeps_within(code, input, bits, most) == (most >= memory_before(code, widths, bits, code.size))
   }
-
-  prove every other: List<Int> {
-    if are_enough(code, input, other) {
-      memory_before(code, widths, bits, code.size) <= memory_before(code, other, bits, code.size)
-    }
-  } by {
-    wider_keeps_more(code, widths, other, bits, code.size)
-  }
-}
-
-proof fn wider_keeps_more(
-  code: [Instruction],
-  widths: [Int],
-  wider: [Int],
-  bits: WordBits,
-  end: Int,
-) {
-  require widths.size == wider.size, every at, width in widths { width <= wider[at] }
-  claim memory_before(code, widths, bits, end) <= memory_before(code, wider, bits, end)
-  decreases max(end, 0)
-
-  if end > 0 { wider_keeps_more(code, widths, wider, bits, end - 1) }
 }

@@ -110,6 +110,8 @@ fn run(options: Options) -> Exit {
   if options.program is some(file) {
     // Now that the trace exists, a link that led nowhere may lead to it.
     refuse_same_file(options)
+
+    // The checker limited the memory, and the listing has a delay for each word of it.
     proof listing.delays_are_memory(compiled.firmware)
     io.save(file.path(), listing.listing(compiled.firmware, compiled.filter.scale_bits))
   }

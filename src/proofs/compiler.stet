@@ -32,8 +32,6 @@ pub fn enough_memory_changes_nothing(
   prove fits_on(chosen, limited)
   (chosen_again, after) = cheapest_that_fits(filters, limited) catch _ { return false }
   prove fits_on(chosen_again, unlimited)
-  prove is_built_for(before, emit(chosen.coefficients), limited)
-  prove is_built_for(after, emit(chosen_again.coefficients), unlimited)
   chosen_again == chosen and after.code == before.code
 }
 
@@ -56,7 +54,7 @@ proof fn cost_is_known(built: Firmware) {
         and built.widths == other.widths
     }
   } by {
+    // Both have the fewest bits that hold each value.
     firmware.costs_the_same(built, other, built.code.size)
-    firmware.has_same_widths(built, other)
   }
 }

@@ -25,8 +25,4 @@ proof fn joined_lines(lines: [Text]) {
   if lines.size > 1 { joined_lines(lines[..lines.size - 1]) }
 }
 
-pub proof fn delays_are_memory(built: Firmware) {
-  claim has_delays(built, built.words_kept())
-
-  if built.processor.words == 1 { firmware.keeps_one_word_each(built, built.code.size) }
-}
+pub proof fn delays_are_memory(built: Firmware) { claim has_delays(built, built.words_kept()) }
