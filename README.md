@@ -48,10 +48,12 @@ That takes under a tenth of a second on four cores, and prints:
 A band is `HZ` or `LOW-HIGH`, and may end with `:DB`, the ripple that's allowed (0.5) or the
 suppression that's needed (40). Leave out `--taps` to have a length chosen. `--input-min` and
 `--input-max` declare the input's range, `--word-bits` narrows the processor, `--words` lets a value
-span several of its words, and `--trace` saves every sample with its output. `--help` has the rest.
+span several of its words, `--memory` limits the words kept between samples, and `--trace` saves
+every sample with its output. `--help` has the rest.
 
 It exits with 0 if the request is met, 1 if the filter falls short (you still get the program), 2
-for a bad request, 3 if the filter is too wide for the processor, and 4 if output can't be written.
+for a bad request, 3 if the filter is too wide for the processor or needs too much memory, and 4 if
+output can't be written.
 
 When a request is out of reach, the bands share the error in proportion to their tolerances, even if
 that gives silence: `--keep 0-400 --suppress 450-2000:100 --taps 21` gives a program that only
@@ -71,7 +73,8 @@ One counts if the same command with that `--taps` exits with 0, and if it wins, 
 command's answer. The fewest additions win. A tie goes to the fewest bits in all values, then to the
 usual lengths, and then to the shorter spare. If nothing fits, the refusal names the narrowest word
 that would do at any length that was tried. No other length is tried, so another `--taps` may still
-find a filter that fits.
+find a filter that fits. The spares aren't tried when the usual lengths fit in one word but fall
+short.
 
 Once a filter that meets the request is found, none that falls short is taken, even if that means a
 refusal.
@@ -134,6 +137,28 @@ multiplies by 7 in words of 8 bits:
 A shift by whole words reuses its operand's registers, so values can share some, and the output's
 needn't be the last. The trace still has each sample and each output as one number.
 
+## Memory
+A program's memory is one word for each `delay` instruction in its listing, and nothing else counts.
+With `--memory N`, from 0 to 1000000, a filter that needs more than N words is passed over, and the
+cheapest of the rest is chosen as usual. A program that already fits stays as it was. This notch
+takes 186 additions and 240 words:
+
+    tmp/shiftadd --keep 0-180:1 --suppress 279-281:80 --keep 380-2000:1 --word-bits 8 --words 4
+
+With `--memory 160` it takes 191 additions, and the report has one more section, before the sweep's:
+
+    Memory: 151 words, and the processor has 160
+
+`--memory` has no say in which lengths are tried, which filters are found, or how each is built. So
+it never brings in the spare lengths, and never shortens `--taps`. If some filters are narrow enough
+but all of those need too much, the refusal names the least `--memory` that would do:
+
+    shiftadd: refused: the filter needs 151 words of memory, and the processor has 150
+
+If every filter is too wide, the refusal names the narrowest word that gives a program in that
+memory. If some word of up to 32 bits is wide enough but none gives one, it says that the filter
+needs, for example, "a word wider than 16 bits and at least 42 words of memory".
+
 ## Speed
 With the example's bands, on four busy cores with AVX-512:
 
@@ -162,11 +187,13 @@ It's **proved** that:
   the wrong kind of instruction, and each sum costs one addition for each word of its result.
 - Some input reaches each end of each range, counting the 0 that a register starts at, so no range
   or width could be smaller.
-- The checker accepts every right program that fits, and no other.
+- The checker accepts every right program that fits, in its widths and its memory, and no other.
 - Of the filters that were found to be good enough, at one `--taps` or at the usual lengths, the one
-  with the fewest additions that fits is chosen. They're refused only if none fits, and that refusal
-  holds the narrowest word that one would fit in. Finding them, passing them to that choice and
-  wording the refusal are only tested.
+  with the fewest additions that fits is chosen. A tie goes to the fewest bits, and then to the
+  first. They're refused only if none fits. That refusal holds the least memory that would do if any
+  is narrow enough, and otherwise the narrowest word that would hold one. Finding them, passing them
+  to that choice and wording the refusal are only tested.
+- If that choice already fits in some memory, it's the same among the same filters with that limit.
 - With more words, that choice among the same filters is never a refusal if it wasn't before, and
   never costs more additions.
 - If any of those filters meets the request, those that don't are left out of the choice.
@@ -179,7 +206,8 @@ listing, read word by word, has just the checked program's instructions, widths 
 coefficients and scale, and it was checked for the input range, word and `--words` that were given.
 With several words, it also names the right registers for the output and for each value. Where those
 comments stand, and that it's saved under the right name, and never to the trace's file, is only
-tested.
+tested. It's also **proved** that the saved program never has more `delay` instructions than
+`--memory`.
 
 **The report and the exit code.** It's **proved** that:
 - Once a report is printed, the exit code is 0 just if every band that was given is met at every
@@ -191,6 +219,8 @@ tested.
   is a real point of its grid, and if the band isn't met, it's a point where it isn't.
 - The report says "Additions: N for each sample", where N is the number of `add`, `sub`, `adc` and
   `sbc` instructions in the listing.
+- With `--memory M`, it has the line "Memory: N words, and the processor has M" ("1 word" for one),
+  where N is the number of `delay` instructions in the listing.
 
 The gains are in floating point, and nothing is proved about their rounding errors, or about the
 frequencies between the grid's points. Reading a band from its text, the size of a shortfall, and
@@ -220,8 +250,10 @@ and the comparison still run too.
 - the design and the search, and that neither they nor a narrow word give up a response that plain
   rounding reaches. A slip there could cost additions or fall short, but a shortfall would be
   reported.
-- which lengths are tried, which of them answers, and that a refusal names the narrowest word for
-  all of them
+- which lengths are tried, which of them answers, and that a refusal names the narrowest word or the
+  least memory for all of them. That includes finding the narrowest word that suits `--memory`.
+- that `--memory` has no say in which filters are found, so that it leaves a whole command's program
+  as it was if that fits
 - that `--words` has no say in which filters are found, so that raising it never costs more overall
 - that sharing never takes more sums than building each coefficient by itself
 - that the fast search, scene and trace give exactly what plain versions do. That includes a search
