@@ -529,8 +529,6 @@ test "with little memory, a refusal still names just the narrowest word that wou
       expect answer_of(() => compile(wanted, taps, widest, search_steps)) is :too_big(needed)
         and memory < least <= needed
     }
-    else => {
-      expect answer == answer_of(() => compile(wanted, taps, with_words(1, words), search_steps))
-    }
+    else => panic("these filters need words of 2 to 32 bits")
   }
 }
