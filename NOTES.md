@@ -73,6 +73,7 @@
   the sign.
 - "Saves" is measured against the coarsest plain rounding that's good enough, at the length where
   that's cheapest, with each tap built from its own signed digits. It counts sums, and not words.
+  It can be below 0, if `--memory` rules out that length and leaves only a dearer one.
 - `--program` and `--trace` can't be the same file. That's a bad request, and a file that's already
   there is left as it was.
 - The trace goes to a file or to /dev/null. A pipe or a terminal is refused, with exit code 4.
