@@ -188,26 +188,33 @@ It's **proved** that:
 - Some input reaches each end of each range, counting the 0 that a register starts at, so no range
   or width could be smaller.
 - The checker accepts every right program that fits, in its widths and its memory, and no other.
-- Of the filters that were found to be good enough, at one `--taps` or at the usual lengths, the one
-  with the fewest additions that fits is chosen. A tie goes to the fewest bits, and then to the
-  first. They're refused only if none fits. That refusal holds the least memory that would do if any
-  is narrow enough, and otherwise the narrowest word that would hold one. Finding them, passing them
-  to that choice and wording the refusal are only tested.
-- If that choice already fits in some memory, it's the same among the same filters with that limit.
-- With more words, that choice among the same filters is never a refusal if it wasn't before, and
-  never costs more additions.
-- If any of those filters meets the request, those that don't are left out of the choice.
-- A filter never has more taps than `--taps` gave. Each that the search proposes is checked for it.
+
+**The choice.** The design and the search find some filters, at one `--taps` or at the usual
+lengths, and one of them is chosen. It's **proved** that:
+- If any of them meets the request, those that don't are left out.
+- Of the rest, the one with the fewest additions that fits is chosen. A tie goes to the fewest bits,
+  and then to the first.
+- They're refused only if none fits. If any is narrow enough, the refusal has the least memory that
+  would do. Otherwise it has the narrowest word that would hold one.
+- A limit on memory doesn't change the choice among the same filters, if that choice already fits.
+- With more words, the same filters are never refused if they weren't before, and the choice never
+  costs more additions.
 - A spare length competes only if its filters meet the request at every point of the grid, and then
   usual lengths that fall short don't.
+- The chosen filter never has more taps than the limit that the compiler was given.
 
-**The listing.** It's **proved** that no file is saved unless the filter compiled. The saved
-listing, read word by word, has just the checked program's instructions, widths and ranges, with its
-coefficients and scale, and it was checked for the input range, word and `--words` that were given.
-With several words, it also names the right registers for the output and for each value. Where those
-comments stand, and that it's saved under the right name, and never to the trace's file, is only
-tested. It's also **proved** that the saved program never has more `delay` instructions than
-`--memory`.
+Each of those is proved of one step. That the command joins the steps rightly, and passes `--taps`
+on as that limit, is only tested. So are finding the filters and wording the refusal.
+
+**The listing.** It's **proved** that:
+- No file is saved unless the filter compiled.
+- The saved listing has just the checked program's instructions, widths, ranges, coefficients and
+  scale. With several words, it also names the right registers for the output and for each value.
+- That program was checked for the input range, word and `--words` that were given.
+- It never has more `delay` instructions than `--memory`.
+
+It's only tested that each value's comment is in the right place, and that the listing is saved
+under the right name, and never to the trace's file.
 
 **The report and the exit code.** It's **proved** that:
 - Once a report is printed, the exit code is 0 just if every band that was given is met at every
@@ -227,24 +234,23 @@ frequencies between the grid's points. Reading a band from its text, the size of
 the rest of the report are only tested. That includes its tables, its list of coefficients, its
 sums, and how many it says are saved.
 
-**The sweep.** It's **proved** that:
-- Each of the two simulators gives what the instructions mean, for every program that the checker
-  accepts, however its input is cut up. That for `--words 1` traps just if some register overflows
-  its width, even a shift or a delay that it reads in place. The other's words wrap, so it has no
-  traps, and the report's "no register overflowed" rests on the proof of the widths.
+**The sweep.** It's cut into parts, which run on all cores. It's **proved** that:
+- The simulator gives what the instructions mean, for every program that the checker accepts,
+  however its input is cut up.
+- With `--words 1`, the simulator stops just if some register overflows its width. With more, words
+  wrap and it never stops, so the report's "no register overflowed" rests on the proof of the widths.
 - The comparison with multiplying and summing passes just if every output is right: modulo 2^32 for
-  `--words 1`, and exactly for more. Neither it nor a simulator can fail for samples in the declared
-  range.
-- Each leg gives just its share of one unbroken run, with no sample lost or repeated, provided that
-  it recorded its share of the scene. No compiled filter has more than 512 taps, so each has settled
-  before a leg measures it.
+  `--words 1`, and exactly for more. Neither it nor the simulator can fail for samples in the
+  declared range.
+- Given the right samples, each part gives just its share of one unbroken run, with no sample lost
+  or repeated. The filter has settled before a part measures it.
 
-Recording the scene, running the legs in order on all cores, measuring the coins, and spelling the
-trace are only tested.
+Making the samples of coins and hum, putting the parts in order, measuring the coins, and writing
+the trace are only tested.
 
-**Checked on every run:** that the emitted program computes its filter, that the scene stays in the
-input range, and that no gain is NaN. Any of those failing would be a panic. The simulator's traps
-and the comparison still run too.
+**Checked on every run:** that the emitted program computes its filter, that the samples stay in the
+input range, and that no gain is NaN. Any of those failing would be a panic. The simulator's test
+for overflow and the comparison still run too.
 
 **Only tested:**
 - the design and the search, and that neither they nor a narrow word give up a response that plain
@@ -256,7 +262,7 @@ and the comparison still run too.
   as it was if that fits
 - that `--words` has no say in which filters are found, so that raising it never costs more overall
 - that sharing never takes more sums than building each coefficient by itself
-- that the fast search, scene and trace give exactly what plain versions do. That includes a search
+- that the fast search, samples and trace give exactly what plain versions do. That includes a search
   that has to start again after a draw is thrown away. A script also compares five whole runs with
   the untuned program's output.
 - the speed. A script times 101 taps over a million samples, and checks the report, the listing and
