@@ -58,3 +58,45 @@ word or its memory.
 - **A run that fails can leave files that don't match.** A refusal leaves an earlier run's
   `--program` file in place. If the program can't be saved (exit code 4), the new trace already has
   been. The exit code shows both.
+
+## 2027-01-07, a second review, at 176a745
+No new bug. The code hasn't changed since the review above, so its two bugs and its questions are
+still open.
+
+### What was tried
+- **Between the grid's points.** About 2,200 filters, with cuts of up to 160 dB and up to 512 taps,
+  were measured on a grid at least 12 times as dense. No band that's called met was out by more than
+  0.02 dB. Shortfalls agreed to 0.1 dB, apart from those at a deep dip in a kept band, which were
+  already tens of decibels.
+- **The report's tables.** In about 680 runs, the coins' table was worked out again from the trace,
+  the widths' table from the listing, and the "elsewhere" row from the coefficients. All agreed.
+  The trace was right where the sweep's parts join, and `--trace` never changed the report.
+- **Which length answers.** About 2,650 pairs of an even `--taps` and one fewer, and 640 refusals
+  against the spare lengths. Of 79 requests that fell short with no `--taps`, none was met at any of
+  six lengths from 301 to 512.
+- **Known answers.** About 3,900 requests that were no stricter than one that had been met. None
+  fell short, but 10 were refused (see below). Also about 330 combs of hum harmonics, at up to 96 kHz.
+- **The largest runs.** 4.4 billion samples, 2.2 billion search steps, and a rate of 2^63 - 1.
+- **Other machines and other runs.** Four requests gave the same report, listing and trace under
+  valgrind, which has no AVX-512. Six runs at once saved to the same two files without failing. A
+  signal during a trace left the old trace as it was.
+
+### For the owner to decide
+- **At a high rate, the coins' table can show the hum in place of the coin.** `--rate 48000
+  --samples 25000 --keep 0-200 --suppress 700-24000:60` gives +1.48 dB after the filter for the gold
+  ducat, which is suppressed by 60 dB, and -1.33 dB for the iron slug, which is kept. The figures
+  are true of the samples, but the two stretches catch different parts of the hum's cycle: with no
+  coins, the input would give +1.1 and -1.2 dB there. More samples usually even this out, but not
+  always. `--rate 1228800 --keep 0-2000` gives from +0.04 to +25.16 dB for coins that all give about
+  +0.2 dB at 4000 Hz. Should each coin be measured against the same stretch without it?
+- **Asking for less can get a refusal.** `--keep 0-1319:0.5 --suppress 1403-1525:100` is met, but
+  with `:20` in place of `:0.5` it "needs 34 bits", though the first program meets that request too.
+  Likewise, `--keep 0-400:3 --suppress 800-2000 --taps 31 --word-bits 20` is met, and with `:6` it
+  "needs 21 bits". The spec lets the search miss a filter, but the message reads as if none could
+  fit. Should it say "the narrowest filter that was found"?
+- **Ctrl-C during a trace leaves a hidden file** beside it, named like `.t.<hex>.saving~`. It was
+  315 MB after 0.3 s of a long run. The next run that saves that trace removes it, and otherwise it
+  stays.
+- **The report is lost if it's redirected to the program's or the trace's file.** `--program out >
+  out` exits with 0, and leaves only the listing. Should that be refused, as one file for both
+  `--program` and `--trace` is?
