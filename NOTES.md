@@ -1,11 +1,7 @@
 # Notes
 
 ## Open questions
-- What should a refusal say when every filter is too wide, and the narrowest word that holds one
-  would then be refused for `--memory`? Naming that word would break rule 9. So it names the
-  narrowest word that gives a program in that memory. If none of up to 32 bits does, it names no
-  word, but the least memory that any of them needs: "the filter needs a word wider than 16 bits and
-  at least 92 words of memory, and the processor has 80".
+None.
 
 ## Rules that must always hold
 1. Run word by word, my saved program gives exactly the output of multiplying and summing with the
@@ -69,6 +65,10 @@
   message names the narrowest word that would do with this `--words` and `--memory`, at any length
   that competed. At a spare length, a word would do only if it gives exit code 0. If no word of up
   to 32 bits is wide enough, the one that's named takes no account of `--memory`.
+- If every filter is too wide, and the narrowest word that holds one would then be refused for
+  `--memory`, the refusal names the narrowest word that gives a program in that memory. If none of up
+  to 32 bits does, it names no word, but the least memory that any of them needs: "the filter needs a
+  word wider than 16 bits and at least 92 words of memory, and the processor has 80".
 - Registers start at 0, so every range includes 0, even if the input's doesn't. A width includes
   the sign.
 - "Saves" is measured against the coarsest plain rounding that's good enough, at the length where

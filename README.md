@@ -53,7 +53,8 @@ every sample with its output. `--help` has the rest.
 
 It exits with 0 if the request is met, 1 if the filter falls short (you still get the program), 2
 for a bad request, 3 if the filter is too wide for the processor or needs too much memory, and 4 if
-output can't be written.
+output can't be written. A refusal speaks only of the filters that were found. One that fits may
+still exist, and another `--taps`, or even a stricter request, may find it.
 
 When a request is out of reach, the bands share the error in proportion to their tolerances, even if
 that gives silence: `--keep 0-400 --suppress 450-2000:100 --taps 21` gives a program that only
