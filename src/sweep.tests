@@ -1,3 +1,4 @@
+import random
 import ./digits { Coefficient }
 import ./emit { emit }
 import ./firmware { Processor }
@@ -99,4 +100,17 @@ test "a program may have more delays than its filter has taps" {
   code.push(:shift(0, 1))
   built = firmware.verify(code, [2], Processor { input: unsigned, word_bits: 32 })
   expect sweep(built, bench, pass_size) == plain_sweep([2], bench, pass_size).0
+}
+
+// Two stretches that differ only by a coin can't differ in size by more than the coin does. At its
+// loudest that's a quarter of the swing, and the coil is near for only some of the stretch.
+test "at any rate, the sweep shows no more of a difference than a coin can make" (seed: u8) {
+  var rng = random.new(seed)
+  scene = Scene { rate: 1 + rng.below(2.pow(rng.below(22))), mains: 50, input: unsigned }
+  coin_size = 0.25 * 2048.0 * (3.0 / 8.0).sqrt() + 1.0
+  for _, finding in sweep(compiled([0, 1, 0]), scene, 2 * pass_size).findings {
+    for power in [finding.before, finding.after] {
+      expect (power.with_coin.sqrt() - power.quiet.sqrt()).abs() <= coin_size
+    }
+  }
 }
