@@ -24,6 +24,7 @@ None.
 11. My saved program never has more `delay` instructions than `--memory`, and the report gives just
     the number that it has.
 12. If my program already fits that memory, giving `--memory` leaves it as it was.
+13. At any rate, the coins' table shows only the difference that the coin makes.
 
 ## Other rules
 - A filter that falls short is still compiled, with exit code 1.
@@ -80,3 +81,6 @@ None.
 - The same command always gives the same program and the same sweep.
 - The coins ring at fixed frequencies, and alias if the rate is low. Only whole passes of 4,096
   samples are measured, though every sample is run and checked.
+- In the coins' table, power is variance, added up over a coin's passes, and "after" allows for the
+  filter's delay. If the stretch would have no power without the coin, the table says "no hum", or
+  "silent" if it has none with the coin either.

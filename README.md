@@ -38,12 +38,15 @@ That takes under a tenth of a second on four cores, and prints:
       Every output equals multiplying and summing, and no register overflowed.
       How much louder it gets over each coin, before and after the filter:
       coin          heard at  asked     passes    before      after
-      iron slug       110 Hz  suppress      41  +0.20 dB   -0.06 dB
-      copper penny    340 Hz  keep          41  +0.19 dB  +31.06 dB
-      silver crown    520 Hz  keep          41  +0.16 dB  +30.15 dB
-      gold ducat      780 Hz  keep          41  +0.16 dB  +29.77 dB
-      nickel token   1100 Hz  keep          40  +0.16 dB  +30.26 dB
-      bottle cap     1600 Hz  suppress      40  +0.20 dB   -0.03 dB
+      iron slug       110 Hz  suppress      41  +0.20 dB   +0.01 dB
+      copper penny    340 Hz  keep          41  +0.19 dB  +31.07 dB
+      silver crown    520 Hz  keep          41  +0.16 dB  +30.11 dB
+      gold ducat      780 Hz  keep          41  +0.16 dB  +29.78 dB
+      nickel token   1100 Hz  keep          40  +0.16 dB  +30.25 dB
+      bottle cap     1600 Hz  suppress      40  +0.20 dB   +0.02 dB
+
+The coins' table compares each coin's stretch with the same stretch as it would be without the coin:
+the same hum and hiss, rounded to samples as usual and, for "after", filtered too.
 
 A band is `HZ` or `LOW-HIGH`, and may end with `:DB`, the ripple that's allowed (0.5) or the
 suppression that's needed (40). Leave out `--taps` to have a length chosen. `--input-min` and
@@ -265,7 +268,7 @@ for overflow and the comparison still run too.
 - that sharing never takes more sums than building each coefficient by itself
 - that the fast search, samples and trace give exactly what plain versions do. That includes a search
   that has to start again after a draw is thrown away. A script also compares five whole runs with
-  the untuned program's output.
+  the untuned program's output, apart from the coins' table, which has changed since.
 - the speed. A script times 101 taps over a million samples, and checks the report, the listing and
   the trace with an interpreter and a frequency grid of its own, there and at 512 taps. It does the
   same for programs of several words, with values of up to 68 bits.

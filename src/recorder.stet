@@ -41,17 +41,17 @@ fn Scene.wave(self, hz: Int, share: F64) -> List<F64> {
 }
 
 // Fills a slice with the samples from the start of a pass on.
-pub fn Recorder.record(self, first_pass: Size, edit samples: [i32]) {
+pub fn Recorder.record(self, first_pass: Size, edit samples: [i32], with_coins: Bool = true) {
   var done = 0
   if @tables is some(tables) {
     while samples.size - done >= passes_at_once * pass_size {
-      @scene.record_group(tables, first_pass + done / pass_size, edit samples[done..])
+      @scene.record_group(tables, first_pass + done / pass_size, edit samples[done..], with_coins)
       done += passes_at_once * pass_size
     }
 
     if samples.size - done > pass_size / 2 {
       var group = List.filled(passes_at_once * pass_size, i32(0))
-      @scene.record_group(tables, first_pass + done / pass_size, edit group)
+      @scene.record_group(tables, first_pass + done / pass_size, edit group, with_coins)
       samples[done..].copy_from(group[..samples.size - done])
       return
     }
@@ -59,11 +59,17 @@ pub fn Recorder.record(self, first_pass: Size, edit samples: [i32]) {
 
   for at in done..samples.size by pass_size {
     size = min(samples.size - at, pass_size)
-    samples[at..][..size].copy_from(@scene.pass(first_pass + at / pass_size, size))
+    samples[at..][..size].copy_from(@scene.pass(first_pass + at / pass_size, size, with_coins))
   }
 }
 
-simd fn Scene.record_group(self, tables: Tables, first_pass: Size, edit samples: [i32]) {
+simd fn Scene.record_group(
+  self,
+  tables: Tables,
+  first_pass: Size,
+  edit samples: [i32],
+  with_coins: Bool,
+) {
   require samples.size >= passes_at_once * pass_size
 
   var generators = Generators.of_streams(0, first_pass)
@@ -78,7 +84,7 @@ simd fn Scene.record_group(self, tables: Tables, first_pass: Size, edit samples:
     for generator in 0..generator_count {
       number = generator % passes_at_once
       (pass, offset) = (first_pass + number, start + generator / passes_at_once * (pass_size / 2))
-      has_coin = coin_start <= offset < coin_start + stretch_size
+      has_coin = with_coins and coin_start <= offset < coin_start + stretch_size
       nearnesses = tables.nearness[if has_coin { offset - coin_start } else { 0 }..][..piece_size]
       time = (pass * pass_size + offset) % @rate
       first = tables.hum[0][time..][..piece_size]

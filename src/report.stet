@@ -204,7 +204,10 @@ pub fn describe_sweep(request: Request, swept: Sweep) -> Text {
 
 // An input range of only a few steps can round the hum away altogether.
 fn contrast_text(power: Power) -> Text {
-  if power.quiet > 0.0 { return gain_text((power.with_coin / power.quiet).sqrt()) }
+  if power.without_coin > 0.0 {
+    return gain_text((power.with_coin / power.without_coin).sqrt())
+  }
+
   if power.with_coin > 0.0 { "no hum" } else { "silent" }
 }
 

@@ -88,13 +88,16 @@ test gain_text {
 }
 
 test "a sweep's report, worked by hand" {
-  before = Power { quiet: 10.0, with_coin: 20.0 }
+  before = Power { without_coin: 10.0, with_coin: 20.0 }
   swept = Sweep {
     scene: Scene { rate: 1000, mains: 60, input: InputRange { low: -8, high: 7 } },
     samples: 12_288,
     findings: Map.of_pairs([
       (Coin.slug, Finding { passes: 2, before, after: Power {} }),
-      (Coin.ducat, Finding { passes: 1, before, after: Power { quiet: 1.0, with_coin: 100.0 } }),
+      (
+        Coin.ducat,
+        Finding { passes: 1, before, after: Power { without_coin: 1.0, with_coin: 100.0 } },
+      ),
     ]),
   }
 

@@ -20,9 +20,8 @@ pub table Coin | title: Str     | hz: Int {
 
 pub type Mains = Int where it == 50 or it == 60, "must be 50 or 60"
 
-// The gaps before and after these two stretches are long enough for any filter to settle.
+// The gaps before and after the coin's stretch are long enough for any filter to settle.
 pub const pass_size = 4096
-pub const quiet_start = 512
 pub const coin_start = 2048
 pub const stretch_size = 1536
 
@@ -36,8 +35,9 @@ pub data Scene { rate: Rate, mains: Mains, input: InputRange }
 
 pub fn coin_in(pass: Size) -> Coin { Coin.all[pass % Coin.all.size] }
 
-// The first samples of one pass, which are the same each time.
-pub fn Scene.pass(self, pass: Size, size: Size = pass_size) -> List<i32> {
+// The first samples of one pass, which are the same each time. Leaving out the coin doesn't change
+// the hum or the hiss.
+pub fn Scene.pass(self, pass: Size, size: Size = pass_size, with_coin: Bool = true) -> List<i32> {
   var rng = random.stream(0, pass)
   loudness = loudness_for(rng.float())
   middle = (F64(@input.high) + F64(@input.low)) / 2.0
@@ -47,7 +47,7 @@ pub fn Scene.pass(self, pass: Size, size: Size = pass_size) -> List<i32> {
     seconds = @seconds_at(pass * pass_size + offset)
     var level = hiss * (2.0 * rng.float() - 1.0)
     for index, share in hum_harmonics { level += share * tone(@mains * (index + 1), seconds) }
-    if coin_start <= offset < coin_start + stretch_size {
+    if with_coin and coin_start <= offset < coin_start + stretch_size {
       level += loudness * nearness(offset - coin_start) * tone(coin_in(pass).hz, seconds)
     }
 

@@ -7,15 +7,16 @@ import ./firmware { Firmware }
 import ./machine { Machine, Mismatch, Outputs }
 import ./program
 import ./scene {
-  Coin, Recorder, Scene, coin_in, coin_start, pass_size, passes_at_once, quiet_start, stretch_size,
+  Coin, Recorder, Scene, coin_in, coin_start, pass_size, passes_at_once, stretch_size,
 }
 import ./simulator
 import ./trace_lines
 
 part proofs/sweep
 
-// The signal's power in the two stretches of a pass, added up over the passes.
-pub data Power { quiet: F64 = 0.0, with_coin: F64 = 0.0 }
+// The signal's power in a coin's stretch, and what it would be there without the coin, added up
+// over the passes.
+pub data Power { without_coin: F64 = 0.0, with_coin: F64 = 0.0 }
 
 pub data Finding { passes: Size = 0, before: Power = Power {}, after: Power = Power {} }
 
@@ -126,7 +127,7 @@ type Course {
 }
   claim @machine.is_running(@built, []) and @run_up == @built.coefficients.size - 1
   // A leg's output has settled before anything is measured.
-  claim @run_up <= quiet_start and @leg_passes >= 1
+  claim @run_up < max_taps <= coin_start and @leg_passes >= 1
 
 fn Course.new(built: Firmware, scene: Scene, samples: Size, passes_in_leg: Size) -> Course {
   require scene.input == built.processor.input
@@ -200,8 +201,10 @@ fn Course.run(self, leg: Size, visit: fn([i32], Outputs)) -> Leg {
   size = min(@samples - leg * @leg_size(), @leg_size() + @run_up)
   var history = List.filled(@run_up + size, i32(0))
   @recorder.record(leg * @leg_passes, edit history[@run_up..])
+  var coinless = List.filled(size / pass_size * pass_size, i32(0))
+  @recorder.record(leg * @leg_passes, edit coinless, with_coins: false)
   skipped = if leg > 0 { min(@run_up, size) } else { 0 }
-  ran = @run_passes(history, skipped, visit) catch fault {
+  ran = @run_passes(history, coinless, skipped, visit) catch fault {
     match fault {
       simulator.Overflow(e) => panic("register {e.register} overflowed its width")
       Mismatch(_) => panic("the simulator's output differs from multiplying and summing")
@@ -220,8 +223,15 @@ fn Course.run(self, leg: Size, visit: fn([i32], Outputs)) -> Leg {
   ran
 }
 
-// The history is a run-up of zeros, and then the leg's samples.
-fn Course.run_passes(self, history: [i32], skipped: Size, visit: fn([i32], Outputs)) -> Leg {
+// The history is a run-up of zeros, and then the leg's samples. `coinless` has its whole passes, as
+// they'd be without their coins.
+fn Course.run_passes(
+  self,
+  history: [i32],
+  coinless: [i32],
+  skipped: Size,
+  visit: fn([i32], Outputs),
+) -> Leg {
   require skipped <= @run_up <= history.size - skipped
   proved require every at in 0..@run_up { history[at] == 0 }
   claim if succeeds {
@@ -232,7 +242,10 @@ fn Course.run_passes(self, history: [i32], skipped: Size, visit: fn([i32], Outpu
   claim if succeeds { result.passes.size == result.recorded.size / pass_size }
 
   // Neither check can fail, for samples in the declared range.
-  claim if @built.processor.input.allows(history[@run_up..]) { succeeds }
+  claim if @built.processor.input.allows(history[@run_up..])
+      and @built.processor.input.allows(coinless) {
+    succeeds
+  }
 
   samples = history[@run_up..]
   var ran = Leg { recorded: proof_only(samples) }
@@ -244,7 +257,9 @@ fn Course.run_passes(self, history: [i32], skipped: Size, visit: fn([i32], Outpu
     count = min(samples.size - at, pass_size)
     inputs = samples[at..][..count]
     var outputs = running.run(@built, history, at, count)
-    if count == pass_size { ran.passes.push(Finding.of(inputs, outputs, @run_up / 2)) }
+    if count == pass_size {
+      ran.passes.push(@measure(inputs, outputs, coinless[at..][..count]))
+    }
 
     from = if at == 0 { skipped } else { 0 }
     outputs.drop_first(from)
@@ -255,27 +270,41 @@ fn Course.run_passes(self, history: [i32], skipped: Size, visit: fn([i32], Outpu
   ran
 }
 
-fn Power.add(edit self, other: Power) {
-  @quiet += other.quiet
-  @with_coin += other.with_coin
-}
+// Compares a pass's coin's stretch with the same stretch of `coinless`, before and after the
+// filter.
+fn Course.measure(self, inputs: [i32], outputs: Outputs, coinless: [i32]) -> Finding {
+  require inputs.size == pass_size, coinless.size == pass_size
+  claim if @built.processor.input.allows(coinless) { succeeds }
 
-// The power in a stretch is its variance, since a steady offset isn't heard.
-fn Finding.of(inputs: [i32], outputs: Outputs, delay: Size) -> Finding {
-  match outputs {
-    :narrow(numbers) => Finding.of_narrow(inputs, numbers, delay)
-    :wide(numbers) => Finding {
+  // Of `coinless`, it only runs the samples that the delayed stretch depends on.
+  delayed_start = coin_start + @run_up / 2
+  needed = coinless[delayed_start - @run_up..delayed_start + stretch_size]
+  var running = copy @machine
+  bare_outputs = running.run(@built, List.filled(@run_up, i32(0)) + needed, 0, needed.size)
+
+  (bare, heard) = (coinless[coin_start..], inputs[coin_start..])
+  match (bare_outputs, outputs) {
+    (:narrow(without), :narrow(given)) =>
+      Finding.of_narrow(bare, heard, without[@run_up..], given[delayed_start..])
+    (:wide(without), :wide(given)) => Finding {
       passes: 1,
-      before: Power.of(inputs.map(sample => i128(sample)), 0),
-      after: Power.of(numbers, delay),
+      before: Power.of(bare.map(sample => i128(sample)), heard.map(sample => i128(sample))),
+      after: Power.of(without[@run_up..], given[delayed_start..]),
     }
+    else => panic("one machine's outputs are all of one kind")
   }
 }
 
-fn Power.of(pass: [i128], delay: Size) -> Power {
+fn Power.add(edit self, other: Power) {
+  @without_coin += other.without_coin
+  @with_coin += other.with_coin
+}
+
+// Each starts with its stretch. The power there is its variance, since a steady offset isn't heard.
+fn Power.of(without_coin: [i128], with_coin: [i128]) -> Power {
   Power {
-    quiet: variance(pass[quiet_start..][..stretch_size]),
-    with_coin: variance(pass[coin_start + delay..][..stretch_size]),
+    without_coin: variance(without_coin[..stretch_size]),
+    with_coin: variance(with_coin[..stretch_size]),
   }
 }
 
@@ -288,9 +317,14 @@ fn variance(stretch: [i128]) -> F64 {
 
 // Each of the four sums is added up in order, and they're interleaved so that no addition waits for
 // the one before.
-simd fn Finding.of_narrow(inputs: [i32], outputs: [i32], delay: Size) -> Finding {
-  (a, b) = (inputs[quiet_start..][..stretch_size], inputs[coin_start..][..stretch_size])
-  (c, d) = (outputs[quiet_start..][..stretch_size], outputs[coin_start + delay..][..stretch_size])
+simd fn Finding.of_narrow(
+  bare_inputs: [i32],
+  inputs: [i32],
+  bare_outputs: [i32],
+  outputs: [i32],
+) -> Finding {
+  (a, b) = (bare_inputs[..stretch_size], inputs[..stretch_size])
+  (c, d) = (bare_outputs[..stretch_size], outputs[..stretch_size])
   means = [mean(a), mean(b), mean(c), mean(d)]
   var totals = [0.0; 4]
   for block in 0..stretch_size / 4 {
@@ -309,8 +343,8 @@ simd fn Finding.of_narrow(inputs: [i32], outputs: [i32], delay: Size) -> Finding
 
   Finding {
     passes: 1,
-    before: Power { quiet: totals[0] / stretch_size, with_coin: totals[1] / stretch_size },
-    after: Power { quiet: totals[2] / stretch_size, with_coin: totals[3] / stretch_size },
+    before: Power { without_coin: totals[0] / stretch_size, with_coin: totals[1] / stretch_size },
+    after: Power { without_coin: totals[2] / stretch_size, with_coin: totals[3] / stretch_size },
   }
 }
 

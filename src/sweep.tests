@@ -16,9 +16,17 @@ fn compiled(coefficients: [Coefficient], processor: Processor = one_word) -> Fir
 }
 
 // The plain version: one pass after another, multiplying and summing.
-fn plain_sweep(taps: [Coefficient], scene: Scene, samples: Size) -> (Sweep, List<i32>, List<i128>) {
-  var inputs = List<i32>(), outputs = List<i128>(), findings = Map<Coin, Finding>()
-  for pass in 0..samples.ceil_div(pass_size) { inputs.append(scene.pass(pass)) }
+fn plain_run(
+  taps: [Coefficient],
+  scene: Scene,
+  samples: Size,
+  with_coins: Bool,
+) -> (List<i32>, List<i128>) {
+  var inputs = List<i32>(), outputs = List<i128>()
+  for pass in 0..samples.ceil_div(pass_size) {
+    inputs.append(scene.pass(pass, with_coin: with_coins))
+  }
+
   inputs.truncate(samples)
   for at in 0..samples {
     var sum = 0
@@ -26,15 +34,25 @@ fn plain_sweep(taps: [Coefficient], scene: Scene, samples: Size) -> (Sweep, List
     outputs.push(sum)
   }
 
+  (inputs, outputs)
+}
+
+// It runs the whole scene twice, with its coins and without them.
+fn plain_sweep(taps: [Coefficient], scene: Scene, samples: Size) -> (Sweep, List<i32>, List<i128>) {
+  (inputs, outputs) = plain_run(taps, scene, samples, with_coins: true)
+  (bare_inputs, bare_outputs) = plain_run(taps, scene, samples, with_coins: false)
   heard = inputs.map(sample => i128(sample))
+  bare_heard = bare_inputs.map(sample => i128(sample))
+  var findings = Map<Coin, Finding>()
   for pass in 0..samples / pass_size {
-    (quiet, coin) = (pass * pass_size + quiet_start, pass * pass_size + coin_start)
+    start = pass * pass_size + coin_start
+    delayed = start + (taps.size - 1) / 2
     edit finding = findings.get_or_insert(coin_in(pass), Finding {})
     finding.passes += 1
-    finding.before.quiet += plain_variance(heard[quiet..][..stretch_size])
-    finding.before.with_coin += plain_variance(heard[coin..][..stretch_size])
-    finding.after.quiet += plain_variance(outputs[quiet..][..stretch_size])
-    finding.after.with_coin += plain_variance(outputs[coin + (taps.size - 1) / 2..][..stretch_size])
+    finding.before.without_coin += plain_variance(bare_heard[start..][..stretch_size])
+    finding.before.with_coin += plain_variance(heard[start..][..stretch_size])
+    finding.after.without_coin += plain_variance(bare_outputs[delayed..][..stretch_size])
+    finding.after.with_coin += plain_variance(outputs[delayed..][..stretch_size])
   }
 
   (Sweep { scene, samples, findings }, inputs, outputs)
@@ -73,7 +91,7 @@ test "a filter that only delays and doubles has four times the power" {
   swept = sweep(compiled([0, 2, 0]), bench, pass_size)
   finding = swept.findings[:slug]
   expect finding.after.with_coin == 4.0 * finding.before.with_coin
-  expect (finding.after.quiet / finding.before.quiet - 4.0).abs() < 0.01
+  expect finding.after.without_coin == 4.0 * finding.before.without_coin
 }
 
 // Subtracting the sample from one mains cycle ago cancels the hum and all of its harmonics.
@@ -81,8 +99,8 @@ test "a coin is lost in the hum, and stands out once that's canceled" {
   var comb = List.filled(81, Coefficient(0))
   (comb[0], comb[80]) = (1, -1)
   finding = sweep(compiled(comb), bench, pass_size).findings[:slug]
-  expect finding.before.with_coin < 1.2 * finding.before.quiet
-  expect finding.after.with_coin > 30.0 * finding.after.quiet
+  expect finding.before.with_coin < 1.2 * finding.before.without_coin
+  expect finding.after.with_coin > 30.0 * finding.after.without_coin
 }
 
 test "the longest filter's legs join up" {
@@ -110,7 +128,16 @@ test "at any rate, the sweep shows no more of a difference than a coin can make"
   coin_size = 0.25 * 2048.0 * (3.0 / 8.0).sqrt() + 1.0
   for _, finding in sweep(compiled([0, 1, 0]), scene, 2 * pass_size).findings {
     for power in [finding.before, finding.after] {
-      expect (power.with_coin.sqrt() - power.quiet.sqrt()).abs() <= coin_size
+      expect (power.with_coin.sqrt() - power.without_coin.sqrt()).abs() <= coin_size
     }
   }
+}
+
+test "the sweep is the plain one at any rate, for any length of filter" (seed: u8) {
+  set_time_limit(120s)
+  var rng = random.new(seed)
+  scene = Scene { rate: 1 + rng.below(2.pow(rng.below(22))), mains: 60, input: unsigned }
+  taps: List<Coefficient> = [5] + List.filled_by(rng.below(8), _ => Coefficient(rng.between(-9, 9)))
+  built = compiled(taps, if rng.chance(0.2) { bytes } else { one_word })
+  expect sweep(built, scene, pass_size) == plain_sweep(taps, scene, pass_size).0
 }

@@ -38,12 +38,12 @@ Sweep: 30,000 samples of coins in 50 Hz hum
   Every output equals multiplying and summing, and no register overflowed.
   How much louder it gets over each coin, before and after the filter:
   coin          heard at  asked    passes    before     after
-  iron slug       110 Hz  keep          2  +0.25 dB  +0.33 dB
-  copper penny    340 Hz  nothing       1  +0.17 dB  +0.04 dB
-  silver crown    520 Hz  keep          1  +0.25 dB  +0.30 dB
-  gold ducat      780 Hz  keep          1  +0.21 dB  +0.35 dB
-  nickel token   1100 Hz  keep          1  +0.30 dB  +0.21 dB
-  bottle cap     1600 Hz  keep          1  +0.24 dB  +0.30 dB
+  iron slug       110 Hz  keep          2  +0.25 dB  +0.32 dB
+  copper penny    340 Hz  nothing       1  +0.11 dB  +0.03 dB
+  silver crown    520 Hz  keep          1  +0.24 dB  +0.24 dB
+  gold ducat      780 Hz  keep          1  +0.28 dB  +0.36 dB
+  nickel token   1100 Hz  keep          1  +0.24 dB  +0.27 dB
+  bottle cap     1600 Hz  keep          1  +0.30 dB  +0.30 dB
 END
 
 # It just fits.
@@ -116,11 +116,11 @@ Sweep: 30,000 samples of coins in 50 Hz hum
   How much louder it gets over each coin, before and after the filter:
   coin          heard at  asked     passes    before      after
   iron slug       110 Hz  suppress       2  +0.25 dB   +0.03 dB
-  copper penny    340 Hz  keep           1  +0.17 dB  +28.23 dB
-  silver crown    520 Hz  keep           1  +0.25 dB  +32.43 dB
-  gold ducat      780 Hz  keep           1  +0.21 dB  +32.26 dB
-  nickel token   1100 Hz  keep           1  +0.30 dB  +32.31 dB
-  bottle cap     1600 Hz  suppress       1  +0.24 dB   -0.10 dB
+  copper penny    340 Hz  keep           1  +0.11 dB  +28.44 dB
+  silver crown    520 Hz  keep           1  +0.24 dB  +32.21 dB
+  gold ducat      780 Hz  keep           1  +0.28 dB  +32.20 dB
+  nickel token   1100 Hz  keep           1  +0.24 dB  +32.02 dB
+  bottle cap     1600 Hz  suppress       1  +0.30 dB   +0.05 dB
 END
 
 # --taps is never shortened to fit.

@@ -1,6 +1,7 @@
 #!/bin/sh
 # Checks that the built program, $PROGRAM, still gives the bytes that the plain one gave before it
-# was tuned. If the search or the scene is changed on purpose, these checksums change with it.
+# was tuned, apart from the coins' table. If the search, the scene or the report is changed on
+# purpose, these checksums change with it.
 set -e
 
 # Takes the checksum of the report, the listing and any trace, and then the options.
@@ -18,18 +19,18 @@ expect() {
 }
 
 coins="--suppress 0-160:50 --keep 260-1200:0.5 --suppress 1300-2000:50"
-expect "2959285643 11931" $coins --search-steps 5000000 --samples 30000000
+expect "195498781 11931" $coins --search-steps 5000000 --samples 30000000
 
 for cores in 1 3 8; do
   export STET_CORES=$cores
-  expect "2505543781 113122834" $coins --taps 101 --samples 10000000 --trace trace
+  expect "2837636294 113122834" $coins --taps 101 --samples 10000000 --trace trace
 done
 unset STET_CORES
 
 # The most taps, registers of 32 bits, and a rate and a scale that miss the fast paths.
-expect "4052910371 2336050" --suppress 0-160:60 --keep 180-1200 --taps 512 \
+expect "3195433347 2336050" --suppress 0-160:60 --keep 180-1200 --taps 512 \
   --search-steps 200000 --samples 200000 --trace trace
-expect "4294391033 14709941" $coins --input-min=-65536 --input-max=65535 --mains 60 \
+expect "2166355657 14709941" $coins --input-min=-65536 --input-max=65535 --mains 60 \
   --search-steps 100000 --trace trace
-expect "2208528951 869627" --rate 1000000 --keep 0-100000:0.001 --suppress 150000-500000:130 \
+expect "3690916030 869641" --rate 1000000 --keep 0-100000:0.001 --suppress 150000-500000:130 \
   --input-min=0 --input-max=7 --search-steps 50000 --samples 70000 --trace trace

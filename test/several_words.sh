@@ -36,12 +36,12 @@ Sweep: 1,000,000 samples of coins in 50 Hz hum
   Every output equals multiplying and summing, and no register overflowed.
   How much louder it gets over each coin, before and after the filter:
   coin          heard at  asked     passes    before      after
-  iron slug       110 Hz  suppress      41  +0.20 dB   -0.03 dB
-  copper penny    340 Hz  keep          41  +0.19 dB  +30.86 dB
-  silver crown    520 Hz  keep          41  +0.16 dB  +30.36 dB
-  gold ducat      780 Hz  keep          41  +0.16 dB  +29.70 dB
+  iron slug       110 Hz  suppress      41  +0.20 dB   +0.02 dB
+  copper penny    340 Hz  keep          41  +0.19 dB  +30.87 dB
+  silver crown    520 Hz  keep          41  +0.16 dB  +30.33 dB
+  gold ducat      780 Hz  keep          41  +0.16 dB  +29.71 dB
   nickel token   1100 Hz  keep          40  +0.16 dB  +29.88 dB
-  bottle cap     1600 Hz  suppress      40  +0.20 dB   -0.03 dB
+  bottle cap     1600 Hz  suppress      40  +0.20 dB   +0.02 dB
 END
 
 # Four of 8.
@@ -74,12 +74,12 @@ Sweep: 30,000 samples of coins in 50 Hz hum
   Every output equals multiplying and summing, and no register overflowed.
   How much louder it gets over each coin, before and after the filter:
   coin          heard at  asked    passes    before     after
-  iron slug       110 Hz  keep          2  +0.25 dB  +0.33 dB
-  copper penny    340 Hz  nothing       1  +0.17 dB  +0.04 dB
-  silver crown    520 Hz  keep          1  +0.25 dB  +0.30 dB
-  gold ducat      780 Hz  keep          1  +0.21 dB  +0.35 dB
-  nickel token   1100 Hz  keep          1  +0.30 dB  +0.21 dB
-  bottle cap     1600 Hz  keep          1  +0.24 dB  +0.30 dB
+  iron slug       110 Hz  keep          2  +0.25 dB  +0.32 dB
+  copper penny    340 Hz  nothing       1  +0.11 dB  +0.03 dB
+  silver crown    520 Hz  keep          1  +0.24 dB  +0.24 dB
+  gold ducat      780 Hz  keep          1  +0.28 dB  +0.36 dB
+  nickel token   1100 Hz  keep          1  +0.24 dB  +0.27 dB
+  bottle cap     1600 Hz  keep          1  +0.30 dB  +0.30 dB
 END
 
 # A spare length wins, and needs only one word.
@@ -141,11 +141,11 @@ Sweep: 30,000 samples of coins in 50 Hz hum
   How much louder it gets over each coin, before and after the filter:
   coin          heard at  asked     passes    before     after
   iron slug       110 Hz  keep           2  +0.25 dB  +0.24 dB
-  copper penny    340 Hz  keep           1  +0.18 dB  +0.12 dB
-  silver crown    520 Hz  nothing        1  +0.25 dB  +0.12 dB
-  gold ducat      780 Hz  nothing        1  +0.21 dB  -0.11 dB
-  nickel token   1100 Hz  suppress       1  +0.30 dB  +0.06 dB
-  bottle cap     1600 Hz  suppress       1  +0.24 dB  -0.05 dB
+  copper penny    340 Hz  keep           1  +0.12 dB  +0.07 dB
+  silver crown    520 Hz  nothing        1  +0.24 dB  +0.07 dB
+  gold ducat      780 Hz  nothing        1  +0.28 dB   0.00 dB
+  nickel token   1100 Hz  suppress       1  +0.24 dB   0.00 dB
+  bottle cap     1600 Hz  suppress       1  +0.30 dB   0.00 dB
 END
 
 # Values may pass 32 bits.
