@@ -206,3 +206,26 @@ test "two names for one file are refused, and nothing is written over" with scen
     }
   })
 }
+
+test "a deep band just below half the rate is met at an even length" with scenarios {
+  (bands, taps) = each(
+    ("--keep 1000 --suppress 1999.999999:200", 8),
+    ("--keep 0-400 --suppress 1999.999999-2000:200", 4),
+  )
+  with_tool(() => {
+    command = "{bands} --search-steps 500 --samples 0"
+    result = run_command("{command} --taps {taps}")
+    expect result.exit_code == 0 and result == run_command("{command} --taps {taps - 1}")
+  })
+}
+
+test "a deep band a hair from a kept one falls short" with scenarios {
+  command = each(
+    "--suppress 992.4306661710157868583337404:180 --keep 992.430666171022721755434759:0.0001 --taps 8",
+    "--suppress 1999.9999995018763:190 --keep 2000:0.0001 --taps 32",
+  )
+  with_tool(() => {
+    result = run_command("{command} --search-steps 500 --samples 0 --words 8")
+    expect result.exit_code == 1 and result.stdout.contains("Response: FALLS SHORT")
+  })
+}

@@ -88,6 +88,31 @@ Sweep: 0 samples of coins in 50 Hz hum
   Every output equals multiplying and summing, and no register overflowed.
 END
 
+# The design for 4 taps comes to nothing.
+reports 0 --keep 0-400 --suppress 1999.999999-2000:200 --taps 4 <<'END'
+Filter: 3 taps at 4000 Hz, with its output scaled by 2^8
+  67 134 67
+
+Response: meets the request
+  band                          asked             worst              at
+  keep 0-400 Hz                 within 0.5 dB  -0.47 dB        400.0 Hz  met
+  suppress 1999.999999-2000 Hz  below -200 dB    silent  1999.999999 Hz  met
+  elsewhere                     nothing        -0.47 dB        400.1 Hz
+
+Additions: 4 for each sample, which saves 10
+  14  with rounded coefficients, each built by itself
+   6  with their repeated subexpressions merged
+   4  after searching for cheaper coefficients
+
+Widths: 21 of the processor's 32 bits are needed
+  An input from -2048 to 2047 gives an output from -548864 to 548596.
+  bits       12  14  18  19  20  21
+  registers   1   2   1   2   3   1
+
+Sweep: 0 samples of coins in 50 Hz hum
+  Every output equals multiplying and summing, and no register overflowed.
+END
+
 # No plain rounding meets these, but the search does, so a narrower filter that doesn't is no choice.
 lucky="--suppress 0-160:23.3 --keep 260-1800:12 --taps 8"
 has_taps 4 0 $lucky
