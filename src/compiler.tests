@@ -91,6 +91,27 @@ test "neither the search nor a narrow word gives up the response, for any reques
   expect compiled.firmware.additions() <= program.count_additions(merged)
 }
 
+// Its tolerances are near the limits, and its deep band is a hair from its kept one or from an end
+// of the spectrum. Floats can hardly design for these.
+fn extreme_request(edit rng: random.Rng) -> Request {
+  hair = 2000.0 * 10.0.pow(-8.0 - 6.0 * rng.float())
+  kept = [0.0, 2000.0, 100.0 + 1800.0 * rng.float()][rng.below(3)]
+  beside = if kept > 1000.0 { kept - hair } else { kept + hair }
+  suppressed = [beside, hair, 2000.0 - hair][rng.below(3)]
+  (ripple, suppression) = ([0.0001, 0.5, 20.0][rng.below(3)], [180, 190, 200][rng.below(3)])
+  request.parse(4000, ["{kept.to_fixed(20)}:{ripple}"], ["{suppressed.to_fixed(20)}:{suppression}"])
+}
+
+test "every request gives a program or a refusal, however extreme" (seed: u16) {
+  set_time_limit(120s)
+  var rng = random.new(seed)
+  for _ in 0..16 {
+    (wanted, taps) = (extreme_request(edit rng), 1 + rng.below(14))
+    processor = with_words(32, [1, 8][rng.below(2)])
+    expect answer_of(() => compile(wanted, taps, processor, 50)) is :program(_, _) | :refused(_)
+  }
+}
+
 test "a narrow notch is as deep in its middle as it's said to be" {
   wanted = request.parse(4000, ["0"], ["699.95-700.05:160"])
   one_bit = Processor { input: InputRange { low: 0, high: 1 }, word_bits: 32 }

@@ -6,6 +6,7 @@
 // frequencies, and lets a small penalty on the coefficients hold down the gain between the bands.
 import math { pi, tau }
 import parallel
+import ./digits { max_coefficient }
 import ./request { Goal, Request }
 
 // No filter has more taps than this, whatever memory the processor has.
@@ -31,6 +32,9 @@ pub data Design {
 // It stops early if the error comes down to `good_enough`.
 pub fn design(request: Request, taps: Taps, good_enough: F64 = 0.0) -> Design {
   claim result.taps == taps and result.half.size == (taps + 1) / 2
+
+  // It can be rounded to whole numbers, whatever the request.
+  claim every real in result.half { real.abs() <= max_coefficient }
 
   points = choose_points(request, taps)
   cosines = parallel.filled_by(taps, n => cosines_at(points, F64(n)))
