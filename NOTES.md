@@ -25,6 +25,7 @@ None.
     the number that it has.
 12. If my program already fits that memory, giving `--memory` leaves it as it was.
 13. At any rate, the coins' table shows only the difference that the coin makes.
+14. Every valid request within the limits gives a program or a refusal, never a crash.
 
 ## Other rules
 - A filter that falls short is still compiled, with exit code 1.

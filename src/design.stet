@@ -59,14 +59,18 @@ pub fn design(request: Request, taps: Taps, good_enough: F64 = 0.0) -> Design {
       math.dot(shapes[index], weighted_errors) + penalty(taps, index) * half[index]
     })
 
+    // For an extreme request, rounding errors can grow until nothing can be solved. Then the best
+    // so far has to do.
     correction = solve(normal_matrix(taps, points, cosines, weights), slopes)
       else solve(careful_matrix(taps, shapes, weights), slopes)
-      else panic("the normal equations are positive definite, apart from rounding")
+      else break
     for index, step in correction { half[index] -= step }
 
     errors = errors_of(half, shapes, points)
     worst = largest(errors)
-    if worst < best.error {
+
+    // On the way there, huge coefficients can cancel and seem to do well.
+    if worst < best.error and half.all(real => real.abs() <= max_coefficient) {
       best.half = half
       best.error = worst
     }
