@@ -18,7 +18,7 @@ pub fn describe(request: Request, compiled: Compiled, responses: [BandResponse])
 
   filter = filter_section(request, compiled.filter)
   verdicts = response_section(request, compiled.filter, responses)
-  additions = additions_section(compiled)
+  additions = additions_section(request, compiled)
   widths = widths_section(compiled.firmware)
   var text = "{filter}\n{verdicts}\n{additions}\n{widths}"
   if compiled.firmware.processor.memory is some(most) {
@@ -132,11 +132,21 @@ fn gain_text(gain: F64) -> Text {
   "{if db > 0.0 { "+" } else { "" }}{db.to_fixed(2)} dB"
 }
 
-fn additions_section(compiled: Compiled) -> Text {
+// What the saving is measured against.
+fn baseline(_request: Request, compiled: Compiled) -> Filter {
+  claim if meets(compiled.filter, _request) { meets(result, _request) }
+  claim result == compiled.filter
+    or digits.unshared_additions(result.coefficients) >= compiled.firmware.sums()
+
+  compiled.rounded
+}
+
+fn additions_section(request: Request, compiled: Compiled) -> Text {
   claim result.starts_with(additions_phrase(compiled.firmware))
 
-  plain = digits.unshared_additions(compiled.rounded.coefficients)
-  merged = program.count_additions(emit(compiled.rounded.coefficients))
+  coefficients = baseline(request, compiled).coefficients
+  plain = digits.unshared_additions(coefficients)
+  merged = program.count_additions(emit(coefficients))
   final = compiled.firmware.sums()
   rows: List<List<Text>> = [
     ["{plain}", "with rounded coefficients, each built by itself"],

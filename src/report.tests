@@ -43,7 +43,8 @@ test "the additions and widths of values that may take several words, worked by 
   built = firmware.verify(emit(filter.coefficients), filter.coefficients, processor)
   rounded = Filter { coefficients: [7, 14, 7], scale_bits: 5 }
 
-  expect additions_section(Compiled { filter, firmware: built, rounded }) == """
+  wanted = request.parse(4000, ["0-400:3"], [])
+  expect additions_section(wanted, Compiled { filter, firmware: built, rounded }) == """
     Additions: {additions} for each sample, counting each word
     Sums: 2 for each sample, which saves 3
       5  with rounded coefficients, each built by itself
@@ -58,6 +59,34 @@ test "the additions and widths of values that may take several words, worked by 
       values  2  1  3
 
     """
+}
+
+// Only the sum of its coefficients matters to a request that keeps 0 Hz, and half of these meet it.
+fn made_up_filter(edit rng: random.Rng) -> Filter {
+  (scale_bits, second, third) = (rng.below(8), rng.below(50), rng.below(3))
+  sum = (1 << scale_bits) * if rng.chance(0.5) { 1 } else { 3 }
+  Filter { coefficients: [sum - second - third, second, third], scale_bits }
+}
+
+test "the saving is never below 0, or measured against a filter that does worse" (seed: u16) {
+  var rng = random.new(seed)
+  wanted = request.parse(4000, ["0"], [])
+  (filter, rounded) = (made_up_filter(edit rng), made_up_filter(edit rng))
+  processor = Processor {
+    input: InputRange { low: -8, high: 7 },
+    word_bits: 32,
+    words: 1 + rng.below(2),
+  }
+
+  built = firmware.verify(emit(filter.coefficients), filter.coefficients, processor)
+  text = additions_section(wanted, Compiled { filter, firmware: built, rounded })
+  (_, some(rest)) = text.cut_text("which saves ") else panic("it gives a saving")
+  saving = rest.cut('\n').0.to_int() else panic("a saving is a number")
+
+  is_met = [filter, rounded].map(one => response.are_all_met(response.measure(wanted, one)))
+  fair = if is_met[0] and not is_met[1] { [filter, filter] } else { [filter, rounded] }
+  expect saving >= 0
+  expect fair.any(one => saving == digits.unshared_additions(one.coefficients) - built.sums())
 }
 
 test "a limit on memory adds one section to the end, and changes nothing else" {
