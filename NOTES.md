@@ -1,7 +1,9 @@
 # Notes
 
 ## Open questions
-None.
+- A plain rounding that "takes fewer sums than my program" is taken to mean its first row, with each
+  coefficient built by itself, since that's what the saving is measured against. If only its merged
+  row is below my program's, the three rows stay. Should that give two rows too?
 
 ## Rules that must always hold
 1. Run word by word, my saved program gives exactly the output of multiplying and summing with the
@@ -26,6 +28,8 @@ None.
 12. If my program already fits that memory, giving `--memory` leaves it as it was.
 13. At any rate, the coins' table shows only the difference that the coin makes.
 14. Every valid request within the limits gives a program or a refusal, never a crash.
+15. The saving is never below 0, and is never measured against a filter that falls short when mine
+    doesn't.
 
 ## Other rules
 - A filter that falls short is still compiled, with exit code 1.
@@ -42,7 +46,7 @@ None.
   memory is one word for each `delay` in its listing. A filter that needs more is passed over, and
   the choice among the rest is the usual one, ties included.
 - `--memory` has no say in which lengths are tried, which filters are found, how each is built, or
-  what "saves" is measured against. It never brings in the spares, and never shortens `--taps`.
+  which plain rounding is the cheapest. It never brings in the spares, and never shortens `--taps`.
 - If some filters are narrow enough, but all of those need too much memory, the refusal names the
   least `--memory` that would do with this word, at any length that competed.
 - Only with `--memory`, the report has a section on memory, just before the sweep's. There and in a
@@ -75,7 +79,8 @@ None.
   the sign.
 - "Saves" is measured against the coarsest plain rounding that's good enough, at the length where
   that's cheapest, with each tap built from its own signed digits. It counts sums, and not words.
-  It can be below 0, if `--memory` rules out that length and leaves only a dearer one.
+  If that rounding falls short of a request that my program meets, or takes fewer sums than my
+  program, it's measured against my program's own coefficients instead, and there are two rows.
 - `--program` and `--trace` can't be the same file. That's a bad request, and a file that's already
   there is left as it was.
 - The trace goes to a file or to /dev/null. A pipe or a terminal is refused, with exit code 4.

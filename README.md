@@ -45,6 +45,13 @@ That takes under a tenth of a second on four cores, and prints:
       nickel token   1100 Hz  keep          40  +0.16 dB  +30.25 dB
       bottle cap     1600 Hz  suppress      40  +0.20 dB   +0.02 dB
 
+If the plain rounding falls short of a request that the program meets, or takes fewer sums than the
+program, the saving is measured against the program's own coefficients instead:
+
+    Additions: 11 for each sample, which saves 5
+      16  with these coefficients, each built by itself
+      11  with their repeated subexpressions merged
+
 The coins' table compares each coin's stretch with the same stretch as it would be without the coin:
 the same hum and hiss, rounded to samples as usual and, for "after", filtered too.
 
@@ -232,6 +239,9 @@ under the right name, and never to the trace's file.
   `sbc` instructions in the listing.
 - With `--memory M`, it has the line "Memory: N words, and the processor has M" ("1 word" for one),
   where N is the number of `delay` instructions in the listing.
+- The filter that's chosen to measure the saving against meets the request if the program does.
+  Unless it's the program's own, it takes at least the program's sums. That the program's own does
+  too, so that the saving is never below 0, is only tested.
 
 The gains are in floating point, and nothing is proved about their rounding errors, or about the
 frequencies between the grid's points. Reading a band from its text, the size of a shortfall, and

@@ -132,27 +132,44 @@ fn gain_text(gain: F64) -> Text {
   "{if db > 0.0 { "+" } else { "" }}{db.to_fixed(2)} dB"
 }
 
-// What the saving is measured against.
-fn baseline(_request: Request, compiled: Compiled) -> Filter {
-  claim if meets(compiled.filter, _request) { meets(result, _request) }
+// What the saving is measured against: the plain rounding if that's fair, or else the program's own
+// coefficients.
+fn baseline(request: Request, compiled: Compiled) -> Filter {
+  claim if meets(compiled.filter, request) { meets(result, request) }
   claim result == compiled.filter
     or digits.unshared_additions(result.coefficients) >= compiled.firmware.sums()
 
-  compiled.rounded
+  Compiled { filter, rounded, .. } = compiled
+  if digits.unshared_additions(rounded.coefficients) < compiled.firmware.sums() { return filter }
+  if is_met(request, filter) and not is_met(request, rounded) { filter } else { rounded }
+}
+
+fn is_met(request: Request, filter: Filter) -> Bool {
+  claim result == meets(filter, request)
+
+  response.are_all_met(response.measure(request, filter))
 }
 
 fn additions_section(request: Request, compiled: Compiled) -> Text {
   claim result.starts_with(additions_phrase(compiled.firmware))
 
-  coefficients = baseline(request, compiled).coefficients
-  plain = digits.unshared_additions(coefficients)
-  merged = program.count_additions(emit(coefficients))
+  against = baseline(request, compiled)
+  plain = digits.unshared_additions(against.coefficients)
+  merged = program.count_additions(emit(against.coefficients))
   final = compiled.firmware.sums()
-  rows: List<List<Text>> = [
-    ["{plain}", "with rounded coefficients, each built by itself"],
-    ["{merged}", "with their repeated subexpressions merged"],
-    ["{final}", "after searching for cheaper coefficients"],
-  ]
+  rows: List<List<Text>> = if against == compiled.rounded {
+    [
+      ["{plain}", "with rounded coefficients, each built by itself"],
+      ["{merged}", "with their repeated subexpressions merged"],
+      ["{final}", "after searching for cheaper coefficients"],
+    ]
+  } else {
+    [
+      ["{plain}", "with these coefficients, each built by itself"],
+      ["{merged}", "with their repeated subexpressions merged"],
+    ]
+  }
+
   savings =
     "{final} for each sample, which saves {plain - final}\n" + indented_table(rows, [:right])
   if compiled.firmware.processor.words == 1 { return "Additions: {savings}" }

@@ -61,6 +61,30 @@ test "the additions and widths of values that may take several words, worked by 
     """
 }
 
+test "the saving is measured against a plain rounding just if that's fair, worked by hand" {
+  filter = Filter { coefficients: [7, 2, 7], scale_bits: 4 }
+  processor = Processor { input: InputRange { low: -8, high: 7 }, word_bits: 16, words: 2 }
+  built = firmware.verify(emit(filter.coefficients), filter.coefficients, processor)
+  (met, missed) = (request.parse(4000, ["0"], []), request.parse(4000, ["0-2000"], []))
+  cheaper = Filter { coefficients: [1, 2, 1], scale_bits: 2 }
+  as_dear = Filter { coefficients: [1, 6, 1], scale_bits: 3 }
+  merges_cheaper = Filter { coefficients: [3, 3], scale_bits: 3 }
+  loud = Filter { coefficients: [7, 14, 7], scale_bits: 0 }
+
+  (wanted, rounded) = each((met, cheaper), (missed, cheaper), (met, loud))
+  expect additions_section(wanted, Compiled { filter, firmware: built, rounded }) == """
+    Additions: 3 for each sample, counting each word
+    Sums: 3 for each sample, which saves 1
+      4  with these coefficients, each built by itself
+      3  with their repeated subexpressions merged
+
+    """
+
+  for (asked, fair) in [(met, as_dear), (missed, loud), (missed, merges_cheaper)] {
+    expect baseline(asked, Compiled { filter, firmware: built, rounded: fair }) == fair
+  }
+}
+
 // Only the sum of its coefficients matters to a request that keeps 0 Hz, and half of these meet it.
 fn made_up_filter(edit rng: random.Rng) -> Filter {
   (scale_bits, second, third) = (rng.below(8), rng.below(50), rng.below(3))
@@ -83,8 +107,8 @@ test "the saving is never below 0, or measured against a filter that does worse"
   (_, some(rest)) = text.cut_text("which saves ") else panic("it gives a saving")
   saving = rest.cut('\n').0.to_int() else panic("a saving is a number")
 
-  is_met = [filter, rounded].map(one => response.are_all_met(response.measure(wanted, one)))
-  fair = if is_met[0] and not is_met[1] { [filter, filter] } else { [filter, rounded] }
+  verdicts = [filter, rounded].map(one => response.are_all_met(response.measure(wanted, one)))
+  fair = if verdicts[0] and not verdicts[1] { [filter, filter] } else { [filter, rounded] }
   expect saving >= 0
   expect fair.any(one => saving == digits.unshared_additions(one.coefficients) - built.sums())
 }
