@@ -127,6 +127,58 @@ lucky="--keep 0-500 --suppress 700:30.5 --taps 9"
 has_taps 9 0 $lucky --word-bits 21
 refused 21 $lucky --word-bits 20
 
+# A --taps that falls short gives way to the first usual length below it that meets the request.
+
+reports 0 --suppress 0-550:30 --keep 660 --taps 17 <<'END'
+Filter: 15 taps at 4000 Hz, with its output scaled by 2^10
+  612 -1552 776 1136 -608 -1232 256 1251 256 -1232 -608 1136 776 -1552 612
+
+Response: meets the request
+  band               asked              worst        at
+  suppress 0-550 Hz  below -30 dB   -30.09 dB  550.0 Hz  met
+  keep 660 Hz        within 0.5 dB   -0.28 dB  660.0 Hz  met
+  elsewhere          nothing        +19.00 dB  986.3 Hz
+
+Additions: 21 for each sample, which saves 45
+  66  with rounded coefficients, each built by itself
+  26  with their repeated subexpressions merged
+  21  after searching for cheaper coefficients
+
+Widths: 26 of the processor's 32 bits are needed
+  An input from -2048 to 2047 gives an output from -27835776 to 27835749.
+  bits       12  14  15  16  17  19  20  22  23  24  25  26
+  registers   1   2   1   1   1   5   2   4   4   6  10  11
+
+Sweep: 0 samples of coins in 50 Hz hum
+  Every output equals multiplying and summing, and no register overflowed.
+END
+
+reports 0 --keep 0:6 --suppress 319.6:200 --words 2 --taps 15 <<'END'
+Filter: 5 taps at 4000 Hz, with its output scaled by 2^21
+  2531484 -577119 -1706428 -577119 2531484
+
+Response: meets the request
+  band               asked               worst        at
+  keep 0 Hz          within 6 dB      +0.42 dB    0.0 Hz  met
+  suppress 319.6 Hz  below -200 dB  -214.77 dB  319.6 Hz  met
+  elsewhere          nothing         +10.22 dB  963.6 Hz
+
+Additions: 20 for each sample, counting each word
+Sums: 16 for each sample, which saves 22
+  38  with these coefficients, each built by itself
+  16  with their repeated subexpressions merged
+
+Widths: 35 bits are needed, in 2 words of 32
+  An input from -2048 to 2047 gives an output from -16224741766 to 16222539464.
+  bits    12  14  15  16  18  19  20  21  22  31  32  33  34  35
+  values   1   2   1   2   4   1   2   3   2   2   4   1   4   5
+
+Sweep: 0 samples of coins in 50 Hz hum
+  Every output equals multiplying and summing, and no register overflowed.
+END
+
+refused 35 --keep 0:6 --suppress 319.6:200 --taps 15
+
 # With no --taps, the spare lengths are tried before a refusal.
 
 reports 0 --keep 0-970 --suppress 999.9-1000.1:100 --keep 1030-2000 <<'END'
