@@ -188,6 +188,26 @@ test "an even length that falls short gives way to one fewer, just if that's clo
     == answer_of(() => odd.choose(processor))
 }
 
+// A few taps can meet it, but only if they're rounded just so, and more often can't.
+fn deep_notch(edit rng: random.Rng) -> Request {
+  request.parse(4000, ["0:6"], ["{F64(3000 + rng.below(16_000)) / 10.0}:{160 + rng.below(41)}"])
+}
+
+// Every filter fits it.
+fn roomiest() -> Processor { with_words(32, 8) }
+
+test "more taps never fall short where a usual length below them meets the request" (seed: u8) {
+  set_time_limit(120s)
+  var rng = random.new(seed)
+  wanted = if rng.chance(0.8) { deep_notch(edit rng) } else { short_request(edit rng) }
+  (taps, search_steps) = (4 + rng.below(16), [0, 200][rng.below(2)])
+  if is_met(wanted, compile(wanted, taps, roomiest(), search_steps).filter) { return }
+
+  for fewer in lengths(wanted, none).filter(count => count < taps) {
+    expect not is_met(wanted, compile(wanted, fewer, roomiest(), search_steps).filter)
+  }
+}
+
 test "a request that's far out of reach may give silence" {
   wanted = request.parse(4000, ["0-400"], ["450-2000:100"])
   expect compile(wanted, each(7, 8), twelve_bits, steps).filter.coefficients == [0]
