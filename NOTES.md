@@ -39,7 +39,8 @@
   before it's rounded, to a fifth longer than the shortest that has 3% of each tolerance to spare.
 - With no `--taps`, if nothing at those lengths fits in one word, the spare lengths in README.md
   compete too, whatever `--words` is. A filter that rule 8 rules out doesn't count as fitting. The
-  spares are tried even if all that was found falls short, since a spare may not.
+  spares are tried even if all that was found falls short, since a spare may not. A spare counts
+  only if it meets the request by itself.
 - The spare lengths aren't tried when the usual ones fit in one word but fall short. Such a word
   gives the shortfall, even if a spare would meet the request, and a refusal may name that word.
 - `--memory` is a whole number from 0 to 1000000, and without it there's no limit. A program's
@@ -56,6 +57,11 @@
 - When nothing that's found at an even `--taps N` meets the request, N - 1 is tried too. If that
   meets the request, or its least error is smaller, the answer is exactly that of `--taps` N - 1,
   even if it's a refusal. Otherwise, a tie included, it's N's. The processor has no say in which.
+- When nothing at `--taps N` meets the request, nor at N - 1 if N is even, the usual lengths below N
+  are tried, shortest first, each by itself. They're those tried with no `--taps`, without the
+  spares. At the first that meets the request, the answer is exactly that of `--taps` with that
+  length, even if it's a refusal. If none does, the rule above decides. The processor has no say in
+  which length answers.
 - With `--words` above 1, the report and the listing have their forms for several words, even if
   every value fits in one.
 - The grid has every band's edges, at least 8,192 steps from 0 to half the rate, and at least 256
@@ -69,8 +75,8 @@
   additions. The least error is that of the design's best plain rounding, before the search.
 - If nothing that was found is both narrow enough and good enough, the filter is refused. The
   message names the narrowest word that would do with this `--words` and `--memory`, at any length
-  that competed. At a spare length, a word would do only if it gives exit code 0. If no word of up
-  to 32 bits is wide enough, the one that's named takes no account of `--memory`.
+  that competed. If no word of up to 32 bits is wide enough, the one that's named takes no account
+  of `--memory`.
 - If every filter is too wide, and the narrowest word that holds one would then be refused for
   `--memory`, the refusal names the narrowest word that gives a program in that memory. If none of up
   to 32 bits does, it names no word, but the least memory that any of them needs: "the filter needs a

@@ -74,18 +74,25 @@ outputs 0. The cure is more taps or less suppression.
 You never get more taps than `--taps` gave. If an even `--taps N` falls short, N - 1 is tried too,
 and you get its answer if it meets the request or its least error is smaller.
 
-With no `--taps`, a few odd lengths are tried, from the shortest whose design meets the request. If
-nothing that's found fits in one word, the spare lengths compete too, which can take a few seconds
-more. They're those of this list from that shortest length to three times it, both included:
+If `--taps N` still falls short, the usual lengths below N are tried, shortest first, each by itself,
+which can take a few seconds more. At the first that meets the request, you get the answer of
+`--taps` with that length, even if it's a refusal. If none does, you get the shortfall. No other
+length is tried, not even a spare, so another `--taps` below N may still meet the request. The
+processor has no say in which length answers.
+
+With no `--taps`, the usual lengths are tried: a few odd ones, from the shortest whose design meets
+the request. If nothing that's found fits in one word, the spare lengths compete too, which can take
+a few seconds more. They're those of this list from that shortest length to three times it, both
+included:
 
     3 5 7 9 11 13 15 17 21 25 29 33 41 49 57 65 81 97 113 129 161 193 225 257 321 385 449 511
 
-One counts if the same command with that `--taps` exits with 0, and if it wins, you get that
-command's answer. The fewest additions win. A tie goes to the fewest bits in all values, then to the
-usual lengths, and then to the shorter spare. If nothing fits, the refusal names the narrowest word
-that would do at any length that was tried. No other length is tried, so another `--taps` may still
-find a filter that fits. The spares aren't tried when the usual lengths fit in one word but fall
-short.
+One counts only if it meets the request by itself, with no shorter length to fall back on, and if it
+wins, you get the answer of `--taps` with that length. The fewest additions win. A tie goes to the
+fewest bits in all values, then to the usual lengths, and then to the shorter spare. If nothing
+fits, the refusal names the narrowest word that would do at any length that was tried. No other
+length is tried, so another `--taps` may still find a filter that fits. The spares aren't tried when
+the usual lengths fit in one word but fall short.
 
 Once a filter that meets the request is found, none that falls short is taken, even if that means a
 refusal.

@@ -53,16 +53,13 @@ pub fn compile(
   claim if succeeds { result.runs_on(processor) }
   claim if succeeds and taps is some(most) { result.filter.coefficients.size <= most }
 
-  counts = lengths(request, taps)
-  var found = Shortlist(request, counts, search_steps)
   if taps is some(count) {
-    // An even length has no gain at half the rate, so one tap fewer can be far better.
-    if count % 2 == 0 and not found.is_met {
-      found = even_or_odd(found, Shortlist(request, [count - 1], search_steps))
-    }
-
-    return choose_or_name_word(processor, given => found.choose(given))
+    within = shortlist_for(request, count, search_steps)
+    return choose_or_name_word(processor, given => within.choose(given))
   }
+
+  counts = usual_lengths(request)
+  found = Shortlist(request, counts, search_steps)
 
   // Whether the spares compete doesn't depend on the number of words, so more can't cost additions.
   // Nor does it depend on the memory.
@@ -79,6 +76,28 @@ pub fn compile(
   }
 
   if processor == one_word { in_one_word } else { found.choose(processor) }
+}
+
+// The filters for a number of taps. If that length doesn't meet the request, a shorter one may.
+fn shortlist_for(request: Request, taps: Taps, search_steps: Size) -> Shortlist {
+  claim every filter in result.filters { filter.coefficients.size <= taps }
+
+  var found = Shortlist(request, [taps], search_steps)
+
+  // An even length has no gain at half the rate, so one tap fewer can be far better.
+  if taps % 2 == 0 and not found.is_met {
+    found = even_or_odd(found, Shortlist(request, [taps - 1], search_steps))
+  }
+
+  if found.is_met { return found }
+
+  // A longer design can be harder to round. These are odd, so only `taps - 1` is left out.
+  for count in usual_lengths(request, most: taps - 2) {
+    shorter = Shortlist(request, [count], search_steps)
+    if shorter.is_met { return shorter }
+  }
+
+  found
 }
 
 // A word that a refusal names has to give a program. The narrowest that holds a filter may not, if
@@ -230,16 +249,18 @@ fn Shortlist.choose(self, processor: Processor) -> Compiled {
   Compiled { filter, firmware, rounded: @plainest }
 }
 
-// A longer filter than is needed can be cheaper, since it has room for more of its taps to be 0.
-fn lengths(request: Request, taps: Taps?) -> List<Taps> {
-  if taps is some(count) { return [count] }
+// The lengths that are tried with no number of taps, shortest first, as far as `most`. A longer
+// filter than is needed can be cheaper, since it has room for more of its taps to be 0.
+fn usual_lengths(request: Request, most: Int = design.max_taps) -> List<Taps> {
+  claim every count in result { count <= most }
 
   // These are usually close, but for a shallow cut, the room can take many times the taps.
   [fewest, roomy] = parallel.map(
     [1.0, roomy_design_error],
-    limit => design.fewest_taps(request, limit),
+    limit => design.fewest_taps(request, limit, most),
   ) else panic("there are two limits")
-  and_longer(fewest).filter(count => count < roomy) + and_longer(roomy)
+  counts = and_longer(fewest).filter(count => count < roomy) + and_longer(roomy)
+  counts.filter(count => count <= most)
 }
 
 fn and_longer(taps: Taps) -> List<Taps> {

@@ -132,7 +132,7 @@ test "the lengths start no later than any whose design meets the request" (seed:
   ripple = [0.01, 0.5, 6.0, 20.0][rng.below(4)]
   suppression = [0.01, 0.1, 3.0, 20.0][rng.below(4)]
   wanted = request.parse(1000, ["0-{edge}:{ripple}"], ["{edge + gap}-500:{suppression}"])
-  first = lengths(wanted, none).min() else panic("there's a length")
+  first = usual_lengths(wanted).min() else panic("there's a length")
   for taps in 1..first by 2 { expect design.design(wanted, taps).error > 1.0 }
 }
 
@@ -175,17 +175,37 @@ fn short_request(edit rng: random.Rng) -> Request {
   request.parse(1000, ["{kept}:{ripple}"], ["{suppressed}:{suppression}"])
 }
 
+// In the README's words: the first usual length below `taps` that meets the request by itself.
+fn first_met_below(wanted: Request, taps: Taps, search_steps: Size) -> Shortlist? {
+  // Finding the usual lengths is slow for a request that's out of reach.
+  odd_counts = List.filled_by(taps / 2, at => Taps(2 * at + 1))
+  if not odd_counts.any(count => Shortlist(wanted, [count], search_steps).is_met) { return none }
+
+  for count in usual_lengths(wanted).sorted() {
+    if count >= taps { break }
+    alone = Shortlist(wanted, [count], search_steps)
+    if alone.is_met { return alone }
+  }
+
+  none
+}
+
 test "an even length that falls short gives way to one fewer, just if that's closer" (seed: u16) {
   set_time_limit(120s)
   var rng = random.new(seed)
   wanted = if rng.chance(0.3) { odd_request(edit rng) } else { short_request(edit rng) }
   (taps, processor) = (2 + 2 * rng.below(6), with_word([14, 18, 32][rng.below(3)]))
   (even, odd) = (Shortlist(wanted, [taps], 0), Shortlist(wanted, [taps - 1], 0))
-  expected = if even.least_error > 1.0 and odd.least_error < even.least_error { odd } else { even }
+  closer = if even.least_error > 1.0 and odd.least_error < even.least_error { odd } else { even }
+
+  // Both give way to a usual length that meets the request.
+  shorter = first_met_below(wanted, taps - 1, 0)
+  expected = if closer.is_met { closer } else { shorter else closer }
+  expected_odd = if odd.is_met { odd } else { shorter else odd }
   expect answer_of(() => compile(wanted, taps, processor, 0))
     == answer_of(() => expected.choose(processor))
   expect answer_of(() => compile(wanted, taps - 1, processor, 0))
-    == answer_of(() => odd.choose(processor))
+    == answer_of(() => expected_odd.choose(processor))
 }
 
 // A few taps can meet it, but only if they're rounded just so, and more often can't.
@@ -203,9 +223,40 @@ test "more taps never fall short where a usual length below them meets the reque
   (taps, search_steps) = (4 + rng.below(16), [0, 200][rng.below(2)])
   if is_met(wanted, compile(wanted, taps, roomiest(), search_steps).filter) { return }
 
-  for fewer in lengths(wanted, none).filter(count => count < taps) {
+  for fewer in usual_lengths(wanted).filter(count => count < taps) {
     expect not is_met(wanted, compile(wanted, fewer, roomiest(), search_steps).filter)
   }
+}
+
+test "a shortfall gives way to the first usual length below that's met, even to be refused" (
+  seed: u8,
+) {
+  set_time_limit(120s)
+  var rng = random.new(seed)
+  (wanted, taps, search_steps) = (deep_notch(edit rng), 1 + rng.below(20), [0, 200][rng.below(2)])
+  processor = [roomiest(), twelve_bits, with_word(20)][rng.below(3)]
+  var tried = Shortlist(wanted, [taps], search_steps)
+  if taps % 2 == 0 and not tried.is_met {
+    tried = even_or_odd(tried, Shortlist(wanted, [taps - 1], search_steps))
+  }
+
+  expected = if tried.is_met {
+    tried
+  } else {
+    first_met_below(wanted, taps, search_steps) else tried
+  }
+
+  expect answer_of(() => compile(wanted, taps, processor, search_steps))
+    == answer_of(() => expected.choose(processor))
+}
+
+test "the usual lengths are odd and in order, and a limit only cuts them short" (seed: u8) {
+  set_time_limit(120s)
+  var rng = random.new(seed)
+  wanted = if rng.chance(0.3) { deep_notch(edit rng) } else { short_request(edit rng) }
+  (all, most) = (usual_lengths(wanted), rng.between(-1, 20))
+  expect all.is_sorted() and all.all(count => count % 2 == 1)
+  expect usual_lengths(wanted, most) == all.filter(count => count <= most)
 }
 
 test "a request that's far out of reach may give silence" {
@@ -281,7 +332,7 @@ test "a request is refused only if no spare length meets it and fits" (seed: u8)
   set_time_limit(120s)
   var rng = random.new(seed)
   (wanted, search_steps) = (short_request(edit rng), [0, 200][rng.below(2)])
-  usual = Shortlist(wanted, lengths(wanted, none), search_steps)
+  usual = Shortlist(wanted, usual_lengths(wanted), search_steps)
   usual_bits = answer_of(() => usual.choose(with_word(1))).needed_bits() else panic("it's refused")
   processor = with_word(usual_bits - [0, 1, 1, 2][rng.below(4)])
 

@@ -91,11 +91,12 @@ simd fn reweigh(edit weights: [F64], errors: [F64]) {
 }
 
 // The fewest taps whose design has an error within the limit, or else the most that there can be.
-// It's an odd number, since an even one can't keep half the rate.
-pub fn fewest_taps(request: Request, error_limit: F64) -> Taps {
+// It's an odd number, since an even one can't keep half the rate. If it's more than `most`, so is
+// the result, but that may not be the same number.
+pub fn fewest_taps(request: Request, error_limit: F64, most: Int = max_taps) -> Taps {
   var too_few = -1, enough = 1
   while not is_enough(request, enough, error_limit) {
-    if enough * 2 + 1 > max_taps { return enough }
+    if enough > most or enough * 2 + 1 > max_taps { return enough }
     (too_few, enough) = (enough, enough * 2 + 1)
   }
 
