@@ -1,0 +1,45 @@
+#!/usr/bin/env python3
+"""Stops the built program with a signal, and checks how it ends and what it leaves."""
+import os
+import signal
+import subprocess
+import time
+
+LOW_PASS = "--keep 0-400 --suppress 800-2000"
+
+
+def hidden_files():
+    return [name for name in os.listdir() if name.startswith(".")]
+
+
+def stop(options, sign, is_time):
+    """Sends the signal once `is_time()` is true."""
+    with open("t", "w") as earlier:
+        earlier.write("an earlier trace")
+
+    # If this script was started in the background, its children would ignore Ctrl-C.
+    running = subprocess.Popen(
+        [os.environ["PROGRAM"], *options.split(), "--trace", "t", "--program", "p"],
+        stdout=subprocess.PIPE, stderr=subprocess.STDOUT,
+        preexec_fn=lambda: signal.signal(sign, signal.SIG_DFL))
+    try:
+        while not is_time():
+            assert running.poll() is None, running.stdout.read()
+            time.sleep(0.01)
+        running.send_signal(sign)
+
+        # It's meant to take about a second at most, but the other scripts are running too.
+        printed, _ = running.communicate(timeout=4)
+    finally:
+        running.kill()
+
+    assert (running.returncode, printed) == (-sign, b""), (options, running.returncode, printed)
+    assert os.listdir() == ["t"], (options, os.listdir())
+    assert open("t").read() == "an earlier trace", options
+
+
+def has_written(size):
+    return lambda: any(os.path.getsize(name) >= size for name in hidden_files())
+
+
+stop(f"{LOW_PASS} --samples 100000000", signal.SIGINT, has_written(10_000_000))
