@@ -1,6 +1,9 @@
 // These tests run the real main on a simulated machine.
 import file_details
-import server/scenarios { CommandResult, main_host, read_file, run_command, write_file }
+import server/scenarios {
+  CommandResult, main_host, read_file, run_command, set_disk_fault, start_command, wait, write_file,
+}
+import unix { SignalKind }
 
 const low_pass = "--keep 0-400 --suppress 1200-2000:30 --search-steps 500 --samples 5000"
 
@@ -175,6 +178,35 @@ test "a file that can't be saved is an error" with scenarios {
     expect run_command("{low_pass} --trace missing/t").exit_code == 4
     expect run_command("{low_pass} --program p --trace ./p")
       == refusal(2, "--program and --trace are the same file")
+  })
+}
+
+fn files_in(folder: Str) -> List<Text> {
+  var names = List<Text>()
+  main_host().edit_disk(disk => {
+    names = disk.files.keys().filter(name => name.contains(folder))
+  })
+
+  names.sorted()
+}
+
+test "a signal during any save ends the run, and leaves whole files and no others" with scenarios {
+  (signal, moment) = (each(SignalKind.int, :term, :hup, :quit), each(50ms, 150ms, 250ms, 350ms))
+  with_tool(() => {
+    command = "--keep 0-2000 --search-steps 0 --samples 2"
+    expect run_command("{command} --program p --trace t").exit_code == 0
+    for name in ["p", "t"] { write_file("out/{name}", "earlier") }
+
+    // Each of the two saves has two syncs.
+    set_disk_fault(:slow(100ms))
+    running = start_command("{command} --program out/p --trace out/t")
+    wait(moment)
+    running.signal(signal)
+    expect running.wait_for_exit(1s) == Int(signal.exit_code())
+    expect files_in("out/") == ["out/p", "out/t"]
+    for name in ["p", "t"] {
+      expect read_file("out/{name}") == "earlier" or read_file("out/{name}") == read_file(name)
+    }
   })
 }
 
