@@ -89,6 +89,10 @@
   program, it's measured against my program's own coefficients instead, and there are two rows.
 - `--program` and `--trace` can't be the same file. That's a bad request, and a file that's already
   there is left as it was.
+- After Ctrl-C, SIGTERM, SIGHUP or SIGQUIT, no hidden file stays beside the trace or the program, and
+  an unfinished one leaves an earlier one as it was. The run ends by that signal, prints nothing
+  more, and takes about a second at most, at any stage, plus the time to free a trace of several
+  gigabytes. A signal that was ignored when the run started, as under `nohup`, is still ignored.
 - The trace goes to a file or to /dev/null. A pipe or a terminal is refused, with exit code 4.
 - The same command always gives the same program and the same sweep.
 - The coins ring at fixed frequencies, and alias if the rate is low. Only whole passes of 4,096

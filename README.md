@@ -66,6 +66,11 @@ for a bad request, 3 if the filter is too wide for the processor or needs too mu
 output can't be written. A refusal speaks only of the filters that were found. One that fits may
 still exist, and another `--taps`, or even a stricter request, may find it.
 
+Ctrl-C or a termination signal ends the run by that signal, within about a second. An unfinished
+trace or program is removed first, and an earlier one stays as it was. The system can take longer
+to free a trace of several gigabytes: 2 s for 4.5 GB. Only a run that's killed outright can leave a
+hidden file, until that file is next saved. A second Ctrl-C does kill it, if it's still cleaning up.
+
 When a request is out of reach, the bands share the error in proportion to their tolerances, even if
 that gives silence: `--keep 0-400 --suppress 450-2000:100 --taps 21` gives a program that only
 outputs 0. The cure is more taps or less suppression.
@@ -282,6 +287,8 @@ for overflow and the comparison still run too.
 - that `--memory` has no say in which filters are found, so that it leaves a whole command's program
   as it was if that fits
 - that `--words` has no say in which filters are found, so that raising it never costs more overall
+- that no request crashes it. Requests are drawn near the limits, where floats can hardly design.
+- what a signal leaves behind, and how soon the run ends
 - that sharing never takes more sums than building each coefficient by itself
 - that the fast search, samples and trace give exactly what plain versions do. That includes a search
   that has to start again after a draw is thrown away. A script also compares five whole runs with

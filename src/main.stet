@@ -2,7 +2,9 @@
 import cli
 import file_changes
 import io
+import sockets
 import system
+import tasks
 import ./compiler
 import ./design { Taps }
 import ./firmware { Firmware, MemoryWords, Processor, WordBits, WordCount }
@@ -113,7 +115,8 @@ fn run(options: Options) -> Exit {
 
     // The checker limited the memory, and the listing has a delay for each word of it.
     proof listing.delays_are_memory(compiled.firmware)
-    io.save(file.path(), listing.listing(compiled.firmware, compiled.filter.scale_bits))
+    text = listing.listing(compiled.firmware, compiled.filter.scale_bits)
+    save_unless_stopped(() => io.save(file.path(), text))
   }
 
   responses = response.measure(wanted, compiled.filter)
@@ -144,10 +147,12 @@ fn run_sweep(built: Firmware, scene: Scene, samples: Size, trace_path: Path?) ->
 
   path = trace_path else return sweep.sweep(built, scene, samples)
   var swept: Sweep? = none, has_started = false
-  file_changes.save_by_writer(path, (edit out) => {
+  save_unless_stopped(() => file_changes.save_by_writer(path, (edit out) => {
     has_started = true
-    swept = sweep.traced_sweep(built, scene, samples, edit out)
-  }) catch e {
+    swept = sweep.traced_sweep(built, scene, samples, edit out) catch sweep.Canceled(_) {
+      fail io.error(path, :canceled)
+    }
+  })) catch e {
     if has_started or e.reason is not :invalid { fail e }
 
     // A Writer can't go to /dev/null. This save can, and it fails for any other such path.
@@ -156,6 +161,22 @@ fn run_sweep(built: Firmware, scene: Scene, samples: Size, trace_path: Path?) ->
   }
 
   swept else panic("a save that succeeds has called its closure")
+}
+
+// A signal ends the run at once, which would leave a save's hidden file behind. So during a save,
+// it first cancels that, and ends the run when the file has been removed.
+inline fn save_unless_stopped(save: fn() fails io.Error) {
+  (failure, received) = sockets.until_signal([:int, :term, :hup, :quit], 5s, () => {
+    save() catch e { return some(e) }
+    none
+  })
+
+  if received is some(signal) {
+    Signals.exit_with_signal(signal)
+    tasks.quit(signal.exit_code())
+  }
+
+  if failure is some(e) { fail e }
 }
 
 fn width_need(needed_bits: Int, options: Options) -> Text {

@@ -181,6 +181,16 @@ test "a file that can't be saved is an error" with scenarios {
   })
 }
 
+test "a disk that fills up during a trace is an error, and leaves the earlier one" with scenarios {
+  with_tool(() => {
+    write_file("out/t", "earlier")
+    main_host().edit_disk(disk => { disk.free_bytes = 100_000 })
+    result = run_command("--keep 0-2000 --search-steps 0 --samples 70000 --trace out/t")
+    expect result == refusal(4, `"out/t": the disk is full`)
+    expect files_in("out/") == ["out/t"] and read_file("out/t") == "earlier"
+  })
+}
+
 fn files_in(folder: Str) -> List<Text> {
   var names = List<Text>()
   main_host().edit_disk(disk => {

@@ -2,6 +2,7 @@
 import cores
 import file_changes { Writer }
 import parallel
+import tasks
 import ./design { max_taps }
 import ./firmware { Firmware }
 import ./machine { Machine, Mismatch, Outputs }
@@ -48,62 +49,52 @@ pub fn sweep(built: Firmware, scene: Scene, samples: Size) -> Sweep {
   Sweep { scene, samples, findings }
 }
 
-// No more than this many are under way at once.
-const traced_legs_per_core = 3
-
 // A line of 12-bit input and its output seldom takes more bytes.
 const usual_line_size = 12
 
-// A leg that's still to be run, and what it then gives.
-type TracedLeg { course: Frozen<Course>, leg: Size }
+// What a traced leg gives.
 type Traced { leg: Size, passes: List<Finding>, lines: List<u8> }
 
-TracedLeg is parallel.Step {
-  Value = Traced
-  Work = Bool
+pub type Canceled {}
 
-  fn reads(self, _stage: Size, _slot: Size, _earlier: [Traced?]) -> Size? { none }
-  fn writes(self, _slot: Size) -> Bool { false }
-
-  fn run(
-    take self,
-    _stage: Size,
-    take _work: Bool?,
-    take _inputs: List<Traced?>,
-  ) -> (Traced, Bool?) {
-    var lines = List<u8>()
-    lines.reserve(@course.leg_size() * usual_line_size)
-    ran = @course.run(@leg, (inputs, outputs) => match outputs {
-      :narrow(numbers) => trace_lines.add_lines(edit lines, inputs, numbers)
-      :wide(numbers) => trace_lines.add_wide_lines(edit lines, inputs, numbers)
-    })
-
-    (Traced { leg: @leg, passes: take ran.passes, lines }, none)
-  }
-}
-
-// The same, and it writes a CSV file of each sample and its output.
+// The same, and it writes a CSV file of each sample and its output. It gives up if its task is
+// canceled.
 pub fn traced_sweep(built: Firmware, scene: Scene, samples: Size, edit out: Writer) -> Sweep {
   proved require 1 <= built.coefficients.size <= max_taps
 
-  course = Frozen.of(Course(built, scene, samples, traced_leg_passes))
-  var slots = List<List<Traced>>()
+  // A cancel has to wait for the legs that are under way, and several words are slow to run.
+  course =
+    Course(built, scene, samples, if built.processor.words > 1 { 1 } else { traced_leg_passes })
   out.add(trace_lines.heading)
-  (_, findings, _) = parallel.run_ahead(
-    next: (leg, _) => if leg < course.legs() { leg } else { none },
-    planner: course,
-    plan: (take shared, leg) => (shared, [TracedLeg { course: shared, leg }]),
-    edit slots,
-    parallel.Limits { items: traced_legs_per_core * cores.count() },
-    total: Map<Coin, Finding>(),
-    add: (take findings, take traced) => {
-      out.add(traced.lines)
-      tally(edit findings, traced.leg * traced_leg_passes, traced.passes)
-      findings
+  ((written, findings), _) = cores.fold_stream(
+    0,
+    (edit started) => {
+      if started == course.legs() { return none }
+      started += 1
+      started - 1
+    },
+    :in_order,
+    (out.take(), Map<Coin, Finding>()),
+    leg => if tasks.yield_now() { course.run_traced(leg) } else { fail Canceled {} },
+    (edit total, take traced) => {
+      total.0.add(traced.lines)
+      tally(edit total.1, traced.leg * course.leg_passes, traced.passes)
     },
   )
 
+  out = written
   Sweep { scene, samples, findings }
+}
+
+fn Course.run_traced(self, leg: Size) -> Traced {
+  var lines = List<u8>()
+  lines.reserve(@leg_size() * usual_line_size)
+  ran = @run(leg, (inputs, outputs) => match outputs {
+    :narrow(numbers) => trace_lines.add_lines(edit lines, inputs, numbers)
+    :wide(numbers) => trace_lines.add_wide_lines(edit lines, inputs, numbers)
+  })
+
+  Traced { leg, passes: take ran.passes, lines }
 }
 
 // Floats round differently in another order, so the passes have to be added in turn.

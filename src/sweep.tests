@@ -72,7 +72,7 @@ test "every sample is run, only whole passes are measured, and the legs join up"
   (swept, inputs, outputs) = plain_sweep(taps, bench, samples)
   expect sweep(compiled(taps, processor), bench, samples) == swept
 
-  course = Course(compiled(taps, processor), bench, samples, traced_leg_passes)
+  course = Course(compiled(taps, processor), bench, samples, each(1, traced_leg_passes))
   var seen = List<i32>(), made = List<i128>()
   for leg in 0..course.legs() {
     _ = course.run(leg, (some_inputs, some_outputs) => {
