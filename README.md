@@ -187,14 +187,15 @@ With the example's bands, on four busy cores with AVX-512:
 
 | Run | Time | Memory | Before it was tuned |
 |-|-|-|-|
-| `--search-steps 5000000 --samples 30000000`, with the length chosen | 0.6 s | 9.8 MB | 9.6 s, 8.4 MB |
-| `--taps 101 --samples 10000000`, with a trace of 113 MB | 0.19 s | 10.8 MB | 2.7 s, 6.9 MB |
+| `--search-steps 5000000 --samples 30000000`, with the length chosen | 0.7 s | 12 MB | 9.6 s, 8.4 MB |
+| `--taps 101 --samples 10000000`, with a trace of 113 MB | 0.24 s | 12 MB | 2.7 s, 6.9 MB |
 
 The search turns most moves down from bounds on their cost and error (src/walk.stet), and the sweep
-runs on all cores (src/sweep.stet). Neither changes an answer, and nor does the number of cores.
+runs on all cores (src/sweep.stet). Neither changes an answer, and nor does the number of cores. The
+untuned program didn't measure each stretch without its coin, which adds about half to a sweep.
 
 A program of several words is run one instruction at a time. Over a million samples, `--taps 101`
-takes 0.4 s in two words of 16 bits, and 0.6 s in four of 8. 512 taps in seven words take 9 s.
+takes 0.4 s in two words of 16 bits, and 0.7 s in four of 8. 512 taps in eight words take 17 s.
 
 ## What's proved, and what isn't
 The proofs are about the instructions as src/program.stet and src/words.stet define them, and hold
