@@ -4,6 +4,9 @@
 - A plain rounding that "takes fewer sums than my program" is taken to mean its first row, with each
   coefficient built by itself, since that's what the saving is measured against. If only its merged
   row is below my program's, the three rows stay. Should that give two rows too?
+- There's no limit on the number of bands, and at 511 taps each wide one takes about 36 MB, even if
+  it overlaps another. So hundreds of those could run the machine out of memory, against rule 14.
+  Merging them would change answers. Should they be merged, or limited?
 
 ## Rules that must always hold
 1. Run word by word, my saved program gives exactly the output of multiplying and summing with the
