@@ -1,13 +1,5 @@
 # Notes
 
-## Open questions
-- A plain rounding that "takes fewer sums than my program" is taken to mean its first row, with each
-  coefficient built by itself, since that's what the saving is measured against. If only its merged
-  row is below my program's, the three rows stay. Should that give two rows too?
-- There's no limit on the number of bands, and at 511 taps each wide one takes about 36 MB, even if
-  it overlaps another. So hundreds of those could run the machine out of memory, against rule 14.
-  Merging them would change answers. Should they be merged, or limited?
-
 ## Rules that must always hold
 1. Run word by word, my saved program gives exactly the output of multiplying and summing with the
    coefficients in the report, from the first sample on, for every input in my declared range. No
@@ -30,7 +22,8 @@
     the number that it has.
 12. If my program already fits that memory, giving `--memory` leaves it as it was.
 13. At any rate, the coins' table shows only the difference that the coin makes.
-14. Every valid request within the limits gives a program or a refusal, never a crash.
+14. Every valid request within the limits gives a program or a refusal, never a crash, so long as the
+    machine has the memory that README.md says its bands take.
 15. The saving is never below 0, and is never measured against a filter that falls short when mine
     doesn't.
 
@@ -89,7 +82,8 @@
 - "Saves" is measured against the coarsest plain rounding that's good enough, at the length where
   that's cheapest, with each tap built from its own signed digits. It counts sums, and not words.
   If that rounding falls short of a request that my program meets, or takes fewer sums than my
-  program, it's measured against my program's own coefficients instead, and there are two rows.
+  program in its first row, it's measured against my program's own coefficients instead, and there
+  are two rows.
 - `--program` and `--trace` can't be the same file. That's a bad request, and a file that's already
   there is left as it was.
 - After Ctrl-C, SIGTERM, SIGHUP or SIGQUIT, no hidden file stays beside the trace or the program, and

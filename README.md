@@ -197,6 +197,12 @@ untuned program didn't measure each stretch without its coin, which adds about h
 A program of several words is run one instruction at a time. Over a million samples, `--taps 101`
 takes 0.4 s in two words of 16 bits, and 0.7 s in four of 8. 512 taps in eight words take 17 s.
 
+Bands are neither merged nor limited, so each costs memory and time, even if it overlaps another.
+At 511 taps, a band that spans every frequency takes about 38 MB, and a narrower one takes its share
+of that. With no `--taps`, several lengths are designed at once, which doubles it on four cores.
+Hundreds of wide, overlapping bands can therefore run your machine out of memory. That's the one
+exception to the rule that a valid request never crashes the command.
+
 ## What's proved, and what isn't
 The proofs are about the instructions as src/program.stet and src/words.stet define them, and hold
 for input of any length. They cover runs that don't panic.
