@@ -1,53 +1,56 @@
-# Shell functions for the scripts that check whole answers of the built program, $PROGRAM.
+# Shell functions for the scripts that check the answers of the built program, $PROGRAM. Each script
+# starts in an empty folder. A run leaves its standard output in the file `report`, and its standard
+# error in `message`.
 
-# Takes the exit code to expect, and then the options.
-run() {
+# exits CODE OPTION...
+# Runs the program with just those options, and checks its exit code.
+exits() {
   expected_code=$1
   shift
   echo "$*"
   rm -f listing trace
   code=0
-  "$PROGRAM" "$@" $common_options --program listing --trace trace > report 2> message || code=$?
+  "$PROGRAM" "$@" > report 2> message || code=$?
   cat message
-  [ "$code" = "$expected_code" ] || { echo "exit code $code, and not $expected_code"; exit 1; }
+  [ "$code" = "$expected_code" ] || fail "exit code $code, and not $expected_code"
 }
 
-# The same, with the report to expect on standard input.
+# saves CODE OPTION...
+# Also asks for the program and the trace, in the files `listing` and `trace`.
+saves() {
+  exits "$@" --program listing --trace trace
+}
+
+# reports CODE OPTION... < REPORT
+# Also checks the whole report.
 reports() {
-  run "$@"
+  saves "$@"
   diff - report
 }
 
-# The same, but first it takes the number of taps to expect.
-has_taps() {
-  taps=$1
-  shift
-  run "$@"
-  grep -qF "Filter: $taps taps" report || { cat report; exit 1; }
-}
-
-# Takes what the refusal should say that the filter needs, and then the options.
-refused_for() {
+# refuses NEED OPTION...
+# Checks the whole message of a refusal, in which NEED follows "the filter needs".
+refuses() {
   need=$1
   shift
-  run 3 "$@"
-  grep -qF "needs $need" message
-  if [ -s report ] || [ -e listing ] || [ -e trace ]; then
-    echo "a refusal left output"
-    exit 1
-  fi
+  saves 3 "$@"
+  echo "shiftadd: refused: the filter needs $need" | diff - message
+  left_nothing
 }
 
-# The same, but it takes just the word that should be named.
-refused() {
-  bits=$1
-  shift
-  refused_for "$bits bits" "$@"
+# contains FILE PHRASE
+contains() {
+  grep -qF -- "$2" "$1" || fail "no '$2' in the $1: $(cat "$1")"
 }
 
-# The same, but it takes just the memory.
-too_big() {
-  words=$1
-  shift
-  refused_for "$words words of memory" "$@"
+# Checks that the last run printed no report, and left no file, not even a hidden one.
+left_nothing() {
+  [ ! -s report ] || fail "it printed a report: $(cat report)"
+  others=$(ls -A | grep -vx -e report -e message) || true
+  [ -z "$others" ] || fail "it left $others"
+}
+
+fail() {
+  echo "$1"
+  exit 1
 }

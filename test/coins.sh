@@ -4,7 +4,6 @@
 set -e
 
 . "$(dirname "$0")/answers.inc"
-common_options=""
 
 # Every coin makes it a little louder.
 reports 0 --rate 32768 --keep 0-16384 <<'END'

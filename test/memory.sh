@@ -3,7 +3,6 @@
 set -e
 
 . "$(dirname "$0")/answers.inc"
-common_options=""
 notch="--keep 0-180:1 --suppress 279-281:80 --keep 380-2000:1"
 coins="--suppress 0-160:50 --keep 260-1200 --suppress 1300-2000:50"
 
@@ -78,10 +77,7 @@ Sweep: 0 samples of coins in 50 Hz hum
   Every output equals multiplying and summing, and no register overflowed.
 END
 
-too_big 151 $notch --word-bits 8 --words 4 --memory 150
-diff - message <<'END'
-shiftadd: refused: the filter needs 151 words of memory, and the processor has 150
-END
+refuses "151 words of memory, and the processor has 150" $notch --word-bits 8 --words 4 --memory 150
 
 # Each value is one word.
 reports 0 $coins --samples 30000 --memory 75 <<'END'
@@ -124,7 +120,7 @@ Sweep: 30,000 samples of coins in 50 Hz hum
 END
 
 # --taps is never shortened to fit.
-too_big 92 $coins --taps 101 --memory 80
+refuses "92 words of memory, and the processor has 80" $coins --taps 101 --memory 80
 
 # A shortfall is still compiled.
 reports 1 --keep 0-400 --suppress 800-2000:30 --taps 9 --input-min=0 --input-max=255 \
@@ -181,17 +177,18 @@ Sweep: 0 samples of coins in 50 Hz hum
 END
 
 reports 2 --keep 0-400 --memory=-1 < /dev/null
-grep -qF -- --memory message
+contains message --memory
 
 # A spare of 81 taps fits in 24 bits, and the 43 taps that need less memory take 27.
-common_options="--samples 0"
-refused 24 $notch --word-bits 16 --memory 80
-refused 27 $notch --word-bits 16 --memory 79
-too_big 80 $notch --word-bits 26 --memory 79
-has_taps 43 0 $notch --word-bits 27 --memory 79
-refused_for "a word wider than 16 bits and at least 42 words" $notch --word-bits 16 --memory 41
+refuses "24 bits, and the processor has 16" $notch --word-bits 16 --memory 80 --samples 0
+refuses "27 bits, and the processor has 16" $notch --word-bits 16 --memory 79 --samples 0
+refuses "80 words of memory, and the processor has 79" $notch --word-bits 26 --memory 79 --samples 0
+saves 0 $notch --word-bits 27 --memory 79 --samples 0
+contains report "Filter: 43 taps"
+refuses "a word wider than 16 bits and at least 42 words of memory, and the processor has 41" \
+  $notch --word-bits 16 --memory 41 --samples 0
 
 # The usual lengths fall short of this in 30 bits, where the spares aren't tried.
 deep="--keep 0-300:0.01 --suppress 900:182 --search-steps 0 --input-min=-1 --input-max=0"
-refused 30 $deep --word-bits 29 --memory 8
-run 1 $deep --word-bits 30 --memory 8
+refuses "30 bits, and the processor has 29" $deep --word-bits 29 --memory 8 --samples 0
+saves 1 $deep --word-bits 30 --memory 8 --samples 0

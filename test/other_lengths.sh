@@ -3,11 +3,10 @@
 set -e
 
 . "$(dirname "$0")/answers.inc"
-common_options="--samples 0"
 
 # An even --taps gives way to one fewer, unless it meets the request.
 
-reports 0 --suppress 0-160:50 --keep 260-2000 --taps 100 <<'END'
+reports 0 --suppress 0-160:50 --keep 260-2000 --taps 100 --samples 0 <<'END'
 Filter: 97 taps at 4000 Hz, with its output scaled by 2^11
   5 0 0 0 0 0 0 0 -16 0 0 0 0 0 0 16 0 0 18 12 0 0 0 0 -12 -24 -24 -32 -20 0 0
   16 18 32 48 40 48 32 18 0 -24 -64 -96 -128 -160 -192 -192 -228 1824 -228 -192
@@ -34,7 +33,7 @@ Sweep: 0 samples of coins in 50 Hz hum
   Every output equals multiplying and summing, and no register overflowed.
 END
 
-reports 1 --suppress 0-160:50 --keep 260-1990 --taps 32 <<'END'
+reports 1 --suppress 0-160:50 --keep 260-1990 --taps 32 --samples 0 <<'END'
 Filter: 31 taps at 4000 Hz, with its output scaled by 2^10
   -120 80 60 40 28 20 0 -10 -32 -56 -64 -80 -91 -104 -120 916 -120 -104 -91 -80
   -64 -56 -32 -10 0 20 28 40 60 80 -120
@@ -59,9 +58,10 @@ Sweep: 0 samples of coins in 50 Hz hum
   Every output equals multiplying and summing, and no register overflowed.
 END
 
-refused 23 --suppress 0-160:50 --keep 260-2000 --word-bits 16 --taps 100
+refuses "23 bits, and the processor has 16" \
+  --suppress 0-160:50 --keep 260-2000 --word-bits 16 --taps 100 --samples 0
 
-reports 0 --suppress 0-160:50 --keep 260-1950 --taps 100 <<'END'
+reports 0 --suppress 0-160:50 --keep 260-1950 --taps 100 --samples 0 <<'END'
 Filter: 76 taps at 4000 Hz, with its output scaled by 2^12
   -36 0 0 0 0 34 0 44 0 47 0 0 -47 0 -68 0 -94 0 -72 72 -36 82 -18 144 0 176 0
   176 -128 112 -256 41 -448 0 -704 136 -1312 2154 2154 -1312 136 -704 0 -448 41
@@ -89,7 +89,7 @@ Sweep: 0 samples of coins in 50 Hz hum
 END
 
 # The design for 4 taps comes to nothing.
-reports 0 --keep 0-400 --suppress 1999.999999-2000:200 --taps 4 <<'END'
+reports 0 --keep 0-400 --suppress 1999.999999-2000:200 --taps 4 --samples 0 <<'END'
 Filter: 3 taps at 4000 Hz, with its output scaled by 2^8
   67 134 67
 
@@ -115,21 +115,25 @@ END
 
 # No plain rounding meets these, but the search does, so a narrower filter that doesn't is no choice.
 lucky="--suppress 0-160:23.3 --keep 260-1800:12 --taps 8"
-has_taps 4 0 $lucky
-has_taps 4 0 $lucky --word-bits 19
-refused 19 $lucky --word-bits 18
-refused 19 $lucky --word-bits 17
+saves 0 $lucky --samples 0
+contains report "Filter: 4 taps"
+saves 0 $lucky --word-bits 19 --samples 0
+contains report "Filter: 4 taps"
+refuses "19 bits, and the processor has 18" $lucky --word-bits 18 --samples 0
+refuses "19 bits, and the processor has 17" $lucky --word-bits 17 --samples 0
 lucky="--keep 0-300:1 --suppress 400:4.4 --taps 8"
-has_taps 8 0 $lucky --word-bits 20
-refused 20 $lucky --word-bits 19
-refused 20 $lucky --word-bits 18
+saves 0 $lucky --word-bits 20 --samples 0
+contains report "Filter: 8 taps"
+refuses "20 bits, and the processor has 19" $lucky --word-bits 19 --samples 0
+refuses "20 bits, and the processor has 18" $lucky --word-bits 18 --samples 0
 lucky="--keep 0-500 --suppress 700:30.5 --taps 9"
-has_taps 9 0 $lucky --word-bits 21
-refused 21 $lucky --word-bits 20
+saves 0 $lucky --word-bits 21 --samples 0
+contains report "Filter: 9 taps"
+refuses "21 bits, and the processor has 20" $lucky --word-bits 20 --samples 0
 
 # A --taps that falls short gives way to the first usual length below it that meets the request.
 
-reports 0 --suppress 0-550:30 --keep 660 --taps 17 <<'END'
+reports 0 --suppress 0-550:30 --keep 660 --taps 17 --samples 0 <<'END'
 Filter: 15 taps at 4000 Hz, with its output scaled by 2^10
   612 -1552 776 1136 -608 -1232 256 1251 256 -1232 -608 1136 776 -1552 612
 
@@ -153,7 +157,7 @@ Sweep: 0 samples of coins in 50 Hz hum
   Every output equals multiplying and summing, and no register overflowed.
 END
 
-reports 0 --keep 0:6 --suppress 319.6:200 --words 2 --taps 15 <<'END'
+reports 0 --keep 0:6 --suppress 319.6:200 --words 2 --taps 15 --samples 0 <<'END'
 Filter: 5 taps at 4000 Hz, with its output scaled by 2^21
   2531484 -577119 -1706428 -577119 2531484
 
@@ -177,11 +181,11 @@ Sweep: 0 samples of coins in 50 Hz hum
   Every output equals multiplying and summing, and no register overflowed.
 END
 
-refused 35 --keep 0:6 --suppress 319.6:200 --taps 15
+refuses "35 bits, and the processor has 32" --keep 0:6 --suppress 319.6:200 --taps 15 --samples 0
 
 # With no --taps, the spare lengths are tried before a refusal.
 
-reports 0 --keep 0-970 --suppress 999.9-1000.1:100 --keep 1030-2000 <<'END'
+reports 0 --keep 0-970 --suppress 999.9-1000.1:100 --keep 1030-2000 --samples 0 <<'END'
 Filter: 225 taps at 4000 Hz, with its output scaled by 2^18
   6130 0 260 0 -264 0 292 0 -292 0 335 0 -392 0 410 0 -452 0 528 0 -584 0 636 0
   -700 38 784 38 -904 0 928 0 -1056 0 1089 0 -1272 0 1340 0 -1516 0 1568 0 -1740
@@ -216,7 +220,7 @@ Sweep: 0 samples of coins in 50 Hz hum
   Every output equals multiplying and summing, and no register overflowed.
 END
 
-reports 0 --keep 0-280 --suppress 379-381:80 --keep 480-2000 --word-bits 25 <<'END'
+reports 0 --keep 0-280 --suppress 379-381:80 --keep 480-2000 --word-bits 25 --samples 0 <<'END'
 Filter: 65 taps at 4000 Hz, with its output scaled by 2^11
   10 15 0 -8 6 21 25 20 4 -14 -30 -44 -40 -16 16 48 64 64 40 -6 -56 -88 -88 -62
   -4 56 100 114 84 20 -52 -68 1892 -68 -52 20 84 114 100 56 -4 -62 -88 -88 -56
@@ -243,9 +247,10 @@ Sweep: 0 samples of coins in 50 Hz hum
   Every output equals multiplying and summing, and no register overflowed.
 END
 
-refused 25 --keep 0-280 --suppress 379-381:80 --keep 480-2000 --word-bits 24
+refuses "25 bits, and the processor has 24" \
+  --keep 0-280 --suppress 379-381:80 --keep 480-2000 --word-bits 24 --samples 0
 
-reports 0 --keep 0-180:1 --suppress 279-281:80 --keep 380-2000:1 --word-bits 24 <<'END'
+reports 0 --keep 0-180:1 --suppress 279-281:80 --keep 380-2000:1 --word-bits 24 --samples 0 <<'END'
 Filter: 81 taps at 4000 Hz, with its output scaled by 2^10
   24 -7 -10 -6 0 0 -4 0 0 0 0 0 0 -8 0 0 0 12 20 24 20 13 0 -4 -26 -36 -40 -36
   -32 -8 20 36 52 56 52 36 16 -12 -44 -56 977 -56 -44 -12 16 36 52 56 52 36 20

@@ -4,33 +4,32 @@
 # purpose, these checksums change with it.
 set -e
 
-# Takes the checksum of the report, the listing and any trace, and then the options.
-expect() {
+. "$(dirname "$0")/answers.inc"
+
+# has_checksum CHECKSUM OPTION...
+# The checksum covers the report, the listing and any trace.
+has_checksum() {
   expected=$1
   shift
-  : > trace
-  "$PROGRAM" "$@" --program listing > report
+  exits 0 "$@" --program listing
+  touch trace
   found=$(cat report listing trace | cksum)
-  rm trace
-  if [ "$found" != "$expected" ]; then
-    echo "$*: expected the checksum $expected, but got $found: $(cat report)"
-    exit 1
-  fi
+  [ "$found" = "$expected" ] || fail "checksum $found, and not $expected: $(cat report)"
 }
 
 coins="--suppress 0-160:50 --keep 260-1200:0.5 --suppress 1300-2000:50"
-expect "195498781 11931" $coins --search-steps 5000000 --samples 30000000
+has_checksum "195498781 11931" $coins --search-steps 5000000 --samples 30000000
 
 for cores in 1 3 8; do
   export STET_CORES=$cores
-  expect "2837636294 113122834" $coins --taps 101 --samples 10000000 --trace trace
+  has_checksum "2837636294 113122834" $coins --taps 101 --samples 10000000 --trace trace
 done
 unset STET_CORES
 
 # The most taps, registers of 32 bits, and a rate and a scale that miss the fast paths.
-expect "3195433347 2336050" --suppress 0-160:60 --keep 180-1200 --taps 512 \
+has_checksum "3195433347 2336050" --suppress 0-160:60 --keep 180-1200 --taps 512 \
   --search-steps 200000 --samples 200000 --trace trace
-expect "2166355657 14709941" $coins --input-min=-65536 --input-max=65535 --mains 60 \
+has_checksum "2166355657 14709941" $coins --input-min=-65536 --input-max=65535 --mains 60 \
   --search-steps 100000 --trace trace
-expect "3690916030 869641" --rate 1000000 --keep 0-100000:0.001 --suppress 150000-500000:130 \
+has_checksum "3690916030 869641" --rate 1000000 --keep 0-100000:0.001 --suppress 150000-500000:130 \
   --input-min=0 --input-max=7 --search-steps 50000 --samples 70000 --trace trace

@@ -4,10 +4,9 @@
 set -e
 
 . "$(dirname "$0")/answers.inc"
-common_options="--samples 0"
 
 # Plain rounding gives silence, and the search meets the request.
-reports 0 --keep 1313-2000:6 --suppress 0:180 --taps 77 <<'END'
+reports 0 --keep 1313-2000:6 --suppress 0:180 --taps 77 --samples 0 <<'END'
 Filter: 3 taps at 4000 Hz, with its output scaled by 2^2
   -1 2 -1
 
@@ -31,7 +30,8 @@ Sweep: 0 samples of coins in 50 Hz hum
 END
 
 # The memory rules out the cheapest plain rounding.
-reports 0 --keep 687-2000:2 --suppress 0-147:35 --search-steps 0 --word-bits 25 --memory 8 <<'END'
+reports 0 --keep 687-2000:2 --suppress 0-147:35 --search-steps 0 --word-bits 25 \
+  --memory 8 --samples 0 <<'END'
 Filter: 9 taps at 4000 Hz, with its output scaled by 2^6
   4 -5 -10 -14 49 -14 -10 -5 4
 
@@ -57,5 +57,5 @@ Sweep: 0 samples of coins in 50 Hz hum
 END
 
 # So does the word.
-run 0 --keep 0-1200:3 --suppress 1600-2000:6 --word-bits 15
+saves 0 --keep 0-1200:3 --suppress 1600-2000:6 --word-bits 15 --samples 0
 grep -qxF "Additions: 5 for each sample, which saves 0" report

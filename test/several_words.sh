@@ -3,7 +3,6 @@
 set -e
 
 . "$(dirname "$0")/answers.inc"
-common_options=""
 
 # Two words of 16 bits.
 reports 0 --suppress 0-160:50 --keep 260-1200 --suppress 1300-2000:50 --word-bits 16 \
@@ -175,21 +174,18 @@ Sweep: 4,000 samples of coins in 50 Hz hum
   Every output equals multiplying and summing, and no register overflowed.
 END
 
-refused 9 --suppress 0-160:50 --keep 260-1200 --suppress 1300-2000:50 --taps 101 \
-  --word-bits 8 --words 3
-diff - message <<'END'
-shiftadd: refused: the filter needs 9 bits in each of 3 words, and the processor has 8
-END
+refuses "9 bits in each of 3 words, and the processor has 8" \
+  --suppress 0-160:50 --keep 260-1200 --suppress 1300-2000:50 --taps 101 --word-bits 8 --words 3
 
 reports 2 --keep 0-400 --words 9 < /dev/null
-grep -qF -- --words message
+contains message --words
 
 # The usual lengths fall short of this in 30 bits, and a spare meets it in 31.
 deep="--keep 0-300:0.01 --suppress 900:182 --search-steps 0 --input-min=-1 --input-max=0"
-common_options="--samples 0"
-run 0 $deep --word-bits 16 --words 2
-refused 16 $deep --word-bits 15 --words 2
+saves 0 $deep --word-bits 16 --words 2 --samples 0
+refuses "16 bits in each of 2 words, and the processor has 15" \
+  $deep --word-bits 15 --words 2 --samples 0
 
 # A word of 30 bits gives a program without trying the spares, so that's the one to name.
-refused 30 $deep --word-bits 29
-run 1 $deep --word-bits 30
+refuses "30 bits, and the processor has 29" $deep --word-bits 29 --samples 0
+saves 1 $deep --word-bits 30 --samples 0
