@@ -1,11 +1,11 @@
 #!/bin/sh
-# Checks the whole answer of the built program, $PROGRAM, at rates where a coin's stretch doesn't hold
-# whole cycles of the hum.
+# Checks the coins' table, with the rest of the report of the built program, $PROGRAM.
 set -e
 
 . "$(dirname "$0")/answers.inc"
 
-# Every coin makes it a little louder.
+# At this rate and the next, a coin's stretch doesn't hold whole cycles of the hum. Every coin still
+# makes it a little louder.
 reports 0 --rate 32768 --keep 0-16384 <<'END'
 Filter: 1 tap at 32768 Hz, with its output scaled by 2^0
   1

@@ -3,8 +3,7 @@
 set -e
 
 . "$(dirname "$0")/answers.inc"
-
-coins="--suppress 0-160:50 --keep 260-1200 --suppress 1300-2000:50"
+. "$(dirname "$0")/requests.inc"
 
 exits 0 $coins
 contains report "meets the request"

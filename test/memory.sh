@@ -3,22 +3,11 @@
 set -e
 
 . "$(dirname "$0")/answers.inc"
-notch="--keep 0-180:1 --suppress 279-281:80 --keep 380-2000:1"
-coins="--suppress 0-160:50 --keep 260-1200 --suppress 1300-2000:50"
+. "$(dirname "$0")/requests.inc"
 
 # The cheapest filter needs too much memory, so a dearer one is chosen.
-reports 0 $notch --word-bits 8 --words 4 --samples 30000 --memory 160 <<'END'
-Filter: 43 taps at 4000 Hz, with its output scaled by 2^13
-  416 84 21 -84 -104 -244 -292 -336 -312 -208 -104 95 244 380 438 400 256 104
-  -118 -328 -472 7738 -472 -328 -118 104 256 400 438 380 244 95 -104 -208 -312
-  -336 -292 -244 -104 -84 21 84 416
-
-Response: meets the request
-  band                 asked             worst         at
-  keep 0-180 Hz        within 1 dB    +0.97 dB   134.6 Hz  met
-  suppress 279-281 Hz  below -80 dB  -80.11 dB   281.0 Hz  met
-  keep 380-2000 Hz     within 1 dB    +0.97 dB  1904.3 Hz  met
-  elsewhere            nothing        -0.66 dB   180.2 Hz
+reports 0 $notch --word-bits 8 --words 4 --samples 30000 --memory 160 <<END
+$notch_in_43_taps
 
 Additions: 191 for each sample, counting each word
 Sums: 56 for each sample, which saves 136
@@ -46,19 +35,8 @@ Sweep: 30,000 samples of coins in 50 Hz hum
 END
 
 # It just fits.
-reports 0 $notch --word-bits 8 --words 4 --samples 0 --memory 240 <<'END'
-Filter: 81 taps at 4000 Hz, with its output scaled by 2^10
-  24 -7 -10 -6 0 0 -4 0 0 0 0 0 0 -8 0 0 0 12 20 24 20 13 0 -4 -26 -36 -40 -36
-  -32 -8 20 36 52 56 52 36 16 -12 -44 -56 977 -56 -44 -12 16 36 52 56 52 36 20
-  -8 -32 -36 -40 -36 -26 -4 0 13 20 24 20 12 0 0 0 -8 0 0 0 0 0 0 -4 0 0 -6 -10
-  -7 24
-
-Response: meets the request
-  band                 asked             worst         at
-  keep 0-180 Hz        within 1 dB    +0.50 dB   154.6 Hz  met
-  suppress 279-281 Hz  below -80 dB  -80.40 dB  279.97 Hz  met
-  keep 380-2000 Hz     within 1 dB    +0.97 dB   899.2 Hz  met
-  elsewhere            nothing        -0.17 dB   180.2 Hz
+reports 0 $notch --word-bits 8 --words 4 --samples 0 --memory 240 <<END
+$notch_in_81_taps
 
 Additions: 186 for each sample, counting each word
 Sums: 64 for each sample, which saves 147
@@ -123,16 +101,9 @@ END
 refuses "92 words of memory, and the processor has 80" $coins --taps 101 --memory 80
 
 # A shortfall is still compiled.
-reports 1 --keep 0-400 --suppress 800-2000:30 --taps 9 --input-min=0 --input-max=255 \
-  --word-bits 8 --words 3 --samples 0 --memory 2048 <<'END'
-Filter: 9 taps at 4000 Hz, with its output scaled by 2^9
-  -18 29 80 132 152 132 80 29 -18
-
-Response: FALLS SHORT of the request
-  band                  asked              worst         at
-  keep 0-400 Hz         within 0.5 dB   -1.59 dB   400.0 Hz  SHORT by 1.10 dB
-  suppress 800-2000 Hz  below -30 dB   -20.66 dB  1049.7 Hz  SHORT by 9.34 dB
-  elsewhere             nothing         -1.60 dB   400.1 Hz
+reports 1 $low_pass --taps 9 --input-min=0 --input-max=255 \
+  --word-bits 8 --words 3 --samples 0 --memory 2048 <<END
+$low_pass_in_9_taps
 
 Additions: 32 for each sample, counting each word
 Sums: 13 for each sample, which saves 10
@@ -188,7 +159,6 @@ contains report "Filter: 43 taps"
 refuses "a word wider than 16 bits and at least 42 words of memory, and the processor has 41" \
   $notch --word-bits 16 --memory 41 --samples 0
 
-# The usual lengths fall short of this in 30 bits, where the spares aren't tried.
-deep="--keep 0-300:0.01 --suppress 900:182 --search-steps 0 --input-min=-1 --input-max=0"
+# The usual lengths fall short in 30 bits, where the spares aren't tried.
 refuses "30 bits, and the processor has 29" $deep --word-bits 29 --memory 8 --samples 0
 saves 1 $deep --word-bits 30 --memory 8 --samples 0

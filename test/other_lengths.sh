@@ -3,6 +3,7 @@
 set -e
 
 . "$(dirname "$0")/answers.inc"
+. "$(dirname "$0")/requests.inc"
 
 # An even --taps gives way to one fewer, unless it meets the request.
 
@@ -113,7 +114,8 @@ Sweep: 0 samples of coins in 50 Hz hum
   Every output equals multiplying and summing, and no register overflowed.
 END
 
-# No plain rounding meets these, but the search does, so a narrower filter that doesn't is no choice.
+# No plain rounding meets these, but the search does, so a narrower filter that falls short is
+# never chosen.
 lucky="--suppress 0-160:23.3 --keep 260-1800:12 --taps 8"
 saves 0 $lucky --samples 0
 contains report "Filter: 4 taps"
@@ -250,19 +252,8 @@ END
 refuses "25 bits, and the processor has 24" \
   --keep 0-280 --suppress 379-381:80 --keep 480-2000 --word-bits 24 --samples 0
 
-reports 0 --keep 0-180:1 --suppress 279-281:80 --keep 380-2000:1 --word-bits 24 --samples 0 <<'END'
-Filter: 81 taps at 4000 Hz, with its output scaled by 2^10
-  24 -7 -10 -6 0 0 -4 0 0 0 0 0 0 -8 0 0 0 12 20 24 20 13 0 -4 -26 -36 -40 -36
-  -32 -8 20 36 52 56 52 36 16 -12 -44 -56 977 -56 -44 -12 16 36 52 56 52 36 20
-  -8 -32 -36 -40 -36 -26 -4 0 13 20 24 20 12 0 0 0 -8 0 0 0 0 0 0 -4 0 0 -6 -10
-  -7 24
-
-Response: meets the request
-  band                 asked             worst         at
-  keep 0-180 Hz        within 1 dB    +0.50 dB   154.6 Hz  met
-  suppress 279-281 Hz  below -80 dB  -80.40 dB  279.97 Hz  met
-  keep 380-2000 Hz     within 1 dB    +0.97 dB   899.2 Hz  met
-  elsewhere            nothing        -0.17 dB   180.2 Hz
+reports 0 $notch --word-bits 24 --samples 0 <<END
+$notch_in_81_taps
 
 Additions: 64 for each sample, which saves 147
   211  with rounded coefficients, each built by itself

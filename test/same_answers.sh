@@ -5,6 +5,7 @@
 set -e
 
 . "$(dirname "$0")/answers.inc"
+. "$(dirname "$0")/requests.inc"
 
 # has_checksum CHECKSUM OPTION...
 # The checksum covers the report, the listing and any trace.
@@ -17,7 +18,6 @@ has_checksum() {
   [ "$found" = "$expected" ] || fail "checksum $found, and not $expected: $(cat report)"
 }
 
-coins="--suppress 0-160:50 --keep 260-1200:0.5 --suppress 1300-2000:50"
 has_checksum "195498781 11931" $coins --search-steps 5000000 --samples 30000000
 
 for cores in 1 3 8; do

@@ -3,10 +3,10 @@
 set -e
 
 . "$(dirname "$0")/answers.inc"
+. "$(dirname "$0")/requests.inc"
 
 # Two words of 16 bits.
-reports 0 --suppress 0-160:50 --keep 260-1200 --suppress 1300-2000:50 --word-bits 16 \
-  --words 2 <<'END'
+reports 0 $coins --word-bits 16 --words 2 <<'END'
 Filter: 93 taps at 4000 Hz, with its output scaled by 2^12
   4 0 0 0 -8 -12 0 0 -9 0 0 -10 10 20 0 20 45 0 -15 32 0 -60 -10 0 -80 -54 0 -52
   -10 96 24 0 144 104 0 132 96 -142 -24 45 -360 -340 0 -568 -864 784 2112 784
@@ -44,19 +44,8 @@ Sweep: 1,000,000 samples of coins in 50 Hz hum
 END
 
 # Four of 8.
-reports 0 --keep 0-180:1 --suppress 279-281:80 --keep 380-2000:1 --taps 43 \
-  --word-bits 8 --words 4 --samples 30000 <<'END'
-Filter: 43 taps at 4000 Hz, with its output scaled by 2^13
-  416 84 21 -84 -104 -244 -292 -336 -312 -208 -104 95 244 380 438 400 256 104
-  -118 -328 -472 7738 -472 -328 -118 104 256 400 438 380 244 95 -104 -208 -312
-  -336 -292 -244 -104 -84 21 84 416
-
-Response: meets the request
-  band                 asked             worst         at
-  keep 0-180 Hz        within 1 dB    +0.97 dB   134.6 Hz  met
-  suppress 279-281 Hz  below -80 dB  -80.11 dB   281.0 Hz  met
-  keep 380-2000 Hz     within 1 dB    +0.97 dB  1904.3 Hz  met
-  elsewhere            nothing        -0.66 dB   180.2 Hz
+reports 0 $notch --taps 43 --word-bits 8 --words 4 --samples 30000 <<END
+$notch_in_43_taps
 
 Additions: 191 for each sample, counting each word
 Sums: 56 for each sample, which saves 136
@@ -82,20 +71,8 @@ Sweep: 30,000 samples of coins in 50 Hz hum
 END
 
 # A spare length wins, and needs only one word.
-reports 0 --keep 0-180:1 --suppress 279-281:80 --keep 380-2000:1 --word-bits 24 \
-  --words 2 --samples 0 <<'END'
-Filter: 81 taps at 4000 Hz, with its output scaled by 2^10
-  24 -7 -10 -6 0 0 -4 0 0 0 0 0 0 -8 0 0 0 12 20 24 20 13 0 -4 -26 -36 -40 -36
-  -32 -8 20 36 52 56 52 36 16 -12 -44 -56 977 -56 -44 -12 16 36 52 56 52 36 20
-  -8 -32 -36 -40 -36 -26 -4 0 13 20 24 20 12 0 0 0 -8 0 0 0 0 0 0 -4 0 0 -6 -10
-  -7 24
-
-Response: meets the request
-  band                 asked             worst         at
-  keep 0-180 Hz        within 1 dB    +0.50 dB   154.6 Hz  met
-  suppress 279-281 Hz  below -80 dB  -80.40 dB  279.97 Hz  met
-  keep 380-2000 Hz     within 1 dB    +0.97 dB   899.2 Hz  met
-  elsewhere            nothing        -0.17 dB   180.2 Hz
+reports 0 $notch --word-bits 24 --words 2 --samples 0 <<END
+$notch_in_81_taps
 
 Additions: 64 for each sample, counting each word
 Sums: 64 for each sample, which saves 147
@@ -113,16 +90,9 @@ Sweep: 0 samples of coins in 50 Hz hum
 END
 
 # A shortfall is still compiled.
-reports 1 --keep 0-400 --suppress 800-2000:30 --taps 9 --input-min=0 --input-max=255 \
-  --word-bits 8 --words 3 --samples 30000 <<'END'
-Filter: 9 taps at 4000 Hz, with its output scaled by 2^9
-  -18 29 80 132 152 132 80 29 -18
-
-Response: FALLS SHORT of the request
-  band                  asked              worst         at
-  keep 0-400 Hz         within 0.5 dB   -1.59 dB   400.0 Hz  SHORT by 1.10 dB
-  suppress 800-2000 Hz  below -30 dB   -20.66 dB  1049.7 Hz  SHORT by 9.34 dB
-  elsewhere             nothing         -1.60 dB   400.1 Hz
+reports 1 $low_pass --taps 9 --input-min=0 --input-max=255 \
+  --word-bits 8 --words 3 --samples 30000 <<END
+$low_pass_in_9_taps
 
 Additions: 32 for each sample, counting each word
 Sums: 13 for each sample, which saves 10
@@ -175,13 +145,12 @@ Sweep: 4,000 samples of coins in 50 Hz hum
 END
 
 refuses "9 bits in each of 3 words, and the processor has 8" \
-  --suppress 0-160:50 --keep 260-1200 --suppress 1300-2000:50 --taps 101 --word-bits 8 --words 3
+  $coins --taps 101 --word-bits 8 --words 3
 
 reports 2 --keep 0-400 --words 9 < /dev/null
 contains message --words
 
-# The usual lengths fall short of this in 30 bits, and a spare meets it in 31.
-deep="--keep 0-300:0.01 --suppress 900:182 --search-steps 0 --input-min=-1 --input-max=0"
+# In two words, the spare that meets the request is taken.
 saves 0 $deep --word-bits 16 --words 2 --samples 0
 refuses "16 bits in each of 2 words, and the processor has 15" \
   $deep --word-bits 15 --words 2 --samples 0
