@@ -82,3 +82,96 @@ Sweep: 25,000 samples of coins in 50 Hz hum
   nickel token   1100 Hz  suppress       1  +0.30 dB   0.00 dB
   bottle cap     1600 Hz  suppress       1  +0.27 dB   0.00 dB
 END
+
+# At a low rate, a coin above half of it is heard lower.
+reports 0 --rate 1000 --mains 60 --suppress 0-190:30 --keep 300-500 --samples 25000 <<'END'
+Filter: 15 taps at 1000 Hz, with its output scaled by 2^7
+  2 0 -5 0 12 0 -40 64 -40 0 12 0 -5 0 2
+
+Response: meets the request
+  band               asked              worst         at
+  suppress 0-190 Hz  below -30 dB   -32.59 dB  165.65 Hz  met
+  keep 300-500 Hz    within 0.5 dB   -0.46 dB   300.0 Hz  met
+  elsewhere          nothing         -0.46 dB  299.99 Hz
+
+Additions: 10 for each sample, which saves 11
+  21  with rounded coefficients, each built by itself
+  14  with their repeated subexpressions merged
+  10  after searching for cheaper coefficients
+
+Widths: 20 of the processor's 32 bits are needed
+  An input from -2048 to 2047 gives an output from -372646 to 372644.
+  bits       12  13  14  15  16  17  18  19  20
+  registers   1   3   2   4   1   3   4   2  10
+
+Sweep: 25,000 samples of coins in 60 Hz hum
+  Every output equals multiplying and summing, and no register overflowed.
+  How much louder it gets over each coin, before and after the filter:
+  coin          heard at  asked     passes    before      after
+  iron slug       110 Hz  suppress       1  +0.20 dB   +0.10 dB
+  copper penny    340 Hz  keep           1  +0.11 dB  +26.21 dB
+  silver crown    480 Hz  keep           1  +0.24 dB  +29.35 dB
+  gold ducat      220 Hz  nothing        1  +0.28 dB  +15.46 dB
+  nickel token    100 Hz  suppress       1  +0.24 dB   +0.08 dB
+  bottle cap      400 Hz  keep           1  +0.30 dB  +30.20 dB
+END
+
+# At this one, the hum is a steady offset.
+reports 0 --rate 50 --keep 0-25 --input-min=-8 --input-max=7 --samples 25000 <<'END'
+Filter: 1 tap at 50 Hz, with its output scaled by 2^0
+  1
+
+Response: meets the request
+  band          asked            worst      at
+  keep 0-25 Hz  within 0.5 dB  0.00 dB  0.0 Hz  met
+
+Additions: 0 for each sample, which saves 0
+  0  with rounded coefficients, each built by itself
+  0  with their repeated subexpressions merged
+  0  after searching for cheaper coefficients
+
+Widths: 4 of the processor's 32 bits are needed
+  An input from -8 to 7 gives an output from -8 to 7.
+  bits       4
+  registers  1
+
+Sweep: 25,000 samples of coins in 50 Hz hum
+  Every output equals multiplying and summing, and no register overflowed.
+  How much louder it gets over each coin, before and after the filter:
+  coin          heard at  asked  passes  before   after
+  iron slug        10 Hz  keep        1  no hum  no hum
+  copper penny     10 Hz  keep        1  no hum  no hum
+  silver crown     20 Hz  keep        1  no hum  no hum
+  gold ducat       20 Hz  keep        1  no hum  no hum
+  nickel token      0 Hz  keep        1  no hum  no hum
+  bottle cap        0 Hz  keep        1  no hum  no hum
+END
+
+# A request that's far out of reach gives silence, with or without a coin.
+reports 1 --keep 0-400 --suppress 450-2000:100 --taps 21 --samples 9000 <<'END'
+Filter: 1 tap at 4000 Hz, with its output scaled by 2^0
+  0
+
+Response: FALLS SHORT of the request
+  band                  asked           worst        at
+  keep 0-400 Hz         within 0.5 dB  silent    0.0 Hz  SHORT altogether
+  suppress 450-2000 Hz  below -100 dB  silent  450.0 Hz  met
+  elsewhere             nothing        silent  400.1 Hz
+
+Additions: 0 for each sample, which saves 0
+  0  with rounded coefficients, each built by itself
+  0  with their repeated subexpressions merged
+  0  after searching for cheaper coefficients
+
+Widths: 1 of the processor's 32 bits are needed
+  An input from -2048 to 2047 gives an output from 0 to 0.
+  bits       1
+  registers  1
+
+Sweep: 9,000 samples of coins in 50 Hz hum
+  Every output equals multiplying and summing, and no register overflowed.
+  How much louder it gets over each coin, before and after the filter:
+  coin          heard at  asked  passes    before   after
+  iron slug       110 Hz  keep        1  +0.20 dB  silent
+  copper penny    340 Hz  keep        1  +0.11 dB  silent
+END

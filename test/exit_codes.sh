@@ -21,9 +21,15 @@ contains report "SHORT by"
 
 exits 2
 contains message "at least one band"
+exits 2 --keep 0-400 --suppress 800-2000 --program out --trace ./out
+contains message "are the same file"
+left_nothing
 
 exits 3 $coins --word-bits 16
 contains message "refused"
 
 exits 4 $coins --search-steps 0 --samples 5000 --trace /dev/full
 contains message "device"
+exits 4 --keep 0-400 --suppress 800-2000 --samples 0 --program missing/out
+contains message "no such file or folder"
+left_nothing

@@ -152,12 +152,12 @@ contains message --memory
 
 # A spare of 81 taps fits in 24 bits, and the 43 taps that need less memory take 27.
 refuses "24 bits, and the processor has 16" $notch --word-bits 16 --memory 80 --samples 0
-refuses "27 bits, and the processor has 16" $notch --word-bits 16 --memory 79 --samples 0
+refuses "27 bits, and the processor has 16" $notch --word-bits 16 --memory 79
 refuses "80 words of memory, and the processor has 79" $notch --word-bits 26 --memory 79 --samples 0
 saves 0 $notch --word-bits 27 --memory 79 --samples 0
 contains report "Filter: 43 taps"
 refuses "a word wider than 16 bits and at least 42 words of memory, and the processor has 41" \
-  $notch --word-bits 16 --memory 41 --samples 0
+  $notch --word-bits 16 --memory 41
 
 # The usual lengths fall short in 30 bits, where the spares aren't tried.
 refuses "30 bits, and the processor has 29" $deep --word-bits 29 --memory 8 --samples 0

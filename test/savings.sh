@@ -1,6 +1,6 @@
 #!/bin/sh
-# Checks the whole answer of the built program, $PROGRAM, where plain rounding is no fair measure of
-# the saving.
+# Checks the whole answer of the built program, $PROGRAM, where plain rounding may be no fair
+# measure of the saving.
 set -e
 
 . "$(dirname "$0")/answers.inc"
@@ -59,3 +59,28 @@ END
 # So does the word.
 saves 0 --keep 0-1200:3 --suppress 1600-2000:6 --word-bits 15 --samples 0
 grep -qxF "Additions: 5 for each sample, which saves 0" report
+
+# Only the rounding's merged row takes fewer sums than the program, so the three rows stay.
+reports 0 --keep 0-677 --suppress 1389-2000 --word-bits 20 --search-steps 0 --samples 0 <<'END'
+Filter: 13 taps at 4000 Hz, with its output scaled by 2^7
+  1 3 -1 -10 1 39 63 39 1 -10 -1 3 1
+
+Response: meets the request
+  band                   asked              worst          at
+  keep 0-677 Hz          within 0.5 dB   -0.21 dB    282.0 Hz  met
+  suppress 1389-2000 Hz  below -40 dB   -42.14 dB   2000.0 Hz  met
+  elsewhere              nothing         -0.13 dB  677.002 Hz
+
+Additions: 16 for each sample, which saves 2
+  18  with rounded coefficients, each built by itself
+  13  with their repeated subexpressions merged
+  16  after searching for cheaper coefficients
+
+Widths: 20 of the processor's 20 bits are needed
+  An input from -2048 to 2047 gives an output from -354282 to 354153.
+  bits       12  13  14  15  16  18  19  20
+  registers   2   1   4   3   5   6   2  11
+
+Sweep: 0 samples of coins in 50 Hz hum
+  Every output equals multiplying and summing, and no register overflowed.
+END
