@@ -205,7 +205,7 @@ fn Shortlist.new(request: Request, counts: [Taps], search_steps: Size) -> Shortl
   proposed = search.search(starts, error_limit, search_steps, cores.count())
   searched =
     passing(proposed, filter => is_within(filter, counts) and error_of(grid, filter) <= error_limit)
-  plainest = rounded.min_by(each => digits.unshared_additions(each.coefficients))
+  plainest = rounded.min_by(each => digits.unshared_sums(each.coefficients))
     else panic("the best rounding is within the limit")
   Shortlist.of(request, rounded + searched, plainest, best)
 }
@@ -423,7 +423,7 @@ fn cheapest_that_fits(filters: [Filter], processor: Processor) -> (Filter, Firmw
 
     // Each sum costs at least one addition.
     code = emit(filter.coefficients)
-    if best is some((_, rival)) and rival.additions() < program.count_additions(code) { continue }
+    if best is some((_, rival)) and rival.additions() < program.count_sums(code) { continue }
     built = firmware.verify(code, filter.coefficients, processor) catch refusal {
       match refusal {
         :too_wide(bits) => {

@@ -86,9 +86,9 @@ test "neither the search nor a narrow word gives up the response, for any reques
 
   // These are the report's three counts, and the plain filter is a choice if it fits.
   merged = emit(plain.coefficients)
-  expect program.count_additions(merged) <= digits.unshared_additions(plain.coefficients)
+  expect program.count_sums(merged) <= digits.unshared_sums(plain.coefficients)
   _ = firmware.verify(merged, plain.coefficients, processor) catch _ { return }
-  expect compiled.firmware.additions() <= program.count_additions(merged)
+  expect compiled.firmware.additions() <= program.count_sums(merged)
 }
 
 // Its tolerances are near the limits, and its deep band is a hair from its kept one or from an end

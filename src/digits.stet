@@ -38,8 +38,9 @@ pub fn digit_count(number: Coefficient) -> Int {
   (size ^ (3 * size)).count_ones()
 }
 
-// What a filter costs if each tap is built from its own signed digits, and nothing is shared.
-pub fn unshared_additions(coefficients: [Coefficient]) -> Int {
+// The sums that a filter takes if each tap is built from its own signed digits, and nothing is
+// shared.
+pub fn unshared_sums(coefficients: [Coefficient]) -> Int {
   terms = coefficients.sum(coefficient => digit_count(coefficient))
   if terms == 0 { return 0 }
 

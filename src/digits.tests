@@ -15,7 +15,7 @@ test "the digits add up to the number, and no two are neighbors" (number: Coeffi
   expect digit_count(number) == digits.size
 }
 
-test unshared_additions {
+test unshared_sums {
   []         => 0
   [0, 0]     => 0
   [4]        => 0

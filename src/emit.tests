@@ -6,7 +6,7 @@ test "a program, worked by hand" {
     == [:input, :shift(0, 3), :subtract(1, 0), :shift(2, 1), :delay(3), :delay(4), :subtract(2, 5)]
 }
 
-test "filters with no addition, or nothing positive" {
+test "filters with no sum, or nothing positive" {
   expect emit([]) == [:zero] and emit([0, 0]) == [:zero]
   expect emit([1]) == [:input]
   expect emit([0, 1, 0]) == [:input, :delay(0)]
@@ -16,7 +16,7 @@ test "filters with no addition, or nothing positive" {
 fn expect_right_and_no_dearer(coefficients: [Coefficient]) {
   code = emit(coefficients)
   expect impulse.is_same_filter(impulse.responses(code)[code.size - 1], coefficients)
-  expect program.count_additions(code) <= digits.unshared_additions(coefficients)
+  expect program.count_sums(code) <= digits.unshared_sums(coefficients)
 }
 
 test "any program is right, and sharing never costs more" (coefficients: List<Coefficient>) {

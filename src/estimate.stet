@@ -1,6 +1,6 @@
-// A quick estimate of a symmetric filter's additions, in eighths of one.
+// A quick estimate of a symmetric filter's sums, in eighths of one.
 //
-// A tap that isn't 0 takes an addition to join the sum. Its odd part takes at least one more, once
+// A tap that isn't 0 takes a sum to join the total. Its odd part takes at least one more, once
 // for all that share it, and is likelier to need helpers the more signed digits it has.
 import ./design { Taps }
 import ./digits { Coefficient }
@@ -88,7 +88,7 @@ pub inline fn Estimate.apply(edit self, change: Change) {
   @count_class(class_of(from), -1)
   @count_class(class_of(to), 1)
 
-  // `least_cost` charges two additions for joining, so the middle tap gets one of them back.
+  // `least_cost` charges two sums for joining, so the middle tap gets one of them back.
   refund = if change.to == 0 { 2 * eighths - @joining(change.index) } else { 2 * eighths }
   base = i32.wrap(change.to << refund_bits | refund)
   (sharers, to_price) = (i32(@uses(to) + Int(from != to)), i32(price(to)))

@@ -202,7 +202,7 @@ pub fn verify(code: [Instruction], coefficients: [Int], processor: Processor) ->
 }
 
 // The sums and differences of values, however many words they take.
-pub fn Firmware.sums(self) -> Size { program.count_additions(@code) }
+pub fn Firmware.sums(self) -> Size { program.count_sums(@code) }
 
 // Each sum or difference costs an addition for each word of its result.
 pub fn Firmware.additions(self) -> Int {
@@ -223,7 +223,7 @@ pub fn Firmware.additions(self) -> Int {
 pub spec fn Firmware.additions_before(self, end: Int) -> Int {
   // A sum costs at least one addition, and just one if a value is one word.
   claim if 0 <= end <= @code.size {
-    sums = program.additions_in(@code[..end])
+    sums = program.sums_in(@code[..end])
     if @processor.words == 1 { result == sums } else { result >= sums }
   }
 

@@ -1,11 +1,11 @@
 // Finds one shift-and-add graph that multiplies a sample by all of the coefficients.
 //
 // Shifts and signs are free, so only each coefficient's odd part has to be built. One that's a
-// single addition away from what's already built costs just that. When none is, the pair of terms
+// single sum away from what's already built costs just that. When none is, the pair of terms
 // that's repeated most often in the unbuilt ones is built once, and merged wherever it appears.
 import ./digits { Coefficient, Term }
 
-// One addition, which gives a positive odd multiple of the sample from two that were built before.
+// One sum, which gives a positive odd multiple of the sample from two that were built before.
 pub data Recipe { shifted: Term, unshifted: Int }
 
 // The sample itself, which is the multiple 1, has no recipe. A recipe may end up unused.
@@ -57,12 +57,12 @@ fn Builder.build(edit self, recipe: Recipe) {
 
 fn Builder.build_targets_near(edit self, step: Int) {
   for multiple in @targets.map(target => target.multiple) {
-    if @one_addition(multiple, step) is some(recipe) { @build(recipe) }
+    if @one_sum(multiple, step) is some(recipe) { @build(recipe) }
   }
 }
 
 // Looks for a way to get the multiple from `step` and anything else that's built.
-fn Builder.one_addition(self, multiple: Int, step: Int) -> Recipe? {
+fn Builder.one_sum(self, multiple: Int, step: Int) -> Recipe? {
   for odd in [step, -step] {
     other = Term.of(multiple - odd)
     if @is_built(other.odd) and other.value().abs() <= @largest_term {

@@ -13,7 +13,7 @@ test "a coefficient is built from the others" {
 }
 
 test "a repeated subexpression is built once" {
-  // 85 is 0b101_0101, and 1,285 is 0b101_0000_0101. By themselves they take 3 additions each.
+  // 85 is 0b101_0101, and 1,285 is 0b101_0000_0101. By themselves they take 3 sums each.
   expect multiples_built([85, 1285]) == [5, 85, 1285]
 }
 

@@ -11,7 +11,7 @@ import ./rounding
 const margin: F32 = 0.99
 
 // These were tuned by trial. A walk that starts with a low penalty strays, and never gets back.
-const hottest = 0.5  // in additions
+const hottest = 0.5  // in sums
 const coolest = 0.1
 const first_penalty = 30.0
 const stride = 0.1  // of the tightest tolerance
@@ -128,13 +128,13 @@ fn Walk.propose(self, edit rng: Rng, index: Size) -> Change {
   Change { index, from, to: Coefficient.of(to) else from }
 }
 
-// Keeps `uses` up to date, and returns the change in the estimated additions.
+// Keeps `uses` up to date, and returns the change in the estimated sums.
 fn Walk.recount(edit self, change: Change) -> F64 {
   if change.from == change.to { return 0.0 }
   @count(change.index, change.to, 1) - @count(change.index, change.from, -1)
 }
 
-// A tap that isn't 0 takes an addition to join the sum. Its odd part takes at least one more, once
+// A tap that isn't 0 takes a sum to join the total. Its odd part takes at least one more, once
 // for all that share it, and is likelier to need helpers the more signed digits it has.
 fn Walk.count(edit self, index: Size, coefficient: Coefficient, uses: Int) -> F64 {
   if coefficient == 0 { return 0.0 }

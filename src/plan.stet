@@ -2,7 +2,7 @@
 //
 // A shift or a delay needs no work of its own, since whatever reads it can read its operand shifted
 // or late. Nor can it overflow, if it's wide enough for all that its operand's width lets through.
-// That leaves the additions, which take turns in as few slots of memory as they can.
+// That leaves the sums, which take turns in as few slots of memory as they can.
 import ./program { Instruction, Register, ShiftCount, is_well_formed, max_word_bits }
 
 part proofs/plan

@@ -8,8 +8,8 @@ const probe_rows = 4
 // The probes are chosen again after they've let through this many moves that were refused.
 const misses_per_choice = 48
 
-// How much of its old score a point keeps at each choice. The ripples' peaks wander, and come back.
-const memory = 0.5
+// A point's old score is multiplied by this at each choice. The ripples' peaks wander, and return.
+const decay = 0.5
 
 type Rows = [Row; probe_rows]
 
@@ -84,7 +84,7 @@ simd fn Probes.choose(edit self, shapes: Shapes, errors: Errors) {
       (now, tolerances) = (errors.rows[row], shapes.tolerances[row])
       edit sizes = @sizes[row]
       for k in 0..lanes {
-        sizes[k] = memory * sizes[k] + (1.0 - memory) * now[k].abs()
+        sizes[k] = decay * sizes[k] + (1.0 - decay) * now[k].abs()
         room = (margin - sizes[k]) * tolerances[k]
         best[k] = if room < least_room[k] { i32.wrap(row) } else { best[k] }
         least_room[k] = if room < least_room[k] { room } else { least_room[k] }

@@ -37,14 +37,15 @@ pub spec fn is_well_formed(code: [Instruction]) -> Bool {
   }
 }
 
-// A subtraction costs the processor as much as an addition, and counts as one.
-pub fn count_additions(code: [Instruction]) -> Size {
-  claim result == additions_in(code)
+// A sum is an `add` or a `subtract` of whole values. It costs the processor one addition for each
+// word of its result, which is what `Firmware.additions` counts.
+pub fn count_sums(code: [Instruction]) -> Size {
+  claim result == sums_in(code)
 
   code.count(instruction => instruction is :add(_, _) | :subtract(_, _))
 }
 
-pub spec fn additions_in(code: [Instruction]) -> Int {
+pub spec fn sums_in(code: [Instruction]) -> Int {
   code.sum(instruction => match instruction {
     :add(_, _) | :subtract(_, _) => 1
     :input | :zero | :shift(_, _) | :delay(_) => 0

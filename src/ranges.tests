@@ -22,7 +22,8 @@ test "widths at the edges of a byte" {
 
 type FewWeights = List<i8> where it.size <= 6
 
-// The proof says that the range is wide enough. This says that it's no wider.
+// The proof shows that the range is both wide enough and tight. This checks the same by brute
+// force, without the definition of `convolution` that the proof rests on.
 test "some input reaches each end of the range" (weights: FewWeights, input: InputRange) {
   var sums = List<Int>()
   for arrived in 0..=weights.size {

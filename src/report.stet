@@ -137,10 +137,10 @@ fn gain_text(gain: F64) -> Text {
 fn baseline(request: Request, compiled: Compiled) -> Filter {
   claim if meets(compiled.filter, request) { meets(result, request) }
   claim result == compiled.filter
-    or digits.unshared_additions(result.coefficients) >= compiled.firmware.sums()
+    or digits.unshared_sums(result.coefficients) >= compiled.firmware.sums()
 
   Compiled { filter, rounded, .. } = compiled
-  if digits.unshared_additions(rounded.coefficients) < compiled.firmware.sums() { return filter }
+  if digits.unshared_sums(rounded.coefficients) < compiled.firmware.sums() { return filter }
   if is_met(request, filter) and not is_met(request, rounded) { filter } else { rounded }
 }
 
@@ -154,8 +154,8 @@ fn additions_section(request: Request, compiled: Compiled) -> Text {
   claim result.starts_with(additions_phrase(compiled.firmware))
 
   against = baseline(request, compiled)
-  plain = digits.unshared_additions(against.coefficients)
-  merged = program.count_additions(emit(against.coefficients))
+  plain = digits.unshared_sums(against.coefficients)
+  merged = program.count_sums(emit(against.coefficients))
   final = compiled.firmware.sums()
   rows: List<List<Text>> = if against == compiled.rounded {
     [

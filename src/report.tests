@@ -110,7 +110,7 @@ test "the saving is never below 0, or measured against a filter that does worse"
   verdicts = [filter, rounded].map(one => response.are_all_met(response.measure(wanted, one)))
   fair = if verdicts[0] and not verdicts[1] { [filter, filter] } else { [filter, rounded] }
   expect saving >= 0
-  expect fair.any(one => saving == digits.unshared_additions(one.coefficients) - built.sums())
+  expect fair.any(one => saving == digits.unshared_sums(one.coefficients) - built.sums())
 }
 
 test "a limit on memory adds one section to the end, and changes nothing else" {

@@ -105,7 +105,7 @@ pub data Terms { excess: F64, penalty: F64, unit: F32, probe_slack: F32 }
 pub inline fn Screen.hopeful(edit self, pending: u64, estimate: Estimate, terms: Terms) -> u64 {
   if not estimate.can_screen() { @unsure = u64.max_value() }
   most_now = F32(terms.excess * excess_slack) + terms.probe_slack
-  per_addition = F32(excess_slack / terms.penalty)
+  per_sum = F32(excess_slack / terms.penalty)
   var found = @unsure
   for row in pending.trailing_zeros() / lanes..block_rows {
     outcomes = estimate.outcomes(@firsts[row], @seconds[row])
@@ -113,7 +113,7 @@ pub inline fn Screen.hopeful(edit self, pending: u64, estimate: Estimate, terms:
     for k in 0..lanes {
       at = row * lanes + k
       spare = @allowances[at] - F32(outcomes.least_costs[k]) * (1.0 / eighths)
-      most = spare * per_addition + most_now
+      most = spare * per_sum + most_now
       @first_amounts[at] = F32(outcomes.firsts[k]) * terms.unit
       @second_amounts[at] = F32(outcomes.seconds[k]) * terms.unit
       @most_excess[at] = most

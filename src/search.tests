@@ -8,7 +8,7 @@ import ./rounding
 
 fn low_pass() -> Request { request.parse(1000, ["0-100"], ["170-500:40"]) }
 
-fn additions(filter: Filter) -> Int { program.count_additions(emit(filter.coefficients)) }
+fn sums(filter: Filter) -> Int { program.count_sums(emit(filter.coefficients)) }
 
 fn search_at(ideal: Design, scales: [ScaleBits], error_limit: F64, steps: Size) -> List<Filter> {
   search([Start { ideal, scales }], error_limit, steps, 1)
@@ -19,7 +19,7 @@ test "the search finds coefficients that are cheaper than rounding, and still me
   found = search_at(ideal, [10], 1.0, 20_000)
   best = found.last() else panic("the search finds something")
   expect response.measure(low_pass(), best).all(band => band.is_met())
-  expect additions(best) + 4 <= additions(rounding.roundings(ideal)[10])
+  expect sums(best) + 4 <= sums(rounding.roundings(ideal)[10])
   expect search_at(ideal, [10], 1.0, 20_000) == found
 }
 

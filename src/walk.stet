@@ -1,6 +1,6 @@
 // One search for cheap coefficients, at one length and one scale.
 //
-// It anneals. A step changes a coefficient or two, and is judged by an estimate of the additions,
+// It anneals. A step changes a coefficient or two, and is judged by an estimate of the sums,
 // plus a penalty for any error beyond the limit. The penalty rises while the coefficients are
 // outside the limit and falls while they're inside, so the walk keeps to the edge, where the cheap
 // ones are. The results are only proposals, which the compiler measures and costs properly.
@@ -23,7 +23,7 @@ import ./script { Script, block_steps }
 part barrier
 
 // These were tuned by trial. A walk that starts with a low penalty strays, and never gets back.
-const hottest = 0.5  // in additions
+const hottest = 0.5  // in sums
 const coolest = 0.1
 const first_penalty = 30.0
 const highest_penalty = 1000.0
