@@ -3,7 +3,7 @@ import ./firmware { Firmware }
 import ./lowering { WordProgram }
 import ./program { Instruction, Register }
 import ./ranges { Range }
-import ./words as word_set { WordInstruction }
+import ./words { WordInstruction }
 
 part word_listing, proofs/listing
 
@@ -33,7 +33,7 @@ pub spec fn reads_as(text: [u8], built: Firmware, scale_bits: Int) -> Bool {
 pub spec fn has_delays(built: Firmware, count: Int) -> Bool {
   if built.processor.words == 1 { return program.delays_in(built.code) == count }
   every lowered: WordProgram {
-    if identical(lowered.firmware, built) { word_set.delays_in(lowered.code) == count }
+    if identical(lowered.firmware, built) { words.delays_in(lowered.code) == count }
   }
 }
 
@@ -47,65 +47,68 @@ spec fn reads_as_values(text: [u8], built: Firmware, scale_bits: Int) -> Bool {
         + ", scaled by 2^"
         + signed_decimal(scale_bits)
         + "."
-    and lists_coefficients(words_in(lines[1]), built.coefficients)
+    and lists_coefficients(tokens_in(lines[1]), built.coefficients)
     and (every register in 0..built.code.size {
       defines_register(lines[register + 2], built, register)
     })
     and lines[lines.size - 1] == ""
 }
 
-spec fn words_in(line: [u8]) -> [List<u8>] { line.parts(' ').filter(word => word.size > 0) }
+// A token is a piece of a line between spaces. A word is always the processor's.
+spec fn tokens_in(line: [u8]) -> [List<u8>] { line.parts(' ').filter(token => token.size > 0) }
 
-spec fn lists_coefficients(words: [List<u8>], coefficients: [Int]) -> Bool {
-  words.size == coefficients.size + 2
-    and words[0] == ";"
-    and words[1] == "coefficients:"
-    and every age in 0..coefficients.size { parsed_int(words[age + 2]) == coefficients[age] }
+spec fn lists_coefficients(tokens: [List<u8>], coefficients: [Int]) -> Bool {
+  tokens.size == coefficients.size + 2
+    and tokens[0] == ";"
+    and tokens[1] == "coefficients:"
+    and every age in 0..coefficients.size { parsed_int(tokens[age + 2]) == coefficients[age] }
 }
 
 spec fn defines_register(line: [u8], built: Firmware, register: Int) -> Bool {
   require 0 <= register < built.code.size
 
-  words = words_in(line)
-  words.size >= 6
-    and is_statement(words[..words.size - 6], register, built.code[register])
-    and is_note(words[words.size - 6..], built.widths[register], built.ranges[register])
+  tokens = tokens_in(line)
+  tokens.size >= 6
+    and is_statement(tokens[..tokens.size - 6], register, built.code[register])
+    and is_note(tokens[tokens.size - 6..], built.widths[register], built.ranges[register])
 }
 
-spec fn is_statement(words: [List<u8>], register: Int, instruction: Instruction) -> Bool {
-  words.size >= 3 and names(words[0], register) and words[1] == "=" and match instruction {
-    :input => words.size == 3 and words[2] == "input"
-    :zero => words.size == 3 and words[2] == "zero"
-    :shift(a, count) =>
-      words.size == 5 and words[2] == "shl" and names(words[3], a) and parsed_int(words[4]) == count
+spec fn is_statement(tokens: [List<u8>], register: Int, instruction: Instruction) -> Bool {
+  tokens.size >= 3 and names(tokens[0], register) and tokens[1] == "=" and match instruction {
+    :input => tokens.size == 3 and tokens[2] == "input"
+    :zero => tokens.size == 3 and tokens[2] == "zero"
+    :shift(a, count) => tokens.size == 5
+      and tokens[2] == "shl"
+      and names(tokens[3], a)
+      and parsed_int(tokens[4]) == count
     :add(a, b) =>
-      words.size == 5 and words[2] == "add" and names(words[3], a) and names(words[4], b)
+      tokens.size == 5 and tokens[2] == "add" and names(tokens[3], a) and names(tokens[4], b)
     :subtract(a, b) =>
-      words.size == 5 and words[2] == "sub" and names(words[3], a) and names(words[4], b)
-    :delay(a) => words.size == 4 and words[2] == "delay" and names(words[3], a)
+      tokens.size == 5 and tokens[2] == "sub" and names(tokens[3], a) and names(tokens[4], b)
+    :delay(a) => tokens.size == 4 and tokens[2] == "delay" and names(tokens[3], a)
   }
 }
 
-spec fn names(word: [u8], register: Int) -> Bool {
-  word.starts_with("r") and parsed_int(word[1..]) == register
+spec fn names(token: [u8], register: Int) -> Bool {
+  token.starts_with("r") and parsed_int(token[1..]) == register
 }
 
-spec fn is_note(words: [List<u8>], width: Int, range: Range) -> Bool {
-  words.size == 6
-    and words[0] == ";"
-    and parsed_int(words[1]) == width
-    and words[2] == "bits,"
-    and parsed_int(words[3]) == range.low
-    and words[4] == "to"
-    and parsed_int(words[5]) == range.high
+spec fn is_note(tokens: [List<u8>], width: Int, range: Range) -> Bool {
+  tokens.size == 6
+    and tokens[0] == ";"
+    and parsed_int(tokens[1]) == width
+    and tokens[2] == "bits,"
+    and parsed_int(tokens[3]) == range.low
+    and tokens[4] == "to"
+    and parsed_int(tokens[5]) == range.high
 }
 
 fn coefficients_line(coefficients: [Int]) -> Text {
-  claim lists_coefficients(words_in(result), coefficients) and not result.has('\n')
+  claim lists_coefficients(tokens_in(result), coefficients) and not result.has('\n')
 
-  var words: List<Text> = [";", "coefficients:"]
-  for coefficient in coefficients { words.push(number(coefficient)) }
-  spaced(words)
+  var tokens: List<Text> = [";", "coefficients:"]
+  for coefficient in coefficients { tokens.push(number(coefficient)) }
+  spaced(tokens)
 }
 
 // The notes line up, two spaces after the longest statement.
@@ -132,7 +135,7 @@ fn register_lines(built: Firmware) -> List<Text> {
 }
 
 fn statement(register: Size, instruction: Instruction) -> Text {
-  claim is_statement(words_in(result), register, instruction) and not result.has('\n')
+  claim is_statement(tokens_in(result), register, instruction) and not result.has('\n')
 
   spaced(match instruction {
     :input => [name(register), "=", "input"]
@@ -145,35 +148,35 @@ fn statement(register: Size, instruction: Instruction) -> Text {
 }
 
 fn note(width: Int, range: Range) -> Text {
-  claim is_note(words_in(result), width, range) and not result.has('\n')
+  claim is_note(tokens_in(result), width, range) and not result.has('\n')
 
   spaced([";", number(width), "bits,", number(range.low), "to", number(range.high)])
 }
 
 fn name(register: Size) -> Text {
-  claim is_word(result) and names(result, register)
+  claim is_token(result) and names(result, register)
 
   "r" + number(register)
 }
 
 fn number(value: i128) -> Text {
-  claim is_word(result) and parsed_int(result) == value
+  claim is_token(result) and parsed_int(result) == value
 
   "{value}"
 }
 
-fn spaced(words: [Text]) -> Text {
-  proved require every word in words { is_word(word) }
-  claim words_in(result) == words and not result.has('\n')
+fn spaced(tokens: [Text]) -> Text {
+  proved require every token in tokens { is_token(token) }
+  claim tokens_in(result) == tokens and not result.has('\n')
 
-  words.join(" ")
+  tokens.join(" ")
 }
 
 fn side_by_side(left: Str, width: Int, right: Str) -> Text {
-  claim words_in(result) == words_in(left) + words_in(right)
+  claim tokens_in(result) == tokens_in(left) + tokens_in(right)
   claim result.has('\n') == (left.has('\n') or right.has('\n'))
 
   padded = left.pad_end(width)
-  proof padding_adds_no_words(left, width - left.char_count())
+  proof padding_adds_no_tokens(left, width - left.char_count())
   "{padded} {right}"
 }

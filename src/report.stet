@@ -66,9 +66,9 @@ fn filter_section(request: Request, filter: Filter) -> Text {
   text += " with its output scaled by 2^{filter.scale_bits}\n"
   var line = " "
   for coefficient in filter.coefficients {
-    word = " {coefficient}"
-    if line.size + word.size > line_width { text += replace(edit line, " ") + "\n" }
-    line += word
+    token = " {coefficient}"
+    if line.size + token.size > line_width { text += replace(edit line, " ") + "\n" }
+    line += token
   }
 
   "{text}{line}\n"

@@ -20,14 +20,14 @@ spec fn reads_as_words(text: [u8], lowered: WordProgram, scale_bits: Int) -> Boo
   lines = text.parts('\n')
   lines.size >= 3
     and names_output(lines[0], lowered.values[lowered.values.size - 1], scale_bits)
-    and lists_coefficients(words_in(lines[1]), lowered.firmware.coefficients)
+    and lists_coefficients(tokens_in(lines[1]), lowered.firmware.coefficients)
     and lists_program(lines[2..lines.size - 1], lowered, lowered.code.size, lowered.values.size)
     and lines[lines.size - 1] == ""
 }
 
 spec fn names_output(line: [u8], registers: [Register], scale_bits: Int) -> Bool {
   any output: Text {
-    names_all(words_in(output), registers)
+    names_all(tokens_in(output), registers)
       and line
         == "; Runs once for each sample. The output is "
           + output.bytes
@@ -49,48 +49,50 @@ spec fn lists_program(
   statements.size == registers <= lowered.code.size
     and comments.size == values <= lowered.values.size
     and (every register, line in statements {
-      is_word_statement(words_in(line), register, lowered.code[register])
+      is_word_statement(tokens_in(line), register, lowered.code[register])
     })
-    and every at, line in comments { describes_value(words_in(line), lowered, at) }
+    and every at, line in comments { describes_value(tokens_in(line), lowered, at) }
 }
 
-spec fn is_comment(line: [u8]) -> Bool { words_in(line).size > 0 and words_in(line)[0] == ";" }
+spec fn is_comment(line: [u8]) -> Bool { tokens_in(line).size > 0 and tokens_in(line)[0] == ";" }
 
-spec fn is_word_statement(words: [List<u8>], register: Int, instruction: WordInstruction) -> Bool {
-  words.size >= 3 and names(words[0], register) and words[1] == "=" and match instruction {
-    :input(place) => words.size == 4 and words[2] == "input" and parsed_int(words[3]) == place
-    :zero => words.size == 3 and words[2] == "zero"
-    :shift(a, count) =>
-      words.size == 5 and words[2] == "shl" and names(words[3], a) and parsed_int(words[4]) == count
-    :shift_double(a, b, count) => words.size == 6
-      and words[2] == "shld"
-      and names(words[3], a)
-      and names(words[4], b)
-      and parsed_int(words[5]) == count
-    :add(a, b) => words[2] == "add" and has_operands(words, a, b)
-    :add_with_carry(a, b) => words[2] == "adc" and has_operands(words, a, b)
-    :subtract(a, b) => words[2] == "sub" and has_operands(words, a, b)
-    :subtract_with_borrow(a, b) => words[2] == "sbc" and has_operands(words, a, b)
-    :sign(a) => words.size == 4 and words[2] == "sign" and names(words[3], a)
-    :delay(a) => words.size == 4 and words[2] == "delay" and names(words[3], a)
+spec fn is_word_statement(tokens: [List<u8>], register: Int, instruction: WordInstruction) -> Bool {
+  tokens.size >= 3 and names(tokens[0], register) and tokens[1] == "=" and match instruction {
+    :input(place) => tokens.size == 4 and tokens[2] == "input" and parsed_int(tokens[3]) == place
+    :zero => tokens.size == 3 and tokens[2] == "zero"
+    :shift(a, count) => tokens.size == 5
+      and tokens[2] == "shl"
+      and names(tokens[3], a)
+      and parsed_int(tokens[4]) == count
+    :shift_double(a, b, count) => tokens.size == 6
+      and tokens[2] == "shld"
+      and names(tokens[3], a)
+      and names(tokens[4], b)
+      and parsed_int(tokens[5]) == count
+    :add(a, b) => tokens[2] == "add" and has_operands(tokens, a, b)
+    :add_with_carry(a, b) => tokens[2] == "adc" and has_operands(tokens, a, b)
+    :subtract(a, b) => tokens[2] == "sub" and has_operands(tokens, a, b)
+    :subtract_with_borrow(a, b) => tokens[2] == "sbc" and has_operands(tokens, a, b)
+    :sign(a) => tokens.size == 4 and tokens[2] == "sign" and names(tokens[3], a)
+    :delay(a) => tokens.size == 4 and tokens[2] == "delay" and names(tokens[3], a)
   }
 }
 
-spec fn has_operands(words: [List<u8>], a: Int, b: Int) -> Bool {
-  words.size == 5 and names(words[3], a) and names(words[4], b)
+spec fn has_operands(tokens: [List<u8>], a: Int, b: Int) -> Bool {
+  tokens.size == 5 and names(tokens[3], a) and names(tokens[4], b)
 }
 
-spec fn describes_value(words: [List<u8>], lowered: WordProgram, at: Int) -> Bool {
+spec fn describes_value(tokens: [List<u8>], lowered: WordProgram, at: Int) -> Bool {
   0 <= at < lowered.values.size
-    and words.size >= 7
-    and is_note(words[..6], lowered.firmware.widths[at], lowered.firmware.ranges[at])
-    and words[6] == "in"
-    and names_all(words[7..], lowered.values[at])
+    and tokens.size >= 7
+    and is_note(tokens[..6], lowered.firmware.widths[at], lowered.firmware.ranges[at])
+    and tokens[6] == "in"
+    and names_all(tokens[7..], lowered.values[at])
 }
 
-spec fn names_all(words: [List<u8>], registers: [Register]) -> Bool {
-  words.size == registers.size
-    and every place, register in registers { names(words[place], register) }
+spec fn names_all(tokens: [List<u8>], registers: [Register]) -> Bool {
+  tokens.size == registers.size
+    and every place, register in registers { names(tokens[place], register) }
 }
 
 fn word_lines(lowered: WordProgram) -> List<Text> {
@@ -120,7 +122,7 @@ fn is_ready(lowered: WordProgram, at: Size, listed: Int) -> Bool {
 }
 
 fn word_statement(register: Size, instruction: WordInstruction) -> Text {
-  claim is_word_statement(words_in(result), register, instruction) and not result.has('\n')
+  claim is_word_statement(tokens_in(result), register, instruction) and not result.has('\n')
 
   spaced(match instruction {
     :input(place) => [name(register), "=", "input", number(place)]
@@ -137,7 +139,7 @@ fn word_statement(register: Size, instruction: WordInstruction) -> Text {
 }
 
 fn value_comment(lowered: WordProgram, at: Size) -> Text {
-  claim describes_value(words_in(result), lowered, at) and not result.has('\n')
+  claim describes_value(tokens_in(result), lowered, at) and not result.has('\n')
 
   var place: List<Text> = ["in"]
   place.append(all_names(lowered.values[at]))
@@ -145,7 +147,7 @@ fn value_comment(lowered: WordProgram, at: Size) -> Text {
 }
 
 fn all_names(registers: [Register]) -> List<Text> {
-  claim names_all(result, registers) and every word in result { is_word(word) }
+  claim names_all(result, registers) and every token in result { is_token(token) }
 
   registers.map(register => name(register))
 }

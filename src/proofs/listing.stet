@@ -1,18 +1,20 @@
 part of listing
 
-spec fn is_word(word: [u8]) -> Bool { word.size > 0 and not word.has(' ') and not word.has('\n') }
-
-proof fn words_join(left: [u8], right: [u8]) {
-  claim words_in(left + " " + right) == words_in(left) + words_in(right)
+spec fn is_token(token: [u8]) -> Bool {
+  token.size > 0 and not token.has(' ') and not token.has('\n')
 }
 
-proof fn padding_adds_no_words(text: [u8], spaces: Int) {
-  claim words_in(text + repeated_byte(' ', spaces)) == words_in(text)
+proof fn tokens_join(left: [u8], right: [u8]) {
+  claim tokens_in(left + " " + right) == tokens_in(left) + tokens_in(right)
+}
+
+proof fn padding_adds_no_tokens(text: [u8], spaces: Int) {
+  claim tokens_in(text + repeated_byte(' ', spaces)) == tokens_in(text)
   decreases max(spaces, 0)
 
   if spaces > 0 {
-    padding_adds_no_words(text, spaces - 1)
-    words_join(text + repeated_byte(' ', spaces - 1), "")
+    padding_adds_no_tokens(text, spaces - 1)
+    tokens_join(text + repeated_byte(' ', spaces - 1), "")
   }
 }
 
