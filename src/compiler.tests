@@ -1,4 +1,5 @@
 import random
+import ./helpers { firmware_for }
 import ./listing
 
 const twelve_bits = Processor { input: InputRange { low: -2048, high: 2047 }, word_bits: 32 }
@@ -87,7 +88,7 @@ test "neither the search nor a narrow word gives up the response, for any reques
   // These are the report's three counts, and the plain filter is a choice if it fits.
   merged = emit(plain.coefficients)
   expect program.count_sums(merged) <= digits.unshared_sums(plain.coefficients)
-  _ = firmware.verify(merged, plain.coefficients, processor) catch _ { return }
+  _ = firmware_for(plain.coefficients, processor) catch _ { return }
   expect compiled.firmware.additions() <= program.count_sums(merged)
 }
 
@@ -527,8 +528,7 @@ fn plain_choice(shortlists: [Shortlist], processor: Processor, memory: Int) -> A
   var fitting = List<((Int, Int), Answer)>(), memories = List<Int>()
   for shortlist in shortlists {
     for filter in shortlist.filters {
-      code = emit(filter.coefficients)
-      built = firmware.verify(code, filter.coefficients, processor) catch _ { continue }
+      built = firmware_for(filter.coefficients, processor) catch _ { continue }
       memories.push(listed_delays(built))
       price: (Int, Int) = (built.additions(), built.widths.sum())
       if listed_delays(built) <= memory {

@@ -1,10 +1,10 @@
-import ./emit { emit }
 import ./firmware { Processor }
+import ./helpers { firmware_for }
 import ./ranges { InputRange }
 
 test "a listing with every kind of instruction" {
   processor = Processor { input: InputRange { low: -8, high: 7 }, word_bits: 8 }
-  expect listing(firmware.verify(emit([-1, -4]), [-1, -4], processor), 2) == """
+  expect listing(firmware_for([-1, -4], processor), 2) == """
     ; Runs once for each sample. The output is r5, scaled by 2^2.
     ; coefficients: -1 -4
     r0 = input      ; 4 bits, -8 to 7
@@ -19,7 +19,7 @@ test "a listing with every kind of instruction" {
 
 test "a listing with every kind of instruction on words" {
   processor = Processor { input: InputRange { low: -8, high: 7 }, word_bits: 4, words: 2 }
-  expect listing(firmware.verify(emit([-1, -4]), [-1, -4], processor), 2) == """
+  expect listing(firmware_for([-1, -4], processor), 2) == """
     ; Runs once for each sample. The output is r10 r11, scaled by 2^2.
     ; coefficients: -1 -4
     r0 = input 0
@@ -46,7 +46,7 @@ test "a listing with every kind of instruction on words" {
 
 test "the output's registers needn't be the last ones, or in order" {
   processor = Processor { input: InputRange { low: -8, high: 7 }, word_bits: 2, words: 4 }
-  expect listing(firmware.verify(emit([16]), [16], processor), 0) == """
+  expect listing(firmware_for([16], processor), 0) == """
     ; Runs once for each sample. The output is r2 r2 r0 r1, scaled by 2^0.
     ; coefficients: 16
     r0 = input 0

@@ -1,11 +1,11 @@
-import ./emit { emit }
 import ./firmware { Processor }
+import ./helpers { firmware_for }
 import ./ranges { InputRange }
 
 const bytes = Processor { input: InputRange { low: -128, high: 127 }, word_bits: 8, words: 8 }
 
 test "a narrow operand's sign is made before the carries start, and only once" {
-  lowered = lower(firmware.verify(emit([7]), [7], bytes))
+  lowered = lower(firmware_for([7], bytes))
   expect lowered.code == [
     :input(0),
     :sign(0),
@@ -18,7 +18,7 @@ test "a narrow operand's sign is made before the carries start, and only once" {
 }
 
 test "a shift by whole words only needs a zero" {
-  lowered = lower(firmware.verify(emit([65_536]), [65_536], bytes))
+  lowered = lower(firmware_for([65_536], bytes))
   expect lowered.code == [:input(0), :zero] and lowered.values == [[0], [1, 1, 0]]
 }
 

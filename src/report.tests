@@ -1,4 +1,5 @@
 import random
+import ./helpers { firmware_for }
 import ./ranges { InputRange }
 import ./scene { Coin, Scene }
 import ./sweep { Finding }
@@ -9,7 +10,7 @@ test "a whole report, worked by hand" {
   processor = Processor { input: InputRange { low: -8, high: 7 }, word_bits: 16 }
   compiled = Compiled {
     filter,
-    firmware: firmware.verify(emit(filter.coefficients), filter.coefficients, processor),
+    firmware: firmware_for(filter.coefficients, processor),
     rounded: Filter { coefficients: [7, 14, 7], scale_bits: 5 },
   }
 
@@ -40,7 +41,7 @@ test "the additions and widths of values that may take several words, worked by 
   (word_bits, additions, taken) = each((5, 4, "2 words of 5"), (6, 2, "1 word of 6"))
   filter = Filter { coefficients: [1, 2, 1], scale_bits: 2 }
   processor = Processor { input: InputRange { low: -8, high: 7 }, word_bits, words: 3 }
-  built = firmware.verify(emit(filter.coefficients), filter.coefficients, processor)
+  built = firmware_for(filter.coefficients, processor)
   rounded = Filter { coefficients: [7, 14, 7], scale_bits: 5 }
 
   wanted = request.parse(4000, ["0-400:3"], [])
@@ -64,7 +65,7 @@ test "the additions and widths of values that may take several words, worked by 
 test "the saving is measured against a plain rounding just if that's fair, worked by hand" {
   filter = Filter { coefficients: [7, 2, 7], scale_bits: 4 }
   processor = Processor { input: InputRange { low: -8, high: 7 }, word_bits: 16, words: 2 }
-  built = firmware.verify(emit(filter.coefficients), filter.coefficients, processor)
+  built = firmware_for(filter.coefficients, processor)
   (met, missed) = (request.parse(4000, ["0"], []), request.parse(4000, ["0-2000"], []))
   cheaper = Filter { coefficients: [1, 2, 1], scale_bits: 2 }
   as_dear = Filter { coefficients: [1, 6, 1], scale_bits: 3 }
@@ -102,7 +103,7 @@ test "the saving is never below 0, or measured against a filter that does worse"
     words: 1 + rng.below(2),
   }
 
-  built = firmware.verify(emit(filter.coefficients), filter.coefficients, processor)
+  built = firmware_for(filter.coefficients, processor)
   text = additions_section(wanted, Compiled { filter, firmware: built, rounded })
   (_, some(rest)) = text.cut_text("which saves ") else panic("it gives a saving")
   saving = rest.cut('\n').0.to_int() else panic("a saving is a number")
@@ -118,7 +119,7 @@ test "a limit on memory adds one section to the end, and changes nothing else" {
   filter = Filter { coefficients: [1, 2, 1], scale_bits: 2 }
   processor = Processor { input: InputRange { low: -8, high: 7 }, word_bits: 4, words: 2 }
   reports = [processor, Processor { ..processor, memory: 4096 }].map(given => {
-    built = firmware.verify(emit(filter.coefficients), filter.coefficients, given)
+    built = firmware_for(filter.coefficients, given)
     compiled = Compiled { filter, firmware: built, rounded: filter }
     describe(wanted, compiled, response.measure(wanted, filter))
   })

@@ -1,7 +1,7 @@
 import random
 import ./digits { Coefficient }
-import ./emit { emit }
 import ./firmware { Processor }
+import ./helpers { firmware_for }
 import ./program { Instruction }
 import ./ranges { InputRange }
 
@@ -29,10 +29,6 @@ fn plain_run(code: [Instruction], samples: [i32]) -> List<List<Int>> {
   steps
 }
 
-fn compiled(coefficients: [Coefficient], input: InputRange) -> Firmware {
-  firmware.verify(emit(coefficients), coefficients, Processor { input, word_bits: 32 })
-}
-
 // A simulator whose widths haven't been verified.
 fn with_widths(code: [Instruction], widths: [Int]) -> Simulator { Simulator.of(Plan(code, widths)) }
 
@@ -50,7 +46,8 @@ test "the output is that of multiplying and summing, however the input is cut up
 ) {
   var rng = random.new(seed)
   samples = List.filled_by(700, _ => i32(rng.between(-2048, 2047)))
-  built = compiled(taps.map(tap => Coefficient(tap)), InputRange { low: -2048, high: 2047 })
+  processor = Processor { input: InputRange { low: -2048, high: 2047 }, word_bits: 32 }
+  built = firmware_for(taps.map(tap => Coefficient(tap)), processor)
   var simulator = Simulator(built), outputs = List<i32>()
   for piece in samples.chunks(1 + rng.below(700)) { outputs.append(simulator.outputs_for(piece)) }
 
@@ -64,7 +61,7 @@ test "the output is that of multiplying and summing, however the input is cut up
 
 test "the worst inputs fill each register's range, and don't overflow it" {
   input = InputRange { low: -100, high: 255 }
-  built = compiled([-3, 85, 0, -1285, 21], input)
+  built = firmware_for([-3, 85, 0, -1285, 21], Processor { input, word_bits: 32 })
   var samples = List<i32>()
   for corner in 0..32 {
     for age in 0..5 {
@@ -140,7 +137,7 @@ test "a long run of delays" {
   var taps = List.filled(each(16, 17, 18, 40), Coefficient(0))
   (taps[0], taps[taps.size - 1]) = (3, -4)
   samples = List.filled_by(block_size + 50, at => i32(at % 97))
-  built = compiled(taps, InputRange { low: 0, high: 100 })
+  built = firmware_for(taps, Processor { input: InputRange { low: 0, high: 100 }, word_bits: 32 })
   var simulator = Simulator(built)
   plain = plain_run(built.code, samples).map(step => i32(step[built.code.size - 1]))
   expect simulator.outputs_for(samples) == plain

@@ -1,7 +1,7 @@
 import random
 import ./digits { Coefficient }
-import ./emit { emit }
 import ./firmware { Processor }
+import ./helpers { firmware_for }
 import ./ranges { InputRange }
 
 const leg_size = leg_passes * pass_size
@@ -10,10 +10,6 @@ const bench = Scene { rate: 4000, mains: 50, input: unsigned }
 
 const one_word = Processor { input: unsigned, word_bits: 32 }
 const bytes = Processor { input: unsigned, word_bits: 8, words: 8 }
-
-fn compiled(coefficients: [Coefficient], processor: Processor = one_word) -> Firmware {
-  firmware.verify(emit(coefficients), coefficients, processor)
-}
 
 // The plain version: one pass after another, multiplying and summing.
 fn plain_run(
@@ -70,9 +66,9 @@ test "every sample is run, only whole passes are measured, and the legs join up"
   processor = each(one_word, bytes)
   taps: List<Coefficient> = [3, -5, 0, if processor == bytes { 1_000_000_007 } else { 40 }, 3]
   (swept, inputs, outputs) = plain_sweep(taps, bench, samples)
-  expect sweep(compiled(taps, processor), bench, samples) == swept
+  expect sweep(firmware_for(taps, processor), bench, samples) == swept
 
-  course = Course(compiled(taps, processor), bench, samples, each(1, traced_leg_passes))
+  course = Course(firmware_for(taps, processor), bench, samples, each(1, traced_leg_passes))
   var seen = List<i32>(), made = List<i128>()
   for leg in 0..course.legs() {
     _ = course.run(leg, (some_inputs, some_outputs) => {
@@ -88,7 +84,7 @@ test "every sample is run, only whole passes are measured, and the legs join up"
 }
 
 test "a filter that only delays and doubles has four times the power" {
-  swept = sweep(compiled([0, 2, 0]), bench, pass_size)
+  swept = sweep(firmware_for([0, 2, 0], one_word), bench, pass_size)
   finding = swept.findings[:slug]
   expect finding.after.with_coin == 4.0 * finding.before.with_coin
   expect finding.after.without_coin == 4.0 * finding.before.without_coin
@@ -98,7 +94,7 @@ test "a filter that only delays and doubles has four times the power" {
 test "a coin is lost in the hum, and stands out once that's canceled" {
   var comb = List.filled(81, Coefficient(0))
   (comb[0], comb[80]) = (1, -1)
-  finding = sweep(compiled(comb), bench, pass_size).findings[:slug]
+  finding = sweep(firmware_for(comb, one_word), bench, pass_size).findings[:slug]
   expect finding.before.with_coin < 1.2 * finding.before.without_coin
   expect finding.after.with_coin > 30.0 * finding.after.without_coin
 }
@@ -108,7 +104,7 @@ test "the longest filter's legs join up" {
   var taps = List.filled(max_taps, Coefficient(0))
   (taps[0], taps[200], taps[max_taps - 1]) = (3, -7, 5)
   samples = leg_size + pass_size
-  built = compiled(taps, each(one_word, Processor { ..bytes, word_bits: 16 }))
+  built = firmware_for(taps, each(one_word, Processor { ..bytes, word_bits: 16 }))
   expect sweep(built, bench, samples) == plain_sweep(taps, bench, samples).0
 }
 
@@ -116,7 +112,7 @@ test "a program may have more delays than its filter has taps" {
   var code: List<program.Instruction> = [:input]
   for register in 0..600 { code.push(:delay(register)) }
   code.push(:shift(0, 1))
-  built = firmware.verify(code, [2], Processor { input: unsigned, word_bits: 32 })
+  built = firmware.verify(code, [2], one_word)
   expect sweep(built, bench, pass_size) == plain_sweep([2], bench, pass_size).0
 }
 
@@ -126,7 +122,7 @@ test "at any rate, the sweep shows no more of a difference than a coin can make"
   var rng = random.new(seed)
   scene = Scene { rate: 1 + rng.below(2.pow(rng.below(22))), mains: 50, input: unsigned }
   coin_size = 0.25 * 2048.0 * (3.0 / 8.0).sqrt() + 1.0
-  for _, finding in sweep(compiled([0, 1, 0]), scene, 2 * pass_size).findings {
+  for _, finding in sweep(firmware_for([0, 1, 0], one_word), scene, 2 * pass_size).findings {
     for power in [finding.before, finding.after] {
       expect (power.with_coin.sqrt() - power.without_coin.sqrt()).abs() <= coin_size
     }
@@ -138,6 +134,6 @@ test "the sweep is the plain one at any rate, for any length of filter" (seed: u
   var rng = random.new(seed)
   scene = Scene { rate: 1 + rng.below(2.pow(rng.below(22))), mains: 60, input: unsigned }
   taps: List<Coefficient> = [5] + List.filled_by(rng.below(8), _ => Coefficient(rng.between(-9, 9)))
-  built = compiled(taps, if rng.chance(0.2) { bytes } else { one_word })
+  built = firmware_for(taps, if rng.chance(0.2) { bytes } else { one_word })
   expect sweep(built, scene, pass_size) == plain_sweep(taps, scene, pass_size).0
 }

@@ -1,12 +1,12 @@
 import random
 import ./digits { Coefficient, max_coefficient }
-import ./emit { emit }
 import ./firmware { Processor }
+import ./helpers { firmware_for }
 import ./ranges { InputRange }
 
 // The samples start with those that drive the output to each end of its range.
 fn expect_exact(taps: [Coefficient], processor: Processor, edit rng: random.Rng) {
-  built = firmware.verify(emit(taps), taps, processor)
+  built = firmware_for(taps, processor)
   InputRange { low, high } = processor.input
   samples = taps.reversed().map(tap => if tap > 0 { high } else { low })
     + taps.reversed().map(tap => if tap > 0 { low } else { high })
@@ -41,7 +41,7 @@ test "the output is that of multiplying and summing, in any word that fits" (see
   low = if rng.chance(0.5) { -half } else { rng.between(-half, half - 2) }
   input = InputRange { low: i32(low), high: i32(half - 1) }
   roomy = Processor { input, word_bits: 32, words: 8 }
-  widest = firmware.verify(emit(taps), taps, roomy).widths.max() else panic("there's a value")
+  widest = firmware_for(taps, roomy).widths.max() else panic("there's a value")
   expect_exact(
     taps,
     Processor { ..roomy, word_bits: rng.between(widest.ceil_div(8), 32) },
