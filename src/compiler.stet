@@ -1,22 +1,16 @@
 // Takes a request through every stage, and chooses the cheapest program that's good enough.
 import cores
 import parallel
-import ./design { Design, Taps }
-import ./digits
+import ./design { Taps }
 import ./emit { emit }
 import ./firmware { Firmware, Processor }
-import ./gain
 import ./program
 import ./ranges { InputRange }
 import ./request { Request }
-import ./response { Filter, Grid, ScaleBits }
-import ./rounding
-import ./search { Start }
+import ./response { Filter }
+import ./shortlist { Shortlist, has_allowed_taps }
 
 part proofs/compiler
-
-// If the request can't be met, a filter may have this much more error than the best (0.26 dB).
-const shortfall_allowance = 1.03
 
 // A design with no more error than this leaves room for coarse rounding.
 const roomy_design_error = 0.97
@@ -30,7 +24,7 @@ const spare_taps: List<Taps> = [
 pub data Compiled {
   filter: Filter,
   firmware: Firmware,
-  rounded: Filter,  // the cheapest that plain rounding gives, to measure the savings against
+  plain_rounding: Filter,  // its shortlist's, which the saving is measured against if that's fair
 }
 
 spec fn Compiled.runs_on(self, processor: Processor) -> Bool {
@@ -55,7 +49,7 @@ pub fn compile(
 
   if taps is some(count) {
     within = shortlist_for(request, count, search_steps)
-    return choose_or_name_word(processor, given => within.choose(given))
+    return choose_or_name_word(processor, given => choose(within, given))
   }
 
   counts = usual_lengths(request)
@@ -64,18 +58,18 @@ pub fn compile(
   // Whether the spares compete doesn't depend on the number of words, so more can't cost additions.
   // Nor does it depend on the memory.
   one_word = Processor { ..processor, words: 1, memory: none }
-  in_one_word = found.choose(one_word) catch TooWide(refusal) {
+  in_one_word = choose(found, one_word) catch TooWide(refusal) {
     shortest = counts.min() else panic("a length was tried")
     spares = cores.map(spare_lengths(shortest), count => Shortlist(request, [count], search_steps))
     competing = rivals(found, spares)
     return choose_or_name_word(processor, given => {
       // With a word this wide, the spares wouldn't have been tried.
-      if given.word_bits >= refusal.needed_bits { return found.choose(given) }
+      if given.word_bits >= refusal.needed_bits { return choose(found, given) }
       cheapest_of(competing, given, refusal)
     })
   }
 
-  if processor == one_word { in_one_word } else { found.choose(processor) }
+  if processor == one_word { in_one_word } else { choose(found, processor) }
 }
 
 // The filters for a number of taps. If that length doesn't meet the request, a shorter one may.
@@ -104,14 +98,14 @@ fn shortlist_for(request: Request, taps: Taps, search_steps: Size) -> Shortlist 
 // that filter needs too much memory, so each wider one is tried.
 inline fn choose_or_name_word(
   processor: Processor,
-  choose: fn(Processor) -> Compiled fails TooWide | TooBig,
+  attempt: fn(Processor) -> Compiled fails TooWide | TooBig,
 ) -> Compiled {
-  choose(processor) catch TooWide(refusal) {
+  attempt(processor) catch TooWide(refusal) {
     if processor.memory is none { fail refusal }
 
     var memories = List<Int>()
     for word_bits in refusal.needed_bits..=program.max_word_bits {
-      _ = choose(Processor { ..processor, word_bits }) catch failure {
+      _ = attempt(Processor { ..processor, word_bits }) catch failure {
         if failure is TooBig(big) { memories.push(big.needed_words) }
         continue
       }
@@ -142,12 +136,12 @@ fn rivals(usual: Shortlist, spares: [Shortlist]) -> List<Shortlist> {
 fn cheapest_of(shortlists: [Shortlist], processor: Processor, refusal: TooWide) -> Compiled {
   claim if succeeds { result.runs_on(processor) }
   claim if succeeds {
-    any shortlist in shortlists { shortlist.filters.has(result.filter) }
+    any found in shortlists { found.filters.has(result.filter) }
   }
 
   var choices = List<Compiled>(), needed_bits = refusal.needed_bits, memories = List<Int>()
-  for shortlist in shortlists {
-    choice = shortlist.choose(processor) catch failure {
+  for found in shortlists {
+    choice = choose(found, processor) catch failure {
       match failure {
         TooWide(wide) => needed_bits = min(needed_bits, wide.needed_bits)
         TooBig(big) => memories.push(big.needed_words)
@@ -168,85 +162,9 @@ fn even_or_odd(take even: Shortlist, take odd: Shortlist) -> Shortlist {
   if odd.is_met or odd.least_error < even.least_error { odd } else { even }
 }
 
-// The filters that were found to be good enough, at some lengths. The processor has no say in them.
-type Shortlist {
-  request: ProofOnly<Request>,
-  filters: List<Filter>,
-  is_met: Bool,
-  plainest: Filter,
-  least_error: F64,  // of the plain roundings, which get no finer once they meet the request
-}
-  claim every filter in @filters { has_allowed_taps(filter) }
-  // They all meet the request, or none does.
-  claim every filter in @filters { gain.meets(filter, @request) == @is_met }
-
-fn Shortlist.new(request: Request, counts: [Taps], search_steps: Size) -> Shortlist {
-  claim every filter in result.filters { is_within(filter, counts) }
-  claim identical(result.request, request)
-
-  grid = Grid(request)
-  ladders = parallel.map(counts, count => Ladder(design.design(request, count), grid))
-  best = ladders.flat_map(ladder => ladder.errors).min_by(error => error)
-    else panic("a design's coefficients fit when they aren't scaled")
-  error_limit = if best <= 1.0 { 1.0 } else { best * shortfall_allowance }
-
-  var rounded = List<Filter>(), starts = List<Start>()
-  for ladder in ladders {
-    invariant every filter in rounded { is_within(filter, counts) }
-
-    enough = ladder.errors.find_where(error => error <= error_limit) else continue
-    rounded.push(ladder.roundings[enough])
-
-    // A finer scale has more to choose from, and a coarser one may fit a narrower word.
-    scales = [-2, -1, 0, 1, 2].filter_map(offset => ScaleBits.of(enough + offset))
-    starts.push(Start { ideal: ladder.ideal, scales })
-  }
-
-  proposed = search.search(starts, error_limit, search_steps, cores.count())
-  searched =
-    passing(proposed, filter => is_within(filter, counts) and error_of(grid, filter) <= error_limit)
-  plainest = rounded.min_by(each => digits.unshared_sums(each.coefficients))
-    else panic("the best rounding is within the limit")
-  Shortlist.of(request, rounded + searched, plainest, best)
-}
-
-// The search may meet a request that rounding just misses. Then what falls short is dropped.
-fn Shortlist.of(
-  request: Request,
-  found: [Filter],
-  plainest: Filter,
-  least_error: F64,
-) -> Shortlist {
-  proved require every filter in found { has_allowed_taps(filter) }
-  claim identical(result.request, request)
-  claim every filter in result.filters { found.has(filter) }
-  claim result.is_met == any filter in found { gain.meets(filter, request) }
-  claim every filter in found {
-    if gain.meets(filter, request) == result.is_met { result.filters.has(filter) }
-  }
-
-  wanted: ProofOnly<Request> = proof_only(request)
-  grid = Grid(request)
-  met = passing(found, filter => is_met_on(grid, filter, wanted))
-  is_met = not met.is_empty()
-  filters = if is_met { met } else { copy found }
-  Shortlist { request: wanted, filters, is_met, plainest, least_error }
-}
-
-// `parallel.filter` would measure so few filters on one core.
-inline fn passing(filters: [Filter], passes: pure fn(Filter) -> Bool) -> List<Filter> {
-  verdicts = parallel.map(filters, filter => passes(filter))
-  var passed = List<Filter>()
-  for at, filter in filters {
-    if verdicts[at] { passed.push(filter) }
-  }
-
-  passed
-}
-
-fn Shortlist.choose(self, processor: Processor) -> Compiled {
-  (filter, firmware) = cheapest_that_fits(@filters, processor)
-  Compiled { filter, firmware, rounded: @plainest }
+fn choose(found: Shortlist, processor: Processor) -> Compiled {
+  (filter, firmware) = cheapest_that_fits(found.filters, processor)
+  Compiled { filter, firmware, plain_rounding: found.plain_rounding }
 }
 
 // The lengths that are tried with no number of taps, shortest first, as far as `most`. A longer
@@ -272,43 +190,6 @@ fn and_longer(taps: Taps) -> List<Taps> {
 fn spare_lengths(shortest: Taps) -> List<Taps> {
   spare_taps.filter(count => shortest <= count <= 3 * shortest)
 }
-
-// A design, with its rounding at each scale, and the errors of those up to the first that meets the
-// request.
-type Ladder { ideal: Design, roundings: List<Filter>, errors: List<F64> }
-  claim every filter in @roundings { 1 <= filter.coefficients.size <= @ideal.taps }
-
-fn Ladder.new(take ideal: Design, grid: Grid) -> Ladder {
-  proved require ideal.half.size == (ideal.taps + 1) / 2
-
-  roundings = rounding.roundings(ideal)
-  var errors = List<F64>()
-  for filter in roundings {
-    errors.push(error_of(grid, filter))
-    if errors[errors.size - 1] <= 1.0 { break }
-  }
-
-  Ladder { ideal, roundings, errors }
-}
-
-spec fn has_allowed_taps(filter: Filter) -> Bool {
-  1 <= filter.coefficients.size <= design.max_taps
-}
-
-fn is_within(filter: Filter, counts: [Taps]) -> Bool {
-  counts.any(count => 1 <= filter.coefficients.size <= count)
-}
-
-fn is_met_on(grid: Grid, filter: Filter, request: ProofOnly<Request>) -> Bool {
-  proved require grid.is_for(request)
-  claim result == gain.meets(filter, request)
-
-  responses = grid.measure(filter)
-  prove response.are_true_of(responses, filter, request)
-  response.are_all_met(responses)
-}
-
-fn error_of(grid: Grid, filter: Filter) -> F64 { response.largest_error(grid.measure(filter)) }
 
 // Of two that take as many additions, it prefers the one with fewer bits in all of its values.
 fn cheapest_that_fits(filters: [Filter], processor: Processor) -> (Filter, Firmware) {

@@ -1,6 +1,9 @@
 import random
+import ./digits
 import ./helpers { firmware_for }
 import ./listing
+import ./response { Grid, ScaleBits }
+import ./shortlist { error_of }
 
 const twelve_bits = Processor { input: InputRange { low: -2048, high: 2047 }, word_bits: 32 }
 const steps = 2000
@@ -56,7 +59,8 @@ test "the cheapest filter that fits is chosen" {
 test "the search saves additions over rounding, and with no steps, rounding is what's left" {
   searched = compile(low_pass(), 19, twelve_bits, steps)
   unsearched = compile(low_pass(), 19, twelve_bits, 0)
-  expect unsearched.filter == unsearched.rounded and searched.rounded == unsearched.rounded
+  expect unsearched.filter == unsearched.plain_rounding
+    and searched.plain_rounding == unsearched.plain_rounding
   expect searched.firmware.additions() < unsearched.firmware.additions()
 }
 
@@ -80,7 +84,7 @@ test "neither the search nor a narrow word gives up the response, for any reques
     return
   }
 
-  plain = compiled.rounded
+  plain = compiled.plain_rounding
   if is_met(wanted, plain) { expect is_met(wanted, compiled.filter) }
   grid = Grid(wanted)
   expect error_of(grid, compiled.filter) <= max(1.0, 1.03 * error_of(grid, plain))
@@ -144,7 +148,7 @@ test "an even number of taps doesn't silence a filter that keeps half the rate" 
 
 // All that the report, the files and the exit code are made from.
 type Answer =
-  | program(filter: Filter, rounded: Filter)
+  | program(filter: Filter, plain_rounding: Filter)
   | refused(needed_bits: Int)
   | too_big(needed_words: Int)
   | too_wide_and_big(needed_words: Int)
@@ -158,7 +162,7 @@ fn answer_of(attempt: fn() -> Compiled fails TooWide | TooBig | TooWideAndBig) -
     }
   }
 
-  :program(compiled.filter, compiled.rounded)
+  :program(compiled.filter, compiled.plain_rounding)
 }
 
 fn Answer.meets(self, wanted: Request) -> Bool {
@@ -204,9 +208,9 @@ test "an even length that falls short gives way to one fewer, just if that's clo
   expected = if closer.is_met { closer } else { shorter else closer }
   expected_odd = if odd.is_met { odd } else { shorter else odd }
   expect answer_of(() => compile(wanted, taps, processor, 0))
-    == answer_of(() => expected.choose(processor))
+    == answer_of(() => choose(expected, processor))
   expect answer_of(() => compile(wanted, taps - 1, processor, 0))
-    == answer_of(() => expected_odd.choose(processor))
+    == answer_of(() => choose(expected_odd, processor))
 }
 
 // A few taps can meet it, but only if they're rounded just so, and more often can't.
@@ -248,7 +252,7 @@ test "a shortfall gives way to the first usual length below that's met, even to 
   }
 
   expect answer_of(() => compile(wanted, taps, processor, search_steps))
-    == answer_of(() => expected.choose(processor))
+    == answer_of(() => choose(expected, processor))
 }
 
 test "the usual lengths are odd and in order, and a limit only cuts them short" (seed: u8) {
@@ -287,8 +291,8 @@ test "a filter that meets the request beats a cheaper and narrower one that does
   short = Filter { coefficients: [2], scale_bits: 0 }
   met = Filter { coefficients: [7, 1], scale_bits: 3 }
   found = Shortlist.of(keep_zero(), [short, met], short, 1.01)
-  expect found.choose(twelve_bits).filter == met
-  expect found.choose(with_word(each(12, 13, 14))) fails TooWide { needed_bits: 15 }
+  expect choose(found, twelve_bits).filter == met
+  expect choose(found, with_word(each(12, 13, 14))) fails TooWide { needed_bits: 15 }
 }
 
 // Takes the answers for words of 12 bits and up, as far as a program or the word just before one.
@@ -303,8 +307,8 @@ test "no word makes the choice of two lengths give up the response, or misname a
   var rng = random.new(seed)
   (wanted, even, odd) = (keep_zero(), made_up_shortlist(edit rng), made_up_shortlist(edit rng))
   processors = List.filled_by(10, at => with_word(12 + at))
-  evens = processors.map(processor => answer_of(() => even.choose(processor)))
-  odds = processors.map(processor => answer_of(() => odd.choose(processor)))
+  evens = processors.map(processor => answer_of(() => choose(even, processor)))
+  odds = processors.map(processor => answer_of(() => choose(odd, processor)))
   var answers = List<Answer>()
   for at, processor in processors {
     if evens.any(one => one.meets(wanted)) {
@@ -313,7 +317,7 @@ test "no word makes the choice of two lengths give up the response, or misname a
       continue
     }
 
-    answer = answer_of(() => even_or_odd(even, odd).choose(processor))
+    answer = answer_of(() => choose(even_or_odd(even, odd), processor))
     is_odd_better = odd.least_error < even.least_error or odds.any(one => one.meets(wanted))
     expect answer == if is_odd_better { odds[at] } else { evens[at] }
     answers.push(answer)
@@ -334,7 +338,7 @@ test "a request is refused only if no spare length meets it and fits" (seed: u8)
   var rng = random.new(seed)
   (wanted, search_steps) = (short_request(edit rng), [0, 200][rng.below(2)])
   usual = Shortlist(wanted, usual_lengths(wanted), search_steps)
-  usual_bits = answer_of(() => usual.choose(with_word(1))).needed_bits() else panic("it's refused")
+  usual_bits = answer_of(() => choose(usual, with_word(1))).needed_bits() else panic("it's refused")
   processor = with_word(usual_bits - [0, 1, 1, 2][rng.below(4)])
 
   shortest = design.fewest_taps(wanted, 1.0)
@@ -342,7 +346,7 @@ test "a request is refused only if no spare length meets it and fits" (seed: u8)
   for taps in first_spares.filter(taps => shortest <= taps <= 3 * shortest) {
     spare = Shortlist(wanted, [taps], search_steps)
     for bits in 12..usual_bits {
-      compiled = spare.choose(with_word(bits)) catch _ { continue }
+      compiled = choose(spare, with_word(bits)) catch _ { continue }
       if not is_met(wanted, compiled.filter) { continue }
       narrowest = min(narrowest, bits)
       price: (Int, Int) = (compiled.firmware.additions(), compiled.firmware.widths.sum())
@@ -350,12 +354,12 @@ test "a request is refused only if no spare length meets it and fits" (seed: u8)
         continue
       }
 
-      cheapest = (price, :program(compiled.filter, compiled.rounded))
+      cheapest = (price, :program(compiled.filter, compiled.plain_rounding))
     }
   }
 
   expected = if processor.word_bits == usual_bits {
-    answer_of(() => usual.choose(processor))
+    answer_of(() => choose(usual, processor))
   } else if cheapest is some((_, answer)) {
     answer
   } else {
@@ -389,11 +393,11 @@ test "the cheapest spare that meets the request is taken, and never one that doe
   for bits in 12..usual_bits {
     var cheapest: ((Int, Int), Answer)? = none
     for spare in spares {
-      compiled = spare.choose(with_word(bits)) catch _ { continue }
+      compiled = choose(spare, with_word(bits)) catch _ { continue }
       price: (Int, Int) = (compiled.firmware.additions(), compiled.firmware.widths.sum())
       if cheapest is some((least, _)) and least <= price { continue }
       if is_met(wanted, compiled.filter) {
-        cheapest = (price, :program(compiled.filter, compiled.rounded))
+        cheapest = (price, :program(compiled.filter, compiled.plain_rounding))
       }
     }
 
@@ -417,8 +421,8 @@ test "a tie between spares goes to the fewest bits, and then to the shorter leng
   (wanted, usual) = (keep_zero(), too_wide())
   wide = Filter { coefficients: [2, -1], scale_bits: 0 }
   narrow = Filter { coefficients: [1, 1], scale_bits: 1 }
-  spares = [(wide, wide), (narrow, narrow), (narrow, wide)].map(((filter, plainest)) => {
-    Shortlist.of(wanted, [filter], plainest, 0.5)
+  spares = [(wide, wide), (narrow, narrow), (narrow, wide)].map(((filter, plain_rounding)) => {
+    Shortlist.of(wanted, [filter], plain_rounding, 0.5)
   })
 
   expect answer_of(() => cheapest_of(rivals(usual, spares), twelve_bits, TooWide {
@@ -446,22 +450,25 @@ fn only(coefficients: [digits.Coefficient], scale_bits: ScaleBits) -> Shortlist 
 test "a usual length wins a tie with a spare, but not against fewer bits" {
   (narrow, twin, wide) = (only([3, 1], 2), only([3, 1, 0], 2), only([7, 1], 3))
   refusal = TooWide { needed_bits: 15 }
-  expect cheapest_of(rivals(narrow, [twin]), with_words(8, 2), refusal).filter == narrow.plainest
-  expect cheapest_of(rivals(twin, [narrow]), with_words(8, 2), refusal).filter == twin.plainest
-  expect cheapest_of(rivals(wide, [narrow]), with_words(8, 2), refusal).filter == narrow.plainest
+  expect cheapest_of(rivals(narrow, [twin]), with_words(8, 2), refusal).filter
+    == narrow.plain_rounding
+  expect cheapest_of(rivals(twin, [narrow]), with_words(8, 2), refusal).filter
+    == twin.plain_rounding
+  expect cheapest_of(rivals(wide, [narrow]), with_words(8, 2), refusal).filter
+    == narrow.plain_rounding
 }
 
 test "a usual length that falls short isn't taken because a spare that doesn't is too wide" {
   (short, refusal) = (only([2], 0), TooWide { needed_bits: 13 })
   both = rivals(short, [too_wide()])
-  expect cheapest_of(both, with_words(8, 5), refusal).filter == too_wide().plainest
+  expect cheapest_of(both, with_words(8, 5), refusal).filter == too_wide().plain_rounding
   expect cheapest_of(both, with_words(8, 3), refusal) fails TooWide { needed_bits: 11 }
 
   // In 13 bits the spares aren't tried, so that's the narrowest word that gives a program.
   expect cheapest_of(both, with_words(8, 2), refusal) fails TooWide { needed_bits: 13 }
 
   neither = rivals(short, [only([0], 0)])
-  expect cheapest_of(neither, with_words(8, 2), refusal).filter == short.plainest
+  expect cheapest_of(neither, with_words(8, 2), refusal).filter == short.plain_rounding
 }
 
 // It may have no number of taps, or too few.
@@ -515,8 +522,13 @@ test "a filter that needs too much memory is passed over, and one that's too wid
 test "the response isn't given up to fit the memory" {
   (short, met) = (only([2], 0), only([7, 1], 3))
   processor = with_memory(with_words(8, 2), 0)
-  found = Shortlist.of(keep_zero(), [short.plainest, met.plainest], short.plainest, 1.01)
-  expect found.choose(processor) fails TooBig { needed_words: 2 }
+  found = Shortlist.of(
+    keep_zero(),
+    [short.plain_rounding, met.plain_rounding],
+    short.plain_rounding,
+    1.01,
+  )
+  expect choose(found, processor) fails TooBig { needed_words: 2 }
   expect cheapest_of(rivals(short, [met]), processor, TooWide { needed_bits: 13 }) fails TooBig {
     needed_words: 2,
   }
@@ -526,13 +538,13 @@ test "the response isn't given up to fit the memory" {
 // the filters are too wide.
 fn plain_choice(shortlists: [Shortlist], processor: Processor, memory: Int) -> Answer? {
   var fitting = List<((Int, Int), Answer)>(), memories = List<Int>()
-  for shortlist in shortlists {
-    for filter in shortlist.filters {
+  for found in shortlists {
+    for filter in found.filters {
       built = firmware_for(filter.coefficients, processor) catch _ { continue }
       memories.push(listed_delays(built))
       price: (Int, Int) = (built.additions(), built.widths.sum())
       if listed_delays(built) <= memory {
-        fitting.push((price, :program(filter, shortlist.plainest)))
+        fitting.push((price, :program(filter, found.plain_rounding)))
       }
     }
   }
@@ -573,7 +585,7 @@ test "a program that fits the memory is left as it was, and one that doesn't giv
   before = compile(wanted, taps, processor, search_steps) catch TooWide(_) { return }
   delays = listed_delays(before.firmware)
   expect answer_of(() => compile(wanted, taps, with_memory(processor, delays), search_steps))
-    == :program(before.filter, before.rounded)
+    == :program(before.filter, before.plain_rounding)
   if delays == 0 { return }
 
   smaller = with_memory(processor, delays - 1)
@@ -591,7 +603,7 @@ test "a refusal skips a word whose filters need too much memory, and names none 
   wide = Filter { coefficients: [1023, 1], scale_bits: 10 }
   found = Shortlist.of(keep_zero(), [long, wide], long, 0.5)
   answers = [3, 2, 1, 0].map(memory => answer_of(() => {
-    choose_or_name_word(with_memory(with_word(12), memory), given => found.choose(given))
+    choose_or_name_word(with_memory(with_word(12), memory), given => choose(found, given))
   }))
 
   expect answers == [:refused(13), :refused(22), :refused(22), :too_wide_and_big(1)]
@@ -599,7 +611,7 @@ test "a refusal skips a word whose filters need too much memory, and names none 
   widest = too_wide()
   expect choose_or_name_word(
     with_memory(twelve_bits, 0),
-    given => widest.choose(given),
+    given => choose(widest, given),
   ) fails TooWide { needed_bits: 33 }
 }
 

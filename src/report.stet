@@ -139,9 +139,10 @@ fn baseline(request: Request, compiled: Compiled) -> Filter {
   claim result == compiled.filter
     or digits.unshared_sums(result.coefficients) >= compiled.firmware.sums()
 
-  Compiled { filter, rounded, .. } = compiled
-  if digits.unshared_sums(rounded.coefficients) < compiled.firmware.sums() { return filter }
-  if is_met(request, filter) and not is_met(request, rounded) { filter } else { rounded }
+  Compiled { filter, plain_rounding, .. } = compiled
+  if digits.unshared_sums(plain_rounding.coefficients) < compiled.firmware.sums() { return filter }
+  if is_met(request, filter) and not is_met(request, plain_rounding) { return filter }
+  plain_rounding
 }
 
 fn is_met(request: Request, filter: Filter) -> Bool {
@@ -157,7 +158,7 @@ fn additions_section(request: Request, compiled: Compiled) -> Text {
   plain = digits.unshared_sums(against.coefficients)
   merged = program.count_sums(emit(against.coefficients))
   final = compiled.firmware.sums()
-  rows: List<List<Text>> = if against == compiled.rounded {
+  rows: List<List<Text>> = if against == compiled.plain_rounding {
     [
       ["{plain}", "with rounded coefficients, each built by itself"],
       ["{merged}", "with their repeated subexpressions merged"],

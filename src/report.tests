@@ -11,7 +11,7 @@ test "a whole report, worked by hand" {
   compiled = Compiled {
     filter,
     firmware: firmware_for(filter.coefficients, processor),
-    rounded: Filter { coefficients: [7, 14, 7], scale_bits: 5 },
+    plain_rounding: Filter { coefficients: [7, 14, 7], scale_bits: 5 },
   }
 
   expect describe(wanted, compiled, response.measure(wanted, filter)) == """
@@ -42,10 +42,10 @@ test "the additions and widths of values that may take several words, worked by 
   filter = Filter { coefficients: [1, 2, 1], scale_bits: 2 }
   processor = Processor { input: InputRange { low: -8, high: 7 }, word_bits, words: 3 }
   built = firmware_for(filter.coefficients, processor)
-  rounded = Filter { coefficients: [7, 14, 7], scale_bits: 5 }
+  plain_rounding = Filter { coefficients: [7, 14, 7], scale_bits: 5 }
 
   wanted = request.parse(4000, ["0-400:3"], [])
-  expect additions_section(wanted, Compiled { filter, firmware: built, rounded }) == """
+  expect additions_section(wanted, Compiled { filter, firmware: built, plain_rounding }) == """
     Additions: {additions} for each sample, counting each word
     Sums: 2 for each sample, which saves 3
       5  with rounded coefficients, each built by itself
@@ -72,8 +72,8 @@ test "the saving is measured against a plain rounding just if that's fair, worke
   merges_cheaper = Filter { coefficients: [3, 3], scale_bits: 3 }
   loud = Filter { coefficients: [7, 14, 7], scale_bits: 0 }
 
-  (wanted, rounded) = each((met, cheaper), (missed, cheaper), (met, loud))
-  expect additions_section(wanted, Compiled { filter, firmware: built, rounded }) == """
+  (wanted, plain_rounding) = each((met, cheaper), (missed, cheaper), (met, loud))
+  expect additions_section(wanted, Compiled { filter, firmware: built, plain_rounding }) == """
     Additions: 3 for each sample, counting each word
     Sums: 3 for each sample, which saves 1
       4  with these coefficients, each built by itself
@@ -82,7 +82,7 @@ test "the saving is measured against a plain rounding just if that's fair, worke
     """
 
   for (asked, fair) in [(met, as_dear), (missed, loud), (missed, merges_cheaper)] {
-    expect baseline(asked, Compiled { filter, firmware: built, rounded: fair }) == fair
+    expect baseline(asked, Compiled { filter, firmware: built, plain_rounding: fair }) == fair
   }
 }
 
@@ -96,7 +96,7 @@ fn made_up_filter(edit rng: random.Rng) -> Filter {
 test "the saving is never below 0, or measured against a filter that does worse" (seed: u16) {
   var rng = random.new(seed)
   wanted = request.parse(4000, ["0"], [])
-  (filter, rounded) = (made_up_filter(edit rng), made_up_filter(edit rng))
+  (filter, plain_rounding) = (made_up_filter(edit rng), made_up_filter(edit rng))
   processor = Processor {
     input: InputRange { low: -8, high: 7 },
     word_bits: 32,
@@ -104,12 +104,13 @@ test "the saving is never below 0, or measured against a filter that does worse"
   }
 
   built = firmware_for(filter.coefficients, processor)
-  text = additions_section(wanted, Compiled { filter, firmware: built, rounded })
+  text = additions_section(wanted, Compiled { filter, firmware: built, plain_rounding })
   (_, some(rest)) = text.cut_text("which saves ") else panic("it gives a saving")
   saving = rest.cut('\n').0.to_int() else panic("a saving is a number")
 
-  verdicts = [filter, rounded].map(one => response.are_all_met(response.measure(wanted, one)))
-  fair = if verdicts[0] and not verdicts[1] { [filter, filter] } else { [filter, rounded] }
+  verdicts =
+    [filter, plain_rounding].map(one => response.are_all_met(response.measure(wanted, one)))
+  fair = if verdicts[0] and not verdicts[1] { [filter, filter] } else { [filter, plain_rounding] }
   expect saving >= 0
   expect fair.any(one => saving == digits.unshared_sums(one.coefficients) - built.sums())
 }
@@ -120,7 +121,7 @@ test "a limit on memory adds one section to the end, and changes nothing else" {
   processor = Processor { input: InputRange { low: -8, high: 7 }, word_bits: 4, words: 2 }
   reports = [processor, Processor { ..processor, memory: 4096 }].map(given => {
     built = firmware_for(filter.coefficients, given)
-    compiled = Compiled { filter, firmware: built, rounded: filter }
+    compiled = Compiled { filter, firmware: built, plain_rounding: filter }
     describe(wanted, compiled, response.measure(wanted, filter))
   })
 
