@@ -47,29 +47,85 @@ pub fn compile(
   claim if succeeds { result.runs_on(processor) }
   claim if succeeds and taps is some(most) { result.filter.coefficients.size <= most }
 
+  contest = Contest(request, taps, processor, search_steps)
+  choose_or_name_word(contest, processor)
+}
+
+// The filters that compete for a request.
+type Contest {
+  found: Shortlist,  // at the length that answers the given number of taps, or at the usual lengths
+  spares: Spares? = none,
+}
+
+// In a word narrower than `usual_word_bits`, the rivals compete in place of the usual lengths
+// alone.
+type Spares { usual_word_bits: Int, rivals: List<Shortlist> }
+
+// The spares compete just if there's no number of taps, and nothing at the usual lengths fits in
+// one word. The number of words has no say in that, so more can't cost additions. Nor has the
+// memory.
+fn Contest.new(request: Request, taps: Taps?, processor: Processor, search_steps: Size) -> Contest {
   if taps is some(count) {
-    within = shortlist_for(request, count, search_steps)
-    return choose_or_name_word(processor, given => choose(within, given))
+    return Contest { found: shortlist_for(request, count, search_steps) }
   }
 
   counts = usual_lengths(request)
-  found = Shortlist(request, counts, search_steps)
+  usual = Shortlist(request, counts, search_steps)
+  usual_word_bits = wider_word_needed(usual.filters, processor.input, processor.word_bits)
+    else return Contest { found: usual }
 
-  // Whether the spares compete doesn't depend on the number of words, so more can't cost additions.
-  // Nor does it depend on the memory.
-  one_word = Processor { ..processor, words: 1, memory: none }
-  in_one_word = choose(found, one_word) catch TooWide(refusal) {
-    shortest = counts.min() else panic("a length was tried")
-    spares = cores.map(spare_lengths(shortest), count => Shortlist(request, [count], search_steps))
-    competing = rivals(found, spares)
-    return choose_or_name_word(processor, given => {
-      // With a word this wide, the spares wouldn't have been tried.
-      if given.word_bits >= refusal.needed_bits { return choose(found, given) }
-      cheapest_of(competing, given, refusal)
-    })
+  shortest = counts.min() else panic("a length was tried")
+  spares = cores.map(spare_lengths(shortest), count => Shortlist(request, [count], search_steps))
+  Contest.with_spares(usual, usual_word_bits, spares)
+}
+
+fn Contest.with_spares(usual: Shortlist, usual_word_bits: Int, spares: [Shortlist]) -> Contest {
+  proved require every spare in spares { identical(spare.request, usual.request) }
+
+  Contest { found: usual, spares: Spares { usual_word_bits, rivals: rivals(usual, spares) } }
+}
+
+// The processor's word may be wider than the one that the contest was made for. The answer is then
+// just what it would have been with that word from the start.
+fn Contest.choose(self, processor: Processor) -> Compiled {
+  if @spares is some(spares) and processor.word_bits < spares.usual_word_bits {
+    return cheapest_of(spares.rivals, processor) catch TooWide(wide) {
+      // A word that holds a usual filter would do as well, even if that filter isn't a rival.
+      fail TooWide { needed_bits: min(wide.needed_bits, spares.usual_word_bits) }
+    }
   }
 
-  if processor == one_word { in_one_word } else { choose(found, processor) }
+  choose(@found, processor)
+}
+
+// The narrowest word that holds each value of some filter, or none if this one already does.
+fn wider_word_needed(filters: [Filter], input: InputRange, word_bits: firmware.WordBits) -> Int? {
+  require not filters.is_empty()
+  claim (result is none) == any filter in filters { fits_in(filter, input, word_bits) }
+  claim if result is some(needed) { is_narrowest_word(needed, filters, input, words: 1) }
+
+  var narrowest = Int.max_value()
+  for at, filter in filters {
+    invariant narrowest > word_bits and (at > 0 or narrowest == Int.max_value())
+    invariant at == 0 or any one in filters { fits_in(one, input, narrowest) }
+    invariant every i in 0..at { not fits_in(filters[i], input, narrowest - 1) }
+
+    narrowest = min(narrowest, widest_value(filter, input))
+    if narrowest <= word_bits { return none }
+  }
+
+  narrowest
+}
+
+fn widest_value(filter: Filter, input: InputRange) -> Int {
+  claim every bits: Int { fits_in(filter, input, bits) == (bits >= result) }
+
+  roomiest = Processor { input, word_bits: 32, words: 8 }
+  built = firmware.verify(emit(filter.coefficients), filter.coefficients, roomiest) catch _ {
+    panic("the emitted program computes its filter, and no value takes 256 bits")
+  }
+
+  built.widths.max() else panic("a program has an instruction")
 }
 
 // The filters for a number of taps. If that length doesn't meet the request, a shorter one may.
@@ -96,16 +152,13 @@ fn shortlist_for(request: Request, taps: Taps, search_steps: Size) -> Shortlist 
 
 // A word that a refusal names has to give a program. The narrowest that holds a filter may not, if
 // that filter needs too much memory, so each wider one is tried.
-inline fn choose_or_name_word(
-  processor: Processor,
-  attempt: fn(Processor) -> Compiled fails TooWide | TooBig,
-) -> Compiled {
-  attempt(processor) catch TooWide(refusal) {
+fn choose_or_name_word(contest: Contest, processor: Processor) -> Compiled {
+  contest.choose(processor) catch TooWide(refusal) {
     if processor.memory is none { fail refusal }
 
     var memories = List<Int>()
     for word_bits in refusal.needed_bits..=program.max_word_bits {
-      _ = attempt(Processor { ..processor, word_bits }) catch failure {
+      _ = contest.choose(Processor { ..processor, word_bits }) catch failure {
         if failure is TooBig(big) { memories.push(big.needed_words) }
         continue
       }
@@ -132,14 +185,14 @@ fn rivals(usual: Shortlist, spares: [Shortlist]) -> List<Shortlist> {
 }
 
 // Of the shortlists' choices, the first that's cheapest. If nothing fits, it names the least memory
-// that would do, or if all are too wide, a narrower word than `refusal` did if one is wide enough.
-fn cheapest_of(shortlists: [Shortlist], processor: Processor, refusal: TooWide) -> Compiled {
+// that would do, or if all are too wide, the narrowest word.
+fn cheapest_of(shortlists: [Shortlist], processor: Processor) -> Compiled {
   claim if succeeds { result.runs_on(processor) }
   claim if succeeds {
     any found in shortlists { found.filters.has(result.filter) }
   }
 
-  var choices = List<Compiled>(), needed_bits = refusal.needed_bits, memories = List<Int>()
+  var choices = List<Compiled>(), needed_bits = Int.max_value(), memories = List<Int>()
   for found in shortlists {
     choice = choose(found, processor) catch failure {
       match failure {
@@ -244,12 +297,7 @@ fn cheapest_that_fits(filters: [Filter], processor: Processor) -> (Filter, Firmw
 
   claim if fails TooWide { needed_bits } {
     needed_bits > processor.word_bits
-      and (any filter in filters {
-        fits_in(filter, processor.input, needed_bits * processor.words)
-      })
-      and every filter in filters {
-        not fits_in(filter, processor.input, (needed_bits - 1) * processor.words)
-      }
+      and is_narrowest_word(needed_bits, filters, processor.input, processor.words)
   }
 
   var best: (Filter, Firmware)? = none, fewest_bits = Int.max_value(), memories = List<Int>()
@@ -332,6 +380,17 @@ fn cheapest_that_fits(filters: [Filter], processor: Processor) -> (Filter, Firmw
 
 spec fn fits_in(filter: Filter, input: InputRange, bits: Int) -> Bool {
   firmware.runs_in(emit(filter.coefficients), input, bits)
+}
+
+// Some filter fits in this many words of this width, and none does if they're a bit narrower.
+spec fn is_narrowest_word(
+  word_bits: Int,
+  filters: [Filter],
+  input: InputRange,
+  words: Int,
+) -> Bool {
+  (any filter in filters { fits_in(filter, input, word_bits * words) })
+    and every filter in filters { not fits_in(filter, input, (word_bits - 1) * words) }
 }
 
 spec fn fits_on(filter: Filter, processor: Processor) -> Bool {

@@ -401,9 +401,7 @@ test "the cheapest spare that meets the request is taken, and never one that doe
       }
     }
 
-    answer = answer_of(() => cheapest_of(rivals(usual, spares), with_word(bits), TooWide {
-      needed_bits: usual_bits,
-    }))
+    answer = answer_of(() => Contest.with_spares(usual, usual_bits, spares).choose(with_word(bits)))
 
     if cheapest is some((_, expected)) {
       expect answer == expected
@@ -425,9 +423,8 @@ test "a tie between spares goes to the fewest bits, and then to the shorter leng
     Shortlist.of(wanted, [filter], plain_rounding, 0.5)
   })
 
-  expect answer_of(() => cheapest_of(rivals(usual, spares), twelve_bits, TooWide {
-    needed_bits: 33,
-  })) == :program(narrow, narrow)
+  expect answer_of(() => Contest.with_spares(usual, 33, spares).choose(twelve_bits))
+    == :program(narrow, narrow)
 }
 
 fn with_words(word_bits: firmware.WordBits, words: firmware.WordCount) -> Processor {
@@ -449,26 +446,25 @@ fn only(coefficients: [digits.Coefficient], scale_bits: ScaleBits) -> Shortlist 
 
 test "a usual length wins a tie with a spare, but not against fewer bits" {
   (narrow, twin, wide) = (only([3, 1], 2), only([3, 1, 0], 2), only([7, 1], 3))
-  refusal = TooWide { needed_bits: 15 }
-  expect cheapest_of(rivals(narrow, [twin]), with_words(8, 2), refusal).filter
+  expect Contest.with_spares(narrow, 15, [twin]).choose(with_words(8, 2)).filter
     == narrow.plain_rounding
-  expect cheapest_of(rivals(twin, [narrow]), with_words(8, 2), refusal).filter
+  expect Contest.with_spares(twin, 15, [narrow]).choose(with_words(8, 2)).filter
     == twin.plain_rounding
-  expect cheapest_of(rivals(wide, [narrow]), with_words(8, 2), refusal).filter
+  expect Contest.with_spares(wide, 15, [narrow]).choose(with_words(8, 2)).filter
     == narrow.plain_rounding
 }
 
 test "a usual length that falls short isn't taken because a spare that doesn't is too wide" {
-  (short, refusal) = (only([2], 0), TooWide { needed_bits: 13 })
-  both = rivals(short, [too_wide()])
-  expect cheapest_of(both, with_words(8, 5), refusal).filter == too_wide().plain_rounding
-  expect cheapest_of(both, with_words(8, 3), refusal) fails TooWide { needed_bits: 11 }
+  short = only([2], 0)
+  both = Contest.with_spares(short, 13, [too_wide()])
+  expect both.choose(with_words(8, 5)).filter == too_wide().plain_rounding
+  expect both.choose(with_words(8, 3)) fails TooWide { needed_bits: 11 }
 
   // In 13 bits the spares aren't tried, so that's the narrowest word that gives a program.
-  expect cheapest_of(both, with_words(8, 2), refusal) fails TooWide { needed_bits: 13 }
+  expect both.choose(with_words(8, 2)) fails TooWide { needed_bits: 13 }
 
-  neither = rivals(short, [only([0], 0)])
-  expect cheapest_of(neither, with_words(8, 2), refusal).filter == short.plain_rounding
+  neither = Contest.with_spares(short, 13, [only([0], 0)])
+  expect neither.choose(with_words(8, 2)).filter == short.plain_rounding
 }
 
 // It may have no number of taps, or too few.
@@ -529,9 +525,7 @@ test "the response isn't given up to fit the memory" {
     1.01,
   )
   expect choose(found, processor) fails TooBig { needed_words: 2 }
-  expect cheapest_of(rivals(short, [met]), processor, TooWide { needed_bits: 13 }) fails TooBig {
-    needed_words: 2,
-  }
+  expect Contest.with_spares(short, 13, [met]).choose(processor) fails TooBig { needed_words: 2 }
 }
 
 // The choice in the README's words, with the memory counted in each listing. It's none if all of
@@ -563,11 +557,10 @@ test "the cheapest rival in the memory is chosen, or the least memory is named" 
   })
 
   (processor, memory) = (with_words(6 + rng.below(10), 1 + rng.below(3)), rng.below(8))
-  refusal = TooWide { needed_bits: 33 }
-  answer = answer_of(() => cheapest_of(shortlists, with_memory(processor, memory), refusal))
+  answer = answer_of(() => cheapest_of(shortlists, with_memory(processor, memory)))
   expect answer
     == (plain_choice(shortlists, processor, memory)
-      else answer_of(() => cheapest_of(shortlists, processor, refusal)))
+      else answer_of(() => cheapest_of(shortlists, processor)))
 }
 
 // It meets `keep_zero`. Many of these cost the same, and differ in memory.
@@ -603,16 +596,13 @@ test "a refusal skips a word whose filters need too much memory, and names none 
   wide = Filter { coefficients: [1023, 1], scale_bits: 10 }
   found = Shortlist.of(keep_zero(), [long, wide], long, 0.5)
   answers = [3, 2, 1, 0].map(memory => answer_of(() => {
-    choose_or_name_word(with_memory(with_word(12), memory), given => choose(found, given))
+    choose_or_name_word(Contest { found }, with_memory(with_word(12), memory))
   }))
 
   expect answers == [:refused(13), :refused(22), :refused(22), :too_wide_and_big(1)]
 
-  widest = too_wide()
-  expect choose_or_name_word(
-    with_memory(twelve_bits, 0),
-    given => choose(widest, given),
-  ) fails TooWide { needed_bits: 33 }
+  widest = Contest { found: too_wide() }
+  expect choose_or_name_word(widest, with_memory(twelve_bits, 0)) fails TooWide { needed_bits: 33 }
 }
 
 test "with little memory, a refusal still names just the narrowest word that would do" (seed: u8) {
