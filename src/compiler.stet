@@ -4,8 +4,9 @@ import parallel
 import ./design { Taps }
 import ./emit { emit }
 import ./firmware { Firmware, Processor }
-import ./program
+import ./program { Instruction }
 import ./ranges { InputRange }
+import ./refusal { Refusal }
 import ./request { Request }
 import ./response { Filter }
 import ./shortlist { Shortlist, has_allowed_taps }
@@ -33,10 +34,6 @@ spec fn Compiled.runs_on(self, processor: Processor) -> Bool {
     and has_allowed_taps(@filter)
 }
 
-pub data TooWide { needed_bits: Int }         // in each word
-pub data TooBig { needed_words: Int }         // of memory
-pub data TooWideAndBig { needed_words: Int }  // the least, with any word that's wide enough
-
 // With no number of taps, it chooses one. Each search takes `search_steps`.
 pub fn compile(
   request: Request,
@@ -47,8 +44,13 @@ pub fn compile(
   claim if succeeds { result.runs_on(processor) }
   claim if succeeds and taps is some(most) { result.filter.coefficients.size <= most }
 
-  contest = Contest(request, taps, processor, search_steps)
-  choose_or_name_word(contest, processor)
+  decide(Contest(request, taps, processor, search_steps), processor)
+}
+
+fn decide(contest: Contest, processor: Processor) -> Compiled {
+  contest.choose(processor) catch refused {
+    fail refusal.to_report(refused, processor, wider => { _ = contest.choose(wider) })
+  }
 }
 
 // The filters that compete for a request.
@@ -89,9 +91,9 @@ fn Contest.with_spares(usual: Shortlist, usual_word_bits: Int, spares: [Shortlis
 // just what it would have been with that word from the start.
 fn Contest.choose(self, processor: Processor) -> Compiled {
   if @spares is some(spares) and processor.word_bits < spares.usual_word_bits {
-    return cheapest_of(spares.rivals, processor) catch TooWide(wide) {
+    return cheapest_of(spares.rivals, processor) catch refused {
       // A word that holds a usual filter would do as well, even if that filter isn't a rival.
-      fail TooWide { needed_bits: min(wide.needed_bits, spares.usual_word_bits) }
+      fail refusal.mildest([refused, :too_wide(spares.usual_word_bits)])
     }
   }
 
@@ -150,27 +152,6 @@ fn shortlist_for(request: Request, taps: Taps, search_steps: Size) -> Shortlist 
   found
 }
 
-// A word that a refusal names has to give a program. The narrowest that holds a filter may not, if
-// that filter needs too much memory, so each wider one is tried.
-fn choose_or_name_word(contest: Contest, processor: Processor) -> Compiled {
-  contest.choose(processor) catch TooWide(refusal) {
-    if processor.memory is none { fail refusal }
-
-    var memories = List<Int>()
-    for word_bits in refusal.needed_bits..=program.max_word_bits {
-      _ = contest.choose(Processor { ..processor, word_bits }) catch failure {
-        if failure is TooBig(big) { memories.push(big.needed_words) }
-        continue
-      }
-
-      fail TooWide { needed_bits: word_bits }
-    }
-
-    if memories.min() is some(needed_words) { fail TooWideAndBig { needed_words } }
-    fail refusal
-  }
-}
-
 // The usual lengths come first, so they win a tie. They can only fall short if every spare does.
 fn rivals(usual: Shortlist, spares: [Shortlist]) -> List<Shortlist> {
   proved require every spare in spares { identical(spare.request, usual.request) }
@@ -184,30 +165,22 @@ fn rivals(usual: Shortlist, spares: [Shortlist]) -> List<Shortlist> {
   if usual.is_met or met.is_empty() { [usual] + met } else { met }
 }
 
-// Of the shortlists' choices, the first that's cheapest. If nothing fits, it names the least memory
-// that would do, or if all are too wide, the narrowest word.
+// Of the shortlists' choices, the first that's cheapest.
 fn cheapest_of(shortlists: [Shortlist], processor: Processor) -> Compiled {
   claim if succeeds { result.runs_on(processor) }
   claim if succeeds {
     any found in shortlists { found.filters.has(result.filter) }
   }
 
-  var choices = List<Compiled>(), needed_bits = Int.max_value(), memories = List<Int>()
+  var choices = List<Compiled>(), refusals = List<Refusal>()
   for found in shortlists {
-    choice = choose(found, processor) catch failure {
-      match failure {
-        TooWide(wide) => needed_bits = min(needed_bits, wide.needed_bits)
-        TooBig(big) => memories.push(big.needed_words)
-      }
-
+    choices.push(choose(found, processor) catch refused {
+      refusals.push(refused)
       continue
-    }
-
-    choices.push(choice)
+    })
   }
 
-  if choices.is_empty() and memories.min() is some(needed_words) { fail TooBig { needed_words } }
-  choices.min_by(compiled => cost(compiled.firmware)) else fail TooWide { needed_bits }
+  choices.min_by(compiled => cost(compiled.firmware)) else fail refusal.mildest(refusals)
 }
 
 // Chooses between an even length that doesn't meet the request, and one tap fewer.
@@ -282,25 +255,27 @@ fn cheapest_that_fits(filters: [Filter], processor: Processor) -> (Filter, Firmw
     every filter in filters { not fits_on(filter, processor) }
   }
 
+  claim never fails :too_wide_and_big(_)
+
   // If any is narrow enough, it names the least memory that one of those needs.
-  claim if fails TooBig { needed_words } {
-    (any filter in filters { fits_with(filter, processor, needed_words) })
-      and every filter in filters { not fits_with(filter, processor, needed_words - 1) }
+  claim if fails :too_big(memory_words) {
+    (any filter in filters { fits_with(filter, processor, memory_words) })
+      and every filter in filters { not fits_with(filter, processor, memory_words - 1) }
   }
 
   // Otherwise it names the narrowest word that would hold one.
-  claim if fails TooWide { .. } {
+  claim if fails :too_wide(_) {
     every filter in filters {
       not fits_in(filter, processor.input, processor.word_bits * processor.words)
     }
   }
 
-  claim if fails TooWide { needed_bits } {
-    needed_bits > processor.word_bits
-      and is_narrowest_word(needed_bits, filters, processor.input, processor.words)
+  claim if fails :too_wide(word_bits) {
+    word_bits > processor.word_bits
+      and is_narrowest_word(word_bits, filters, processor.input, processor.words)
   }
 
-  var best: (Filter, Firmware)? = none, fewest_bits = Int.max_value(), memories = List<Int>()
+  var best: (Filter, Firmware)? = none, refusals = List<Refusal>()
   spec var best_at = 0
   for at, filter in filters {
     invariant if best is some((chosen, built)) {
@@ -326,45 +301,17 @@ fn cheapest_that_fits(filters: [Filter], processor: Processor) -> (Filter, Firmw
       }
     }
 
-    invariant fewest_bits > processor.word_bits
-    invariant at > 0 or fewest_bits == Int.max_value()
-    invariant every words in memories {
-      any one in filters { fits_with(one, processor, words) }
-    }
-
     invariant if best is none {
-      every i in 0..at {
-        every most: Int {
-          if fits_with(filters[i], processor, most) {
-            any words in memories { words <= most }
-          }
-        }
+      refusals.size == at and every i in 0..at {
+        names_need(refusals[i], emit(filters[i].coefficients), processor)
       }
-    }
-
-    invariant if best is none and memories.is_empty() {
-      (at == 0
-          or any one in filters { fits_in(one, processor.input, fewest_bits * processor.words) })
-        and every i in 0..at {
-          not fits_in(filters[i], processor.input, (fewest_bits - 1) * processor.words)
-        }
     }
 
     // Each sum costs at least one addition.
     code = emit(filter.coefficients)
     if best is some((_, rival)) and rival.additions() < program.count_sums(code) { continue }
-    built = firmware.verify(code, filter.coefficients, processor) catch refusal {
-      match refusal {
-        :too_wide(bits) => {
-          in_each = bits.ceil_div(processor.words)
-          prove (in_each - 1) * processor.words < bits <= in_each * processor.words
-          proof fits_wider(filter, processor.input, bits, in_each * processor.words)
-          fewest_bits = min(fewest_bits, in_each)
-        }
-        :too_big(words) => memories.push(words)
-        :wrong_program => panic("the emitted program doesn't compute its filter")
-      }
-
+    built = build(code, filter.coefficients, processor) catch refused {
+      refusals.push(refused)
       continue
     }
 
@@ -374,8 +321,44 @@ fn cheapest_that_fits(filters: [Filter], processor: Processor) -> (Filter, Firmw
     spec best_at = at
   }
 
-  if best is none and memories.min() is some(needed_words) { fail TooBig { needed_words } }
-  best else fail TooWide { needed_bits: fewest_bits }
+  best else fail refusal.mildest(refusals)
+}
+
+// Has the checker pass an emitted program, or says what the processor would need to run it.
+fn build(code: [Instruction], coefficients: [Int], processor: Processor) -> Firmware {
+  claim succeeds == firmware.fits_on(code, processor)
+  claim if succeeds {
+    result.code == code and result.coefficients == coefficients and result.processor == processor
+  }
+
+  claim if fails Refusal(refused) { names_need(refused, code, processor) }
+
+  firmware.verify(code, coefficients, processor) catch rejection {
+    match rejection {
+      :too_wide(value_bits) => {
+        word_bits = value_bits.ceil_div(processor.words)
+        prove (word_bits - 1) * processor.words < value_bits <= word_bits * processor.words
+        fail Refusal.too_wide(word_bits)
+      }
+      :too_big(memory_words) => fail Refusal.too_big(memory_words)
+      :wrong_program => panic("the emitted program doesn't compute its filter")
+    }
+  }
+}
+
+// The refusal names just what this one program needs.
+spec fn names_need(refused: Refusal, code: [Instruction], processor: Processor) -> Bool {
+  Processor { input, word_bits, words, .. } = processor
+  match refused {
+    :too_wide(needed) => needed > word_bits and any widest: Int {
+      (needed - 1) * words < widest <= needed * words
+        and every bits: Int { firmware.runs_in(code, input, bits) == (bits >= widest) }
+    }
+    :too_big(needed) => firmware.runs_in(code, input, word_bits * words) and every memory: Int {
+      firmware.keeps_within(code, input, word_bits, memory) == (memory >= needed)
+    }
+    :too_wide_and_big(_) => false
+  }
 }
 
 spec fn fits_in(filter: Filter, input: InputRange, bits: Int) -> Bool {
@@ -417,7 +400,7 @@ spec fn wins_before(filters: [Filter], end: Int, place: Int, winner: Firmware) -
   }
 }
 
-spec fn beats(winner: Firmware, code: [program.Instruction], wins_ties: Bool) -> Bool {
+spec fn beats(winner: Firmware, code: [Instruction], wins_ties: Bool) -> Bool {
   every other: Firmware {
     if is_built_for(other, code, winner.processor) {
       if wins_ties { not is_cheaper(other, winner) } else { is_cheaper(winner, other) }
@@ -431,13 +414,13 @@ spec fn is_cheaper(one: Firmware, other: Firmware) -> Bool {
 }
 
 // The program takes this many additions or more on this word, however many words a value may take.
-spec fn costs_at_least(code: [program.Instruction], processor: Processor, additions: Int) -> Bool {
+spec fn costs_at_least(code: [Instruction], processor: Processor, additions: Int) -> Bool {
   every built: Firmware {
     if is_built_for(built, code, processor) { additions <= built.additions_before(code.size) }
   }
 }
 
-spec fn is_built_for(built: Firmware, code: [program.Instruction], processor: Processor) -> Bool {
+spec fn is_built_for(built: Firmware, code: [Instruction], processor: Processor) -> Bool {
   built.code == code
     and built.processor.input == processor.input
     and built.processor.word_bits == processor.word_bits

@@ -26,9 +26,7 @@ test "too few taps give a shortfall that's close to the least possible" {
 }
 
 fn bits_asked_for(processor: Processor) -> Int? {
-  _ = compile(low_pass(), 15, processor, steps) catch TooWide(refusal) {
-    return refusal.needed_bits
-  }
+  _ = compile(low_pass(), 15, processor, steps) catch :too_wide(word_bits) { return word_bits }
 
   none
 }
@@ -41,7 +39,7 @@ test "a refusal names the narrowest word that would do" {
     15,
     Processor { ..twelve_bits, word_bits: needed - 1 },
     steps,
-  ) fails TooWide { .. }
+  ) fails :too_wide(_)
 
   compiled = compile(low_pass(), 15, Processor { ..twelve_bits, word_bits: needed }, steps)
   expect compiled.firmware.widths.max() == needed and is_met(low_pass(), compiled.filter)
@@ -79,8 +77,8 @@ test "neither the search nor a narrow word gives up the response, for any reques
   (wanted, taps) = (odd_request(edit rng), 1 + rng.below(8))
   roomy = Processor { input: InputRange { low: 0, high: 1 }, word_bits: 32 }
   processor = Processor { ..roomy, word_bits: [4, 10, 32][rng.below(3)] }
-  compiled = compile(wanted, taps, processor, 200) catch TooWide(refusal) {
-    expect refusal.needed_bits > processor.word_bits
+  compiled = compile(wanted, taps, processor, 200) catch :too_wide(word_bits) {
+    expect word_bits > processor.word_bits
     return
   }
 
@@ -113,7 +111,8 @@ test "every request gives a program or a refusal, however extreme" (seed: u16) {
   for _ in 0..16 {
     (wanted, taps) = (extreme_request(edit rng), 1 + rng.below(14))
     processor = with_words(32, [1, 8][rng.below(2)])
-    expect answer_of(() => compile(wanted, taps, processor, 50)) is :program(_, _) | :refused(_)
+    expect answer_of(() => compile(wanted, taps, processor, 50)) is :program(_, _)
+      | :refused(:too_wide(_))
   }
 }
 
@@ -147,21 +146,10 @@ test "an even number of taps doesn't silence a filter that keeps half the rate" 
 }
 
 // All that the report, the files and the exit code are made from.
-type Answer =
-  | program(filter: Filter, plain_rounding: Filter)
-  | refused(needed_bits: Int)
-  | too_big(needed_words: Int)
-  | too_wide_and_big(needed_words: Int)
+type Answer = program(filter: Filter, plain_rounding: Filter) | refused(Refusal)
 
-fn answer_of(attempt: fn() -> Compiled fails TooWide | TooBig | TooWideAndBig) -> Answer {
-  compiled = attempt() catch failure {
-    return match failure {
-      TooWide(wide) => :refused(wide.needed_bits)
-      TooBig(big) => :too_big(big.needed_words)
-      TooWideAndBig(both) => :too_wide_and_big(both.needed_words)
-    }
-  }
-
+fn answer_of(attempt: fn() -> Compiled fails Refusal) -> Answer {
+  compiled = attempt() catch refused { return :refused(refused) }
   :program(compiled.filter, compiled.plain_rounding)
 }
 
@@ -292,14 +280,14 @@ test "a filter that meets the request beats a cheaper and narrower one that does
   met = Filter { coefficients: [7, 1], scale_bits: 3 }
   found = Shortlist.of(keep_zero(), [short, met], short, 1.01)
   expect choose(found, twelve_bits).filter == met
-  expect choose(found, with_word(each(12, 13, 14))) fails TooWide { needed_bits: 15 }
+  expect choose(found, with_word(each(12, 13, 14))) fails :too_wide(15)
 }
 
 // Takes the answers for words of 12 bits and up, as far as a program or the word just before one.
 fn expect_refusals_name_narrowest_word(answers: [Answer]) {
   narrowest = answers.find_where(answer => answer is :program(_, _)) else answers.size
   for answer in answers {
-    if answer is :refused(needed_bits) { expect needed_bits == 12 + narrowest }
+    if answer is :refused(:too_wide(word_bits)) { expect word_bits == 12 + narrowest }
   }
 }
 
@@ -312,7 +300,7 @@ test "no word makes the choice of two lengths give up the response, or misname a
   var answers = List<Answer>()
   for at, processor in processors {
     if evens.any(one => one.meets(wanted)) {
-      expect even.is_met and (evens[at].meets(wanted) or evens[at] is :refused(_))
+      expect even.is_met and (evens[at].meets(wanted) or evens[at] is :refused(:too_wide(_)))
       answers.push(evens[at])
       continue
     }
@@ -329,8 +317,8 @@ test "no word makes the choice of two lengths give up the response, or misname a
 // The spare lengths, as far as a short request can reach.
 const first_spares = [3, 5, 7, 9, 11, 13, 15, 17, 21, 25, 29, 33, 41, 49, 57, 65]
 
-fn Answer.needed_bits(self) -> Int? {
-  if self is :refused(bits) { bits } else { none }
+fn Answer.word_bits(self) -> Int? {
+  if self is :refused(:too_wide(bits)) { bits } else { none }
 }
 
 test "a request is refused only if no spare length meets it and fits" (seed: u8) {
@@ -338,7 +326,7 @@ test "a request is refused only if no spare length meets it and fits" (seed: u8)
   var rng = random.new(seed)
   (wanted, search_steps) = (short_request(edit rng), [0, 200][rng.below(2)])
   usual = Shortlist(wanted, usual_lengths(wanted), search_steps)
-  usual_bits = answer_of(() => choose(usual, with_word(1))).needed_bits() else panic("it's refused")
+  usual_bits = answer_of(() => choose(usual, with_word(1))).word_bits() else panic("it's refused")
   processor = with_word(usual_bits - [0, 1, 1, 2][rng.below(4)])
 
   shortest = design.fewest_taps(wanted, 1.0)
@@ -363,7 +351,7 @@ test "a request is refused only if no spare length meets it and fits" (seed: u8)
   } else if cheapest is some((_, answer)) {
     answer
   } else {
-    Answer.refused(narrowest)
+    Answer.refused(:too_wide(narrowest))
   }
 
   expect answer_of(() => compile(wanted, none, processor, search_steps)) == expected
@@ -406,7 +394,7 @@ test "the cheapest spare that meets the request is taken, and never one that doe
     if cheapest is some((_, expected)) {
       expect answer == expected
     } else {
-      expect answer is :refused(_)
+      expect answer is :refused(:too_wide(_))
     }
 
     answers.push(answer)
@@ -436,7 +424,7 @@ test "the filter with the fewest additions of words is chosen, even if it has mo
   narrow = Filter { coefficients: [1, 1, 1, 1], scale_bits: 0 }
   expect cheapest_that_fits([narrow, wide], with_words(32, 2)).0 == wide
   expect cheapest_that_fits([wide, narrow], with_words(16, 2)).0 == narrow
-  expect cheapest_that_fits([wide, narrow], with_words(4, 3)) fails TooWide { needed_bits: 5 }
+  expect cheapest_that_fits([wide, narrow], with_words(4, 3)) fails :too_wide(5)
 }
 
 fn only(coefficients: [digits.Coefficient], scale_bits: ScaleBits) -> Shortlist {
@@ -458,10 +446,10 @@ test "a usual length that falls short isn't taken because a spare that doesn't i
   short = only([2], 0)
   both = Contest.with_spares(short, 13, [too_wide()])
   expect both.choose(with_words(8, 5)).filter == too_wide().plain_rounding
-  expect both.choose(with_words(8, 3)) fails TooWide { needed_bits: 11 }
+  expect both.choose(with_words(8, 3)) fails :too_wide(11)
 
   // In 13 bits the spares aren't tried, so that's the narrowest word that gives a program.
-  expect both.choose(with_words(8, 2)) fails TooWide { needed_bits: 13 }
+  expect both.choose(with_words(8, 2)) fails :too_wide(13)
 
   neither = Contest.with_spares(short, 13, [only([0], 0)])
   expect neither.choose(with_words(8, 2)).filter == short.plain_rounding
@@ -492,11 +480,11 @@ test "a refusal names the narrowest word that would do with that many words" (se
   var rng = random.new(seed)
   (wanted, taps, search_steps) = drawn_job(edit rng)
   words = 2 + rng.below(3)
-  needed = answer_of(() => compile(wanted, taps, with_words(1, words), search_steps)).needed_bits()
+  needed = answer_of(() => compile(wanted, taps, with_words(1, words), search_steps)).word_bits()
     else return  // Silence fits any word.
   expect compile(wanted, taps, with_words(needed, words), search_steps) succeeds
   expect answer_of(() => compile(wanted, taps, with_words(needed - 1, words), search_steps))
-    == :refused(needed)
+    == :refused(:too_wide(needed))
 }
 
 fn with_memory(processor: Processor, memory: firmware.MemoryWords) -> Processor {
@@ -510,9 +498,7 @@ test "a filter that needs too much memory is passed over, and one that's too wid
   filters = each([long, dear, wide], [wide, dear, long])
   expect cheapest_that_fits(filters, with_memory(with_word(16), 3)).0 == long
   expect cheapest_that_fits(filters, with_memory(with_word(16), 2)).0 == dear
-  expect cheapest_that_fits(filters, with_memory(with_word(16), each(0, 1))) fails TooBig {
-    needed_words: 2,
-  }
+  expect cheapest_that_fits(filters, with_memory(with_word(16), each(0, 1))) fails :too_big(2)
 }
 
 test "the response isn't given up to fit the memory" {
@@ -524,8 +510,8 @@ test "the response isn't given up to fit the memory" {
     short.plain_rounding,
     1.01,
   )
-  expect choose(found, processor) fails TooBig { needed_words: 2 }
-  expect Contest.with_spares(short, 13, [met]).choose(processor) fails TooBig { needed_words: 2 }
+  expect choose(found, processor) fails :too_big(2)
+  expect Contest.with_spares(short, 13, [met]).choose(processor) fails :too_big(2)
 }
 
 // The choice in the README's words, with the memory counted in each listing. It's none if all of
@@ -544,7 +530,7 @@ fn plain_choice(shortlists: [Shortlist], processor: Processor, memory: Int) -> A
   }
 
   if fitting.min_by(((price, _)) => price) is some((_, answer)) { return answer }
-  Answer.too_big(try memories.min())
+  Answer.refused(:too_big(try memories.min()))
 }
 
 fn listed_delays(built: Firmware) -> Int { listing.listing(built, 0).count(" = delay ") }
@@ -575,15 +561,15 @@ test "a program that fits the memory is left as it was, and one that doesn't giv
   var rng = random.new(seed)
   (wanted, taps, search_steps) = drawn_job(edit rng)
   processor = [with_words(32, 1), with_words(20, 1), with_words(8, 4)][rng.below(3)]
-  before = compile(wanted, taps, processor, search_steps) catch TooWide(_) { return }
+  before = compile(wanted, taps, processor, search_steps) catch :too_wide(_) { return }
   delays = listed_delays(before.firmware)
   expect answer_of(() => compile(wanted, taps, with_memory(processor, delays), search_steps))
     == :program(before.filter, before.plain_rounding)
   if delays == 0 { return }
 
   smaller = with_memory(processor, delays - 1)
-  after = compile(wanted, taps, smaller, search_steps) catch TooBig(refusal) {
-    expect refusal.needed_words == delays
+  after = compile(wanted, taps, smaller, search_steps) catch :too_big(memory_words) {
+    expect memory_words == delays
     return
   }
 
@@ -596,13 +582,15 @@ test "a refusal skips a word whose filters need too much memory, and names none 
   wide = Filter { coefficients: [1023, 1], scale_bits: 10 }
   found = Shortlist.of(keep_zero(), [long, wide], long, 0.5)
   answers = [3, 2, 1, 0].map(memory => answer_of(() => {
-    choose_or_name_word(Contest { found }, with_memory(with_word(12), memory))
+    decide(Contest { found }, with_memory(with_word(12), memory))
   }))
 
-  expect answers == [:refused(13), :refused(22), :refused(22), :too_wide_and_big(1)]
+  expect answers == [Refusal.too_wide(13), :too_wide(22), :too_wide(22), :too_wide_and_big(1)].map(
+    one => Answer.refused(one)
+  )
 
   widest = Contest { found: too_wide() }
-  expect choose_or_name_word(widest, with_memory(twelve_bits, 0)) fails TooWide { needed_bits: 33 }
+  expect decide(widest, with_memory(twelve_bits, 0)) fails :too_wide(33)
 }
 
 test "with little memory, a refusal still names just the narrowest word that would do" (seed: u8) {
@@ -613,14 +601,15 @@ test "with little memory, a refusal still names just the narrowest word that wou
   answer =
     answer_of(() => compile(wanted, taps, with_memory(with_words(1, words), memory), search_steps))
   match answer {
-    :refused(bits) if bits <= 32 => {
+    :refused(:too_wide(bits)) if bits <= 32 => {
       (named, narrower) = (with_words(bits, words), with_words(bits - 1, words))
       expect compile(wanted, taps, with_memory(named, memory), search_steps) succeeds
       expect compile(wanted, taps, with_memory(narrower, memory), search_steps) fails _
     }
-    :too_wide_and_big(least) => {
+    :refused(:too_wide_and_big(least)) => {
       widest = with_memory(with_words(32, words), memory)
-      expect answer_of(() => compile(wanted, taps, widest, search_steps)) is :too_big(needed)
+      expect answer_of(() => compile(wanted, taps, widest, search_steps))
+          is :refused(:too_big(needed))
         and memory < least <= needed
     }
     else => panic("these filters need words of 2 to 32 bits")

@@ -134,9 +134,10 @@ pub spec fn fits_on(code: [Instruction], processor: Processor) -> Bool {
     }
 }
 
-pub type Refusal =
-  | too_wide(needed_bits: Int)
-  | too_big(needed_words: Int)  // It's narrow enough, but needs more memory.
+// Why the checker turns one program down.
+pub type Rejection =
+  | too_wide(value_bits: Int)   // the width of its widest value, however many words that takes
+  | too_big(memory_words: Int)  // It's narrow enough, but needs more memory.
   | wrong_program               // It's malformed, or computes some other filter.
 
 pub fn verify(code: [Instruction], coefficients: [Int], processor: Processor) -> Firmware {
@@ -148,7 +149,7 @@ pub fn verify(code: [Instruction], coefficients: [Int], processor: Processor) ->
   claim succeeds == (computes(code, coefficients) and fits_on(code, processor))
   claim (fails :wrong_program) == not computes(code, coefficients)
 
-  // A refusal names the fewest bits that hold every value.
+  // A rejection names the fewest bits that hold every value.
   claim if fails :too_wide(needed) {
     needed > processor.word_bits * processor.words
       and every bits: Int { runs_in(code, processor.input, bits) == (bits >= needed) }
@@ -161,14 +162,14 @@ pub fn verify(code: [Instruction], coefficients: [Int], processor: Processor) ->
     }
   }
 
-  if code.is_empty() { fail Refusal.wrong_program }
+  if code.is_empty() { fail Rejection.wrong_program }
   for register, instruction in code {
-    if not instruction.reads_only_before(register) { fail Refusal.wrong_program }
+    if not instruction.reads_only_before(register) { fail Rejection.wrong_program }
   }
 
   responses = impulse.responses(code)
   if not impulse.is_same_filter(responses[code.size - 1], coefficients) {
-    fail Refusal.wrong_program
+    fail Rejection.wrong_program
   }
 
   var found = List<Range>(), widths = List<Int>(), widest = 0
@@ -194,10 +195,10 @@ pub fn verify(code: [Instruction], coefficients: [Int], processor: Processor) ->
 
   prove every bits: Int { runs_in(code, processor.input, bits) == (bits >= widest) }
 
-  if widest > processor.value_bits() { fail Refusal.too_wide(widest) }
+  if widest > processor.value_bits() { fail Rejection.too_wide(widest) }
   memory = count_memory(code, widths, processor)
   proof memory_is_least(code, processor.input, processor.word_bits, found, widths)
-  if not processor.has_memory_for(memory) { fail Refusal.too_big(memory) }
+  if not processor.has_memory_for(memory) { fail Rejection.too_big(memory) }
   Firmware { coefficients, processor, code, ranges: found, widths }
 }
 

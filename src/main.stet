@@ -11,6 +11,7 @@ import ./firmware { Firmware, MemoryWords, Processor, WordBits, WordCount }
 import ./gain
 import ./listing
 import ./ranges { InputRange }
+import ./refusal { Refusal }
 import ./report
 import ./request { Rate }
 import ./response
@@ -38,6 +39,11 @@ data Options {
 
 Options is cli.Cli {
   keep as "--keep BAND", suppress as "--suppress BAND", rate as "--rate HZ", mains as "--mains HZ"
+}
+
+fn Options.processor(self) -> Processor {
+  input = InputRange { low: @input_min, high: @input_max }
+  Processor { input, word_bits: @word_bits, words: @words, memory: @memory }
 }
 
 table Exit    | code: u8 {
@@ -98,16 +104,9 @@ fn run(options: Options) -> Exit {
 
   wanted = request.parse(options.rate, options.keep, options.suppress)
   refuse_same_file(options)
-  input = InputRange { low: options.input_min, high: options.input_max }
-  processor = Processor {
-    input,
-    word_bits: options.word_bits,
-    words: options.words,
-    memory: options.memory,
-  }
-
+  processor = options.processor()
   compiled = compiler.compile(wanted, options.taps, processor, options.search_steps)
-  scene = Scene { rate: wanted.rate, mains: options.mains, input }
+  scene = Scene { rate: wanted.rate, mains: options.mains, input: processor.input }
   swept = run_sweep(compiled.firmware, scene, options.samples, options.trace?.path())
   if options.program is some(file) {
     // Now that the trace exists, a link that led nowhere may lead to it.
@@ -179,24 +178,6 @@ inline fn save_unless_stopped(save: fn() fails io.Error) {
   if failure is some(e) { fail e }
 }
 
-fn width_need(needed_bits: Int, options: Options) -> Text {
-  in_words = if options.words > 1 { " in each of {options.words} words" } else { "" }
-  "{needed_bits} bits{in_words}, and the processor has {options.word_bits}"
-}
-
-fn memory_need(needed_words: Int, options: Options) -> Text {
-  most = options.memory else panic("only --memory limits the memory")
-  "{report.words_text(needed_words)} of memory, and the processor has {most}"
-}
-
-// It names no word, since none would do with this memory.
-fn width_and_memory_need(needed_words: Int, options: Options) -> Text {
-  word = options.word_bits.with_noun("bit")
-  "a word wider than {word} and at least {memory_need(needed_words, options)}"
-}
-
-fn refuse(need: Str) -> u8 { stop(:refused, "refused: the filter needs {need}") }
-
 fn stop(exit: Exit, message: Str) -> u8 {
   io.report(exit.code, "shiftadd: {system.unquoted_line(message)}")
 }
@@ -209,17 +190,13 @@ fn main() -> u8 {
   }
 
   claim if run called { (result == 0) == run returned :met }
-  claim if (run failed compiler.TooWide { .. }) { result == 3 }
-  claim if (run failed compiler.TooBig { .. }) { result == 3 }
-  claim if (run failed compiler.TooWideAndBig { .. }) { result == 3 }
+  claim if run failed Refusal(_) { result == 3 }
 
   options = cli.read<Options>("shiftadd") catch e { return cli.report(e) }
   exit = run(options) catch failure {
     return match failure {
       request.BadRequest(bad) => stop(:bad_request, bad.message)
-      compiler.TooWide(wide) => refuse(width_need(wide.needed_bits, options))
-      compiler.TooBig(big) => refuse(memory_need(big.needed_words, options))
-      compiler.TooWideAndBig(both) => refuse(width_and_memory_need(both.needed_words, options))
+      Refusal(refused) => stop(:refused, report.describe_refusal(refused, options.processor()))
       SameFile(_) => stop(:bad_request, "--program and --trace are the same file")
       io.Error(error) => stop(:not_written, "{error}")
     }

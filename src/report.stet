@@ -1,4 +1,4 @@
-// The report on a compiled filter.
+// The report on a compiled filter, and the wording of a refusal.
 import unicode
 import ./compiler { Compiled }
 import ./digits
@@ -6,6 +6,7 @@ import ./emit { emit }
 import ./firmware { Firmware, Processor }
 import ./gain { meets }
 import ./program
+import ./refusal { Refusal }
 import ./request { Request }
 import ./response { BandResponse, Filter, Reading, decibels }
 import ./sweep { Power, Sweep }
@@ -200,8 +201,31 @@ fn widths_section(built: Firmware) -> Text {
     + indented_table(rows, [unicode.Align.left] + List.filled(rows[0].size, unicode.Align.right))
 }
 
+pub fn describe_refusal(refused: Refusal, processor: Processor) -> Text {
+  need = match refused {
+    :too_wide(word_bits) => word_need(word_bits, processor)
+    :too_big(memory_words) => memory_need(memory_words, processor)
+    :too_wide_and_big(memory_words) => {
+      word = processor.word_bits.with_noun("bit")
+      "a word wider than {word} and at least {memory_need(memory_words, processor)}"
+    }
+  }
+
+  "refused: the filter needs {need}"
+}
+
+fn word_need(word_bits: Int, processor: Processor) -> Text {
+  in_words = if processor.words > 1 { " in each of {processor.words} words" } else { "" }
+  "{word_bits} bits{in_words}, and the processor has {processor.word_bits}"
+}
+
+fn memory_need(memory_words: Int, processor: Processor) -> Text {
+  most = processor.memory else panic("only a limited memory is too small")
+  "{words_text(memory_words)} of memory, and the processor has {most}"
+}
+
 // Unlike `with_noun`, it has no commas, so the number can be given to `--memory`.
-pub fn words_text(count: Int) -> Text {
+fn words_text(count: Int) -> Text {
   if count == 1 { "1 word" } else { "{count} words" }
 }
 
