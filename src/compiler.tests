@@ -1,11 +1,16 @@
 import random
+import ./choice { choose }
 import ./compiler_helpers {
   Answer, answer_of, is_met, keep_zero, listed_delays, needs_33_bits, odd_request, plain_choice,
   processor_of, short_request, shortlist_of,
 }
 import ./digits
+import ./emit { emit }
 import ./helpers { firmware_for }
-import ./response { Grid }
+import ./program
+import ./ranges { InputRange }
+import ./refusal { Refusal }
+import ./response { Filter, Grid }
 import ./shortlist { error_of }
 
 const steps = 2000
@@ -32,15 +37,6 @@ test "a refusal names the narrowest word that would do" {
 
   compiled = compile(wanted, 15, processor_of(needed), steps)
   expect compiled.firmware.widths.max() == needed and is_met(wanted, compiled.filter)
-}
-
-test "the cheapest filter that fits is chosen" {
-  wide = Filter { coefficients: [1024, 1], scale_bits: 0 }
-  dear = Filter { coefficients: [7, 1], scale_bits: 0 }
-  narrow = Filter { coefficients: [2, 1], scale_bits: 0 }
-  expect cheapest_that_fits([dear, wide], processor_of(32)).0 == wide
-  expect cheapest_that_fits([dear, wide], processor_of(16)).0 == dear
-  expect cheapest_that_fits([wide, narrow, dear], processor_of(32)).0 == narrow
 }
 
 test "the search saves additions over rounding, and with no steps, rounding is what's left" {
@@ -225,14 +221,6 @@ fn made_up_shortlist(edit rng: random.Rng) -> Shortlist {
   shortlist_of(filters, least_error)
 }
 
-test "a filter that meets the request beats a cheaper and narrower one that doesn't" {
-  short = Filter { coefficients: [2], scale_bits: 0 }
-  met = Filter { coefficients: [7, 1], scale_bits: 3 }
-  found = shortlist_of([short, met], least_error: 1.01)
-  expect choose(found, processor_of(32)).filter == met
-  expect choose(found, processor_of(each(12, 13, 14))) fails :too_wide(15)
-}
-
 // Takes the answers for words of 12 bits and up, as far as a program or the word just before one.
 fn expect_refusals_name_narrowest_word(answers: [Answer]) {
   narrowest = answers.find_where(answer => answer is :program(_, _)) else answers.size
@@ -344,14 +332,6 @@ test "a tie between spares goes to the fewest bits, and then to the shorter leng
     == :program(narrow, narrow)
 }
 
-test "the filter with the fewest additions of words is chosen, even if it has more sums" {
-  wide = Filter { coefficients: [1024, 1, 1024], scale_bits: 0 }
-  narrow = Filter { coefficients: [1, 1, 1, 1], scale_bits: 0 }
-  expect cheapest_that_fits([narrow, wide], processor_of(32, 2)).0 == wide
-  expect cheapest_that_fits([wide, narrow], processor_of(16, 2)).0 == narrow
-  expect cheapest_that_fits([wide, narrow], processor_of(4, 3)) fails :too_wide(5)
-}
-
 test "a usual length wins a tie with a spare, but not against fewer bits" {
   narrow = Filter { coefficients: [3, 1], scale_bits: 2 }
   twin = Filter { coefficients: [3, 1, 0], scale_bits: 2 }
@@ -420,38 +400,6 @@ test "a refusal names the narrowest word that would do with that many words" (se
   expect compile(wanted, taps, processor_of(needed, words), search_steps) succeeds
   expect answer_of(() => compile(wanted, taps, processor_of(needed - 1, words), search_steps))
     == :refused(:too_wide(needed))
-}
-
-test "a filter that needs too much memory is passed over, and one that's too wide isn't named" {
-  long = Filter { coefficients: [1, 0, 0, 1], scale_bits: 0 }
-  dear = Filter { coefficients: [7, 0, 1], scale_bits: 0 }
-  wide = Filter { coefficients: [1024, 1], scale_bits: 0 }
-  filters = each([long, dear, wide], [wide, dear, long])
-  expect cheapest_that_fits(filters, processor_of(16, memory: 3)).0 == long
-  expect cheapest_that_fits(filters, processor_of(16, memory: 2)).0 == dear
-  expect cheapest_that_fits(filters, processor_of(16, memory: each(0, 1))) fails :too_big(2)
-}
-
-test "the cheapest rival in the memory is chosen, or the least memory is named" (seed: u16) {
-  var rng = random.new(seed)
-  shortlists = List.filled_by(1 + rng.below(3), _ => {
-    filters = List.filled_by(1 + rng.below(3), _ => made_up_filter(edit rng))
-    shortlist_of(filters)
-  })
-
-  processor = processor_of(6 + rng.below(10), 1 + rng.below(3), memory: rng.below(8))
-  unlimited = Processor { ..processor, memory: none }
-  answer = answer_of(() => cheapest_of(shortlists, processor))
-  expect answer
-    == (plain_choice(shortlists, processor)
-      else answer_of(() => cheapest_of(shortlists, unlimited)))
-}
-
-// It meets `keep_zero`. Many of these cost the same, and differ in memory.
-fn made_up_filter(edit rng: random.Rng) -> Filter {
-  (scale_bits, last) = (rng.below(7), 1 + rng.below(12))
-  gap = List.filled(rng.below(4), digits.Coefficient(0))
-  Filter { coefficients: [(1 << scale_bits) - last] + gap + [last], scale_bits }
 }
 
 test "a program that fits the memory is left as it was, and one that doesn't gives way" (seed: u8) {

@@ -1,6 +1,6 @@
 // What the tests of the compiler, the lengths and the choice share.
 import random
-import ./compiler { Compiled }
+import ./choice { Compiled }
 import ./firmware { Firmware, MemoryWords, Processor, WordBits, WordCount }
 import ./helpers { firmware_for }
 import ./listing

@@ -1,6 +1,6 @@
 // The report on a compiled filter, and the wording of a refusal.
 import unicode
-import ./compiler { Compiled }
+import ./choice { Compiled }
 import ./digits
 import ./emit { emit }
 import ./firmware { Firmware, Processor }

@@ -1,6 +1,6 @@
 // Why the choice is the cheapest, only gets cheaper with more words, and is left alone by a memory
 // that it fits in.
-part of compiler
+part of choice
 
 // With more words, the same filters are never refused, and never cost more additions. Nothing calls
 // this, which is only here to be proved.
