@@ -1,21 +1,13 @@
-// Takes a request through every stage, and chooses the cheapest program that's good enough.
-import cores
-import parallel
+// Takes a request through every stage, and gives the cheapest program that's good enough.
+//
+// src/lengths.stet says which lengths compete, src/shortlist.stet finds filters at those lengths,
+// and src/choice.stet chooses one that fits. If none does, src/refusal.stet decides what to name.
 import ./choice { Compiled }
 import ./design { Taps }
 import ./firmware { Processor }
+import ./lengths { Contest }
 import ./refusal
 import ./request { Request }
-import ./shortlist { Shortlist }
-
-// A design with no more error than this leaves room for coarse rounding.
-const roomy_design_error = 0.97
-
-// With no number of taps, some of these compete if nothing at the usual lengths fits in one word.
-const spare_taps: List<Taps> = [
-  3, 5, 7, 9, 11, 13, 15, 17, 21, 25, 29, 33, 41, 49, 57, 65, 81, 97, 113, 129, 161, 193, 225, 257,
-  321, 385, 449, 511,
-]
 
 // With no number of taps, it chooses one. Each search takes `search_steps`.
 pub fn compile(
@@ -34,115 +26,4 @@ fn decide(contest: Contest, processor: Processor) -> Compiled {
   contest.choose(processor) catch refused {
     fail refusal.to_report(refused, processor, wider => { _ = contest.choose(wider) })
   }
-}
-
-// The filters that compete for a request.
-type Contest {
-  found: Shortlist,  // at the length that answers the given number of taps, or at the usual lengths
-  spares: Spares? = none,
-}
-
-// In a word narrower than `usual_word_bits`, the rivals compete in place of the usual lengths
-// alone.
-type Spares { usual_word_bits: Int, rivals: List<Shortlist> }
-
-// The spares compete just if there's no number of taps, and nothing at the usual lengths fits in
-// one word. The number of words has no say in that, so more can't cost additions. Nor has the
-// memory.
-fn Contest.new(request: Request, taps: Taps?, processor: Processor, search_steps: Size) -> Contest {
-  if taps is some(count) {
-    return Contest { found: shortlist_for(request, count, search_steps) }
-  }
-
-  counts = usual_lengths(request)
-  usual = Shortlist(request, counts, search_steps)
-  usual_word_bits = choice.wider_word_needed(usual.filters, processor.input, processor.word_bits)
-    else return Contest { found: usual }
-
-  shortest = counts.min() else panic("a length was tried")
-  spares = cores.map(spare_lengths(shortest), count => Shortlist(request, [count], search_steps))
-  Contest.with_spares(usual, usual_word_bits, spares)
-}
-
-fn Contest.with_spares(usual: Shortlist, usual_word_bits: Int, spares: [Shortlist]) -> Contest {
-  proved require every spare in spares { identical(spare.request, usual.request) }
-
-  Contest { found: usual, spares: Spares { usual_word_bits, rivals: rivals(usual, spares) } }
-}
-
-// The processor's word may be wider than the one that the contest was made for. The answer is then
-// just what it would have been with that word from the start.
-fn Contest.choose(self, processor: Processor) -> Compiled {
-  if @spares is some(spares) and processor.word_bits < spares.usual_word_bits {
-    return choice.cheapest_of(spares.rivals, processor) catch refused {
-      // A word that holds a usual filter would do as well, even if that filter isn't a rival.
-      fail refusal.mildest([refused, :too_wide(spares.usual_word_bits)])
-    }
-  }
-
-  choice.choose(@found, processor)
-}
-
-// The filters for a number of taps. If that length doesn't meet the request, a shorter one may.
-fn shortlist_for(request: Request, taps: Taps, search_steps: Size) -> Shortlist {
-  claim every filter in result.filters { filter.coefficients.size <= taps }
-
-  var found = Shortlist(request, [taps], search_steps)
-
-  // An even length has no gain at half the rate, so one tap fewer can be far better.
-  if taps % 2 == 0 and not found.is_met {
-    found = even_or_odd(found, Shortlist(request, [taps - 1], search_steps))
-  }
-
-  if found.is_met { return found }
-
-  // A longer design can be harder to round. These are odd, so only `taps - 1` is left out.
-  for count in usual_lengths(request, most: taps - 2) {
-    shorter = Shortlist(request, [count], search_steps)
-    if shorter.is_met { return shorter }
-  }
-
-  found
-}
-
-// The usual lengths come first, so they win a tie. They can only fall short if every spare does.
-fn rivals(usual: Shortlist, spares: [Shortlist]) -> List<Shortlist> {
-  proved require every spare in spares { identical(spare.request, usual.request) }
-
-  // A spare that falls short is never taken, and nor is anything else once one meets the request.
-  claim every rival in result {
-    rival.is_met or (identical(rival, usual) and every spare in spares { not spare.is_met })
-  }
-
-  met = spares.filter(spare => spare.is_met)
-  if usual.is_met or met.is_empty() { [usual] + met } else { met }
-}
-
-// Chooses between an even length that doesn't meet the request, and one tap fewer.
-fn even_or_odd(take even: Shortlist, take odd: Shortlist) -> Shortlist {
-  if odd.is_met or odd.least_error < even.least_error { odd } else { even }
-}
-
-// The lengths that are tried with no number of taps, shortest first, as far as `most`. A longer
-// filter than is needed can be cheaper, since it has room for more of its taps to be 0.
-fn usual_lengths(request: Request, most: Int = design.max_taps) -> List<Taps> {
-  claim every count in result { count <= most }
-
-  // These are usually close, but for a shallow cut, the room can take many times the taps.
-  [fewest, roomy] = parallel.map(
-    [1.0, roomy_design_error],
-    limit => design.fewest_taps(request, limit, most),
-  ) else panic("there are two limits")
-  counts = and_longer(fewest).filter(count => count < roomy) + and_longer(roomy)
-  counts.filter(count => count <= most)
-}
-
-fn and_longer(taps: Taps) -> List<Taps> {
-  extra = [0, 3, 8, 20].map(percent => (taps * percent).ceil_div(100).round_up(2))
-  Set.of(extra).keys().filter_map(count => Taps.of(taps + count))
-}
-
-// A longer filter can be rounded more coarsely, so it may fit a narrower word.
-fn spare_lengths(shortest: Taps) -> List<Taps> {
-  spare_taps.filter(count => shortest <= count <= 3 * shortest)
 }
