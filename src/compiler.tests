@@ -1,3 +1,4 @@
+// Tests of `compile` as a whole. Those of the lengths and of the choice are beside their modules.
 import random
 import ./compiler_helpers {
   Answer, answer_of, is_met, listed_delays, needs_33_bits, odd_request, processor_of, short_request,
@@ -17,6 +18,25 @@ const steps = 2000
 
 fn low_pass() -> Request { request.parse(1000, ["0-100"], ["220-500:35"]) }
 
+// Its tolerances are near the limits, and its deep band is a hair from its kept one or from an end
+// of the spectrum. Floats can hardly design for these.
+fn extreme_request(edit rng: random.Rng) -> Request {
+  hair = 2000.0 * 10.0.pow(-8.0 - 6.0 * rng.float())
+  kept = [0.0, 2000.0, 100.0 + 1800.0 * rng.float()][rng.below(3)]
+  beside = if kept > 1000.0 { kept - hair } else { kept + hair }
+  suppressed = [beside, hair, 2000.0 - hair][rng.below(3)]
+  (ripple, suppression) = ([0.0001, 0.5, 20.0][rng.below(3)], [180, 190, 200][rng.below(3)])
+  request.parse(4000, ["{kept.to_fixed(20)}:{ripple}"], ["{suppressed.to_fixed(20)}:{suppression}"])
+}
+
+// It may have no number of taps, or too few.
+fn drawn_job(edit rng: random.Rng) -> (Request, Taps?, Size) {
+  taps = if rng.chance(0.3) { none } else { Taps.of(3 + rng.below(10)) }
+  (short_request(edit rng), taps, [0, 200][rng.below(2)])
+}
+
+// The response
+
 test "a request is met, with any number of taps that's enough" {
   compiled = compile(low_pass(), each(none, 16, 19), processor_of(32), steps)
   expect is_met(low_pass(), compiled.filter)
@@ -28,15 +48,17 @@ test "too few taps give a shortfall that's close to the least possible" {
   expect error_of(Grid(low_pass()), compiled.filter) < design.design(low_pass(), 7).error * 1.04
 }
 
-test "a refusal names the narrowest word that would do" {
-  wanted = low_pass()
-  needed = answer_of(() => compile(wanted, 15, processor_of(12), steps)).named_word()
-    else panic("it's refused")
-  expect needed > 12
-  expect compile(wanted, 15, processor_of(needed - 1), steps) fails :too_wide(_)
+test "a request that's far out of reach may give silence" {
+  wanted = request.parse(4000, ["0-400"], ["450-2000:100"])
+  expect compile(wanted, each(7, 8), processor_of(32), steps).filter.coefficients == [0]
+}
 
-  compiled = compile(wanted, 15, processor_of(needed), steps)
-  expect compiled.firmware.widths.max() == needed and is_met(wanted, compiled.filter)
+test "a narrow notch is as deep in its middle as it's said to be" {
+  wanted = request.parse(4000, ["0"], ["699.95-700.05:160"])
+  one_bit = Processor { input: InputRange { low: 0, high: 1 }, word_bits: 32 }
+  compiled = compile(wanted, 5, one_bit, 0)
+  middle = request.parse(4000, ["0"], ["700:160"])
+  expect is_met(middle, compiled.filter) or not is_met(wanted, compiled.filter)
 }
 
 test "the search saves additions over rounding, and with no steps, rounding is what's left" {
@@ -70,17 +92,6 @@ test "neither the search nor a narrow word gives up the response, for any reques
   expect compiled.firmware.additions() <= program.count_sums(merged)
 }
 
-// Its tolerances are near the limits, and its deep band is a hair from its kept one or from an end
-// of the spectrum. Floats can hardly design for these.
-fn extreme_request(edit rng: random.Rng) -> Request {
-  hair = 2000.0 * 10.0.pow(-8.0 - 6.0 * rng.float())
-  kept = [0.0, 2000.0, 100.0 + 1800.0 * rng.float()][rng.below(3)]
-  beside = if kept > 1000.0 { kept - hair } else { kept + hair }
-  suppressed = [beside, hair, 2000.0 - hair][rng.below(3)]
-  (ripple, suppression) = ([0.0001, 0.5, 20.0][rng.below(3)], [180, 190, 200][rng.below(3)])
-  request.parse(4000, ["{kept.to_fixed(20)}:{ripple}"], ["{suppressed.to_fixed(20)}:{suppression}"])
-}
-
 test "every request gives a program or a refusal, however extreme" (seed: u16) {
   set_time_limit(120s)
   var rng = random.new(seed)
@@ -92,24 +103,7 @@ test "every request gives a program or a refusal, however extreme" (seed: u16) {
   }
 }
 
-test "a narrow notch is as deep in its middle as it's said to be" {
-  wanted = request.parse(4000, ["0"], ["699.95-700.05:160"])
-  one_bit = Processor { input: InputRange { low: 0, high: 1 }, word_bits: 32 }
-  compiled = compile(wanted, 5, one_bit, 0)
-  middle = request.parse(4000, ["0"], ["700:160"])
-  expect is_met(middle, compiled.filter) or not is_met(wanted, compiled.filter)
-}
-
-test "a request that's far out of reach may give silence" {
-  wanted = request.parse(4000, ["0-400"], ["450-2000:100"])
-  expect compile(wanted, each(7, 8), processor_of(32), steps).filter.coefficients == [0]
-}
-
-// It may have no number of taps, or too few.
-fn drawn_job(edit rng: random.Rng) -> (Request, Taps?, Size) {
-  taps = if rng.chance(0.3) { none } else { Taps.of(3 + rng.below(10)) }
-  (short_request(edit rng), taps, [0, 200][rng.below(2)])
-}
+// More words, and less memory
 
 test "with more words, a request that was met still is, and costs no more" (seed: u8) {
   set_time_limit(120s)
@@ -123,18 +117,6 @@ test "with more words, a request that was met still is, and costs no more" (seed
   more = Processor { ..fewer, words: rng.between(words + 1, 8) }
   after = compile(wanted, taps, more, search_steps)
   expect is_met(wanted, after.filter) and after.firmware.additions() <= before.firmware.additions()
-}
-
-test "a refusal names the narrowest word that would do with that many words" (seed: u8) {
-  set_time_limit(120s)
-  var rng = random.new(seed)
-  (wanted, taps, search_steps) = drawn_job(edit rng)
-  words = 2 + rng.below(3)
-  needed = answer_of(() => compile(wanted, taps, processor_of(1, words), search_steps)).named_word()
-    else return  // Silence fits any word.
-  expect compile(wanted, taps, processor_of(needed, words), search_steps) succeeds
-  expect answer_of(() => compile(wanted, taps, processor_of(needed - 1, words), search_steps))
-    == :refused(:too_wide(needed))
 }
 
 test "a program that fits the memory is left as it was, and one that doesn't gives way" (seed: u8) {
@@ -159,20 +141,29 @@ test "a program that fits the memory is left as it was, and one that doesn't giv
   expect is_met(wanted, after.filter) == is_met(wanted, before.filter)
 }
 
-test "a refusal skips a word whose filters need too much memory, and names none if all do" {
-  long = Filter { coefficients: [1, 0, 0, 1], scale_bits: 1 }
-  wide = Filter { coefficients: [1023, 1], scale_bits: 10 }
-  found = shortlist_of([long, wide])
-  answers = [3, 2, 1, 0].map(memory => answer_of(() => {
-    decide(Contest.without_spares(found), processor_of(12, memory: memory))
-  }))
+// What a refusal names
 
-  expect answers == [Refusal.too_wide(13), :too_wide(22), :too_wide(22), :too_wide_and_big(1)].map(
-    one => Answer.refused(one)
-  )
+test "a refusal names the narrowest word that would do" {
+  wanted = low_pass()
+  needed = answer_of(() => compile(wanted, 15, processor_of(12), steps)).named_word()
+    else panic("it's refused")
+  expect needed > 12
+  expect compile(wanted, 15, processor_of(needed - 1), steps) fails :too_wide(_)
 
-  widest = Contest.without_spares(shortlist_of([needs_33_bits]))
-  expect decide(widest, processor_of(32, memory: 0)) fails :too_wide(33)
+  compiled = compile(wanted, 15, processor_of(needed), steps)
+  expect compiled.firmware.widths.max() == needed and is_met(wanted, compiled.filter)
+}
+
+test "a refusal names the narrowest word that would do with that many words" (seed: u8) {
+  set_time_limit(120s)
+  var rng = random.new(seed)
+  (wanted, taps, search_steps) = drawn_job(edit rng)
+  words = 2 + rng.below(3)
+  needed = answer_of(() => compile(wanted, taps, processor_of(1, words), search_steps)).named_word()
+    else return  // Silence fits any word.
+  expect compile(wanted, taps, processor_of(needed, words), search_steps) succeeds
+  expect answer_of(() => compile(wanted, taps, processor_of(needed - 1, words), search_steps))
+    == :refused(:too_wide(needed))
 }
 
 test "with little memory, a refusal still names just the narrowest word that would do" (seed: u8) {
@@ -194,4 +185,19 @@ test "with little memory, a refusal still names just the narrowest word that wou
     }
     else => panic("these filters need words of 2 to 32 bits")
   }
+}
+
+test "a refusal skips a word whose filters need too much memory, and names none if all do" {
+  long = Filter { coefficients: [1, 0, 0, 1], scale_bits: 1 }
+  wide = Filter { coefficients: [1023, 1], scale_bits: 10 }
+  found = shortlist_of([long, wide])
+  answers = [3, 2, 1, 0].map(memory => answer_of(() => {
+    decide(Contest.without_spares(found), processor_of(12, 1, memory))
+  }))
+
+  expected: List<Refusal> = [:too_wide(13), :too_wide(22), :too_wide(22), :too_wide_and_big(1)]
+  expect answers == expected.map(refused => Answer.refused(refused))
+
+  widest = Contest.without_spares(shortlist_of([needs_33_bits]))
+  expect decide(widest, processor_of(32, memory: 0)) fails :too_wide(33)
 }
