@@ -41,17 +41,17 @@ fn Scene.wave(self, hz: Int, share: F64) -> List<F64> {
 }
 
 // Fills a slice with the samples from the start of a pass on.
-pub fn Recorder.record(self, first_pass: Size, edit samples: [i32], with_coins: Bool = true) {
+pub fn Recorder.record(self, first_pass: Size, edit samples: [i32], with_coin: Bool = true) {
   var done = 0
   if @tables is some(tables) {
     while samples.size - done >= passes_at_once * pass_size {
-      @scene.record_group(tables, first_pass + done / pass_size, edit samples[done..], with_coins)
+      @scene.record_group(tables, first_pass + done / pass_size, edit samples[done..], with_coin)
       done += passes_at_once * pass_size
     }
 
     if samples.size - done > pass_size / 2 {
       var group = List.filled(passes_at_once * pass_size, i32(0))
-      @scene.record_group(tables, first_pass + done / pass_size, edit group, with_coins)
+      @scene.record_group(tables, first_pass + done / pass_size, edit group, with_coin)
       samples[done..].copy_from(group[..samples.size - done])
       return
     }
@@ -59,7 +59,7 @@ pub fn Recorder.record(self, first_pass: Size, edit samples: [i32], with_coins: 
 
   for at in done..samples.size by pass_size {
     size = min(samples.size - at, pass_size)
-    samples[at..][..size].copy_from(@scene.pass(first_pass + at / pass_size, size, with_coins))
+    samples[at..][..size].copy_from(@scene.pass(first_pass + at / pass_size, size, with_coin))
   }
 }
 
@@ -68,7 +68,7 @@ simd fn Scene.record_group(
   tables: Tables,
   first_pass: Size,
   edit samples: [i32],
-  with_coins: Bool,
+  with_coin: Bool,
 ) {
   require samples.size >= passes_at_once * pass_size
 
@@ -84,7 +84,7 @@ simd fn Scene.record_group(
     for generator in 0..generator_count {
       number = generator % passes_at_once
       (pass, offset) = (first_pass + number, start + generator / passes_at_once * (pass_size / 2))
-      has_coin = with_coins and coin_start <= offset < coin_start + stretch_size
+      has_coin = with_coin and coin_start <= offset < coin_start + stretch_size
       nearnesses = tables.nearness[if has_coin { offset - coin_start } else { 0 }..][..piece_size]
       time = (pass * pass_size + offset) % @rate
       first = tables.hum[0][time..][..piece_size]

@@ -1,6 +1,7 @@
 // The report on a compiled filter, and the wording of a refusal.
 import unicode
 import ./choice { Compiled }
+import ./contrast { Power }
 import ./digits
 import ./emit { emit }
 import ./firmware { Firmware, Processor }
@@ -9,7 +10,7 @@ import ./program
 import ./refusal { Refusal }
 import ./request { Request }
 import ./response { BandResponse, Filter, Reading, decibels }
-import ./sweep { Power, Sweep }
+import ./sweep { Sweep }
 
 const line_width = 80
 

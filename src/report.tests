@@ -1,8 +1,8 @@
 import random
+import ./contrast { Finding }
 import ./helpers { firmware_for }
 import ./ranges { InputRange }
 import ./scene { Coin, Scene }
-import ./sweep { Finding }
 
 test "a whole report, worked by hand" {
   wanted = request.parse(4000, ["0-400:1"], ["1600-2000:30"])

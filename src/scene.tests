@@ -6,17 +6,17 @@ test "a pass stays inside any input range, at any rate" (scene: Scene, pass: u32
 
 test "leaving out the coin leaves the same hum and hiss" (rate: u16, pass: u16) {
   scene = Scene { rate: 1 + Int(rate), mains: 50, input: InputRange { low: -30_000, high: 30_000 } }
-  (whole, bare) = (scene.pass(pass), scene.pass(pass, with_coin: false))
+  (with_coin, without_coin) = (scene.pass(pass), scene.pass(pass, with_coin: false))
   loudness = loudness_for(random.stream(0, pass).float())
   for at in 0..pass_size {
     if not coin_start <= at < coin_start + stretch_size {
-      expect whole[at] == bare[at]
+      expect with_coin[at] == without_coin[at]
       continue
     }
 
     ring = tone(coin_in(pass).hz, scene.seconds_at(pass * pass_size + at))
     coin = 30_000.0 * loudness * nearness(at - coin_start) * ring
-    expect (F64(whole[at] - bare[at]) - coin).abs() <= 1.0
+    expect (F64(with_coin[at] - without_coin[at]) - coin).abs() <= 1.0
   }
 }
 
@@ -32,11 +32,11 @@ test "the tones hold up late in a very long run" {
 
 fn expect_same_samples(scene: Scene, first_pass: Size, size: Size) {
   recorder = Recorder(scene, 1 << 40)
-  for with_coins in [true, false] {
+  for with_coin in [true, false] {
     var samples = List.filled(size, i32(0))
-    recorder.record(first_pass, edit samples, with_coins)
+    recorder.record(first_pass, edit samples, with_coin)
     for number, recorded in samples.chunks(pass_size) {
-      expect recorded == scene.pass(first_pass + number, recorded.size, with_coins)
+      expect recorded == scene.pass(first_pass + number, recorded.size, with_coin)
     }
   }
 }

@@ -1,25 +1,18 @@
-// Runs a program over the scene, and measures how far each coin stands out from the hum.
+// Runs a program over the scene, in legs that share the cores.
 import cores
 import file_changes { Writer }
 import parallel
 import tasks
+import ./contrast { Finding }
 import ./design { max_taps }
 import ./firmware { Firmware }
 import ./machine { Machine, Mismatch, Outputs }
 import ./program
-import ./scene {
-  Coin, Recorder, Scene, coin_in, coin_start, pass_size, passes_at_once, stretch_size,
-}
+import ./scene { Coin, Recorder, Scene, coin_start, pass_size, passes_at_once }
 import ./simulator
 import ./trace_lines
 
 part proofs/sweep
-
-// The signal's power in a coin's stretch, and what it would be there without the coin, added up
-// over the passes.
-pub data Power { without_coin: F64 = 0.0, with_coin: F64 = 0.0 }
-
-pub data Finding { passes: Size = 0, before: Power = Power {}, after: Power = Power {} }
 
 pub data Sweep { scene: Scene, samples: Size, findings: Map<Coin, Finding> }
 
@@ -43,7 +36,9 @@ pub fn sweep(built: Firmware, scene: Scene, samples: Size) -> Sweep {
       course.run(first + number, (_, _) => {}).passes
     })
 
-    for number, passes in legs { tally(edit findings, (first + number) * leg_passes, passes) }
+    for number, passes in legs {
+      contrast.tally(edit findings, (first + number) * leg_passes, passes)
+    }
   }
 
   Sweep { scene, samples, findings }
@@ -78,7 +73,7 @@ pub fn traced_sweep(built: Firmware, scene: Scene, samples: Size, edit out: Writ
     leg => if tasks.yield_now() { course.run_traced(leg) } else { fail Canceled {} },
     (edit total, take traced) => {
       total.0.add(traced.lines)
-      tally(edit total.1, traced.leg * course.leg_passes, traced.passes)
+      contrast.tally(edit total.1, traced.leg * course.leg_passes, traced.passes)
     },
   )
 
@@ -95,16 +90,6 @@ fn Course.run_traced(self, leg: Size) -> Traced {
   })
 
   Traced { leg, passes: take ran.passes, lines }
-}
-
-// Floats round differently in another order, so the passes have to be added in turn.
-fn tally(edit findings: Map<Coin, Finding>, first_pass: Size, passes: [Finding]) {
-  for number, found in passes {
-    edit finding = findings.get_or_insert(coin_in(first_pass + number), Finding {})
-    finding.passes += found.passes
-    finding.before.add(found.before)
-    finding.after.add(found.after)
-  }
 }
 
 // What all of the legs share.
@@ -192,10 +177,10 @@ fn Course.run(self, leg: Size, visit: fn([i32], Outputs)) -> Leg {
   size = min(@samples - leg * @leg_size(), @leg_size() + @run_up)
   var history = List.filled(@run_up + size, i32(0))
   @recorder.record(leg * @leg_passes, edit history[@run_up..])
-  var coinless = List.filled(size / pass_size * pass_size, i32(0))
-  @recorder.record(leg * @leg_passes, edit coinless, with_coins: false)
+  var without_coin = List.filled(size / pass_size * pass_size, i32(0))
+  @recorder.record(leg * @leg_passes, edit without_coin, with_coin: false)
   skipped = if leg > 0 { min(@run_up, size) } else { 0 }
-  ran = @run_passes(history, coinless, skipped, visit) catch fault {
+  ran = @run_passes(history, without_coin, skipped, visit) catch fault {
     match fault {
       simulator.Overflow(e) => panic("register {e.register} overflowed its width")
       Mismatch(_) => panic("the simulator's output differs from multiplying and summing")
@@ -214,12 +199,12 @@ fn Course.run(self, leg: Size, visit: fn([i32], Outputs)) -> Leg {
   ran
 }
 
-// The history is a run-up of zeros, and then the leg's samples. `coinless` has its whole passes, as
-// they'd be without their coins.
+// The history is a run-up of zeros, and then the leg's samples. `without_coin` has its whole
+// passes, as they'd be without their coins.
 fn Course.run_passes(
   self,
   history: [i32],
-  coinless: [i32],
+  without_coin: [i32],
   skipped: Size,
   visit: fn([i32], Outputs),
 ) -> Leg {
@@ -234,7 +219,7 @@ fn Course.run_passes(
 
   // Neither check can fail, for samples in the declared range.
   claim if @built.processor.input.allows(history[@run_up..])
-      and @built.processor.input.allows(coinless) {
+      and @built.processor.input.allows(without_coin) {
     succeeds
   }
 
@@ -249,7 +234,9 @@ fn Course.run_passes(
     inputs = samples[at..][..count]
     var outputs = running.run(@built, history, at, count)
     if count == pass_size {
-      ran.passes.push(@measure(inputs, outputs, coinless[at..][..count]))
+      found =
+        contrast.measure(@machine, @built, @run_up, without_coin[at..][..count], inputs, outputs)
+      ran.passes.push(found)
     }
 
     from = if at == 0 { skipped } else { 0 }
@@ -259,90 +246,4 @@ fn Course.run_passes(
   }
 
   ran
-}
-
-// Compares a pass's coin's stretch with the same stretch of `coinless`, before and after the
-// filter.
-fn Course.measure(self, inputs: [i32], outputs: Outputs, coinless: [i32]) -> Finding {
-  require inputs.size == pass_size, coinless.size == pass_size
-  claim if @built.processor.input.allows(coinless) { succeeds }
-
-  // Of `coinless`, it only runs the samples that the delayed stretch depends on.
-  delayed_start = coin_start + @run_up / 2
-  needed = coinless[delayed_start - @run_up..delayed_start + stretch_size]
-  var running = copy @machine
-  bare_outputs = running.run(@built, List.filled(@run_up, i32(0)) + needed, 0, needed.size)
-
-  (bare, heard) = (coinless[coin_start..], inputs[coin_start..])
-  match (bare_outputs, outputs) {
-    (:narrow(without), :narrow(given)) =>
-      Finding.of_narrow(bare, heard, without[@run_up..], given[delayed_start..])
-    (:wide(without), :wide(given)) => Finding {
-      passes: 1,
-      before: Power.of(bare.map(sample => i128(sample)), heard.map(sample => i128(sample))),
-      after: Power.of(without[@run_up..], given[delayed_start..]),
-    }
-    else => panic("one machine's outputs are all of one kind")
-  }
-}
-
-fn Power.add(edit self, other: Power) {
-  @without_coin += other.without_coin
-  @with_coin += other.with_coin
-}
-
-// Each starts with its stretch. The power there is its variance, since a steady offset isn't heard.
-fn Power.of(without_coin: [i128], with_coin: [i128]) -> Power {
-  Power {
-    without_coin: variance(without_coin[..stretch_size]),
-    with_coin: variance(with_coin[..stretch_size]),
-  }
-}
-
-fn variance(stretch: [i128]) -> F64 {
-  middle = F64(stretch.sum()) / stretch_size
-  var total = 0.0
-  for number in stretch { total += (F64(number) - middle).powi(2) }
-  total / stretch_size
-}
-
-// Each of the four sums is added up in order, and they're interleaved so that no addition waits for
-// the one before.
-simd fn Finding.of_narrow(
-  bare_inputs: [i32],
-  inputs: [i32],
-  bare_outputs: [i32],
-  outputs: [i32],
-) -> Finding {
-  (a, b) = (bare_inputs[..stretch_size], inputs[..stretch_size])
-  (c, d) = (bare_outputs[..stretch_size], outputs[..stretch_size])
-  means = [mean(a), mean(b), mean(c), mean(d)]
-  var totals = [0.0; 4]
-  for block in 0..stretch_size / 4 {
-    var squares = [[0.0; 4]; 4]
-    for k in 0..4 {
-      squares[0][k] = (F64(a[4 * block + k]) - means[0]).powi(2)
-      squares[1][k] = (F64(b[4 * block + k]) - means[1]).powi(2)
-      squares[2][k] = (F64(c[4 * block + k]) - means[2]).powi(2)
-      squares[3][k] = (F64(d[4 * block + k]) - means[3]).powi(2)
-    }
-
-    for at in 0..4 {
-      for k in 0..4 { totals[k] += squares[k][at] }
-    }
-  }
-
-  Finding {
-    passes: 1,
-    before: Power { without_coin: totals[0] / stretch_size, with_coin: totals[1] / stretch_size },
-    after: Power { without_coin: totals[2] / stretch_size, with_coin: totals[3] / stretch_size },
-  }
-}
-
-inline fn mean(samples: [i32]) -> F64 {
-  require samples.size == stretch_size
-
-  var total = 0
-  for sample in samples { total += sample }
-  F64(total) / stretch_size
 }

@@ -3,6 +3,7 @@ import ./digits { Coefficient }
 import ./firmware { Processor }
 import ./helpers { firmware_for }
 import ./ranges { InputRange }
+import ./scene { coin_in, stretch_size }
 
 const leg_size = leg_passes * pass_size
 const unsigned = InputRange { low: 0, high: 4095 }
@@ -16,11 +17,11 @@ fn plain_run(
   taps: [Coefficient],
   scene: Scene,
   samples: Size,
-  with_coins: Bool,
+  with_coin: Bool,
 ) -> (List<i32>, List<i128>) {
   var inputs = List<i32>(), outputs = List<i128>()
   for pass in 0..samples.ceil_div(pass_size) {
-    inputs.append(scene.pass(pass, with_coin: with_coins))
+    inputs.append(scene.pass(pass, with_coin: with_coin))
   }
 
   inputs.truncate(samples)
@@ -35,19 +36,19 @@ fn plain_run(
 
 // It runs the whole scene twice, with its coins and without them.
 fn plain_sweep(taps: [Coefficient], scene: Scene, samples: Size) -> (Sweep, List<i32>, List<i128>) {
-  (inputs, outputs) = plain_run(taps, scene, samples, with_coins: true)
-  (bare_inputs, bare_outputs) = plain_run(taps, scene, samples, with_coins: false)
+  (inputs, outputs) = plain_run(taps, scene, samples, with_coin: true)
+  (inputs_without_coin, outputs_without_coin) = plain_run(taps, scene, samples, with_coin: false)
   heard = inputs.map(sample => i128(sample))
-  bare_heard = bare_inputs.map(sample => i128(sample))
+  heard_without_coin = inputs_without_coin.map(sample => i128(sample))
   var findings = Map<Coin, Finding>()
   for pass in 0..samples / pass_size {
     start = pass * pass_size + coin_start
     delayed = start + (taps.size - 1) / 2
     edit finding = findings.get_or_insert(coin_in(pass), Finding {})
     finding.passes += 1
-    finding.before.without_coin += plain_variance(bare_heard[start..][..stretch_size])
+    finding.before.without_coin += plain_variance(heard_without_coin[start..][..stretch_size])
     finding.before.with_coin += plain_variance(heard[start..][..stretch_size])
-    finding.after.without_coin += plain_variance(bare_outputs[delayed..][..stretch_size])
+    finding.after.without_coin += plain_variance(outputs_without_coin[delayed..][..stretch_size])
     finding.after.with_coin += plain_variance(outputs[delayed..][..stretch_size])
   }
 
