@@ -17,6 +17,7 @@ import ./request { Rate }
 import ./response
 import ./scene { Mains, Scene }
 import ./sweep { Sweep }
+import ./traced_sweep { Canceled, traced_sweep }
 
 // Compiles a filter into shifts and additions for a metal detector's processor. A BAND is HZ or
 // LOW-HIGH, and may end with :DB.
@@ -148,7 +149,7 @@ fn run_sweep(built: Firmware, scene: Scene, samples: Size, trace_path: Path?) ->
   var swept: Sweep? = none, has_started = false
   save_unless_stopped(() => file_changes.save_by_writer(path, (edit out) => {
     has_started = true
-    swept = sweep.traced_sweep(built, scene, samples, edit out) catch sweep.Canceled(_) {
+    swept = traced_sweep(built, scene, samples, edit out) catch Canceled(_) {
       fail io.error(path, :canceled)
     }
   })) catch e {

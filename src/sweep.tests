@@ -2,8 +2,10 @@ import random
 import ./digits { Coefficient }
 import ./firmware { Processor }
 import ./helpers { firmware_for }
+import ./program
 import ./ranges { InputRange }
-import ./scene { coin_in, stretch_size }
+import ./scene { coin_in, coin_start, pass_size, stretch_size }
+import ./traced_sweep
 
 const leg_size = leg_passes * pass_size
 const unsigned = InputRange { low: 0, high: 4095 }
@@ -69,7 +71,8 @@ test "every sample is run, only whole passes are measured, and the legs join up"
   (swept, inputs, outputs) = plain_sweep(taps, bench, samples)
   expect sweep(firmware_for(taps, processor), bench, samples) == swept
 
-  course = Course(firmware_for(taps, processor), bench, samples, each(1, traced_leg_passes))
+  passes_in_leg = each(traced_sweep.several_words_leg_passes, traced_sweep.one_word_leg_passes)
+  course = Course(firmware_for(taps, processor), bench, samples, passes_in_leg)
   var seen = List<i32>(), made = List<i128>()
   for leg in 0..course.legs() {
     _ = course.run(leg, (some_inputs, some_outputs) => {

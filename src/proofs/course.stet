@@ -1,5 +1,5 @@
 // Why legs that each start from a reset add up to one unbroken run.
-part of sweep
+part of course
 
 // It has given these of its samples, each with the sum for all that it had recorded by then.
 spec fn Leg.has_given(self, built: Firmware, from: Int, to: Int) -> Bool {
