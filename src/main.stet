@@ -2,9 +2,7 @@
 import cli
 import file_changes
 import io
-import sockets
 import system
-import tasks
 import ./compiler
 import ./design { Taps }
 import ./firmware { Firmware, MemoryWords, Processor, WordBits, WordCount }
@@ -15,9 +13,9 @@ import ./refusal { Refusal }
 import ./report
 import ./request { Rate }
 import ./response
+import ./saves
 import ./scene { Mains, Scene }
-import ./sweep { Sweep }
-import ./traced_sweep { Canceled, traced_sweep }
+import ./sweep
 
 // Compiles a filter into shifts and additions for a metal detector's processor. A BAND is HZ or
 // LOW-HIGH, and may end with :DB.
@@ -54,8 +52,6 @@ table Exit    | code: u8 {
   refused     | 3
   not_written | 4
 }
-
-type SameFile {}
 
 fn run(options: Options) -> Exit {
   // A filter that's refused leaves no program and no trace.
@@ -104,19 +100,24 @@ fn run(options: Options) -> Exit {
   }
 
   wanted = request.parse(options.rate, options.keep, options.suppress)
-  refuse_same_file(options)
+  (program_path, trace_path) = (options.program?.path(), options.trace?.path())
+  saves.refuse_same_file(program_path, trace_path)
   processor = options.processor()
   compiled = compiler.compile(wanted, options.taps, processor, options.search_steps)
   scene = Scene { rate: wanted.rate, mains: options.mains, input: processor.input }
-  swept = run_sweep(compiled.firmware, scene, options.samples, options.trace?.path())
-  if options.program is some(file) {
+  swept = if trace_path is some(path) {
+    saves.sweep_and_save_trace(path, compiled.firmware, scene, options.samples)
+  } else {
+    sweep.sweep(compiled.firmware, scene, options.samples)
+  }
+
+  if program_path is some(path) {
     // Now that the trace exists, a link that led nowhere may lead to it.
-    refuse_same_file(options)
+    saves.refuse_same_file(program_path, trace_path)
 
     // The checker limited the memory, and the listing has a delay for each word of it.
     proof listing.delays_are_memory(compiled.firmware)
-    text = listing.listing(compiled.firmware, compiled.filter.scale_bits)
-    save_unless_stopped(() => io.save(file.path(), text))
+    saves.save_program(path, listing.listing(compiled.firmware, compiled.filter.scale_bits))
   }
 
   responses = response.measure(wanted, compiled.filter)
@@ -126,57 +127,12 @@ fn run(options: Options) -> Exit {
   if response.are_all_met(responses) { :met } else { :falls_short }
 }
 
-fn refuse_same_file(options: Options) {
-  (some(program_file), some(trace_file)) = (options.program, options.trace) else return
-  (a, b) = (program_file.path(), trace_file.path())
-
-  // `is_same_file` needs the file to exist, and `is_within` doesn't.
-  if io.is_same_file(a, b) or (io.is_within(a, b) and io.is_within(b, a)) { fail SameFile {} }
-}
-
 spec fn is_for(built: Firmware, options: Options) -> Bool {
   built.processor.input.low == options.input_min
     and built.processor.input.high == options.input_max
     and built.processor.word_bits == options.word_bits
     and built.processor.words == options.words
     and built.processor.memory == options.memory
-}
-
-fn run_sweep(built: Firmware, scene: Scene, samples: Size, trace_path: Path?) -> Sweep {
-  proved require 1 <= built.coefficients.size <= design.max_taps
-
-  path = trace_path else return sweep.sweep(built, scene, samples)
-  var swept: Sweep? = none, has_started = false
-  save_unless_stopped(() => file_changes.save_by_writer(path, (edit out) => {
-    has_started = true
-    swept = traced_sweep(built, scene, samples, edit out) catch Canceled(_) {
-      fail io.error(path, :canceled)
-    }
-  })) catch e {
-    if has_started or e.reason is not :invalid { fail e }
-
-    // A Writer can't go to /dev/null. This save can, and it fails for any other such path.
-    io.save_with(path, _ => {})
-    return sweep.sweep(built, scene, samples)
-  }
-
-  swept else panic("a save that succeeds has called its closure")
-}
-
-// A signal ends the run at once, which would leave a save's hidden file behind. So during a save,
-// it first cancels that, and ends the run when the file has been removed.
-inline fn save_unless_stopped(save: fn() fails io.Error) {
-  (failure, received) = sockets.until_signal([:int, :term, :hup, :quit], 5s, () => {
-    save() catch e { return some(e) }
-    none
-  })
-
-  if received is some(signal) {
-    Signals.exit_with_signal(signal)
-    tasks.quit(signal.exit_code())
-  }
-
-  if failure is some(e) { fail e }
 }
 
 fn stop(exit: Exit, message: Str) -> u8 {
@@ -198,7 +154,7 @@ fn main() -> u8 {
     return match failure {
       request.BadRequest(bad) => stop(:bad_request, bad.message)
       Refusal(refused) => stop(:refused, report.describe_refusal(refused, options.processor()))
-      SameFile(_) => stop(:bad_request, "--program and --trace are the same file")
+      saves.SameFile(_) => stop(:bad_request, "--program and --trace are the same file")
       io.Error(error) => stop(:not_written, "{error}")
     }
   }

@@ -33,3 +33,6 @@ contains message "device"
 exits 4 --keep 0-400 --suppress 800-2000 --samples 0 --program missing/out
 contains message "no such file or folder"
 left_nothing
+mkfifo pipe
+exits 4 $coins --search-steps 0 --samples 5000 --trace pipe
+contains message "a pipe"
