@@ -181,11 +181,13 @@ pub fn wider_word_needed(filters: [Filter], input: InputRange, word_bits: WordBi
   claim (result is none) == any filter in filters { fits_in(filter, input, word_bits) }
   claim if result is some(needed) { is_narrowest_word(needed, filters, input, words: 1) }
 
+  // If any filter fits, it's nearly always the one with the smallest coefficients.
+  smallest_first = filters.sorted_by(filter => filter.coefficients.sum(tap => tap.abs()))
   var narrowest = Int.max_value()
-  for at, filter in filters {
+  for at, filter in smallest_first {
     invariant narrowest > word_bits and (at > 0 or narrowest == Int.max_value())
     invariant at == 0 or any one in filters { fits_in(one, input, narrowest) }
-    invariant every i in 0..at { not fits_in(filters[i], input, narrowest - 1) }
+    invariant every i in 0..at { not fits_in(smallest_first[i], input, narrowest - 1) }
 
     narrowest = min(narrowest, widest_value(filter, input))
     if narrowest <= word_bits { return none }
