@@ -14,7 +14,8 @@ import ./search { Start }
 const shortfall_allowance = 1.03
 
 // A plain rounding is a design rounded at one scale, with no search. Those of a design get no finer
-// once one meets the request.
+// once one meets the request. The cheapest that's good enough may fall short, even if the search
+// found filters that don't.
 pub type Shortlist {
   pub readonly request: ProofOnly<Request>,
   pub readonly filters: List<Filter>,
@@ -112,7 +113,7 @@ pub spec fn has_allowed_taps(filter: Filter) -> Bool {
   1 <= filter.coefficients.size <= design.max_taps
 }
 
-pub fn is_within(filter: Filter, counts: [Taps]) -> Bool {
+fn is_within(filter: Filter, counts: [Taps]) -> Bool {
   counts.any(count => 1 <= filter.coefficients.size <= count)
 }
 
