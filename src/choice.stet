@@ -164,11 +164,7 @@ fn build(code: [Instruction], coefficients: [Int], processor: Processor) -> Firm
 
   firmware.verify(code, coefficients, processor) catch rejection {
     match rejection {
-      :too_wide(value_bits) => {
-        word_bits = value_bits.ceil_div(processor.words)
-        prove (word_bits - 1) * processor.words < value_bits <= word_bits * processor.words
-        fail Refusal.too_wide(word_bits)
-      }
+      :too_wide(value_bits) => fail Refusal.too_wide(value_bits.ceil_div(processor.words))
       :too_big(memory_words) => fail Refusal.too_big(memory_words)
       :wrong_program => panic("the emitted program doesn't compute its filter")
     }

@@ -124,6 +124,8 @@ fn register_lines(built: Firmware) -> List<Text> {
   var lines = List<Text>()
   for register, text in statements {
     invariant lines.size == register
+
+    // Each line so far reads as its register's.
     invariant every done, line in lines {
       defines_register(line, built, done) and not line.has('\n')
     }

@@ -106,6 +106,7 @@ fn word_lines(lowered: WordProgram) -> List<Text> {
 
     lines.push(word_statement(register, instruction))
     while is_ready(lowered, described, register + 1) {
+      // A comment adds a value to what's listed, and no register.
       invariant lists_program(lines, lowered, register + 1, described)
 
       lines.push(value_comment(lowered, described))
